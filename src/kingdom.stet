@@ -1,0 +1,177 @@
+// A kingdom is rows of parishes, laid like bricks, and the law that says how to divide them. It's
+// written as a drawing:
+//
+//     districts 2
+//     people 4 to 6
+//     |2:0  |0:1|1:2|
+//       |1:1|~~~|0:2  |
+//
+// `2:0` is a parish where two people back the Rose and none the Thistle, and `~` is water.
+
+// A player picks a district with one of the keys 1 to 9.
+pub const max_districts = 9
+
+pub type DistrictCount = Int where 1 <= it <= max_districts
+
+// A map must have exactly this many districts, each with `fewest` to `most` people.
+pub data Law { districts: DistrictCount, fewest: Size, most: Size }
+
+pub fn Law.allows(self, people: Int) -> Bool { @fewest <= people <= @most }
+
+// A parish has its west wall in the column `left`, and its east wall in `right`.
+pub data Parish { row: Size, left: Size, right: Size, roses: u32, thistles: u32 }
+
+pub fn Parish.people(self) -> Int { Int(@roses) + Int(@thistles) }
+
+// Two parishes that share some wall, by their numbers. Meeting at a corner isn't enough.
+pub type Border = (Int, Int)
+
+pub type Kingdom {
+  pub readonly law: Law,
+  pub readonly parishes: List<Parish>,
+  pub readonly borders: List<Border>,
+
+  // For each row and column, the parish that lies just east of that column.
+  tiles: List<List<Int?>>,
+}
+
+// The parishes mustn't overlap.
+pub fn Kingdom.new(law: Law, take parishes: List<Parish>) -> Kingdom {
+  var tiles = List<List<Int?>>()
+  for number, parish in parishes {
+    tiles.grow_to(parish.row + 1, [])
+    edit row = tiles[parish.row]
+    row.grow_to(parish.right, none)
+    row[parish.left..parish.right].fill(number)
+  }
+
+  var borders = Set<Border>()
+  for number, parish in parishes {
+    if tile(tiles, parish.row, parish.right) is some(east) { borders.add((number, east)) }
+    for column in parish.left..parish.right {
+      if tile(tiles, parish.row + 1, column) is some(south) { borders.add((number, south)) }
+    }
+  }
+
+  Kingdom { law, parishes, borders: borders.keys(), tiles }
+}
+
+fn tile(tiles: [List<Int?>], row: Int, column: Int) -> Int? { try (try tiles.get(row)).get(column) }
+
+// Returns none for water, which surrounds the kingdom on every side.
+pub fn Kingdom.parish_at(self, row: Int, column: Int) -> Int? { tile(@tiles, row, column) }
+
+pub fn Kingdom.rows(self) -> Size { @tiles.size }
+
+pub fn Kingdom.people(self) -> Int { @parishes.sum(parish => parish.people()) }
+
+pub fn Kingdom.roses(self) -> Int { @parishes.sum(parish => Int(parish.roses)) }
+
+pub table Mistake | message: LogLine {
+  unknown_line    | "expected `districts N`, `people N to N` or a row of parishes"
+  bad_districts   | "a kingdom has 1 to 9 districts"
+  bad_people      | "expected two whole numbers, with the smaller first"
+  repeated        | "that was already given"
+  bad_row         | "a row begins and ends with |"
+  bad_parish      | "expected voters, such as 2:1, or ~ for water"
+  no_districts    | "there's no `districts N` line"
+  no_people       | "there's no `people N to N` line"
+  no_parishes     | "there are no parishes"
+}
+
+// There's no line number if the mistake is that something is missing.
+pub data ParseError { mistake: Mistake, line: Int? = none }
+
+pub ParseError is Shown {
+  fn text(self) -> LogLine {
+    if @line is some(number) { "line {number}: {@mistake.message}" } else { @mistake.message }
+  }
+}
+
+// What has been read of a drawing so far.
+type Draft {
+  districts: DistrictCount? = none,
+  people: (Size, Size)? = none,
+  parishes: List<Parish> = [],
+  rows: Size = 0,
+}
+
+pub fn Kingdom.parse(drawing: Str) -> Kingdom {
+  var draft = Draft {}
+  for index, line in drawing.lines() {
+    draft.read_line(line) catch mistake { fail ParseError { mistake, line: index + 1 } }
+  }
+
+  districts = draft.districts else fail ParseError { mistake: :no_districts }
+  (fewest, most) = draft.people else fail ParseError { mistake: :no_people }
+  if draft.parishes.is_empty() { fail ParseError { mistake: :no_parishes } }
+  Kingdom.new(Law { districts, fewest, most }, draft.parishes)
+}
+
+fn Draft.read_line(edit self, line: Str) {
+  content = line.cut('#').0
+  if content.contains("|") { return @read_row(content.trim_end()) }
+  match content.words().list() {
+    [] => {}
+    ["districts", count] => {
+      if @districts is not none { fail Mistake.repeated }
+      @districts = DistrictCount.of(read_size(count) else fail Mistake.bad_districts)
+        else fail Mistake.bad_districts
+    }
+    ["people", low, "to", high] => {
+      if @people is not none { fail Mistake.repeated }
+      fewest = read_size(low) else fail Mistake.bad_people
+      most = read_size(high) else fail Mistake.bad_people
+      if fewest > most { fail Mistake.bad_people }
+      @people = (fewest, most)
+    }
+    else => fail Mistake.unknown_line
+  }
+}
+
+fn Draft.read_row(edit self, line: Str) {
+  (margin, some(rest)) = line.cut('|') else fail Mistake.bad_row
+  cells = rest.strip_suffix("|") else fail Mistake.bad_row
+
+  // A tab would put the walls in other columns than the ones that its author sees.
+  if margin.bytes.any(byte => byte != ' ') { fail Mistake.bad_row }
+
+  var left = margin.size
+  for cell in cells.split('|') {
+    right = left + cell.size + 1
+    if not cell.trim_chars(padding_or_water).is_empty() {
+      (roses, thistles) = read_voters(cell.trim_chars(" ")) else fail Mistake.bad_parish
+      @parishes.push(Parish { row: @rows, left, right, roses, thistles })
+    }
+
+    left = right
+  }
+
+  @rows += 1
+}
+
+const padding_or_water = ascii_set(" ~")
+
+fn read_size(digits: Str) -> Size? { Size.of(try digits.parse_digits(10)) }
+
+fn read_voters(cell: Str) -> (u32, u32)? {
+  (roses, thistles) = cell.cut(':')
+  (try u32.of(try read_size(roses)), try u32.of(try read_size(try thistles)))
+}
+
+// Returns the drawing that `parse` reads.
+pub fn Kingdom.drawing(self) -> Text {
+  var text = "districts {@law.districts}\npeople {@law.fewest} to {@law.most}\n"
+  for row in 0..@rows() {
+    var line = ""
+    for parish in @parishes.filter(parish => parish.row == row).sorted_by(parish => parish.left) {
+      if line.is_empty() { line = " ".repeat(parish.left) + "|" }
+      if line.size <= parish.left { line += "~".repeat(parish.left - line.size) + "|" }
+      line += "{parish.roses}:{parish.thistles}".pad_end(parish.right - parish.left - 1) + "|"
+    }
+
+    text += if line.is_empty() { "|~|\n" } else { line + "\n" }
+  }
+
+  text
+}
