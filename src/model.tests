@@ -1,0 +1,120 @@
+// Plain enumeration, written from SPEC.md's words, and tiny kingdoms to try it on. It takes only
+// the law and the parishes from a Kingdom, and works out for itself which of them touch.
+import random
+import ./kingdom { Kingdom, Law, Parish }
+import ./rules { Plan }
+
+// Reads a plan such as "11.2", in which a period is a parish with no district.
+pub fn plan_of(digits: Str) -> Plan {
+  digits.bytes.map(digit => if digit == '.' { none } else { rules.District.of(Int(digit - '1')) })
+}
+
+// Returns a grid of squares with one person each, to be cut into equal districts.
+pub fn grid(rows: Int, columns: Int, districts: Int) -> Kingdom {
+  size = rows * columns / districts
+  row = "|1:0".repeat(columns) + "|\n"
+  Kingdom.parse("districts {districts}\npeople {size} to {size}\n{row.repeat(rows)}")
+}
+
+// Returns a kingdom of up to 8 parishes. It may have lakes, islands and parishes where nobody
+// lives, and its law may be impossible.
+pub fn tiny_kingdom(seed: u32) -> Kingdom {
+  var rng = random.new(seed), parishes = List<Parish>(), row = 0, left = 0
+  per_row = rng.between(1, 4)
+  for number in 0..max(rng.between(1, 8), rng.between(1, 8)) {
+    if number > 0 and number % per_row == 0 { (row, left) = (row + 1, 2 * rng.below(2)) }
+    if rng.chance(0.1) { left += 4 }
+    right = left + 2 * rng.between(2, 4)
+    parishes.push(Parish {
+      row,
+      left,
+      right,
+      roses: u32(rng.below(3)),
+      thistles: u32(rng.below(3)),
+    })
+
+    left = right
+  }
+
+  districts = rng.between(1, 4)
+  share = parishes.sum(parish => Int(parish.roses + parish.thistles)) / districts
+  law = Law { districts, fewest: max(share - rng.below(5), 0), most: share + rng.below(6) }
+  Kingdom.new(law, parishes)
+}
+
+fn touch(a: Parish, b: Parish) -> Bool {
+  if a.row == b.row { return a.right == b.left or b.right == a.left }
+  (a.row - b.row).abs() == 1 and a.left < b.right and b.left < a.right
+}
+
+fn is_connected(members: [Parish]) -> Bool {
+  var reached: List<Parish> = [members.first() else return false], next = 0
+  while next < reached.size {
+    for other in members {
+      if touch(reached[next], other) { reached.push_unique(other) }
+    }
+
+    next += 1
+  }
+
+  reached.size == members.size
+}
+
+fn members(realm: Kingdom, plan: Plan, district: Int) -> List<Parish> {
+  var found = List<Parish>()
+  for number, parish in realm.parishes {
+    if plan[number] is some(place) and place == district { found.push(parish) }
+  }
+
+  found
+}
+
+pub fn is_legal(realm: Kingdom, plan: Plan) -> Bool {
+  for district in 0..realm.law.districts {
+    found = members(realm, plan, district)
+    people = found.sum(parish => Int(parish.roses + parish.thistles))
+    if people < realm.law.fewest or people > realm.law.most { return false }
+    if not is_connected(found) { return false }
+  }
+
+  not plan.has(none)
+}
+
+pub fn seats(realm: Kingdom, plan: Plan) -> Int {
+  List.filled_by(realm.law.districts, district => members(realm, plan, district)).count(found => {
+    found.sum(parish => Int(parish.roses) - Int(parish.thistles)) > 0
+  })
+}
+
+// Returns every way to share out the parishes, legal or not. Renumbering the districts doesn't make
+// another map, so they're numbered in the order of their first parishes.
+pub fn all_plans(realm: Kingdom) -> List<Plan> {
+  var plans: List<(Plan, Int)> = [([], 0)]
+  for _ in realm.parishes {
+    var longer = List<(Plan, Int)>()
+    for (plan, used) in plans {
+      for district in 0..min(used + 1, realm.law.districts) {
+        var next = copy plan
+        next.push(district)
+        longer.push((next, max(used, district + 1)))
+      }
+    }
+
+    plans = longer
+  }
+
+  plans.map(pair => pair.0)
+}
+
+pub fn legal_plans(realm: Kingdom) -> List<Plan> {
+  all_plans(realm).filter(plan => is_legal(realm, plan))
+}
+
+test "enumeration finds the ten ways to cut a 3 by 3 grid into thirds" {
+  expect legal_plans(grid(3, 3, 3)).size == 10
+}
+
+test "many tiny kingdoms have a choice of maps, and some have none" {
+  counts = List.filled_by(60, seed => legal_plans(tiny_kingdom(u32(seed))).size)
+  expect counts.count(n => n > 1) >= 20 and counts.has(0)
+}
