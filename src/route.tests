@@ -1,0 +1,25 @@
+import ./model
+
+test "a slot is used again once its parish has left" {
+  route = along(4, [(0, 1), (1, 2), (2, 3)]) else panic("a line fits")
+  expect route.steps == [
+    Step { border: (0, 1), slots: (0, 1), entering: 0b11, leaving: 0b01 },
+    Step { border: (1, 2), slots: (1, 0), entering: 0b01, leaving: 0b10 },
+    Step { border: (2, 3), slots: (0, 1), entering: 0b10, leaving: 0b11 },
+  ]
+}
+
+test "a route decides each border once" (seed: u32) {
+  realm = model.tiny_kingdom(seed)
+  route = choose(realm) else panic("eight parishes always fit")
+  expect route.steps.map(step => step.border).sorted() == realm.borders.sorted()
+}
+
+test "a long kingdom is swept along its length, whichever way it lies" {
+  expect choose(model.grid(7, 20, 2)) is not none
+  expect choose(model.grid(20, 7, 2)) is not none
+}
+
+test "there's no route through a kingdom that's wide both ways" {
+  expect choose(model.grid(8, 8, 2)) is none
+}
