@@ -1,0 +1,60 @@
+// The memory budget, and the reasons for which a kingdom is refused.
+
+const mebibyte = 1 << 20
+
+pub type Refusal =
+  | out_of_memory(Size)
+  | frontier_too_wide
+  | districts_too_populous(Size)
+  | too_many_nodes
+  | too_many_maps
+
+pub Refusal is Shown {
+  fn text(self) -> LogLine {
+    match self {
+      :out_of_memory(limit) => "its diagram outgrows the memory budget of {limit / mebibyte} MiB"
+      :frontier_too_wide => "it's too wide, as every sweep has over 8 parishes on its frontier"
+      :districts_too_populous(most) =>
+        "a district may have {most} people, and the counters stop at 255"
+      :too_many_nodes => "its diagram has more nodes than 32 bits can number"
+      :too_many_maps => "it has over 9 quintillion maps, which is more than the counters hold"
+    }
+  }
+}
+
+// Memory is paid for before it's allocated, so a refusal comes in time. `peak` is the most that has
+// been in use at once.
+pub type Budget {
+  pub readonly limit: Size,
+  pub readonly used: Size = 0,
+  pub readonly peak: Size = 0,
+}
+  claim @used <= @peak <= @limit
+
+pub fn Budget.new(limit: Size) -> Budget { Budget { limit } }
+
+pub fn Budget.spend(edit self, bytes: Size) {
+  claim fails == (old @used + bytes > old @limit)
+  claim @limit == old @limit
+  claim @used == if succeeds { old @used + bytes } else { old @used }
+
+  if bytes > @limit - @used { fail Refusal.out_of_memory(@limit) }
+  @used += bytes
+  @peak = max(@peak, @used)
+}
+
+pub fn Budget.refund(edit self, bytes: Size) {
+  require bytes <= @used
+  claim @limit == old @limit and @used == old @used - bytes
+
+  @used -= bytes
+}
+
+test "a budget can be spent to its last byte, and again after a refund" {
+  var budget = Budget.new(100)
+  budget.spend(100)
+  expect budget.spend(1) fails :out_of_memory(100)
+  budget.refund(60)
+  budget.spend(10)
+  expect budget.used == 50 and budget.peak == 100
+}

@@ -1,0 +1,54 @@
+import ./model
+
+fn explored(realm: Kingdom, limit: Size = 1 << 30) -> (Search, Budget) {
+  var memory = Budget.new(limit)
+  chosen = route.choose(realm) else panic("it's too wide")
+  search = explore(realm, chosen.steps, edit memory)
+  (search, memory)
+}
+
+// Counts the ways to reach a complete map by trying each of them.
+fn paths(search: Search, depth: Int = 0, group: Int = 0, state: Int = 0) -> Int {
+  if depth == search.layers.size { return Int(search.is_complete.get(group) == true) }
+  layer = search.layers[depth]
+  [layer.groups[group].cut, layer.groups[group].join].filter_map(exit => exit).sum(exit => {
+    link = layer.links[exit.start + state]
+    if link == dead_end { 0 } else { paths(search, depth + 1, exit.group, link - 1) }
+  })
+}
+
+test "there are as many complete paths as plain enumeration finds maps" (seed: u32) {
+  realm = model.tiny_kingdom(seed)
+  expect paths(explored(realm).0) == model.legal_plans(realm).size
+}
+
+test "equal states are merged, so a long strip's layers stay small" {
+  (search, _) = explored(model.grid(2, 40, 4))
+  expect search.layers.all(layer => layer.links.size < 200)
+}
+
+test "only the layers are still paid for at the end" {
+  (search, memory) = explored(model.grid(4, 4, 4))
+  expect memory.used == search.layers.sum(layer => layer.bytes())
+}
+
+test "a budget of the peak is enough, and a byte less is refused" {
+  peak = explored(model.grid(4, 4, 4)).1.peak
+  expect paths(explored(model.grid(4, 4, 4), peak).0) == 117
+  expect explored(model.grid(4, 4, 4), peak - 1) fails Refusal.out_of_memory(_)
+}
+
+test "a district of 255 people is counted, and one that may have 256 is refused" {
+  expect paths(explored(Kingdom.parse("districts 2\npeople 0 to 255\n|200:0|55:0|200:0|")).0) == 2
+  expect explored(
+    Kingdom.parse("districts 2\npeople 0 to 256\n|200:0|55:0|200:0|")
+  ) fails Refusal.districts_too_populous(256)
+}
+
+test "a generous law is no trouble if there are few people" {
+  expect paths(explored(Kingdom.parse("districts 2\npeople 0 to 9999\n|2:0|5:0|2:0|")).0) == 2
+}
+
+test "there are no maps if a parish is too large for any district" {
+  expect paths(explored(Kingdom.parse("districts 2\npeople 0 to 9\n|1:0|257:0|")).0) == 0
+}
