@@ -118,3 +118,15 @@ test "many tiny kingdoms have a choice of maps, and some have none" {
   counts = List.filled_by(60, seed => legal_plans(tiny_kingdom(u32(seed))).size)
   expect counts.count(n => n > 1) >= 20 and counts.has(0)
 }
+
+// Returns the borders that lie inside a map's districts, in order.
+pub fn inner_borders(realm: Kingdom, plan: Plan) -> List<(Int, Int)> {
+  var inner = List<(Int, Int)>()
+  for a in 0..plan.size {
+    for b in a + 1..plan.size {
+      if plan[a] == plan[b] and touch(realm.parishes[a], realm.parishes[b]) { inner.push((a, b)) }
+    }
+  }
+
+  inner
+}

@@ -141,21 +141,19 @@ fn States.inflows(self, step: Step, census: Census) -> Map<Shape, List<Inflow>> 
 }
 
 // Returns a power of two that leaves over half of a table empty.
-fn table_size(keys: Size) -> Size { 2 << u64(keys).bit_width() }
+pub fn table_size(keys: Size) -> Size { 2 << u64(keys).bit_width() }
 
 // Returns the distinct states of one group, and writes the links that lead to them.
 fn gather(inflows: [Inflow], sources: [List<u64>], edit links: [u32]) -> List<u64> {
   var found = List<u64>(), table = List.filled(table_size(links.size), dead_end), at = 0
   found.reserve_exact(links.size)
-  last_slot = table.size - 1
-  shift = u64(last_slot).leading_zeros()
   for inflow in inflows {
     move = inflow.move
     for before in sources[inflow.source] {
       if move.apply(before) is some(people) {
-        var slot = Int(hash(people) >> shift)
+        var slot = home_slot(people, table.size)
         while table[slot] != dead_end and found[table[slot] - 1] != people {
-          slot = (slot + 1) & last_slot
+          slot = (slot + 1) & (table.size - 1)
         }
 
         if table[slot] == dead_end {
@@ -174,5 +172,8 @@ fn gather(inflows: [Inflow], sources: [List<u64>], edit links: [u32]) -> List<u6
   found
 }
 
-// The top bits of the result are the well-mixed ones. The factor is 2^64 over the golden ratio.
-pub inline fn hash(key: u64) -> u64 { (key ^ (key >> 29)) *% 0x9e37_79b9_7f4a_7c15 }
+// Takes the top bits of a product, which are the well-mixed ones. The factor is 2^64 over the
+// golden ratio.
+pub inline fn home_slot(key: u64, size: Size) -> Int {
+  Int(((key ^ (key >> 29)) *% 0x9e37_79b9_7f4a_7c15).mul_high(u64(size)))
+}
