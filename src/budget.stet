@@ -1,6 +1,6 @@
 // The memory budget, and the reasons for which a kingdom is refused.
 
-const mebibyte = 1 << 20
+pub const mebibyte = 1 << 20
 
 pub type Refusal =
   | out_of_memory(Size)

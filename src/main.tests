@@ -1,10 +1,18 @@
 // These tests run the real main on a simulated machine.
 import server/scenarios { CommandResult, run_command }
+import ./model
 
 const square = "districts 2\npeople 2 to 2\n|1:0|1:0|\n|0:1|0:1|\n"
 
 fn with_files(scene: fn()) {
-  scenarios.run(main, autostart: false, files: [("square", square), ("bad", "\n|x|")], scene)
+  files: List<(Text, Text)> = [
+    ("square", square),
+    ("bad", "\n|x|"),
+    ("large", model.grid(7, 7, 7).drawing()),
+    ("wide", model.grid(8, 8, 8).drawing()),
+    ("crowded", "districts 2\npeople 1 to 300\n|200:0|0:200|"),
+  ]
+  scenarios.run(main, autostart: false, files: files.map(file => (file.0[..], file.1[..])), scene)
 }
 
 test "show prints the kingdom" with scenarios {
@@ -21,5 +29,33 @@ test "a file that's missing or isn't a kingdom is reported" with scenarios {
       exit_code: 2,
       stderr: "sly: line 2: expected voters, such as 2:1, or ~ for water\n",
     }
+  })
+}
+
+test "count prints the exact total" with scenarios {
+  with_files(() => {
+    expect run_command("-k square count").stdout == """
+      Parishes    4, with 4 borders
+      Districts   2, of 2 to 2 people
+      Legal maps  2
+      Nodes       6
+      Memory      1 MiB of the budget
+
+      """
+  })
+}
+
+fn refusal(reason: Str) -> CommandResult {
+  CommandResult { exit_code: 1, stderr: "sly: this kingdom is refused: {reason}\n" }
+}
+
+test "a kingdom that outgrows the budget or the counters is refused with a reason" with scenarios {
+  with_files(() => {
+    expect run_command("-k large -m 1 count")
+      == refusal("its diagram outgrows the memory budget of 1 MiB")
+    expect run_command("-k wide count")
+      == refusal("it's too wide, as every sweep has over 8 parishes on its frontier")
+    expect run_command("-k crowded count")
+      == refusal("a district may have 300 people, and the counters stop at 255")
   })
 }
