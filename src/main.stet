@@ -3,13 +3,15 @@ import cli
 import io
 import ./atlas { Atlas }
 import ./budget { Budget, mebibyte }
+import ./invent
 import ./kingdom { Kingdom }
 
 type Mebibytes = Int where 1 <= it <= 1 << 36
 
 // Divide a kingdom into districts, and learn how sly your map is.
 data Options {
-  kingdom: cli.File,         // read the kingdom from this file
+  seed: u64?,                // invent this kingdom, and not a new one
+  kingdom: cli.File?,        // read the kingdom from this file
   memory: Mebibytes = 1024,  // the diagram's memory budget
   command: Command,
 }
@@ -19,11 +21,21 @@ type Command =
   | count  // count the legal maps
 
 Options is cli.Cli {
-  kingdom as "-k --kingdom FILE", memory as "-m --memory MIB", command as "COMMAND"
+  seed as "-s --seed N",
+  kingdom as "-k --kingdom FILE",
+  memory as "-m --memory MIB",
+  command as "COMMAND"
 }
 
 const refused: u8 = 1
 const bad_input: u8 = 2
+
+// A fresh seed is short enough to pass to a friend.
+const fresh_seeds = 1_000_000
+
+fn load(file: Path?, seed: u64) -> Kingdom {
+  if file is some(path) { Kingdom.parse(io.read_text(path)) } else { invent.kingdom_for(seed) }
+}
 
 fn print_count(maps: Atlas, memory: Budget) {
   realm = maps.kingdom
@@ -38,11 +50,12 @@ fn print_count(maps: Atlas, memory: Budget) {
 
 fn main() -> u8 {
   options = cli.read<Options>("sly") catch e { return cli.report(e) }
-  realm = Kingdom.parse(io.read_text(options.kingdom.path())) catch e {
-    return io.report(bad_input, "sly: {e}")
-  }
+  seed = options.seed else u64(Random.below(fresh_seeds))
+  realm = load(options.kingdom?.path(), seed) catch e { return io.report(bad_input, "sly: {e}") }
 
+  title = if options.kingdom is none { "Kingdom {seed}" } else { "Your kingdom" }
   if options.command is :show {
+    Console.print("# {title}")
     Console.print(realm.drawing().trim_end())
     return 0
   }
@@ -52,6 +65,7 @@ fn main() -> u8 {
     return io.report(refused, "sly: this kingdom is refused: {reason}")
   }
 
+  Console.print(title)
   print_count(maps, memory)
   0
 }

@@ -17,7 +17,7 @@ fn with_files(scene: fn()) {
 
 test "show prints the kingdom" with scenarios {
   with_files(() => {
-    expect run_command("-k square show") == CommandResult { stdout: square }
+    expect run_command("-k square show") == CommandResult { stdout: "# Your kingdom\n{square}" }
   })
 }
 
@@ -35,6 +35,7 @@ test "a file that's missing or isn't a kingdom is reported" with scenarios {
 test "count prints the exact total" with scenarios {
   with_files(() => {
     expect run_command("-k square count").stdout == """
+      Your kingdom
       Parishes    4, with 4 borders
       Districts   2, of 2 to 2 people
       Legal maps  2
@@ -57,5 +58,13 @@ test "a kingdom that outgrows the budget or the counters is refused with a reaso
       == refusal("it's too wide, as every sweep has over 8 parishes on its frontier")
     expect run_command("-k crowded count")
       == refusal("a district may have 300 people, and the counters stop at 255")
+  })
+}
+
+test "an invented kingdom is printed with the seed that gives it again" with scenarios {
+  with_files(() => {
+    shown = run_command("show").stdout
+    seed = shown.lines()[0].trim_prefix("# Kingdom ")
+    expect run_command("--seed {seed} show").stdout == shown
   })
 }

@@ -1,0 +1,38 @@
+#!/usr/bin/env python3
+"""Runs the built program, $PROGRAM, on invented kingdoms at their full size."""
+import os
+import re
+import subprocess
+
+
+def run(*arguments):
+    return subprocess.run([os.environ["PROGRAM"], *arguments], capture_output=True, text=True)
+
+
+def legal_maps(*arguments):
+    result = run(*arguments, "count")
+    assert result.returncode == 0, result.stderr
+    return int(re.search(r"Legal maps +([\d,]+)", result.stdout)[1].replace(",", ""))
+
+
+def mirrored(drawing):
+    width = max(len(line) for line in drawing.splitlines())
+    lines = []
+    for line in drawing.splitlines():
+        if "|" in line:
+            line = "|".join(reversed(line.ljust(width).split("|")))
+        lines.append(line)
+    return "\n".join(lines)
+
+
+for seed in ["1", "2", "3"]:
+    total = legal_maps("--seed", seed)
+    assert total >= 2_000_000_000, (seed, total)
+
+    # A mirror image is swept from the other end, so its diagram has nothing in common with the first.
+    with open("mirror", "w") as file:
+        file.write(mirrored(run("--seed", seed, "show").stdout))
+    assert legal_maps("--kingdom", "mirror") == total, seed
+
+refused = run("--seed", "1", "--memory", "32", "count")
+assert refused.returncode == 1 and "memory budget of 32 MiB" in refused.stderr, refused
