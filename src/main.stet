@@ -5,25 +5,29 @@ import ./atlas { Atlas }
 import ./budget { Budget, mebibyte }
 import ./invent
 import ./kingdom { Kingdom }
+import ./survey { SampleCount, Survey }
 
 type Mebibytes = Int where 1 <= it <= 1 << 36
 
 // Divide a kingdom into districts, and learn how sly your map is.
 data Options {
-  seed: u64?,                // invent this kingdom, and not a new one
-  kingdom: cli.File?,        // read the kingdom from this file
-  memory: Mebibytes = 1024,  // the diagram's memory budget
+  seed: u64?,                      // invent this kingdom, and not a new one
+  kingdom: cli.File?,              // read the kingdom from this file
+  memory: Mebibytes = 1024,        // the diagram's memory budget
+  samples: SampleCount = 200_000,  // how many random maps to compare with
   command: Command,
 }
 
 type Command =
   | show   // print the kingdom's drawing
   | count  // count the legal maps
+  | odds   // estimate how often a random map wins each number of seats
 
 Options is cli.Cli {
   seed as "-s --seed N",
   kingdom as "-k --kingdom FILE",
   memory as "-m --memory MIB",
+  samples as "--samples N",
   command as "COMMAND"
 }
 
@@ -65,7 +69,16 @@ fn main() -> u8 {
     return io.report(refused, "sly: this kingdom is refused: {reason}")
   }
 
-  Console.print(title)
-  print_count(maps, memory)
+  if options.command is :count {
+    Console.print(title)
+    print_count(maps, memory)
+    return 0
+  }
+
+  sampled = Survey.take(maps, options.samples, seed)
+    else return io.report(refused, "sly: this kingdom has no legal maps")
+
+  Console.print("{title} has {maps.total().with_noun("legal map")}.")
+  for line in sampled.chart() { Console.print(line) }
   0
 }

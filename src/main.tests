@@ -7,6 +7,8 @@ const square = "districts 2\npeople 2 to 2\n|1:0|1:0|\n|0:1|0:1|\n"
 fn with_files(scene: fn()) {
   files: List<(Text, Text)> = [
     ("square", square),
+    ("uneven", model.grid(1, 3, 2).drawing()),
+    ("loyal", model.grid(2, 2, 2).drawing()),
     ("bad", "\n|x|"),
     ("large", model.grid(7, 7, 7).drawing()),
     ("wide", model.grid(8, 8, 8).drawing()),
@@ -66,5 +68,25 @@ test "an invented kingdom is printed with the seed that gives it again" with sce
     shown = run_command("show").stdout
     seed = shown.lines()[0].trim_prefix("# Kingdom ")
     expect run_command("--seed {seed} show").stdout == shown
+  })
+}
+
+test "odds prints how many random maps won each number of seats" with scenarios {
+  with_files(() => {
+    expect run_command("-k loyal --samples 50 odds").stdout.lines() == [
+      "Your kingdom has 2 legal maps.",
+      "Seats  Random maps                     As many or more",
+      "    0                               0  all of 50",
+      "    1                               0  all of 50",
+      "    2  ████████████████████        50  all of 50",
+    ]
+  })
+}
+
+test "a kingdom with no legal maps can be counted, but has no odds" with scenarios {
+  with_files(() => {
+    expect run_command("-k uneven count").stdout.contains("Legal maps  0\n")
+    expect run_command("-k uneven odds")
+      == CommandResult { exit_code: 1, stderr: "sly: this kingdom has no legal maps\n" }
   })
 }

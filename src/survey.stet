@@ -1,0 +1,110 @@
+// Draws random legal maps, to estimate how rarely one wins the Rose a given number of seats.
+import parallel
+import random
+import ./atlas { Atlas }
+import ./rules { Plan }
+
+// `tally[n]` is how many of the maps won exactly n seats, and `slyest` is one that won the most.
+pub type Survey { pub readonly tally: List<Size>, pub readonly slyest: Plan }
+
+pub type SampleCount = Int where 1 <= it <= 1 << 40
+
+// Each batch has its own stream of random numbers, so the result doesn't depend on the cores.
+const batch_count = 64
+
+// Returns none if there are no legal maps.
+pub fn Survey.take(maps: Atlas, samples: SampleCount, seed: u64) -> Survey? {
+  if maps.total() == 0 { return none }
+  batches = parallel.filled_by(batch_count, batch => {
+    var rng = random.stream(seed, batch), part = Survey.empty(maps)
+    for _ in batch..samples by batch_count {
+      plan = maps.random_map(edit rng) else panic("there are legal maps")
+      part.add(rules.seats(maps.kingdom, plan), 1, plan)
+    }
+
+    part
+  })
+
+  var whole = Survey.empty(maps)
+  for part in batches {
+    // The highest score goes first, since it's the one that the part's slyest map has.
+    for seats, count in reverse part.tally { whole.add(seats, count, part.slyest) }
+  }
+
+  whole
+}
+
+fn Survey.empty(maps: Atlas) -> Survey {
+  Survey { tally: List.filled(maps.kingdom.law.districts + 1, 0), slyest: [] }
+}
+
+fn Survey.add(edit self, seats: Size, count: Size, example: Plan) {
+  if count > 0 and @at_least(seats) == 0 { @slyest = example }
+  @tally[seats] += count
+}
+
+pub fn Survey.samples(self) -> Int { @at_least(0) }
+
+// Returns how many of the maps won this many seats or more.
+pub fn Survey.at_least(self, seats: Size) -> Int { @tally[min(seats, @tally.size)..].sum() }
+
+// Returns the most seats that any of the maps won.
+pub fn Survey.best(self) -> Size {
+  @tally.find_last_where(count => count > 0) else panic("a survey has at least one map")
+}
+
+// How rarely a random map does as well: `matched` of the `samples` did.
+pub data Slyness { matched: Int, samples: Int }
+
+pub fn Survey.slyness(self, seats: Size) -> Slyness {
+  Slyness { matched: @at_least(seats), samples: @samples() }
+}
+
+// A rank is earned by a map that's matched by no more than one random map in `rarity`.
+table Rank   | rarity: Int | title: Str {
+  clerk      | 1           | "Honest Clerk"
+  courtier   | 3           | "Knowing Courtier"
+  fox        | 20          | "Sly Fox"
+  schemer    | 300         | "Arch Schemer"
+  salamander | 5000        | "Royal Salamander"
+}
+
+pub fn Slyness.title(self) -> Str {
+  // A map that was never matched is only known to be about as rare as one that was matched once.
+  earned = Rank.all.last_where(rank => max(@matched, 1) * rank.rarity <= @samples)
+  (earned else Rank.clerk).title
+}
+
+// Words the estimate, with no more digits than a sample can bear.
+pub fn Slyness.odds(self) -> Text {
+  if @matched == 0 { return "none of {@samples.with_commas()}" }
+  if @matched == @samples { return "all of {@samples.with_commas()}" }
+  if @matched * 10 > @samples {
+    percent = (100 * @matched + @samples / 2) / @samples
+    return if percent == 100 { "over 99%" } else { "about {percent}%" }
+  }
+
+  // A handful of matches is good for one digit at most.
+  digits = if @matched < 100 { 1 } else { 2 }
+  "about 1 in {rounded(@samples / @matched, digits).with_commas()}"
+}
+
+fn rounded(number: Int, digits: Int) -> Int {
+  unit = Int(10).pow(max(u64(number).ilog10() + 1 - digits, 0))
+  (number + unit / 2) / unit * unit
+}
+
+const bar_width = 20
+
+// Returns a table with a row for each number of seats, up to one more than the best.
+pub fn Survey.chart(self) -> List<Text> {
+  var lines: List<Text> = ["Seats  {"Random maps".pad_end(bar_width + 10)}  As many or more"]
+  for seats, count in @tally.first_items(@best() + 2) {
+    bar = "█".repeat(count * bar_width / @samples()).pad_end(bar_width)
+    lines.push(
+      "{"{seats}".pad_start(5)}  {bar}{count.with_commas().pad_start(10)}  {@slyness(seats).odds()}"
+    )
+  }
+
+  lines
+}
