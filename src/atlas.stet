@@ -3,68 +3,103 @@
 import graph
 import random
 import ./budget { Budget, Refusal }
-import ./diagram { Diagram, Level }
+import ./diagram { Diagram, Level, NodeId }
 import ./kingdom { Kingdom }
-import ./rules { Plan }
+import ./rules { District, Plan }
 
-pub type Atlas {
-  pub readonly kingdom: Kingdom,
-  pub readonly diagram: Diagram,
+pub type Atlas { pub readonly kingdom: Kingdom, pub readonly diagram: Diagram, all: Selection }
 
-  // For each node, the number of paths from it to `accept`.
-  counts: List<Int>,
-}
+// Some of a diagram's maps. It has a gate for each level, and for each node, the number of paths to
+// `accept` that get through the gates.
+pub type Selection { gates: List<Gate>, counts: List<Int>, pub readonly total: Int }
+
+// The smallest ids that a level's two branches may lead to. A smaller id is further down, so this
+// stops a path from skipping a border that it has to join.
+data Gate { cut: NodeId, join: NodeId }
+
+// No node has an id this large.
+const shut = NodeId.max_value()
 
 const bytes_per_count = 8
 const nodes_per_chunk = 1 << 14
 
 pub fn Atlas.of(take realm: Kingdom, edit memory: Budget) -> Atlas {
   built = Diagram.of(realm, edit memory)
-  memory.spend(Int(built.size) * bytes_per_count)
-  var counts = List.filled(built.size, 0)
+
+  // This also pays for one call of `fitting` at a time.
+  memory.spend(2 * Int(built.size) * bytes_per_count)
+  all = select(built, List<District?>.filled(realm.parishes.size, none))
+  Atlas { kingdom: realm, diagram: built, all }
+}
+
+// Returns the legal maps that agree with an unfinished one, on each border that has a district on
+// both sides.
+pub fn Atlas.fitting(self, plan: Plan) -> Selection {
+  select(@diagram, plan) catch _ { panic("some of the maps can't outnumber all of them") }
+}
+
+fn select(maps: Diagram, plan: [District?]) -> Selection {
+  var counts = List.filled(maps.size, 0), gates = List<Gate>(), lowest = diagram.reject
   counts[diagram.accept] = 1
-  for level in reverse built.levels {
+  for level in reverse maps.levels {
+    (a, b) = (plan[level.border.0], plan[level.border.1])
+    is_drawn = a is not none and b is not none
+    gate = Gate {
+      cut: if is_drawn and a == b { shut } else { lowest },
+      join: if is_drawn and a != b { shut } else { lowest },
+    }
+
     first = Int(level.first)
-    count_level(level, counts[..first], edit counts[first..first + level.nodes.size])
+    count_level(level, gate, counts[..first], edit counts[first..first + level.nodes.size])
+    gates.push(gate)
+    if gate.cut == shut { lowest = level.first }
   }
 
-  Atlas { kingdom: realm, diagram: built, counts }
+  gates.reverse()
+  total = paths(counts, maps.root, lowest)
+  Selection { gates, counts, total }
+}
+
+inline fn paths(counts: [Int], id: NodeId, lowest: NodeId) -> Int {
+  if id >= lowest { counts[id] } else { 0 }
 }
 
 // Every node can be reached from the root, so if one count overflows, the total would too.
-fn count_level(level: Level, below: [Int], edit counts: [Int]) {
+fn count_level(level: Level, gate: Gate, below: [Int], edit counts: [Int]) {
   counts.parallel_chunks(nodes_per_chunk, (start, edit chunk) => {
     for i, node in level.nodes[start..start + chunk.size] {
-      chunk[i] = below[node.cut].checked_add(below[node.join]) else fail Refusal.too_many_maps
+      sum = paths(below, node.cut, gate.cut).checked_add(paths(below, node.join, gate.join))
+      chunk[i] = sum else fail Refusal.too_many_maps
     }
   })
 }
 
 // Returns the number of legal maps.
-pub fn Atlas.total(self) -> Int { @counts[@diagram.root] }
+pub fn Atlas.total(self) -> Int { @all.total }
 
-// Returns the map with this number. Its districts are numbered in the order of their first
-// parishes.
-pub fn Atlas.map_at(self, rank: Int) -> Plan {
-  require 0 <= rank < @total()
+// Returns the selection's map that has this number. Its districts are numbered in the order of
+// their first parishes.
+fn Atlas.map_at(self, among: Selection, rank: Int) -> Plan {
+  require 0 <= rank < among.total
 
   var id = @diagram.root, rest = rank, joined = graph.UnionFind.new()
-  for level in @diagram.levels {
+  for depth, level in @diagram.levels {
     if id < level.first { continue }
     node = level.nodes[id - level.first]
 
     // The maps that cut this border come before those that join it.
-    if rest < @counts[node.cut] {
+    cutting = paths(among.counts, node.cut, among.gates[depth].cut)
+    if rest < cutting {
       id = node.cut
     } else {
-      rest -= @counts[node.cut]
+      rest -= cutting
       id = node.join
       _ = joined.union(level.border.0, level.border.1)
     }
   }
 
   // Each parish is labeled with the first parish of its district.
-  var plan = List<rules.District?>(), districts = 0
+  var plan = List<District?>(), districts = 0
   for parish, first in joined.labels(@kingdom.parishes.size) {
     plan.push(if first == parish { districts } else { plan[first] })
     districts += Int(first == parish)
@@ -74,6 +109,9 @@ pub fn Atlas.map_at(self, rank: Int) -> Plan {
 }
 
 // Returns none if there are no legal maps.
-pub fn Atlas.random_map(self, edit rng: random.Rng) -> Plan? {
-  if @total() == 0 { none } else { @map_at(rng.below(@total())) }
+pub fn Atlas.random_map(self, edit rng: random.Rng) -> Plan? { @random_among(@all, edit rng) }
+
+// Returns none if the selection is empty.
+pub fn Atlas.random_among(self, among: Selection, edit rng: random.Rng) -> Plan? {
+  if among.total == 0 { none } else { @map_at(among, rng.below(among.total)) }
 }

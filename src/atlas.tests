@@ -10,7 +10,8 @@ test "the numbered maps are those of plain enumeration, each once" (seed: u32) {
   atlas = atlas_of(realm)
   expected = model.legal_plans(realm)
   expect atlas.total() == expected.size
-  expect Set.of(List.filled_by(atlas.total(), rank => atlas.map_at(rank))) == Set.of(expected)
+  expect Set.of(List.filled_by(atlas.total(), rank => atlas.map_at(atlas.all, rank)))
+    == Set.of(expected)
 }
 
 // These are the published numbers, which are A172477 in the OEIS.
@@ -42,6 +43,33 @@ fn empty_strip(parishes: Int) -> Kingdom {
 test "a count just under 2^63 is exact, and one just over is refused" {
   atlas = atlas_of(empty_strip(888))
   expect atlas.total() == 9_207_044_098_280_898_870  // 887 choose 8
-  expect rules.is_legal(atlas.kingdom, atlas.map_at(atlas.total() - 1))
+  expect rules.is_legal(atlas.kingdom, atlas.map_at(atlas.all, atlas.total() - 1))
   expect atlas_of(empty_strip(889)) fails Refusal.too_many_maps
+}
+
+fn agree(realm: Kingdom, sketch: Plan, plan: Plan) -> Bool {
+  realm.borders.all(((a, b)) => {
+    sketch[a] is none or sketch[b] is none or (sketch[a] == sketch[b]) == (plan[a] == plan[b])
+  })
+}
+
+test "the maps that fit an unfinished one are those that keep its borders" (seed: u32, marks: u32) {
+  realm = model.tiny_kingdom(seed)
+  var rng = random.new(marks), sketch = List<District?>()
+  for _ in realm.parishes {
+    sketch.push(if rng.chance(0.5) { rng.below(2) } else { none })
+  }
+
+  atlas = atlas_of(realm)
+  fitting = atlas.fitting(sketch)
+  expected = model.legal_plans(realm).filter(plan => agree(realm, sketch, plan))
+  expect fitting.total == expected.size
+  expect Set.of(List.filled_by(fitting.total, rank => atlas.map_at(fitting, rank)))
+    == Set.of(expected)
+}
+
+test "a whole legal map fits only itself, and an illegal one fits nothing" {
+  atlas = atlas_of(model.grid(3, 3, 3))
+  expect atlas.fitting(model.plan_of("112122333")).total == 1
+  expect atlas.fitting(model.plan_of("111122333")).total == 0
 }
