@@ -52,12 +52,7 @@ pub fn pieces(kingdom: Kingdom, plan: [District?]) -> List<Int> {
   counts
 }
 
-pub table Flaw | phrase: Str {
-  empty        | "has no parishes"
-  too_large    | "has too many people"
-  in_pieces    | "is in pieces"
-  too_small    | "has too few people"
-}
+pub type Flaw = empty | too_large | in_pieces | too_small
 
 fn flaw(law: Law, people: Int, piece_count: Int) -> Flaw? {
   if piece_count == 0 { return :empty }
