@@ -1,11 +1,16 @@
-// The command line.
+// The command line, and the terminal.
 import cli
 import io
+import screen_io { ScreenIo }
+import terminal
+import extra/term_ui as ui
 import ./atlas { Atlas }
 import ./budget { Budget, mebibyte }
+import ./game { Game, Puzzle }
 import ./invent
 import ./kingdom { Kingdom }
 import ./survey { SampleCount, Survey }
+import ./view { Screen }
 
 type Mebibytes = Int where 1 <= it <= 1 << 36
 
@@ -15,10 +20,11 @@ data Options {
   kingdom: cli.File?,              // read the kingdom from this file
   memory: Mebibytes = 1024,        // the diagram's memory budget
   samples: SampleCount = 200_000,  // how many random maps to compare with
-  command: Command,
+  command: Command?,
 }
 
 type Command =
+  | play   // draw a map (the default)
   | show   // print the kingdom's drawing
   | count  // count the legal maps
   | odds   // estimate how often a random map wins each number of seats
@@ -31,54 +37,89 @@ Options is cli.Cli {
   command as "COMMAND"
 }
 
-const refused: u8 = 1
+const failed: u8 = 1
 const bad_input: u8 = 2
+const interrupted: u8 = 130
 
 // A fresh seed is short enough to pass to a friend.
 const fresh_seeds = 1_000_000
+
+// How long the program has to finish after a signal such as SIGTERM.
+const time_to_stop = 5s
+
+type NoLegalMaps {}
 
 fn load(file: Path?, seed: u64) -> Kingdom {
   if file is some(path) { Kingdom.parse(io.read_text(path)) } else { invent.kingdom_for(seed) }
 }
 
-fn print_count(maps: Atlas, memory: Budget) {
-  realm = maps.kingdom
+fn print_count(title: Str, realm: Kingdom, edit memory: Budget) {
+  maps = Atlas.of(realm, edit memory)
+  law = realm.law
+  Console.print(title)
   Console.print("Parishes    {realm.parishes.size}, with {realm.borders.size.with_noun("border")}")
-  Console.print(
-    "Districts   {realm.law.districts}, of {realm.law.fewest} to {realm.law.most} people"
-  )
+  Console.print("Districts   {law.districts}, of {law.fewest} to {law.most} people")
   Console.print("Legal maps  {maps.total().with_commas()}")
   Console.print("Nodes       {Int(maps.diagram.size).with_commas()}")
   Console.print("Memory      {memory.peak.ceil_div(mebibyte)} MiB of the budget")
+}
+
+fn prepare(
+  title: Str,
+  realm: Kingdom,
+  edit memory: Budget,
+  samples: SampleCount,
+  seed: u64,
+) -> Puzzle {
+  maps = Atlas.of(realm, edit memory)
+  sampled = Survey.take(maps, samples, seed) else fail NoLegalMaps {}
+  Puzzle { title, maps, survey: sampled }
+}
+
+fn print_odds(puzzle: Puzzle) {
+  Console.print("{puzzle.title} has {puzzle.maps.total().with_noun("legal map")}.")
+  for line in puzzle.survey.chart() { Console.print(line) }
+}
+
+// The diagram is far too large to copy for each key, as `ui.run` would if it were in the state.
+fn play(puzzle: Puzzle) -> u8 {
+  var state = Screen { game: Game.new(puzzle) }
+  (ending, received) = terminal.full_screen(time_to_stop, screen => with ScreenIo = screen.io() {
+    ui.run_without_undo((edit provider) => with ui.View = edit provider {
+      view.show(puzzle, edit state)
+    })
+  }) catch e {
+    return io.report(failed, "sly: can't use the terminal: {e}")
+  }
+
+  // If a signal stopped the program, it exits by that signal once main has returned.
+  if received is some(signal) { Signals.exit_with_signal(signal) }
+  if ending is :interrupted { return interrupted }
+
+  (headline, detail) = state.game.verdict(puzzle)
+  Console.print("{puzzle.title}\n{headline}\n{detail}")
+  0
 }
 
 fn main() -> u8 {
   options = cli.read<Options>("sly") catch e { return cli.report(e) }
   seed = options.seed else u64(Random.below(fresh_seeds))
   realm = load(options.kingdom?.path(), seed) catch e { return io.report(bad_input, "sly: {e}") }
-
   title = if options.kingdom is none { "Kingdom {seed}" } else { "Your kingdom" }
-  if options.command is :show {
-    Console.print("# {title}")
-    Console.print(realm.drawing().trim_end())
-    return 0
-  }
-
   var memory = Budget.new(options.memory * mebibyte)
-  maps = Atlas.of(realm, edit memory) catch reason {
-    return io.report(refused, "sly: this kingdom is refused: {reason}")
+  {
+    match options.command else Command.play {
+      :play => return play(prepare(title, realm, edit memory, options.samples, seed))
+      :show => Console.print("# {title}\n{realm.drawing().trim_end()}")
+      :count => print_count(title, realm, edit memory)
+      :odds => print_odds(prepare(title, realm, edit memory, options.samples, seed))
+    }
+  } catch e {
+    return match e {
+      budget.Refusal(reason) => io.report(failed, "sly: this kingdom is refused: {reason}")
+      NoLegalMaps(_) => io.report(failed, "sly: this kingdom has no legal maps")
+    }
   }
 
-  if options.command is :count {
-    Console.print(title)
-    print_count(maps, memory)
-    return 0
-  }
-
-  sampled = Survey.take(maps, options.samples, seed)
-    else return io.report(refused, "sly: this kingdom has no legal maps")
-
-  Console.print("{title} has {maps.total().with_noun("legal map")}.")
-  for line in sampled.chart() { Console.print(line) }
   0
 }

@@ -90,3 +90,10 @@ test "a kingdom with no legal maps can be counted, but has no odds" with scenari
       == CommandResult { exit_code: 1, stderr: "sly: this kingdom has no legal maps\n" }
   })
 }
+
+test "the game says so if there's no terminal" with scenarios {
+  with_files(() => {
+    result = run_command("-k square --samples 10")
+    expect result.exit_code == 1 and result.stderr.contains("can't use the terminal")
+  })
+}

@@ -1,0 +1,164 @@
+// What the screen shows, and what each key and click does.
+import extra/term_ui as ui
+import extra/tui { Event, Key, Run, Style }
+import ./cursor { Direction }
+import ./game { Game, Puzzle }
+import ./kingdom { Kingdom, Law }
+import ./picture { Viewport }
+import ./rules { Flaw, Votes }
+
+pub type Page = help | odds
+
+// `page` is what's open in front of the map.
+pub data Screen { game: Game, page: Page? = :help }
+
+const arrows: [(Key, Direction); 4] = [(:up, :up), (:down, :down), (:left, :left), (:right, :right)]
+
+pub fn show(puzzle: Puzzle, edit screen: Screen) {
+  realm = puzzle.maps.kingdom
+  law = realm.law
+  heading = "{puzzle.title}: draw {Int(law.districts).with_noun("district")} of {law.fewest} to {law.most} people"
+  ui.styled_text(
+    [
+      Run { text: "{heading}, to favour the ", style: Style { bold: true } },
+      Run { text: "Rose ●", style: Style { bold: true, color: picture.rose_color } },
+    ],
+    wraps: false,
+    align: :center,
+  )
+
+  map_area(realm, edit screen.game)
+  district_cards(realm, edit screen.game)
+  (headline, detail) = screen.game.verdict(puzzle)
+  ui.label(headline, style: Style { bold: true }, align: :center)
+  ui.label(detail, align: :center)
+  ui.label("")
+  keys(puzzle, edit screen)
+  ui.key_help()
+
+  if screen.page is some(page) { page_dialog(puzzle, page, edit screen) }
+}
+
+fn keys(puzzle: Puzzle, edit screen: Screen) {
+  realm = puzzle.maps.kingdom
+  edit play = screen.game
+  for (key, direction) in arrows {
+    if ui.is_pressed(key) { play.move(realm, direction) }
+    if ui.is_pressed(key, mods: :shift) {
+      play.paint()
+      play.move(realm, direction)
+      play.paint()
+    }
+  }
+
+  for district in 0..realm.law.districts {
+    if ui.is_pressed(:char(Char(u8('1') + u8(district)))) { play.pen = district }
+  }
+
+  if ui.is_pressed(:char(' '), help: "paint") { play.paint() }
+  if ui.is_pressed(:char('x')) or ui.is_pressed(:backspace) { play.erase() }
+  if ui.is_pressed(:char('c')) { play.clear() }
+  if ui.is_pressed(:char('u'), help: "undo") { play.undo() }
+  if ui.is_pressed(:char('o'), help: "odds") { screen.page = :odds }
+  if ui.is_pressed(:char('?'), help: "help") { screen.page = :help }
+  if ui.is_pressed(:char('q'), help: "quit") { ui.quit() }
+}
+
+fn map_area(realm: Kingdom, edit play: Game) {
+  ui.with_size((columns, lines) => {
+    viewport = Viewport.of(realm, play.cursor.parish, columns, lines)
+    ui.on_event(event => handle_mouse(event, realm, viewport, edit play))
+    ui.canvas((edit frame) => {
+      picture.draw(edit frame, viewport, realm, play.sketch.plan, play.cursor.parish)
+    })
+  })
+}
+
+fn handle_mouse(event: Event, realm: Kingdom, viewport: Viewport, edit play: Game) -> Bool {
+  :mouse(mouse) = event else return false
+  (:press(button) | :drag(button)) = mouse.act else return false
+  if viewport.parish_at(realm, mouse.column, mouse.row) is some(parish) {
+    play.point_at(realm, parish)
+    if button is :left { play.paint() }
+    if button is :right { play.erase() }
+  }
+
+  true
+}
+
+fn district_cards(realm: Kingdom, edit play: Game) {
+  totals = rules.votes(realm, play.sketch.plan)
+  flaws = rules.flaws(realm, play.sketch.plan)
+  ui.row(() => {
+    for district in 0..realm.law.districts {
+      votes = totals[district]
+      ui.column(width: :fill, () => {
+        name = if district == play.pen { "▶ {district + 1} ◀" } else { "{district + 1}" }
+        ui.row(
+          style: picture.district_style(district),
+          () => ui.label(name, align: :center, width: :fill),
+        )
+        ui.label("{votes.roses}●+{votes.thistles}○={votes.people()}", align: :center)
+        (text, style) = standing(realm.law, votes, flaws[district])
+        ui.label(text, style: style, align: :center)
+        if ui.is_clicked() { play.pen = district }
+      })
+    }
+  })
+}
+
+// Says what a district lacks, or else who wins it.
+fn standing(law: Law, votes: Votes, flaw: Flaw?) -> (Text, Style) {
+  warning = Style { color: :yellow }
+  match flaw {
+    some(:empty) => ("empty", Style { dim: true })
+    some(:in_pieces) => ("split", warning)
+    some(:too_large) => ("{votes.people() - law.most} over", warning)
+    some(:too_small) => ("needs {law.fewest - votes.people()}", warning)
+    none if votes.elect_rose() => ("ROSE", Style { color: picture.rose_color, bold: true })
+    none => (if votes.roses == votes.thistles { "tied" } else { "Thistle" }, Style {})
+  }
+}
+
+const key_guide = [
+  "arrows        move            1 to 9   pick a district",
+  "space, click  paint           x        erase (or right-click)",
+  "shift-arrows  paint a trail   u, c     undo, clear the map",
+]
+
+fn page_dialog(puzzle: Puzzle, page: Page, edit screen: Screen) {
+  title = match page {
+    :help => "By order of the Crown"
+    :odds => "What chance would do"
+  }
+
+  ui.dialog(page.name, title, width: :fixed(68), gap: 1, () => {
+    match page {
+      :help => {
+        ui.text(commission(puzzle))
+        ui.column(() => for line in key_guide { ui.label(line) })
+      }
+      :odds => ui.column(() => for line in puzzle.survey.chart() { ui.label(line) })
+    }
+
+    if ui.is_pressed(:enter, help: "to the map")
+        or ui.is_pressed(:escape)
+        or ui.is_pressed(:char(' ')) {
+      screen.page = none
+    }
+
+    if ui.is_pressed(:char('q'), help: "quit") { ui.quit() }
+    ui.key_help()
+  })
+}
+
+fn commission(puzzle: Puzzle) -> Text {
+  realm = puzzle.maps.kingdom
+  """
+    Mapmaker! Of our {realm.people()} subjects, {realm.roses()} back the Rose ● and the rest the Thistle ○. Win the Rose all the seats that you can.
+
+    Put each parish in a district. A district must be in one piece and have {realm.law.fewest} to {realm.law.most} people, and its seat goes to the side with more of them.
+
+    Our clerks have counted {puzzle.maps.total().with_noun("legal map")}. The fewer of those that do as well as yours, the slyer you are.
+    """
+}

@@ -1,0 +1,79 @@
+// A Session runs the view with no terminal.
+import extra/tui { Frame }
+import ./model { plan_of }
+import ./puzzles { hamlet_puzzle }
+
+const down = "\x1b[B"
+const left = "\x1b[D"
+const shift_right = "\x1b[1;2C"
+
+fn render(edit session: ui.Session, puzzle: Puzzle, edit screen: Screen) -> Frame {
+  session.render((edit provider) => with ui.View = edit provider { show(puzzle, edit screen) })
+}
+
+// Returns the map and the text on the screen after these keys are typed.
+fn after(typed: Str) -> (rules.Plan, Text) {
+  puzzle = hamlet_puzzle()
+  var screen = Screen { game: Game.new(puzzle) }, session = ui.Session.new((80, 24))
+  _ = render(edit session, puzzle, edit screen)
+  session.send_keys(typed)
+  text = render(edit session, puzzle, edit screen).text()
+  (screen.game.sketch.plan, text)
+}
+
+test "the game opens with the commission, which can be read again" {
+  expect after("").1.contains("Of our 18 subjects, 8 back the Rose")
+  expect not after("\r").1.contains("Mapmaker!")
+  expect after("\r?").1.contains("Mapmaker!")
+  expect after("\ro").1.contains("As many or more")
+}
+
+test "a whole map is painted and scored" {
+  row = "{shift_right}{down}{left}"
+  (plan, text) = after("\r{row}2{row}3{row}")
+  expect plan == plan_of("112233")
+  expect text.contains("A legal map! The Rose wins 2 of 3 seats.")
+  expect text.count("ROSE") == 2 and text.contains("0●+6○=6")
+}
+
+test "each district says what it lacks" {
+  expect after("\r ").1.contains("needs 3")
+  expect after("\r{shift_right}{down} ").1.contains("3 over")
+  expect after("\r {down}{down} ").1.contains("split")
+}
+
+test "a parish is erased, the map is cleared, and both are undone" {
+  expect after("\r{shift_right}x").0 == plan_of("1.....")
+  expect after("\r{shift_right}xc").0 == plan_of("......")
+  expect after("\r{shift_right}xcuu").0 == plan_of("11....")
+}
+
+test "a key for a district that the kingdom doesn't have does nothing" {
+  expect after("\r24 ").0 == plan_of("2.....")
+}
+
+test "the mouse picks a district, paints by dragging, and erases" {
+  pick_third = "\x1b[<0;70;18M\x1b[<0;70;18m"
+  drag = "\x1b[<0;37;6M\x1b[<32;43;6M\x1b[<32;79;6M\x1b[<0;79;6m"
+  expect after("\r{pick_third}{drag}").0 == plan_of("33....")
+  expect after("\r{drag}\x1b[<2;37;6M").0 == plan_of(".1....")
+}
+
+test "any play on any screen can be undone to a blank map" (
+  seed: u32,
+  size: (u8, u8),
+  choices: List<u8>,
+) {
+  puzzle = puzzles.puzzle_for(model.tiny_kingdom(seed)) else return
+  var screen = Screen { game: Game.new(puzzle), page: none }
+  var session = ui.Session.new((size.0 % 100, size.1 % 30))
+  for choice in choices.first_items(20) {
+    _ = render(edit session, puzzle, edit screen)
+    events = session.active_events()
+    session.send_event(events[choice % events.size])
+  }
+
+  _ = render(edit session, puzzle, edit screen)
+  for _ in 0..screen.game.sketch.past.size { screen.game.undo() }
+  expect screen.game.sketch.plan.all(place => place is none)
+}
