@@ -1,4 +1,6 @@
 // A game in progress, and what the court says of it. This module knows nothing about the screen.
+import random { Rng }
+import ./advice
 import ./atlas { Atlas }
 import ./cursor { Cursor, Direction }
 import ./kingdom { Kingdom }
@@ -28,12 +30,21 @@ pub type Game {
 
   // A map, and how many legal maps fit it. Counting them takes a pass over the whole diagram.
   counted: (Plan, Int),
+
+  // What an adviser last said, and the map that it was said about.
+  remark: (Plan, Text) = ([], ""),
+  rng: Rng,
 }
 
-pub fn Game.new(puzzle: Puzzle) -> Game {
+pub fn Game.new(puzzle: Puzzle, seed: u64) -> Game {
   realm = puzzle.maps.kingdom
   blank = Sketch.blank(realm.parishes.size)
-  Game { sketch: blank, cursor: Cursor.on(realm, 0), counted: (blank.plan, puzzle.maps.total()) }
+  Game {
+    sketch: blank,
+    cursor: Cursor.on(realm, 0),
+    counted: (blank.plan, puzzle.maps.total()),
+    rng: random.new(seed),
+  }
 }
 
 pub fn Game.move(edit self, realm: Kingdom, direction: Direction) {
@@ -49,6 +60,31 @@ pub fn Game.erase(edit self) { @sketch.paint(@cursor.parish, none) }
 pub fn Game.clear(edit self) { @sketch.redraw(Sketch.blank(@sketch.plan.size).plan) }
 
 pub fn Game.undo(edit self) { _ = @sketch.undo() }
+
+pub fn Game.take_hint(edit self, puzzle: Puzzle) {
+  hint = advice.hint(puzzle.maps.kingdom, @sketch.plan, puzzle.survey.slyest)
+    else return @say("The spymaster has nothing to add: this is her own map.")
+
+  @sketch.redraw(hint.plan)
+  purpose = if hint.wins_seat { "a seat for the Rose" } else { "a seat to give away" }
+  @say("The spymaster draws district {hint.district + 1} from her slyest map: {purpose}.")
+}
+
+pub fn Game.finish(edit self, puzzle: Puzzle) {
+  if puzzle.score(@sketch.plan) is not none { return @say("The clerks find nothing left to do.") }
+  finished = advice.finish(puzzle.maps, @sketch.plan, edit @rng)
+    else return @say("The clerks can't finish this map. Erase or undo some of it.")
+
+  @sketch.redraw(finished)
+  @say("The clerks finish your map by lot.")
+}
+
+fn Game.say(edit self, words: Str) { @remark = (@sketch.plan, words) }
+
+// Returns what an adviser has said about the map as it now stands, if anything.
+pub fn Game.notice(self) -> Str {
+  if @remark.0 == @sketch.plan { @remark.1 } else { "" }
+}
 
 // Returns how many legal maps keep the borders that have been drawn.
 pub fn Game.fitting(edit self, maps: Atlas) -> Int {
@@ -77,7 +113,7 @@ pub fn Game.verdict(edit self, puzzle: Puzzle) -> (Text, Text) {
 
   fitting = @fitting(puzzle.maps)
   (
-    "{task} The slyest random map won the Rose {best.with_noun("seat")}.",
+    "{task} The best random map gave the Rose {best.with_noun("seat")}.",
     match fitting {
       0 => "No legal map keeps the borders that you've drawn."
       1 => "Just one legal map keeps the borders that you've drawn."

@@ -3,7 +3,7 @@ import ./puzzles { hamlet_puzzle }
 
 fn verdict_on(digits: Str) -> (Text, Text) {
   puzzle = hamlet_puzzle()
-  var game = Game.new(puzzle)
+  var game = Game.new(puzzle, 1)
   game.sketch.redraw(plan_of(digits))
   game.verdict(puzzle)
 }
@@ -11,7 +11,7 @@ fn verdict_on(digits: Str) -> (Text, Text) {
 test "an unfinished map is told how many legal maps fit it" {
   expect verdict_on("......")
     == (
-      "6 parishes to go. The slyest random map won the Rose 2 seats.",
+      "6 parishes to go. The best random map gave the Rose 2 seats.",
       "3 legal maps keep the borders that you've drawn.",
     )
   expect verdict_on("12....").1 == "Just one legal map keeps the borders that you've drawn."
@@ -35,7 +35,7 @@ test "a legal map is scored, however its districts are numbered" {
 
 test "the count of fitting maps follows each stroke and undo" {
   puzzle = hamlet_puzzle()
-  var game = Game.new(puzzle)
+  var game = Game.new(puzzle, 1)
   game.paint()
   game.move(puzzle.maps.kingdom, :right)
   game.paint()

@@ -82,8 +82,8 @@ fn print_odds(puzzle: Puzzle) {
 }
 
 // The diagram is far too large to copy for each key, as `ui.run` would if it were in the state.
-fn play(puzzle: Puzzle) -> u8 {
-  var state = Screen { game: Game.new(puzzle) }
+fn play(puzzle: Puzzle, seed: u64) -> u8 {
+  var state = Screen { game: Game.new(puzzle, seed) }
   (ending, received) = terminal.full_screen(time_to_stop, screen => with ScreenIo = screen.io() {
     ui.run_without_undo((edit provider) => with ui.View = edit provider {
       view.show(puzzle, edit state)
@@ -109,7 +109,7 @@ fn main() -> u8 {
   var memory = Budget.new(options.memory * mebibyte)
   {
     match options.command else Command.play {
-      :play => return play(prepare(title, realm, edit memory, options.samples, seed))
+      :play => return play(prepare(title, realm, edit memory, options.samples, seed), seed)
       :show => Console.print("# {title}\n{realm.drawing().trim_end()}")
       :count => print_count(title, realm, edit memory)
       :odds => print_odds(prepare(title, realm, edit memory, options.samples, seed))

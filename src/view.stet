@@ -32,7 +32,7 @@ pub fn show(puzzle: Puzzle, edit screen: Screen) {
   (headline, detail) = screen.game.verdict(puzzle)
   ui.label(headline, style: Style { bold: true }, align: :center)
   ui.label(detail, align: :center)
-  ui.label("")
+  ui.label(screen.game.notice(), style: Style { italic: true }, align: :center)
   keys(puzzle, edit screen)
   ui.key_help()
 
@@ -59,6 +59,8 @@ fn keys(puzzle: Puzzle, edit screen: Screen) {
   if ui.is_pressed(:char('x')) or ui.is_pressed(:backspace) { play.erase() }
   if ui.is_pressed(:char('c')) { play.clear() }
   if ui.is_pressed(:char('u'), help: "undo") { play.undo() }
+  if ui.is_pressed(:char('h'), help: "hint") { play.take_hint(puzzle) }
+  if ui.is_pressed(:char('f'), help: "finish") { play.finish(puzzle) }
   if ui.is_pressed(:char('o'), help: "odds") { screen.page = :odds }
   if ui.is_pressed(:char('?'), help: "help") { screen.page = :help }
   if ui.is_pressed(:char('q'), help: "quit") { ui.quit() }
@@ -121,9 +123,10 @@ fn standing(law: Law, votes: Votes, flaw: Flaw?) -> (Text, Style) {
 }
 
 const key_guide = [
-  "arrows        move            1 to 9   pick a district",
+  "arrows        move            numbers  pick a district",
   "space, click  paint           x        erase (or right-click)",
   "shift-arrows  paint a trail   u, c     undo, clear the map",
+  "h             take a hint     f        finish the map by lot",
 ]
 
 fn page_dialog(puzzle: Puzzle, page: Page, edit screen: Screen) {

@@ -14,7 +14,7 @@ fn render(edit session: ui.Session, puzzle: Puzzle, edit screen: Screen) -> Fram
 // Returns the map and the text on the screen after these keys are typed.
 fn after(typed: Str) -> (rules.Plan, Text) {
   puzzle = hamlet_puzzle()
-  var screen = Screen { game: Game.new(puzzle) }, session = ui.Session.new((80, 24))
+  var screen = Screen { game: Game.new(puzzle, 1) }, session = ui.Session.new((80, 24))
   _ = render(edit session, puzzle, edit screen)
   session.send_keys(typed)
   text = render(edit session, puzzle, edit screen).text()
@@ -48,6 +48,20 @@ test "a parish is erased, the map is cleared, and both are undone" {
   expect after("\r{shift_right}xcuu").0 == plan_of("11....")
 }
 
+test "hints draw the slyest map a district at a time, and can be undone" {
+  expect after("\rh").1.contains("draws district 1 from her slyest map: a seat for the Rose.")
+  expect after("\rhhh").1.contains("The Rose wins 2 of 3 seats.")
+  expect after("\rhhhh").1.contains("nothing to add")
+  expect after("\rhu").0 == plan_of("......") and not after("\rhu").1.contains("spymaster")
+}
+
+test "the clerks finish a map if it can be finished" {
+  expect after("\r{shift_right}f").1.contains("A legal map!")
+  expect after("\r{shift_right}fu").0 == plan_of("11....")
+  expect after("\r{shift_right}{down} f").1.contains("can't finish")
+  expect after("\rff").1.contains("nothing left to do")
+}
+
 test "a key for a district that the kingdom doesn't have does nothing" {
   expect after("\r24 ").0 == plan_of("2.....")
 }
@@ -65,7 +79,7 @@ test "any play on any screen can be undone to a blank map" (
   choices: List<u8>,
 ) {
   puzzle = puzzles.puzzle_for(model.tiny_kingdom(seed)) else return
-  var screen = Screen { game: Game.new(puzzle), page: none }
+  var screen = Screen { game: Game.new(puzzle, 1), page: none }
   var session = ui.Session.new((size.0 % 100, size.1 % 30))
   for choice in choices.first_items(20) {
     _ = render(edit session, puzzle, edit screen)

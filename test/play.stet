@@ -29,6 +29,11 @@ fn main() {
   wait_for(terminal, edit screen, "Mapmaker!")
   terminal.add("\r ".bytes)
   wait_for(terminal, edit screen, "49 parishes to go")
+  terminal.add("f".bytes)
+  wait_for(terminal, edit screen, "A legal map!")
+  terminal.add("chhhhhhhh".bytes)
+  wait_for(terminal, edit screen, "this is her own map")
+  wait_for(terminal, edit screen, "A legal map!")
   terminal.add("q".bytes)
 
   // Read to the end, since it can't end while the terminal's buffer is full.

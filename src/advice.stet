@@ -1,0 +1,93 @@
+// Help for a player who's stuck: one district of a sly map, or the rest of a legal one.
+import random { Rng }
+import ./atlas { Atlas }
+import ./kingdom { Kingdom }
+import ./rules { District, Plan }
+
+// The player's map, with one district redrawn.
+pub data Hint { plan: Plan, district: District, wins_seat: Bool }
+
+// Copies a district from `target`, a legal map, or returns none if the player has them all. The
+// Rose's seats come first, and then whichever the player has come closest to. A district that's
+// already right is never disturbed, so hints alone will finish the map.
+pub fn hint(realm: Kingdom, plan: Plan, target: Plan) -> Hint? {
+  all = pairings(realm, plan, target)
+  exact = all.filter(pair => pair.is_exact)
+  totals = rules.votes(realm, target)
+  chosen = try all
+    .filter(pair => not exact.any(done => done.clashes_with(pair)))
+    .min_by(pair => (not totals[pair.theirs].elect_rose(), -pair.shared, pair.lost))
+
+  var redrawn = copy plan
+  for parish, edit place in redrawn {
+    if target[parish] == chosen.theirs {
+      place = chosen.ours
+    } else if place == chosen.ours {
+      place = none
+    }
+  }
+
+  Hint { plan: redrawn, district: chosen.ours, wins_seat: totals[chosen.theirs].elect_rose() }
+}
+
+const finishing_tries = 200
+
+// Returns a legal map that keeps the borders drawn so far, or none if there isn't one.
+//
+// The diagram only knows about borders, so two painted parishes that don't touch may be put
+// together or apart against the player's wishes. This tries several maps, and takes the one that
+// repaints the fewest.
+pub fn finish(maps: Atlas, plan: Plan, edit rng: Rng) -> Plan? {
+  fitting = maps.fitting(plan)
+  var candidates = List<Plan>()
+  for _ in 0..finishing_tries {
+    candidates.push(renumbered(maps.kingdom, try maps.random_among(fitting, edit rng), plan))
+  }
+
+  candidates.min_by(candidate => repainted(plan, candidate))
+}
+
+fn repainted(before: Plan, after: Plan) -> Int {
+  var count = 0
+  for parish, place in before { count += Int(place is not none and after[parish] != place) }
+  count
+}
+
+// Gives each district of `target` the number of the player's that it overlaps most.
+fn renumbered(realm: Kingdom, target: Plan, plan: Plan) -> Plan {
+  var matched = List<Pairing>(), numbers = List<District?>.filled(realm.law.districts, none)
+  for pair in pairings(realm, plan, target).sorted_by(pair => -pair.shared) {
+    if matched.any(earlier => earlier.clashes_with(pair)) { continue }
+    matched.push(pair)
+    numbers[pair.theirs] = pair.ours
+  }
+
+  target.map(place => numbers[try place])
+}
+
+// How one of the player's districts compares with one of another map's. `shared` counts the
+// parishes that are in both, and `lost` those that are only in the player's.
+data Pairing { ours: District, theirs: District, shared: Int, lost: Int, is_exact: Bool }
+
+fn Pairing.clashes_with(self, other: Pairing) -> Bool {
+  @ours == other.ours or @theirs == other.theirs
+}
+
+fn pairings(realm: Kingdom, plan: Plan, target: Plan) -> List<Pairing> {
+  var all = List<Pairing>()
+  for ours in 0..realm.law.districts {
+    for theirs in 0..realm.law.districts {
+      var shared = 0, lost = 0, missing = 0
+      for parish, place in plan {
+        (is_ours, is_theirs) = (place == ours, target[parish] == theirs)
+        shared += Int(is_ours and is_theirs)
+        lost += Int(is_ours and not is_theirs)
+        missing += Int(is_theirs and not is_ours)
+      }
+
+      all.push(Pairing { ours, theirs, shared, lost, is_exact: lost == 0 and missing == 0 })
+    }
+  }
+
+  all
+}

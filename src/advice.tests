@@ -1,0 +1,64 @@
+import ./model { plan_of }
+import ./puzzles { hamlet_puzzle, puzzle_for }
+
+fn scribble(realm: Kingdom, edit rng: Rng) -> Plan {
+  var plan = List<District?>()
+  for _ in realm.parishes {
+    plan.push(if rng.chance(0.5) { rng.below(realm.law.districts) } else { none })
+  }
+
+  plan
+}
+
+test "a hint gives a seat for the Rose first, under the number that the player began it with" {
+  expect hint(hamlet_puzzle().maps.kingdom, plan_of("..3.11"), plan_of("112233"))
+    == Hint { plan: plan_of("..3311"), district: 2, wins_seat: true }
+}
+
+test "a hint doesn't wipe out other work while there's a number to spare" {
+  expect hint(hamlet_puzzle().maps.kingdom, plan_of("....1."), plan_of("112233"))?.plan
+    == plan_of("22..1.")
+}
+
+test "from any map, a hint for each district is enough to reach the slyest one" (
+  seed: u32,
+  marks: u32,
+) {
+  realm = model.tiny_kingdom(seed)
+  target = (puzzle_for(realm) else return).survey.slyest
+  var rng = random.new(marks), plan = scribble(realm, edit rng)
+  for _ in 0..realm.law.districts {
+    if hint(realm, plan, target) is some(given) { plan = given.plan }
+  }
+
+  expect hint(realm, plan, target) is none and model.is_legal(realm, plan)
+  expect model.inner_borders(realm, plan) == model.inner_borders(realm, target)
+}
+
+test "finishing keeps the player's numbers" {
+  var rng = random.new(1)
+  expect finish(hamlet_puzzle().maps, plan_of("31...."), edit rng) == plan_of("313122")
+
+  // These two don't touch, and only one of the three legal maps puts them together.
+  strip = puzzle_for(Kingdom.parse("districts 2\npeople 1 to 3\n|1:0|1:0|1:0|1:0|"))
+    else panic("it has maps")
+  expect finish(strip.maps, plan_of("2.2."), edit rng) == plan_of("2221")
+}
+
+test "a finished map is legal and keeps the borders that were drawn" (seed: u32, marks: u32) {
+  realm = model.tiny_kingdom(seed)
+  maps = (puzzle_for(realm) else return).maps
+  var rng = random.new(marks)
+  plan = scribble(realm, edit rng)
+  finished = finish(maps, plan, edit rng) else {
+    expect maps.fitting(plan).total == 0
+    return
+  }
+
+  expect model.is_legal(realm, finished)
+  for (a, b) in realm.borders {
+    expect plan[a] is none
+      or plan[b] is none
+      or (plan[a] == plan[b]) == (finished[a] == finished[b])
+  }
+}
