@@ -56,9 +56,12 @@ test "a finished map is legal and keeps the borders that were drawn" (seed: u32,
   }
 
   expect model.is_legal(realm, finished)
-  for (a, b) in realm.borders {
-    expect plan[a] is none
-      or plan[b] is none
-      or (plan[a] == plan[b]) == (finished[a] == finished[b])
-  }
+  expect model.keeps_borders(realm, plan, finished)
+}
+
+test "finishing adds nothing to a district that's already legal" (seed: u32) {
+  strip = puzzle_for(Kingdom.parse("districts 2\npeople 1 to 3\n|1:0|0:1|0:1|0:1|"))
+    else panic("it has maps")
+  var rng = random.new(seed)
+  expect finish(strip.maps, plan_of("1..."), edit rng) == plan_of("1222")
 }

@@ -4,7 +4,8 @@ import graph
 import random
 import ./budget { Budget, Refusal }
 import ./diagram { Diagram, Level, NodeId }
-import ./kingdom { Kingdom }
+import ./frontier { Decision }
+import ./kingdom { Border, Kingdom }
 import ./rules { District, Plan }
 
 pub type Atlas { pub readonly kingdom: Kingdom, pub readonly diagram: Diagram, all: Selection }
@@ -28,25 +29,31 @@ pub fn Atlas.of(take realm: Kingdom, edit memory: Budget) -> Atlas {
 
   // This also pays for one call of `fitting` at a time.
   memory.spend(2 * Int(built.size) * bytes_per_count)
-  all = select(built, List<District?>.filled(realm.parishes.size, none))
+  all = select(built, _ => none)
   Atlas { kingdom: realm, diagram: built, all }
 }
 
-// Returns the legal maps that agree with an unfinished one, on each border that has a district on
-// both sides.
+// Returns the legal maps that keep the borders drawn on an unfinished one. A border is drawn if
+// both of its parishes are painted, or if it's the edge of a district that's already legal.
 pub fn Atlas.fitting(self, plan: Plan) -> Selection {
-  select(@diagram, plan) catch _ { panic("some of the maps can't outnumber all of them") }
+  flaws = rules.flaws(@kingdom, plan)
+  select(@diagram, ((a, b)) => match (plan[a], plan[b]) {
+    (some(first), some(second)) => if first == second { :join } else { :cut }
+    (some(district), none) | (none, some(district)) if flaws[district] is none => :cut
+    else => none
+  }) catch _ {
+    panic("some of the maps can't outnumber all of them")
+  }
 }
 
-fn select(maps: Diagram, plan: [District?]) -> Selection {
+fn select(maps: Diagram, required: fn(Border) -> Decision?) -> Selection {
   var counts = List.filled(maps.size, 0), gates = List<Gate>(), lowest = diagram.reject
   counts[diagram.accept] = 1
   for level in reverse maps.levels {
-    (a, b) = (plan[level.border.0], plan[level.border.1])
-    is_drawn = a is not none and b is not none
+    decision = required(level.border)
     gate = Gate {
-      cut: if is_drawn and a == b { shut } else { lowest },
-      join: if is_drawn and a != b { shut } else { lowest },
+      cut: if decision == :join { shut } else { lowest },
+      join: if decision == :cut { shut } else { lowest },
     }
 
     first = Int(level.first)

@@ -47,22 +47,16 @@ test "a count just under 2^63 is exact, and one just over is refused" {
   expect atlas_of(empty_strip(889)) fails Refusal.too_many_maps
 }
 
-fn agree(realm: Kingdom, sketch: Plan, plan: Plan) -> Bool {
-  realm.borders.all(((a, b)) => {
-    sketch[a] is none or sketch[b] is none or (sketch[a] == sketch[b]) == (plan[a] == plan[b])
-  })
-}
-
 test "the maps that fit an unfinished one are those that keep its borders" (seed: u32, marks: u32) {
   realm = model.tiny_kingdom(seed)
   var rng = random.new(marks), sketch = List<District?>()
   for _ in realm.parishes {
-    sketch.push(if rng.chance(0.5) { rng.below(2) } else { none })
+    sketch.push(if rng.chance(0.5) { rng.below(min(2, realm.law.districts)) } else { none })
   }
 
   atlas = atlas_of(realm)
   fitting = atlas.fitting(sketch)
-  expected = model.legal_plans(realm).filter(plan => agree(realm, sketch, plan))
+  expected = model.legal_plans(realm).filter(plan => model.keeps_borders(realm, sketch, plan))
   expect fitting.total == expected.size
   expect Set.of(List.filled_by(fitting.total, rank => atlas.map_at(fitting, rank)))
     == Set.of(expected)

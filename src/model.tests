@@ -69,15 +69,33 @@ fn members(realm: Kingdom, plan: Plan, district: Int) -> List<Parish> {
   found
 }
 
+fn is_legal_district(realm: Kingdom, plan: Plan, district: Int) -> Bool {
+  found = members(realm, plan, district)
+  people = found.sum(parish => Int(parish.roses + parish.thistles))
+  realm.law.fewest <= people <= realm.law.most and is_connected(found)
+}
+
 pub fn is_legal(realm: Kingdom, plan: Plan) -> Bool {
   for district in 0..realm.law.districts {
-    found = members(realm, plan, district)
-    people = found.sum(parish => Int(parish.roses + parish.thistles))
-    if people < realm.law.fewest or people > realm.law.most { return false }
-    if not is_connected(found) { return false }
+    if not is_legal_district(realm, plan, district) { return false }
   }
 
   not plan.has(none)
+}
+
+// Returns whether a whole map agrees with an unfinished one wherever two painted parishes meet, and
+// all around each district that's already legal.
+pub fn keeps_borders(realm: Kingdom, sketch: Plan, plan: Plan) -> Bool {
+  for a, place in sketch {
+    district = place else continue
+    for b, other in sketch {
+      if not touch(realm.parishes[a], realm.parishes[b]) { continue }
+      if other is none and not is_legal_district(realm, sketch, district) { continue }
+      if (place == other) != (plan[a] == plan[b]) { return false }
+    }
+  }
+
+  true
 }
 
 pub fn seats(realm: Kingdom, plan: Plan) -> Int {
