@@ -30,12 +30,16 @@ pub type Diagram {
 const bytes_per_node = 8
 const bytes_per_id = 4
 
+// For each parish and border, this covers the route and the lists that have an item for each step.
+const bytes_per_place = 256
+
 // A state that needs a node, by its position in its group.
 type Fork { state: u32, node: Node }
 
 const bytes_per_fork = 12
 
 pub fn Diagram.of(realm: Kingdom, edit memory: Budget) -> Diagram {
+  memory.spend((realm.parishes.size + realm.borders.size) * bytes_per_place)
   chosen = route.choose(realm) else fail Refusal.frontier_too_wide
   Diagram.along(realm, chosen.steps, edit memory)
 }

@@ -47,10 +47,10 @@ test "the diagram is fully reduced" {
   }
 }
 
-test "only the nodes are still paid for at the end" {
+test "only the nodes and the 16 parishes and 24 borders are still paid for at the end" {
   var memory = Budget.new(1 << 30)
   diagram = Diagram.of(model.grid(4, 4, 4), edit memory)
-  expect memory.used == (Int(diagram.size) - 2) * bytes_per_node
+  expect memory.used == (Int(diagram.size) - 2) * bytes_per_node + 40 * bytes_per_place
 }
 
 test "a kingdom that's too wide is refused" {

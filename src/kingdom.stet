@@ -161,15 +161,16 @@ fn read_voters(cell: Str) -> (u32, u32)? {
 
 // Returns the drawing that `parse` reads.
 pub fn Kingdom.drawing(self) -> Text {
-  var text = "districts {@law.districts}\npeople {@law.fewest} to {@law.most}\n"
-  for row in 0..@rows() {
-    var line = ""
-    for parish in @parishes.filter(parish => parish.row == row).sorted_by(parish => parish.left) {
-      if line.is_empty() { line = " ".repeat(parish.left) + "|" }
-      if line.size <= parish.left { line += "~".repeat(parish.left - line.size) + "|" }
-      line += "{parish.roses}:{parish.thistles}".pad_end(parish.right - parish.left - 1) + "|"
-    }
+  var lines = List.filled(@rows(), Text())
+  for parish in @parishes.sorted_by(parish => parish.left) {
+    edit line = lines[parish.row]
+    if line.is_empty() { line = " ".repeat(parish.left) + "|" }
+    if line.size <= parish.left { line += "~".repeat(parish.left - line.size) + "|" }
+    line += "{parish.roses}:{parish.thistles}".pad_end(parish.right - parish.left - 1) + "|"
+  }
 
+  var text = "districts {@law.districts}\npeople {@law.fewest} to {@law.most}\n"
+  for line in lines {
     text += if line.is_empty() { "|~|\n" } else { line + "\n" }
   }
 

@@ -46,21 +46,27 @@ pub fn along(parish_count: Size, borders: [Border]) -> Route? {
 
 // Sweeps a line over the kingdom in many ways, and returns the cheapest route that fits.
 pub fn choose(kingdom: Kingdom) -> Route? {
-  var routes = List<Route?>()
-  routes.push(sweep(kingdom, parish => (parish.row, parish.left)))
-  routes.push(sweep(kingdom, parish => (parish.row, -parish.left)))
+  var best: Route? = none
+  keep_cheaper(edit best, sweep(kingdom, parish => (parish.row, parish.left)))
+  keep_cheaper(edit best, sweep(kingdom, parish => (parish.row, -parish.left)))
 
   // From the west, a line meets a parish at its west wall, its middle or its east wall. The slant
   // is how many columns the line leans by in each row.
   for slant in -6..=6 {
     for weight in 0..=2 {
-      routes.push(sweep(kingdom, parish => {
+      keep_cheaper(edit best, sweep(kingdom, parish => {
         (weight * parish.left + (2 - weight) * parish.right + 2 * slant * parish.row, parish.row)
       }))
     }
   }
 
-  routes.filter_map(route => route).min_by(route => route.cost)
+  best
+}
+
+fn keep_cheaper(edit best: Route?, take other: Route?) {
+  cost = other?.cost else return
+  if best?.cost is some(lowest) and lowest <= cost { return }
+  best = other
 }
 
 // Visits the parishes in the order of their keys, and decides each one's borders with those before.
