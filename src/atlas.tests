@@ -1,3 +1,4 @@
+import ./invent
 import ./model
 
 fn atlas_of(realm: Kingdom) -> Atlas {
@@ -12,6 +13,32 @@ test "the numbered maps are those of plain enumeration, each once" (seed: u32) {
   expect atlas.total() == expected.size
   expect Set.of(List.filled_by(atlas.total(), rank => atlas.map_at(atlas.all, rank)))
     == Set.of(expected)
+}
+
+test "so are those of a larger kingdom, which rings a lake" {
+  realm = Kingdom.parse("""
+    districts 3
+    people 4 to 9
+    |1:1|2:1  |0:1|
+    |1:0|~~~|0:2|1:0|
+      |2:0|1:2|0:1|
+    |0:2    |1:0  |
+    """)
+  atlas = atlas_of(realm)
+  expected = model.legal_plans(realm)
+  expect atlas.total() == expected.size and expected.size > 20
+  expect Set.of(List.filled_by(atlas.total(), rank => atlas.map_at(atlas.all, rank)))
+    == Set.of(expected)
+}
+
+test "random maps of an invented kingdom's first three rows are legal" {
+  parishes = invent.kingdom_for(1).parishes.filter(parish => parish.row < 3)
+  realm = Kingdom.new(kingdom.Law { districts: 4, fewest: 13, most: 17 }, parishes)
+  atlas = atlas_of(realm)
+  var rng = random.new(1)
+  for _ in 0..500 {
+    expect atlas.random_map(edit rng) is some(plan) and model.is_legal(realm, plan)
+  }
 }
 
 // These are the published numbers, which are A172477 in the OEIS.
