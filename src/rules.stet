@@ -1,7 +1,7 @@
 // What makes a map legal, and who wins its seats. This judges one map at a time, in the plain way,
 // and knows nothing of the diagram.
 import graph
-import ./kingdom { Kingdom, Law, max_districts }
+import ./kingdom { Kingdom, Law, Parish, max_districts }
 
 // Districts are numbered from 0, and shown to the player from 1.
 pub type District = Int where 0 <= it < max_districts
@@ -16,12 +16,44 @@ pub fn Votes.people(self) -> Int { @roses + @thistles }
 // A tie wins the seat for nobody.
 pub fn Votes.elect_rose(self) -> Bool { @roses > @thistles }
 
+// The Rose's voters in one district, among the first `count` parishes.
+spec fn roses_in(parishes: [Parish], plan: [District?], district: Int, count: Int) -> Int {
+  if count <= 0 or count > min(parishes.size, plan.size) { return 0 }
+  is_inside = plan[count - 1] is some(place) and place == district
+  roses_in(parishes, plan, district, count - 1)
+    + if is_inside { Int(parishes[count - 1].roses) } else { 0 }
+}
+
+spec fn thistles_in(parishes: [Parish], plan: [District?], district: Int, count: Int) -> Int {
+  if count <= 0 or count > min(parishes.size, plan.size) { return 0 }
+  is_inside = plan[count - 1] is some(place) and place == district
+  thistles_in(parishes, plan, district, count - 1)
+    + if is_inside { Int(parishes[count - 1].thistles) } else { 0 }
+}
+
 // Returns the votes in each of the law's districts.
 pub fn votes(kingdom: Kingdom, plan: [District?]) -> List<Votes> {
   require plan.size == kingdom.parishes.size
+  claim result.size == kingdom.law.districts
+  claim every d in 0..result.size {
+    result[d].roses == roses_in(kingdom.parishes, plan, d, plan.size)
+  }
+
+  claim every d in 0..result.size {
+    result[d].thistles == thistles_in(kingdom.parishes, plan, d, plan.size)
+  }
 
   var totals = List.filled(kingdom.law.districts, Votes {})
   for number, parish in kingdom.parishes {
+    invariant totals.size == kingdom.law.districts
+    invariant every d in 0..totals.size {
+      totals[d].roses == roses_in(kingdom.parishes, plan, d, number)
+    }
+
+    invariant every d in 0..totals.size {
+      totals[d].thistles == thistles_in(kingdom.parishes, plan, d, number)
+    }
+
     if plan[number] is some(district) {
       totals[district].roses += parish.roses
       totals[district].thistles += parish.thistles
@@ -70,5 +102,16 @@ pub fn flaws(kingdom: Kingdom, plan: [District?]) -> List<Flaw?> {
 }
 
 pub fn is_legal(kingdom: Kingdom, plan: [District?]) -> Bool {
+  // No legal map leaves a parish out, or has a district with too few people or too many.
+  claim if result { not plan.has(none) }
+  claim if result {
+    every d in 0..kingdom.law.districts {
+      kingdom.law.fewest
+        <= roses_in(kingdom.parishes, plan, d, plan.size)
+          + thistles_in(kingdom.parishes, plan, d, plan.size)
+        <= kingdom.law.most
+    }
+  }
+
   plan.all(place => place is not none) and flaws(kingdom, plan).all(found => found is none)
 }

@@ -60,6 +60,12 @@ pub fn Survey.slyness(self, seats: Size) -> Slyness {
   Slyness { matched: @at_least(seats), samples: @samples() }
 }
 
+pub proof fn more_seats_are_no_less_sly(survey: Survey, fewer: Size, more: Size) {
+  require fewer <= more
+  claim survey.slyness(more).matched <= survey.slyness(fewer).matched
+  claim survey.slyness(more).samples == survey.slyness(fewer).samples
+}
+
 // A rank is earned by a map that's matched by no more than one random map in `rarity`.
 table Rank   | rarity: Int | title: Str {
   clerk      | 1           | "Honest Clerk"
