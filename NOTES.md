@@ -13,3 +13,21 @@
 5. My map is scored if it's legal, and only then. Winning more seats never makes it less sly.
 6. An invented kingdom has forty to fifty parishes and billions of maps, and is ready in seconds.
 7. I can take back any change to my map, even a hint.
+
+## Other rules
+- Two maps that differ only in how their districts are numbered are the same map.
+- Parishes that meet only at a corner don't border each other. An island is never in the same
+  district as the mainland.
+- A kingdom has 1 to 9 districts, since each has a number key. A parish may have nobody in it.
+- A border counts as drawn if both of its parishes are painted, or if it's the edge of a district
+  that's already legal.
+- Finishing a map keeps its drawn borders, but may renumber painted parishes that don't touch.
+- A hint may take parishes from the player's other districts, and costs nothing. It comes from the
+  best map in the sample, which may not be the best that there is.
+- The seed fixes the random maps as well as the kingdom. Without `--seed`, a kingdom from a file gets
+  new ones each time.
+- A title is never higher than the sample can justify, so a small `--samples` caps it.
+- A kingdom with no legal maps can be shown and counted. `play` and `odds` refuse it.
+- The memory budget covers the diagram and building it, but not the kingdom as it's read from a file.
+  Each step is charged for its worst case, so a kingdom that would just have fitted may be refused.
+- A game isn't saved. Quitting prints the verdict.

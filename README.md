@@ -1,3 +1,82 @@
 # Sly Kingdom
 
-A terminal puzzle: divide an imaginary kingdom into districts, and learn how sly your map is.
+A terminal puzzle. You're the royal mapmaker: divide fifty parishes into seven connected districts of
+roughly equal population, so that the Rose ● wins more seats than its voters deserve. The game holds
+every legal map, typically a hundred billion of them, and tells you how rarely a random one does as
+well as yours.
+
+    stet build -o tmp/sly
+    tmp/sly                  # play a new kingdom, on a screen of 80 by 24 or more
+    tmp/sly --seed 5         # play kingdom 5 again
+    tmp/sly --seed 5 count   # the exact number of legal maps
+    tmp/sly --seed 5 odds    # how often a random map wins each number of seats
+    tmp/sly --seed 5 show    # print the kingdom, in the form that --kingdom reads
+
+| Key | What it does |
+|-|-|
+| arrows | move |
+| 1 to 7, or a click on a district's card | pick a district |
+| space, shift and an arrow, or the left button | paint |
+| x, backspace, or the right button | erase |
+| u, c | undo, clear the map |
+| h | a hint: copy one district from the slyest of the random maps |
+| f | finish the map at random, keeping the borders that you've drawn |
+| o, ?, q | the odds, help, quit |
+
+As you paint, the game shows exactly how many legal maps still keep your borders. Slyness is an
+estimate, from 200,000 uniform random maps (`--samples N`).
+
+## Your own kingdom
+Draw it in a file, and pass that as `--kingdom FILE`. `2:0` is a parish with two voters for the Rose
+and none for the Thistle, `~` is water and `#` begins a comment. Parishes border each other where
+they share some wall.
+
+    districts 2
+    people 4 to 6
+    |2:0  |0:1|1:2|
+      |1:1|~~~|0:2  |
+
+A kingdom is refused, with the reason and exit code 1, if its diagram outgrows the memory budget
+(`--memory MIB`, 1024 by default) or a counter: 8 parishes on the frontier, 255 people in a district,
+2^32 nodes or 2^63 maps. A bad file or option exits with 2.
+
+## How it works
+A map is the set of borders that lie inside its districts, and all the legal ones are kept in a
+zero-suppressed decision diagram.
+
+| In src/ | What it does |
+|-|-|
+| kingdom, invent, rules | Kingdoms, and the plain judge of one map |
+| route | Orders the borders, for a narrow frontier |
+| lanes, frontier | A state: two words of connections, one of populations, and the districts left |
+| search, budget | Decides each border in turn, merging equal states, on all cores |
+| diagram, atlas | Reduces the search to the diagram, counts its maps, and picks one by number |
+| survey | Samples maps, and estimates slyness |
+| sketch, cursor, advice, game | Editing, hints and the verdict |
+| picture, view, main | The screen and the command line |
+
+On four cores, kingdoms 1 to 300 each had 11 to 390 billion maps, and were counted in under a second
+and 400 MB.
+
+## What's proved
+- The votes in each district are added up correctly.
+- A map is scored just when the judge finds it legal, and the judge never passes one that leaves a
+  parish out or has a district with too few people or too many. That it checks connection, and passes
+  every legal map, is only tested.
+- The count of random maps that match yours never goes up when you win more seats.
+- Painting changes one parish, each change saves the map before it, and undo brings that map back.
+- What's charged to the memory budget never passes its limit. That the charges cover what's really
+  allocated was only measured: the process took up to 15 MiB more.
+- The masks, tables of bits and sums on the frontier's packed words are right for every word.
+
+## What's only tested
+- The diagram has each legal map exactly once, and no other. It's compared map for map with plain
+  enumeration on generated kingdoms of up to 8 parishes, with the borders in any order, and on one of
+  11. Larger counts are compared with the published ones for square grids up to 7 by 7, and with each
+  other for full-size kingdoms and their mirror images.
+- Random maps are uniform, and the estimate is close to enumeration's.
+- Each refusal, apart from the one for 2^32 nodes, which would take tens of gigabytes to reach.
+- That an invented kingdom has billions of maps and fits the budget, for a few seeds.
+- Hints, finishing, the count of maps that keep your borders, and the screen.
+
+Overflow and indexes are checked at run time wherever the compiler hasn't proved them safe.

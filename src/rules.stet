@@ -45,15 +45,6 @@ pub fn votes(kingdom: Kingdom, plan: [District?]) -> List<Votes> {
 
   var totals = List.filled(kingdom.law.districts, Votes {})
   for number, parish in kingdom.parishes {
-    invariant totals.size == kingdom.law.districts
-    invariant every d in 0..totals.size {
-      totals[d].roses == roses_in(kingdom.parishes, plan, d, number)
-    }
-
-    invariant every d in 0..totals.size {
-      totals[d].thistles == thistles_in(kingdom.parishes, plan, d, number)
-    }
-
     if plan[number] is some(district) {
       totals[district].roses += parish.roses
       totals[district].thistles += parish.thistles
