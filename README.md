@@ -59,7 +59,7 @@ On four cores, kingdoms 1 to 300 each had 11 to 390 billion maps, and were count
 and 400 MB.
 
 ## What's proved
-- The votes in each district are added up correctly.
+- The votes in each district are added up correctly. Who wins each seat is only tested.
 - A map is scored just when the judge finds it legal, and the judge never passes one that leaves a
   parish out or has a district with too few people or too many. That it checks connection, and passes
   every legal map, is only tested.
@@ -67,7 +67,7 @@ and 400 MB.
 - Painting changes one parish, each change saves the map before it, and undo brings that map back.
 - What's charged to the memory budget never passes its limit. That the charges cover what's really
   allocated was only measured: the process took up to 15 MiB more.
-- The masks, tables of bits and sums on the frontier's packed words are right for every word.
+- The bit tricks in src/lanes.stet are right for every word. The search that uses them is only tested.
 
 ## What's only tested
 - The diagram has each legal map exactly once, and no other. It's compared map for map with plain

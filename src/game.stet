@@ -16,6 +16,10 @@ pub data Score { seats: Size, slyness: Slyness }
 // Only a legal map has a score.
 pub fn Puzzle.score(self, plan: Plan) -> Score? {
   claim (result is not none) == rules.is_legal(@maps.kingdom, plan)
+  claim if result is some(score) {
+    score.seats == rules.seats(@maps.kingdom, plan)
+      and score.slyness == @survey.slyness(score.seats)
+  }
 
   if not rules.is_legal(@maps.kingdom, plan) { return none }
   seats = rules.seats(@maps.kingdom, plan)
