@@ -1,5 +1,6 @@
 import ./invent
 import ./model
+import ./plain
 
 fn atlas_of(realm: Kingdom) -> Atlas {
   var memory = Budget.new(1 << 30)
@@ -29,6 +30,15 @@ test "so are those of a larger kingdom, which rings a lake" {
   expect atlas.total() == expected.size and expected.size > 20
   expect Set.of(List.filled_by(atlas.total(), rank => atlas.map_at(atlas.all, rank)))
     == Set.of(expected)
+}
+
+test "each map has the number that the plain diagram gives it" (seed: u32) {
+  realm = plain.any_kingdom(seed)
+  (atlas, expected) = (atlas_of(realm), plain.Diagram.of(realm))
+  expect atlas.total() == expected.total() and Int(atlas.diagram.size) == expected.size()
+  for rank in 0..atlas.total() by 1 + atlas.total() / 50 {
+    expect atlas.map_at(atlas.all, rank) == expected.map_at(rank)
+  }
 }
 
 test "random maps of an invented kingdom's first three rows are legal" {

@@ -1,6 +1,7 @@
 import ./budget { Budget }
 import ./kingdom { Kingdom }
 import ./model
+import ./plain
 
 fn surveyed(realm: Kingdom, samples: SampleCount, seed: u64 = 1) -> Survey? {
   var memory = Budget.new(1 << 30)
@@ -33,6 +34,12 @@ test "it draws as many maps as it's asked to, and keeps a legal one of the best"
 
   expect survey.samples() == Int(extra) + 1
   expect model.is_legal(realm, survey.slyest) and model.seats(realm, survey.slyest) == survey.best()
+}
+
+test "a seed gives the maps that the plain diagram gives" (seed: u32, extra: u8) {
+  realm = plain.any_kingdom(seed)
+  survey = surveyed(realm, Int(extra) + 1, seed) else return
+  expect (survey.tally, survey.slyest) == plain.Diagram.of(realm).survey(Int(extra) + 1, seed)
 }
 
 fn odds_of(matched: Int) -> Text { Slyness { matched, samples: 200_000 }.odds() }
