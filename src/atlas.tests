@@ -12,8 +12,7 @@ test "the numbered maps are those of plain enumeration, each once" (seed: u32) {
   atlas = atlas_of(realm)
   expected = model.legal_plans(realm)
   expect atlas.total() == expected.size
-  expect Set.of(List.filled_by(atlas.total(), rank => atlas.map_at(atlas.all, rank)))
-    == Set.of(expected)
+  expect Set.of(List.filled_by(atlas.total(), rank => atlas.map_at(rank))) == Set.of(expected)
 }
 
 test "so are those of a larger kingdom, which rings a lake" {
@@ -28,16 +27,15 @@ test "so are those of a larger kingdom, which rings a lake" {
   atlas = atlas_of(realm)
   expected = model.legal_plans(realm)
   expect atlas.total() == expected.size and expected.size > 20
-  expect Set.of(List.filled_by(atlas.total(), rank => atlas.map_at(atlas.all, rank)))
-    == Set.of(expected)
+  expect Set.of(List.filled_by(atlas.total(), rank => atlas.map_at(rank))) == Set.of(expected)
 }
 
 test "each map has the number that the plain diagram gives it" (seed: u32) {
   realm = plain.any_kingdom(seed)
   (atlas, expected) = (atlas_of(realm), plain.Diagram.of(realm))
-  expect atlas.total() == expected.total() and Int(atlas.diagram.size) == expected.size()
+  expect atlas.total() == expected.total()
   for rank in 0..atlas.total() by 1 + atlas.total() / 50 {
-    expect atlas.map_at(atlas.all, rank) == expected.map_at(rank)
+    expect atlas.map_at(rank) == expected.map_at(rank)
   }
 }
 
@@ -80,8 +78,8 @@ fn empty_strip(parishes: Int) -> Kingdom {
 test "a count just under 2^63 is exact, and one just over is refused" {
   atlas = atlas_of(empty_strip(888))
   expect atlas.total() == 9_207_044_098_280_898_870  // 887 choose 8
-  expect rules.is_legal(atlas.kingdom, atlas.map_at(atlas.all, atlas.total() - 1))
-  expect atlas_of(empty_strip(889)) fails Refusal.too_many_maps
+  expect rules.is_legal(atlas.kingdom, atlas.map_at(atlas.total() - 1))
+  expect atlas_of(empty_strip(889)) fails budget.Refusal.too_many_maps
 }
 
 test "the maps that fit an unfinished one are those that keep its borders" (seed: u32, marks: u32) {
@@ -95,8 +93,16 @@ test "the maps that fit an unfinished one are those that keep its borders" (seed
   fitting = atlas.fitting(sketch)
   expected = model.legal_plans(realm).filter(plan => model.keeps_borders(realm, sketch, plan))
   expect fitting.total == expected.size
-  expect Set.of(List.filled_by(fitting.total, rank => atlas.map_at(fitting, rank)))
+  expect Set.of(List.filled_by(fitting.total, rank => atlas.map_among(fitting, rank)))
     == Set.of(expected)
+}
+
+test "a border is kept however far it is from the nearest choice" {
+  atlas = atlas_of(model.grid(1, 100, 2))
+  var plan = List<District?>.filled(100, none)
+  parish = each(0..99)
+  (plan[parish], plan[parish + 1]) = (0, 1)
+  expect atlas.fitting(plan).total == Int(parish == 49)
 }
 
 test "a whole legal map fits only itself, and an illegal one fits nothing" {

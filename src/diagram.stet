@@ -1,157 +1,140 @@
 // Every legal map of a kingdom, as a zero-suppressed decision diagram.
 //
 // A map is the set of borders that lie inside its districts. Each node asks about one border, and a
-// path from the root to `accept` is a map. A border that the path skips is cut.
-import parallel
+// path from the root past the last level is a map. A border that the path skips is cut.
+//
+// Two nodes in three would offer no choice, since no map below them cuts their border. Those take
+// no room: each is just a bit in the arcs that run through it.
 import ./budget { Budget, Refusal }
-import ./kingdom { Border, Kingdom }
-import ./route { Step }
-import ./search { Exit, Group, Layer, Search }
+import ./kingdom { Border }
 
-// Nodes are numbered from the last level up, so a node's children have smaller ids than it has.
+// The way from one level to the next node that's stored. The highest bit of `path` says how many
+// levels down that is, and each bit below it says whether the border that far down is joined.
+pub data Arc { path: u32, node: NodeId }
+
+pub const dead_end = Arc { path: 0, node: 0 }
+
+// No arc passes this many levels.
+pub const reach = 32
+
+pub inline fn Arc.length(self) -> Int { reach - 1 - @path.leading_zeros() }
+
+// Returns the rest of an arc, once it has passed some levels.
+pub inline fn Arc.after(self, levels: Int) -> Arc { Arc { path: @path >> levels, node: @node } }
+
+// Returns the start of an arc, as far as a node that's some levels down.
+pub inline fn Arc.ending_at(self, levels: Int, node: NodeId) -> Arc {
+  end = u32(1) << levels
+  Arc { path: (@path & (end - 1)) | end, node }
+}
+
+pub inline fn Arc.bits(self) -> u64 { (u64(@node) << 32) | u64(@path) }
+
+// `cutting` counts the maps that take the `cut` arc. Both arcs start at the node's own level.
+pub data Node { cutting: Int, cut: Arc, join: Arc }
+
+// A node's page, and its place there. Pages needn't be full, so that each core can fill its own.
 pub type NodeId = u32
 
-pub const reject: NodeId = 0
-pub const accept: NodeId = 1
+pub const page_size = 1 << 12
 
-pub data Node { cut: NodeId, join: NodeId }
-
-// The nodes that ask about one border. `nodes[i]` has the id `first + i`.
-pub data Level { border: Border, first: NodeId, nodes: List<Node> }
-
-// It's fully reduced: no node's `join` is `reject`, and no two nodes of a level are equal. `size`
-// counts the ids, including those of `reject` and `accept`.
-pub type Diagram {
-  pub readonly levels: List<Level>,
-  pub readonly root: NodeId,
-  pub readonly size: NodeId,
+pub inline fn item<T>(pages: [List<T>], id: NodeId) -> read T {
+  pages[id / page_size][id % page_size]
 }
 
-const bytes_per_node = 8
-const bytes_per_id = 4
+// The nodes that ask about one border.
+pub data Level { border: Border, pages: List<List<Node>> }
 
-// For each parish and border, this covers the route and the lists that have an item for each step.
-const bytes_per_place = 256
+pub fn Level.size(self) -> Int { @pages.sum(page => page.size) }
 
-// A state that needs a node, by its position in its group.
-type Fork { state: u32, node: Node }
+// `total` is the number of maps.
+pub data Diagram { levels: List<Level>, root: Arc, total: Int }
 
-const bytes_per_fork = 12
-
-pub fn Diagram.of(realm: Kingdom, edit memory: Budget) -> Diagram {
-  memory.spend((realm.parishes.size + realm.borders.size) * bytes_per_place)
-  chosen = route.choose(realm) else fail Refusal.frontier_too_wide
-  Diagram.along(realm, chosen.steps, edit memory)
-}
-
-// Reduces the search from its last layer up, and frees each layer once it's done with.
-pub fn Diagram.along(realm: Kingdom, steps: [Step], edit memory: Budget) -> Diagram {
-  Search { layers: found, is_complete } = take search.explore(realm, steps, edit memory)
-  var layers = found, levels = List<Level>(), size = accept + 1
-
-  // For each group of the layer below, the node that each link to it stands for.
-  var below =
-    is_complete.map(is_map => List.filled_by(2, link => NodeId(Int(link == 1 and is_map))))
-  memory.spend(id_bytes(below))
-  while layers.pop() is some(layer) {
-    // At worst, each state needs a node of its own.
-    states = layer.groups.sum(group => Int(group.size))
-    scratch_bytes = (states + layer.groups.size) * (bytes_per_id + bytes_per_fork)
-    memory.spend(scratch_bytes)
-    resolved = parallel.map(layer.groups, group => resolve(layer, group, below))
-    memory.refund(id_bytes(below))
-
-    var level = Level { border: steps[layers.size].border, first: size, nodes: [] }
-    below = level.share_nodes(resolved, edit memory)
-    memory.refund(scratch_bytes + layer.bytes())
-    memory.spend(id_bytes(below))
-    size += u32(level.nodes.size)
-    levels.push(level)
-  }
-
-  memory.refund(id_bytes(below))
-  levels.reverse()
-  Diagram { levels, root: if below.is_empty() { reject } else { below[0][1] }, size }
-}
-
-fn id_bytes(groups: [List<NodeId>]) -> Size { groups.sum(ids => ids.size * bytes_per_id) }
-
-// What each link to a group stands for. The entries for its forks have yet to be filled in.
-type Resolved { ids: List<NodeId>, forks: List<Fork> }
-
-// A state from which no map joins the border needs no node. That's the zero suppression, and it
-// also removes the states that lead to no map at all, which are most of them.
-fn resolve(layer: Layer, group: Group, below: [List<NodeId>]) -> Resolved {
-  var ids = List.filled(Int(group.size) + 1, reject), forks = List<Fork>()
-  each_child(layer, group.size, group.cut, below, (state, cut) => { ids[state + 1] = cut })
-  each_child(layer, group.size, group.join, below, (state, join) => {
-    if join != reject {
-      forks.push(Fork { state: u32(state), node: Node { cut: ids[state + 1], join } })
-    }
-  })
-
-  forks.shrink_to_fit()
-  Resolved { ids, forks }
-}
-
-inline fn each_child(
-  layer: Layer,
-  size: u32,
-  exit: Exit?,
-  below: [List<NodeId>],
-  visit: fn(Int, NodeId),
-) {
-  Exit { group, start } = exit else return
-  ids = below[group][..]
-  for state, link in layer.links[start..start + size] { visit(state, ids[link]) }
-}
-
-// Gives each fork a node, with one node for all that are equal, and returns the finished ids.
-fn Level.share_nodes(
-  edit self,
-  take groups: List<Resolved>,
-  edit memory: Budget,
-) -> List<List<NodeId>> {
-  forks = groups.sum(group => group.forks.size)
-  if forks > NodeId.max_value() - @first { fail Refusal.too_many_nodes }
-  scratch_bytes = search.table_size(forks) * bytes_per_id + forks * bytes_per_node
-  memory.spend(scratch_bytes)
-
-  var table = List.filled(search.table_size(forks), reject), finished = List<List<NodeId>>()
-  @nodes.reserve_exact(forks)
-  for group in take groups {
-    var ids = take group.ids
-    for i, fork in group.forks {
-      if group.forks.get(i + prefetch_distance) is some(later) {
-        table.prefetch(home(table, later.node))
-      }
-
-      ids[fork.state + 1] = @find_or_add(edit table, fork.node)
+// Returns the borders that the map with this number joins. At each node, the maps that cut its
+// border come before those that join it, and `cutting` says how many of those are to be counted.
+pub fn Diagram.joins_at(self, rank: Int, cutting: fn(Int, Node) -> Int) -> List<Border> {
+  var arc = @root, rest = rank, joins = List<Border>()
+  for depth, level in @levels {
+    if arc.length() == 0 {
+      node = item(level.pages, arc.node)
+      before = cutting(depth, node)
+      (arc, rest) = if rest < before { (node.cut, rest) } else { (node.join, rest - before) }
     }
 
-    finished.push(ids)
+    if arc.path & 1 == 1 { joins.push(level.border) }
+    arc = arc.after(1)
   }
 
-  @nodes.shrink_to_fit()
-  memory.refund(scratch_bytes)
-  memory.spend(@nodes.size * bytes_per_node)
-  finished
+  joins
 }
 
-const prefetch_distance = 16
-
-inline fn home(table: [NodeId], node: Node) -> Int {
-  search.home_slot((u64(node.cut) << 32) | u64(node.join), table.size)
+// Numbers the nodes of the fully reduced diagram, in which none is just a bit and no two are equal.
+// The numbers 0 and 1 are for its two ends.
+type Register {
+  // For each level, the number of each stored node, and that of each pair of children.
+  stored: List<List<List<u32>>>,
+  known: List<Map<(u32, u32), u32>>,
+  size: u32 = 2,
 }
 
-inline fn Level.find_or_add(edit self, edit table: [NodeId], node: Node) -> NodeId {
-  var slot = home(table, node)
-  while table[slot] != reject {
-    if @nodes[table[slot] - @first] == node { return table[slot] }
-    slot = (slot + 1) & (table.size - 1)
+const bytes_per_number = 4
+const bytes_per_entry = 40
+
+// Returns how many nodes the diagram has when it's fully reduced, counting its two ends.
+pub fn Diagram.reduced_size(self, edit memory: Budget) -> Int {
+  var register = Register {
+    stored: List.filled(@levels.size, []),
+    known: List.filled(@levels.size, Map()),
   }
 
-  table[slot] = @first + u32(@nodes.size)
-  @nodes.push(node)
-  table[slot]
+  for depth, level in reverse @levels {
+    for page in level.pages {
+      // At worst, each bit of an arc is a new node.
+      bits = page.sum(node => node.cut.path.count_ones() + node.join.path.count_ones())
+      memory.spend(page.size * bytes_per_number + bits * bytes_per_entry)
+      before = register.size
+      var numbers = List<u32>()
+      numbers.reserve_exact(page.size)
+      for node in page { numbers.push(register.number_node(depth, node)) }
+      register.stored[depth].push(numbers)
+      memory.refund((bits - Int(register.size - before)) * bytes_per_entry)
+    }
+
+    if depth + reach < @levels.size { register.forget(depth + reach, edit memory) }
+  }
+
+  memory.spend(reach * bytes_per_entry)
+  _ = register.number_arc(0, @root, 0)
+  register.size
+}
+
+fn Register.number_node(edit self, depth: Int, node: Node) -> u32 {
+  (cut, join) = (@number_arc(depth, node.cut, 1), @number_arc(depth, node.join, 1))
+  if join == 0 { cut } else { @number(depth, cut, join) }
+}
+
+// Returns the number of the first node that an arc meets after it has passed `skipped` levels.
+fn Register.number_arc(edit self, depth: Int, arc: Arc, skipped: Int) -> u32 {
+  if arc == dead_end { return 0 }
+  end = depth + arc.length()
+  var number = if end == @stored.size { 1 } else { item(@stored[end], arc.node) }
+  for down in reverse skipped..arc.length() {
+    if (arc.path >> down) & 1 == 1 { number = @number(depth + down, 0, number) }
+  }
+
+  number
+}
+
+fn Register.number(edit self, depth: Int, cut: u32, join: u32) -> u32 {
+  number = @known[depth].get_or_insert((cut, join), @size)
+  @size = @size.checked_add(u32(Int(number == @size))) else fail Refusal.too_many_nodes
+  number
+}
+
+// Frees a level that no more arcs can reach.
+fn Register.forget(edit self, depth: Int, edit memory: Budget) {
+  numbers = @stored[depth].sum(page => page.size)
+  memory.refund(numbers * bytes_per_number + @known[depth].size * bytes_per_entry)
+  @stored[depth] = []
+  @known[depth] = Map()
 }

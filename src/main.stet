@@ -55,12 +55,13 @@ fn load(file: Path?, seed: u64) -> Kingdom {
 
 fn print_count(title: Str, realm: Kingdom, edit memory: Budget) {
   maps = Atlas.of(realm, edit memory)
+  nodes = maps.diagram.reduced_size(edit memory)
   law = realm.law
   Console.print(title)
   Console.print("Parishes    {realm.parishes.size}, with {realm.borders.size.with_noun("border")}")
   Console.print("Districts   {law.districts}, of {law.fewest} to {law.most} people")
   Console.print("Legal maps  {maps.total().with_commas()}")
-  Console.print("Nodes       {Int(maps.diagram.size).with_commas()}")
+  Console.print("Nodes       {nodes.with_commas()}")
   Console.print("Memory      {memory.peak.ceil_div(mebibyte)} MiB of the budget")
 }
 

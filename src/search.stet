@@ -10,17 +10,21 @@ import ./kingdom { Kingdom }
 import ./lanes
 import ./route { Step }
 
-// Where one decision takes a group's states. Its state i has the link `links[start + i]`.
-pub data Exit { group: u32, start: u32 }
+// The most borders that one layer decides.
+pub const max_borders = 1
 
-// A decision that the group's shape rules out has no exit.
-pub data Group { size: u32, cut: Exit? = none, join: Exit? = none }
+// States are handled this many at a time, with a bit for each in a word.
+pub const block_size = 64
 
-// The decisions on one border. A link is `dead_end`, or else 1 more than the position of a state in
-// the exit's group, in the next layer.
-pub data Layer { groups: List<Group>, links: List<u32> }
+// Where one way of deciding a layer's borders takes a group's states. `joins` has a bit for each
+// border that it joins, and `survivors` for each state that it doesn't rule out. For each survivor,
+// `links` has the position of a state in the next layer's `group`.
+pub data Exit { joins: u32, group: Int, survivors: List<u64>, links: List<u32> }
 
-pub const dead_end: u32 = 0
+// The exits are in the order of their maps, so a border's cut comes before its join.
+pub data Group { size: Size, exits: List<Exit> }
+
+pub data Layer { borders: Int, groups: List<Group> }
 
 // There's a layer for each step. After the last, each group has one state at most, and
 // `is_complete` says whether it has the right number of districts. The first layer has one group,
@@ -36,10 +40,17 @@ type Inflow { source: Int, decision: Decision, move: Move }
 const bytes_per_link = 4
 const bytes_per_state = 8
 const bytes_per_group = 32
+const bytes_per_exit = 96
 const bytes_to_plan_group = 1024
 
 pub fn Layer.bytes(self) -> Size {
-  @links.size * bytes_per_link + @groups.size * bytes_per_group
+  @groups.sum(group => {
+    bytes_per_group + group.exits.sum(exit => exit_bytes(group.size, exit.links.size))
+  })
+}
+
+fn exit_bytes(states: Size, links: Size) -> Size {
+  bytes_per_exit + states.ceil_div(block_size) * 8 + links * bytes_per_link
 }
 
 fn States.bytes(self) -> Size {
@@ -92,38 +103,33 @@ fn States.advance(edit self, step: Step, census: Census, edit budget: Budget) ->
   budget.spend(planning_bytes)
   targets = @inflows(step, census)
 
-  // The links are in the order of their targets, so that each target writes one run of them.
-  var groups = @people.map(people => Group { size: u32(people.size) })
-  var bounds: List<Int> = [0], link_count: u32 = 0, scratch_bytes = 0
-  for target, inflows in targets.values() {
-    for inflow in inflows {
-      edit source = groups[inflow.source]
-      exit = Exit { group: u32(target), start: link_count }
-      match inflow.decision {
-        :cut => source.cut = exit
-        :join => source.join = exit
-      }
-
-      link_count = link_count.checked_add(source.size) else fail Refusal.too_many_nodes
-    }
-
-    // At worst, no two links lead to the same state.
-    arriving = link_count - bounds[target]
-    scratch_bytes += arriving * bytes_per_state + table_size(arriving) * 4 + bytes_per_group
-    bounds.push(link_count)
+  // At worst, every state survives, and no two links lead to the same state.
+  inflows = targets.values()
+  var scratch_bytes = 0
+  for own in inflows {
+    arriving = own.sum(inflow => @people[inflow.source].size)
+    if arriving > u32.max_value() { fail Refusal.too_many_nodes }
+    scratch_bytes += own.sum(inflow => exit_bytes(@people[inflow.source].size, 0))
+      + arriving * (bytes_per_link + bytes_per_state)
+      + table_size(arriving) * 4
+      + bytes_per_group
   }
 
-  budget.spend(Int(link_count) * bytes_per_link + groups.size * bytes_per_group + scratch_bytes)
-  var links = List.filled(link_count, dead_end)
-  inflows = targets.values()
-  people = parallel.map_parts(edit links, bounds, (target, edit run) => {
-    gather(inflows[target], @people, edit run)
-  })
+  budget.spend(scratch_bytes)
+  gathered = parallel.filled_by(inflows.size, target => gather(target, inflows[target], @people))
+  var groups = @people.map(people => Group { size: people.size, exits: [] })
+  var people = List<List<u64>>()
+  for target, (found, exits) in take gathered {
+    people.push(found)
+    for i, exit in take exits { groups[inflows[target][i].source].exits.push(exit) }
+  }
 
+  for edit group in groups { group.exits.sort_by(exit => exit.joins.reverse_bits()) }
+  layer = Layer { borders: 1, groups }
   budget.refund(@bytes() + planning_bytes + scratch_bytes)
   self = States { shapes: targets.keys(), people }
-  budget.spend(@bytes())
-  Layer { groups, links }
+  budget.spend(@bytes() + layer.bytes())
+  layer
 }
 
 // Returns the shapes that follow this step, each with the ways to reach it.
@@ -143,33 +149,37 @@ fn States.inflows(self, step: Step, census: Census) -> Map<Shape, List<Inflow>> 
 // Returns a power of two that leaves over half of a table empty.
 pub fn table_size(keys: Size) -> Size { 2 << u64(keys).bit_width() }
 
-// Returns the distinct states of one group, and writes the links that lead to them.
-fn gather(inflows: [Inflow], sources: [List<u64>], edit links: [u32]) -> List<u64> {
-  var found = List<u64>(), table = List.filled(table_size(links.size), dead_end), at = 0
-  found.reserve_exact(links.size)
+// Returns the distinct states of one group, and the exits that lead to them.
+fn gather(group: Int, inflows: [Inflow], sources: [List<u64>]) -> (List<u64>, List<Exit>) {
+  arriving = inflows.sum(inflow => sources[inflow.source].size)
+  var found = List<u64>(), table = List<u32>.filled(table_size(arriving), 0), exits = List<Exit>()
+  found.reserve_exact(arriving)
   for inflow in inflows {
-    move = inflow.move
-    for before in sources[inflow.source] {
-      if move.apply(before) is some(people) {
-        var slot = home_slot(people, table.size)
-        while table[slot] != dead_end and found[table[slot] - 1] != people {
-          slot = (slot + 1) & (table.size - 1)
-        }
-
-        if table[slot] == dead_end {
-          found.push(people)
-          table[slot] = u32(found.size)
-        }
-
-        links[at] = table[slot]
+    (move, states) = (inflow.move, sources[inflow.source][..])
+    var survivors = List<u64>.filled(states.size.ceil_div(block_size), 0), links = List<u32>()
+    links.reserve_exact(states.size)
+    for state, before in states {
+      people = move.apply(before) else continue
+      var slot = home_slot(people, table.size)
+      while table[slot] != 0 and found[table[slot] - 1] != people {
+        slot = (slot + 1) & (table.size - 1)
       }
 
-      at += 1
+      if table[slot] == 0 {
+        found.push(people)
+        table[slot] = u32(found.size)
+      }
+
+      survivors[state / block_size] |= u64(1) << (state % block_size)
+      links.push(table[slot] - 1)
     }
+
+    links.shrink_to_fit()
+    exits.push(Exit { joins: u32(Int(inflow.decision is :join)), group, survivors, links })
   }
 
   found.shrink_to_fit()
-  found
+  (found, exits)
 }
 
 // Takes the top bits of a product, which are the well-mixed ones. The factor is 2^64 over the

@@ -10,10 +10,10 @@ fn explored(realm: Kingdom, limit: Size = 1 << 30) -> (Search, Budget) {
 // Counts the ways to reach a complete map by trying each of them.
 fn paths(search: Search, depth: Int = 0, group: Int = 0, state: Int = 0) -> Int {
   if depth == search.layers.size { return Int(search.is_complete.get(group) == true) }
-  layer = search.layers[depth]
-  [layer.groups[group].cut, layer.groups[group].join].filter_map(exit => exit).sum(exit => {
-    link = layer.links[exit.start + state]
-    if link == dead_end { 0 } else { paths(search, depth + 1, exit.group, link - 1) }
+  search.layers[depth].groups[group].exits.sum(exit => {
+    survives = List.filled_by(state + 1, i => (exit.survivors[i / 64] >> (i % 64)) & 1 == 1)
+    if not survives[state] { return 0 }
+    paths(search, depth + 1, exit.group, exit.links[survives.count(bit => bit) - 1])
   })
 }
 
@@ -24,7 +24,9 @@ test "there are as many complete paths as plain enumeration finds maps" (seed: u
 
 test "equal states are merged, so a long strip's layers stay small" {
   (search, _) = explored(model.grid(2, 40, 4))
-  expect search.layers.all(layer => layer.links.size < 200)
+  expect search.layers.all(layer => {
+    layer.groups.sum(group => group.size * group.exits.size) < 200
+  })
 }
 
 test "only the layers are still paid for at the end" {

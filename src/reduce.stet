@@ -1,0 +1,187 @@
+// Turns the search into the diagram, from its last layer up, and counts the maps on the way.
+//
+// A state needs a node only where two of its exits both lead to maps. Most states need none, and
+// are just an arc to a node further down.
+import masks
+import parallel
+import ./budget { Budget, Refusal }
+import ./diagram { Arc, Diagram, Level, Node, NodeId, dead_end, page_size }
+import ./kingdom { Kingdom }
+import ./route { Step }
+import ./search { Exit, Group, Layer, Search, block_size }
+
+// The arc that a state stands for, and the number of maps that it leads to.
+data Way { arc: Arc, count: Int }
+
+const no_way = Way { arc: dead_end, count: 0 }
+
+// For each parish and border, this covers the route and the lists that have an item for each step.
+const bytes_per_place = 256
+const bytes_per_node = 24
+const bytes_per_page = 48
+const bytes_per_way = 16
+
+// At worst, each link needs a node, a copy of that, and room in a hash table.
+const bytes_to_resolve_link = 2 * bytes_per_node + 16
+
+pub fn diagram_of(realm: Kingdom, edit memory: Budget) -> Diagram {
+  memory.spend((realm.parishes.size + realm.borders.size) * bytes_per_place)
+  chosen = route.choose(realm) else fail Refusal.frontier_too_wide
+  diagram_along(realm, chosen.steps, edit memory)
+}
+
+pub fn diagram_along(realm: Kingdom, steps: [Step], edit memory: Budget) -> Diagram {
+  Search { layers: found, is_complete } = take search.explore(realm, steps, edit memory)
+  var layers = found, levels = steps.map(step => Level { border: step.border, pages: [] })
+  finished = Way { arc: Arc { path: 1, node: 0 }, count: 1 }
+  var below = is_complete.map(is_map => List.filled(1, if is_map { finished } else { no_way }))
+  memory.spend(way_bytes(below))
+
+  var end = levels.size
+  while layers.pop() is some(layer) {
+    start = end - layer.borders
+    above = resolve_layer(layer, below, edit levels[start..end], edit memory)
+    memory.refund(way_bytes(below) + layer.bytes())
+    (below, end) = (above, start)
+  }
+
+  memory.refund(way_bytes(below))
+  root = if below.is_empty() { no_way } else { below[0][0] }
+  Diagram { levels, root: root.arc, total: root.count }
+}
+
+fn way_bytes(groups: [List<Way>]) -> Size { groups.sum(ways => ways.size * bytes_per_way) }
+
+fn level_bytes(level: Level) -> Size {
+  level.size() * bytes_per_node + level.pages.size * bytes_per_page
+}
+
+// Fills in a layer's levels, and returns the way from each of its states.
+fn resolve_layer(
+  layer: Layer,
+  below: [List<Way>],
+  edit levels: [Level],
+  edit memory: Budget,
+) -> List<List<Way>> {
+  // Each group has its own pages in every level, with room for a node for each of its links.
+  var first_pages: List<Int> = [0], scratch_bytes = 0
+  for i, group in layer.groups {
+    links = group.exits.sum(exit => exit.links.size)
+    pages = links.ceil_div(page_size)
+    first_pages.push(first_pages[i] + pages)
+    scratch_bytes += links * bytes_to_resolve_link
+      + levels.size * (group.size * bytes_per_way + (pages + 1) * bytes_per_page)
+  }
+
+  page_count = first_pages[layer.groups.size]
+  if page_count * page_size > NodeId.max_value() { fail Refusal.too_many_nodes }
+  memory.spend(scratch_bytes)
+  resolved = parallel.filled_by(layer.groups.size, i => {
+    resolve_group(layer.groups[i], below, layer.borders, NodeId(first_pages[i] * page_size))
+  })
+
+  var above = List<List<Way>>()
+  for edit level in levels { level.pages = List.filled(page_count, []) }
+  for i, group in take resolved {
+    Resolved { ways, pages } = take group
+    for depth, own in take pages {
+      for j, page in take own { levels[depth].pages[first_pages[i] + j] = page }
+    }
+
+    above.push(ways)
+  }
+
+  memory.refund(scratch_bytes)
+  memory.spend(way_bytes(above) + levels.sum(level_bytes))
+  above
+}
+
+// The way from each state of a group, and the pages that it adds to each level of its layer.
+type Resolved { ways: List<Way>, pages: List<List<List<Node>>> }
+
+// The nodes that one group has made, for each level of its layer. Ids start from `first` in each.
+type Workshop { first: NodeId, nodes: List<List<Node>> }
+
+fn resolve_group(group: Group, below: [List<Way>], borders: Int, first: NodeId) -> Resolved {
+  var shop = Workshop { first, nodes: List.filled(borders, []) }
+  var ways = shop.resolve(group.exits, group.size, below)
+  shop.break_long_arcs(edit ways)
+  Resolved { ways, pages: shop.nodes.map(nodes => nodes.chunks(page_size).map(page => copy page)) }
+}
+
+// Returns the way from each state by these exits, which are in the order of their maps.
+fn Workshop.resolve(edit self, exits: [Exit], size: Size, below: [List<Way>]) -> List<Way> {
+  if exits.size <= 1 {
+    var ways = List.filled(size, no_way)
+    for exit in exits { follow(exit, below[exit.group], @nodes.size, edit ways) }
+    return ways
+  }
+
+  // The exits part at the first border that they disagree about.
+  depth = (exits[0].joins ^ exits[exits.size - 1].joins).trailing_zeros()
+  cuts = exits.count(exit => (exit.joins >> depth) & 1 == 0)
+  var ways = @resolve(exits[..cuts], size, below)
+  joining = @resolve(exits[cuts..], size, below)
+  fork(edit ways, joining, depth, @first, edit @nodes[depth])
+  ways
+}
+
+simd fn follow(exit: Exit, targets: [Way], borders: Int, edit ways: [Way]) {
+  var at = 0
+  for block, survivors in exit.survivors {
+    var left = survivors
+    while left != 0 {
+      Way { arc, count } = targets[exit.links[at]]
+      path = ((arc.path << borders) | exit.joins) * u32(Int(count != 0))
+      ways[block * block_size + masks.first_set_bit(left)] = Way {
+        arc: Arc { path, node: arc.node },
+        count,
+      }
+
+      left = masks.clear_first_set_bit(left)
+      at += 1
+    }
+  }
+}
+
+// Adds the ways that join the border at `depth` to those that cut it. A state that has both gets a
+// node, which it shares with an equal one if that's still in the table.
+simd fn fork(edit ways: [Way], joining: [Way], depth: Int, first: NodeId, edit nodes: List<Node>) {
+  var table = List<u32>.filled(search.table_size(ways.size) / 2, 0)
+  for state, join in joining {
+    cut = ways[state]
+    if join.count == 0 { continue }
+    if cut.count == 0 {
+      ways[state] = join
+      continue
+    }
+
+    node = Node { cutting: cut.count, cut: cut.arc.after(depth), join: join.arc.after(depth) }
+    edit place = table[search.home_slot(node.cut.bits() *% 31 +% node.join.bits(), table.size)]
+    if nodes.get(place) != node {
+      place = u32(nodes.size)
+      nodes.push(node)
+    }
+
+    // Every state can be reached from the root, so if one count overflows, the total would too.
+    count = cut.count.checked_add(join.count) else fail Refusal.too_many_maps
+    ways[state] = Way { arc: cut.arc.ending_at(depth, first + place), count }
+  }
+}
+
+// Gives a state a node that offers no choice, if the layer above would make its arc too long.
+fn Workshop.break_long_arcs(edit self, edit ways: [Way]) {
+  for edit way in ways {
+    if way.arc.length() + search.max_borders < diagram.reach { continue }
+    id = @first + u32(@nodes[0].size)
+    @nodes[0].push(
+      if way.arc.path & 1 == 0 {
+        Node { cutting: way.count, cut: way.arc, join: dead_end }
+      } else {
+        Node { cutting: 0, cut: dead_end, join: way.arc }
+      }
+    )
+
+    way.arc = way.arc.ending_at(0, id)
+  }
+}

@@ -1,0 +1,86 @@
+import random
+import ./kingdom { Border }
+import ./model
+import ./plain
+
+fn built(realm: Kingdom) -> Diagram {
+  var memory = Budget.new(1 << 30)
+  diagram_of(realm, edit memory)
+}
+
+// Returns the joined borders of each path that begins with this arc.
+fn sets(maps: Diagram, arc: Arc, depth: Int = 0) -> List<List<Border>> {
+  if arc == dead_end { return [] }
+  if depth == maps.levels.size { return [[]] }
+  level = maps.levels[depth]
+  if arc.path == 1 {
+    node = diagram.item(level.pages, arc.node)
+    return sets(maps, node.cut, depth) + sets(maps, node.join, depth)
+  }
+
+  rest = sets(maps, arc.after(1), depth + 1)
+  if arc.path & 1 == 0 { rest } else { rest.map(set => (set + [level.border]).sorted()) }
+}
+
+fn legal_sets(realm: Kingdom) -> List<List<Border>> {
+  model.legal_plans(realm).map(plan => model.inner_borders(realm, plan)).sorted()
+}
+
+test "each legal map is there exactly once, and no other is" (seed: u32) {
+  realm = model.tiny_kingdom(seed)
+  maps = built(realm)
+  expect sets(maps, maps.root).sorted() == legal_sets(realm)
+}
+
+// A shuffled order makes a wide frontier of a tiny kingdom, with pieces that cross and nest.
+test "that holds in any order of the borders" (seed: u32, shuffle: u32) {
+  realm = model.tiny_kingdom(seed)
+  var borders = copy realm.borders, rng = random.new(shuffle), memory = Budget.new(1 << 30)
+  rng.shuffle(edit borders)
+  shuffled = route.along(realm.parishes.size, borders) else panic("eight parishes always fit")
+  maps = diagram_along(realm, shuffled.steps, edit memory)
+  expect sets(maps, maps.root).sorted() == legal_sets(realm)
+}
+
+test "a kingdom with no borders has one map or none" {
+  expect built(Kingdom.parse("districts 2\npeople 1 to 1\n|1:0|~|0:1|")).total == 1
+  expect built(Kingdom.parse("districts 1\npeople 1 to 2\n|1:0|~|0:1|")).total == 0
+}
+
+test "each node that's stored offers a choice, and counts the maps that cut its border" {
+  maps = built(model.grid(4, 4, 4))
+  for depth, level in maps.levels {
+    for node in level.pages.flatten() {
+      expect node.cutting == sets(maps, node.cut, depth).size and node.cutting > 0
+      expect node.join != dead_end
+    }
+  }
+}
+
+fn reduced_size(realm: Kingdom) -> Int {
+  var memory = Budget.new(1 << 30)
+  built(realm).reduced_size(edit memory)
+}
+
+test "fully reduced, it has as many nodes as the plain diagram" (seed: u32) {
+  realm = plain.any_kingdom(seed)
+  expect reduced_size(realm) == plain.Diagram.of(realm).size()
+}
+
+test "a run of borders with no choice may be longer than an arc" {
+  realm = each(model.grid(1, 100, 2), model.grid(1, 99, 9), model.grid(2, 30, 1))
+  maps = built(realm)
+  expected = plain.Diagram.of(realm)
+  expect sets(maps, maps.root) == [model.inner_borders(realm, expected.map_at(0))]
+  expect reduced_size(realm) == expected.size()
+}
+
+test "only the nodes and the 16 parishes and 24 borders are still paid for at the end" {
+  var memory = Budget.new(1 << 30)
+  maps = diagram_of(model.grid(4, 4, 4), edit memory)
+  expect memory.used == maps.levels.sum(level_bytes) + 40 * bytes_per_place
+}
+
+test "a kingdom that's too wide is refused" {
+  expect built(model.grid(8, 8, 2)) fails Refusal.frontier_too_wide
+}
