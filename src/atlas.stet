@@ -41,7 +41,7 @@ pub fn Atlas.map_at(self, rank: Int) -> Plan {
 fn Atlas.map_among(self, among: Selection, rank: Int) -> Plan {
   require 0 <= rank < among.total
 
-  @plan_for(@diagram.joins_at(rank, (depth, node) => among.count(depth, node.cut)))
+  @plan_for(@diagram.joins_at(rank, (depth, node) => among.count(depth, node.cut())))
 }
 
 // Returns the map that joins these borders. Its districts are numbered in the order of their first

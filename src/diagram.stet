@@ -7,6 +7,7 @@
 // no room: each is just a bit in the arcs that run through it.
 import ./budget { Budget, Refusal }
 import ./kingdom { Border }
+import ./route { Step }
 
 // The way from one level to the next node that's stored. The highest bit of `path` says how many
 // levels down that is, and each bit below it says whether the border that far down is joined.
@@ -30,8 +31,13 @@ pub inline fn Arc.ending_at(self, levels: Int, node: NodeId) -> Arc {
 
 pub inline fn Arc.bits(self) -> u64 { (u64(@node) << 32) | u64(@path) }
 
-// `cutting` counts the maps that take the `cut` arc. Both arcs start at the node's own level.
-pub data Node { cutting: Int, cut: Arc, join: Arc }
+// The first arc cuts the node's border and the second joins it. Both start at the node's own level.
+// `cutting` counts the maps that take the first.
+pub data Node { cutting: Int, arcs: [Arc; 2] }
+
+pub inline fn Node.cut(self) -> Arc { @arcs[0] }
+
+pub inline fn Node.join(self) -> Arc { @arcs[1] }
 
 // A node's page, and its place there. Pages needn't be full, so that each core can fill its own.
 pub type NodeId = u32
@@ -43,7 +49,7 @@ pub inline fn item<T>(pages: [List<T>], id: NodeId) -> read T {
 }
 
 // The nodes that ask about one border.
-pub data Level { border: Border, pages: List<List<Node>> }
+pub data Level { step: Step, pages: List<List<Node>> }
 
 pub fn Level.size(self) -> Int { @pages.sum(page => page.size) }
 
@@ -58,10 +64,10 @@ pub fn Diagram.joins_at(self, rank: Int, cutting: fn(Int, Node) -> Int) -> List<
     if arc.length() == 0 {
       node = item(level.pages, arc.node)
       before = cutting(depth, node)
-      (arc, rest) = if rest < before { (node.cut, rest) } else { (node.join, rest - before) }
+      (arc, rest) = if rest < before { (node.cut(), rest) } else { (node.join(), rest - before) }
     }
 
-    if arc.path & 1 == 1 { joins.push(level.border) }
+    if arc.path & 1 == 1 { joins.push(level.step.border) }
     arc = arc.after(1)
   }
 
@@ -90,7 +96,7 @@ pub fn Diagram.reduced_size(self, edit memory: Budget) -> Int {
   for depth, level in reverse @levels {
     for page in level.pages {
       // At worst, each bit of an arc is a new node.
-      bits = page.sum(node => node.cut.path.count_ones() + node.join.path.count_ones())
+      bits = page.sum(node => node.cut().path.count_ones() + node.join().path.count_ones())
       memory.spend(page.size * bytes_per_number + bits * bytes_per_entry)
       before = register.size
       var numbers = List<u32>()
@@ -109,7 +115,7 @@ pub fn Diagram.reduced_size(self, edit memory: Budget) -> Int {
 }
 
 fn Register.number_node(edit self, depth: Int, node: Node) -> u32 {
-  (cut, join) = (@number_arc(depth, node.cut, 1), @number_arc(depth, node.join, 1))
+  (cut, join) = (@number_arc(depth, node.cut(), 1), @number_arc(depth, node.join(), 1))
   if join == 0 { cut } else { @number(depth, cut, join) }
 }
 

@@ -18,6 +18,14 @@ pub inline fn only(slot: Slot) -> Slots { u8(1) << slot }
 
 pub inline fn has(slots: Slots, slot: Slot) -> Bool { (slots >> slot) & 1 == 1 }
 
+pub inline fn each(slots: Slots, visit: fn(Slot)) {
+  var left = slots
+  while left != 0 {
+    visit(left.trailing_zeros())
+    left &= left - 1
+  }
+}
+
 pub inline fn get(word: u64, slot: Slot) -> u8 { u8.wrap(word >> (8 * slot)) }
 
 pub inline fn repeated(byte: u8) -> u64 {

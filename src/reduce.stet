@@ -32,7 +32,7 @@ pub fn diagram_of(realm: Kingdom, edit memory: Budget) -> Diagram {
 
 pub fn diagram_along(realm: Kingdom, steps: [Step], edit memory: Budget) -> Diagram {
   Search { layers: found, is_complete } = take search.explore(realm, steps, edit memory)
-  var layers = found, levels = steps.map(step => Level { border: step.border, pages: [] })
+  var layers = found, levels = steps.map(step => Level { step, pages: [] })
   finished = Way { arc: Arc { path: 1, node: 0 }, count: 1 }
   var below = is_complete.map(is_map => List.filled(1, if is_map { finished } else { no_way }))
   memory.spend(way_bytes(below))
@@ -156,8 +156,8 @@ simd fn fork(edit ways: [Way], joining: [Way], depth: Int, first: NodeId, edit n
       continue
     }
 
-    node = Node { cutting: cut.count, cut: cut.arc.after(depth), join: join.arc.after(depth) }
-    edit place = table[search.home_slot(node.cut.bits() *% 31 +% node.join.bits(), table.size)]
+    node = Node { cutting: cut.count, arcs: [cut.arc.after(depth), join.arc.after(depth)] }
+    edit place = table[search.home_slot(node.cut().bits() *% 31 +% node.join().bits(), table.size)]
     if nodes.get(place) != node {
       place = u32(nodes.size)
       nodes.push(node)
@@ -176,9 +176,9 @@ fn Workshop.break_long_arcs(edit self, edit ways: [Way]) {
     id = @first + u32(@nodes[0].size)
     @nodes[0].push(
       if way.arc.path & 1 == 0 {
-        Node { cutting: way.count, cut: way.arc, join: dead_end }
+        Node { cutting: way.count, arcs: [way.arc, dead_end] }
       } else {
-        Node { cutting: 0, cut: dead_end, join: way.arc }
+        Node { cutting: 0, arcs: [dead_end, way.arc] }
       }
     )
 

@@ -15,11 +15,11 @@ fn sets(maps: Diagram, arc: Arc, depth: Int = 0) -> List<List<Border>> {
   level = maps.levels[depth]
   if arc.path == 1 {
     node = diagram.item(level.pages, arc.node)
-    return sets(maps, node.cut, depth) + sets(maps, node.join, depth)
+    return sets(maps, node.cut(), depth) + sets(maps, node.join(), depth)
   }
 
   rest = sets(maps, arc.after(1), depth + 1)
-  if arc.path & 1 == 0 { rest } else { rest.map(set => (set + [level.border]).sorted()) }
+  if arc.path & 1 == 0 { rest } else { rest.map(set => (set + [level.step.border]).sorted()) }
 }
 
 fn legal_sets(realm: Kingdom) -> List<List<Border>> {
@@ -51,8 +51,8 @@ test "each node that's stored offers a choice, and counts the maps that cut its 
   maps = built(model.grid(4, 4, 4))
   for depth, level in maps.levels {
     for node in level.pages.flatten() {
-      expect node.cutting == sets(maps, node.cut, depth).size and node.cutting > 0
-      expect node.join != dead_end
+      expect node.cutting == sets(maps, node.cut(), depth).size and node.cutting > 0
+      expect node.join() != dead_end
     }
   }
 }

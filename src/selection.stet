@@ -23,7 +23,7 @@ pub fn Selection.of(maps: Diagram, required: fn(Border) -> Decision?) -> Selecti
   var counts = List<List<List<Int>>>.filled(maps.levels.size, [])
   counts.push([[1]])
   for depth, level in reverse maps.levels {
-    decision = required(level.border)
+    decision = required(level.step.border)
     gate = Gate {
       drawn: (gates[depth + 1].drawn <<% 1) | u32(Int(decision is not none)),
       joined: (gates[depth + 1].joined <<% 1) | u32(Int(decision == :join)),
@@ -32,7 +32,7 @@ pub fn Selection.of(maps: Diagram, required: fn(Border) -> Decision?) -> Selecti
     gates[depth] = gate
     counts[depth] = parallel.map(level.pages, page => {
       below = counts[depth..]
-      page.map(node => paths(below, gate, node.cut) + paths(below, gate, node.join))
+      page.map(node => paths(below, gate, node.cut()) + paths(below, gate, node.join()))
     })
   }
 

@@ -2,6 +2,7 @@
 import parallel
 import random
 import ./atlas { Atlas }
+import ./crowd
 import ./rules { Plan }
 
 // `tally[n]` is how many of the maps won exactly n seats, and `slyest` is one that won the most.
@@ -11,35 +12,54 @@ pub type SampleCount = Int where 1 <= it <= 1 << 40
 
 // Each batch has its own stream of random numbers, so the result doesn't depend on the cores.
 const batch_count = 64
+const batches_per_job = 4
+
+// A larger crowd shares more of what it reads, but has to leave that some room in the cache.
+const crowd_size = 16384
+
+// How many of some maps won each number of seats, and the number of the first that did.
+type Findings { tally: List<Size>, firsts: List<Int> }
 
 // Returns none if there are no legal maps.
 pub fn Survey.take(maps: Atlas, samples: SampleCount, seed: u64) -> Survey? {
   if maps.total() == 0 { return none }
-  batches = parallel.filled_by(batch_count, batch => {
-    var rng = random.stream(seed, batch), part = Survey.empty(maps)
-    for _ in batch..samples by batch_count {
-      plan = maps.random_map(edit rng) else panic("there are legal maps")
-      part.add(rules.seats(maps.kingdom, plan), 1, plan)
+  jobs = parallel.filled_by(batch_count / batches_per_job, job => {
+    var found = Findings.empty(maps), ranks = List<Int>()
+    for batch in job * batches_per_job..(job + 1) * batches_per_job {
+      var rng = random.stream(seed, batch)
+      for _ in batch..samples by batch_count {
+        ranks.push(rng.below(maps.total()))
+        if ranks.size == crowd_size { found.judge(maps, edit ranks) }
+      }
     }
 
-    part
+    found.judge(maps, edit ranks)
+    found
   })
 
-  var whole = Survey.empty(maps)
-  for part in batches {
-    // The highest score goes first, since it's the one that the part's slyest map has.
-    for seats, count in reverse part.tally { whole.add(seats, count, part.slyest) }
+  var whole = Findings.empty(maps)
+  for found in jobs {
+    for seats, count in found.tally { whole.add(seats, count, found.firsts[seats]) }
   }
 
-  whole
+  best = whole.tally.find_last_where(count => count > 0) else panic("there's at least one sample")
+  Survey { tally: whole.tally, slyest: maps.map_at(whole.firsts[best]) }
 }
 
-fn Survey.empty(maps: Atlas) -> Survey {
-  Survey { tally: List.filled(maps.kingdom.law.districts + 1, 0), slyest: [] }
+fn Findings.empty(maps: Atlas) -> Findings {
+  outcomes = maps.kingdom.law.districts + 1
+  Findings { tally: List.filled(outcomes, 0), firsts: List.filled(outcomes, 0) }
 }
 
-fn Survey.add(edit self, seats: Size, count: Size, example: Plan) {
-  if count > 0 and @at_least(seats) == 0 { @slyest = example }
+// Adds the maps with these numbers, and empties the list.
+fn Findings.judge(edit self, maps: Atlas, edit ranks: List<Int>) {
+  if ranks.is_empty() { return }
+  for i, seats in crowd.seats(maps, ranks) { @add(seats, 1, ranks[i]) }
+  ranks.clear()
+}
+
+fn Findings.add(edit self, seats: Size, count: Size, first: Int) {
+  if @tally[seats] == 0 { @firsts[seats] = first }
   @tally[seats] += count
 }
 

@@ -1,0 +1,29 @@
+import ./budget { Budget }
+import ./kingdom { Kingdom }
+import ./model
+import ./plain
+
+fn expect_seats_as_judged(realm: Kingdom) {
+  var memory = Budget.new(1 << 30)
+  maps = Atlas.of(realm, edit memory)
+  ranks = List.filled_by(min(maps.total(), 150), i => i * maps.total() / min(maps.total(), 150))
+  expect seats(maps, ranks) == ranks.map(rank => u8(model.seats(realm, maps.map_at(rank))))
+}
+
+test "each map wins the seats that it does when it's judged alone" (seed: u32) {
+  expect_seats_as_judged(model.tiny_kingdom(seed))
+  expect_seats_as_judged(plain.any_kingdom(seed))
+}
+
+test "islands, ties and the largest districts are judged too" {
+  expect_seats_as_judged(
+    Kingdom.parse(
+      each(
+        "districts 3\npeople 1 to 2\n|1:0|~|1:1|~|2:0|",
+        "districts 3\npeople 1 to 4\n|1:0|~|2:1|0:1|1:0|",
+        "districts 2\npeople 0 to 255\n|200:0|55:0|0:200|",
+        "districts 2\npeople 0 to 255\n|128:0|0:127|0:128|",
+      )
+    )
+  )
+}
