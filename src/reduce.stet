@@ -6,9 +6,10 @@ import masks
 import parallel
 import ./budget { Budget, Refusal }
 import ./diagram { Arc, Diagram, Level, Node, NodeId, dead_end, page_size }
+import ./group { block_size, home_slot, table_size }
 import ./kingdom { Kingdom }
 import ./route { Step }
-import ./search { Exit, Group, Layer, Search, block_size }
+import ./search { Exit, Junction, Layer, Search }
 
 // The arc that a state stands for, and the number of maps that it leads to.
 data Way { arc: Arc, count: Int }
@@ -102,7 +103,7 @@ type Resolved { ways: List<Way>, pages: List<List<List<Node>>> }
 // The nodes that one group has made, for each level of its layer. Ids start from `first` in each.
 type Workshop { first: NodeId, nodes: List<List<Node>> }
 
-fn resolve_group(group: Group, below: [List<Way>], borders: Int, first: NodeId) -> Resolved {
+fn resolve_group(group: Junction, below: [List<Way>], borders: Int, first: NodeId) -> Resolved {
   var shop = Workshop { first, nodes: List.filled(borders, []) }
   var ways = shop.resolve(group.exits, group.size, below)
   shop.break_long_arcs(edit ways)
@@ -147,7 +148,7 @@ simd fn follow(exit: Exit, targets: [Way], borders: Int, edit ways: [Way]) {
 // Adds the ways that join the border at `depth` to those that cut it. A state that has both gets a
 // node, which it shares with an equal one if that's still in the table.
 simd fn fork(edit ways: [Way], joining: [Way], depth: Int, first: NodeId, edit nodes: List<Node>) {
-  var table = List<u32>.filled(search.table_size(ways.size) / 2, 0)
+  var table = List<u32>.filled(table_size(ways.size) / 2, 0)
   for state, join in joining {
     cut = ways[state]
     if join.count == 0 { continue }
@@ -157,7 +158,7 @@ simd fn fork(edit ways: [Way], joining: [Way], depth: Int, first: NodeId, edit n
     }
 
     node = Node { cutting: cut.count, arcs: [cut.arc.after(depth), join.arc.after(depth)] }
-    edit place = table[search.home_slot(node.cut().bits() *% 31 +% node.join().bits(), table.size)]
+    edit place = table[home_slot(node.cut().bits() *% 31 +% node.join().bits(), table.size)]
     if nodes.get(place) != node {
       place = u32(nodes.size)
       nodes.push(node)
@@ -172,7 +173,7 @@ simd fn fork(edit ways: [Way], joining: [Way], depth: Int, first: NodeId, edit n
 // Gives a state a node that offers no choice, if the layer above would make its arc too long.
 fn Workshop.break_long_arcs(edit self, edit ways: [Way]) {
   for edit way in ways {
-    if way.arc.length() + search.max_borders < diagram.reach { continue }
+    if way.arc.length() + route.max_stage < diagram.reach { continue }
     id = @first + u32(@nodes[0].size)
     @nodes[0].push(
       if way.arc.path & 1 == 0 {

@@ -10,6 +10,28 @@ import ./lanes { Slot, Slots }
 // decided yet, and those in `leaving` have no other left.
 pub data Step { border: Border, slots: (Slot, Slot), entering: Slots, leaving: Slots }
 
+// The most borders that a stage has.
+pub const max_stage = 6
+
+// Some steps in a row, in which parishes only enter at the first. That's usually one parish's
+// borders with those before it.
+pub data Stage { steps: List<Step>, entering: Slots, leaving: Slots }
+
+pub fn stages(steps: [Step]) -> List<Stage> {
+  var found = List<Stage>()
+  for step in steps {
+    if step.entering != 0 or found.last()?.steps.size == max_stage {
+      found.push(Stage { steps: [], entering: step.entering, leaving: 0 })
+    }
+
+    edit stage = found[found.size - 1]
+    stage.steps.push(step)
+    stage.leaving |= step.leaving
+  }
+
+  found
+}
+
 // `cost` is a rough guess at the number of states, for comparing one route with another.
 pub data Route { steps: List<Step>, cost: Int }
 

@@ -23,3 +23,9 @@ test "a long kingdom is swept along its length, whichever way it lies" {
 test "there's no route through a kingdom that's wide both ways" {
   expect choose(model.grid(8, 8, 2)) is none
 }
+
+test "a stage ends where a parish enters, or when it's full" {
+  hub = List.filled_by(7, spoke => (spoke, 7))
+  route = along(8, List.filled_by(6, spoke => (spoke, spoke + 1)) + hub) else panic("eight fit")
+  expect stages(route.steps).map(stage => stage.steps.size) == [1, 1, 1, 1, 1, 1, 6, 1]
+}

@@ -1,60 +1,57 @@
-// Decides the borders one at a time, and records where each decision leads from each state.
+// Decides the borders in turn, and records where each decision leads from each state.
 //
-// The states that have one shape make a *group*. A group of the next layer pulls in its states from
-// the few groups that lead to it, and merges the equal ones in a hash table of its own. So a key is
-// one word, a table is small enough for the cache, and the groups run on all cores with no locks.
+// The states are merged after each stage, since most borders within one leave no choice. A group of
+// the next layer pulls in its states from the few groups that lead to it, and merges the equal ones
+// in a hash table of its own. So a key is a word or two, a table is small enough for the cache, and
+// the groups run on all cores with no locks.
 import parallel
 import ./budget { Budget, Refusal }
-import ./frontier { Census, Decision, Move, Shape }
+import ./frontier { Branch, Shape }
+import ./group { Group, Layout, Merger, block_size, blocks_for }
 import ./kingdom { Kingdom }
 import ./lanes
-import ./route { Step }
-
-// The most borders that one layer decides.
-pub const max_borders = 1
-
-// States are handled this many at a time, with a bit for each in a word.
-pub const block_size = 64
+import ./move { Census, Move }
+import ./route { Stage, Step }
 
 // Where one way of deciding a layer's borders takes a group's states. `joins` has a bit for each
 // border that it joins, and `survivors` for each state that it doesn't rule out. For each survivor,
 // `links` has the position of a state in the next layer's `group`.
 pub data Exit { joins: u32, group: Int, survivors: List<u64>, links: List<u32> }
 
-// The exits are in the order of their maps, so a border's cut comes before its join.
-pub data Group { size: Size, exits: List<Exit> }
+// A group's exits are in the order of their maps, so a border's cut comes before its join.
+pub data Junction { size: Size, exits: List<Exit> }
 
-pub data Layer { borders: Int, groups: List<Group> }
+pub data Layer { borders: Int, groups: List<Junction> }
 
-// There's a layer for each step. After the last, each group has one state at most, and
-// `is_complete` says whether it has the right number of districts. The first layer has one group,
-// with one state, unless there are plainly no maps.
+// There's a layer for each stage. After the last, each group has one state, and `is_complete` says
+// whether it has the right number of districts. The first layer has one group, with one state,
+// unless there are plainly no maps.
 pub data Search { layers: List<Layer>, is_complete: List<Bool> }
 
-// The states between two steps. `people[i]` has the populations that go with `shapes[i]`.
-type States { shapes: List<Shape>, people: List<List<u64>> }
+type Inflow { source: Int, branch: Branch }
 
-type Inflow { source: Int, decision: Decision, move: Move }
+// A group of the next layer, before its states are known. `arriving` is the most that it can have.
+type Target { shape: Shape, inflows: List<Inflow>, arriving: Size }
 
-// What the budget is charged. A group's share is generous, and covers its lists' own overhead.
+// What the budget is charged. The shares of groups and exits are generous, and cover their lists'
+// own overhead.
 const bytes_per_link = 4
-const bytes_per_state = 8
-const bytes_per_group = 32
+const bytes_per_group = 64
 const bytes_per_exit = 96
-const bytes_to_plan_group = 1024
+const bytes_to_plan_branch = 512
 
 pub fn Layer.bytes(self) -> Size {
-  @groups.sum(group => {
-    bytes_per_group + group.exits.sum(exit => exit_bytes(group.size, exit.links.size))
+  @groups.sum(junction => {
+    bytes_per_group + junction.exits.sum(exit => exit_bytes(junction.size, exit.links.size))
   })
 }
 
 fn exit_bytes(states: Size, links: Size) -> Size {
-  bytes_per_exit + states.ceil_div(block_size) * 8 + links * bytes_per_link
+  bytes_per_exit + blocks_for(states) * 8 + links * bytes_per_link
 }
 
-fn States.bytes(self) -> Size {
-  @people.sum(group => group.size * bytes_per_state + bytes_per_group)
+fn state_bytes(groups: [Group]) -> Size {
+  groups.sum(states => bytes_per_group + states.rows.size * block_size)
 }
 
 pub fn explore(kingdom: Kingdom, steps: [Step], edit budget: Budget) -> Search {
@@ -63,6 +60,7 @@ pub fn explore(kingdom: Kingdom, steps: [Step], edit budget: Budget) -> Search {
   // No district can have more people than the whole kingdom has, whatever the law allows.
   largest = min(law.most, kingdom.people())
   most = u8.of(largest) else fail Refusal.districts_too_populous(largest)
+  fewest = u8.of(law.fewest) else return Search { layers: [], is_complete: [] }
 
   // No step visits a parish that has no borders, so each of those is made a district here.
   ashore = Set.of(steps.flat_map(step => [step.border.0, step.border.1]))
@@ -75,17 +73,19 @@ pub fn explore(kingdom: Kingdom, steps: [Step], edit budget: Budget) -> Search {
     beyond -= parish.people()
   }
 
-  var states = States { shapes: [Shape { districts_left }], people: [[0]] }, layers = List<Layer>()
-  budget.spend(states.bytes())
-  for step in steps {
-    arriving = arrivals(kingdom, step)
+  var groups: List<Group> = [
+    Group { layout: Layout.of(Shape { districts_left }), size: 1, rows: [] },
+  ]
+  var layers = List<Layer>()
+  budget.spend(state_bytes(groups))
+  for stage in route.stages(steps) {
+    arriving = arrivals(kingdom, stage.steps[0])
     beyond -= lanes.sum(arriving)
-    census = Census { arriving, beyond, fewest: law.fewest, most }
-    layers.push(states.advance(step, census, edit budget))
+    layers.push(advance(edit groups, stage, Census { arriving, beyond, fewest, most }, edit budget))
   }
 
-  budget.refund(states.bytes())
-  Search { layers, is_complete: states.shapes.map(shape => shape.districts_left == 0) }
+  budget.refund(state_bytes(groups))
+  Search { layers, is_complete: groups.map(states => states.layout.shape.districts_left == 0) }
 }
 
 fn arrivals(kingdom: Kingdom, step: Step) -> u64 {
@@ -97,93 +97,89 @@ fn arrivals(kingdom: Kingdom, step: Step) -> u64 {
   people & lanes.mask(step.entering)
 }
 
-// Replaces the states with those that follow this step.
-fn States.advance(edit self, step: Step, census: Census, edit budget: Budget) -> Layer {
-  planning_bytes = @shapes.size * bytes_to_plan_group
+// Replaces the groups with those that follow this stage.
+fn advance(edit groups: List<Group>, stage: Stage, census: Census, edit budget: Budget) -> Layer {
+  planning_bytes = (groups.size << stage.steps.size) * bytes_to_plan_branch
   budget.spend(planning_bytes)
-  targets = @inflows(step, census)
-
-  // At worst, every state survives, and no two links lead to the same state.
-  inflows = targets.values()
-  var scratch_bytes = 0
-  for own in inflows {
-    arriving = own.sum(inflow => @people[inflow.source].size)
-    if arriving > u32.max_value() { fail Refusal.too_many_nodes }
-    scratch_bytes += own.sum(inflow => exit_bytes(@people[inflow.source].size, 0))
-      + arriving * (bytes_per_link + bytes_per_state)
-      + table_size(arriving) * 4
-      + bytes_per_group
-  }
-
+  targets = targets_of(groups, stage)
+  if targets.any(target => target.arriving > u32.max_value()) { fail Refusal.too_many_nodes }
+  scratch_bytes = targets.sum(target => target.worst_bytes())
   budget.spend(scratch_bytes)
-  gathered = parallel.filled_by(inflows.size, target => gather(target, inflows[target], @people))
-  var groups = @people.map(people => Group { size: people.size, exits: [] })
-  var people = List<List<u64>>()
-  for target, (found, exits) in take gathered {
-    people.push(found)
-    for i, exit in take exits { groups[inflows[target][i].source].exits.push(exit) }
+  gathered = parallel.map(targets, target => {
+    layout = Layout.of(target.shape)
+    if layout.width() <= 8 {
+      gather<1>(layout, target, groups, stage, census)
+    } else {
+      gather<2>(layout, target, groups, stage, census)
+    }
+  })
+
+  var junctions = groups.map(states => Junction { size: states.size, exits: [] })
+  budget.refund(state_bytes(groups) + planning_bytes + scratch_bytes)
+  groups.clear()
+  for (states, exits) in take gathered {
+    for (source, exit) in take exits {
+      junctions[source].exits.push(Exit { ..exit, group: groups.size })
+    }
+
+    if states.size > 0 { groups.push(states) }
   }
 
-  for edit group in groups { group.exits.sort_by(exit => exit.joins.reverse_bits()) }
-  layer = Layer { borders: 1, groups }
-  budget.refund(@bytes() + planning_bytes + scratch_bytes)
-  self = States { shapes: targets.keys(), people }
-  budget.spend(@bytes() + layer.bytes())
+  for edit junction in junctions { junction.exits.sort_by(exit => exit.joins.reverse_bits()) }
+  layer = Layer { borders: stage.steps.size, groups: junctions }
+  budget.spend(state_bytes(groups) + layer.bytes())
   layer
 }
 
-// Returns the shapes that follow this step, each with the ways to reach it.
-fn States.inflows(self, step: Step, census: Census) -> Map<Shape, List<Inflow>> {
-  var targets = Map<Shape, List<Inflow>>()
-  for source, shape in @shapes {
-    if @people[source].is_empty() { continue }
-    for decision in Decision.all {
-      (target, move) = shape.after(step, decision, census) else continue
-      targets.get_or_insert(target, []).push(Inflow { source, decision, move })
+// Returns the groups that follow this stage, with the largest first so that the cores end together.
+fn targets_of(groups: [Group], stage: Stage) -> List<Target> {
+  var targets = List<Target>(), positions = Map<(u64, Int), Int>()
+  for source, states in groups {
+    for branch in states.layout.shape.branches(stage) {
+      shape = branch.whole.without(stage.leaving) else continue
+      position = positions.get_or_insert((shape.together, shape.districts_left), targets.size)
+      if position == targets.size { targets.push(Target { shape, inflows: [], arriving: 0 }) }
+      edit target = targets[position]
+      target.shape.apart &= shape.apart
+      target.inflows.push(Inflow { source, branch })
+      target.arriving += states.size
     }
   }
 
-  targets
+  targets.sorted_by(target => -target.arriving)
 }
 
-// Returns a power of two that leaves over half of a table empty.
-pub fn table_size(keys: Size) -> Size { 2 << u64(keys).bit_width() }
+// At worst, every state survives, and no two lead to the same one.
+fn Target.worst_bytes(self) -> Size {
+  width = Layout.of(@shape).width()
+  exit_bytes(@arriving, @arriving)
+    + (@arriving + block_size) * (width + max(width, 1).round_up(8))
+    + group.table_size(@arriving) * 4
+}
 
-// Returns the distinct states of one group, and the exits that lead to them.
-fn gather(group: Int, inflows: [Inflow], sources: [List<u64>]) -> (List<u64>, List<Exit>) {
-  arriving = inflows.sum(inflow => sources[inflow.source].size)
-  var found = List<u64>(), table = List<u32>.filled(table_size(arriving), 0), exits = List<Exit>()
-  found.reserve_exact(arriving)
-  for inflow in inflows {
-    (move, states) = (inflow.move, sources[inflow.source][..])
-    var survivors = List<u64>.filled(states.size.ceil_div(block_size), 0), links = List<u32>()
-    links.reserve_exact(states.size)
-    for state, before in states {
-      people = move.apply(before) else continue
-      var slot = home_slot(people, table.size)
-      while table[slot] != 0 and found[table[slot] - 1] != people {
-        slot = (slot + 1) & (table.size - 1)
-      }
-
-      if table[slot] == 0 {
-        found.push(people)
-        table[slot] = u32(found.size)
-      }
-
-      survivors[state / block_size] |= u64(1) << (state % block_size)
-      links.push(table[slot] - 1)
-    }
-
-    links.shrink_to_fit()
-    exits.push(Exit { joins: u32(Int(inflow.decision is :join)), group, survivors, links })
+// Returns a target's states, and the exits that lead to them, each with the group that it leaves.
+fn gather<words>(
+  layout: Layout,
+  target: Target,
+  sources: [Group],
+  stage: Stage,
+  census: Census,
+) -> (Group, List<(Int, Exit)>) {
+  var keys = List<[u64; words]>(), arrivals = List<(Inflow, List<u64>, Size)>()
+  keys.reserve_exact(target.arriving)
+  for inflow in target.inflows {
+    from = sources[inflow.source]
+    planned = Move.plan(from.layout, inflow.branch.whole, layout, stage, census) else continue
+    before = keys.size
+    survivors = planned.apply(from, layout, edit keys)
+    if keys.size > before { arrivals.push((inflow, survivors, keys.size - before)) }
   }
 
-  found.shrink_to_fit()
-  (found, exits)
-}
+  var merger = Merger.new(keys.size), exits = List<(Int, Exit)>()
+  for (inflow, survivors, count) in take arrivals {
+    links = merger.merge(edit keys, count)
+    exits.push((inflow.source, Exit { joins: inflow.branch.joins, group: 0, survivors, links }))
+  }
 
-// Takes the top bits of a product, which are the well-mixed ones. The factor is 2^64 over the
-// golden ratio.
-pub inline fn home_slot(key: u64, size: Size) -> Int {
-  Int(((key ^ (key >> 29)) *% 0x9e37_79b9_7f4a_7c15).mul_high(u64(size)))
+  (Group.of(layout, keys[..merger.kept]), exits)
 }

@@ -1,0 +1,133 @@
+// The states that have the same pieces and the same number of districts left.
+//
+// A state is a few bytes. It has the population of each piece, and then a *flag* for each pair of
+// pieces, which is set if they must stay apart. A pair that's apart in the whole group has no flag.
+// States are stored 64 to a *block*, with a row for each of their bytes, to be worked on in
+// vectors.
+import ./frontier { Shape }
+import ./lanes { Slot, Slots }
+
+pub const block_size = 64
+
+pub type Row = [u8; block_size]
+
+// A set of a layout's flags, with bit i for flag i.
+pub type Flags = u32
+
+// Where a state keeps what. Pieces are in the order of their first slots, which are the `leaders`,
+// and `flagged` is a table of bits with one for each pair of leaders that has a flag.
+pub type Layout { pub readonly shape: Shape, pub readonly leaders: Slots, flagged: u64 }
+
+// The table that pairs each slot with those after it.
+const ascending: u64 = 0x0080_c0e0_f0f8_fcfe
+
+pub fn Layout.of(shape: Shape) -> Layout {
+  leaders = shape.leaders()
+  Layout { shape, leaders, flagged: lanes.pairs(leaders, leaders) & ascending & ~shape.apart }
+}
+
+pub inline fn Layout.pieces(self) -> Int { @leaders.count_ones() }
+
+// Returns the number of bytes in a state.
+pub inline fn Layout.width(self) -> Int { @pieces() + @flagged.count_ones().ceil_div(8) }
+
+// Returns the row that has the population of the piece that this slot leads.
+pub inline fn Layout.row_of(self, leader: Slot) -> Int {
+  (@leaders & (lanes.only(leader) - 1)).count_ones()
+}
+
+// Visits the leaders of each pair that has a flag, in the order of the flags.
+pub inline fn Layout.each_pair(self, visit: fn(Slot, Slot)) {
+  lanes.each(@leaders, a => lanes.each(lanes.get(@flagged, a), b => visit(a, b)))
+}
+
+// Returns the flags of the pairs that have one piece in each of these sets.
+pub inline fn Layout.flags_between(self, first: Slots, second: Slots) -> Flags {
+  var flags: Flags = 0, wanted = lanes.pairs(first, second) & @flagged
+  while wanted != 0 {
+    flags |= Flags(1) << (@flagged & (wanted - 1) & ~wanted).count_ones()
+    wanted &= wanted - 1
+  }
+
+  flags
+}
+
+// The last block's spare lanes are zeros.
+pub data Group { layout: Layout, size: Size, rows: List<Row> }
+
+pub inline fn Group.block(self, number: Int) -> [Row] { @rows.chunk(number, @layout.width()) }
+
+pub fn blocks_for(states: Size) -> Size { states.ceil_div(block_size) }
+
+// Returns the group of these states, each of which has its bytes packed into words.
+pub simd fn Group.of<words>(layout: Layout, keys: [[u64; words]]) -> Group {
+  var rows = List<Row>()
+  rows.reserve_exact(blocks_for(keys.size) * layout.width())
+  whole = keys.size / block_size
+  for block in 0..whole {
+    unpack(keys.chunk(block, block_size), layout.width(), edit rows)
+  }
+
+  if keys.size % block_size != 0 {
+    var last = [[u64(0); words]; block_size]
+    last[..keys.size % block_size].copy_from(keys[whole * block_size..])
+    unpack(last, layout.width(), edit rows)
+  }
+
+  Group { layout, size: keys.size, rows }
+}
+
+inline fn unpack<words>(keys: [[u64; words]], width: Int, edit rows: List<Row>) {
+  require keys.size == block_size
+
+  for byte in 0..width {
+    var row: Row = [0; block_size]
+    (word, shift) = (if words == 1 { 0 } else { byte / 8 }, 8 * (byte % 8))
+    for k in 0..block_size { row[k] = u8.wrap(keys[k][word] >> shift) }
+    rows.push(row)
+  }
+}
+
+// Returns a power of two that leaves over half of a table empty.
+pub fn table_size(keys: Size) -> Size { 2 << u64(keys).bit_width() }
+
+// Takes the top bits of a product, which are the well-mixed ones. The factor is 2^64 over the
+// golden ratio.
+pub inline fn home_slot(key: u64, size: Size) -> Int {
+  Int(((key ^ (key >> 29)) *% 0x9e37_79b9_7f4a_7c15).mul_high(u64(size)))
+}
+
+// Merges the equal states in a list, and moves the different ones to its front.
+pub type Merger {
+  // Each entry is 0, or 1 more than the position of a state.
+  table: List<u32>,
+  read: Size = 0,
+  pub readonly kept: Size = 0,
+}
+
+pub fn Merger.new(states: Size) -> Merger { Merger { table: List.filled(table_size(states), 0) } }
+
+// Returns the positions that the next `count` states end up at.
+pub simd fn Merger.merge<words>(edit self, edit keys: [[u64; words]], count: Size) -> List<u32> {
+  var links = List<u32>.filled(count, 0), kept = @kept
+  edit table = @table[..]
+  start = @read
+  for i, edit link in links {
+    key = keys[start + i]
+    var slot = home_slot(
+      if words == 1 { key[0] } else { key[0] +% key[words - 1] *% 0x1234_5677 },
+      table.size,
+    )
+    while table[slot] != 0 and keys[table[slot] - 1] != key { slot = (slot + 1) & (table.size - 1) }
+    if table[slot] == 0 {
+      keys[kept] = key
+      kept += 1
+      table[slot] = u32(kept)
+    }
+
+    link = table[slot] - 1
+  }
+
+  (@read, @kept) = (start + count, kept)
+  links
+}
