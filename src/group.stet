@@ -52,6 +52,22 @@ pub inline fn Layout.flags_between(self, first: Slots, second: Slots) -> Flags {
   flags
 }
 
+// Returns a row that's not zero for the states that have any of these flags set.
+pub inline fn any_set(rows: [Row], flags: Flags) -> Row { any_unlike(0, rows, flags) }
+
+pub inline fn any_clear(rows: [Row], flags: Flags) -> Row { any_unlike(255, rows, flags) }
+
+inline fn any_unlike(usual: u8, rows: [Row], flags: Flags) -> Row {
+  var found: Row = [0; block_size], left = flags, at = 0
+  while left != 0 {
+    row = rows[at]
+    for k in 0..block_size { found[k] |= (row[k] ^ usual) & u8.wrap(left) }
+    (left, at) = (left >> 8, at + 1)
+  }
+
+  found
+}
+
 // The last block's spare lanes are zeros.
 pub data Group { layout: Layout, size: Size, rows: List<Row> }
 

@@ -3,11 +3,7 @@ import masks
 import ./frontier { Shape }
 import ./group { Flags, Group, Layout, Row, block_size }
 import ./lanes { Slots }
-import ./route { Stage }
-
-// What a stage does to the populations, whichever way it's decided. `arriving` has the people of
-// the parishes that enter, in their lanes, and `beyond` counts those who have yet to arrive.
-pub data Census { arriving: u64, beyond: Int, fewest: u8, most: u8 }
+import ./sieve { Sieve }
 
 // A piece as the branch leaves it: a set of the old rows, and the people who have just arrived.
 // `row` is where it goes in the new state, or none if it's a finished district.
@@ -24,26 +20,12 @@ pub type Move {
   flags: List<Flag>,
   fewest: u8,
   most: u8,
-
-  // The pieces must hold this many people in all, or those beyond can't make up the districts.
-  total: (u16, u16),
 }
 
 // `whole` is the branch's shape. Returns none if it rules out every state.
-pub fn Move.plan(from: Layout, whole: Shape, to: Layout, stage: Stage, census: Census) -> Move? {
-  left = to.shape.districts_left
-  var move = Move {
-    pieces: [],
-    conflicts: 0,
-    flags: [],
-    fewest: census.fewest,
-    most: census.most,
-    total: (
-      u16(max(left * census.fewest - census.beyond, 0)),
-      try u16.of(left * census.most - census.beyond),
-    ),
-  }
-
+pub fn Move.plan(from: Layout, whole: Shape, leaving: Slots, sieve: Sieve) -> Move? {
+  (to, census) = (sieve.layout, sieve.census)
+  var move = Move { pieces: [], conflicts: 0, flags: [], fewest: census.fewest, most: census.most }
   leaders = whole.leaders()
   for leader in 0..lanes.slot_count {
     if not lanes.has(leaders, leader) { continue }
@@ -53,7 +35,7 @@ pub fn Move.plan(from: Layout, whole: Shape, to: Layout, stage: Stage, census: C
 
     var sources: u8 = 0
     lanes.each(slots & from.leaders, slot => { sources |= u8(1) << from.row_of(slot) })
-    staying = slots & ~stage.leaving
+    staying = slots & ~leaving
     row = if staying == 0 { none } else { to.row_of(staying.trailing_zeros()) }
     move.pieces.push(Piece { sources, arriving: u8(arriving), row })
     move.conflicts |= from.flags_between(slots, slots)
@@ -71,19 +53,19 @@ pub fn Move.plan(from: Layout, whole: Shape, to: Layout, stage: Stage, census: C
 pub simd fn Move.apply<words>(
   self,
   from: Group,
-  to: Layout,
+  sieve: Sieve,
   edit keys: List<[u64; words]>,
 ) -> List<u64> {
   var survivors = List<u64>.filled(group.blocks_for(from.size), 0)
   var rows = [[u8(0); block_size]; 8 * words], packed = [[u8(0); 8 * block_size]; words]
-  (old_pieces, new_pieces) = (from.layout.pieces(), to.pieces())
+  (old_pieces, new_pieces) = (from.layout.pieces(), sieve.layout.pieces())
   for number, edit alive in survivors {
     block = from.block(number)
     old_flags = block[old_pieces..]
-    var broken = any_set(old_flags, @conflicts)
+    var broken = group.any_set(old_flags, @conflicts)
     @add_up(block, edit rows, edit broken)
     @inherit(old_flags, edit rows[new_pieces..])
-    @check_total(rows[..new_pieces], edit broken)
+    sieve.apply(edit rows, edit broken)
 
     spare_lanes = max((number + 1) * block_size - from.size, 0)
     alive = masks.bitmask_x64(k => broken[k] == 0) & (u64.max_value() >> spare_lanes)
@@ -105,18 +87,6 @@ pub simd fn Move.apply<words>(
   }
 
   survivors
-}
-
-// Returns a row that's not zero for the states that have any of these flags.
-inline fn any_set(rows: [Row], flags: Flags) -> Row {
-  var found: Row = [0; block_size], left = flags, at = 0
-  while left != 0 {
-    row = rows[at]
-    for k in 0..block_size { found[k] |= row[k] & u8.wrap(left) }
-    (left, at) = (left >> 8, at + 1)
-  }
-
-  found
 }
 
 // Writes the new populations. A state is broken by too many people in a piece, or too few in a
@@ -146,24 +116,12 @@ inline fn Move.inherit(self, old_flags: [Row], edit rows: [Row]) {
   for i, flag in @flags {
     bit = u8(1) << (i % 8)
     if bit == 1 { flags = [0; block_size] }
-    apart = any_set(old_flags, flag.inherits)
+    apart = group.any_set(old_flags, flag.inherits)
     always = u8(Int(flag.is_set))
     for k in 0..block_size {
       flags[k] |= if apart[k] | always == 0 { 0 } else { bit }
     }
 
     rows[i / 8] = flags
-  }
-}
-
-inline fn Move.check_total(self, pieces: [Row], edit broken: Row) {
-  (low, high) = @total
-  var total = [u16(0); block_size]
-  for people in pieces {
-    for k in 0..block_size { total[k] = total[k].saturating_add(u16(people[k])) }
-  }
-
-  for k in 0..block_size {
-    broken[k] |= if (total[k] < low) | (total[k] > high) { 1 } else { 0 }
   }
 }

@@ -1,3 +1,6 @@
+import ./route
+import ./outlook
+
 // Three parishes that all touch, with 1, 2 and 3 people. Each border is a stage of its own.
 const steps = [
   route.Step { border: (0, 1), slots: (0, 1), entering: 0b011, leaving: 0b000 },
@@ -6,6 +9,7 @@ const steps = [
 ]
 
 const arrivals: [(u64, Int); 3] = [(0x02_01, 3), (0x03_00_00, 0), (0, 0)]
+const anything = outlook.Outlook { gaps: [[0; 8]; 8], gains: [0x7fff; 8] }
 const cut: u32 = 0
 const join: u32 = 1
 
@@ -14,13 +18,19 @@ fn state_after(decisions: [u32], districts: Int, fewest: u8, most: u8) -> u64? {
   var from = Group { layout: Layout.of(Shape { districts_left: districts }), size: 1, rows: [] }
   var keys = List<[u64; 1]>()
   for i, joins in decisions {
-    stage = Stage { steps: [steps[i]], entering: steps[i].entering, leaving: steps[i].leaving }
+    stage = route.Stage {
+      steps: [steps[i]],
+      entering: steps[i].entering,
+      leaving: steps[i].leaving,
+    }
+
     branch = try from.layout.shape.branches(stage).first_where(branch => branch.joins == joins)
-    to = Layout.of(Shape { ..try branch.whole.without(stage.leaving), apart: 0 })
-    census = Census { arriving: arrivals[i].0, beyond: arrivals[i].1, fewest, most }
+    shape = Shape { ..try branch.whole.without(stage.leaving), apart: 0 }
+    census = sieve.Census { arriving: arrivals[i].0, beyond: arrivals[i].1, fewest, most }
+    to = try Sieve.plan(shape, anything, census)
     keys.clear()
-    _ = (try Move.plan(from.layout, branch.whole, to, stage, census)).apply(from, to, edit keys)
-    from = Group.of(to, keys)
+    _ = (try Move.plan(from.layout, branch.whole, stage.leaving, to)).apply(from, to, edit keys)
+    from = Group.of(to.layout, keys)
   }
 
   (try keys.first())[0]

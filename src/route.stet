@@ -10,6 +10,9 @@ import ./lanes { Slot, Slots }
 // decided yet, and those in `leaving` have no other left.
 pub data Step { border: Border, slots: (Slot, Slot), entering: Slots, leaving: Slots }
 
+// Returns the border's two parishes, each with its slot.
+pub fn Step.ends(self) -> [(Int, Slot); 2] { [(@border.0, @slots.0), (@border.1, @slots.1)] }
+
 // The most borders that a stage has.
 pub const max_stage = 6
 

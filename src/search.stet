@@ -10,8 +10,10 @@ import ./frontier { Branch, Shape }
 import ./group { Group, Layout, Merger, block_size, blocks_for }
 import ./kingdom { Kingdom }
 import ./lanes
-import ./move { Census, Move }
+import ./move { Move }
+import ./outlook { Outlook }
 import ./route { Stage, Step }
+import ./sieve { Census, Sieve }
 
 // Where one way of deciding a layer's borders takes a group's states. `joins` has a bit for each
 // border that it joins, and `survivors` for each state that it doesn't rule out. For each survivor,
@@ -78,10 +80,13 @@ pub fn explore(kingdom: Kingdom, steps: [Step], edit budget: Budget) -> Search {
   ]
   var layers = List<Layer>()
   budget.spend(state_bytes(groups))
-  for stage in route.stages(steps) {
+  stages = route.stages(steps)
+  outlooks = outlook.along(kingdom, stages)
+  for number, stage in stages {
     arriving = arrivals(kingdom, stage.steps[0])
     beyond -= lanes.sum(arriving)
-    layers.push(advance(edit groups, stage, Census { arriving, beyond, fewest, most }, edit budget))
+    census = Census { arriving, beyond, fewest, most }
+    layers.push(advance(edit groups, stage, outlooks[number], census, edit budget))
   }
 
   budget.refund(state_bytes(groups))
@@ -90,7 +95,7 @@ pub fn explore(kingdom: Kingdom, steps: [Step], edit budget: Budget) -> Search {
 
 fn arrivals(kingdom: Kingdom, step: Step) -> u64 {
   var people: u64 = 0
-  for (parish, slot) in [(step.border.0, step.slots.0), (step.border.1, step.slots.1)] {
+  for (parish, slot) in step.ends() {
     people |= lanes.repeated(u8(kingdom.parishes[parish].people())) & lanes.mask(lanes.only(slot))
   }
 
@@ -98,7 +103,13 @@ fn arrivals(kingdom: Kingdom, step: Step) -> u64 {
 }
 
 // Replaces the groups with those that follow this stage.
-fn advance(edit groups: List<Group>, stage: Stage, census: Census, edit budget: Budget) -> Layer {
+fn advance(
+  edit groups: List<Group>,
+  stage: Stage,
+  ahead: Outlook,
+  census: Census,
+  edit budget: Budget,
+) -> Layer {
   planning_bytes = (groups.size << stage.steps.size) * bytes_to_plan_branch
   budget.spend(planning_bytes)
   targets = targets_of(groups, stage)
@@ -106,18 +117,19 @@ fn advance(edit groups: List<Group>, stage: Stage, census: Census, edit budget: 
   scratch_bytes = targets.sum(target => target.worst_bytes())
   budget.spend(scratch_bytes)
   gathered = parallel.map(targets, target => {
-    layout = Layout.of(target.shape)
-    if layout.width() <= 8 {
-      gather<1>(layout, target, groups, stage, census)
+    sieve = Sieve.plan(target.shape, ahead, census) else return none
+    if sieve.layout.width() <= 8 {
+      gather<1>(target, sieve, groups, stage)
     } else {
-      gather<2>(layout, target, groups, stage, census)
+      gather<2>(target, sieve, groups, stage)
     }
   })
 
   var junctions = groups.map(states => Junction { size: states.size, exits: [] })
   budget.refund(state_bytes(groups) + planning_bytes + scratch_bytes)
   groups.clear()
-  for (states, exits) in take gathered {
+  for found in take gathered {
+    (states, exits) = take found else continue
     for (source, exit) in take exits {
       junctions[source].exits.push(Exit { ..exit, group: groups.size })
     }
@@ -159,19 +171,18 @@ fn Target.worst_bytes(self) -> Size {
 
 // Returns a target's states, and the exits that lead to them, each with the group that it leaves.
 fn gather<words>(
-  layout: Layout,
   target: Target,
+  sieve: Sieve,
   sources: [Group],
   stage: Stage,
-  census: Census,
 ) -> (Group, List<(Int, Exit)>) {
   var keys = List<[u64; words]>(), arrivals = List<(Inflow, List<u64>, Size)>()
   keys.reserve_exact(target.arriving)
   for inflow in target.inflows {
     from = sources[inflow.source]
-    planned = Move.plan(from.layout, inflow.branch.whole, layout, stage, census) else continue
+    planned = Move.plan(from.layout, inflow.branch.whole, stage.leaving, sieve) else continue
     before = keys.size
-    survivors = planned.apply(from, layout, edit keys)
+    survivors = planned.apply(from, sieve, edit keys)
     if keys.size > before { arrivals.push((inflow, survivors, keys.size - before)) }
   }
 
@@ -181,5 +192,5 @@ fn gather<words>(
     exits.push((inflow.source, Exit { joins: inflow.branch.joins, group: 0, survivors, links }))
   }
 
-  (Group.of(layout, keys[..merger.kept]), exits)
+  (Group.of(sieve.layout, keys[..merger.kept]), exits)
 }
