@@ -79,7 +79,15 @@ fn island_seats(maps: Atlas) -> u8 {
 // Puts each map that has come to a node on one of its arcs. That's as hard to predict as a coin, so
 // it takes no branch.
 simd fn choose(pages: [List<Node>], edit squads: [Squad]) {
-  for edit squad in squads {
+  for i in 0..squads.size {
+    if squads.get(i + 1) is some(next) {
+      lanes.each_bit(next.arrived, lane => {
+        id = next.nodes[lane]
+        pages[id / diagram.page_size].prefetch(id % diagram.page_size)
+      })
+    }
+
+    edit squad = squads[i]
     var waiting = squad.arrived
     while waiting != 0 {
       lane = masks.first_set_bit(waiting)

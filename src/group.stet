@@ -103,47 +103,3 @@ inline fn unpack<words>(keys: [[u64; words]], width: Int, edit rows: List<Row>) 
     rows.push(row)
   }
 }
-
-// Returns a power of two that leaves over half of a table empty.
-pub fn table_size(keys: Size) -> Size { 2 << u64(keys).bit_width() }
-
-// Takes the top bits of a product, which are the well-mixed ones. The factor is 2^64 over the
-// golden ratio.
-pub inline fn home_slot(key: u64, size: Size) -> Int {
-  Int(((key ^ (key >> 29)) *% 0x9e37_79b9_7f4a_7c15).mul_high(u64(size)))
-}
-
-// Merges the equal states in a list, and moves the different ones to its front.
-pub type Merger {
-  // Each entry is 0, or 1 more than the position of a state.
-  table: List<u32>,
-  read: Size = 0,
-  pub readonly kept: Size = 0,
-}
-
-pub fn Merger.new(states: Size) -> Merger { Merger { table: List.filled(table_size(states), 0) } }
-
-// Returns the positions that the next `count` states end up at.
-pub simd fn Merger.merge<words>(edit self, edit keys: [[u64; words]], count: Size) -> List<u32> {
-  var links = List<u32>.filled(count, 0), kept = @kept
-  edit table = @table[..]
-  start = @read
-  for i, edit link in links {
-    key = keys[start + i]
-    var slot = home_slot(
-      if words == 1 { key[0] } else { key[0] +% key[words - 1] *% 0x1234_5677 },
-      table.size,
-    )
-    while table[slot] != 0 and keys[table[slot] - 1] != key { slot = (slot + 1) & (table.size - 1) }
-    if table[slot] == 0 {
-      keys[kept] = key
-      kept += 1
-      table[slot] = u32(kept)
-    }
-
-    link = table[slot] - 1
-  }
-
-  (@read, @kept) = (start + count, kept)
-  links
-}

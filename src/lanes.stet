@@ -1,5 +1,6 @@
 // A word as eight lanes of one byte, one for each slot of the frontier. A lane holds either a
 // population or a set of slots, and in the second case the word is an 8 by 8 table of bits.
+import masks
 
 pub const slot_count = 8
 
@@ -23,6 +24,14 @@ pub inline fn each(slots: Slots, visit: fn(Slot)) {
   while left != 0 {
     visit(left.trailing_zeros())
     left &= left - 1
+  }
+}
+
+pub inline fn each_bit<E>(word: u64, visit: fn(masks.Lane64) fails E) {
+  var left = word
+  while left != 0 {
+    visit(masks.first_set_bit(left))
+    left = masks.clear_first_set_bit(left)
   }
 }
 

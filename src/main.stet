@@ -1,5 +1,6 @@
 // The command line, and the terminal.
 import cli
+import cores
 import io
 import screen_io { ScreenIo }
 import terminal
@@ -103,6 +104,7 @@ fn play(puzzle: Puzzle, seed: u64) -> u8 {
 }
 
 fn main() -> u8 {
+  cores.use_huge_pages()
   options = cli.read<Options>("sly") catch e { return cli.report(e) }
   seed = options.seed else u64(Random.below(fresh_seeds))
   realm = load(options.kingdom?.path(), seed) catch e { return io.report(bad_input, "sly: {e}") }

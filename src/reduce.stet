@@ -6,13 +6,17 @@ import masks
 import parallel
 import ./budget { Budget, Refusal }
 import ./diagram { Arc, Diagram, Level, Node, NodeId, dead_end, page_size }
-import ./group { block_size, home_slot, table_size }
+import ./group { block_size, blocks_for }
 import ./kingdom { Kingdom }
+import ./merger
 import ./route { Step }
 import ./search { Exit, Junction, Layer, Search }
 
 // The arc that a state stands for, and the number of maps that it leads to.
 data Way { arc: Arc, count: Int }
+
+// A border's place in its layer, or the number of borders there.
+type Depth = Int where 0 <= it <= route.max_stage
 
 const no_way = Way { arc: dead_end, count: 0 }
 
@@ -48,7 +52,7 @@ pub fn diagram_along(realm: Kingdom, steps: [Step], edit memory: Budget) -> Diag
 
   memory.refund(way_bytes(below))
   root = if below.is_empty() { no_way } else { below[0][0] }
-  Diagram { levels, root: root.arc, total: root.count }
+  Diagram { levels, root: if root.count == 0 { dead_end } else { root.arc }, total: root.count }
 }
 
 fn way_bytes(groups: [List<Way>]) -> Size { groups.sum(ways => ways.size * bytes_per_way) }
@@ -103,77 +107,122 @@ type Resolved { ways: List<Way>, pages: List<List<List<Node>>> }
 // The nodes that one group has made, for each level of its layer. Ids start from `first` in each.
 type Workshop { first: NodeId, nodes: List<List<Node>> }
 
+// The way from each of a group's states by some of its exits. `reached` has a bit for each state
+// that survives any of them.
+type Ways { ways: List<Way>, reached: List<u64> }
+
 fn resolve_group(group: Junction, below: [List<Way>], borders: Int, first: NodeId) -> Resolved {
   var shop = Workshop { first, nodes: List.filled(borders, []) }
-  var ways = shop.resolve(group.exits, group.size, below)
+  var ways = take shop.resolve(group.exits, group.size, below).ways
   shop.break_long_arcs(edit ways)
   Resolved { ways, pages: shop.nodes.map(nodes => nodes.chunks(page_size).map(page => copy page)) }
 }
 
-// Returns the way from each state by these exits, which are in the order of their maps.
-fn Workshop.resolve(edit self, exits: [Exit], size: Size, below: [List<Way>]) -> List<Way> {
+// The exits are in the order of their maps.
+simd fn Workshop.resolve(edit self, exits: [Exit], size: Size, below: [List<Way>]) -> Ways {
   if exits.size <= 1 {
-    var ways = List.filled(size, no_way)
-    for exit in exits { follow(exit, below[exit.group], @nodes.size, edit ways) }
-    return ways
+    var found = Ways { ways: List.filled(size, no_way), reached: List.filled(blocks_for(size), 0) }
+    for exit in exits { @follow(edit found, exit, below[exit.group], 0) }
+    return found
   }
 
   // The exits part at the first border that they disagree about.
   depth = (exits[0].joins ^ exits[exits.size - 1].joins).trailing_zeros()
   cuts = exits.count(exit => (exit.joins >> depth) & 1 == 0)
-  var ways = @resolve(exits[..cuts], size, below)
-  joining = @resolve(exits[cuts..], size, below)
-  fork(edit ways, joining, depth, @first, edit @nodes[depth])
-  ways
+  var found = @resolve(exits[..cuts], size, below)
+  if exits[cuts..] is [exit] {
+    @follow(edit found, exit, below[exit.group], depth)
+  } else {
+    joining = @resolve(exits[cuts..], size, below)
+    @add(edit found, joining.reached, depth, (state, _) => joining.ways[state])
+  }
+
+  found
 }
 
-simd fn follow(exit: Exit, targets: [Way], borders: Int, edit ways: [Way]) {
-  var at = 0
-  for block, survivors in exit.survivors {
-    var left = survivors
+simd fn Workshop.follow(edit self, edit found: Ways, exit: Exit, targets: [Way], depth: Depth) {
+  borders: Depth = @nodes.size
+  (links, joins) = (exit.links[..], exit.joins)
+  @add(edit found, exit.survivors, depth, (_, link) => {
+    if links.get(link + 32) is some(later) { targets.prefetch(later) }
+    Way { arc, count } = targets[links[link]]
+    Way { arc: Arc { path: (arc.path << borders) | joins, node: arc.node }, count }
+  })
+}
+
+// Adds the ways that join the border at `depth` to those that cut it. `way_from` is given one of
+// the `states`, and how many of them come before it.
+inline fn Workshop.add(
+  edit self,
+  edit found: Ways,
+  states: [u64],
+  depth: Depth,
+  way_from: fn(Int, Int) -> Way,
+) {
+  var forks = 0
+  for block, joining in states { forks += (joining & found.reached[block]).count_ones() }
+  edit nodes = @nodes[depth]
+  nodes.reserve_exact(forks + 1)
+  var table = List<u32>.filled(2 * forks, 0), before = 0
+  edit ways = found.ways[..]
+  first = @first
+  for block, joining in states {
+    cutting = found.reached[block]
+    found.reached[block] |= joining
+    var left = joining & ~cutting
     while left != 0 {
-      Way { arc, count } = targets[exit.links[at]]
-      path = ((arc.path << borders) | exit.joins) * u32(Int(count != 0))
-      ways[block * block_size + masks.first_set_bit(left)] = Way {
-        arc: Arc { path, node: arc.node },
-        count,
+      state = block * block_size + masks.first_set_bit(left)
+      ways[state] = way_from(state, before + (joining & ~left & (left - 1)).count_ones())
+      left = masks.clear_first_set_bit(left)
+    }
+
+    left = joining & cutting
+    while left != 0 {
+      state = block * block_size + masks.first_set_bit(left)
+      join = way_from(state, before + (joining & ~left & (left - 1)).count_ones())
+      left = masks.clear_first_set_bit(left)
+      edit way = ways[state]
+      if join.count == 0 { continue }
+      if way.count == 0 {
+        way = join
+        continue
       }
 
-      left = masks.clear_first_set_bit(left)
-      at += 1
+      node = Node { cutting: way.count, arcs: [way.arc.after(depth), join.arc.after(depth)] }
+      place = share(node, edit nodes, edit table)
+
+      // Every state can be reached from the root, so if one count overflows, the total would too.
+      count = way.count.checked_add(join.count) else fail Refusal.too_many_maps
+      way = Way { arc: way.arc.ending_at(depth, first + place), count }
     }
+
+    before += joining.count_ones()
   }
 }
 
-// Adds the ways that join the border at `depth` to those that cut it. A state that has both gets a
-// node, which it shares with an equal one if that's still in the table.
-simd fn fork(edit ways: [Way], joining: [Way], depth: Int, first: NodeId, edit nodes: List<Node>) {
-  var table = List<u32>.filled(table_size(ways.size) / 2, 0)
-  for state, join in joining {
-    cut = ways[state]
-    if join.count == 0 { continue }
-    if cut.count == 0 {
-      ways[state] = join
-      continue
-    }
-
-    node = Node { cutting: cut.count, arcs: [cut.arc.after(depth), join.arc.after(depth)] }
-    edit place = table[home_slot(node.cut().bits() *% 31 +% node.join().bits(), table.size)]
-    if nodes.get(place) != node {
-      place = u32(nodes.size)
-      nodes.push(node)
-    }
-
-    // Every state can be reached from the root, so if one count overflows, the total would too.
-    count = cut.count.checked_add(join.count) else fail Refusal.too_many_maps
-    ways[state] = Way { arc: cut.arc.ending_at(depth, first + place), count }
-  }
+// Returns the position of a node, which it shares with an equal one if that's still in the table.
+// Either is about as likely, so this takes no branch.
+inline fn share(node: Node, edit nodes: List<Node>, edit table: [u32]) -> u32 {
+  (cut, join) = (node.cut().bits(), node.join().bits())
+  edit place = table[merger.home_slot(merger.digest([cut, join]), u32(table.size))]
+  new = nodes.size
+  nodes.push(node)
+  old_node = nodes[place]
+  is_known = ((old_node.cut().bits() ^ cut) | (old_node.join().bits() ^ join) == 0) & (place != new)
+  nodes.truncate(new + 1 - Int(is_known))
+  place = u32(new ^ ((new ^ Int(place)) & -Int(is_known)))
+  place
 }
 
 // Gives a state a node that offers no choice, if the layer above would make its arc too long.
 fn Workshop.break_long_arcs(edit self, edit ways: [Way]) {
   for edit way in ways {
-    if way.arc.length() + route.max_stage < diagram.reach { continue }
+    if way.arc.path >> (diagram.reach - route.max_stage) == 0 { continue }
+    if way.count == 0 {
+      way = no_way
+      continue
+    }
+
     id = @first + u32(@nodes[0].size)
     @nodes[0].push(
       if way.arc.path & 1 == 0 {

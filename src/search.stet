@@ -7,9 +7,10 @@
 import parallel
 import ./budget { Budget, Refusal }
 import ./frontier { Branch, Shape }
-import ./group { Group, Layout, Merger, block_size, blocks_for }
+import ./group { Group, Layout, block_size, blocks_for }
 import ./kingdom { Kingdom }
 import ./lanes
+import ./merger { Merger }
 import ./move { Move }
 import ./outlook { Outlook }
 import ./route { Stage, Step }
@@ -113,7 +114,7 @@ fn advance(
   planning_bytes = (groups.size << stage.steps.size) * bytes_to_plan_branch
   budget.spend(planning_bytes)
   targets = targets_of(groups, stage)
-  if targets.any(target => target.arriving > u32.max_value()) { fail Refusal.too_many_nodes }
+  if targets.any(target => target.arriving > merger.max_states) { fail Refusal.too_many_nodes }
   scratch_bytes = targets.sum(target => target.worst_bytes())
   budget.spend(scratch_bytes)
   gathered = parallel.map(targets, target => {
@@ -144,12 +145,17 @@ fn advance(
 }
 
 // Returns the groups that follow this stage, with the largest first so that the cores end together.
+// The largest would still take too long, so a parish that joins nothing gets groups of its own. It
+// has fewer people than a piece that it joined would have, so those states are seldom equal anyway.
 fn targets_of(groups: [Group], stage: Stage) -> List<Target> {
-  var targets = List<Target>(), positions = Map<(u64, Int), Int>()
+  var targets = List<Target>(), positions = Map<(u64, Int, Bool), Int>()
   for source, states in groups {
     for branch in states.layout.shape.branches(stage) {
       shape = branch.whole.without(stage.leaving) else continue
-      position = positions.get_or_insert((shape.together, shape.districts_left), targets.size)
+      position = positions.get_or_insert(
+        (shape.together, shape.districts_left, branch.joins == 0),
+        targets.size,
+      )
       if position == targets.size { targets.push(Target { shape, inflows: [], arriving: 0 }) }
       edit target = targets[position]
       target.shape.apart &= shape.apart
@@ -166,7 +172,7 @@ fn Target.worst_bytes(self) -> Size {
   width = Layout.of(@shape).width()
   exit_bytes(@arriving, @arriving)
     + (@arriving + block_size) * (width + max(width, 1).round_up(8))
-    + group.table_size(@arriving) * 4
+    + merger.bytes_for(@arriving, max(width, 1).ceil_div(8))
 }
 
 // Returns a target's states, and the exits that lead to them, each with the group that it leaves.
@@ -186,11 +192,12 @@ fn gather<words>(
     if keys.size > before { arrivals.push((inflow, survivors, keys.size - before)) }
   }
 
-  var merger = Merger.new(keys.size), exits = List<(Int, Exit)>()
+  var merged = Merger<words>.new(keys.size), start = 0, exits = List<(Int, Exit)>()
   for (inflow, survivors, count) in take arrivals {
-    links = merger.merge(edit keys, count)
+    links = merged.add(keys[start..start + count])
+    start += count
     exits.push((inflow.source, Exit { joins: inflow.branch.joins, group: 0, survivors, links }))
   }
 
-  (Group.of(sieve.layout, keys[..merger.kept]), exits)
+  (Group.of(sieve.layout, merged.distinct), exits)
 }
