@@ -1,10 +1,12 @@
 // Finds the seats that many maps win, given their numbers.
 //
 // The maps go down the diagram together, a level at a time. So their reads don't wait for each
-// other, a level is fetched once for all of them, and their votes are added up in vectors.
+// other, and a level is fetched once for all of them. Their votes are added up afterward, in
+// vectors, so that those don't crowd the level out of the cache.
 import masks
 import ./atlas { Atlas }
-import ./diagram { Level, Node }
+import ./diagram { Diagram, Level, Node, NodeId, page_size }
+import ./gateway { Gateway }
 import ./kingdom { Parish }
 import ./lanes { Slot, Slots, slot_count }
 import ./route { Step }
@@ -17,7 +19,7 @@ type Row = [u8; squad_size]
 type Squad {
   // The rest of the arc that each is on, and its number among the maps that the arc leads to.
   paths: [u32; squad_size] = [0; squad_size],
-  nodes: [u32; squad_size] = [0; squad_size],
+  nodes: [NodeId; squad_size] = [0; squad_size],
   ranks: [Int; squad_size] = [0; squad_size],
 
   // A bit for each map whose arc ends at this level.
@@ -33,40 +35,103 @@ type Tally {
   seats: Row = [0; squad_size],
 }
 
+// Returns how many maps to judge at once. A larger crowd shares more of what it reads, but has to
+// leave that some room in the cache, and each of its maps takes a bit for each level.
+pub fn best_size(maps: Atlas) -> Size {
+  ((1 << 22) / max(maps.diagram.levels.size, 1)).clamp(squad_size, 1 << 14)
+}
+
 // Returns how many seats the Rose wins in each of the maps with these numbers.
-pub fn seats(maps: Atlas, ranks: [Int]) -> List<u8> {
+pub fn seats(maps: Atlas, gateway: Gateway, ranks: [Int]) -> List<u8> {
   require every rank in ranks { 0 <= rank < maps.total() }
 
-  // A lane that's left over follows map 0.
-  root = maps.diagram.root
-  var squads = ranks.chunks(squad_size).map(some_ranks => {
-    var squad = Squad { paths: [root.path; squad_size], nodes: [root.node; squad_size] }
-    squad.ranks[..some_ranks.size].copy_from(some_ranks)
-    squad.arrived = if root.length() == 0 { u64.max_value() } else { 0 }
-    squad
-  })
-
-  var tallies = List.filled(squads.size, Tally { seats: [island_seats(maps); squad_size] })
-  var occupied: Slots = 0
-  for level in maps.diagram.levels {
-    step = level.step
-    (a, b) = step.border
-    occupied |= step.entering
-    choose(level.pages, edit squads)
-    pass(
-      step,
-      occupied,
-      [maps.kingdom.parishes[a], maps.kingdom.parishes[b]],
-      edit squads,
-      edit tallies,
-    )
-    occupied &= ~step.leaving
+  depth = maps.diagram.levels.size
+  joins = descend(maps.diagram, gateway, ranks)
+  islands = island_seats(maps)
+  turns = turns_of(maps)
+  var won = List<u8>()
+  for squad in 0..ranks.size.ceil_div(squad_size) {
+    won.extend(count_seats(turns, joins.chunk(squad, depth), islands))
   }
 
-  var won = List<u8>()
-  for tally in tallies { won.extend(tally.seats) }
   won.truncate(ranks.size)
   won
+}
+
+// Returns a word for each squad and level, with a bit for each map that joins the level's border.
+fn descend(maps: Diagram, gateway: Gateway, ranks: [Int]) -> List<u64> {
+  depth = maps.levels.size
+  var joins = List<u64>.filled(ranks.size.ceil_div(squad_size) * depth, 0), squads = List<Squad>()
+  squads.reserve_exact(ranks.size.ceil_div(squad_size))
+  for some_ranks in ranks.chunks(squad_size) {
+    squads.push(Squad.through(gateway, some_ranks, edit joins.chunk(squads.size, depth)))
+  }
+
+  for i, level in maps.levels[gateway.depth..] {
+    pass(level, edit squads, edit joins[min(gateway.depth + i, joins.size)..], depth)
+  }
+
+  joins
+}
+
+// Returns a squad that has come through the gateway, and writes what it joined on the way. A lane
+// that's left over follows map 0.
+simd fn Squad.through(gateway: Gateway, ranks: [Int], edit joins: [u64]) -> Squad {
+  var squad = Squad {}, joined = [u32(0); squad_size]
+  for lane in 0..squad_size {
+    rank = ranks.get(lane) else 0
+    opening = gateway.opening_for(rank)
+    (squad.paths[lane], squad.nodes[lane]) = (opening.arc.path(), opening.arc.node())
+    (squad.ranks[lane], joined[lane]) = (rank - opening.first, opening.joins)
+  }
+
+  for depth in 0..gateway.depth {
+    bit = u32(1) << depth
+    joins[depth] = masks.bitmask_x64(k => joined[k] & bit != 0)
+  }
+
+  squad.arrived = masks.bitmask_x64(k => squad.paths[k] == 1)
+  squad
+}
+
+// A level with more nodes than this is unlikely to be in the cache.
+const cached_nodes = 2048
+
+// Takes each map down one level. Three squads are at work at once, so that none waits for memory.
+simd fn pass(level: Level, edit squads: [Squad], edit joins: [u64], stride: Size) {
+  pages = level.pages[..]
+  is_large = level.size() > cached_nodes
+  for i in 0..=squads.size {
+    if is_large and squads.get(i + 1) is some(next) { next.prefetch(pages) }
+    if i < squads.size { squads[i].choose(pages) }
+    if i > 0 { joins[(i - 1) * stride] = squads[i - 1].move_on() }
+  }
+}
+
+inline fn Squad.prefetch(self, pages: [List<Node>]) {
+  lanes.each_bit(@arrived, lane => {
+    pages[@nodes[lane] / page_size].prefetch(@nodes[lane] % page_size)
+  })
+}
+
+// Puts each map that has come to a node on one of its arcs. That's as hard to predict as a coin, so
+// it takes no branch.
+inline fn Squad.choose(edit self, pages: [List<Node>]) {
+  lanes.each_bit(@arrived, lane => {
+    node = diagram.item(pages, @nodes[lane])
+    (cut, join, rank) = (node.cut().bits, node.join().bits, @ranks[lane])
+    joins = -Int(rank >= node.cutting)
+    arc = diagram.Arc { bits: cut ^ ((cut ^ join) & u64.wrap(joins)) }
+    @ranks[lane] = rank - (node.cutting & joins)
+    (@paths[lane], @nodes[lane]) = (arc.path(), arc.node())
+  })
+}
+
+inline fn Squad.move_on(edit self) -> u64 {
+  joins = masks.bitmask_x64(k => @paths[k] & 1 == 1)
+  for k in 0..squad_size { @paths[k] >>= 1 }
+  @arrived = masks.bitmask_x64(k => @paths[k] == 1)
+  joins
 }
 
 // A parish with no borders is a district in every map.
@@ -76,59 +141,40 @@ fn island_seats(maps: Atlas) -> u8 {
   u8(wins.count(is_won => is_won))
 }
 
-// Puts each map that has come to a node on one of its arcs. That's as hard to predict as a coin, so
-// it takes no branch.
-simd fn choose(pages: [List<Node>], edit squads: [Squad]) {
-  for i in 0..squads.size {
-    if squads.get(i + 1) is some(next) {
-      lanes.each_bit(next.arrived, lane => {
-        id = next.nodes[lane]
-        pages[id / diagram.page_size].prefetch(id % diagram.page_size)
-      })
-    }
+// A step, with the slots that are in use during it, and the parishes at its two ends.
+data Turn { step: Step, occupied: Slots, ends: [Parish; 2] }
 
-    edit squad = squads[i]
-    var waiting = squad.arrived
-    while waiting != 0 {
-      lane = masks.first_set_bit(waiting)
-      waiting = masks.clear_first_set_bit(waiting)
-      node = diagram.item(pages, squad.nodes[lane])
-      joins = Int(squad.ranks[lane] >= node.cutting)
-      arc = node.arcs[joins]
-      squad.ranks[lane] -= node.cutting & -joins
-      (squad.paths[lane], squad.nodes[lane]) = (arc.path, arc.node)
-    }
+fn turns_of(maps: Atlas) -> List<Turn> {
+  var turns = List<Turn>(), staying: Slots = 0
+  for level in maps.diagram.levels {
+    step = level.step
+    ends = [maps.kingdom.parishes[step.border.0], maps.kingdom.parishes[step.border.1]]
+    turns.push(Turn { step, occupied: staying | step.entering, ends })
+    staying = (staying | step.entering) & ~step.leaving
   }
+
+  turns
 }
 
-// Takes each map down one level.
-simd fn pass(
-  step: Step,
-  occupied: Slots,
-  ends: [Parish; 2],
-  edit squads: [Squad],
-  edit tallies: [Tally],
-) {
-  slots = [step.slots.0, step.slots.1]
-  for i, edit squad in squads {
-    var joins: Row = [0; squad_size]
-    for k in 0..squad_size { joins[k] = u8(squad.paths[k] & 1) }
-    for k in 0..squad_size { squad.paths[k] >>= 1 }
-    squad.arrived = masks.bitmask_x64(k => squad.paths[k] == 1)
-
-    edit tally = tallies[i]
+simd fn count_seats(turns: [Turn], joins: [u64], islands: u8) -> Row {
+  var tally = Tally { seats: [islands; squad_size] }
+  for depth, turn in turns {
+    step = turn.step
+    slots = [step.slots.0, step.slots.1]
     for end, slot in slots {
-      if lanes.has(step.entering, slot) { tally.enter(slot, ends[end]) }
+      if lanes.has(step.entering, slot) { tally.enter(slot, turn.ends[end]) }
     }
 
-    tally.join(step.slots, joins, occupied)
-    var staying = occupied
+    tally.join(step.slots, joins[depth], turn.occupied)
+    var staying = turn.occupied
     for slot in slots {
       if not lanes.has(step.leaving, slot) { continue }
       staying &= ~lanes.only(slot)
       tally.leave(slot, staying)
     }
   }
+
+  tally.seats
 }
 
 inline fn Tally.enter(edit self, slot: Slot, parish: Parish) {
@@ -137,10 +183,10 @@ inline fn Tally.enter(edit self, slot: Slot, parish: Parish) {
   @thistles[slot] = [u8(parish.thistles); squad_size]
 }
 
-inline fn Tally.join(edit self, ends: (Slot, Slot), joins: Row, occupied: Slots) {
+inline fn Tally.join(edit self, ends: (Slot, Slot), joins: u64, occupied: Slots) {
   var merged: Row = [0; squad_size]
   for k in 0..squad_size {
-    merged[k] = if joins[k] == 0 { 0 } else { @together[ends.0][k] | @together[ends.1][k] }
+    merged[k] = if (joins >> k) & 1 == 0 { 0 } else { @together[ends.0][k] | @together[ends.1][k] }
   }
 
   lanes.each(occupied, slot => {

@@ -7,7 +7,8 @@ fn expect_seats_as_judged(realm: Kingdom) {
   var memory = Budget.new(1 << 30)
   maps = Atlas.of(realm, edit memory)
   ranks = List.filled_by(min(maps.total(), 150), i => i * maps.total() / min(maps.total(), 150))
-  expect seats(maps, ranks) == ranks.map(rank => u8(model.seats(realm, maps.map_at(rank))))
+  gateway = Gateway.of(maps.diagram, each(0, 5, 1000))
+  expect seats(maps, gateway, ranks) == ranks.map(rank => u8(model.seats(realm, maps.map_at(rank))))
 }
 
 test "each map wins the seats that it does when it's judged alone" (seed: u32) {

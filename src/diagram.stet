@@ -9,27 +9,36 @@ import ./budget { Budget, Refusal }
 import ./kingdom { Border }
 import ./route { Step }
 
-// The way from one level to the next node that's stored. The highest bit of `path` says how many
-// levels down that is, and each bit below it says whether the border that far down is joined.
-pub data Arc { path: u32, node: NodeId }
+// The way from one level to the next node that's stored: a path in the low half of a word, and that
+// node's id in the high half. The path's highest bit says how many levels down the node is, and
+// each bit below that says whether the border that far down is joined.
+pub data Arc { bits: u64 }
 
-pub const dead_end = Arc { path: 0, node: 0 }
+pub inline fn Arc.of(path: u32, node: NodeId) -> Arc { Arc { bits: (u64(node) << 32) | u64(path) } }
+
+pub inline fn Arc.path(self) -> u32 { u32.wrap(@bits) }
+
+pub inline fn Arc.node(self) -> NodeId { NodeId(@bits >> 32) }
+
+pub const dead_end = Arc { bits: 0 }
 
 // No arc passes this many levels.
 pub const reach = 32
 
-pub inline fn Arc.length(self) -> Int { reach - 1 - @path.leading_zeros() }
+pub inline fn Arc.length(self) -> Int { reach - 1 - @path().leading_zeros() }
 
 // Returns the rest of an arc, once it has passed some levels.
-pub inline fn Arc.after(self, levels: Int) -> Arc { Arc { path: @path >> levels, node: @node } }
+pub inline fn Arc.after(self, levels: Int) -> Arc { @with_path(@path() >> levels) }
+
+pub inline fn Arc.with_path(self, path: u32) -> Arc {
+  Arc { bits: (@bits & ~0xffff_ffff) | u64(path) }
+}
 
 // Returns the start of an arc, as far as a node that's some levels down.
 pub inline fn Arc.ending_at(self, levels: Int, node: NodeId) -> Arc {
   end = u32(1) << levels
-  Arc { path: (@path & (end - 1)) | end, node }
+  Arc.of((@path() & (end - 1)) | end, node)
 }
-
-pub inline fn Arc.bits(self) -> u64 { (u64(@node) << 32) | u64(@path) }
 
 // The first arc cuts the node's border and the second joins it. Both start at the node's own level.
 // `cutting` counts the maps that take the first.
@@ -42,7 +51,7 @@ pub inline fn Node.join(self) -> Arc { @arcs[1] }
 // A node's page, and its place there. Pages needn't be full, so that each core can fill its own.
 pub type NodeId = u32
 
-pub const page_size = 1 << 12
+pub const page_size = 1 << 10
 
 pub inline fn item<T>(pages: [List<T>], id: NodeId) -> read T {
   pages[id / page_size][id % page_size]
@@ -62,12 +71,12 @@ pub fn Diagram.joins_at(self, rank: Int, cutting: fn(Int, Node) -> Int) -> List<
   var arc = @root, rest = rank, joins = List<Border>()
   for depth, level in @levels {
     if arc.length() == 0 {
-      node = item(level.pages, arc.node)
+      node = item(level.pages, arc.node())
       before = cutting(depth, node)
       (arc, rest) = if rest < before { (node.cut(), rest) } else { (node.join(), rest - before) }
     }
 
-    if arc.path & 1 == 1 { joins.push(level.step.border) }
+    if arc.path() & 1 == 1 { joins.push(level.step.border) }
     arc = arc.after(1)
   }
 
@@ -96,7 +105,7 @@ pub fn Diagram.reduced_size(self, edit memory: Budget) -> Int {
   for depth, level in reverse @levels {
     for page in level.pages {
       // At worst, each bit of an arc is a new node.
-      bits = page.sum(node => node.cut().path.count_ones() + node.join().path.count_ones())
+      bits = page.sum(node => node.cut().path().count_ones() + node.join().path().count_ones())
       memory.spend(page.size * bytes_per_number + bits * bytes_per_entry)
       before = register.size
       var numbers = List<u32>()
@@ -123,9 +132,9 @@ fn Register.number_node(edit self, depth: Int, node: Node) -> u32 {
 fn Register.number_arc(edit self, depth: Int, arc: Arc, skipped: Int) -> u32 {
   if arc == dead_end { return 0 }
   end = depth + arc.length()
-  var number = if end == @stored.size { 1 } else { item(@stored[end], arc.node) }
+  var number = if end == @stored.size { 1 } else { item(@stored[end], arc.node()) }
   for down in reverse skipped..arc.length() {
-    if (arc.path >> down) & 1 == 1 { number = @number(depth + down, 0, number) }
+    if (arc.path() >> down) & 1 == 1 { number = @number(depth + down, 0, number) }
   }
 
   number

@@ -38,7 +38,7 @@ pub fn diagram_of(realm: Kingdom, edit memory: Budget) -> Diagram {
 pub fn diagram_along(realm: Kingdom, steps: [Step], edit memory: Budget) -> Diagram {
   Search { layers: found, is_complete } = take search.explore(realm, steps, edit memory)
   var layers = found, levels = steps.map(step => Level { step, pages: [] })
-  finished = Way { arc: Arc { path: 1, node: 0 }, count: 1 }
+  finished = Way { arc: Arc.of(1, 0), count: 1 }
   var below = is_complete.map(is_map => List.filled(1, if is_map { finished } else { no_way }))
   memory.spend(way_bytes(below))
 
@@ -146,7 +146,7 @@ simd fn Workshop.follow(edit self, edit found: Ways, exit: Exit, targets: [Way],
   @add(edit found, exit.survivors, depth, (_, link) => {
     if links.get(link + 32) is some(later) { targets.prefetch(later) }
     Way { arc, count } = targets[links[link]]
-    Way { arc: Arc { path: (arc.path << borders) | joins, node: arc.node }, count }
+    Way { arc: arc.with_path((arc.path() << borders) | joins), count }
   })
 }
 
@@ -203,12 +203,12 @@ inline fn Workshop.add(
 // Returns the position of a node, which it shares with an equal one if that's still in the table.
 // Either is about as likely, so this takes no branch.
 inline fn share(node: Node, edit nodes: List<Node>, edit table: [u32]) -> u32 {
-  (cut, join) = (node.cut().bits(), node.join().bits())
+  (cut, join) = (node.cut().bits, node.join().bits)
   edit place = table[merger.home_slot(merger.digest([cut, join]), u32(table.size))]
   new = nodes.size
   nodes.push(node)
   old_node = nodes[place]
-  is_known = ((old_node.cut().bits() ^ cut) | (old_node.join().bits() ^ join) == 0) & (place != new)
+  is_known = ((old_node.cut().bits ^ cut) | (old_node.join().bits ^ join) == 0) & (place != new)
   nodes.truncate(new + 1 - Int(is_known))
   place = u32(new ^ ((new ^ Int(place)) & -Int(is_known)))
   place
@@ -217,7 +217,7 @@ inline fn share(node: Node, edit nodes: List<Node>, edit table: [u32]) -> u32 {
 // Gives a state a node that offers no choice, if the layer above would make its arc too long.
 fn Workshop.break_long_arcs(edit self, edit ways: [Way]) {
   for edit way in ways {
-    if way.arc.path >> (diagram.reach - route.max_stage) == 0 { continue }
+    if way.arc.path() >> (diagram.reach - route.max_stage) == 0 { continue }
     if way.count == 0 {
       way = no_way
       continue
@@ -225,7 +225,7 @@ fn Workshop.break_long_arcs(edit self, edit ways: [Way]) {
 
     id = @first + u32(@nodes[0].size)
     @nodes[0].push(
-      if way.arc.path & 1 == 0 {
+      if way.arc.path() & 1 == 0 {
         Node { cutting: way.count, arcs: [way.arc, dead_end] }
       } else {
         Node { cutting: 0, arcs: [dead_end, way.arc] }

@@ -13,13 +13,13 @@ fn sets(maps: Diagram, arc: Arc, depth: Int = 0) -> List<List<Border>> {
   if arc == dead_end { return [] }
   if depth == maps.levels.size { return [[]] }
   level = maps.levels[depth]
-  if arc.path == 1 {
-    node = diagram.item(level.pages, arc.node)
+  if arc.path() == 1 {
+    node = diagram.item(level.pages, arc.node())
     return sets(maps, node.cut(), depth) + sets(maps, node.join(), depth)
   }
 
   rest = sets(maps, arc.after(1), depth + 1)
-  if arc.path & 1 == 0 { rest } else { rest.map(set => (set + [level.step.border]).sorted()) }
+  if arc.path() & 1 == 0 { rest } else { rest.map(set => (set + [level.step.border]).sorted()) }
 }
 
 fn legal_sets(realm: Kingdom) -> List<List<Border>> {

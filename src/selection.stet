@@ -46,8 +46,8 @@ pub fn Selection.count(self, depth: Int, arc: Arc) -> Int {
 }
 
 inline fn paths(counts: [List<List<Int>>], gate: Gate, arc: Arc) -> Int {
-  if arc.path == dead_end.path { return 0 }
+  if arc.path() == dead_end.path() { return 0 }
   length = arc.length()
-  is_kept = ((arc.path ^ gate.joined) & gate.drawn).trailing_zeros() >= length
-  diagram.item(counts[length], arc.node) * Int(is_kept)
+  is_kept = ((arc.path() ^ gate.joined) & gate.drawn).trailing_zeros() >= length
+  diagram.item(counts[length], arc.node()) * Int(is_kept)
 }

@@ -3,6 +3,7 @@ import parallel
 import random
 import ./atlas { Atlas }
 import ./crowd
+import ./gateway { Gateway }
 import ./rules { Plan }
 
 // `tally[n]` is how many of the maps won exactly n seats, and `slyest` is one that won the most.
@@ -14,8 +15,8 @@ pub type SampleCount = Int where 1 <= it <= 1 << 40
 const batch_count = 64
 const batches_per_job = 4
 
-// A larger crowd shares more of what it reads, but has to leave that some room in the cache.
-const crowd_size = 16384
+// An opening is worth listing if about this many of the maps will come through it.
+const samples_per_opening = 64
 
 // How many of some maps won each number of seats, and the number of the first that did.
 type Findings { tally: List<Size>, firsts: List<Int> }
@@ -23,17 +24,19 @@ type Findings { tally: List<Size>, firsts: List<Int> }
 // Returns none if there are no legal maps.
 pub fn Survey.take(maps: Atlas, samples: SampleCount, seed: u64) -> Survey? {
   if maps.total() == 0 { return none }
+  gateway = Gateway.of(maps.diagram, samples / samples_per_opening)
+  crowd_size = crowd.best_size(maps)
   jobs = parallel.filled_by(batch_count / batches_per_job, job => {
     var found = Findings.empty(maps), ranks = List<Int>()
     for batch in job * batches_per_job..(job + 1) * batches_per_job {
       var rng = random.stream(seed, batch)
       for _ in batch..samples by batch_count {
         ranks.push(rng.below(maps.total()))
-        if ranks.size == crowd_size { found.judge(maps, edit ranks) }
+        if ranks.size == crowd_size { found.judge(maps, gateway, edit ranks) }
       }
     }
 
-    found.judge(maps, edit ranks)
+    found.judge(maps, gateway, edit ranks)
     found
   })
 
@@ -52,9 +55,9 @@ fn Findings.empty(maps: Atlas) -> Findings {
 }
 
 // Adds the maps with these numbers, and empties the list.
-fn Findings.judge(edit self, maps: Atlas, edit ranks: List<Int>) {
+fn Findings.judge(edit self, maps: Atlas, gateway: Gateway, edit ranks: List<Int>) {
   if ranks.is_empty() { return }
-  for i, seats in crowd.seats(maps, ranks) { @add(seats, 1, ranks[i]) }
+  for i, seats in crowd.seats(maps, gateway, ranks) { @add(seats, 1, ranks[i]) }
   ranks.clear()
 }
 
