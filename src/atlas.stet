@@ -3,9 +3,10 @@ import graph
 import random
 import ./budget { Budget }
 import ./diagram { Diagram }
+import ./frontier { Decision }
 import ./kingdom { Border, Kingdom }
 import ./reduce
-import ./rules { District, Plan }
+import ./rules { District, Flaw, Plan }
 import ./selection { Selection }
 
 pub type Atlas { pub readonly kingdom: Kingdom, pub readonly diagram: Diagram }
@@ -13,20 +14,31 @@ pub type Atlas { pub readonly kingdom: Kingdom, pub readonly diagram: Diagram }
 pub fn Atlas.of(take realm: Kingdom, edit memory: Budget) -> Atlas {
   built = reduce.diagram_of(realm, edit memory)
 
-  // This pays for one call of `fitting` at a time.
+  // This pays for one Selection at a time.
   memory.spend(selection.bytes_for(built))
   Atlas { kingdom: realm, diagram: built }
 }
 
-// Returns the legal maps that keep the borders drawn on an unfinished one. A border is drawn if
-// both of its parishes are painted, or if it's the edge of a district that's already legal.
+// Returns the legal maps that keep the borders drawn on an unfinished one.
 pub fn Atlas.fitting(self, plan: Plan) -> Selection {
   flaws = rules.flaws(@kingdom, plan)
-  Selection.of(@diagram, ((a, b)) => match (plan[a], plan[b]) {
+  Selection.of(@diagram, border => drawn(plan, flaws, border))
+}
+
+// Turns the maps that fit one plan into those that fit another, which is quicker if they're alike.
+pub fn Atlas.refit(self, edit fitting: Selection, plan: Plan) {
+  flaws = rules.flaws(@kingdom, plan)
+  fitting.revise(@diagram, border => drawn(plan, flaws, border))
+}
+
+// A border is drawn if both of its parishes are painted, or if it's the edge of a district that's
+// already legal.
+fn drawn(plan: Plan, flaws: [Flaw?], border: Border) -> Decision? {
+  match (plan[border.0], plan[border.1]) {
     (some(first), some(second)) => if first == second { :join } else { :cut }
     (some(district), none) | (none, some(district)) if flaws[district] is none => :cut
     else => none
-  })
+  }
 }
 
 // Returns the number of legal maps.

@@ -97,6 +97,27 @@ test "the maps that fit an unfinished one are those that keep its borders" (seed
     == Set.of(expected)
 }
 
+test "revising the maps that fit is the same as starting afresh" (seed: u32, marks: u32) {
+  realm = plain.any_kingdom(seed)
+  atlas = atlas_of(realm)
+  var rng = random.new(marks), sketch = List<District?>.filled(realm.parishes.size, none)
+  target = atlas.random_map(edit rng) else return
+  var fitting = atlas.fitting(sketch)
+
+  // Most strokes are toward a legal map, so that there's usually something to count.
+  for _ in 0..20 {
+    parish = rng.below(sketch.size)
+    sketch[parish] = match rng.below(8) {
+      0 => rng.below(realm.law.districts)
+      1 | 2 => none
+      else => target[parish]
+    }
+
+    atlas.refit(edit fitting, sketch)
+    expect fitting == atlas.fitting(sketch)
+  }
+}
+
 test "a border is kept however far it is from the nearest choice" {
   atlas = atlas_of(model.grid(1, 100, 2))
   var plan = List<District?>.filled(100, none)

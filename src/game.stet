@@ -5,6 +5,7 @@ import ./atlas { Atlas }
 import ./cursor { Cursor, Direction }
 import ./kingdom { Kingdom }
 import ./rules { District, Plan }
+import ./selection { Selection }
 import ./sketch { Sketch }
 import ./survey { Slyness, Survey }
 
@@ -32,8 +33,9 @@ pub type Game {
   pub readonly cursor: Cursor,
   pub pen: District = 0,
 
-  // A map, and how many legal maps fit it. Counting them takes a pass over the whole diagram.
+  // A map, and how many legal maps fit it. Those maps are kept, to make the next count quicker.
   counted: (Plan, Int),
+  selected: Selection? = none,
 
   // What an adviser last said, and the map that it was said about.
   remark: (Plan, Text) = ([], ""),
@@ -76,6 +78,9 @@ pub fn Game.take_hint(edit self, puzzle: Puzzle) {
 
 pub fn Game.finish(edit self, puzzle: Puzzle) {
   if puzzle.score(@sketch.plan) is not none { return @say("The clerks find nothing left to do.") }
+
+  // The budget has room for only one selection, and the clerks make their own.
+  @selected = none
   finished = advice.finish(puzzle.maps, @sketch.plan, edit @rng)
     else return @say("The clerks can't finish this map. Erase or undo some of it.")
 
@@ -92,7 +97,11 @@ pub fn Game.notice(self) -> Str {
 
 // Returns how many legal maps keep the borders that have been drawn.
 pub fn Game.fitting(edit self, maps: Atlas) -> Int {
-  if @counted.0 != @sketch.plan { @counted = (@sketch.plan, maps.fitting(@sketch.plan).total) }
+  if @counted.0 == @sketch.plan { return @counted.1 }
+  var fitting = @selected.take() else maps.fitting(@sketch.plan)
+  maps.refit(edit fitting, @sketch.plan)
+  @counted = (@sketch.plan, fitting.total)
+  @selected = fitting
   @counted.1
 }
 
