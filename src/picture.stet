@@ -41,15 +41,48 @@ pub fn Viewport.parish_at(self, realm: Kingdom, column: Int, line: Int) -> Int? 
 
 pub fn draw(edit frame: Frame, view: Viewport, realm: Kingdom, plan: Plan, cursor: Int) {
   for line in 0..frame.rows {
+    // Cells that have one style are put together.
+    var start = 0, run = "", run_style = Style {}
     for column in 0..frame.columns {
       (glyph, style) = ground(realm, plan, view.column + column, view.line + line)
-      frame.put(column, line, "{glyph}", style)
+      if style != run_style {
+        frame.put(start, line, run, run_style)
+        run.clear()
+        (start, run_style) = (column, style)
+      }
+
+      run.push_char(glyph)
     }
+
+    frame.put(start, line, run, run_style)
   }
 
   for number, parish in realm.parishes {
     draw_parish(edit frame, view, parish, plan[number], number == cursor)
   }
+}
+
+// The last picture that was drawn, and all that it depended on apart from the kingdom.
+pub type Easel { subject: (Viewport, Plan, Int)? = none, frame: Frame = Frame.new((0, 0)) }
+
+pub fn Easel.new() -> Easel { Easel {} }
+
+// Draws as `draw` does. The screen is drawn twice for each key, and most keys don't change the map.
+pub fn Easel.draw(
+  edit self,
+  edit frame: Frame,
+  view: Viewport,
+  realm: Kingdom,
+  plan: Plan,
+  cursor: Int,
+) {
+  size = (frame.columns, frame.rows)
+  if @subject != (view, plan, cursor) or size != (@frame.columns, @frame.rows) {
+    (@subject, @frame) = ((view, plan, cursor), Frame.new(size))
+    draw(edit @frame, view, realm, plan, cursor)
+  }
+
+  frame.put_frame(0, 0, @frame)
 }
 
 // What stands between two tiles, from the faintest to the boldest.
@@ -58,6 +91,8 @@ table Wall | glyphs: Str {
   parish   | " ╵╷│╴┘┐┤╶└┌├─┴┬┼"
   district | " ╹╻┃╸┛┓┫╺┗┏┣━┻┳╋"
 }
+
+const wall_glyphs = Wall.all.map(kind => kind.glyphs.char_list())
 
 fn district_of(plan: Plan, tile: Int?) -> District? { plan[try tile] }
 
@@ -85,7 +120,7 @@ fn ground(realm: Kingdom, plan: Plan, column: Int, line: Int) -> (Char, Style) {
   }
 
   for bit, arm in arms { shape |= Int(arm == boldest) << bit }
-  glyph = boldest.glyphs.char_list()[shape]
+  glyph = wall_glyphs[Int(boldest)][shape]
   land = district_style(district_of(plan, south_east))
   match boldest {
     :district => (glyph, Style { bold: true })

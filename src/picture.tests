@@ -26,3 +26,17 @@ test "a large kingdom scrolls to the cursor, and a click there finds its parish"
   column = lines[line].cut('[').0.char_count()
   expect Viewport.of(realm, cursor, 20, 8).parish_at(realm, column, line) == Int(cursor)
 }
+
+test "an easel draws what's asked for, whatever it drew last" (requests: List<(Bool, Bool, Bool)>) {
+  realm = model.grid(2, 3, 2)
+  var easel = Easel.new()
+  for (is_painted, is_moved, is_wide) in requests.first_items(8) {
+    (plan, cursor) = (plan_of(if is_painted { "11.2.." } else { "......" }), Int(is_moved))
+    var frame = Frame.new((if is_wide { 15 } else { 14 }, 7))
+    var expected = Frame.new((frame.columns, 7))
+    view = Viewport { column: 0, line: 0 }
+    easel.draw(edit frame, view, realm, plan, cursor)
+    draw(edit expected, view, realm, plan, cursor)
+    expect frame.runs() == expected.runs()
+  }
+}

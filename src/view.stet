@@ -4,13 +4,13 @@ import extra/tui { Event, Key, Run, Style }
 import ./cursor { Direction }
 import ./game { Game, Puzzle }
 import ./kingdom { Kingdom, Law }
-import ./picture { Viewport }
+import ./picture { Easel, Viewport }
 import ./rules { Flaw, Votes }
 
 pub type Page = help | odds
 
 // `page` is what's open in front of the map.
-pub data Screen { game: Game, page: Page? = :help }
+pub data Screen { game: Game, page: Page? = :help, easel: Easel = Easel.new() }
 
 const arrows: [(Key, Direction); 4] = [(:up, :up), (:down, :down), (:left, :left), (:right, :right)]
 
@@ -27,7 +27,7 @@ pub fn show(puzzle: Puzzle, edit screen: Screen) {
     align: :center,
   )
 
-  map_area(realm, edit screen.game)
+  map_area(realm, edit screen.game, edit screen.easel)
   district_cards(realm, edit screen.game)
   (headline, detail) = screen.game.verdict(puzzle)
   ui.label(headline, style: Style { bold: true }, align: :center)
@@ -66,12 +66,12 @@ fn keys(puzzle: Puzzle, edit screen: Screen) {
   if ui.is_pressed(:char('q'), help: "quit") { ui.quit() }
 }
 
-fn map_area(realm: Kingdom, edit play: Game) {
+fn map_area(realm: Kingdom, edit play: Game, edit easel: Easel) {
   ui.with_size((columns, lines) => {
     viewport = Viewport.of(realm, play.cursor.parish, columns, lines)
     ui.on_event(event => handle_mouse(event, realm, viewport, edit play))
     ui.canvas((edit frame) => {
-      picture.draw(edit frame, viewport, realm, play.sketch.plan, play.cursor.parish)
+      easel.draw(edit frame, viewport, realm, play.sketch.plan, play.cursor.parish)
     })
   })
 }
