@@ -5,7 +5,6 @@
 //
 // Two nodes in three would offer no choice, since no map below them cuts their border. Those take
 // no room: each is just a bit in the arcs that run through it.
-import ./budget { Budget, Refusal }
 import ./kingdom { Border }
 import ./route { Step }
 
@@ -81,75 +80,4 @@ pub fn Diagram.joins_at(self, rank: Int, cutting: fn(Int, Node) -> Int) -> List<
   }
 
   joins
-}
-
-// Numbers the nodes of the fully reduced diagram, in which none is just a bit and no two are equal.
-// The numbers 0 and 1 are for its two ends.
-type Register {
-  // For each level, the number of each stored node, and that of each pair of children.
-  stored: List<List<List<u32>>>,
-  known: List<Map<(u32, u32), u32>>,
-  size: u32 = 2,
-}
-
-const bytes_per_number = 4
-const bytes_per_entry = 40
-
-// Returns how many nodes the diagram has when it's fully reduced, counting its two ends.
-pub fn Diagram.reduced_size(self, edit memory: Budget) -> Int {
-  var register = Register {
-    stored: List.filled(@levels.size, []),
-    known: List.filled(@levels.size, Map()),
-  }
-
-  for depth, level in reverse @levels {
-    for page in level.pages {
-      // At worst, each bit of an arc is a new node.
-      bits = page.sum(node => node.cut().path().count_ones() + node.join().path().count_ones())
-      memory.spend(page.size * bytes_per_number + bits * bytes_per_entry)
-      before = register.size
-      var numbers = List<u32>()
-      numbers.reserve_exact(page.size)
-      for node in page { numbers.push(register.number_node(depth, node)) }
-      register.stored[depth].push(numbers)
-      memory.refund((bits - Int(register.size - before)) * bytes_per_entry)
-    }
-
-    if depth + reach < @levels.size { register.forget(depth + reach, edit memory) }
-  }
-
-  memory.spend(reach * bytes_per_entry)
-  _ = register.number_arc(0, @root, 0)
-  register.size
-}
-
-fn Register.number_node(edit self, depth: Int, node: Node) -> u32 {
-  (cut, join) = (@number_arc(depth, node.cut(), 1), @number_arc(depth, node.join(), 1))
-  if join == 0 { cut } else { @number(depth, cut, join) }
-}
-
-// Returns the number of the first node that an arc meets after it has passed `skipped` levels.
-fn Register.number_arc(edit self, depth: Int, arc: Arc, skipped: Int) -> u32 {
-  if arc == dead_end { return 0 }
-  end = depth + arc.length()
-  var number = if end == @stored.size { 1 } else { item(@stored[end], arc.node()) }
-  for down in reverse skipped..arc.length() {
-    if (arc.path() >> down) & 1 == 1 { number = @number(depth + down, 0, number) }
-  }
-
-  number
-}
-
-fn Register.number(edit self, depth: Int, cut: u32, join: u32) -> u32 {
-  number = @known[depth].get_or_insert((cut, join), @size)
-  @size = @size.checked_add(u32(Int(number == @size))) else fail Refusal.too_many_nodes
-  number
-}
-
-// Frees a level that no more arcs can reach.
-fn Register.forget(edit self, depth: Int, edit memory: Budget) {
-  numbers = @stored[depth].sum(page => page.size)
-  memory.refund(numbers * bytes_per_number + @known[depth].size * bytes_per_entry)
-  @stored[depth] = []
-  @known[depth] = Map()
 }

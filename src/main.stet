@@ -10,6 +10,7 @@ import ./budget { Budget, mebibyte }
 import ./game { Game, Puzzle }
 import ./invent
 import ./kingdom { Kingdom }
+import ./register
 import ./survey { SampleCount, Survey }
 import ./view { Screen }
 
@@ -56,7 +57,7 @@ fn load(file: Path?, seed: u64) -> Kingdom {
 
 fn print_count(title: Str, realm: Kingdom, edit memory: Budget) {
   maps = Atlas.of(realm, edit memory)
-  nodes = maps.diagram.reduced_size(edit memory)
+  nodes = register.reduced_size(maps.diagram, edit memory)
   law = realm.law
   Console.print(title)
   Console.print("Parishes    {realm.parishes.size}, with {realm.borders.size.with_noun("border")}")

@@ -2,6 +2,7 @@ import random
 import ./kingdom { Border }
 import ./model
 import ./plain
+import ./register
 
 fn built(realm: Kingdom) -> Diagram {
   var memory = Budget.new(1 << 30)
@@ -59,7 +60,7 @@ test "each node that's stored offers a choice, and counts the maps that cut its 
 
 fn reduced_size(realm: Kingdom) -> Int {
   var memory = Budget.new(1 << 30)
-  built(realm).reduced_size(edit memory)
+  register.reduced_size(built(realm), edit memory)
 }
 
 test "fully reduced, it has as many nodes as the plain diagram" (seed: u32) {
