@@ -77,29 +77,32 @@ pub fn blocks_for(states: Size) -> Size { states.ceil_div(block_size) }
 
 // Returns the group of these states, each of which has its bytes packed into words.
 pub simd fn Group.of<words>(layout: Layout, keys: [[u64; words]]) -> Group {
-  var rows = List<Row>()
-  rows.reserve_exact(blocks_for(keys.size) * layout.width())
+  width = layout.width()
+  var rows = List.filled(blocks_for(keys.size) * width, [u8(0); block_size])
   whole = keys.size / block_size
   for block in 0..whole {
-    unpack(keys.chunk(block, block_size), layout.width(), edit rows)
+    unpack(keys.chunk(block, block_size), edit rows.chunk(block, width))
   }
 
   if keys.size % block_size != 0 {
     var last = [[u64(0); words]; block_size]
     last[..keys.size % block_size].copy_from(keys[whole * block_size..])
-    unpack(last, layout.width(), edit rows)
+    unpack(last, edit rows.chunk(whole, width))
   }
 
   Group { layout, size: keys.size, rows }
 }
 
-inline fn unpack<words>(keys: [[u64; words]], width: Int, edit rows: List<Row>) {
+inline fn unpack<words>(keys: [[u64; words]], edit rows: [Row]) {
   require keys.size == block_size
 
-  for byte in 0..width {
-    var row: Row = [0; block_size]
-    (word, shift) = (if words == 1 { 0 } else { byte / 8 }, 8 * (byte % 8))
-    for k in 0..block_size { row[k] = u8.wrap(keys[k][word] >> shift) }
-    rows.push(row)
+  var packed = [u8(0); 8 * block_size], all = [[u8(0); block_size]; 8 * words]
+  for word in 0..words {
+    for k in 0..block_size { packed.store_le64(8 * k, keys[k][word]) }
+    for k in 0..block_size {
+      for byte in 0..8 { all[8 * word + byte][k] = packed[8 * k + byte] }
+    }
   }
+
+  for byte, edit row in rows { row = all[byte] }
 }

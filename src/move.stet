@@ -62,6 +62,7 @@ pub simd fn Move.apply<words>(
   for number, edit alive in survivors {
     block = from.block(number)
     old_flags = block[old_pieces..]
+    for row in 0..block.size { from.rows.prefetch((number + 2) * block.size + row) }
     var broken = group.any_set(old_flags, @conflicts)
     @add_up(block, edit rows, edit broken)
     @inherit(old_flags, edit rows[new_pieces..])

@@ -38,14 +38,20 @@ pub fn diagram_of(realm: Kingdom, edit memory: Budget) -> Diagram {
 pub fn diagram_along(realm: Kingdom, steps: [Step], edit memory: Budget) -> Diagram {
   Search { layers: found, is_complete } = take search.explore(realm, steps, edit memory)
   var layers = found, levels = steps.map(step => Level { step, pages: [] })
-  finished = Way { arc: Arc.of(1, 0), count: 1 }
+  finished = Way { arc: Arc.of(u32(1) << (layers.last()?.borders else 0), 0), count: 1 }
   var below = is_complete.map(is_map => List.filled(1, if is_map { finished } else { no_way }))
   memory.spend(way_bytes(below))
 
   var end = levels.size
   while layers.pop() is some(layer) {
     start = end - layer.borders
-    above = resolve_layer(layer, below, edit levels[start..end], edit memory)
+    above = resolve_layer(
+      layer,
+      below,
+      layers.last()?.borders else 0,
+      edit levels[start..end],
+      edit memory,
+    )
     memory.refund(way_bytes(below) + layer.bytes())
     (below, end) = (above, start)
   }
@@ -61,10 +67,12 @@ fn level_bytes(level: Level) -> Size {
   level.size() * bytes_per_node + level.pages.size * bytes_per_page
 }
 
-// Fills in a layer's levels, and returns the way from each of its states.
+// Fills in a layer's levels, and returns the way from each of its states. Those start `lift` levels
+// further up, with the layer above, whose exits have only to set the bits of their joins.
 fn resolve_layer(
   layer: Layer,
   below: [List<Way>],
+  lift: Depth,
   edit levels: [Level],
   edit memory: Budget,
 ) -> List<List<Way>> {
@@ -82,7 +90,7 @@ fn resolve_layer(
   if page_count * page_size > NodeId.max_value() { fail Refusal.too_many_nodes }
   memory.spend(scratch_bytes)
   resolved = parallel.filled_by(layer.groups.size, i => {
-    resolve_group(layer.groups[i], below, layer.borders, NodeId(first_pages[i] * page_size))
+    resolve_group(layer.groups[i], below, layer.borders, NodeId(first_pages[i] * page_size), lift)
   })
 
   var above = List<List<Way>>()
@@ -111,10 +119,16 @@ type Workshop { first: NodeId, nodes: List<List<Node>> }
 // that survives any of them.
 type Ways { ways: List<Way>, reached: List<u64> }
 
-fn resolve_group(group: Junction, below: [List<Way>], borders: Int, first: NodeId) -> Resolved {
+fn resolve_group(
+  group: Junction,
+  below: [List<Way>],
+  borders: Int,
+  first: NodeId,
+  lift: Depth,
+) -> Resolved {
   var shop = Workshop { first, nodes: List.filled(borders, []) }
   var ways = take shop.resolve(group.exits, group.size, below).ways
-  shop.break_long_arcs(edit ways)
+  shop.lift(edit ways, lift)
   Resolved { ways, pages: shop.nodes.map(nodes => nodes.chunks(page_size).map(page => copy page)) }
 }
 
@@ -141,12 +155,11 @@ simd fn Workshop.resolve(edit self, exits: [Exit], size: Size, below: [List<Way>
 }
 
 simd fn Workshop.follow(edit self, edit found: Ways, exit: Exit, targets: [Way], depth: Depth) {
-  borders: Depth = @nodes.size
   (links, joins) = (exit.links[..], exit.joins)
   @add(edit found, exit.survivors, depth, (_, link) => {
     if links.get(link + 32) is some(later) { targets.prefetch(later) }
     Way { arc, count } = targets[links[link]]
-    Way { arc: arc.with_path((arc.path() << borders) | joins), count }
+    Way { arc: Arc { bits: arc.bits | u64(joins) }, count }
   })
 }
 
@@ -214,24 +227,26 @@ inline fn share(node: Node, edit nodes: List<Node>, edit table: [u32]) -> u32 {
   place
 }
 
-// Gives a state a node that offers no choice, if the layer above would make its arc too long.
-fn Workshop.break_long_arcs(edit self, edit ways: [Way]) {
+// Makes the ways start some levels further up. An arc that would then be too long is broken first,
+// by a node that offers no choice.
+simd fn Workshop.lift(edit self, edit ways: [Way], levels: Depth) {
+  too_long = u64(1) << (diagram.reach - levels)
   for edit way in ways {
-    if way.arc.path() >> (diagram.reach - route.max_stage) == 0 { continue }
-    if way.count == 0 {
-      way = no_way
-      continue
-    }
-
-    id = @first + u32(@nodes[0].size)
-    @nodes[0].push(
-      if way.arc.path() & 1 == 0 {
-        Node { cutting: way.count, arcs: [way.arc, dead_end] }
-      } else {
-        Node { cutting: 0, arcs: [dead_end, way.arc] }
-      }
-    )
-
-    way.arc = way.arc.ending_at(0, id)
+    if u64(way.arc.path()) >= too_long { way.arc = @break_arc(way) }
+    way.arc = way.arc.with_path(u32(u64(way.arc.path()) << levels))
   }
+}
+
+fn Workshop.break_arc(edit self, way: Way) -> Arc {
+  if way.count == 0 { return dead_end }
+  id = @first + u32(@nodes[0].size)
+  @nodes[0].push(
+    if way.arc.path() & 1 == 0 {
+      Node { cutting: way.count, arcs: [way.arc, dead_end] }
+    } else {
+      Node { cutting: 0, arcs: [dead_end, way.arc] }
+    }
+  )
+
+  way.arc.ending_at(0, id)
 }

@@ -106,13 +106,18 @@ pub inline fn Sieve.apply(self, edit rows: [Row], edit broken: Row) {
 }
 
 inline fn Sieve.separate(self, people: [Row], edit flags: [Row]) {
-  for i, pair in @pairs {
-    (first, second, most, bit) =
-      (people[pair.first], people[pair.second], pair.most, u8(1) << (i % 8))
-    edit row = flags[i / 8]
-    for k in 0..block_size {
-      row[k] |= if first[k].saturating_add(second[k]) > most { bit } else { 0 }
+  for byte in 0..@pairs.size.ceil_div(8) {
+    var row = flags[byte], bit: u8 = 1
+    for pair in @pairs.chunk_up_to(byte, 8) {
+      (first, second, most) = (people[pair.first], people[pair.second], pair.most)
+      for k in 0..block_size {
+        row[k] |= if first[k].saturating_add(second[k]) > most { bit } else { 0 }
+      }
+
+      bit <<%= 1
     }
+
+    flags[byte] = row
   }
 }
 
@@ -134,7 +139,7 @@ inline fn Sieve.settle(self, edit people: [Row], flags: [Row], edit broken: Row)
       broken[k] |= if raise == hopeless { 1 } else { 0 }
       counted[k] = if may_join[k] == 0 { min(row[k], fewest) } else { row[k] }
       row[k] = row[k].saturating_add(raise)
-      alone[k] = alone[k].saturating_add(if may_join[k] == 0 { 1 } else { 0 })
+      alone[k] += if may_join[k] == 0 { 1 } else { 0 }
       some_may_join[k] |= may_join[k]
     }
 
@@ -145,7 +150,7 @@ inline fn Sieve.settle(self, edit people: [Row], flags: [Row], edit broken: Row)
   (low, high) = @total
   districts = u8(@layout.shape.districts_left)
   for k in 0..block_size {
-    broken[k] |= alone[k].saturating_add(min(some_may_join[k], 1)).saturating_sub(districts)
+    broken[k] |= if alone[k] + min(some_may_join[k], 1) > districts { 1 } else { 0 }
   }
 
   for k in 0..block_size {
