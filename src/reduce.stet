@@ -44,7 +44,7 @@ pub fn diagram_along(realm: Kingdom, steps: [Step], edit memory: Budget) -> Diag
 
   var end = levels.size
   while layers.pop() is some(layer) {
-    start = end - layer.borders
+    (start, bytes) = (end - layer.borders, layer.bytes())
     above = resolve_layer(
       layer,
       below,
@@ -52,7 +52,7 @@ pub fn diagram_along(realm: Kingdom, steps: [Step], edit memory: Budget) -> Diag
       edit levels[start..end],
       edit memory,
     )
-    memory.refund(way_bytes(below) + layer.bytes())
+    memory.refund(way_bytes(below) + bytes)
     (below, end) = (above, start)
   }
 
@@ -70,7 +70,7 @@ fn level_bytes(level: Level) -> Size {
 // Fills in a layer's levels, and returns the way from each of its states. Those start `lift` levels
 // further up, with the layer above, whose exits have only to set the bits of their joins.
 fn resolve_layer(
-  layer: Layer,
+  take layer: Layer,
   below: [List<Way>],
   lift: Depth,
   edit levels: [Level],
@@ -89,8 +89,12 @@ fn resolve_layer(
   page_count = first_pages[layer.groups.size]
   if page_count * page_size > NodeId.max_value() { fail Refusal.too_many_nodes }
   memory.spend(scratch_bytes)
-  resolved = parallel.filled_by(layer.groups.size, i => {
-    resolve_group(layer.groups[i], below, layer.borders, NodeId(first_pages[i] * page_size), lift)
+  var resolved = List.filled_by(layer.groups.size, _ => Resolved { ways: [], pages: [] })
+  var groups = take layer.groups
+  borders = layer.borders
+  parallel.each_index(groups.size, i => {
+    resolved[i] = resolve_group(groups[i], below, borders, NodeId(first_pages[i] * page_size), lift)
+    groups[i].exits = []
   })
 
   var above = List<List<Way>>()
