@@ -7,7 +7,6 @@ import masks
 import ./atlas { Atlas }
 import ./diagram { Diagram, Level, Node, NodeId, page_size }
 import ./gateway { Gateway }
-import ./kingdom { Parish }
 import ./lanes { Slot, Slots, slot_count }
 import ./route { Step }
 
@@ -45,6 +44,7 @@ pub fn best_size(maps: Atlas) -> Size {
 pub fn seats(maps: Atlas, gateway: Gateway, ranks: [Int]) -> List<u8> {
   require every rank in ranks { 0 <= rank < maps.total() }
 
+  if ranks.is_empty() { return [] }
   depth = maps.diagram.levels.size
   joins = descend(maps.diagram, gateway, ranks)
   islands = island_seats(maps)
@@ -141,16 +141,26 @@ fn island_seats(maps: Atlas) -> u8 {
   u8(wins.count(is_won => is_won))
 }
 
-// A step, with the slots that are in use during it, and the parishes at its two ends.
-data Turn { step: Step, occupied: Slots, ends: [Parish; 2] }
+// A step's slots, with all those that are in use during it, and the Rose's and the Thistle's voters
+// at each end of its border. A kingdom that has any maps has no more in a parish than fit a byte.
+data Turn {
+  slots: [Slot; 2],
+  entering: Slots,
+  leaving: Slots,
+  occupied: Slots,
+  voters: [(u8, u8); 2],
+}
 
 fn turns_of(maps: Atlas) -> List<Turn> {
   var turns = List<Turn>(), staying: Slots = 0
+  turns.reserve_exact(maps.diagram.levels.size)
   for level in maps.diagram.levels {
-    step = level.step
-    ends = [maps.kingdom.parishes[step.border.0], maps.kingdom.parishes[step.border.1]]
-    turns.push(Turn { step, occupied: staying | step.entering, ends })
-    staying = (staying | step.entering) & ~step.leaving
+    Step { border: (a, b), slots, entering, leaving } = level.step
+    (first, second) = (maps.kingdom.parishes[a], maps.kingdom.parishes[b])
+    voters = [(u8(first.roses), u8(first.thistles)), (u8(second.roses), u8(second.thistles))]
+    occupied = staying | entering
+    turns.push(Turn { slots: [slots.0, slots.1], entering, leaving, occupied, voters })
+    staying = occupied & ~leaving
   }
 
   turns
@@ -159,16 +169,14 @@ fn turns_of(maps: Atlas) -> List<Turn> {
 simd fn count_seats(turns: [Turn], joins: [u64], islands: u8) -> Row {
   var tally = Tally { seats: [islands; squad_size] }
   for depth, turn in turns {
-    step = turn.step
-    slots = [step.slots.0, step.slots.1]
-    for end, slot in slots {
-      if lanes.has(step.entering, slot) { tally.enter(slot, turn.ends[end]) }
+    for end, slot in turn.slots {
+      if lanes.has(turn.entering, slot) { tally.enter(slot, turn.voters[end]) }
     }
 
-    tally.join(step.slots, joins[depth], turn.occupied)
+    tally.join(turn.slots, joins[depth], turn.occupied)
     var staying = turn.occupied
-    for slot in slots {
-      if not lanes.has(step.leaving, slot) { continue }
+    for slot in turn.slots {
+      if not lanes.has(turn.leaving, slot) { continue }
       staying &= ~lanes.only(slot)
       tally.leave(slot, staying)
     }
@@ -177,16 +185,20 @@ simd fn count_seats(turns: [Turn], joins: [u64], islands: u8) -> Row {
   tally.seats
 }
 
-inline fn Tally.enter(edit self, slot: Slot, parish: Parish) {
+inline fn Tally.enter(edit self, slot: Slot, voters: (u8, u8)) {
   @together[slot] = [lanes.only(slot); squad_size]
-  @roses[slot] = [u8(parish.roses); squad_size]
-  @thistles[slot] = [u8(parish.thistles); squad_size]
+  @roses[slot] = [voters.0; squad_size]
+  @thistles[slot] = [voters.1; squad_size]
 }
 
-inline fn Tally.join(edit self, ends: (Slot, Slot), joins: u64, occupied: Slots) {
+inline fn Tally.join(edit self, ends: [Slot; 2], joins: u64, occupied: Slots) {
   var merged: Row = [0; squad_size]
   for k in 0..squad_size {
-    merged[k] = if (joins >> k) & 1 == 0 { 0 } else { @together[ends.0][k] | @together[ends.1][k] }
+    merged[k] = if (joins >> k) & 1 == 0 {
+      0
+    } else {
+      @together[ends[0]][k] | @together[ends[1]][k]
+    }
   }
 
   lanes.each(occupied, slot => {

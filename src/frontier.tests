@@ -1,13 +1,13 @@
 // Three parishes that all touch. The first two meet at the first border, and the third has the
 // rest.
-const triangle = route.stages([
+const triangle = [
   Step { border: (0, 1), slots: (0, 1), entering: 0b011, leaving: 0b000 },
   Step { border: (0, 2), slots: (0, 2), entering: 0b100, leaving: 0b001 },
   Step { border: (1, 2), slots: (1, 2), entering: 0b000, leaving: 0b110 },
-])
+]
 
 fn first_branches(districts: Int) -> List<Branch> {
-  Shape { districts_left: districts }.branches(triangle[0])
+  Shape { districts_left: districts }.branches(route.stages(triangle)[0])
 }
 
 test "a cut keeps two pieces apart, and a join makes one" {
@@ -19,15 +19,17 @@ test "a cut keeps two pieces apart, and a join makes one" {
 
 test "a cut keeps two pieces apart, even after its own parish has left" {
   cut = first_branches(2)[0].whole
-  joined = cut.branches(triangle[1]).first_where(branch => branch.joins == 0b01)
+  joined = cut.branches(route.stages(triangle)[1]).first_where(branch => branch.joins == 0b01)
   expect joined?.whole.without(0b001)
     == Shape { together: 0x04_02_00, apart: 0x02_04_00, districts_left: 2 }
 }
 
 test "a district never has a cut inside it" {
   [cut, joined] = first_branches(2) else panic("a border is cut or joined")
-  expect cut.whole.branches(triangle[1]).map(branch => branch.joins) == [0b00, 0b10, 0b01]
-  expect joined.whole.branches(triangle[1]).map(branch => branch.joins) == [0b00, 0b11]
+  expect cut.whole.branches(route.stages(triangle)[1]).map(branch => branch.joins)
+    == [0b00, 0b10, 0b01]
+  expect joined.whole.branches(route.stages(triangle)[1]).map(branch => branch.joins)
+    == [0b00, 0b11]
 }
 
 test "a piece that leaves the frontier is a district" {

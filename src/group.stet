@@ -75,6 +75,13 @@ pub inline fn Group.block(self, number: Int) -> [Row] { @rows.chunk(number, @lay
 
 pub fn blocks_for(states: Size) -> Size { states.ceil_div(block_size) }
 
+// Returns a bit for each of a block's lanes that's in use, if this many states are left.
+pub inline fn first_lanes(states: Int) -> u64 {
+  require states > 0
+
+  u64.max_value() >> max(block_size - states, 0)
+}
+
 // Returns the group of these states, each of which has its bytes packed into words.
 pub simd fn Group.of<words>(layout: Layout, keys: [[u64; words]]) -> Group {
   width = layout.width()

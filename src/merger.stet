@@ -72,7 +72,7 @@ inline fn Merger.add_block<words>(
   })
 
   var clashes: u64 = 0
-  each_bit(~fresh & (u64.max_value() >> (block_size - count)), k => {
+  each_bit(~fresh & group.first_lanes(count), k => {
     links[k] = table[homes[k]] - 1
     clashes |= u64(Int(@distinct[links[k]] != states[k])) << k
   })

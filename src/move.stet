@@ -68,8 +68,8 @@ pub simd fn Move.apply<words>(
     @inherit(old_flags, edit rows[new_pieces..])
     sieve.apply(edit rows, edit broken)
 
-    spare_lanes = max((number + 1) * block_size - from.size, 0)
-    alive = masks.bitmask_x64(k => broken[k] == 0) & (u64.max_value() >> spare_lanes)
+    alive =
+      masks.bitmask_x64(k => broken[k] == 0) & group.first_lanes(from.size - number * block_size)
     if alive == 0 { continue }
     for word in 0..words {
       for k in 0..block_size {

@@ -19,7 +19,7 @@ fn state_after(decisions: [u32], districts: Int, fewest: u8, most: u8) -> u64? {
   var keys = List<[u64; 1]>()
   for i, joins in decisions {
     stage = route.Stage {
-      steps: [steps[i]],
+      steps: steps[i..i + 1],
       entering: steps[i].entering,
       leaving: steps[i].leaving,
     }

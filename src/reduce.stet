@@ -98,16 +98,18 @@ fn resolve_layer(
   })
 
   var above = List<List<Way>>()
-  for edit level in levels { level.pages = List.filled(page_count, []) }
   for i, group in take resolved {
     Resolved { ways, pages } = take group
     for depth, own in take pages {
-      for j, page in take own { levels[depth].pages[first_pages[i] + j] = page }
+      if own.is_empty() { continue }
+      levels[depth].pages.grow_to(first_pages[i], [])
+      levels[depth].pages.append(own)
     }
 
     above.push(ways)
   }
 
+  for edit level in levels { level.pages.shrink_to_fit() }
   memory.refund(scratch_bytes)
   memory.spend(way_bytes(above) + levels.sum(level_bytes))
   above

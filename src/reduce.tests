@@ -43,6 +43,22 @@ test "that holds in any order of the borders" (seed: u32, shuffle: u32) {
   expect sets(maps, maps.root).sorted() == legal_sets(realm)
 }
 
+// With its first row decided first, each of those parishes may be a piece of its own.
+test "a state that takes two words leads to the same maps" {
+  columns = 7
+  row = "|1:0".repeat(columns)
+  realm = Kingdom.parse("districts {each(7, 8)}\npeople 1 to 2\n{row}|\n{row}|")
+  along_top = realm.borders.filter(((_, b)) => b < columns)
+  across = realm.borders.filter(((a, b)) => a < columns and b >= columns)
+  along_bottom = realm.borders.filter(((a, _)) => a >= columns)
+  wide = route.along(2 * columns, along_top + across + along_bottom) else panic("it fits")
+  var memory = Budget.new(1 << 30)
+  maps = diagram_along(realm, wide.steps, edit memory)
+  narrow = built(realm)
+  expect sets(maps, maps.root).sorted() == sets(narrow, narrow.root).sorted()
+  expect maps.total == plain.Diagram.of(realm).total() and maps.total > 0
+}
+
 test "a kingdom with no borders has one map or none" {
   expect built(Kingdom.parse("districts 2\npeople 1 to 1\n|1:0|~|0:1|")).total == 1
   expect built(Kingdom.parse("districts 1\npeople 1 to 2\n|1:0|~|0:1|")).total == 0

@@ -18,18 +18,16 @@ pub const max_stage = 6
 
 // Some steps in a row, in which parishes only enter at the first. That's usually one parish's
 // borders with those before it.
-pub data Stage { steps: List<Step>, entering: Slots, leaving: Slots }
+pub data Stage { steps: [Step], entering: Slots, leaving: Slots }
 
 pub fn stages(steps: [Step]) -> List<Stage> {
-  var found = List<Stage>()
-  for step in steps {
-    if step.entering != 0 or found.last()?.steps.size == max_stage {
-      found.push(Stage { steps: [], entering: step.entering, leaving: 0 })
-    }
-
-    edit stage = found[found.size - 1]
-    stage.steps.push(step)
-    stage.leaving |= step.leaving
+  var found = List<Stage>(), start = 0, leaving: Slots = 0
+  for i, step in steps {
+    leaving |= step.leaving
+    end = i + 1
+    if end < steps.size and steps[end].entering == 0 and end - start < max_stage { continue }
+    found.push(Stage { steps: steps[start..end], entering: steps[start].entering, leaving })
+    (start, leaving) = (end, 0)
   }
 
   found

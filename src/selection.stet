@@ -5,6 +5,7 @@
 // node that had no maps still has none.
 import ./diagram { Arc, Diagram, Node, dead_end }
 import ./frontier { Decision }
+import ./group
 import ./kingdom { Border }
 import ./lanes
 
@@ -16,17 +17,17 @@ pub type Selection { gates: List<Gate>, sheets: List<List<Sheet>>, pub readonly 
 data Gate { drawn: u32, joined: u32 }
 
 // The number of the selected maps below each node, and a bit for each node that has any.
-type Sheet { counts: List<Int>, live: [u64; diagram.page_size / 64] }
+type Sheet { counts: List<Int>, live: List<u64> }
 
-const bytes_per_count = 8
-const bytes_per_sheet = 192
+const bytes_per_count = 9
+const bytes_per_sheet = 64
 
 pub fn bytes_for(maps: Diagram) -> Size {
   maps.levels.sum(level => level.size() * bytes_per_count + level.pages.size * bytes_per_sheet)
 }
 
 pub fn Selection.of(maps: Diagram, required: fn(Border) -> Decision?) -> Selection {
-  blank = Sheet { counts: [], live: [0; diagram.page_size / 64] }
+  blank = Sheet { counts: [], live: [] }
   var sheets = maps.levels.map(level => List.filled(level.pages.size, blank))
   sheets.push([Sheet { ..blank, counts: [1] }])
   var made = Selection { gates: gates_for(maps, required), sheets, total: 0 }
@@ -83,13 +84,12 @@ fn Selection.recount(edit self, maps: Diagram, changed: Size, loosened: Size) {
 
 fn Sheet.revive(edit self, nodes: Size) {
   if @counts.size != nodes { @counts = List.filled(nodes, 0) }
-  @live[..nodes / 64].fill(u64.max_value())
-  if nodes % 64 != 0 { @live[nodes / 64] = (u64(1) << (nodes % 64)) - 1 }
+  @live = List.filled_by(nodes.ceil_div(64), word => group.first_lanes(nodes - 64 * word))
 }
 
 simd fn Sheet.recount(edit self, nodes: [Node], gate: Gate, below: [List<Sheet>]) {
   edit counts = @counts[..]
-  for word, edit live in @live[..nodes.size.ceil_div(64)] {
+  for word, edit live in @live {
     var still_live: u64 = 0
     lanes.each_bit(live, bit => {
       node = nodes[64 * word + bit]

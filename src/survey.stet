@@ -56,7 +56,6 @@ fn Findings.empty(maps: Atlas) -> Findings {
 
 // Adds the maps with these numbers, and empties the list.
 fn Findings.judge(edit self, maps: Atlas, gateway: Gateway, edit ranks: List<Int>) {
-  if ranks.is_empty() { return }
   for i, seats in crowd.seats(maps, gateway, ranks) { @add(seats, 1, ranks[i]) }
   ranks.clear()
 }
