@@ -22,8 +22,8 @@ pub Refusal is Shown {
   }
 }
 
-// Memory is paid for before it's allocated, so a refusal comes in time. `peak` is the most that has
-// been in use at once.
+// Memory is paid for before it's allocated, so a refusal comes in time. `peak` is the least limit
+// that would have been enough so far.
 pub type Budget {
   pub readonly limit: Size,
   pub readonly used: Size = 0,
@@ -48,6 +48,50 @@ pub fn Budget.refund(edit self, bytes: Size) {
   claim @limit == old @limit and @used == old @used - bytes
 
   @used -= bytes
+}
+
+// Runs some jobs in order, and as many at once as there's room for. Job i may need `worst[i]` bytes
+// while it runs. `run` does the jobs from one number up to another, and returns how much
+// each has left in use. The peak is what it would be if they ran one at a time.
+pub inline fn Budget.run_jobs<E>(
+  edit self,
+  worst: [Size],
+  run: fn(Int, Int) -> List<Size> fails E,
+) {
+  var start = 0
+  while start < worst.size {
+    var end = start, room = @limit - @used
+    while end < worst.size and worst[end] <= room { (room, end) = (room - worst[end], end + 1) }
+    if end == start { fail Refusal.out_of_memory(@limit) }
+    for i, kept in run(start, end) {
+      @spend(worst[start + i])
+      @refund(worst[start + i])
+      @spend(kept)
+    }
+
+    start = end
+  }
+}
+
+test "jobs run at once if there's room, and else in turns" {
+  (limit, expected) = each((100, [(0, 3)].list()), (99, [(0, 2), (2, 3)].list()))
+  var budget = Budget.new(limit), turns = List<(Int, Int)>()
+  budget.run_jobs([50, 5, 45], (start, end) => {
+    turns.push((start, end))
+    List.filled(end - start, 5)
+  })
+
+  expect turns == expected and budget.used == 15 and budget.peak == 55
+}
+
+test "a job that there's no room for isn't begun" {
+  var budget = Budget.new(54), last = 0
+  expect budget.run_jobs([50, 5, 45], (start, end) => {
+    last = end
+    List.filled(end - start, 5)
+  }) fails :out_of_memory(54)
+
+  expect last == 2
 }
 
 test "a budget can be spent to its last byte, and again after a refund" {

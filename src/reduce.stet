@@ -63,10 +63,6 @@ pub fn diagram_along(realm: Kingdom, steps: [Step], edit memory: Budget) -> Diag
 
 fn way_bytes(groups: [List<Way>]) -> Size { groups.sum(ways => ways.size * bytes_per_way) }
 
-fn level_bytes(level: Level) -> Size {
-  level.size() * bytes_per_node + level.pages.size * bytes_per_page
-}
-
 // Fills in a layer's levels, and returns the way from each of its states. Those start `lift` levels
 // further up, with the layer above, whose exits have only to set the bits of their joins.
 fn resolve_layer(
@@ -77,41 +73,57 @@ fn resolve_layer(
   edit memory: Budget,
 ) -> List<List<Way>> {
   // Each group has its own pages in every level, with room for a node for each of its links.
-  var first_pages: List<Int> = [0], scratch_bytes = 0
+  var first_pages: List<Int> = [0], worst = List<Size>()
   for i, group in layer.groups {
     links = group.exits.sum(exit => exit.links.size)
     pages = links.ceil_div(page_size)
     first_pages.push(first_pages[i] + pages)
-    scratch_bytes += links * bytes_to_resolve_link
-      + levels.size * (group.size * bytes_per_way + (pages + 1) * bytes_per_page)
+
+    // Each list of ways but the last is for a border at which two sets of exits part.
+    way_lists = min(levels.size, max(group.exits.size - 1, 1))
+    worst.push(
+      links * bytes_to_resolve_link
+        + way_lists * group.size * (bytes_per_way + 1)
+        + levels.size * (pages + 1) * bytes_per_page
+    )
   }
 
   page_count = first_pages[layer.groups.size]
   if page_count * page_size > NodeId.max_value() { fail Refusal.too_many_nodes }
-  memory.spend(scratch_bytes)
-  var resolved = List.filled_by(layer.groups.size, _ => Resolved { ways: [], pages: [] })
-  var groups = take layer.groups
+  memory.spend(levels.size * page_count * bytes_per_page)
   borders = layer.borders
-  parallel.each_index(groups.size, i => {
-    resolved[i] = resolve_group(groups[i], below, borders, NodeId(first_pages[i] * page_size), lift)
-    groups[i].exits = []
-  })
+  var junctions = take layer.groups, above = List<List<Way>>()
+  memory.run_jobs(worst, (start, end) => {
+    var resolved = List.filled_by(end - start, _ => Resolved { ways: [], pages: [] })
+    edit groups = junctions[start..end]
+    parallel.each_index(groups.size, i => {
+      first = NodeId(first_pages[start + i] * page_size)
+      resolved[i] = resolve_group(groups[i], below, borders, first, lift)
+      groups[i].exits = []
+    })
 
-  var above = List<List<Way>>()
-  for i, group in take resolved {
-    Resolved { ways, pages } = take group
-    for depth, own in take pages {
-      if own.is_empty() { continue }
-      levels[depth].pages.grow_to(first_pages[i], [])
-      levels[depth].pages.append(own)
+    var kept = List<Size>()
+    for i, group in take resolved {
+      Resolved { ways, pages } = take group
+      kept.push(ways.size * bytes_per_way)
+      for depth, own in take pages {
+        if own.is_empty() { continue }
+        kept[i] += own.sum(page => page.size) * bytes_per_node
+        levels[depth].pages.grow_to(first_pages[start + i], [])
+        levels[depth].pages.append(own)
+      }
+
+      above.push(ways)
     }
 
-    above.push(ways)
+    kept
+  })
+
+  for edit level in levels {
+    level.pages.shrink_to_fit()
+    memory.refund((page_count - level.pages.size) * bytes_per_page)
   }
 
-  for edit level in levels { level.pages.shrink_to_fit() }
-  memory.refund(scratch_bytes)
-  memory.spend(way_bytes(above) + levels.sum(level_bytes))
   above
 }
 

@@ -95,7 +95,18 @@ test "a run of borders with no choice may be longer than an arc" {
 test "only the nodes and the 16 parishes and 24 borders are still paid for at the end" {
   var memory = Budget.new(1 << 30)
   maps = diagram_of(model.grid(4, 4, 4), edit memory)
-  expect memory.used == maps.levels.sum(level_bytes) + 40 * bytes_per_place
+  expect memory.used
+    == maps.levels.sum(level => level.size() * bytes_per_node + level.pages.size * bytes_per_page)
+      + 40 * bytes_per_place
+}
+
+test "the least budget that's enough gives the same diagram, and a byte less is refused" {
+  realm = model.grid(5, 5, 5)
+  var ample = Budget.new(1 << 30)
+  expected = diagram_of(realm, edit ample)
+  var least = Budget.new(ample.peak), less = Budget.new(ample.peak - 1)
+  expect diagram_of(realm, edit least) == expected
+  expect diagram_of(realm, edit less) fails Refusal.out_of_memory(_)
 }
 
 test "a kingdom that's too wide is refused" {

@@ -7,7 +7,7 @@
 import parallel
 import ./budget { Budget, Refusal }
 import ./frontier { Branch, Shape }
-import ./group { Group, Layout, block_size, blocks_for }
+import ./group { Group, Layout, block_size }
 import ./kingdom { Kingdom }
 import ./lanes
 import ./merger { Merger }
@@ -41,21 +41,17 @@ type Target { shape: Shape, inflows: List<Inflow>, arriving: Size }
 const bytes_per_link = 4
 const bytes_per_group = 64
 const bytes_per_exit = 96
-const bytes_to_plan_branch = 512
+const bytes_per_inflow = 512
 
 pub fn Layer.bytes(self) -> Size {
-  @groups.sum(junction => {
-    bytes_per_group + junction.exits.sum(exit => exit_bytes(junction.size, exit.links.size))
-  })
+  @groups.sum(junction => bytes_per_group + junction.exits.sum(exit => exit.bytes()))
 }
 
-fn exit_bytes(states: Size, links: Size) -> Size {
-  bytes_per_exit + blocks_for(states) * 8 + links * bytes_per_link
+fn Exit.bytes(self) -> Size {
+  bytes_per_exit + @survivors.size * 8 + @links.size * bytes_per_link
 }
 
-fn state_bytes(groups: [Group]) -> Size {
-  groups.sum(states => bytes_per_group + states.rows.size * block_size)
-}
+fn state_bytes(states: Group) -> Size { bytes_per_group + states.rows.size * block_size }
 
 pub fn explore(kingdom: Kingdom, steps: [Step], edit budget: Budget) -> Search {
   law = kingdom.law
@@ -80,7 +76,7 @@ pub fn explore(kingdom: Kingdom, steps: [Step], edit budget: Budget) -> Search {
     Group { layout: Layout.of(Shape { districts_left }), size: 1, rows: [] },
   ]
   var layers = List<Layer>()
-  budget.spend(state_bytes(groups))
+  budget.spend(groups.sum(state_bytes))
   stages = route.stages(steps)
   outlooks = outlook.along(kingdom, stages)
   for number, stage in stages {
@@ -90,7 +86,7 @@ pub fn explore(kingdom: Kingdom, steps: [Step], edit budget: Budget) -> Search {
     layers.push(advance(edit groups, stage, outlooks[number], census, edit budget))
   }
 
-  budget.refund(state_bytes(groups))
+  budget.refund(groups.sum(state_bytes))
   Search { layers, is_complete: groups.map(states => states.layout.shape.districts_left == 0) }
 }
 
@@ -111,47 +107,54 @@ fn advance(
   census: Census,
   edit budget: Budget,
 ) -> Layer {
-  planning_bytes = (groups.size << stage.steps.size) * bytes_to_plan_branch
-  budget.spend(planning_bytes)
-  targets = targets_of(groups, stage)
+  targets = targets_of(groups, stage, edit budget)
   if targets.any(target => target.arriving > merger.max_states) { fail Refusal.too_many_nodes }
-  scratch_bytes = targets.sum(target => target.worst_bytes())
-  budget.spend(scratch_bytes)
-  gathered = parallel.map(targets, target => {
-    sieve = Sieve.plan(target.shape, ahead, census) else return none
-    if sieve.layout.width() <= 8 {
-      gather<1>(target, sieve, groups, stage)
-    } else {
-      gather<2>(target, sieve, groups, stage)
+  budget.spend(groups.size * bytes_per_group)
+  var junctions = groups.map(states => Junction { size: states.size, exits: [] })
+  var next = List<Group>()
+  budget.run_jobs(targets.map(target => target.worst_bytes()), (start, end) => {
+    gathered = parallel.map(targets[start..end], target => {
+      sieve = Sieve.plan(target.shape, ahead, census) else return none
+      if sieve.layout.width() <= 8 {
+        gather<1>(target, sieve, groups, stage)
+      } else {
+        gather<2>(target, sieve, groups, stage)
+      }
+    })
+
+    var kept = List<Size>.filled(end - start, 0)
+    for i, found in take gathered {
+      (states, exits) = take found else continue
+      if states.size == 0 { continue }
+      kept[i] = state_bytes(states)
+      for (source, exit) in take exits {
+        kept[i] += exit.bytes()
+        junctions[source].exits.push(Exit { ..exit, group: next.size })
+      }
+
+      next.push(states)
     }
+
+    kept
   })
 
-  var junctions = groups.map(states => Junction { size: states.size, exits: [] })
-  budget.refund(state_bytes(groups) + planning_bytes + scratch_bytes)
-  groups.clear()
-  for found in take gathered {
-    (states, exits) = take found else continue
-    for (source, exit) in take exits {
-      junctions[source].exits.push(Exit { ..exit, group: groups.size })
-    }
-
-    if states.size > 0 { groups.push(states) }
-  }
-
+  budget.refund(
+    groups.sum(state_bytes) + targets.sum(target => target.inflows.size) * bytes_per_inflow
+  )
+  groups = next
   for edit junction in junctions { junction.exits.sort_by(exit => exit.joins.reverse_bits()) }
-  layer = Layer { borders: stage.steps.size, groups: junctions }
-  budget.spend(state_bytes(groups) + layer.bytes())
-  layer
+  Layer { borders: stage.steps.size, groups: junctions }
 }
 
 // Returns the groups that follow this stage, with the largest first so that the cores end together.
 // The largest would still take too long, so a parish that joins nothing gets groups of its own. It
 // has fewer people than a piece that it joined would have, so those states are seldom equal anyway.
-fn targets_of(groups: [Group], stage: Stage) -> List<Target> {
+fn targets_of(groups: [Group], stage: Stage, edit budget: Budget) -> List<Target> {
   var targets = List<Target>(), positions = Map<(u64, Int, Bool), Int>()
   for source, states in groups {
     for branch in states.layout.shape.branches(stage) {
       shape = branch.whole.without(stage.leaving) else continue
+      budget.spend(bytes_per_inflow)
       position = positions.get_or_insert(
         (shape.together, shape.districts_left, branch.joins == 0),
         targets.size,
@@ -170,9 +173,10 @@ fn targets_of(groups: [Group], stage: Stage) -> List<Target> {
 // At worst, every state survives, and no two lead to the same one.
 fn Target.worst_bytes(self) -> Size {
   width = Layout.of(@shape).width()
-  exit_bytes(@arriving, @arriving)
-    + (@arriving + block_size) * (width + max(width, 1).round_up(8))
-    + merger.bytes_for(@arriving, max(width, 1).ceil_div(8))
+  words = max(width, 1).ceil_div(8)
+  (@inflows.size + 1) * (bytes_per_exit + 8)
+    + (@arriving + block_size) * (1 + bytes_per_link + width + 8 * words)
+    + merger.bytes_for(@arriving, words)
 }
 
 // Returns a target's states, and the exits that lead to them, each with the group that it leaves.
