@@ -61,6 +61,12 @@ pub data Level { step: Step, pages: List<List<Node>> }
 
 pub fn Level.size(self) -> Int { @pages.sum(page => page.size) }
 
+// What the budget is charged for a level.
+pub const bytes_per_node = 24
+pub const bytes_per_page = 48
+
+pub fn Level.bytes(self) -> Size { @size() * bytes_per_node + @pages.size * bytes_per_page }
+
 // `total` is the number of maps.
 pub data Diagram { levels: List<Level>, root: Arc, total: Int }
 

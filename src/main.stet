@@ -10,6 +10,7 @@ import ./budget { Budget, mebibyte }
 import ./game { Game, Puzzle }
 import ./invent
 import ./kingdom { Kingdom }
+import ./reduce
 import ./register
 import ./survey { SampleCount, Survey }
 import ./view { Screen }
@@ -56,13 +57,14 @@ fn load(file: Path?, seed: u64) -> Kingdom {
 }
 
 fn print_count(title: Str, realm: Kingdom, edit memory: Budget) {
-  maps = Atlas.of(realm, edit memory)
-  nodes = register.reduced_size(maps.diagram, edit memory)
+  maps = reduce.diagram_of(realm, edit memory)
+  total = maps.total
+  nodes = register.reduced_size(maps, edit memory)
   law = realm.law
   Console.print(title)
   Console.print("Parishes    {realm.parishes.size}, with {realm.borders.size.with_noun("border")}")
   Console.print("Districts   {law.districts}, of {law.fewest} to {law.most} people")
-  Console.print("Legal maps  {maps.total().with_commas()}")
+  Console.print("Legal maps  {total.with_commas()}")
   Console.print("Nodes       {nodes.with_commas()}")
   Console.print("Memory      {memory.peak.ceil_div(mebibyte)} MiB of the budget")
 }

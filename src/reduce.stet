@@ -5,7 +5,9 @@
 import masks
 import parallel
 import ./budget { Budget, Refusal }
-import ./diagram { Arc, Diagram, Level, Node, NodeId, dead_end, page_size }
+import ./diagram {
+  Arc, Diagram, Level, Node, NodeId, bytes_per_node, bytes_per_page, dead_end, page_size,
+}
 import ./group { block_size, blocks_for }
 import ./kingdom { Kingdom }
 import ./merger
@@ -22,8 +24,6 @@ const no_way = Way { arc: dead_end, count: 0 }
 
 // For each parish and border, this covers the route and the lists that have an item for each step.
 const bytes_per_place = 256
-const bytes_per_node = 24
-const bytes_per_page = 48
 const bytes_per_way = 16
 
 // At worst, each link needs a node, a copy of that, and room in a hash table.

@@ -76,7 +76,7 @@ test "each node that's stored offers a choice, and counts the maps that cut its 
 
 fn reduced_size(realm: Kingdom) -> Int {
   var memory = Budget.new(1 << 30)
-  register.reduced_size(built(realm), edit memory)
+  register.reduced_size(diagram_of(realm, edit memory), edit memory)
 }
 
 test "fully reduced, it has as many nodes as the plain diagram" (seed: u32) {
@@ -95,9 +95,7 @@ test "a run of borders with no choice may be longer than an arc" {
 test "only the nodes and the 16 parishes and 24 borders are still paid for at the end" {
   var memory = Budget.new(1 << 30)
   maps = diagram_of(model.grid(4, 4, 4), edit memory)
-  expect memory.used
-    == maps.levels.sum(level => level.size() * bytes_per_node + level.pages.size * bytes_per_page)
-      + 40 * bytes_per_place
+  expect memory.used == maps.levels.sum(level => level.bytes()) + 40 * bytes_per_place
 }
 
 test "the least budget that's enough gives the same diagram, and a byte less is refused" {

@@ -26,14 +26,16 @@ const bytes_per_entry = 2 * 12
 const bytes_per_fork = 2 * 24
 const bytes_per_number = 4
 
-// Returns the number of nodes, counting the two ends.
-pub fn reduced_size(maps: Diagram, edit memory: Budget) -> Int {
+// Returns the number of nodes, counting the two ends. It frees each level once it's done with.
+pub fn reduced_size(take maps: Diagram, edit memory: Budget) -> Int {
   var register = Register {
     entries: [Entry {}, Entry {}],
     stored: List.filled(maps.levels.size, []),
   }
 
-  for depth, level in reverse maps.levels {
+  var levels = take maps.levels
+  while levels.pop() is some(level) {
+    depth = levels.size
     memory.spend(level.size() * (bytes_per_number + bytes_per_fork))
     for page in level.pages {
       // At worst, each bit of an arc is a new node.
@@ -48,7 +50,7 @@ pub fn reduced_size(maps: Diagram, edit memory: Budget) -> Int {
     }
 
     register.forks = Map()
-    memory.refund(level.size() * bytes_per_fork)
+    memory.refund(level.size() * bytes_per_fork + level.bytes())
   }
 
   register.make_room(reach, edit memory)
