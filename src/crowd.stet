@@ -120,9 +120,9 @@ inline fn Squad.choose(edit self, pages: [List<Node>]) {
   lanes.each_bit(@arrived, lane => {
     node = diagram.item(pages, @nodes[lane])
     (cut, join, rank) = (node.cut().bits, node.join().bits, @ranks[lane])
-    joins = -Int(rank >= node.cutting)
-    arc = diagram.Arc { bits: cut ^ ((cut ^ join) & u64.wrap(joins)) }
-    @ranks[lane] = rank - (node.cutting & joins)
+    rest = rank - node.cutting
+    arc = diagram.Arc { bits: if rest < 0 { cut } else { join } }
+    @ranks[lane] = if rest < 0 { rank } else { rest }
     (@paths[lane], @nodes[lane]) = (arc.path(), arc.node())
   })
 }
