@@ -42,8 +42,6 @@ pub fn best_size(maps: Atlas) -> Size {
 
 // Returns how many seats the Rose wins in each of the maps with these numbers.
 pub fn seats(maps: Atlas, gateway: Gateway, ranks: [Int]) -> List<u8> {
-  require every rank in ranks { 0 <= rank < maps.total() }
-
   if ranks.is_empty() { return [] }
   depth = maps.diagram.levels.size
   joins = descend(maps.diagram, gateway, ranks)

@@ -7,7 +7,7 @@ import ./group { block_size }
 import ./lanes { each_bit }
 
 // The most states that can be merged at once.
-pub const max_states = 1 << 30
+pub const max_states = Int(u32.max_value()) - 1
 
 // Each entry of the table is 0, or 1 more than the position of a state in `distinct`.
 pub type Merger<words> { table: List<u32>, pub readonly distinct: List<[u64; words]> }
@@ -22,7 +22,7 @@ pub fn Merger.new<words>(states: Size) -> Merger<words> {
 
   var distinct = List<[u64; words]>()
   distinct.reserve_exact(states)
-  Merger { table: List.filled(slots_per_state * states, 0), distinct }
+  Merger { table: new_table(slots_per_state * states), distinct }
 }
 
 // Returns the position in `distinct` that each of these states ends up at.
@@ -93,6 +93,9 @@ inline fn Merger.add_block<words>(
     links[k] = table[slot] - 1
   })
 }
+
+// A slot's number has to fit 32 bits, so a table for billions of items is fuller than usual.
+pub fn new_table(slots: Size) -> List<u32> { List.filled(min(slots, u32.max_value()), 0) }
 
 pub inline fn digest<words>(key: [u64; words]) -> u64 {
   if words == 1 { key[0] } else { key[0] +% key[words - 1] *% 0x5851_f42d_4c95_7f2d }

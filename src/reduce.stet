@@ -79,7 +79,7 @@ fn resolve_layer(
     pages = links.ceil_div(page_size)
     first_pages.push(first_pages[i] + pages)
 
-    // Each list of ways but the last is for a border at which two sets of exits part.
+    // One more list of ways may be needed for each border at which the exits part.
     way_lists = min(levels.size, max(group.exits.size - 1, 1))
     worst.push(
       links * bytes_to_resolve_link
@@ -172,10 +172,12 @@ simd fn Workshop.resolve(edit self, exits: [Exit], size: Size, below: [List<Way>
   found
 }
 
+const prefetch_distance = 32
+
 simd fn Workshop.follow(edit self, edit found: Ways, exit: Exit, targets: [Way], depth: Depth) {
   (links, joins) = (exit.links[..], exit.joins)
   @add(edit found, exit.survivors, depth, (_, link) => {
-    if links.get(link + 32) is some(later) { targets.prefetch(later) }
+    if links.get(link + prefetch_distance) is some(later) { targets.prefetch(later) }
     Way { arc, count } = targets[links[link]]
     Way { arc: Arc { bits: arc.bits | u64(joins) }, count }
   })
@@ -194,7 +196,7 @@ inline fn Workshop.add(
   for block, joining in states { forks += (joining & found.reached[block]).count_ones() }
   edit nodes = @nodes[depth]
   nodes.reserve_exact(forks + 1)
-  var table = List<u32>.filled(2 * forks, 0), before = 0
+  var table = merger.new_table(2 * forks), before = 0
   edit ways = found.ways[..]
   first = @first
   for block, joining in states {
@@ -236,12 +238,12 @@ inline fn Workshop.add(
 inline fn share(node: Node, edit nodes: List<Node>, edit table: [u32]) -> u32 {
   (cut, join) = (node.cut().bits, node.join().bits)
   edit place = table[merger.home_slot(merger.digest([cut, join]), u32(table.size))]
-  new = nodes.size
+  new = u32(nodes.size)
   nodes.push(node)
   old_node = nodes[place]
   is_known = ((old_node.cut().bits ^ cut) | (old_node.join().bits ^ join) == 0) & (place != new)
-  nodes.truncate(new + 1 - Int(is_known))
-  place = u32(new ^ ((new ^ Int(place)) & -Int(is_known)))
+  nodes.truncate(nodes.size - Int(is_known))
+  place = if is_known { place } else { new }
   place
 }
 

@@ -143,8 +143,8 @@ inline fn Sieve.settle(self, edit people: [Row], flags: [Row], edit broken: Row)
       some_may_join[k] |= may_join[k]
     }
 
-    for k in 0..block_size { useful[k] = useful[k].saturating_add(u16(counted[k])) }
-    for k in 0..block_size { total[k] = total[k].saturating_add(u16(row[k])) }
+    for k in 0..block_size { useful[k] += counted[k] }
+    for k in 0..block_size { total[k] += row[k] }
   }
 
   (low, high) = @total
