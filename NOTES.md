@@ -30,4 +30,6 @@
 - A kingdom with no legal maps can be shown and counted. `play` and `odds` refuse it.
 - The memory budget covers the diagram and building it, but not the kingdom as it's read from a file.
   Each step is charged for its worst case, so a kingdom that would just have fitted may be refused.
+- `count` reports the least budget that it could run in. With more to spare, it works on more at once.
+  `play` and `odds` may need more or less than that, as only `count` reduces the diagram fully.
 - A game isn't saved. Quitting prints the verdict.

@@ -42,39 +42,50 @@ A kingdom is refused, with the reason and exit code 1, if its diagram outgrows t
 
 ## How it works
 A map is the set of borders that lie inside its districts, and all the legal ones are kept in a
-zero-suppressed decision diagram.
+zero-suppressed decision diagram. Only the nodes that offer a choice are stored. The rest are bits in
+the arcs between them.
 
 | In src/ | What it does |
 |-|-|
 | kingdom, invent, rules | Kingdoms, and the plain judge of one map |
 | route | Orders the borders, for a narrow frontier |
-| lanes, frontier | A state: two words of connections, one of populations, and the districts left |
-| search, budget | Decides each border in turn, merging equal states, on all cores |
-| diagram, atlas | Reduces the search to the diagram, counts its maps, and picks one by number |
-| survey | Samples maps, and estimates slyness |
+| lanes, frontier, group | A state: its frontier's pieces, their populations and which must stay apart |
+| move, merger | Decides one parish's borders for 64 states at a time, and merges the equal ones |
+| outlook, sieve | Looks ahead, to drop hopeless states and to make more of the others equal |
+| search, budget | Does that for each parish in turn, on all cores |
+| reduce, diagram, atlas | Turns the search into the diagram, counts its maps, and picks one by number |
+| register | Finds the size of the fully reduced diagram, which `count` prints as its nodes |
+| gateway, crowd, survey | Samples maps by the thousand, and estimates slyness |
+| selection | Counts the maps that keep your borders, as you draw them |
 | sketch, cursor, advice, game | Editing, hints and the verdict |
 | picture, view, main | The screen and the command line |
 
-On four cores, kingdoms 1 to 300 each had 11 to 390 billion maps, and were counted in under a second
-and 400 MB.
+On four cores, kingdoms 1 to 300 each had 11 to 390 billion maps, and were ready to play in about an
+eighth of a second at most, within 100 MB. `PROGRAM=tmp/sly test/load.py 5` times the heaviest work.
 
 ## What's proved
-- The votes in each district are added up correctly. Who wins each seat is only tested.
+- The votes in each district of your map are added up correctly. Who wins each seat is only tested,
+  and so is adding up the votes in the random maps.
 - A map is scored just when the judge finds it legal, and the judge never passes one that leaves a
   parish out or has a district with too few people or too many. That it checks connection, and passes
   every legal map, is only tested.
 - The count of random maps that match yours never goes up when you win more seats.
 - Painting changes one parish, each change saves the map before it, and undo brings that map back.
 - What's charged to the memory budget never passes its limit. That the charges cover what's really
-  allocated was only measured: the process took up to 15 MiB more.
-- The bit tricks in src/lanes.stet are right for every word. The search that uses them is only tested.
+  allocated was only measured: the process took up to 25 MiB more than its budget.
+- The tricks in src/lanes.stet that make masks and add up bytes are right for every word. The search
+  that uses them is only tested.
 
 ## What's only tested
 - The diagram has each legal map exactly once, and no other. It's compared map for map with plain
   enumeration on generated kingdoms of up to 8 parishes, with the borders in any order, and on one of
-  11. Larger counts are compared with the published ones for square grids up to 7 by 7, and with each
-  other for full-size kingdoms and their mirror images.
-- Random maps are uniform, and the estimate is close to enumeration's.
+  11. On generated kingdoms of up to 14, its count, its size and its maps' numbers are compared with
+  those of a diagram that's built in the plain way, with no looking ahead (src/plain.tests). Larger
+  counts are compared with the published ones for square grids up to 7 by 7, and with each other for
+  full-size kingdoms and their mirror images.
+- Kingdoms 1 to 20 have the counts and odds that they had before the program was tuned.
+- Random maps are uniform, each is scored as the judge would score it, and the estimate is close to
+  enumeration's.
 - Each refusal, apart from the one for 2^32 nodes, which would take tens of gigabytes to reach.
 - That an invented kingdom has billions of maps and fits the budget, for a few seeds.
 - Hints, finishing, the count of maps that keep your borders, and the screen.
