@@ -58,18 +58,66 @@ pub inline fn Budget.run_jobs<E>(
   worst: [Size],
   run: fn(Int, Int) -> List<Size> fails E,
 ) {
+  claim @limit == old @limit
+  claim if worst.sum() <= old @limit - old @used { never fails Refusal }
+
+  // No job is skipped or run twice.
+  claim before Budget.run_turn(_, _, start, _, _) {
+    (start == 0 and not Budget.run_turn called) or last Budget.run_turn(end: start) returned _
+  }
+
+  claim if succeeds and worst.size > 0 { last Budget.run_turn(end: worst.size) returned _ }
+
   var start = 0
   while start < worst.size {
-    var end = start, room = @limit - @used
-    while end < worst.size and worst[end] <= room { (room, end) = (room - worst[end], end + 1) }
-    if end == start { fail Refusal.out_of_memory(@limit) }
-    for i, kept in run(start, end) {
-      @spend(worst[start + i])
-      @refund(worst[start + i])
-      @spend(kept)
-    }
+    invariant @limit == old @limit and @used <= old @used + worst[..start].sum()
+    invariant (start == 0 and not Budget.run_turn called)
+      or last Budget.run_turn(end: start) returned _
 
+    end = start + @jobs_that_fit(worst[start..])
+    if end == start { fail Refusal.out_of_memory(@limit) }
+    @run_turn(worst, start, end, run)
     start = end
+  }
+}
+
+// Returns how many of the first jobs there's room to run at once.
+fn Budget.jobs_that_fit(self, worst: [Size]) -> Size {
+  claim result <= worst.size and worst[..result].sum() <= @limit - @used
+  claim result == worst.size or worst[..result + 1].sum() > @limit - @used
+
+  var room = @limit - @used
+  for i, bytes in worst {
+    invariant room == @limit - @used - worst[..i].sum() and room >= 0
+
+    if bytes > room { return i }
+    room -= bytes
+  }
+
+  worst.size
+}
+
+inline fn Budget.run_turn<E>(
+  edit self,
+  worst: [Size],
+  start: Size,
+  end: Size,
+  run: fn(Int, Int) -> List<Size> fails E,
+) {
+  require start <= end <= worst.size
+
+  // There's room even if all of these jobs are at their worst together.
+  proved require worst[start..end].sum() <= @limit - @used
+  claim never fails Refusal
+  claim @limit == old @limit and @used <= old @used + worst[start..end].sum()
+
+  kept = run(start, end)
+  for i, bytes in worst[start..end] {
+    invariant @limit == old @limit and @used <= old @used + worst[start..start + i].sum()
+
+    if kept[i] > bytes { panic("a job's worst case covers what it keeps") }
+    @spend(bytes)
+    @refund(bytes - kept[i])
   }
 }
 
