@@ -72,24 +72,22 @@ fn resolve_layer(
   edit levels: [Level],
   edit memory: Budget,
 ) -> List<List<Way>> {
-  // Each group has its own pages in every level, with room for a node for each of its links.
-  var first_pages: List<Int> = [0], worst = List<Size>()
+  links = layer.groups.map(group => Size(group.exits.sum(exit => exit.links.size)))
+  first_pages = allot_pages(links)
+  var worst = List<Size>()
   for i, group in layer.groups {
-    links = group.exits.sum(exit => exit.links.size)
-    pages = links.ceil_div(page_size)
-    first_pages.push(first_pages[i] + pages)
+    pages = first_pages[i + 1] - first_pages[i]
 
     // One more list of ways may be needed for each border at which the exits part.
     way_lists = min(levels.size, max(group.exits.size - 1, 1))
     worst.push(
-      links * bytes_to_resolve_link
+      links[i] * bytes_to_resolve_link
         + way_lists * group.size * (bytes_per_way + 1)
         + levels.size * (pages + 1) * bytes_per_page
     )
   }
 
   page_count = first_pages[layer.groups.size]
-  if page_count * page_size > NodeId.max_value() { fail Refusal.too_many_nodes }
   memory.spend(levels.size * page_count * bytes_per_page)
   borders = layer.borders
   var junctions = take layer.groups, above = List<List<Way>>()
@@ -125,6 +123,35 @@ fn resolve_layer(
   }
 
   above
+}
+
+// Gives each group its own pages in every level, with room for a node for each of its links.
+// Returns the first page of each, and then the number of pages.
+fn allot_pages(links: [Size]) -> List<Int> {
+  claim fails == (links.sum(count => count.ceil_div(page_size)) * page_size >= 1 << 32)
+
+  // No id wraps around, or is given to two groups.
+  claim if succeeds {
+    result.size == links.size + 1 and every i in 0..links.size {
+      0 <= result[i] and result[i] * page_size + links[i] <= result[i + 1] * page_size < 1 << 32
+    }
+  }
+
+  var first_pages: List<Int> = [0]
+  for i, count in links {
+    invariant first_pages.size == i + 1
+    invariant first_pages[i] == links[..i].sum(count => count.ceil_div(page_size))
+    invariant every j in 0..i {
+      0 <= first_pages[j]
+        and first_pages[j] * page_size + links[j] <= first_pages[j + 1] * page_size
+        and first_pages[j + 1] <= first_pages[i]
+    }
+
+    first_pages.push(first_pages[i] + count.ceil_div(page_size))
+  }
+
+  if first_pages[links.size] * page_size > NodeId.max_value() { fail Refusal.too_many_nodes }
+  first_pages
 }
 
 // The way from each state of a group, and the pages that it adds to each level of its layer.

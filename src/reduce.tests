@@ -110,3 +110,10 @@ test "the least budget that's enough gives the same diagram, and a byte less is 
 test "a kingdom that's too wide is refused" {
   expect built(model.grid(8, 8, 2)) fails Refusal.frontier_too_wide
 }
+
+test "a layer is refused if its nodes' ids could reach 2^32" {
+  half = 1 << 31
+  expect allot_pages([half, half - 1024]) == [0, 1 << 21, (1 << 22) - 1]
+  expect allot_pages([half, half - 1023]) fails Refusal.too_many_nodes
+  expect "{Refusal.too_many_nodes}" == "its diagram has more nodes than 32 bits can number"
+}

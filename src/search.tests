@@ -54,3 +54,18 @@ test "a generous law is no trouble if there are few people" {
 test "there are no maps if a parish is too large for any district" {
   expect paths(explored(Kingdom.parse("districts 2\npeople 0 to 9\n|1:0|257:0|")).0) == 0
 }
+
+// The group only says that it has this many states, which is all that's read before it's refused.
+fn advance_from(states: Size) -> Layer {
+  steps = [Step { border: (0, 1), slots: (0, 1), entering: 0b11, leaving: 0 }]
+  layout = Layout.of(Shape { districts_left: 2 })
+  var groups: List<Group> = [Group { layout, size: states, rows: [] }], memory = Budget.new(1 << 30)
+  ahead = Outlook { gaps: outlook.no_gaps, gains: [1; 8] }
+  census = Census { arriving: 0, beyond: 0, fewest: 0, most: 0 }
+  advance(edit groups, route.stages(steps)[0], ahead, census, edit memory)
+}
+
+test "a group is refused if it could have more states than a link can number" {
+  expect advance_from((1 << 32) - 2) fails Refusal.out_of_memory(_)
+  expect advance_from((1 << 32) - 1) fails Refusal.too_many_nodes
+}
