@@ -37,8 +37,8 @@ type Inflow { source: Int, branch: Branch }
 type Target { shape: Shape, inflows: List<Inflow>, arriving: Size }
 
 // What the budget is charged. The shares of groups and exits are generous, and cover their lists'
-// own overhead.
-const bytes_per_link = 4
+// own overhead. A link has 4 bytes, but their lists were measured to cost up to a fifth more.
+const bytes_per_link = 5
 const bytes_per_group = 64
 const bytes_per_exit = 96
 const bytes_per_inflow = 512

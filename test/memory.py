@@ -1,0 +1,60 @@
+#!/usr/bin/env python3
+"""Checks that the built program, $PROGRAM, really stays within its memory budget.
+
+Each kingdom spends its budget on something else: links, nodes, the reduced diagram or sheer length.
+"""
+import os
+import re
+import subprocess
+
+# What the budget doesn't cover, in MiB: the program, the kingdom as it's read, and each core's
+# partly used huge pages. The cores are fixed so that this is the same on any machine.
+ALLOWANCE = 32
+ENVIRONMENT = {**os.environ, "STET_CORES": "4"}
+
+
+def run(kingdom, budget, command):
+    """Returns what the program printed, or None if it refused for lack of memory."""
+    arguments = [*kingdom, "--memory", str(budget), "--samples", "2000", command]
+    child = subprocess.Popen(
+        [os.environ["PROGRAM"], *arguments],
+        stdout=subprocess.PIPE,
+        stderr=subprocess.STDOUT,
+        text=True,
+        env=ENVIRONMENT,
+    )
+    printed = child.stdout.read()
+    _, child.returncode, usage = os.wait4(child.pid, 0)
+    peak = usage.ru_maxrss // 1024
+    print(f"{' '.join(arguments):64}{peak:6} MiB")
+    assert peak <= budget + ALLOWANCE, f"{arguments} took {peak} MiB"
+    if child.returncode == 0:
+        return printed
+    assert os.WEXITSTATUS(child.returncode) == 1 and f"budget of {budget} MiB" in printed, printed
+    return None
+
+
+def grid(rows, columns, districts, people, voters="1:0"):
+    name = f"{rows}x{columns}"
+    with open(name, "w") as file:
+        file.write(f"districts {districts}\npeople {people}\n")
+        file.write((f"|{voters}" * columns + "|\n") * rows)
+    return ["--kingdom", name]
+
+
+# A refusal has to come before the memory is taken.
+for kingdom in [grid(6, 12, 8, "7 to 11"), grid(7, 8, 4, "0 to 56")]:
+    for budget in [64, 256, 512]:
+        assert run(kingdom, budget, "count") is None
+
+# The least budget that a kingdom is counted in leaves the least slack.
+for kingdom in [
+    ["--seed", "5"],
+    grid(7, 7, 7, "6 to 8"),
+    grid(1, 100_000, 2, "0 to 0", "0:0"),
+    grid(2, 40_000, 2, "0 to 0", "0:0"),
+]:
+    least = int(re.search(r"Memory +(\d+)", run(kingdom, 1024, "count"))[1])
+    assert run(kingdom, least, "count") is not None
+    assert run(kingdom, least - 1, "count") is None
+    assert run(kingdom, least, "odds") is not None
