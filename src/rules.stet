@@ -1,7 +1,7 @@
 // What makes a map legal, and who wins its seats. This judges one map at a time, in the plain way,
 // and knows nothing of the diagram.
-import graph
-import ./kingdom { Kingdom, Law, Parish, max_districts }
+import ./kingdom { Border, Kingdom, Law, Parish, max_districts }
+import ./linkage { are_linked }
 
 // Districts are numbered from 0, and shown to the player from 1.
 pub type District = Int where 0 <= it < max_districts
@@ -56,19 +56,67 @@ pub fn votes(kingdom: Kingdom, plan: [District?]) -> List<Votes> {
 
 // Returns how many seats the Rose wins.
 pub fn seats(kingdom: Kingdom, plan: [District?]) -> Size {
+  claim result == range_list(0, kingdom.law.districts).count(d => {
+    roses_in(kingdom.parishes, plan, d, plan.size)
+      > thistles_in(kingdom.parishes, plan, d, plan.size)
+  })
+
   votes(kingdom, plan).count(district => district.elect_rose())
 }
 
-// Returns how many connected pieces each district is in.
-pub fn pieces(kingdom: Kingdom, plan: [District?]) -> List<Int> {
-  var joined = graph.UnionFind.new(), counts = List.filled(kingdom.law.districts, 0)
-  for place in plan {
-    if place is some(district) { counts[district] += 1 }
-  }
+spec fn is_in(plan: [District?], parish: Int, district: Int) -> Bool {
+  0 <= parish < plan.size and plan[parish] is some(place) and place == district
+}
 
-  for (a, b) in kingdom.borders {
-    if plan[a] is some(district) and plan[b] == district and joined.union(a, b) {
-      counts[district] -= 1
+// The borders that aren't the edge of any district.
+spec fn inner_borders(kingdom: Kingdom, plan: [District?]) -> [Border] {
+  kingdom.borders.filter(border => plan.get(border.0) == plan.get(border.1))
+}
+
+// The district has a parish, and each two of its parishes are linked without leaving it.
+spec fn is_connected(kingdom: Kingdom, plan: [District?], district: Int) -> Bool {
+  (any a in 0..plan.size { is_in(plan, a, district) }) and every a in 0..plan.size {
+    every b in 0..plan.size {
+      if is_in(plan, a, district) and is_in(plan, b, district) {
+        are_linked(inner_borders(kingdom, plan), a, b)
+      }
+    }
+  }
+}
+
+// Returns how many connected pieces each district is in.
+fn pieces(kingdom: Kingdom, plan: [District?]) -> List<Int> {
+  claim result.size == kingdom.law.districts
+  claim every d in 0..result.size { (result[d] == 1) == is_connected(kingdom, plan, d) }
+
+  inner = kingdom.borders.filter(border => plan.get(border.0) == plan.get(border.1))
+  firsts = linkage.firsts(plan.size, inner)
+  spec colors = plan.map(place => if place is some(district) { Int(district) } else { -1 })
+  proof linkage.linked_have_one_color(inner, colors)
+  prove every a in 0..plan.size { colors[firsts[a]] == colors[a] }
+  prove every a in 0..plan.size { plan[firsts[a]] == plan[a] }
+
+  // A piece is counted at its first parish.
+  var counts = List.filled(kingdom.law.districts, 0)
+  spec var latest = List.filled(kingdom.law.districts, 0)
+  spec var previous = List.filled(kingdom.law.districts, 0)
+  for parish, place in plan {
+    invariant latest.size == counts.size and previous.size == counts.size
+    invariant every d in 0..counts.size {
+      counts[d] >= 0
+        and (counts[d] < 1
+          or (is_in(plan, latest[d], d) and firsts[latest[d]] == latest[d] and latest[d] < parish))
+        and (counts[d] < 2 or (is_in(plan, previous[d], d) and previous[d] < latest[d]))
+    }
+
+    invariant every a in 0..parish {
+      if plan[a] is some(d) { counts[d] > 1 or (counts[d] == 1 and firsts[a] == latest[d]) }
+    }
+
+    if place is some(district) and firsts[parish] == parish {
+      counts[district] += 1
+      spec previous[district] = latest[district]
+      spec latest[district] = parish
     }
   }
 
@@ -85,14 +133,27 @@ fn flaw(law: Law, people: Int, piece_count: Int) -> Flaw? {
   none
 }
 
+spec fn is_legal_district(kingdom: Kingdom, plan: [District?], district: Int) -> Bool {
+  people = roses_in(kingdom.parishes, plan, district, plan.size)
+    + thistles_in(kingdom.parishes, plan, district, plan.size)
+  is_connected(kingdom, plan, district) and kingdom.law.fewest <= people <= kingdom.law.most
+}
+
 // Returns what's wrong with each district, if anything is.
 pub fn flaws(kingdom: Kingdom, plan: [District?]) -> List<Flaw?> {
+  claim result.size == kingdom.law.districts
+  claim every d in 0..result.size { (result[d] is none) == is_legal_district(kingdom, plan, d) }
+
   totals = votes(kingdom, plan)
   counts = pieces(kingdom, plan)
   List.filled_by(kingdom.law.districts, i => flaw(kingdom.law, totals[i].people(), counts[i]))
 }
 
 pub fn is_legal(kingdom: Kingdom, plan: [District?]) -> Bool {
+  claim result
+    == (not plan.has(none)
+      and every d in 0..kingdom.law.districts { is_legal_district(kingdom, plan, d) })
+
   // No legal map leaves a parish out, or has a district with too few people or too many.
   claim if result { not plan.has(none) }
   claim if result {

@@ -1,0 +1,135 @@
+// Which parishes are linked by a chain of some given borders.
+import ./kingdom { Border }
+
+spec fn agrees_across(borders: [Border], colors: [Int]) -> Bool {
+  every border in borders { colors.get(border.0) == colors.get(border.1) }
+}
+
+// Two parishes are linked if they can't be given different colors, unless one of the borders has
+// different colors on its two sides.
+pub spec fn are_linked(borders: [Border], a: Int, b: Int) -> Bool {
+  opaque
+  every colors: List<Int> {
+    if agrees_across(borders, colors) { colors.get(a) == colors.get(b) }
+  }
+}
+
+pub proof fn linked_have_one_color(borders: [Border], colors: List<Int>) {
+  require colors.size <= 1 << 48, every color in colors { -1 <= color <= 1 << 48 }
+  require every border in borders { colors.get(border.0) == colors.get(border.1) }
+  claim every a in 0..colors.size {
+    every b in 0..colors.size {
+      if are_linked(borders, a, b) { colors[a] == colors[b] }
+    }
+  } by {
+    prove agrees_across(borders, colors)
+    unfold are_linked(borders, a, b)
+  }
+}
+
+proof fn linked_to_itself(borders: [Border], a: Int) {
+  about are_linked(borders, a, a)
+  claim are_linked(borders, a, a)
+}
+
+proof fn linked_by_border(borders: [Border], at: Int) {
+  require 0 <= at < borders.size
+  claim are_linked(borders, borders[at].0, borders[at].1)
+}
+
+proof fn linked_both_ways(borders: [Border], a: Int, b: Int) {
+  about are_linked(borders, a, b)
+  claim are_linked(borders, a, b) == are_linked(borders, b, a)
+}
+
+proof fn linked_by_way_of(borders: [Border], a: Int, b: Int, c: Int) {
+  require are_linked(borders, a, b), are_linked(borders, b, c)
+  claim are_linked(borders, a, c)
+}
+
+// Returns, for each parish, the first one that it's linked to.
+pub fn firsts(parishes: Size, borders: [Border]) -> List<Int> {
+  claim result.size == parishes
+  claim every a in 0..parishes { 0 <= result[a] <= a and result[result[a]] == result[a] }
+  claim every a in 0..parishes {
+    every b in 0..parishes { (result[a] == result[b]) == are_linked(borders, a, b) }
+  }
+
+  var parents = List.filled_by(parishes, parish => parish)
+  spec var roots = parents
+  for done, (a, b) in borders {
+    invariant is_forest(borders, parents, roots)
+    invariant every i in 0..done { roots.get(borders[i].0) == roots.get(borders[i].1) }
+
+    first = root_of(edit parents, a, borders, proof_only(roots))
+    second = root_of(edit parents, b, borders, proof_only(roots))
+    proof {
+      linked_by_border(borders, done)
+      linked_by_way_of(borders, first, a, b)
+      linked_by_way_of(borders, first, b, second)
+    }
+
+    (low, high) = (min(first, second), max(first, second))
+    parents[high] = low
+    spec roots = roots.map(root => if root == high { low } else { root })
+  }
+
+  for parish in 0..parishes {
+    invariant is_forest(borders, parents, roots)
+    invariant every i in 0..parish { parents[i] == roots[i] }
+
+    proof linked_by_way_of(borders, parish, parents[parish], parents[parents[parish]])
+    parents[parish] = parents[parents[parish]]
+  }
+
+  prove parents == roots
+  proof linked_have_one_color(borders, parents)
+  prove every a in 0..parishes {
+    every b in 0..parishes {
+      if parents[a] == parents[b] { are_linked(borders, a, b) }
+    }
+  } by {
+    linked_by_way_of(borders, a, parents[a], b)
+  }
+
+  parents
+}
+
+// Each parish points to an earlier one that it's linked to, or else is the root of its tree.
+spec fn is_forest(borders: [Border], parents: [Int], roots: [Int]) -> Bool {
+  roots.size == parents.size and every i in 0..parents.size {
+    0 <= parents[i] <= i
+      and are_linked(borders, i, parents[i])
+      and roots[i] == if parents[i] == i { i } else { roots[parents[i]] }
+  }
+}
+
+// Halves the way to the root as it goes, to keep the trees shallow.
+fn root_of(
+  edit parents: [Int],
+  parish: Int,
+  _borders: [Border],
+  roots: ProofOnly<List<Int>>,
+) -> Int {
+  require 0 <= parish < parents.size
+  proved require is_forest(_borders, parents, roots)
+  claim is_forest(_borders, parents, roots)
+  claim 0 <= result <= parish and result == roots[parish] and parents[result] == result
+  claim are_linked(_borders, parish, result)
+
+  var at = parish
+  while parents[at] != at {
+    invariant is_forest(_borders, parents, roots)
+    invariant 0 <= at <= parish and roots[at] == roots[parish] and are_linked(_borders, parish, at)
+
+    next = parents[parents[at]]
+    proof linked_by_way_of(_borders, at, parents[at], next)
+    proof linked_by_way_of(_borders, parish, at, next)
+    parents[at] = next
+    at = next
+  }
+
+  at
+}
+
+expect firsts(6, [(4, 5), (1, 3), (5, 3)]) == [0, 1, 2, 1, 1, 1]
