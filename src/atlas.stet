@@ -1,10 +1,11 @@
 // A kingdom's legal maps, by number, so that a uniform random number picks a uniform random map.
-import graph
 import random
 import ./budget { Budget }
 import ./diagram { Diagram }
 import ./frontier { Decision }
 import ./kingdom { Border, Kingdom }
+import ./linkage { are_linked }
+import ./numbering
 import ./reduce
 import ./rules { District, Flaw, Plan }
 import ./selection { Selection }
@@ -44,8 +45,22 @@ fn drawn(plan: Plan, flaws: [Flaw?], border: Border) -> Decision? {
 // Returns the number of legal maps.
 pub fn Atlas.total(self) -> Int { @diagram.total }
 
+// The plan's districts are what the path with this number joins together.
+spec fn Atlas.is_map_at(self, required: [Decision?], rank: Int, plan: [District?]) -> Bool {
+  plan.size == @kingdom.parishes.size
+    and is_joined_by(plan, numbering.joined(@diagram, required, rank, @diagram.levels.size))
+}
+
+spec fn is_joined_by(plan: [District?], joins: [Border]) -> Bool {
+  every a in 0..plan.size {
+    plan[a] is not none
+      and every b in 0..plan.size { (plan[a] == plan[b]) == are_linked(joins, a, b) }
+  }
+}
+
 pub fn Atlas.map_at(self, rank: Int) -> Plan {
   require 0 <= rank < @total()
+  claim if numbering.is_sound(@diagram) { @is_map_at([], rank, result) }
 
   @plan_for(@diagram.joins_at(rank, (_, node) => node.cutting))
 }
@@ -59,12 +74,17 @@ fn Atlas.map_among(self, among: Selection, rank: Int) -> Plan {
 // Returns the map that joins these borders. Its districts are numbered in the order of their first
 // parishes.
 fn Atlas.plan_for(self, joins: [Border]) -> Plan {
-  var joined = graph.UnionFind.new()
-  for (a, b) in joins { _ = joined.union(a, b) }
+  claim result.size == @kingdom.parishes.size and is_joined_by(result, joins)
 
-  // Each parish is labeled with the first parish of its district.
+  firsts = linkage.firsts(@kingdom.parishes.size, joins)
   var plan = List<District?>(), districts = 0
-  for parish, first in joined.labels(@kingdom.parishes.size) {
+  for parish, first in firsts {
+    invariant plan.size == parish
+    invariant every a in 0..parish { plan[a] is some(district) and district < districts }
+    invariant every a in 0..parish {
+      every b in 0..parish { (plan[a] == plan[b]) == (firsts[a] == firsts[b]) }
+    }
+
     plan.push(if first == parish { districts } else { plan[first] })
     districts += Int(first == parish)
   }

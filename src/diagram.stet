@@ -6,6 +6,7 @@
 // Two nodes in three would offer no choice, since no map below them cuts their border. Those take
 // no room: each is just a bit in the arcs that run through it.
 import ./kingdom { Border }
+import ./numbering { Required }
 import ./route { Step }
 
 // The way from one level to the next node that's stored: a path in the low half of a word, and that
@@ -27,7 +28,11 @@ pub const reach = 32
 pub inline fn Arc.length(self) -> Int { reach - 1 - @path().leading_zeros() }
 
 // Returns the rest of an arc, once it has passed some levels.
-pub inline fn Arc.after(self, levels: Int) -> Arc { @with_path(@path() >> levels) }
+pub inline fn Arc.after(self, levels: Int) -> Arc {
+  require 0 <= levels < reach
+
+  @with_path(@path() >> levels)
+}
 
 pub inline fn Arc.with_path(self, path: u32) -> Arc {
   Arc { bits: (@bits & ~0xffff_ffff) | u64(path) }
@@ -73,14 +78,29 @@ pub data Diagram { levels: List<Level>, root: Arc, total: Int }
 // Returns the borders that the map with this number joins. At each node, the maps that cut its
 // border come before those that join it, and `cutting` says how many of those are to be counted.
 pub fn Diagram.joins_at(self, rank: Int, cutting: fn(Int, Node) -> Int) -> List<Border> {
+  claim every required: Required {
+    if numbering.counts_cuts(self, required, rank, cutting) {
+      result == numbering.joined(self, required, rank, @levels.size)
+    }
+  }
+
   var arc = @root, rest = rank, joins = List<Border>()
   for depth, level in @levels {
+    invariant every required: Required {
+      if numbering.counts_cuts(self, required, rank, cutting) {
+        numbering.is_at(self, required, rank, depth, arc, rest)
+          and joins == numbering.joined(self, required, rank, depth)
+      }
+    }
+
     if arc.length() == 0 {
       node = item(level.pages, arc.node())
+      proof numbering.at_a_node(self, depth, arc, node)
       before = cutting(depth, node)
       (arc, rest) = if rest < before { (node.cut(), rest) } else { (node.join(), rest - before) }
     }
 
+    proof numbering.along_an_arc(@levels, depth, arc)
     if arc.path() & 1 == 1 { joins.push(level.step.border) }
     arc = arc.after(1)
   }
