@@ -11,6 +11,7 @@ import ./rules { District, Flaw, Plan }
 import ./selection { Selection }
 
 pub type Atlas { pub readonly kingdom: Kingdom, pub readonly diagram: Diagram }
+  claim numbering.is_sound(@diagram)
 
 pub fn Atlas.of(take realm: Kingdom, edit memory: Budget) -> Atlas {
   built = reduce.diagram_of(realm, edit memory)
@@ -43,7 +44,11 @@ fn drawn(plan: Plan, flaws: [Flaw?], border: Border) -> Decision? {
 }
 
 // Returns the number of legal maps.
-pub fn Atlas.total(self) -> Int { @diagram.total }
+pub fn Atlas.total(self) -> Int {
+  claim result == numbering.total(@diagram, [])
+
+  @diagram.total
+}
 
 // The plan's districts are what the path with this number joins together.
 spec fn Atlas.is_map_at(self, required: [Decision?], rank: Int, plan: [District?]) -> Bool {
@@ -60,7 +65,7 @@ spec fn is_joined_by(plan: [District?], joins: [Border]) -> Bool {
 
 pub fn Atlas.map_at(self, rank: Int) -> Plan {
   require 0 <= rank < @total()
-  claim if numbering.is_sound(@diagram) { @is_map_at([], rank, result) }
+  claim @is_map_at([], rank, result)
 
   @plan_for(@diagram.joins_at(rank, (_, node) => node.cutting))
 }
@@ -94,6 +99,13 @@ fn Atlas.plan_for(self, joins: [Border]) -> Plan {
 
 // Returns none if there are no legal maps.
 pub fn Atlas.random_map(self, edit rng: random.Rng) -> Plan? {
+  claim (result is none) == (@total() == 0)
+  claim if result is some(plan) {
+    random.Rng.below.calls.size == 1
+      and last random.Rng.below(n: @total()) returned rank
+      and @is_map_at([], rank, plan)
+  }
+
   if @total() == 0 { none } else { @map_at(rng.below(@total())) }
 }
 

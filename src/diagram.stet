@@ -95,7 +95,7 @@ pub fn Diagram.joins_at(self, rank: Int, cutting: fn(Int, Node) -> Int) -> List<
 
     if arc.length() == 0 {
       node = item(level.pages, arc.node())
-      proof numbering.at_a_node(self, depth, arc, node)
+      proof numbering.at_a_node(@levels, depth, arc, node)
       before = cutting(depth, node)
       (arc, rest) = if rest < before { (node.cut(), rest) } else { (node.join(), rest - before) }
     }

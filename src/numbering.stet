@@ -11,13 +11,9 @@ pub spec fn allows(required: [Decision?], depth: Int, decision: Decision) -> Boo
   not (0 <= depth < required.size) or required[depth] is none or required[depth] == decision
 }
 
-pub spec fn node_at(level: Level, id: u32) -> Node? {
-  (page, place) = (Int(id) / page_size, Int(id) % page_size)
-  if page < level.pages.size and place < level.pages[page].size {
-    level.pages[page][place]
-  } else {
-    none
-  }
+pub spec fn node_at(pages: [List<Node>], id: Int) -> Node? {
+  (page, place) = (id / page_size, id % page_size)
+  if 0 <= id and page < pages.size and place < pages[page].size { pages[page][place] } else { none }
 }
 
 // Whether an arc passes its first level, and decides that border in this way.
@@ -27,7 +23,7 @@ pub spec fn begins_with(arc: Arc, decision: Decision) -> Bool {
 
 // The arc that a path is on after it has decided a level's border.
 pub spec fn onward(level: Level, arc: Arc, decision: Decision) -> Arc {
-  taken = if arc.path() == 1 and node_at(level, arc.node()) is some(node) {
+  taken = if arc.path() == 1 and node_at(level.pages, arc.node()) is some(node) {
     if decision is :join { node.join() } else { node.cut() }
   } else {
     arc
@@ -167,38 +163,55 @@ proof fn rank_is_in_range(maps: Diagram, required: Required, path: [Decision], d
   if depth < path.size { rank_is_in_range(maps, required, path, depth + 1) }
 }
 
-// A node's arcs are the right way round, and it has the right count.
-pub spec fn is_sound_node(levels: [Level], depth: Int, node: Node) -> Bool {
+// A node's arcs are the right way round.
+pub spec fn is_in_order(node: Node) -> Bool {
   (node.cut() == dead_end or begins_with(node.cut(), :cut))
     and (node.join() == dead_end or begins_with(node.join(), :join))
-    and node.cutting == count(levels, [], depth, node.cut())
 }
 
-// The counts that a diagram stores are right.
-pub spec fn is_sound(maps: Diagram) -> Bool {
-  maps.total == total(maps, []) and every depth, level in maps.levels {
+pub spec fn is_sound_node(levels: [Level], depth: Int, node: Node) -> Bool {
+  is_in_order(node) and node.cutting == count(levels, [], depth, node.cut())
+}
+
+pub spec fn are_sound(levels: [Level]) -> Bool {
+  every depth, level in levels {
     every page in level.pages {
-      every node in page { is_sound_node(maps.levels, depth, node) }
+      every node in page { is_sound_node(levels, depth, node) }
     }
   }
 }
 
-pub proof fn at_a_node(maps: Diagram, depth: Int, arc: Arc, node: Node) {
-  require 0 <= depth < maps.levels.size, arc.path() == 1
-  require node_at(maps.levels[depth], arc.node()) == node
-  claim if is_sound(maps) {
-    level = maps.levels[depth]
-    is_sound_node(maps.levels, depth, node)
-      and onward(level, arc, :cut) == onward(level, node.cut(), :cut)
-      and onward(level, arc, :join) == onward(level, node.join(), :join)
+// The counts that a diagram stores are right.
+pub spec fn is_sound(maps: Diagram) -> Bool {
+  maps.total == total(maps, []) and are_sound(maps.levels)
+}
+
+pub proof fn count_ignores_above(above: [Level], levels: [Level], depth: Int, arc: Arc) {
+  require 0 <= depth <= levels.size
+  decreases levels.size - depth
+  claim count(above + levels, [], above.size + depth, arc) == count(levels, [], depth, arc)
+
+  if depth < levels.size {
+    count_ignores_above(above, levels, depth + 1, onward(levels[depth], arc, :cut))
+    count_ignores_above(above, levels, depth + 1, onward(levels[depth], arc, :join))
+  }
+}
+
+pub proof fn at_a_node(levels: [Level], depth: Int, arc: Arc, node: Node) {
+  require 0 <= depth < levels.size, arc.path() == 1
+  require node_at(levels[depth].pages, arc.node()) == node
+  claim if are_sound(levels) { is_sound_node(levels, depth, node) }
+  claim if is_in_order(node) {
+    onward(levels[depth], arc, :cut) == onward(levels[depth], node.cut(), :cut)
+      and onward(levels[depth], arc, :join) == onward(levels[depth], node.join(), :join)
   }
 
-  claim if is_sound(maps) {
+  claim if is_in_order(node) {
     every required: Required {
-      cutting = count(maps.levels, required, depth, node.cut())
-      joining = count(maps.levels, required, depth, node.join())
-      cuts(maps.levels, required, depth, arc) == cutting
-        and count(maps.levels, required, depth, arc) == cutting + joining
+      cutting = count(levels, required, depth, node.cut())
+      joining = count(levels, required, depth, node.join())
+      cuts(levels, required, depth, arc) == cutting
+        and count(levels, required, depth, arc) == cutting + joining
     }
   }
 }

@@ -2,23 +2,31 @@
 //
 // A state needs a node only where two of its exits both lead to maps. Most states need none, and
 // are just an arc to a node further down.
+part proofs/reduce
+
 import masks
 import parallel
 import ./budget { Budget, Refusal }
 import ./diagram {
   Arc, Diagram, Level, Node, NodeId, bytes_per_node, bytes_per_page, dead_end, page_size,
 }
+import ./frontier { Decision }
 import ./group { block_size, blocks_for }
 import ./kingdom { Kingdom }
 import ./merger
+import ./numbering { begins_with, node_at }
 import ./route { Step }
-import ./search { Exit, Junction, Layer, Search }
+import ./search { Depth, Exit, Junction, Layer, Search }
 
 // The arc that a state stands for, and the number of maps that it leads to.
 data Way { arc: Arc, count: Int }
 
-// A border's place in its layer, or the number of borders there.
-type Depth = Int where 0 <= it <= route.max_stage
+// The way from each state of a layer, by group. Those start `lift` levels further up, with the
+// layer above, whose exits have only to set the bits of their joins. They lead into `levels`.
+type Landing { ways: List<List<Way>>, lift: Depth, levels: ProofOnly<List<Level>> }
+  claim are_lifted(@ways, @lift, @levels)
+
+fn Landing.bytes(self) -> Size { @ways.sum(ways => ways.size * bytes_per_way) }
 
 const no_way = Way { arc: dead_end, count: 0 }
 
@@ -30,20 +38,31 @@ const bytes_per_way = 16
 const bytes_to_resolve_link = 2 * bytes_per_node + 16
 
 pub fn diagram_of(realm: Kingdom, edit memory: Budget) -> Diagram {
+  // The total, and the count at each node, are exactly the number of paths.
+  claim if succeeds { numbering.is_sound(result) }
+
   memory.spend((realm.parishes.size + realm.borders.size) * bytes_per_place)
   chosen = route.choose(realm) else fail Refusal.frontier_too_wide
   diagram_along(realm, chosen.steps, edit memory)
 }
 
 pub fn diagram_along(realm: Kingdom, steps: [Step], edit memory: Budget) -> Diagram {
+  claim if succeeds { numbering.is_sound(result) }
+
   Search { layers: found, is_complete } = take search.explore(realm, steps, edit memory)
   var layers = found, levels = steps.map(step => Level { step, pages: [] })
-  finished = Way { arc: Arc.of(u32(1) << (layers.last()?.borders else 0), 0), count: 1 }
-  var below = is_complete.map(is_map => List.filled(1, if is_map { finished } else { no_way }))
-  memory.spend(way_bytes(below))
+  lift = layers.last()?.borders else 0
+  finished = Way { arc: Arc.of(u32(1) << lift, 0), count: 1 }
+  ends = is_complete.map(is_map => List.filled(1, if is_map { finished } else { no_way }))
+  var below = Landing { ways: ends, lift, levels: proof_only([]) }
+  memory.spend(below.bytes())
 
   var end = levels.size
   while layers.pop() is some(layer) {
+    invariant 0 <= end <= levels.size and every level in levels[..end] { level.pages.size == 0 }
+    invariant below.levels == levels[end..] and numbering.are_sound(levels[end..])
+    invariant below.lift == (layers.last()?.borders else 0)
+
     (start, bytes) = (end - layer.borders, layer.bytes())
     above = resolve_layer(
       layer,
@@ -52,26 +71,42 @@ pub fn diagram_along(realm: Kingdom, steps: [Step], edit memory: Budget) -> Diag
       edit levels[start..end],
       edit memory,
     )
-    memory.refund(way_bytes(below) + bytes)
+    memory.refund(below.bytes() + bytes)
     (below, end) = (above, start)
   }
 
-  memory.refund(way_bytes(below))
-  root = if below.is_empty() { no_way } else { below[0][0] }
+  memory.refund(below.bytes())
+  if end > 0 and not below.ways.is_empty() { panic("a search with maps has decided every border") }
+  root = if below.ways.is_empty() { no_way } else { below.ways[0][0] }
+  prove if end == 0 { levels[end..] == levels }
+  prove root.arc.after(0) == root.arc by bits
+  prove numbering.are_sound(levels) by {
+    layer_is_begun(levels[..end], levels[end..], 0)
+    layer_is_finished(levels[..end], levels[end..], [], 0)
+    prove levels[..end] + levels[end..] == levels
+  }
+
   Diagram { levels, root: if root.count == 0 { dead_end } else { root.arc }, total: root.count }
 }
 
-fn way_bytes(groups: [List<Way>]) -> Size { groups.sum(ways => ways.size * bytes_per_way) }
-
-// Fills in a layer's levels, and returns the way from each of its states. Those start `lift` levels
-// further up, with the layer above, whose exits have only to set the bits of their joins.
+// Fills in a layer's levels, and returns the way from each of its states.
 fn resolve_layer(
   take layer: Layer,
-  below: [List<Way>],
+  below: Landing,
   lift: Depth,
   edit levels: [Level],
   edit memory: Budget,
-) -> List<List<Way>> {
+) -> Landing {
+  proved require levels.size == below.lift, every level in levels { level.pages.size == 0 }
+  proved require numbering.are_sound(below.levels)
+  claim if succeeds {
+    result.lift == lift and result.levels == levels + below.levels
+  }
+
+  claim if succeeds {
+    grows_into(old levels, levels) and numbering.are_sound(result.levels)
+  }
+
   links = layer.groups.map(group => Size(group.exits.sum(exit => exit.links.size)))
   first_pages = allot_pages(links)
   var worst = List<Size>()
@@ -89,40 +124,103 @@ fn resolve_layer(
 
   page_count = first_pages[layer.groups.size]
   memory.spend(levels.size * page_count * bytes_per_page)
-  borders = layer.borders
   var junctions = take layer.groups, above = List<List<Way>>()
+  proof layer_is_begun(levels, below.levels, lift)
   memory.run_jobs(worst, (start, end) => {
-    var resolved = List.filled_by(end - start, _ => Resolved { ways: [], pages: [] })
-    edit groups = junctions[start..end]
-    parallel.each_index(groups.size, i => {
-      first = NodeId(first_pages[start + i] * page_size)
-      resolved[i] = resolve_group(groups[i], below, borders, first, lift)
-      groups[i].exits = []
-    })
+    invariant grows_into(old levels, levels) and will_be_sound(levels, below.levels, above, lift)
 
-    var kept = List<Size>()
-    for i, group in take resolved {
-      Resolved { ways, pages } = take group
-      kept.push(ways.size * bytes_per_way)
-      for depth, own in take pages {
-        if own.is_empty() { continue }
-        kept[i] += own.sum(page => page.size) * bytes_per_node
-        levels[depth].pages.grow_to(first_pages[start + i], [])
-        levels[depth].pages.append(own)
-      }
-
-      above.push(ways)
-    }
-
+    resolved = resolve_groups(edit junctions[start..end], first_pages[start..end], below, lift)
+    kept = resolved.map(group => group.bytes())
+    file_groups(resolved, first_pages[start..end], edit levels, edit above, lift, below.levels)
     kept
   })
 
-  for edit level in levels {
-    level.pages.shrink_to_fit()
+  proof layer_is_finished(levels, below.levels, above, lift)
+  shrink_pages(edit levels)
+  for level in levels {
     memory.refund((page_count - level.pages.size) * bytes_per_page)
   }
 
-  above
+  Landing { ways: above, lift, levels: proof_only(levels + below.levels) }
+}
+
+fn shrink_pages(edit levels: [Level]) {
+  claim levels == old levels
+
+  for edit level in levels { level.pages.shrink_to_fit() }
+}
+
+// Frees each group's links on the core that's done with them.
+fn resolve_groups(
+  edit groups: [Junction],
+  first_pages: [Int],
+  below: Landing,
+  lift: Depth,
+) -> List<Resolved> {
+  claim if succeeds {
+    are_right(result, first_pages, below.lift, lift, below.levels)
+  }
+
+  var resolved = List.filled_by(first_pages.size, _ => Resolved { ways: [], pages: [] })
+  parallel.each_index(first_pages.size, i => {
+    first = NodeId(first_pages[i] * page_size)
+    resolved[i] = resolve_group(groups[i], below, first, lift)
+    groups[i].exits = []
+  })
+
+  resolved
+}
+
+// Adds the groups' pages to the levels, and their ways to `above`.
+fn file_groups(
+  take groups: List<Resolved>,
+  first_pages: [Int],
+  edit levels: [Level],
+  edit above: List<List<Way>>,
+  _lift: Depth,
+  lower: ProofOnly<List<Level>>,
+) {
+  spec is_ready = are_right(old groups, first_pages, old levels.size, _lift, lower)
+    and will_be_sound(old levels, lower, old above, _lift)
+  claim if is_ready {
+    grows_into(old levels, levels) and will_be_sound(levels, lower, above, _lift)
+  }
+
+  for i, group in take groups {
+    invariant if is_ready {
+      grows_into(old levels, levels) and will_be_sound(levels, lower, above, _lift)
+    }
+
+    spec (earlier, whole) = (levels, group)
+    Resolved { ways, pages, ledger: _ } = take group
+    file_pages(pages, first_pages[i], edit levels)
+    proof if is_ready {
+      group_is_filed(whole, first_pages[i], earlier, levels, lower, above, _lift)
+    }
+
+    above.push(ways)
+  }
+}
+
+// Puts a group's pages for each level in the place that was allotted to them.
+fn file_pages(take pages: List<List<List<Node>>>, first_page: Int, edit levels: [Level]) {
+  require pages.size == levels.size
+  claim every depth in 0..levels.size {
+    is_filed((old pages)[depth], first_page, (old levels)[depth], levels[depth])
+  }
+
+  for depth, own in take pages {
+    invariant every d in 0..depth {
+      is_filed((old pages)[d], first_page, (old levels)[d], levels[d])
+    }
+
+    invariant every d in depth..levels.size { levels[d] == (old levels)[d] }
+
+    if own.is_empty() { continue }
+    if levels[depth].pages.size > first_page { panic("a group has no more nodes than links") }
+    levels[depth].pages.grow_to(first_page, [])
+    levels[depth].pages.append(own)
+  }
 }
 
 // Gives each group its own pages in every level, with room for a node for each of its links.
@@ -155,30 +253,58 @@ fn allot_pages(links: [Size]) -> List<Int> {
 }
 
 // The way from each state of a group, and the pages that it adds to each level of its layer.
-type Resolved { ways: List<Way>, pages: List<List<List<Node>>> }
+type Resolved {
+  ways: List<Way>,
+  pages: List<List<List<Node>>>,
+  ledger: ProofOnly<Ledger> = proof_only(Ledger { first: 0, totals: [], lower: [] }),
+}
+
+fn Resolved.bytes(self) -> Size {
+  @ways.size * bytes_per_way + @pages.sum(own => own.sum(page => page.size)) * bytes_per_node
+}
 
 // The nodes that one group has made, for each level of its layer. Ids start from `first` in each.
-type Workshop { first: NodeId, nodes: List<List<Node>> }
+type Workshop { first: NodeId, nodes: List<List<Node>>, ledger: ProofOnly<Ledger> }
+  claim @ledger.first == @first and @ledger.totals.size == @nodes.size <= route.max_stage
+  claim @ledger.has_nodes(@nodes)
+  claim every method { @ledger.extends(old @ledger) }
 
 // The way from each of a group's states by some of its exits. `reached` has a bit for each state
 // that survives any of them.
 type Ways { ways: List<Way>, reached: List<u64> }
 
-fn resolve_group(
-  group: Junction,
-  below: [List<Way>],
-  borders: Int,
-  first: NodeId,
-  lift: Depth,
-) -> Resolved {
-  var shop = Workshop { first, nodes: List.filled(borders, []) }
-  var ways = take shop.resolve(group.exits, group.size, below).ways
+fn resolve_group(group: Junction, below: Landing, first: NodeId, lift: Depth) -> Resolved {
+  claim if succeeds { result.is_right(first, below.lift, lift, below.levels) }
+
+  nodes = List<List<Node>>.filled(below.lift, [])
+  spec blank = Ledger { first, totals: nodes.map(_ => range_list(0, 0)), lower: below.levels }
+  var shop = Workshop { first, nodes, ledger: proof_only(blank) }
+  var ways = take shop.resolve(group.exits, group.size, below.ways).ways
   shop.lift(edit ways, lift)
-  Resolved { ways, pages: shop.nodes.map(nodes => nodes.chunks(page_size).map(page => copy page)) }
+  pages = shop.nodes.map(level => paged(level))
+  proof unfold shop.ledger.has_nodes(shop.nodes)
+  Resolved { ways, pages, ledger: shop.ledger }
+}
+
+fn paged(nodes: [Node]) -> List<List<Node>> {
+  claim every i in 0..nodes.size { node_at(result, i) == nodes[i] }
+  claim every number, page in result {
+    page.size <= page_size and number * page_size + page.size <= nodes.size
+  }
+
+  List.filled_by(
+    nodes.size.ceil_div(page_size),
+    number => copy nodes.chunk_up_to(number, page_size),
+  )
 }
 
 // The exits are in the order of their maps.
 simd fn Workshop.resolve(edit self, exits: [Exit], size: Size, below: [List<Way>]) -> Ways {
+  proved require are_lifted(below, @nodes.size, @ledger.lower)
+  claim if succeeds {
+    every way in result.ways { @ledger.has_way(way) }
+  }
+
   if exits.size <= 1 {
     var found = Ways { ways: List.filled(size, no_way), reached: List.filled(blocks_for(size), 0) }
     for exit in exits { @follow(edit found, exit, below[exit.group], 0) }
@@ -202,7 +328,20 @@ simd fn Workshop.resolve(edit self, exits: [Exit], size: Size, below: [List<Way>
 const prefetch_distance = 32
 
 simd fn Workshop.follow(edit self, edit found: Ways, exit: Exit, targets: [Way], depth: Depth) {
+  require exit.joins >> @nodes.size == 0
+  proved require every way in targets { is_lifted(way, @nodes.size, @ledger.lower) }
+  proved require every way in found.ways { @ledger.has_way(way) }
+  claim if succeeds {
+    every way in found.ways { @ledger.has_way(way) }
+  }
+
   (links, joins) = (exit.links[..], exit.joins)
+  prove every way in targets {
+    @ledger.has_way(Way { arc: Arc { bits: way.arc.bits | u64(joins) }, count: way.count })
+  } by {
+    joins_fill_the_blank(@ledger, way, joins)
+  }
+
   @add(edit found, exit.survivors, depth, (_, link) => {
     if links.get(link + prefetch_distance) is some(later) { targets.prefetch(later) }
     Way { arc, count } = targets[links[link]]
@@ -219,6 +358,17 @@ inline fn Workshop.add(
   depth: Depth,
   way_from: fn(Int, Int) -> Way,
 ) {
+  proved require every way in found.ways { @ledger.has_way(way) }
+  proved require every state: Int {
+    every link: Int {
+      if way_from(state, link) returns way { @ledger.has_way(way) }
+    }
+  }
+
+  claim if succeeds {
+    every way in found.ways { @ledger.has_way(way) }
+  }
+
   var forks = 0
   for block, joining in states { forks += (joining & found.reached[block]).count_ones() }
   edit nodes = @nodes[depth]
@@ -227,10 +377,16 @@ inline fn Workshop.add(
   edit ways = found.ways[..]
   first = @first
   for block, joining in states {
+    invariant @ledger.extends(old @ledger) and @ledger.has_nodes(@nodes)
+    invariant every way in ways { @ledger.has_way(way) }
+
     cutting = found.reached[block]
     found.reached[block] |= joining
     var left = joining & ~cutting
     while left != 0 {
+      invariant @ledger.extends(old @ledger) and @ledger.has_nodes(@nodes)
+      invariant every way in ways { @ledger.has_way(way) }
+
       state = block * block_size + masks.first_set_bit(left)
       ways[state] = way_from(state, before + (joining & ~left & (left - 1)).count_ones())
       left = masks.clear_first_set_bit(left)
@@ -238,6 +394,9 @@ inline fn Workshop.add(
 
     left = joining & cutting
     while left != 0 {
+      invariant @ledger.extends(old @ledger) and @ledger.has_nodes(@nodes)
+      invariant every way in ways { @ledger.has_way(way) }
+
       state = block * block_size + masks.first_set_bit(left)
       join = way_from(state, before + (joining & ~left & (left - 1)).count_ones())
       left = masks.clear_first_set_bit(left)
@@ -248,21 +407,38 @@ inline fn Workshop.add(
         continue
       }
 
-      node = Node { cutting: way.count, arcs: [way.arc.after(depth), join.arc.after(depth)] }
-      place = share(node, edit nodes, edit table)
-
       // Every state can be reached from the root, so if one count overflows, the total would too.
       count = way.count.checked_add(join.count) else fail Refusal.too_many_maps
-      way = Way { arc: way.arc.ending_at(depth, first + place), count }
+      node = fork(way.arc.after(depth), join.arc.after(depth), way.count)
+      proof count_skips_levels(@ledger, way.arc, depth)
+      proof count_skips_levels(@ledger, join.arc, depth)
+      spec earlier = @nodes
+      place = share(node, edit nodes, edit table)
+      proof node_is_noted(@ledger, earlier, @nodes, depth, node, place, count)
+      @ledger = proof_only(@ledger.with_node(depth, place, count))
+      id = first + place
+      proof arc_ends_at_node(@ledger, way.arc, depth, id)
+      way = Way { arc: way.arc.ending_at(depth, id), count }
     }
 
     before += joining.count_ones()
   }
 }
 
+// The arcs would be the wrong way round if the search had left a group's exits out of order.
+inline fn fork(cut: Arc, join: Arc, cutting: Int) -> Node {
+  require min(cut.path(), join.path()) > 1, ~cut.path() & join.path() & 1 == 1
+  claim result.cutting == cutting and result.cut() == cut and result.join() == join
+  claim begins_with(cut, :cut) and begins_with(join, :join)
+
+  Node { cutting, arcs: [cut, join] }
+}
+
 // Returns the position of a node, which it shares with an equal one if that's still in the table.
 // Either is about as likely, so this takes no branch.
 inline fn share(node: Node, edit nodes: List<Node>, edit table: [u32]) -> u32 {
+  claim is_shared(old nodes, nodes, node, result)
+
   (cut, join) = (node.cut().bits, node.join().bits)
   edit place = table[merger.home_slot(merger.digest([cut, join]), u32(table.size))]
   new = u32(nodes.size)
@@ -277,23 +453,46 @@ inline fn share(node: Node, edit nodes: List<Node>, edit table: [u32]) -> u32 {
 // Makes the ways start some levels further up. An arc that would then be too long is broken first,
 // by a node that offers no choice.
 simd fn Workshop.lift(edit self, edit ways: [Way], levels: Depth) {
+  proved require every way in ways { @ledger.has_way(way) }
+  claim every way in ways { @ledger.has_lifted(way, levels) }
+
   too_long = u64(1) << (diagram.reach - levels)
-  for edit way in ways {
+  for done, edit way in ways {
+    invariant @ledger.extends(old @ledger)
+    invariant every i in done..ways.size { @ledger.has_way(ways[i]) }
+    invariant every i in 0..done {
+      (ways[i].count == 0 or is_blank(ways[i], levels))
+        and @ledger.has_way(Way { ..ways[i], arc: ways[i].arc.after(levels) })
+    }
+
     if u64(way.arc.path()) >= too_long { way.arc = @break_arc(way) }
-    way.arc = way.arc.with_path(u32(u64(way.arc.path()) << levels))
+    way.arc = lifted(way.arc, levels)
   }
 }
 
-fn Workshop.break_arc(edit self, way: Way) -> Arc {
-  if way.count == 0 { return dead_end }
-  id = @first + u32(@nodes[0].size)
-  @nodes[0].push(
-    if way.arc.path() & 1 == 0 {
-      Node { cutting: way.count, arcs: [way.arc, dead_end] }
-    } else {
-      Node { cutting: 0, arcs: [dead_end, way.arc] }
-    }
-  )
+inline fn lifted(arc: Arc, levels: Depth) -> Arc {
+  claim result.after(levels) == arc and result.path().trailing_zeros() >= levels
 
+  arc.with_path(u32(u64(arc.path()) << levels))
+}
+
+fn Workshop.break_arc(edit self, way: Way) -> Arc {
+  proved require way.arc.path() > 1, @ledger.has_way(way)
+  claim @ledger.has_way(Way { arc: result, count: way.count })
+
+  if way.count == 0 { return dead_end }
+  place = @nodes[0].size
+  id = @first + u32(place)
+  node = if way.arc.path() & 1 == 0 {
+    Node { cutting: way.count, arcs: [way.arc, dead_end] }
+  } else {
+    Node { cutting: 0, arcs: [dead_end, way.arc] }
+  }
+
+  spec earlier = @nodes
+  @nodes[0].push(node)
+  proof node_is_noted(@ledger, earlier, @nodes, 0, node, place, way.count)
+  @ledger = proof_only(@ledger.with_node(0, place, way.count))
+  proof arc_ends_at_node(@ledger, way.arc, 0, id)
   way.arc.ending_at(0, id)
 }

@@ -24,7 +24,10 @@ pub data Exit { joins: u32, group: Int, survivors: List<u64>, links: List<u32> }
 // A group's exits are in the order of their maps, so a border's cut comes before its join.
 pub data Junction { size: Size, exits: List<Exit> }
 
-pub data Layer { borders: Int, groups: List<Junction> }
+// A border's place in its layer, or the number of borders there.
+pub type Depth = Int where 0 <= it <= route.max_stage
+
+pub data Layer { borders: Depth, groups: List<Junction> }
 
 // There's a layer for each stage. After the last, each group has one state, and `is_complete` says
 // whether it has the right number of districts. The first layer has one group, with one state,
