@@ -23,14 +23,23 @@ pub fn Atlas.of(take realm: Kingdom, edit memory: Budget) -> Atlas {
 
 // Returns the legal maps that keep the borders drawn on an unfinished one.
 pub fn Atlas.fitting(self, plan: Plan) -> Selection {
-  flaws = rules.flaws(@kingdom, plan)
-  Selection.of(@diagram, border => drawn(plan, flaws, border))
+  claim result.is_of(@diagram) and result.required() == @drawn_on(plan) + [none]
+
+  Selection.of(@diagram, @drawn_on(plan))
 }
 
 // Turns the maps that fit one plan into those that fit another, which is quicker if they're alike.
 pub fn Atlas.refit(self, edit fitting: Selection, plan: Plan) {
+  claim if (old fitting).is_of(@diagram) { fitting.is_of(@diagram) }
+  claim fitting.required() == @drawn_on(plan) + [none]
+
+  fitting.revise(@diagram, @drawn_on(plan))
+}
+
+// Returns how each level's border is drawn, if it is.
+fn Atlas.drawn_on(self, plan: Plan) -> List<Decision?> {
   flaws = rules.flaws(@kingdom, plan)
-  fitting.revise(@diagram, border => drawn(plan, flaws, border))
+  @diagram.levels.map(level => drawn(plan, flaws, level.step.border))
 }
 
 // A border is drawn if both of its parishes are painted, or if it's the edge of a district that's
@@ -67,13 +76,14 @@ pub fn Atlas.map_at(self, rank: Int) -> Plan {
   require 0 <= rank < @total()
   claim @is_map_at([], rank, result)
 
-  @plan_for(@diagram.joins_at(rank, (_, node) => node.cutting))
+  @plan_for(@diagram.joins_at(rank))
 }
 
 fn Atlas.map_among(self, among: Selection, rank: Int) -> Plan {
   require 0 <= rank < among.total
+  claim if among.is_of(@diagram) { @is_map_at(among.required(), rank, result) }
 
-  @plan_for(@diagram.joins_at(rank, (depth, node) => among.count(depth, node.cut())))
+  @plan_for(@diagram.joins_at(rank, among))
 }
 
 // Returns the map that joins these borders. Its districts are numbered in the order of their first

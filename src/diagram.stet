@@ -6,8 +6,9 @@
 // Two nodes in three would offer no choice, since no map below them cuts their border. Those take
 // no room: each is just a bit in the arcs that run through it.
 import ./kingdom { Border }
-import ./numbering { Required }
+import ./numbering
 import ./route { Step }
+import ./selection { Selection }
 
 // The way from one level to the next node that's stored: a path in the low half of a word, and that
 // node's id in the high half. The path's highest bit says how many levels down the node is, and
@@ -75,28 +76,32 @@ pub fn Level.bytes(self) -> Size { @size() * bytes_per_node + @pages.size * byte
 // `total` is the number of maps.
 pub data Diagram { levels: List<Level>, root: Arc, total: Int }
 
-// Returns the borders that the map with this number joins. At each node, the maps that cut its
-// border come before those that join it, and `cutting` says how many of those are to be counted.
-pub fn Diagram.joins_at(self, rank: Int, cutting: fn(Int, Node) -> Int) -> List<Border> {
-  claim every required: Required {
-    if numbering.counts_cuts(self, required, rank, cutting) {
-      result == numbering.joined(self, required, rank, @levels.size)
-    }
+// Returns the borders that the map with this number joins, among all the maps or a selection of
+// them. At each node, the maps that cut its border come before those that join it.
+pub fn Diagram.joins_at(self, rank: Int, among: read Selection? = none) -> List<Border> {
+  spec required = if among is some(chosen) { chosen.required() } else { [] }
+  spec is_valid = 0 <= rank < numbering.total(self, required)
+    and if among is some(chosen) { chosen.is_of(self) } else { numbering.is_sound(self) }
+  claim if is_valid {
+    result == numbering.joined(self, required, rank, @levels.size)
   }
 
   var arc = @root, rest = rank, joins = List<Border>()
   for depth, level in @levels {
-    invariant every required: Required {
-      if numbering.counts_cuts(self, required, rank, cutting) {
-        numbering.is_at(self, required, rank, depth, arc, rest)
-          and joins == numbering.joined(self, required, rank, depth)
-      }
+    invariant if is_valid {
+      numbering.is_at(self, required, rank, depth, arc, rest)
+        and joins == numbering.joined(self, required, rank, depth)
     }
 
     if arc.length() == 0 {
       node = item(level.pages, arc.node())
       proof numbering.at_a_node(@levels, depth, arc, node)
-      before = cutting(depth, node)
+      before = if among is some(chosen) {
+        chosen.count(self, depth, node.cut())
+      } else {
+        node.cutting
+      }
+
       (arc, rest) = if rest < before { (node.cut(), rest) } else { (node.join(), rest - before) }
     }
 

@@ -8,7 +8,7 @@ test "each map's opening begins as the map does" {
   gateway = Gateway.of(maps, each(0, 2, 20, 1000))
   for rank in 0..maps.total {
     opening = gateway.opening_for(rank)
-    joins = maps.joins_at(rank, (_, node) => node.cutting)
+    joins = maps.joins_at(rank)
     for depth, level in maps.levels[..gateway.depth] {
       expect ((opening.joins >> depth) & 1 == 1) == joins.has(level.step.border)
     }

@@ -78,6 +78,7 @@ pub fn blocks_for(states: Size) -> Size { states.ceil_div(block_size) }
 // Returns a bit for each of a block's lanes that's in use, if this many states are left.
 pub inline fn first_lanes(states: Int) -> u64 {
   require states > 0
+  claim every k in 0..64 { has_bit(result, k) == (k < states) } by bits
 
   u64.max_value() >> max(block_size - states, 0)
 }

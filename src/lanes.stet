@@ -35,6 +35,14 @@ pub inline fn each_bit<E>(word: u64, visit: fn(masks.Lane64) fails E) {
   }
 }
 
+pub inline fn with_bit_if(word: u64, bit: masks.Lane64, is_set: Bool) -> u64 {
+  claim every k in 0..64 {
+    has_bit(result, k) == (has_bit(word, k) or (is_set and k == bit))
+  } by bits
+
+  word | (u64(Int(is_set)) << bit)
+}
+
 pub inline fn get(word: u64, slot: Slot) -> u8 { u8.wrap(word >> (8 * slot)) }
 
 pub inline fn repeated(byte: u8) -> u64 {

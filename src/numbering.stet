@@ -241,19 +241,3 @@ pub spec fn is_at(
   here = place(maps, required, rank, depth)
   here.arc == arc and here.rest == rest and 0 <= rest < count(maps.levels, required, depth, arc)
 }
-
-// There's a path with this number, and `cutting` says how many take each node's first arc.
-pub spec fn counts_cuts(
-  maps: Diagram,
-  required: [Decision?],
-  rank: Int,
-  cutting: fn(Int, Node) -> Int,
-) -> Bool {
-  is_sound(maps) and 0 <= rank < total(maps, required) and every depth in 0..maps.levels.size {
-    every node: Node {
-      if is_sound_node(maps.levels, depth, node) and cutting(depth, node) returns before {
-        before == count(maps.levels, required, depth, node.cut())
-      }
-    }
-  }
-}
