@@ -62,7 +62,7 @@ fn descend(maps: Diagram, gateway: Gateway, ranks: [Int]) -> List<u64> {
   var joins = List<u64>.filled(ranks.size.ceil_div(squad_size) * depth, 0), squads = List<Squad>()
   squads.reserve_exact(ranks.size.ceil_div(squad_size))
   for some_ranks in ranks.chunks(squad_size) {
-    squads.push(Squad.through(gateway, some_ranks, edit joins.chunk(squads.size, depth)))
+    squads.push(Squad.through(maps, gateway, some_ranks, edit joins.chunk(squads.size, depth)))
   }
 
   for i, level in maps.levels[gateway.depth..] {
@@ -74,11 +74,11 @@ fn descend(maps: Diagram, gateway: Gateway, ranks: [Int]) -> List<u64> {
 
 // Returns a squad that has come through the gateway, and writes what it joined on the way. A lane
 // that's left over follows map 0.
-simd fn Squad.through(gateway: Gateway, ranks: [Int], edit joins: [u64]) -> Squad {
+simd fn Squad.through(maps: Diagram, gateway: Gateway, ranks: [Int], edit joins: [u64]) -> Squad {
   var squad = Squad {}, joined = [u32(0); squad_size]
   for lane in 0..squad_size {
     rank = ranks.get(lane) else 0
-    opening = gateway.opening_for(rank)
+    opening = gateway.opening_for(maps, rank)
     (squad.paths[lane], squad.nodes[lane]) = (opening.arc.path(), opening.arc.node())
     (squad.ranks[lane], joined[lane]) = (rank - opening.first, opening.joins)
   }

@@ -85,6 +85,10 @@ pub spec fn decision_at(maps: Diagram, required: [Decision?], rank: Int, depth: 
   if rest < cuts(maps.levels, required, depth, arc) { :cut } else { :join }
 }
 
+pub spec fn joins(maps: Diagram, rank: Int, depth: Int) -> Bool {
+  decision_at(maps, [], rank, depth) is :join
+}
+
 pub spec fn path_at(maps: Diagram, required: [Decision?], rank: Int) -> [Decision] {
   range_list(0, maps.levels.size).map(depth => decision_at(maps, required, rank, depth))
 }
@@ -240,4 +244,13 @@ pub spec fn is_at(
 ) -> Bool {
   here = place(maps, required, rank, depth)
   here.arc == arc and here.rest == rest and 0 <= rest < count(maps.levels, required, depth, arc)
+}
+
+// Of the paths from `arc`, those that come after the first `skipped` take the arc `taken`.
+pub spec fn goes_by(levels: [Level], depth: Int, arc: Arc, taken: Arc, skipped: Int) -> Bool {
+  decision = if taken.path() & 1 == 1 { Decision.join } else { Decision.cut }
+  0 <= depth < levels.size
+    and taken.path() > 1
+    and onward(levels[depth], arc, decision) == taken.after(1)
+    and skipped == if decision is :join { cuts(levels, [], depth, arc) } else { 0 }
 }
