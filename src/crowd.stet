@@ -3,11 +3,14 @@
 // The maps go down the diagram together, a level at a time. So their reads don't wait for each
 // other, and a level is fetched once for all of them. Their votes are added up afterward, in
 // vectors, so that those don't crowd the level out of the cache.
+part proofs/crowd
+
 import masks
 import ./atlas { Atlas }
-import ./diagram { Diagram, Level, Node, NodeId, page_size }
+import ./diagram { Arc, Diagram, Node, NodeId, dead_end, page_size }
 import ./gateway { Gateway }
 import ./lanes { Slot, Slots, slot_count }
+import ./numbering
 import ./route { Step }
 
 const squad_size = 64
@@ -42,6 +45,8 @@ pub fn best_size(maps: Atlas) -> Size {
 
 // Returns how many seats the Rose wins in each of the maps with these numbers.
 pub fn seats(maps: Atlas, gateway: Gateway, ranks: [Int]) -> List<u8> {
+  proved require gateway.is_of(maps.diagram)
+
   if ranks.is_empty() { return [] }
   depth = maps.diagram.levels.size
   joins = descend(maps.diagram, gateway, ranks)
@@ -58,34 +63,119 @@ pub fn seats(maps: Atlas, gateway: Gateway, ranks: [Int]) -> List<u8> {
 
 // Returns a word for each squad and level, with a bit for each map that joins the level's border.
 fn descend(maps: Diagram, gateway: Gateway, ranks: [Int]) -> List<u64> {
-  depth = maps.levels.size
-  var joins = List<u64>.filled(ranks.size.ceil_div(squad_size) * depth, 0), squads = List<Squad>()
-  squads.reserve_exact(ranks.size.ceil_div(squad_size))
-  for some_ranks in ranks.chunks(squad_size) {
-    squads.push(Squad.through(maps, gateway, some_ranks, edit joins.chunk(squads.size, depth)))
+  spec count = ranks.size.ceil_div(squad_size)
+  proved require numbering.is_sound(maps), gateway.is_of(maps)
+  claim every squad in 0..count {
+    every d in 0..maps.levels.size {
+      has_joins(word_at(result, maps.levels.size, squad, d), maps, ranks, squad, d)
+    }
   }
 
-  for i, level in maps.levels[gateway.depth..] {
-    pass(level, edit squads, edit joins[min(gateway.depth + i, joins.size)..], depth)
+  stride = maps.levels.size
+  var joins = List<u64>.filled(ranks.size.ceil_div(squad_size) * stride, 0), squads = List<Squad>()
+  squads.reserve_exact(ranks.size.ceil_div(squad_size))
+  for number in 0..ranks.size.ceil_div(squad_size) {
+    invariant squads.size == number
+      and every i, squad in squads { squad.is_at(maps, ranks, i, gateway.depth) }
+    invariant every i in 0..number {
+      every d in 0..gateway.depth { has_joins(word_at(joins, stride, i, d), maps, ranks, i, d) }
+    }
+
+    squads.push(Squad.through(maps, gateway, ranks, number, edit joins))
+  }
+
+  for depth in gateway.depth..stride {
+    invariant every i, squad in squads { squad.is_at(maps, ranks, i, depth) }
+    invariant every i in 0..squads.size {
+      every d in 0..depth { has_joins(word_at(joins, stride, i, d), maps, ranks, i, d) }
+    }
+
+    pass(maps, ranks, depth, edit squads, edit joins)
   }
 
   joins
 }
 
+inline fn write_joins(edit joins: [u64], stride: Size, squad: Size, depth: Size, word: u64) {
+  proved require depth < stride
+  claim every i: Size {
+    every d in 0..stride {
+      word_at(joins, stride, i, d)
+        == if i == squad and d == depth { word } else { word_at(old joins, stride, i, d) }
+    }
+  }
+
+  prove every i: Size {
+    i == squad or (i + 1) * stride <= squad * stride or (squad + 1) * stride <= i * stride
+  }
+
+  joins[squad * stride + depth] = word
+}
+
 // Returns a squad that has come through the gateway, and writes what it joined on the way. A lane
 // that's left over follows map 0.
-simd fn Squad.through(maps: Diagram, gateway: Gateway, ranks: [Int], edit joins: [u64]) -> Squad {
+simd fn Squad.through(
+  maps: Diagram,
+  gateway: Gateway,
+  ranks: [Int],
+  number: Size,
+  edit joins: [u64],
+) -> Squad {
+  spec stride = maps.levels.size
+  proved require gateway.is_of(maps)
+  claim result.is_at(maps, ranks, number, gateway.depth)
+  claim every d in 0..gateway.depth {
+    has_joins(word_at(joins, stride, number, d), maps, ranks, number, d)
+  }
+
+  claim every i in 0..number {
+    every d in 0..stride {
+      word_at(joins, stride, i, d) == word_at(old joins, stride, i, d)
+    }
+  }
+
   var squad = Squad {}, joined = [u32(0); squad_size]
   for lane in 0..squad_size {
-    rank = ranks.get(lane) else 0
+    invariant every k in 0..lane {
+      numbering.is_at(
+        maps,
+        [],
+        rank_in(ranks, number, k),
+        gateway.depth,
+        squad.arc(k),
+        squad.ranks[k],
+      )
+    }
+
+    invariant every k in 0..lane {
+      every d in 0..gateway.depth {
+        has_bit32(joined[k], d) == numbering.joins(maps, rank_in(ranks, number, k), d)
+      }
+    }
+
+    rank = ranks.get(number * squad_size + lane) else 0
     opening = gateway.opening_for(maps, rank)
+    prove Arc.of(opening.arc.path(), opening.arc.node()) == opening.arc by bits
     (squad.paths[lane], squad.nodes[lane]) = (opening.arc.path(), opening.arc.node())
     (squad.ranks[lane], joined[lane]) = (rank - opening.first, opening.joins)
   }
 
   for depth in 0..gateway.depth {
+    invariant every d in 0..depth {
+      has_joins(word_at(joins, stride, number, d), maps, ranks, number, d)
+    }
+
+    invariant every i in 0..number {
+      every d in 0..stride {
+        word_at(joins, stride, i, d) == word_at(old joins, stride, i, d)
+      }
+    }
+
     bit = u32(1) << depth
-    joins[depth] = masks.bitmask_x64(k => joined[k] & bit != 0)
+    word = masks.bitmask_x64(k => joined[k] & bit != 0)
+    prove every k in 0..squad_size { (joined[k] & bit != 0) == has_bit32(joined[k], depth) }
+    prove has_joins(word, maps, ranks, number, depth)
+    write_joins(edit joins, maps.levels.size, number, depth, word)
   }
 
   squad.arrived = masks.bitmask_x64(k => squad.paths[k] == 1)
@@ -96,13 +186,50 @@ simd fn Squad.through(maps: Diagram, gateway: Gateway, ranks: [Int], edit joins:
 const cached_nodes = 2048
 
 // Takes each map down one level. Three squads are at work at once, so that none waits for memory.
-simd fn pass(level: Level, edit squads: [Squad], edit joins: [u64], stride: Size) {
-  pages = level.pages[..]
-  is_large = level.size() > cached_nodes
-  for i in 0..=squads.size {
+simd fn pass(maps: Diagram, _ranks: [Int], depth: Size, edit squads: [Squad], edit joins: [u64]) {
+  require depth < maps.levels.size
+  proved require numbering.is_sound(maps),
+    every i, squad in squads { squad.is_at(maps, _ranks, i, depth) }
+  claim every i, squad in squads {
+    squad.is_at(maps, _ranks, i, depth + 1)
+      and has_joins(word_at(joins, maps.levels.size, i, depth), maps, _ranks, i, depth)
+  }
+
+  claim every i in 0..squads.size {
+    every d in 0..depth {
+      word_at(joins, maps.levels.size, i, d) == word_at(old joins, maps.levels.size, i, d)
+    }
+  }
+
+  (pages, stride) = (maps.levels[depth].pages[..], maps.levels.size)
+  is_large = maps.levels[depth].size() > cached_nodes
+  for i in 0..squads.size + 1 {
+    invariant every j in i..squads.size { squads[j].is_at(maps, _ranks, j, depth) }
+    invariant if 0 < i <= squads.size { squads[i - 1].is_leaving(maps, _ranks, i - 1, depth) }
+    invariant every j in 0..i - 1 {
+      squads[j].is_at(maps, _ranks, j, depth + 1)
+        and has_joins(word_at(joins, stride, j, depth), maps, _ranks, j, depth)
+    }
+
+    invariant every j in 0..squads.size {
+      every d in 0..depth {
+        word_at(joins, stride, j, d) == word_at(old joins, stride, j, d)
+      }
+    }
+
     if is_large and squads.get(i + 1) is some(next) { next.prefetch(pages) }
-    if i < squads.size { squads[i].choose(pages) }
-    if i > 0 { joins[(i - 1) * stride] = squads[i - 1].move_on() }
+    if i < squads.size {
+      spec before = squads[i]
+      squads[i].choose(pages)
+      proof arcs_are_chosen(before, squads[i], maps, _ranks, i, depth)
+    }
+
+    if i > 0 {
+      spec before = squads[i - 1]
+      word = squads[i - 1].move_on()
+      proof arcs_are_followed(before, squads[i - 1], word, maps, _ranks, i - 1, depth)
+      write_joins(edit joins, stride, i - 1, depth, word)
+    }
   }
 }
 
@@ -115,17 +242,32 @@ inline fn Squad.prefetch(self, pages: [List<Node>]) {
 // Puts each map that has come to a node on one of its arcs. That's as hard to predict as a coin, so
 // it takes no branch.
 inline fn Squad.choose(edit self, pages: [List<Node>]) {
-  lanes.each_bit(@arrived, lane => {
+  claim every k in 0..squad_size { @has_chosen(old self, pages, k) }
+
+  var left = @arrived
+  while left != 0 {
+    invariant every k in 0..squad_size {
+      if has_bit(left, k) {
+        has_bit(@arrived, k) and @is_still(old self, k)
+      } else {
+        @has_chosen(old self, pages, k)
+      }
+    }
+
+    lane = masks.first_set_bit(left)
     node = diagram.item(pages, @nodes[lane])
     (cut, join, rank) = (node.cut().bits, node.join().bits, @ranks[lane])
     rest = rank - node.cutting
-    arc = diagram.Arc { bits: if rest < 0 { cut } else { join } }
+    arc = Arc { bits: if rest < 0 { cut } else { join } }
     @ranks[lane] = if rest < 0 { rank } else { rest }
     (@paths[lane], @nodes[lane]) = (arc.path(), arc.node())
-  })
+    left = masks.clear_first_set_bit(left)
+  }
 }
 
 inline fn Squad.move_on(edit self) -> u64 {
+  claim @has_moved(old self, result)
+
   joins = masks.bitmask_x64(k => @paths[k] & 1 == 1)
   for k in 0..squad_size { @paths[k] >>= 1 }
   @arrived = masks.bitmask_x64(k => @paths[k] == 1)

@@ -42,6 +42,7 @@ pub spec fn Gateway.is_of(self, maps: Diagram) -> Bool {
   last = @openings.size - 1
   last >= 0
     and 0 <= @shift < 64
+    and @depth <= min(maps.levels.size, max_depth)
     and cover(@openings[..last], maps, @depth, @openings[last].first)
     and every i, at in @guide { at < last and (@openings[at].first - 1) >> @shift < i }
 }

@@ -56,6 +56,8 @@ fn Findings.empty(maps: Atlas) -> Findings {
 
 // Adds the maps with these numbers, and empties the list.
 fn Findings.judge(edit self, maps: Atlas, gateway: Gateway, edit ranks: List<Int>) {
+  proved require gateway.is_of(maps.diagram)
+
   for i, seats in crowd.seats(maps, gateway, ranks) { @add(seats, 1, ranks[i]) }
   ranks.clear()
 }
