@@ -7,11 +7,12 @@ import ./kingdom { Border, Kingdom }
 import ./linkage { are_linked }
 import ./numbering
 import ./reduce
+import ./route
 import ./rules { District, Flaw, Plan }
 import ./selection { Selection }
 
 pub type Atlas { pub readonly kingdom: Kingdom, pub readonly diagram: Diagram }
-  claim numbering.is_sound(@diagram)
+  claim numbering.is_sound(@diagram) and route.is_route_of(@diagram.steps(), @kingdom)
 
 pub fn Atlas.of(take realm: Kingdom, edit memory: Budget) -> Atlas {
   built = reduce.diagram_of(realm, edit memory)

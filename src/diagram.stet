@@ -76,6 +76,8 @@ pub fn Level.bytes(self) -> Size { @size() * bytes_per_node + @pages.size * byte
 // `total` is the number of maps.
 pub data Diagram { levels: List<Level>, root: Arc, total: Int }
 
+pub spec fn Diagram.steps(self) -> [Step] { @levels.map(level => level.step) }
+
 // Returns the borders that the map with this number joins, among all the maps or a selection of
 // them. At each node, the maps that cut its border come before those that join it.
 pub fn Diagram.joins_at(self, rank: Int, among: read Selection? = none) -> List<Border> {

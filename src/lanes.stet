@@ -17,6 +17,8 @@ pub const diagonal: u64 = 0x8040_2010_0804_0201
 
 pub inline fn only(slot: Slot) -> Slots { u8(1) << slot }
 
+pub inline fn only_if(slot: Slot, is_wanted: Bool) -> Slots { u8(Int(is_wanted)) << slot }
+
 pub inline fn has(slots: Slots, slot: Slot) -> Bool { (slots >> slot) & 1 == 1 }
 
 pub inline fn each(slots: Slots, visit: fn(Slot)) {

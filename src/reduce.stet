@@ -40,6 +40,7 @@ const bytes_to_resolve_link = 2 * bytes_per_node + 16
 pub fn diagram_of(realm: Kingdom, edit memory: Budget) -> Diagram {
   // The total, and the count at each node, are exactly the number of paths.
   claim if succeeds { numbering.is_sound(result) }
+  claim if succeeds { route.is_route_of(result.steps(), realm) }
 
   memory.spend((realm.parishes.size + realm.borders.size) * bytes_per_place)
   chosen = route.choose(realm) else fail Refusal.frontier_too_wide
@@ -47,7 +48,7 @@ pub fn diagram_of(realm: Kingdom, edit memory: Budget) -> Diagram {
 }
 
 pub fn diagram_along(realm: Kingdom, steps: [Step], edit memory: Budget) -> Diagram {
-  claim if succeeds { numbering.is_sound(result) }
+  claim if succeeds { numbering.is_sound(result) and result.steps() == steps }
 
   Search { layers: found, is_complete } = take search.explore(realm, steps, edit memory)
   var layers = found, levels = steps.map(step => Level { step, pages: [] })
@@ -61,6 +62,7 @@ pub fn diagram_along(realm: Kingdom, steps: [Step], edit memory: Budget) -> Diag
   while layers.pop() is some(layer) {
     invariant 0 <= end <= levels.size and every level in levels[..end] { level.pages.size == 0 }
     invariant below.levels == levels[end..] and numbering.are_sound(levels[end..])
+    invariant levels.size == steps.size and every i, level in levels { level.step == steps[i] }
     invariant below.lift == (layers.last()?.borders else 0)
 
     (start, bytes) = (end - layer.borders, layer.bytes())

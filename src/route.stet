@@ -13,6 +13,56 @@ pub data Step { border: Border, slots: (Slot, Slot), entering: Slots, leaving: S
 // Returns the border's two parishes, each with its slot.
 pub fn Step.ends(self) -> [(Int, Slot); 2] { [(@border.0, @slots.0), (@border.1, @slots.1)] }
 
+// The parish that's in a slot once these steps have been taken.
+pub spec fn occupant(steps: [Step], slot: Int) -> Int? {
+  step = steps.last() else return none
+  if has_bit(step.leaving, slot) { return none }
+  if slot == step.slots.0 { return step.border.0 }
+  if slot == step.slots.1 { return step.border.1 }
+  occupant(steps[..steps.size - 1], slot)
+}
+
+pub spec fn has_entered(steps: [Step], parish: Int) -> Bool {
+  any step in steps { step.border.0 == parish or step.border.1 == parish }
+}
+
+// A parish enters a free slot at its first border, and is still there for each of its others.
+pub spec fn Step.follows(self, earlier: [Step]) -> Bool {
+  @border.0 != @border.1
+    and @slots.0 != @slots.1
+    and is_seated(earlier, @border.0, @slots.0, has_bit(@entering, @slots.0))
+    and is_seated(earlier, @border.1, @slots.1, has_bit(@entering, @slots.1))
+    and every slot in 0..8 {
+      slot == @slots.0
+        or slot == @slots.1
+        or not (has_bit(@entering, slot) or has_bit(@leaving, slot))
+    }
+}
+
+spec fn is_seated(earlier: [Step], parish: Int, slot: Int, is_entering: Bool) -> Bool {
+  if not is_entering {
+    return occupant(earlier, slot) is some(there) and there == parish
+  }
+
+  occupant(earlier, slot) is none and not has_entered(earlier, parish)
+}
+
+// No two parishes are ever in the same slot, and none is left there at the end.
+pub spec fn is_valid(steps: [Step]) -> Bool {
+  opaque
+  (every i in 0..steps.size { steps[i].follows(steps[..i]) })
+    and every slot in 0..8 { occupant(steps, slot) is none }
+}
+
+// The steps decide each of the kingdom's borders just once.
+pub spec fn is_route_of(steps: [Step], realm: Kingdom) -> Bool {
+  is_valid(steps)
+    and is_permutation(steps.map(step => step.border), realm.borders)
+    and every step in steps {
+      0 <= step.border.0 < realm.parishes.size and 0 <= step.border.1 < realm.parishes.size
+    }
+}
+
 // The most borders that a stage has.
 pub const max_stage = 6
 
@@ -40,35 +90,130 @@ const growth_per_parish = 5
 
 // Returns the route that takes the borders in this order, or none if it runs out of slots.
 pub fn along(parish_count: Size, borders: [Border]) -> Route? {
+  claim if result is some(found) {
+    is_valid(found.steps)
+      and found.steps.map(step => step.border) == borders
+      and every border in borders {
+        0 <= border.0 < parish_count and 0 <= border.1 < parish_count
+      }
+  }
+
   var undecided = List.filled(parish_count, 0), slot_of = List<Slot?>.filled(parish_count, none)
-  for (a, b) in borders {
+  for done, (a, b) in borders {
+    invariant every p in 0..parish_count { undecided[p] == borders_of(borders[..done], p) }
+    invariant every border in borders[..done] {
+      border.0 != border.1 and 0 <= border.0 < parish_count and 0 <= border.1 < parish_count
+    }
+
+    if a == b { panic("no parish borders itself") }
     undecided[a] += 1
     undecided[b] += 1
   }
 
   var route = Route { steps: [], cost: 0 }, taken: Slots = 0
-  for (a, b) in borders {
-    var slots: [Slot; 2] = [0, 0], entering: Slots = 0, leaving: Slots = 0
-    for end, parish in [a, b] {
-      slots[end] = slot_of[parish] else try Slot.of((~taken).trailing_zeros())
-      bit = lanes.only(slots[end])
-      if slot_of[parish] is none { entering |= bit }
-      slot_of[parish] = slots[end]
-      taken |= bit
-      undecided[parish] -= 1
-      if undecided[parish] == 0 { leaving |= bit }
+  for done, (a, b) in borders {
+    invariant route.steps.size == done and every i in 0..done {
+      route.steps[i].border == borders[i] and route.steps[i].follows(route.steps[..i])
     }
 
-    taken &= ~leaving
-    route.steps.push(Step { border: (a, b), slots: (slots[0], slots[1]), entering, leaving })
+    invariant every p in 0..parish_count { undecided[p] == borders_of(borders[done..], p) }
+    invariant is_seating(route.steps, undecided, slot_of, taken)
+
+    prove every p in 0..parish_count {
+      undecided[p] == borders_of(borders[done + 1..], p) + Int(p == a or p == b)
+    }
+
+    step = try next_step(route.steps, (a, b), edit undecided, edit slot_of, edit taken)
+    spec earlier = route.steps
+    route.steps.push(step)
+    prove every i in 0..done + 1 { route.steps[..i] == earlier[..i] }
     route.cost += Int(growth_per_parish).pow(taken.count_ones())
   }
 
+  proof unfold is_valid(route.steps)
   route
+}
+
+spec fn borders_of(borders: [Border], parish: Int) -> Int {
+  claim result >= 0
+
+  borders.count(border => border.0 == parish or border.1 == parish)
+}
+
+// A parish is in its slot for as long as it has any undecided borders.
+spec fn is_seating(steps: [Step], undecided: [Int], slot_of: [Slot?], taken: Slots) -> Bool {
+  undecided.size == slot_of.size
+    and (every slot in 0..8 {
+      has_bit(taken, slot) == (occupant(steps, slot) is not none)
+        and if occupant(steps, slot) is some(p) {
+          0 <= p < slot_of.size and slot_of[p] is some(own) and own == slot and undecided[p] > 0
+        }
+    })
+    and every p in 0..slot_of.size {
+      if slot_of[p] is some(slot) {
+        undecided[p] <= 0 or (occupant(steps, slot) is some(there) and there == p)
+      } else {
+        not has_entered(steps, p)
+      }
+    }
+}
+
+// Returns none if there's no slot for a parish that has to enter.
+inline fn next_step(
+  _earlier: [Step],
+  border: Border,
+  edit undecided: [Int],
+  edit slot_of: [Slot?],
+  edit taken: Slots,
+) -> Step? {
+  proved require is_seating(_earlier, undecided, slot_of, taken), border.0 != border.1
+  proved require (undecided.get(border.0) else 0) > 0, (undecided.get(border.1) else 0) > 0
+  claim if result is some(step) {
+    step.border == border
+      and step.follows(_earlier)
+      and is_seating(_earlier + [step], undecided, slot_of, taken)
+      and every p in 0..undecided.size {
+        undecided[p] == (old undecided)[p] - Int(p == border.0 or p == border.1)
+      }
+  }
+
+  (a, b) = border
+  before = taken
+  slots = (try seat(edit slot_of[a], edit taken), try seat(edit slot_of[b], edit taken))
+  undecided[a] -= 1
+  undecided[b] -= 1
+  leaving = lanes.only_if(slots.0, undecided[a] == 0) | lanes.only_if(slots.1, undecided[b] == 0)
+  step = Step { border, slots, entering: taken & ~before, leaving }
+  prove every slot in 0..8 {
+    has_bit(step.entering, slot) == (has_bit(taken, slot) and not has_bit(before, slot))
+      and has_bit(taken & ~leaving, slot) == (has_bit(taken, slot) and not has_bit(leaving, slot))
+      and has_bit(leaving, slot)
+        == ((slot == slots.0 and undecided[a] == 0) or (slot == slots.1 and undecided[b] == 0))
+  } by bits
+
+  taken &= ~leaving
+  prove (_earlier + [step])[.._earlier.size] == _earlier
+  step
+}
+
+// Returns a parish's slot, which is the first free one if it has none yet.
+inline fn seat(edit own: Slot?, edit taken: Slots) -> Slot? {
+  claim if result is some(slot) {
+    own == slot
+      and (if old own is none { not has_bit(old taken, slot) } else { old own == slot })
+      and every s in 0..8 { has_bit(taken, s) == (s == slot or has_bit(old taken, s)) }
+  }
+
+  slot = own else try Slot.of((~taken).trailing_zeros())
+  own = slot
+  taken |= lanes.only(slot)
+  slot
 }
 
 // Sweeps a line over the kingdom in many ways, and returns the cheapest route that fits.
 pub fn choose(kingdom: Kingdom) -> Route? {
+  claim if result is some(chosen) { is_route_of(chosen.steps, kingdom) }
+
   var best: Route? = none
   keep_cheaper(edit best, sweep(kingdom, parish => (parish.row, parish.left)))
   keep_cheaper(edit best, sweep(kingdom, parish => (parish.row, -parish.left)))
@@ -87,6 +232,8 @@ pub fn choose(kingdom: Kingdom) -> Route? {
 }
 
 fn keep_cheaper(edit best: Route?, take other: Route?) {
+  claim best == old best or best == old other
+
   cost = other?.cost else return
   if best?.cost is some(lowest) and lowest <= cost { return }
   best = other
@@ -94,6 +241,8 @@ fn keep_cheaper(edit best: Route?, take other: Route?) {
 
 // Visits the parishes in the order of their keys, and decides each one's borders with those before.
 fn sweep(realm: Kingdom, key: fn(kingdom.Parish) -> (Int, Int)) -> Route? {
+  claim if result is some(found) { is_route_of(found.steps, realm) }
+
   count = realm.parishes.size
   var turns = List.filled(count, 0)
   for turn, number in List.filled_by(count, i => i).sorted_by(i => key(realm.parishes[i])) {
