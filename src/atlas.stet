@@ -61,7 +61,7 @@ pub fn Atlas.total(self) -> Int {
 }
 
 // The plan's districts are what the path with this number joins together.
-spec fn Atlas.is_map_at(self, required: [Decision?], rank: Int, plan: [District?]) -> Bool {
+pub spec fn Atlas.is_map_at(self, required: [Decision?], rank: Int, plan: [District?]) -> Bool {
   plan.size == @kingdom.parishes.size
     and is_joined_by(plan, numbering.joined(@diagram, required, rank, @diagram.levels.size))
 }

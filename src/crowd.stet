@@ -3,15 +3,19 @@
 // The maps go down the diagram together, a level at a time. So their reads don't wait for each
 // other, and a level is fetched once for all of them. Their votes are added up afterward, in
 // vectors, so that those don't crowd the level out of the cache.
-part proofs/crowd
+part proofs/crowd, proofs/tally
 
+import arrays
 import masks
 import ./atlas { Atlas }
 import ./diagram { Arc, Diagram, Node, NodeId, dead_end, page_size }
 import ./gateway { Gateway }
+import ./kingdom { Border, Kingdom, max_districts }
 import ./lanes { Slot, Slots, slot_count }
+import ./linkage { are_linked }
 import ./numbering
-import ./route { Step }
+import ./route { Step, has_entered, occupant }
+import ./rules { Plan }
 
 const squad_size = 64
 
@@ -43,9 +47,21 @@ pub fn best_size(maps: Atlas) -> Size {
   ((1 << 22) / max(maps.diagram.levels.size, 1)).clamp(squad_size, 1 << 14)
 }
 
+// The map with this number has this many districts where the Rose has the most voters.
+pub spec fn wins(maps: Atlas, rank: Int, count: Int) -> Bool {
+  opaque
+  every plan: Plan {
+    if maps.is_map_at([], rank, plan) {
+      count == range_list(0, max_districts).count(d => rules.is_won(maps.kingdom, plan, d))
+    }
+  }
+}
+
 // Returns how many seats the Rose wins in each of the maps with these numbers.
 pub fn seats(maps: Atlas, gateway: Gateway, ranks: [Int]) -> List<u8> {
   proved require gateway.is_of(maps.diagram)
+  claim result.size == ranks.size
+  claim every i, rank in ranks { wins(maps, rank, result[i]) }
 
   if ranks.is_empty() { return [] }
   depth = maps.diagram.levels.size
@@ -54,7 +70,26 @@ pub fn seats(maps: Atlas, gateway: Gateway, ranks: [Int]) -> List<u8> {
   turns = turns_of(maps)
   var won = List<u8>()
   for squad in 0..ranks.size.ceil_div(squad_size) {
-    won.extend(count_seats(turns, joins.chunk(squad, depth), islands))
+    invariant won.size == squad * squad_size
+    invariant every i, count in won { wins(maps, ranks.get(i) else 0, count) }
+
+    words = joins.chunk(squad, depth)
+    prove every d in 0..depth { words[d] == word_at(joins, depth, squad, d) } by {
+      unfold word_at(joins, depth, squad, d)
+    }
+
+    counts = count_seats(turns, words, islands)
+    prove every k in 0..squad_size { wins(maps, rank_in(ranks, squad, k), counts[k]) } by {
+      prove every d in 0..depth {
+        has_bit(words[d], k) == numbering.joins(maps.diagram, rank_in(ranks, squad, k), d)
+      } by {
+        unfold has_joins(words[d], maps.diagram, ranks, squad, d)
+      }
+
+      lane_is_judged(maps, rank_in(ranks, squad, k), k, turns, words, islands, counts[k])
+    }
+
+    won.extend(counts)
   }
 
   won.truncate(ranks.size)
@@ -276,9 +311,25 @@ inline fn Squad.move_on(edit self) -> u64 {
 
 // A parish with no borders is a district in every map.
 fn island_seats(maps: Atlas) -> u8 {
-  var wins = maps.kingdom.parishes.map(parish => parish.roses > parish.thistles)
-  for (a, b) in maps.kingdom.borders { (wins[a], wins[b]) = (false, false) }
-  u8(wins.count(is_won => is_won))
+  spec steps = maps.diagram.steps()
+  spec margins = margins_of(maps.kingdom)
+  claim result == islands_won(steps, margins, margins.size)
+
+  var is_won = maps.kingdom.parishes.map(parish => parish.roses > parish.thistles)
+  for depth, level in maps.diagram.levels {
+    invariant every p in 0..is_won.size {
+      is_won[p] == (margins[p] > 0 and not has_entered(steps[..depth], p))
+    }
+
+    (a, b) = level.step.border
+    (is_won[a], is_won[b]) = (false, false)
+  }
+
+  prove every count in 0..is_won.size + 1 {
+    islands_won(steps, margins, count) == is_won[..count].count(won => won)
+  }
+
+  u8(is_won.count(won => won))
 }
 
 // A step's slots, with all those that are in use during it, and the Rose's and the Thistle's voters
@@ -292,9 +343,20 @@ data Turn {
 }
 
 fn turns_of(maps: Atlas) -> List<Turn> {
+  spec steps = maps.diagram.steps()
+  spec margins = margins_of(maps.kingdom)
+  claim result.size == steps.size and every d, turn in result { turn.is_for(steps, d, margins) }
+
   var turns = List<Turn>(), staying: Slots = 0
   turns.reserve_exact(maps.diagram.levels.size)
-  for level in maps.diagram.levels {
+  for depth, level in maps.diagram.levels {
+    invariant turns.size == depth and every d, turn in turns { turn.is_for(steps, d, margins) }
+    invariant every s in 0..8 {
+      has_bit(staying, s) == (occupant(steps[..depth], s) is not none)
+    }
+
+    proof route.parishes_wait(steps, depth, depth)
+    prove steps[..depth + 1][..depth] == steps[..depth]
     Step { border: (a, b), slots, entering, leaving } = level.step
     (first, second) = (maps.kingdom.parishes[a], maps.kingdom.parishes[b])
     voters = [(u8(first.roses), u8(first.thistles)), (u8(second.roses), u8(second.thistles))]
@@ -307,31 +369,94 @@ fn turns_of(maps: Atlas) -> List<Turn> {
 }
 
 simd fn count_seats(turns: [Turn], joins: [u64], islands: u8) -> Row {
+  claim every case: Case {
+    if case.is_of(turns, joins, islands) { result[case.lane] == case.seats() }
+  }
+
   var tally = Tally { seats: [islands; squad_size] }
+  prove every case: Case {
+    if case.is_of(turns, joins, islands) { case.is_tallied(case.scene(0), tally) }
+  } by {
+    tally_begins(case, tally)
+  }
+
   for depth, turn in turns {
-    for end, slot in turn.slots {
-      if lanes.has(turn.entering, slot) { tally.enter(slot, turn.voters[end]) }
+    invariant every case: Case {
+      if case.is_of(turns, joins, islands) { case.is_tallied(case.scene(depth), tally) }
     }
 
-    tally.join(turn.slots, joins[depth], turn.occupied)
-    var staying = turn.occupied
-    for slot in turn.slots {
-      if not lanes.has(turn.leaving, slot) { continue }
-      staying &= ~lanes.only(slot)
-      tally.leave(slot, staying)
+    spec before = tally
+    tally.take_turn(turn, joins[depth])
+    prove every case: Case {
+      if case.is_of(turns, joins, islands) { case.is_tallied(case.scene(depth + 1), tally) }
+    } by {
+      prove case.is_ready(depth, before, turn, joins[depth])
     }
+  }
+
+  prove every case: Case {
+    if case.is_of(turns, joins, islands) { tally.won(case.lane) == case.seats() }
+  } by {
+    tally_ends(case, tally)
   }
 
   tally.seats
 }
 
+inline fn Tally.take_turn(edit self, turn: Turn, joins: u64) {
+  claim every case: Case {
+    every depth: Size {
+      if case.is_ready(depth, old self, turn, joins) {
+        case.is_tallied(case.scene(depth + 1), self)
+      }
+    }
+  }
+
+  [a, b] = turn.slots
+  if lanes.has(turn.entering, a) { @enter(a, turn.voters[0]) }
+  spec with_first = self
+  if lanes.has(turn.entering, b) { @enter(b, turn.voters[1]) }
+  spec with_both = self
+  @join(turn.slots, joins, turn.occupied)
+  spec joined = self
+  if lanes.has(turn.leaving, a) { @leave(a, turn.occupied & ~lanes.only(a)) }
+  spec without_first = self
+  if lanes.has(turn.leaving, b) { @leave(b, turn.occupied & ~turn.leaving) }
+  prove every case: Case {
+    every depth: Size {
+      if case.is_ready(depth, old self, turn, joins) {
+        case.is_tallied(case.scene(depth + 1), self)
+      }
+    }
+  } by {
+    turn_is_taken(
+      case,
+      depth,
+      turn,
+      joins,
+      old self,
+      with_first,
+      with_both,
+      joined,
+      without_first,
+      self,
+    )
+  }
+}
+
 inline fn Tally.enter(edit self, slot: Slot, voters: (u8, u8)) {
+  claim every k in 0..squad_size {
+    @has_entered(old self, k, slot, Int(voters.0) - Int(voters.1))
+  }
+
   @together[slot] = [lanes.only(slot); squad_size]
   @roses[slot] = [voters.0; squad_size]
   @thistles[slot] = [voters.1; squad_size]
 }
 
 inline fn Tally.join(edit self, ends: [Slot; 2], joins: u64, occupied: Slots) {
+  claim every k in 0..squad_size { @has_joined(old self, k, ends, has_bit(joins, k), occupied) }
+
   var merged: Row = [0; squad_size]
   for k in 0..squad_size {
     merged[k] = if (joins >> k) & 1 == 0 {
@@ -342,16 +467,31 @@ inline fn Tally.join(edit self, ends: [Slot; 2], joins: u64, occupied: Slots) {
   }
 
   lanes.each(occupied, slot => {
-    edit piece = @together[slot]
-    for k in 0..squad_size {
-      piece[k] |= if piece[k] & merged[k] == 0 { 0 } else { merged[k] }
+    invariant every s in 0..8 {
+      every k in 0..squad_size {
+        before = (old @together)[s][k]
+        @together[s][k]
+          == if s < slot and has_bit(occupied, s) { grown(before, merged[k]) } else { before }
+      }
     }
+
+    absorb(edit @together[slot], merged)
   })
+}
+
+inline fn absorb(edit piece: Row, merged: Row) {
+  claim every k in 0..squad_size { piece[k] == grown((old piece)[k], merged[k]) }
+
+  for k in 0..squad_size {
+    piece[k] |= if piece[k] & merged[k] == 0 { 0 } else { merged[k] }
+  }
 }
 
 // A parish hands its voters to the first slot that's left of its piece. If there's none, they're
 // all the voters of a district.
 inline fn Tally.leave(edit self, slot: Slot, staying: Slots) {
+  claim every k in 0..squad_size { @has_left(old self, k, slot, staying) }
+
   var heirs: Row = [0; squad_size], roses = @roses[slot], thistles = @thistles[slot]
   for k in 0..squad_size { heirs[k] = @together[slot][k] & staying }
   for k in 0..squad_size {
@@ -359,13 +499,62 @@ inline fn Tally.leave(edit self, slot: Slot, staying: Slots) {
   }
 
   lanes.each(staying, other => {
-    bit = lanes.only(other)
-    so_far = bit | (bit - 1)
-    for k in 0..squad_size {
-      inherits = heirs[k] & so_far == bit
-      @roses[other][k] += if inherits { roses[k] } else { 0 }
-      @thistles[other][k] += if inherits { thistles[k] } else { 0 }
-      @together[other][k] &= staying
+    invariant every s in 0..8 {
+      every k in 0..squad_size {
+        is_done = s < other and has_bit(staying, s)
+        gift = if is_done and s == heirs[k].trailing_zeros() {
+          (old self).margin(slot, k)
+        } else {
+          0
+        }
+
+        @margin(s, k) == (old self).margin(s, k) + gift
+          and @together[s][k]
+            == if is_done { (old @together)[s][k] & staying } else { (old @together)[s][k] }
+      }
     }
+
+    @inherit(other, heirs, roses, thistles, staying)
   })
+}
+
+inline fn Tally.inherit(
+  edit self,
+  slot: Slot,
+  heirs: Row,
+  roses: Row,
+  thistles: Row,
+  staying: Slots,
+) {
+  claim @seats == old @seats
+  claim every s in 0..8 {
+    every k in 0..squad_size {
+      gift = if s == slot and s == heirs[k].trailing_zeros() {
+        Int(roses[k]) - Int(thistles[k])
+      } else {
+        0
+      }
+
+      @margin(s, k) == (old self).margin(s, k) + gift
+        and @together[s][k]
+          == if s == slot { (old @together)[s][k] & staying } else { (old @together)[s][k] }
+    }
+  }
+
+  add_if_first(edit @roses[slot], roses, heirs, slot)
+  add_if_first(edit @thistles[slot], thistles, heirs, slot)
+  @together[slot] = arrays.map(@together[slot], piece => piece & staying)
+}
+
+inline fn add_if_first(edit voters: Row, more: Row, heirs: Row, slot: Slot) {
+  claim every k in 0..squad_size {
+    voters[k] == (old voters)[k] + if slot == heirs[k].trailing_zeros() { more[k] } else { 0 }
+  }
+
+  bit = lanes.only(slot)
+  so_far = bit | (bit - 1)
+  prove every slots: u8 { (slots & so_far == bit) == (slot == slots.trailing_zeros()) } by bits
+  for k in 0..squad_size {
+    voters[k] += if heirs[k] & so_far == bit { more[k] } else { 0 }
+  }
 }

@@ -21,9 +21,14 @@ pub inline fn only_if(slot: Slot, is_wanted: Bool) -> Slots { u8(Int(is_wanted))
 
 pub inline fn has(slots: Slots, slot: Slot) -> Bool { (slots >> slot) & 1 == 1 }
 
-pub inline fn each(slots: Slots, visit: fn(Slot)) {
+// Visits the slots in order. `visit` takes an Int, so that its invariants can name the next slot.
+pub inline fn each(slots: Slots, visit: fn(Int)) {
   var left = slots
   while left != 0 {
+    invariant every s in 0..8 {
+      has_bit(left, s) == (has_bit(slots, s) and s >= left.trailing_zeros())
+    } by bits
+
     visit(left.trailing_zeros())
     left &= left - 1
   }

@@ -47,6 +47,86 @@ proof fn linked_by_way_of(borders: [Border], a: Int, b: Int, c: Int) {
   claim are_linked(borders, a, c)
 }
 
+pub spec fn are_within(borders: [Border], parishes: Int) -> Bool {
+  every border in borders { 0 <= border.0 < parishes and 0 <= border.1 < parishes }
+}
+
+// If no border leaves a set of parishes, then nothing inside it is linked to anything outside.
+pub proof fn links_stay_inside(borders: [Border], is_inside: [Bool]) {
+  require is_inside.size <= 1 << 48, are_within(borders, is_inside.size)
+  require every border in borders { is_inside[border.0] == is_inside[border.1] }
+  claim every a in 0..is_inside.size {
+    every b in 0..is_inside.size {
+      if are_linked(borders, a, b) { is_inside[a] == is_inside[b] }
+    }
+  }
+
+  linked_have_one_color(borders, is_inside.map(inside => Int(inside)))
+}
+
+pub proof fn linked_across(borders: [Border], a: Int, border: Border) {
+  require borders.has(border)
+  claim are_linked(borders, a, border.0) == are_linked(borders, a, border.1)
+}
+
+pub proof fn more_borders_link_more(fewer: [Border], more: [Border], a: Int, b: Int) {
+  require are_linked(fewer, a, b), every border in fewer { more.has(border) }
+  claim are_linked(more, a, b)
+}
+
+pub spec fn reaches(borders: [Border], a: Int, border: Border) -> Bool {
+  are_linked(borders, a, border.0) or are_linked(borders, a, border.1)
+}
+
+pub proof fn linked_reach_the_same(borders: [Border], a: Int, b: Int, border: Border) {
+  claim if are_linked(borders, a, b) { reaches(borders, a, border) == reaches(borders, b, border) }
+}
+
+pub proof fn one_more_border(borders: [Border], border: Border, parishes: Int, a: Int, b: Int) {
+  spec more = borders + [border]
+
+  require parishes <= 1 << 48, are_within(more, parishes), 0 <= a < parishes, 0 <= b < parishes
+
+  claim are_linked(more, a, b)
+    == (are_linked(borders, a, b) or (reaches(borders, a, border) and reaches(borders, b, border)))
+
+  piece = range_list(0, parishes).map(p => {
+    if reaches(borders, a, border) {
+      reaches(borders, p, border)
+    } else {
+      are_linked(borders, a, p)
+    }
+  })
+
+  prove every other in borders { piece.get(other.0) == piece.get(other.1) } by {
+    prove more.has(other)
+    linked_across(borders, a, other)
+    linked_across(borders, border.0, other)
+    linked_across(borders, border.1, other)
+  }
+
+  prove more[borders.size] == border
+  links_stay_inside(more, piece)
+  if are_linked(borders, a, b) { more_borders_link_more(borders, more, a, b) }
+  if reaches(borders, a, border) and reaches(borders, b, border) {
+    more_borders_link_more(
+      borders,
+      more,
+      a,
+      if are_linked(borders, a, border.0) { border.0 } else { border.1 },
+    )
+    more_borders_link_more(
+      borders,
+      more,
+      b,
+      if are_linked(borders, b, border.0) { border.0 } else { border.1 },
+    )
+    linked_across(more, a, border)
+    linked_across(more, b, border)
+    linked_by_way_of(more, a, border.0, b)
+  }
+}
+
 // Returns, for each parish, the first one that it's linked to.
 pub fn firsts(parishes: Size, borders: [Border]) -> List<Int> {
   claim result.size == parishes

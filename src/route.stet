@@ -15,6 +15,8 @@ pub fn Step.ends(self) -> [(Int, Slot); 2] { [(@border.0, @slots.0), (@border.1,
 
 // The parish that's in a slot once these steps have been taken.
 pub spec fn occupant(steps: [Step], slot: Int) -> Int? {
+  claim if result is some(parish) { has_entered(steps, parish) }
+
   step = steps.last() else return none
   if has_bit(step.leaving, slot) { return none }
   if slot == step.slots.0 { return step.border.0 }
@@ -52,6 +54,38 @@ pub spec fn is_valid(steps: [Step]) -> Bool {
   opaque
   (every i in 0..steps.size { steps[i].follows(steps[..i]) })
     and every slot in 0..8 { occupant(steps, slot) is none }
+}
+
+// A parish that has entered is on the frontier for as long as a later step needs it.
+pub proof fn parishes_wait(steps: [Step], depth: Int, later: Int) {
+  require is_valid(steps), 0 <= depth <= later < steps.size
+  claim steps[later].follows(steps[..later])
+  claim if has_entered(steps[..depth], steps[later].border.0) {
+    occupant(steps[..depth], steps[later].slots.0) == steps[later].border.0
+  }
+
+  claim if has_entered(steps[..depth], steps[later].border.1) {
+    occupant(steps[..depth], steps[later].slots.1) == steps[later].border.1
+  }
+
+  unfold is_valid(steps)
+  prove steps[later].follows(steps[..later])
+  occupant_was_there(steps, depth, later, steps[later].slots.0)
+  occupant_was_there(steps, depth, later, steps[later].slots.1)
+}
+
+proof fn occupant_was_there(steps: [Step], depth: Int, later: Int, slot: Int) {
+  require is_valid(steps), 0 <= depth <= later <= steps.size
+  decreases later
+  claim if occupant(steps[..later], slot) is some(parish) and has_entered(steps[..depth], parish) {
+    occupant(steps[..depth], slot) == parish
+  }
+
+  if depth < later {
+    prove steps[later - 1].follows(steps[..later - 1]) by { unfold is_valid(steps) }
+    prove steps[..later][..later - 1] == steps[..later - 1]
+    occupant_was_there(steps, depth, later - 1, slot)
+  }
 }
 
 // The steps decide each of the kingdom's borders just once.

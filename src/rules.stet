@@ -17,14 +17,14 @@ pub fn Votes.people(self) -> Int { @roses + @thistles }
 pub fn Votes.elect_rose(self) -> Bool { @roses > @thistles }
 
 // The Rose's voters in one district, among the first `count` parishes.
-spec fn roses_in(parishes: [Parish], plan: [District?], district: Int, count: Int) -> Int {
+pub spec fn roses_in(parishes: [Parish], plan: [District?], district: Int, count: Int) -> Int {
   if count <= 0 or count > min(parishes.size, plan.size) { return 0 }
   is_inside = plan[count - 1] is some(place) and place == district
   roses_in(parishes, plan, district, count - 1)
     + if is_inside { Int(parishes[count - 1].roses) } else { 0 }
 }
 
-spec fn thistles_in(parishes: [Parish], plan: [District?], district: Int, count: Int) -> Int {
+pub spec fn thistles_in(parishes: [Parish], plan: [District?], district: Int, count: Int) -> Int {
   if count <= 0 or count > min(parishes.size, plan.size) { return 0 }
   is_inside = plan[count - 1] is some(place) and place == district
   thistles_in(parishes, plan, district, count - 1)
@@ -54,12 +54,14 @@ pub fn votes(kingdom: Kingdom, plan: [District?]) -> List<Votes> {
   totals
 }
 
+pub spec fn is_won(kingdom: Kingdom, plan: [District?], district: Int) -> Bool {
+  roses_in(kingdom.parishes, plan, district, plan.size)
+    > thistles_in(kingdom.parishes, plan, district, plan.size)
+}
+
 // Returns how many seats the Rose wins.
 pub fn seats(kingdom: Kingdom, plan: [District?]) -> Size {
-  claim result == range_list(0, kingdom.law.districts).count(d => {
-    roses_in(kingdom.parishes, plan, d, plan.size)
-      > thistles_in(kingdom.parishes, plan, d, plan.size)
-  })
+  claim result == range_list(0, kingdom.law.districts).count(d => is_won(kingdom, plan, d))
 
   votes(kingdom, plan).count(district => district.elect_rose())
 }

@@ -1,0 +1,919 @@
+// Why a tally ends with the seats that the judge would give each of its maps.
+part of crowd
+
+// The Rose's voters in one slot and lane, less the Thistle's.
+spec fn Tally.margin(self, slot: Int, k: Int) -> Int {
+  if 0 <= slot < 8 and 0 <= k < squad_size {
+    Int(@roses[slot][k]) - Int(@thistles[slot][k])
+  } else {
+    0
+  }
+}
+
+spec fn Tally.piece(self, slot: Int, k: Int) -> u8 {
+  if 0 <= slot < 8 and 0 <= k < squad_size { @together[slot][k] } else { 0 }
+}
+
+spec fn Tally.won(self, k: Int) -> Int { @seats.get(k) else 0 }
+
+// The next three say what each of a Tally's methods does to one lane.
+spec fn Tally.has_entered(self, before: Tally, k: Int, slot: Slot, margin: Int) -> Bool {
+  @won(k) == before.won(k) and every s in 0..8 {
+    @piece(s, k) == (if s == slot { lanes.only(slot) } else { before.piece(s, k) })
+      and @margin(s, k) == if s == slot { margin } else { before.margin(s, k) }
+  }
+}
+
+spec fn Tally.has_joined(
+  self,
+  before: Tally,
+  k: Int,
+  ends: [Slot; 2],
+  joins: Bool,
+  occupied: Slots,
+) -> Bool {
+  merged = if joins { before.piece(ends[0], k) | before.piece(ends[1], k) } else { 0 }
+  @won(k) == before.won(k) and every s in 0..8 {
+    @margin(s, k) == before.margin(s, k)
+      and @piece(s, k)
+        == if has_bit(occupied, s) { grown(before.piece(s, k), merged) } else { before.piece(s, k) }
+  }
+}
+
+spec fn grown(piece: u8, merged: u8) -> u8 {
+  if piece & merged == 0 { piece } else { piece | merged }
+}
+
+spec fn Tally.has_left(self, before: Tally, k: Int, slot: Slot, staying: Slots) -> Bool {
+  (heirs, margin) = (before.piece(slot, k) & staying, before.margin(slot, k))
+  @won(k) == before.won(k) + Int(heirs == 0 and margin > 0) and every s in 0..8 {
+    if has_bit(staying, s) {
+      @piece(s, k) == before.piece(s, k) & staying
+        and @margin(s, k)
+          == before.margin(s, k) + if s == heirs.trailing_zeros() { margin } else { 0 }
+    }
+  }
+}
+
+// The map that's in one lane: each parish's district and margin, and the borders that it joins.
+spec data Case {
+  lane: Int,
+  districts: List<Int>,
+  margins: List<Int>,
+  joins: List<Border>,
+  maps: Diagram,
+  rank: Int,
+}
+
+spec fn Case.district(self, parish: Int) -> Int { @districts.get(parish) else -1 }
+
+spec fn Case.is_valid(self) -> Bool {
+  size = @districts.size
+  size <= 1 << 48
+    and @margins.size == size
+    and linkage.are_within(@joins, size)
+    and every a in 0..size {
+      0 <= @districts[a] < max_districts
+        and every b in 0..size { (@districts[a] == @districts[b]) == are_linked(@joins, a, b) }
+    }
+}
+
+// The margin of those of a district's first `count` parishes that are marked.
+spec fn Case.margin_of(self, district: Int, marked: [Bool], count: Int) -> Int {
+  if count <= 0 { return 0 }
+  is_counted = @district(count - 1) == district and marked.get(count - 1) == true
+  @margin_of(district, marked, count - 1)
+    + if is_counted { @margins.get(count - 1) else 0 } else { 0 }
+}
+
+spec fn Case.margin(self, district: Int) -> Int {
+  @margin_of(district, @districts.map(_ => true), @districts.size)
+}
+
+// How far the tally has got: the parish in each slot or else -1, the parishes that have yet to
+// enter, and the borders that have been joined.
+spec data Scene { seated: List<Int>, waiting: List<Bool>, joins: List<Border> }
+
+spec fn Scene.at(self, slot: Int) -> Int { @seated.get(slot) else -1 }
+
+spec fn Scene.awaits(self, parish: Int) -> Bool { @waiting.get(parish) == true }
+
+spec fn Scene.is_in_play(self, parish: Int) -> Bool {
+  @awaits(parish) or any s in 0..8 { @at(s) == parish }
+}
+
+spec fn Case.is_open(self, scene: Scene, district: Int) -> Bool {
+  opaque
+  (any s in 0..8 { @district(scene.at(s)) == district })
+    or any p in 0..@districts.size { scene.awaits(p) and @districts[p] == district }
+}
+
+spec fn Case.held_in(self, scene: Scene, tally: Tally, district: Int, slot: Int) -> Int {
+  if @district(scene.at(slot)) == district { tally.margin(slot, @lane) } else { 0 }
+}
+
+spec fn Case.held(self, scene: Scene, tally: Tally, district: Int, slots: Int) -> Int {
+  if slots <= 0 { return 0 }
+  @held(scene, tally, district, slots - 1) + @held_in(scene, tally, district, slots - 1)
+}
+
+// How many of the first `count` districts are finished, and won by the Rose.
+spec fn Case.seats_so_far(self, scene: Scene, count: Int) -> Int {
+  if count <= 0 { return 0 }
+  @seats_so_far(scene, count - 1) + Int(not @is_open(scene, count - 1) and @margin(count - 1) > 0)
+}
+
+spec fn Case.has_scene(self, scene: Scene) -> Bool {
+  @is_valid()
+    and scene.seated.size == 8
+    and scene.waiting.size == @districts.size
+    and (every s in 0..8 {
+      scene.at(s) < @districts.size and not scene.awaits(scene.at(s))
+    })
+    and every border in scene.joins {
+      @joins.has(border) and not scene.awaits(border.0) and not scene.awaits(border.1)
+    }
+}
+
+spec fn Case.has_pieces(self, scene: Scene, tally: Tally) -> Bool {
+  every s in 0..8 {
+    every t in 0..8 {
+      if scene.at(s) >= 0 {
+        has_bit(tally.piece(s, @lane), t)
+          == (scene.at(t) >= 0 and are_linked(scene.joins, scene.at(s), scene.at(t)))
+      }
+    }
+  }
+}
+
+// Each voter of an unfinished district is in one of its slots, or has yet to enter.
+spec fn Case.has_voters(self, scene: Scene, tally: Tally, district: Int) -> Bool {
+  not @is_open(scene, district)
+    or @margin(district)
+      == @held(scene, tally, district, 8) + @margin_of(district, scene.waiting, @districts.size)
+}
+
+spec fn Case.is_tallied(self, scene: Scene, tally: Tally) -> Bool {
+  opaque
+  @has_scene(scene)
+    and @has_pieces(scene, tally)
+    and (every district in 0..max_districts { @has_voters(scene, tally, district) })
+    and tally.won(@lane) == @seats_so_far(scene, max_districts)
+}
+
+// Two slots may hold other margins than they did, and the rest hold the same.
+proof fn held_changes(
+  case: Case,
+  was: Scene,
+  before: Tally,
+  scene: Scene,
+  now: Tally,
+  d: Int,
+  a: Int,
+  b: Int,
+  slots: Int,
+) {
+  require a != b,
+    every s in 0..slots {
+      s == a or s == b or case.held_in(scene, now, d, s) == case.held_in(was, before, d, s)
+    }
+
+  claim case.held(scene, now, d, slots) - case.held(was, before, d, slots)
+    == (if 0 <= a < slots {
+      case.held_in(scene, now, d, a) - case.held_in(was, before, d, a)
+    } else {
+      0
+    })
+      + if 0 <= b < slots {
+        case.held_in(scene, now, d, b) - case.held_in(was, before, d, b)
+      } else {
+        0
+      }
+
+  if slots > 0 {
+    held_changes(case, was, before, scene, now, d, a, b, slots - 1)
+  }
+}
+
+proof fn margin_changes(case: Case, d: Int, before: [Bool], now: [Bool], parish: Int, count: Int) {
+  require every p in 0..count {
+    p == parish or case.district(p) != d or (before.get(p) == true) == (now.get(p) == true)
+  }
+
+  require parish < 0 or (before.get(parish) == true and now.get(parish) != true)
+  claim case.margin_of(d, before, count) - case.margin_of(d, now, count)
+    == if 0 <= parish < count and case.district(parish) == d {
+      case.margins.get(parish) else 0
+    } else {
+      0
+    }
+
+  if count > 0 { margin_changes(case, d, before, now, parish, count - 1) }
+}
+
+proof fn district_closes(case: Case, was: Scene, scene: Scene, closed: Int, count: Int) {
+  require every d in 0..count {
+    case.is_open(was, d) == (d == closed or case.is_open(scene, d))
+  }
+
+  require closed < 0 or not case.is_open(scene, closed)
+  claim case.seats_so_far(scene, count)
+    == case.seats_so_far(was, count) + Int(0 <= closed < count and case.margin(closed) > 0)
+
+  if count > 0 { district_closes(case, was, scene, closed, count - 1) }
+}
+
+spec fn Scene.entered(self, slot: Slot, parish: Int) -> Scene {
+  Scene {
+    seated: range_list(0, 8).map(s => if s == slot { parish } else { @at(s) }),
+    waiting: range_list(0, @waiting.size).map(p => p != parish and @awaits(p)),
+    joins: @joins,
+  }
+}
+
+spec fn Scene.left(self, slot: Slot) -> Scene {
+  Scene { ..self, seated: range_list(0, 8).map(s => if s == slot { -1 } else { @at(s) }) }
+}
+
+proof fn parish_enters(case: Case, was: Scene, before: Tally, now: Tally, slot: Slot, parish: Int) {
+  require case.is_tallied(was, before), was.at(slot) < 0, was.awaits(parish)
+  require now.has_entered(before, case.lane, slot, case.margins.get(parish) else 0)
+  claim case.is_tallied(was.entered(slot, parish), now)
+
+  (scene, size) = (was.entered(slot, parish), case.districts.size)
+  unfold case.is_tallied(was, before)
+  prove every s in 0..8 {
+    scene.at(s) == if s == slot { parish } else { was.at(s) }
+  }
+
+  prove case.has_scene(scene)
+  prove case.has_pieces(scene, now) by {
+    linkage.links_stay_inside(was.joins, was.waiting)
+    prove every t in 0..8 { has_bit(lanes.only(slot), t) == (t == slot) } by bits
+    prove every s in 0..8 {
+      was.at(s) < 0 or not are_linked(was.joins, was.at(s), parish)
+    }
+  }
+
+  prove every d in 0..max_districts { case.is_open(scene, d) == case.is_open(was, d) } by {
+    unfold case.is_open(scene, d)
+    unfold case.is_open(was, d)
+    prove scene.at(slot) == parish
+  }
+
+  prove every d in 0..max_districts { case.has_voters(scene, now, d) } by {
+    held_changes(case, was, before, scene, now, d, slot, -1, 8)
+    margin_changes(case, d, was.waiting, scene.waiting, parish, size)
+  }
+
+  district_closes(case, was, scene, -1, max_districts)
+  unfold case.is_tallied(scene, now)
+}
+
+proof fn border_is_decided(
+  case: Case,
+  was: Scene,
+  before: Tally,
+  now: Tally,
+  ends: [Slot; 2],
+  joins: Bool,
+  occupied: Slots,
+  border: Border,
+) {
+  spec scene = if joins { Scene { ..was, joins: was.joins + [border] } } else { was }
+
+  require case.is_tallied(was, before), every s in 0..8 { has_bit(occupied, s) == (was.at(s) >= 0) }
+  require was.at(ends[0]) == border.0, was.at(ends[1]) == border.1, border.0 >= 0, border.1 >= 0
+  require not joins or case.joins.has(border),
+    now.has_joined(before, case.lane, ends, joins, occupied)
+
+  claim case.is_tallied(scene, now)
+
+  unfold case.is_tallied(was, before)
+  prove case.has_scene(scene)
+  if joins {
+    pieces_are_joined(case, was, before, now, ends, occupied, border)
+  }
+
+  prove case.has_pieces(scene, now)
+  prove every d in 0..max_districts { case.is_open(scene, d) == case.is_open(was, d) } by {
+    unfold case.is_open(scene, d)
+    unfold case.is_open(was, d)
+  }
+
+  prove every d in 0..max_districts { case.has_voters(scene, now, d) } by {
+    held_changes(case, was, before, scene, now, d, -2, -1, 8)
+  }
+
+  district_closes(case, was, scene, -1, max_districts)
+  unfold case.is_tallied(scene, now)
+}
+
+proof fn pieces_are_joined(
+  case: Case,
+  was: Scene,
+  before: Tally,
+  now: Tally,
+  ends: [Slot; 2],
+  occupied: Slots,
+  border: Border,
+) {
+  require case.has_scene(was),
+    case.has_pieces(was, before),
+    every s in 0..8 { has_bit(occupied, s) == (was.at(s) >= 0) }
+  require was.at(ends[0]) == border.0, was.at(ends[1]) == border.1, border.0 >= 0, border.1 >= 0
+  require now.has_joined(before, case.lane, ends, true, occupied)
+  claim case.has_pieces(Scene { ..was, joins: was.joins + [border] }, now)
+
+  (first, second) = (before.piece(ends[0], case.lane), before.piece(ends[1], case.lane))
+  merged = first | second
+  prove every t in 0..8 {
+    has_bit(merged, t) == (has_bit(first, t) or has_bit(second, t))
+  } by bits
+
+  prove every t in 0..8 {
+    has_bit(merged, t) == (was.at(t) >= 0 and linkage.reaches(was.joins, was.at(t), border))
+  }
+
+  prove every s in 0..8 {
+    every t in 0..8 {
+      if was.at(s) >= 0 {
+        has_bit(now.piece(s, case.lane), t)
+          == (was.at(t) >= 0 and are_linked(was.joins + [border], was.at(s), was.at(t)))
+      }
+    }
+  } by {
+    piece = before.piece(s, case.lane)
+    shared = (piece & merged).trailing_zeros()
+    prove piece & merged == 0
+      or (shared < 8 and has_bit(piece, shared) and has_bit(merged, shared)) by bits
+    prove piece & merged != 0 or not (has_bit(piece, s) and has_bit(merged, s)) by bits
+    prove has_bit(piece | merged, t) == (has_bit(piece, t) or has_bit(merged, t)) by bits
+    linkage.linked_reach_the_same(was.joins, was.at(s), was.at(shared), border)
+    if was.at(t) >= 0 {
+      linkage.one_more_border(was.joins, border, case.districts.size, was.at(s), was.at(t))
+    }
+  }
+}
+
+proof fn parish_leaves(
+  case: Case,
+  was: Scene,
+  before: Tally,
+  now: Tally,
+  slot: Slot,
+  staying: Slots,
+) {
+  spec scene = was.left(slot)
+
+  require case.is_tallied(was, before), was.at(slot) >= 0, case.can_go_on(scene)
+  require every s in 0..8 { has_bit(staying, s) == (s != slot and was.at(s) >= 0) }
+  require now.has_left(before, case.lane, slot, staying)
+
+  claim case.is_tallied(scene, now)
+
+  own = case.district(was.at(slot))
+  heirs = before.piece(slot, case.lane) & staying
+  heir = heirs.trailing_zeros()
+  unfold case.is_tallied(was, before)
+  prove every s in 0..8 {
+    scene.at(s) == if s == slot { -1 } else { was.at(s) }
+  }
+
+  prove every s in 0..8 {
+    every t in 0..8 {
+      has_bit(before.piece(s, case.lane) & staying, t)
+        == (has_bit(before.piece(s, case.lane), t) and has_bit(staying, t))
+    }
+  }
+
+  prove case.has_scene(scene) and case.has_pieces(scene, now)
+  prove if heirs == 0 { heir == 8 } else { heir < 8 and has_bit(heirs, heir) } by bits
+  if heirs == 0 {
+    prove every t in 0..8 { not has_bit(heirs, t) }
+    last_piece_is_a_district(case, scene, was.at(slot))
+  } else {
+    linkage.more_borders_link_more(was.joins, case.joins, was.at(slot), was.at(heir))
+    prove case.district(scene.at(heir)) == own
+  }
+
+  prove every d in 0..max_districts {
+    case.is_open(was, d) == ((heirs == 0 and d == own) or case.is_open(scene, d))
+  } by {
+    unfold case.is_open(scene, d)
+    unfold case.is_open(was, d)
+  }
+
+  prove every d in 0..max_districts { case.has_voters(scene, now, d) } by {
+    held_changes(case, was, before, scene, now, d, slot, heir, 8)
+  }
+
+  if heirs == 0 {
+    held_changes(case, was, before, scene, now, own, slot, heir, 8)
+    closed_district_holds_nothing(case, scene, now, own)
+    prove case.has_voters(was, before, own)
+    prove case.margin(own) == before.margin(slot, case.lane)
+  }
+
+  district_closes(case, was, scene, if heirs == 0 { own } else { -1 }, max_districts)
+  unfold case.is_tallied(scene, now)
+}
+
+// No border that has yet to be joined belongs to a parish that has left.
+spec fn Case.can_go_on(self, scene: Scene) -> Bool {
+  every border in @joins {
+    scene.joins.has(border) or (scene.is_in_play(border.0) and scene.is_in_play(border.1))
+  }
+}
+
+proof fn last_piece_is_a_district(case: Case, scene: Scene, parish: Int) {
+  require case.has_scene(scene),
+    case.can_go_on(scene),
+    0 <= parish < case.districts.size,
+    not scene.awaits(parish)
+  require every s in 0..8 {
+    scene.at(s) < 0 or not are_linked(scene.joins, parish, scene.at(s))
+  }
+
+  claim not case.is_open(scene, case.district(parish))
+
+  piece = range_list(0, case.districts.size).map(p => are_linked(scene.joins, parish, p))
+  linkage.links_stay_inside(scene.joins, scene.waiting)
+  prove every p in 0..piece.size { not (piece[p] and scene.is_in_play(p)) }
+  prove every border in case.joins { piece[border.0] == piece[border.1] } by {
+    if scene.joins.has(border) { linkage.linked_across(scene.joins, parish, border) }
+  }
+
+  linkage.links_stay_inside(case.joins, piece)
+  prove every p in 0..piece.size { case.districts[p] != case.districts[parish] or piece[p] }
+  unfold case.is_open(scene, case.district(parish))
+}
+
+proof fn closed_district_holds_nothing(case: Case, scene: Scene, tally: Tally, d: Int) {
+  require not case.is_open(scene, d)
+  claim case.held(scene, tally, d, 8) == 0
+    and case.margin_of(d, scene.waiting, case.districts.size) == 0
+
+  unfold case.is_open(scene, d)
+  prove every slots in 0..9 { case.held(scene, tally, d, slots) == 0 }
+  prove every count in 0..case.districts.size + 1 { case.margin_of(d, scene.waiting, count) == 0 }
+}
+
+spec fn margins_of(realm: Kingdom) -> [Int] {
+  realm.parishes.map(parish => Int(parish.roses) - Int(parish.thistles))
+}
+
+// How many of the first `count` parishes have no borders, and are won by the Rose.
+spec fn islands_won(steps: [Step], margins: [Int], count: Int) -> Int {
+  if count <= 0 or count > margins.size { return 0 }
+  islands_won(steps, margins, count - 1)
+    + Int(margins[count - 1] > 0 and not has_entered(steps, count - 1))
+}
+
+spec fn Turn.margin(self, end: Int) -> Int {
+  if 0 <= end < 2 { Int(@voters[end].0) - Int(@voters[end].1) } else { 0 }
+}
+
+spec fn Turn.is_for(self, steps: [Step], depth: Int, margins: [Int]) -> Bool {
+  step = steps.get(depth) else return false
+  @slots[0] == step.slots.0
+    and @slots[1] == step.slots.1
+    and @entering == step.entering
+    and @leaving == step.leaving
+    and margins.get(step.border.0) == @margin(0)
+    and margins.get(step.border.1) == @margin(1)
+    and every s in 0..8 {
+      has_bit(@occupied, s) == (has_bit(@entering, s) or occupant(steps[..depth], s) is not none)
+    }
+}
+
+spec fn Case.is_on_route(self) -> Bool {
+  @is_valid()
+    and 0 <= @lane < squad_size
+    and route.is_valid(@maps.steps())
+    and (every step in @maps.steps() {
+      0 <= step.border.0 < @districts.size and 0 <= step.border.1 < @districts.size
+    })
+    and @joins == numbering.joined(@maps, [], @rank, @maps.levels.size)
+}
+
+spec fn Case.has_turn(self, depth: Int, turn: Turn, word: u64) -> Bool {
+  opaque
+  turn.is_for(@maps.steps(), depth, @margins)
+    and has_bit(word, @lane) == numbering.joins(@maps, @rank, depth)
+}
+
+spec fn Case.is_of(self, turns: [Turn], words: [u64], islands: Int) -> Bool {
+  @is_on_route()
+    and 0 <= @lane < squad_size
+    and islands == islands_won(@maps.steps(), @margins, @margins.size)
+    and turns.size == @maps.levels.size
+    and words.size == turns.size
+    and every depth, turn in turns { @has_turn(depth, turn, words[depth]) }
+}
+
+spec fn Case.is_ready(self, depth: Int, tally: Tally, turn: Turn, word: u64) -> Bool {
+  @is_on_route()
+    and 0 <= @lane < squad_size
+    and @has_turn(depth, turn, word)
+    and @is_tallied(@scene(depth), tally)
+}
+
+spec fn Case.scene(self, depth: Int) -> Scene {
+  opaque
+  taken = @maps.steps()[..max(0, min(depth, @maps.levels.size))]
+  Scene {
+    seated: range_list(0, 8).map(s => occupant(taken, s) else -1),
+    waiting: range_list(0, @districts.size)
+      .map(p => has_entered(@maps.steps(), p) and not has_entered(taken, p)),
+    joins: numbering.joined(@maps, [], @rank, depth),
+  }
+}
+
+spec fn Case.seats(self) -> Int { range_list(0, max_districts).count(d => @margin(d) > 0) }
+
+proof fn scene_is(case: Case, depth: Int) {
+  spec scene = case.scene(depth)
+  spec steps = case.maps.steps()
+
+  require case.is_on_route(), 0 <= depth <= steps.size
+
+  claim scene.seated.size == 8 and scene.waiting.size == case.districts.size
+  claim every s in 0..8 {
+    if occupant(steps[..depth], s) is some(p) {
+      p >= 0 and scene.at(s) == p
+    } else {
+      scene.at(s) == -1
+    }
+  }
+
+  claim every p in 0..case.districts.size {
+    scene.waiting[p] == (has_entered(steps, p) and not has_entered(steps[..depth], p))
+  }
+
+  claim scene.joins == numbering.joined(case.maps, [], case.rank, depth)
+
+  unfold case.scene(depth)
+}
+
+proof fn route_goes_on(case: Case, depth: Int, later: Int) {
+  spec scene = case.scene(depth)
+
+  require case.is_on_route(), 0 <= depth <= later <= case.maps.levels.size
+  decreases later
+
+  claim scene.joins.is_prefix_of(numbering.joined(case.maps, [], case.rank, later))
+  claim every border in numbering.joined(case.maps, [], case.rank, later) {
+    scene.joins.has(border) or (scene.is_in_play(border.0) and scene.is_in_play(border.1))
+  }
+
+  scene_is(case, depth)
+  if depth < later {
+    route_goes_on(case, depth, later - 1)
+    route.parishes_wait(case.maps.steps(), depth, later - 1)
+    step = case.maps.steps()[later - 1]
+    prove scene.awaits(step.border.0) or scene.at(step.slots.0) == step.border.0
+    prove scene.awaits(step.border.1) or scene.at(step.slots.1) == step.border.1
+  }
+}
+
+proof fn turn_is_taken(
+  case: Case,
+  depth: Int,
+  turn: Turn,
+  word: u64,
+  before: Tally,
+  with_first: Tally,
+  with_both: Tally,
+  joined: Tally,
+  without_first: Tally,
+  now: Tally,
+) {
+  spec a = turn.slots[0]
+  spec b = turn.slots[1]
+  spec k = case.lane
+
+  require case.is_ready(depth, before, turn, word)
+  require if has_bit(turn.entering, a) {
+    with_first.has_entered(before, k, a, turn.margin(0))
+  } else {
+    with_first == before
+  }
+
+  require if has_bit(turn.entering, b) {
+    with_both.has_entered(with_first, k, b, turn.margin(1))
+  } else {
+    with_both == with_first
+  }
+
+  require joined.has_joined(with_both, k, turn.slots, has_bit(word, k), turn.occupied)
+  require if has_bit(turn.leaving, a) {
+    without_first.has_left(joined, k, a, turn.occupied & ~lanes.only(a))
+  } else {
+    without_first == joined
+  }
+
+  require if has_bit(turn.leaving, b) {
+    now.has_left(without_first, k, b, turn.occupied & ~turn.leaving)
+  } else {
+    now == without_first
+  }
+
+  claim case.is_tallied(case.scene(depth + 1), now)
+
+  unfold case.has_turn(depth, turn, word)
+  (steps, was, next) = (case.maps.steps(), case.scene(depth), case.scene(depth + 1))
+  border = steps[depth].border
+  scene_moves_on(case, depth)
+
+  first = if has_bit(turn.entering, a) { was.entered(a, border.0) } else { was }
+  if has_bit(turn.entering, a) { parish_enters(case, was, before, with_first, a, border.0) }
+  both = if has_bit(turn.entering, b) { first.entered(b, border.1) } else { first }
+  if has_bit(turn.entering, b) {
+    parish_enters(case, first, with_first, with_both, b, border.1)
+  }
+
+  prove every s in 0..8 {
+    both.at(s) == if s == a { border.0 } else if s == b { border.1 } else { was.at(s) }
+  }
+
+  prove both.waiting == next.waiting
+
+  whole = Scene { ..both, joins: next.joins }
+  border_is_decided(
+    case,
+    both,
+    with_both,
+    joined,
+    turn.slots,
+    has_bit(word, k),
+    turn.occupied,
+    border,
+  )
+  prove case.is_tallied(whole, joined)
+
+  rest = if has_bit(turn.leaving, a) { whole.left(a) } else { whole }
+  prove every s in 0..8 {
+    rest.at(s) == if s == a and has_bit(turn.leaving, a) { -1 } else { both.at(s) }
+  }
+
+  prove next == if has_bit(turn.leaving, b) { rest.left(b) } else { rest }
+  prove case.can_go_on(rest)
+  prove every s in 0..8 {
+    has_bit(turn.occupied & ~lanes.only(a), s) == (has_bit(turn.occupied, s) and s != a)
+      and has_bit(turn.occupied & ~turn.leaving, s)
+        == (has_bit(turn.occupied, s) and not has_bit(turn.leaving, s))
+  } by bits
+
+  if has_bit(turn.leaving, a) {
+    parish_leaves(case, whole, joined, without_first, a, turn.occupied & ~lanes.only(a))
+  }
+
+  if has_bit(turn.leaving, b) {
+    parish_leaves(case, rest, without_first, now, b, turn.occupied & ~turn.leaving)
+  }
+}
+
+proof fn scene_moves_on(case: Case, depth: Int) {
+  spec steps = case.maps.steps()
+  spec was = case.scene(depth)
+  spec next = case.scene(depth + 1)
+
+  require case.is_on_route(), 0 <= depth < steps.size
+
+  claim was.seated.size == 8 and next.seated.size == 8 and next.waiting.size == was.waiting.size
+  claim every s in 0..8 {
+    (was.at(s) >= 0) == (occupant(steps[..depth], s) is not none)
+  }
+
+  claim was.is_followed_by(steps[depth], next)
+  claim if numbering.joins(case.maps, case.rank, depth) {
+    next.joins == was.joins + [steps[depth].border] and case.joins.has(steps[depth].border)
+  } else {
+    next.joins == was.joins
+  }
+
+  claim case.can_go_on(next) and linkage.are_within(case.joins, case.districts.size)
+
+  scene_is(case, depth)
+  scene_is(case, depth + 1)
+  route.parishes_wait(steps, depth, depth)
+  route_goes_on(case, depth + 1, steps.size)
+  prove steps[..depth + 1][..depth] == steps[..depth]
+  prove steps[..depth + 1] == steps[..depth] + [steps[depth]]
+}
+
+spec fn Scene.is_followed_by(self, step: Step, next: Scene) -> Bool {
+  ((a, b), (first, second)) = (step.slots, step.border)
+  a != b
+    and first != second
+    and first >= 0
+    and second >= 0
+    and @awaits(first) == has_bit(step.entering, a)
+    and @awaits(second) == has_bit(step.entering, b)
+    and @at(a) == (if @awaits(first) { -1 } else { first })
+    and @at(b) == (if @awaits(second) { -1 } else { second })
+    and (every p in 0..next.waiting.size {
+      next.waiting[p] == (@awaits(p) and p != first and p != second)
+    })
+    and every s in 0..8 {
+      (s == a or s == b or not (has_bit(step.entering, s) or has_bit(step.leaving, s)))
+        and next.at(s)
+          == if has_bit(step.leaving, s) {
+            -1
+          } else if s == a {
+            first
+          } else if s == b {
+            second
+          } else {
+            @at(s)
+          }
+    }
+}
+
+// The scene in which nothing has happened, except to the islands among the first `count` parishes.
+spec fn Case.with_islands(self, count: Int) -> Scene {
+  Scene {
+    seated: range_list(0, 8).map(_ => -1),
+    waiting: range_list(0, @districts.size).map(p => p >= count or has_entered(@maps.steps(), p)),
+    joins: [],
+  }
+}
+
+proof fn islands_are_districts(case: Case, tally: Tally, count: Int) {
+  spec scene = case.with_islands(count)
+  spec size = case.districts.size
+
+  require case.is_on_route(), 0 <= count <= size
+  decreases count
+
+  claim case.seats_so_far(scene, max_districts)
+    == islands_won(case.maps.steps(), case.margins, count)
+  claim every d in 0..max_districts {
+    not case.is_open(scene, d) or case.margin(d) == case.margin_of(d, scene.waiting, size)
+  }
+
+  if count == 0 {
+    prove scene.waiting == case.districts.map(_ => true)
+    prove every d in 0..max_districts { case.is_open(scene, d) or case.margin(d) == 0 } by {
+      closed_district_holds_nothing(case, scene, tally, d)
+    }
+
+    prove every d in 0..max_districts + 1 { case.seats_so_far(scene, d) == 0 }
+    return
+  }
+
+  (was, parish) = (case.with_islands(count - 1), count - 1)
+  islands_are_districts(case, tally, parish)
+  if has_entered(case.maps.steps(), parish) {
+    prove scene == was
+    return
+  }
+
+  own = case.districts[parish]
+  island_is_alone(case, parish)
+  prove every d in 0..max_districts {
+    case.is_open(was, d) == (d == own or case.is_open(scene, d))
+      and (d != own or not case.is_open(scene, d))
+  } by {
+    unfold case.is_open(scene, d)
+    unfold case.is_open(was, d)
+    prove was.awaits(parish)
+  }
+
+  prove every d in 0..max_districts {
+    case.margin_of(d, was.waiting, size)
+      == case.margin_of(d, scene.waiting, size) + if d == own { case.margins[parish] } else { 0 }
+  } by {
+    margin_changes(case, d, was.waiting, scene.waiting, parish, size)
+  }
+
+  closed_district_holds_nothing(case, scene, tally, own)
+  district_closes(case, was, scene, own, max_districts)
+}
+
+proof fn island_is_alone(case: Case, parish: Int) {
+  require case.is_on_route(),
+    0 <= parish < case.districts.size,
+    not has_entered(case.maps.steps(), parish)
+  claim every p, district in case.districts { p == parish or district != case.districts[parish] }
+
+  scene_is(case, 0)
+  route_goes_on(case, 0, case.maps.levels.size)
+  prove not case.scene(0).is_in_play(parish)
+  linkage.links_stay_inside(case.joins, range_list(0, case.districts.size).map(p => p == parish))
+}
+
+proof fn tally_begins(case: Case, tally: Tally) {
+  require case.is_on_route(),
+    tally.won(case.lane) == islands_won(case.maps.steps(), case.margins, case.margins.size)
+  claim case.is_tallied(case.scene(0), tally)
+
+  scene = case.scene(0)
+  scene_is(case, 0)
+  prove every s in 0..8 { scene.at(s) == -1 }
+  prove scene == case.with_islands(case.districts.size)
+  islands_are_districts(case, tally, case.districts.size)
+  prove every d in 0..max_districts { case.held(scene, tally, d, 8) == 0 } by {
+    prove every slots in 0..9 { case.held(scene, tally, d, slots) == 0 }
+  }
+
+  unfold case.is_tallied(scene, tally)
+}
+
+proof fn tally_ends(case: Case, tally: Tally) {
+  spec scene = case.scene(case.maps.levels.size)
+
+  require case.is_on_route(), case.is_tallied(scene, tally)
+
+  claim tally.won(case.lane) == case.seats()
+
+  scene_is(case, case.maps.levels.size)
+  prove case.maps.steps()[..case.maps.levels.size] == case.maps.steps()
+  prove every s in 0..8 { scene.at(s) == -1 } by { unfold route.is_valid(case.maps.steps()) }
+  prove every d in 0..max_districts { not case.is_open(scene, d) } by {
+    unfold case.is_open(scene, d)
+  }
+
+  prove every count in 0..max_districts + 1 {
+    case.seats_so_far(scene, count) == range_list(0, count).count(d => case.margin(d) > 0)
+  }
+
+  unfold case.is_tallied(scene, tally)
+}
+
+proof fn lane_is_judged(
+  maps: Atlas,
+  rank: Int,
+  lane: Int,
+  turns: [Turn],
+  words: [u64],
+  islands: Int,
+  count: Int,
+) {
+  spec steps = maps.diagram.steps()
+  spec margins = margins_of(maps.kingdom)
+
+  require 0 <= lane < squad_size, turns.size == steps.size, words.size == steps.size
+  require every d, turn in turns { turn.is_for(steps, d, margins) }
+  require every d, word in words {
+    has_bit(word, lane) == numbering.joins(maps.diagram, rank, d)
+  }
+
+  require islands == islands_won(steps, margins, margins.size)
+  require every case: Case {
+    if case.is_of(turns, words, islands) and case.lane == lane { count == case.seats() }
+  }
+
+  claim wins(maps, rank, count)
+
+  prove every plan: Plan {
+    if maps.is_map_at([], rank, plan) {
+      count == range_list(0, max_districts).count(d => rules.is_won(maps.kingdom, plan, d))
+    }
+  } by {
+    case = Case {
+      lane,
+      districts: plan.map(place => if place is some(district) { Int(district) } else { -1 }),
+      margins,
+      joins: numbering.joined(maps.diagram, [], rank, steps.size),
+      maps: maps.diagram,
+      rank,
+    }
+
+    prove every d in 0..steps.size + 1 {
+      linkage.are_within(numbering.joined(maps.diagram, [], rank, d), plan.size)
+    } by {
+      if d > 0 { prove steps[d - 1] == maps.diagram.levels[d - 1].step }
+    }
+
+    prove case.is_valid()
+    prove every d, turn in turns { case.has_turn(d, turn, words[d]) } by {
+      unfold case.has_turn(d, turn, words[d])
+    }
+
+    prove case.is_of(turns, words, islands)
+    prove every d in 0..max_districts {
+      (case.margin(d) > 0) == rules.is_won(maps.kingdom, plan, d)
+    } by {
+      margin_is_the_judges(case, maps.kingdom, plan, d, plan.size)
+    }
+  }
+
+  unfold wins(maps, rank, count)
+}
+
+proof fn margin_is_the_judges(case: Case, realm: Kingdom, plan: Plan, d: Int, count: Int) {
+  require case.margins == margins_of(realm),
+    plan.size == realm.parishes.size,
+    0 <= d,
+    0 <= count <= plan.size
+  require case.districts
+    == plan.map(place => if place is some(district) { Int(district) } else { -1 })
+  decreases count
+  claim case.margin_of(d, case.districts.map(_ => true), count)
+    == rules.roses_in(realm.parishes, plan, d, count)
+      - rules.thistles_in(realm.parishes, plan, d, count)
+
+  if count > 0 { margin_is_the_judges(case, realm, plan, d, count - 1) }
+}
