@@ -52,20 +52,57 @@ pub inline fn Layout.flags_between(self, first: Slots, second: Slots) -> Flags {
   flags
 }
 
+pub spec fn is_flagged(rows: [Row], flag: Int, lane: Int) -> Bool {
+  0 <= flag
+    and flag / 8 < rows.size
+    and 0 <= lane < block_size
+    and has_bit(rows[flag / 8][lane], flag % 8)
+}
+
 // Returns a row that's not zero for the states that have any of these flags set.
-pub inline fn any_set(rows: [Row], flags: Flags) -> Row { any_unlike(0, rows, flags) }
+pub inline fn any_set(rows: [Row], flags: Flags) -> Row { any_unlike(false, rows, flags) }
 
-pub inline fn any_clear(rows: [Row], flags: Flags) -> Row { any_unlike(255, rows, flags) }
+pub inline fn any_clear(rows: [Row], flags: Flags) -> Row { any_unlike(true, rows, flags) }
 
-inline fn any_unlike(usual: u8, rows: [Row], flags: Flags) -> Row {
+inline fn any_unlike(usual: Bool, rows: [Row], flags: Flags) -> Row {
+  claim every k in 0..block_size {
+    (result[k] == 0) == every flag in 0..32 {
+      not has_bit32(flags, flag) or is_flagged(rows, flag, k) == usual
+    }
+  }
+
   var found: Row = [0; block_size], left = flags, at = 0
   while left != 0 {
+    invariant 0 <= at <= 4 and u64(left) == u64(flags) >> (8 * at)
+    invariant every k in 0..block_size {
+      (found[k] == 0) == every flag in 0..8 * at {
+        not has_bit32(flags, flag) or is_flagged(rows, flag, k) == usual
+      }
+    }
+
+    prove every i in 0..8 { has_bit(u8.wrap(left), i) == has_bit32(flags, 8 * at + i) } by bits
     row = rows[at]
-    for k in 0..block_size { found[k] |= (row[k] ^ usual) & u8.wrap(left) }
+    prove every k in 0..block_size {
+      every i in 0..8 { is_flagged(rows, 8 * at + i, k) == has_bit(row[k], i) }
+    }
+
+    mark_unlike(edit found, usual, row, u8.wrap(left))
     (left, at) = (left >> 8, at + 1)
   }
 
+  prove every flag in 0..32 { flag < 8 * at or not has_bit32(flags, flag) } by bits
   found
+}
+
+inline fn mark_unlike(edit found: Row, usual: Bool, row: Row, flags: u8) {
+  claim every k in 0..block_size {
+    (found[k] == 0)
+      == ((old found)[k] == 0
+        and every i in 0..8 { not has_bit(flags, i) or has_bit(row[k], i) == usual })
+  }
+
+  flip: u8 = if usual { 255 } else { 0 }
+  for k in 0..block_size { found[k] |= (row[k] ^ flip) & flags }
 }
 
 // The last block's spare lanes are zeros.

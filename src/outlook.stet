@@ -17,6 +17,11 @@ pub type Gains = u16
 pub const gain_limit = 15
 const any_gain: Gains = (1 << gain_limit) - 1
 
+// A set says nothing of the numbers that are too large for it.
+pub spec fn may_gain(gains: Gains, people: Int) -> Bool {
+  people >= gain_limit or has_bit(gains, people)
+}
+
 // `gains` has, for each slot, the numbers of people that could be added to its district by way of
 // its own borders.
 pub data Outlook { gaps: Gaps, gains: [Gains; slot_count] }
