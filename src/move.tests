@@ -20,6 +20,7 @@ fn state_after(decisions: [u32], districts: Int, fewest: u8, most: u8) -> u64? {
   for i, joins in decisions {
     stage = route.Stage {
       steps: steps[i..i + 1],
+      end: i + 1,
       entering: steps[i].entering,
       leaving: steps[i].leaving,
     }

@@ -3,7 +3,7 @@ fn outlook_after(stage: Int, people: [Int], borders: [kingdom.Border]) -> Outloo
   row = people.map(count => "|{count}:0").join("")
   realm = Kingdom.parse("districts 1\npeople 0 to 255\n{row}|")
   chosen = route.along(people.size, borders) else panic("it's narrow")
-  along(realm, route.stages(chosen.steps))[stage]
+  along(realm, chosen.steps, route.stages(chosen.steps).map(found => found.end))[stage]
 }
 
 fn members(gains: Gains) -> List<Int> {

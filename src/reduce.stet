@@ -48,6 +48,7 @@ pub fn diagram_of(realm: Kingdom, edit memory: Budget) -> Diagram {
 }
 
 pub fn diagram_along(realm: Kingdom, steps: [Step], edit memory: Budget) -> Diagram {
+  proved require route.is_route_of(steps, realm)
   claim if succeeds { numbering.is_sound(result) and result.steps() == steps }
 
   Search { layers: found, is_complete } = take search.explore(realm, steps, edit memory)

@@ -24,6 +24,21 @@ pub spec fn occupant(steps: [Step], slot: Int) -> Int? {
   occupant(steps[..steps.size - 1], slot)
 }
 
+// The parish that's in a slot while this step is being taken.
+pub spec fn Step.occupant(self, earlier: [Step], slot: Int) -> Int? {
+  if slot == @slots.0 {
+    @border.0
+  } else if slot == @slots.1 {
+    @border.1
+  } else {
+    occupant(earlier, slot)
+  }
+}
+
+pub spec fn Step.is_between(self, a: Int, b: Int) -> Bool {
+  (@border.0 == a and @border.1 == b) or (@border.0 == b and @border.1 == a)
+}
+
 pub spec fn has_entered(steps: [Step], parish: Int) -> Bool {
   any step in steps { step.border.0 == parish or step.border.1 == parish }
 }
@@ -74,6 +89,28 @@ pub proof fn parishes_wait(steps: [Step], depth: Int, later: Int) {
   occupant_was_there(steps, depth, later, steps[later].slots.1)
 }
 
+pub proof fn parishes_have_one_slot(steps: [Step], depth: Int) {
+  require is_valid(steps), 0 <= depth < steps.size
+  decreases depth
+  claim steps[depth].slots.0 != steps[depth].slots.1
+  claim every a in 0..8 {
+    every b in 0..8 {
+      parish = steps[depth].occupant(steps[..depth], a)
+      a == b or parish is none or parish != steps[depth].occupant(steps[..depth], b)
+    }
+  }
+
+  parishes_wait(steps, depth, depth)
+  if depth > 0 {
+    parishes_have_one_slot(steps, depth - 1)
+    prove steps[..depth][..depth - 1] == steps[..depth - 1]
+    prove every slot in 0..8 {
+      parish = occupant(steps[..depth], slot)
+      parish is none or parish == steps[depth - 1].occupant(steps[..depth - 1], slot)
+    }
+  }
+}
+
 proof fn occupant_was_there(steps: [Step], depth: Int, later: Int, slot: Int) {
   require is_valid(steps), 0 <= depth <= later <= steps.size
   decreases later
@@ -101,8 +138,8 @@ pub spec fn is_route_of(steps: [Step], realm: Kingdom) -> Bool {
 pub const max_stage = 6
 
 // Some steps in a row, in which parishes only enter at the first. That's usually one parish's
-// borders with those before it.
-pub data Stage { steps: [Step], entering: Slots, leaving: Slots }
+// borders with those before it. `end` is the number of steps that have been taken after it.
+pub data Stage { steps: [Step], end: Size, entering: Slots, leaving: Slots }
 
 pub fn stages(steps: [Step]) -> List<Stage> {
   var found = List<Stage>(), start = 0, leaving: Slots = 0
@@ -110,7 +147,7 @@ pub fn stages(steps: [Step]) -> List<Stage> {
     leaving |= step.leaving
     end = i + 1
     if end < steps.size and steps[end].entering == 0 and end - start < max_stage { continue }
-    found.push(Stage { steps: steps[start..end], entering: steps[start].entering, leaving })
+    found.push(Stage { steps: steps[start..end], end, entering: steps[start].entering, leaving })
     (start, leaving) = (end, 0)
   }
 

@@ -57,6 +57,8 @@ fn Exit.bytes(self) -> Size {
 fn state_bytes(states: Group) -> Size { bytes_per_group + states.rows.size * block_size }
 
 pub fn explore(kingdom: Kingdom, steps: [Step], edit budget: Budget) -> Search {
+  proved require route.is_route_of(steps, kingdom)
+
   law = kingdom.law
 
   // No district can have more people than the whole kingdom has, whatever the law allows.
@@ -81,7 +83,7 @@ pub fn explore(kingdom: Kingdom, steps: [Step], edit budget: Budget) -> Search {
   var layers = List<Layer>()
   budget.spend(groups.sum(state_bytes))
   stages = route.stages(steps)
-  outlooks = outlook.along(kingdom, stages)
+  outlooks = outlook.along(kingdom, steps, stages.map(stage => stage.end))
   for number, stage in stages {
     arriving = arrivals(kingdom, stage.steps[0])
     beyond -= lanes.sum(arriving)
