@@ -19,6 +19,21 @@ pub data Shape {
   districts_left: Int,
 }
 
+// The pieces don't overlap, and it's whole pieces that are apart, each from the other.
+pub spec fn Shape.is_valid(self) -> Bool {
+  every a in 0..8 {
+    every b in 0..8 {
+      @is_together(a, b) == @is_together(b, a)
+        and @is_apart(a, b) == @is_apart(b, a)
+        and if @is_together(a, b) {
+          not @is_apart(a, b) and every c in 0..8 {
+            @is_together(a, c) == @is_together(b, c) and @is_apart(a, c) == @is_apart(b, c)
+          }
+        }
+    }
+  }
+}
+
 pub type Decision = cut | join
 
 // One way to decide a stage's borders. `joins` has a bit for each that it joins, and `whole` is the
@@ -83,11 +98,34 @@ fn Shape.districts_needed(self) -> Int {
 
 pub inline fn Shape.piece(self, slot: Slot) -> Slots { lanes.get(@together, slot) }
 
+pub inline fn Shape.is_together(self, a: Slot, b: Slot) -> Bool { lanes.has(@piece(a), b) }
+
 pub inline fn Shape.is_apart(self, a: Slot, b: Slot) -> Bool { lanes.has(lanes.get(@apart, a), b) }
 
 // Returns the first slot of each piece.
 pub fn Shape.leaders(self) -> Slots {
+  claim every a in 0..8 {
+    every b in 0..8 {
+      if @is_valid() and has_bit(result, a) and @is_together(a, b) { a <= b }
+    }
+  }
+
   var found: Slots = 0
-  for slot in 0..slot_count { found |= @piece(slot) & (0 -% @piece(slot)) }
+  for slot in 0..slot_count {
+    invariant every a in 0..8 {
+      every b in 0..8 {
+        if @is_valid() and has_bit(found, a) and @is_together(a, b) { a <= b }
+      }
+    }
+
+    first = @piece(slot) & (0 -% @piece(slot))
+    prove every a in 0..8 {
+      has_bit(found | first, a) == has_bit(found, a)
+        or (@is_together(slot, a) and every b in 0..8 { a <= b or not @is_together(slot, b) })
+    } by bits
+
+    found |= first
+  }
+
   found
 }

@@ -4,6 +4,7 @@
 // pieces, which is set if they must stay apart. A pair that's apart in the whole group has no flag.
 // States are stored 64 to a *block*, with a row for each of their bytes, to be worked on in
 // vectors.
+import masks
 import ./frontier { Shape }
 import ./lanes { Slot, Slots }
 
@@ -22,6 +23,17 @@ pub type Layout { pub readonly shape: Shape, pub readonly leaders: Slots, flagge
 const ascending: u64 = 0x0080_c0e0_f0f8_fcfe
 
 pub fn Layout.of(shape: Shape) -> Layout {
+  claim result.shape == shape and result.leaders == shape.leaders()
+  claim every a in 0..8 {
+    every b in 0..8 {
+      result.has_flag(a, b)
+        == (a < b
+          and has_bit(result.leaders, a)
+          and has_bit(result.leaders, b)
+          and not shape.is_apart(a, b))
+    }
+  } by bits
+
   leaders = shape.leaders()
   Layout { shape, leaders, flagged: lanes.pairs(leaders, leaders) & ascending & ~shape.apart }
 }
@@ -36,9 +48,35 @@ pub inline fn Layout.row_of(self, leader: Slot) -> Int {
   (@leaders & (lanes.only(leader) - 1)).count_ones()
 }
 
-// Visits the leaders of each pair that has a flag, in the order of the flags.
-pub inline fn Layout.each_pair(self, visit: fn(Slot, Slot)) {
-  lanes.each(@leaders, a => lanes.each(lanes.get(@flagged, a), b => visit(a, b)))
+pub spec fn Layout.has_flag(self, a: Slot, b: Slot) -> Bool { has_bit(@flagged, 8 * a + b) }
+
+// Returns the leaders of each pair that has a flag, in the order of the flags.
+pub fn Layout.pairs(self) -> List<(Slot, Slot)> {
+  claim every a in 0..8 {
+    every b in 0..8 {
+      if @has_flag(a, b) {
+        any pair in result { pair.0 == a and pair.1 == b }
+      }
+    }
+  }
+
+  var found = List<(Slot, Slot)>(), left = @flagged
+  found.reserve_exact(left.count_ones())
+  while left != 0 {
+    invariant every a in 0..8 {
+      every b in 0..8 {
+        if @has_flag(a, b) {
+          has_bit(left, 8 * a + b) or any pair in found { pair.0 == a and pair.1 == b }
+        }
+      }
+    }
+
+    bit = masks.first_set_bit(left)
+    found.push((bit / 8, bit % 8))
+    left = masks.clear_first_set_bit(left)
+  }
+
+  found
 }
 
 // Returns the flags of the pairs that have one piece in each of these sets.

@@ -81,6 +81,19 @@ pub inline fn pairs(first: Slots, second: Slots) -> u64 {
   (mask(first) & repeated(second)) | (mask(second) & repeated(first))
 }
 
+pub inline fn with_pairs(table: u64, first: Slots, second: Slots) -> u64 {
+  claim every i in 0..8 {
+    every j in 0..8 {
+      has(get(result, i), j)
+        == (has(get(table, i), j)
+          or (has(first, i) and has(second, j))
+          or (has(second, i) and has(first, j)))
+    }
+  } by bits
+
+  table | pairs(first, second)
+}
+
 pub inline fn sum(word: u64) -> Int {
   claim result
     == Int(get(word, 0))

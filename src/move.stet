@@ -41,10 +41,10 @@ pub fn Move.plan(from: Layout, whole: Shape, leaving: Slots, sieve: Sieve) -> Mo
     move.conflicts |= from.flags_between(slots, slots)
   }
 
-  to.each_pair((a, b) => move.flags.push(Flag {
+  move.flags = to.pairs().map(((a, b)) => Flag {
     is_set: whole.is_apart(a, b),
     inherits: from.flags_between(whole.piece(a), whole.piece(b)),
-  }))
+  })
 
   move
 }

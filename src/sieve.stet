@@ -8,7 +8,8 @@ part proofs/sieve
 
 import ./frontier { Shape }
 import ./group { Flags, Layout, Row, block_size }
-import ./lanes { slot_count }
+import ./kingdom { max_districts }
+import ./lanes { Slot, slot_count }
 import ./outlook { Gains, Gaps, Outlook, gain_limit }
 
 // What a stage does to the populations, whichever way it's decided. `arriving` has the people of
@@ -104,40 +105,132 @@ spec fn Ending.share_of(self, amounts: [Int], district: Int, row: Int) -> Int {
 
 // Returns none if there are too many people beyond for any state of this shape.
 pub fn Sieve.plan(shape: Shape, ahead: Outlook, census: Census) -> Sieve? {
+  claim if result is none and census.beyond >= 0 and shape.districts_left <= max_districts {
+    census.beyond > shape.districts_left * census.most
+  }
+
+  claim if result is some(sieve) {
+    sieve.census == census
+      and sieve.layout.shape.districts_left == shape.districts_left
+      and sieve.follows(shape, ahead)
+  }
+
   total = (
     u16(max(shape.districts_left * census.fewest - census.beyond, 0)),
     try u16.of(shape.districts_left * census.most - census.beyond),
   )
 
   gaps = gaps_between_pieces(shape, ahead)
-  var narrowed = shape
-  lanes.each(shape.leaders(), a => lanes.each(shape.leaders(), b => {
-    if a < b and gaps[a][b] > census.most {
-      narrowed.apart |= lanes.pairs(shape.piece(a), shape.piece(b))
-    }
-  }))
+  layout = Layout.of(narrowed(shape, gaps, census.most))
+  pairs = pairs_of(layout, gaps, census.most)
+  Sieve { layout, census, pieces: pieces_of(layout, pairs, ahead, census), pairs, total }
+}
 
-  layout = Layout.of(narrowed)
-  var pairs = List<Pair>(), pieces = List<Piece>()
-  layout.each_pair((a, b) => pairs.push(Pair {
+// Each piece has the outlook's gains, and each two that might be joined are a pair, with their gap.
+spec fn Sieve.follows(self, shape: Shape, ahead: Outlook) -> Bool {
+  gaps = gaps_between_pieces(shape, ahead)
+  @layout.leaders == shape.leaders() and every a in 0..slot_count {
+    if has_bit(@layout.leaders, a) {
+      @pieces.get(@layout.row_of(a))?.gains == ahead.gains_of(shape.piece(a))
+        and every b in a + 1..slot_count {
+          if shape.is_valid()
+              and has_bit(@layout.leaders, b)
+              and not shape.is_apart(a, b)
+              and gaps[a][b] <= @census.most {
+            has_pair(@pairs, @layout, a, b, Int(@census.most) - gaps[a][b])
+          }
+        }
+    }
+  }
+}
+
+spec fn has_pair(pairs: [Pair], layout: Layout, a: Slot, b: Slot, most: Int) -> Bool {
+  any pair in pairs {
+    pair.first == layout.row_of(a) and pair.second == layout.row_of(b) and pair.most == most
+  }
+}
+
+// Sets apart the pieces that are too far from each other to be joined in any state.
+fn narrowed(shape: Shape, gaps: Gaps, most: u8) -> Shape {
+  claim result.together == shape.together and result.districts_left == shape.districts_left
+  claim if shape.is_valid() { is_narrowed(result, shape, gaps, most) }
+
+  var found = shape
+  leaders = shape.leaders()
+  lanes.each(leaders, a => {
+    invariant found.together == shape.together and found.districts_left == shape.districts_left
+    invariant if shape.is_valid() { is_narrowed(found, shape, gaps, most) }
+
+    lanes.each(leaders, b => {
+      invariant found.together == shape.together and found.districts_left == shape.districts_left
+      invariant if shape.is_valid() { is_narrowed(found, shape, gaps, most) }
+
+      if a < b and gaps[a][b] > most {
+        found.apart = lanes.with_pairs(found.apart, shape.piece(a), shape.piece(b))
+      }
+    })
+  })
+
+  found
+}
+
+spec fn is_narrowed(narrow: Shape, shape: Shape, gaps: Gaps, most: u8) -> Bool {
+  every a in 0..slot_count {
+    every b in a + 1..slot_count {
+      if has_bit(shape.leaders(), a) and has_bit(shape.leaders(), b) and narrow.is_apart(a, b) {
+        shape.is_apart(a, b) or gaps[a][b] > most
+      }
+    }
+  }
+}
+
+// They're in the order of their flags.
+fn pairs_of(layout: Layout, gaps: Gaps, most: u8) -> List<Pair> {
+  claim every a in 0..slot_count {
+    every b in 0..slot_count {
+      if layout.has_flag(a, b) { has_pair(result, layout, a, b, Int(most) - gaps[a][b]) }
+    }
+  }
+
+  layout.pairs().map(((a, b)) => Pair {
     first: layout.row_of(a),
     second: layout.row_of(b),
-    most: census.most - gaps[a][b],
-  }))
+    most: most - gaps[a][b],
+  })
+}
 
-  if pairs.size > 32 { panic("eight pieces make only 28 pairs") }
-  lanes.each(layout.leaders, leader => {
+fn pieces_of(layout: Layout, pairs: [Pair], ahead: Outlook, census: Census) -> List<Piece> {
+  require pairs.size <= 32
+  claim every row, piece in result { piece.is_planned(row, pairs, census) }
+  claim every a in 0..slot_count {
+    if has_bit(layout.leaders, a) {
+      result.get(layout.row_of(a))?.gains == ahead.gains_of(layout.shape.piece(a))
+    }
+  }
+
+  var pieces = List<Piece>()
+  for leader in 0..slot_count {
     invariant every row, piece in pieces { piece.is_planned(row, pairs, census) }
+    invariant leader == slot_count or pieces.size == layout.row_of(leader)
+    invariant every a in 0..leader {
+      if has_bit(layout.leaders, a) {
+        pieces.get(layout.row_of(a))?.gains == ahead.gains_of(layout.shape.piece(a))
+      }
+    }
 
-    gains = ahead.gains_of(shape.piece(leader))
+    prove leader == 7
+      or layout.row_of(leader + 1)
+        == layout.row_of(leader) + Int(has_bit(layout.leaders, leader)) by bits
+    if not lanes.has(layout.leaders, leader) { continue }
+    gains = ahead.gains_of(layout.shape.piece(leader))
     pieces.push(Piece {
       flags: flags_of(pairs, pieces.size),
       gains,
       raises: raises_for(gains, census),
     })
-  })
+  }
 
-  Sieve { layout, census, pairs, pieces, total }
+  pieces
 }
 
 fn flags_of(pairs: [Pair], row: Int) -> Flags {
@@ -163,14 +256,36 @@ fn flags_of(pairs: [Pair], row: Int) -> Flags {
 
 // A path between two pieces may go by way of others, but never between two that are apart.
 fn gaps_between_pieces(shape: Shape, ahead: Outlook) -> Gaps {
-  var gaps = ahead.gaps
-  for a in 0..slot_count {
-    lanes.each(shape.piece(a), b => { gaps[a][b] = 0 })
-    lanes.each(lanes.get(shape.apart, a), b => { gaps[a][b] = 255 })
+  // So no gap is more than the sum of the hops on any such path.
+  claim every a in 0..slot_count {
+    every b in 0..slot_count {
+      result[a][b] <= hop(shape, ahead, a, b)
+        and every via in 0..slot_count { result[a][b] <= Int(result[a][via]) + result[via][b] }
+    }
   }
 
-  for slot in 0..slot_count { outlook.pass_through(edit gaps, slot, 0) }
+  var gaps = ahead.gaps
+  for a, edit row in gaps {
+    for b in 0..slot_count { row[b] = hop(shape, ahead, a, b) }
+  }
+
+  for slot in 0..slot_count {
+    invariant every a in 0..slot_count {
+      every b in 0..slot_count {
+        gaps[a][b] <= hop(shape, ahead, a, b)
+          and every via in 0..slot { gaps[a][b] <= Int(gaps[a][via]) + gaps[via][b] }
+      }
+    }
+
+    outlook.pass_through(edit gaps, slot, 0)
+  }
+
   gaps
+}
+
+// Returns the fewest people that it takes to link two slots directly.
+inline fn hop(shape: Shape, ahead: Outlook, a: Slot, b: Slot) -> u8 {
+  if shape.is_apart(a, b) { 255 } else if shape.is_together(a, b) { 0 } else { ahead.gaps[a][b] }
 }
 
 fn raises_for(gains: Gains, census: Census) -> Raises {
@@ -262,7 +377,7 @@ inline fn Sieve.separate(self, people: [Row], edit flags: [Row]) {
   }
 }
 
-inline fn flag_if_over(edit flags: Row, flag: lanes.Slot, first: Row, second: Row, most: u8) {
+inline fn flag_if_over(edit flags: Row, flag: Slot, first: Row, second: Row, most: u8) {
   claim every k in 0..block_size {
     every i in 0..8 {
       has_bit(flags[k], i)
