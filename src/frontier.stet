@@ -59,21 +59,63 @@ fn Branch.grow(self, steps: [Step], decided: Int, edit found: List<Branch>) {
 
 // Returns none if the decision would put a cut inside a piece.
 fn Shape.after(self, ends: (Slot, Slot), decision: Decision) -> Shape? {
+  spec is_ready = @is_valid() and @is_together(ends.0, ends.0) and @is_together(ends.1, ends.1)
+  claim if is_ready {
+    (result is none)
+      == if decision is :cut { @is_together(ends.0, ends.1) } else { @is_apart(ends.0, ends.1) }
+  }
+
+  claim if is_ready and result is some(next) {
+    next.is_valid()
+      and next.districts_left == @districts_left
+      and next.follows(self, ends.0, ends.1, decision)
+  }
+
   (a, b) = ends
   (piece_a, piece_b) = (@piece(a), @piece(b))
   var next = self
   match decision {
-    :cut if piece_a == piece_b => return none
-    :cut => next.apart |= lanes.pairs(piece_a, piece_b)
+    :cut if @is_together(a, b) => return none
+    :cut => next.apart = lanes.with_pairs(@apart, piece_a, piece_b)
     :join if @is_apart(a, b) => return none
     :join => {
-      merged = piece_a | piece_b
-      next.together |= lanes.pairs(merged, merged)
-      next.apart |= lanes.pairs(merged, lanes.get(@apart, a) | lanes.get(@apart, b))
+      (merged, rivals) = (piece_a | piece_b, lanes.get(@apart, a) | lanes.get(@apart, b))
+      prove every s in 0..8 {
+        lanes.has(merged, s) == (@is_together(a, s) or @is_together(b, s))
+          and lanes.has(rivals, s) == (@is_apart(a, s) or @is_apart(b, s))
+      } by bits
+
+      next.together = lanes.with_pairs(@together, merged, merged)
+      next.apart = lanes.with_pairs(@apart, merged, rivals)
     }
   }
 
+  prove next.follows(self, a, b, decision)
   next
+}
+
+// A cut sets two pieces apart. A join makes one, which is apart from all that either of them was.
+spec fn Shape.follows(self, before: Shape, a: Slot, b: Slot, decision: Decision) -> Bool {
+  every s in 0..8 {
+    every t in 0..8 {
+      is_merged =
+        decision is :join and before.is_with_either(s, a, b) and before.is_with_either(t, a, b)
+      is_parted = before.parts(s, t, a, b, decision) or before.parts(t, s, a, b, decision)
+      @is_together(s, t) == (before.is_together(s, t) or is_merged)
+        and @is_apart(s, t) == (before.is_apart(s, t) or is_parted)
+    }
+  }
+}
+
+spec fn Shape.is_with_either(self, slot: Slot, a: Slot, b: Slot) -> Bool {
+  @is_together(a, slot) or @is_together(b, slot)
+}
+
+spec fn Shape.parts(self, s: Slot, t: Slot, a: Slot, b: Slot, decision: Decision) -> Bool {
+  match decision {
+    :cut => @is_together(a, s) and @is_together(b, t)
+    :join => @is_with_either(s, a, b) and (@is_apart(a, t) or @is_apart(b, t))
+  }
 }
 
 // Takes parishes off the frontier. Nothing more can join a piece that loses its last one, so that's

@@ -34,9 +34,13 @@ pub inline fn each(slots: Slots, visit: fn(Int)) {
   }
 }
 
-pub inline fn each_bit<E>(word: u64, visit: fn(masks.Lane64) fails E) {
+pub inline fn each_bit<E>(word: u64, visit: fn(Int) fails E) {
   var left = word
   while left != 0 {
+    invariant every k in 0..64 {
+      has_bit(left, k) == (has_bit(word, k) and k >= masks.first_set_bit(left))
+    }
+
     visit(masks.first_set_bit(left))
     left = masks.clear_first_set_bit(left)
   }

@@ -27,9 +27,16 @@ pub fn Merger.new<words>(states: Size) -> Merger<words> {
 
 // Returns the position in `distinct` that each of these states ends up at.
 pub simd fn Merger.add<words>(edit self, states: [[u64; words]]) -> List<u32> {
+  // No state is ever merged with one that differs from it.
+  claim result.size == states.size and (old @distinct).is_prefix_of(@distinct)
+  claim every i, state in states { @distinct.get(result[i]) == state }
+
   var links = List<u32>.filled(states.size, 0), last = [[u64(0); words]; block_size]
   whole = states.size / block_size
   for block in 0..whole {
+    invariant (old @distinct).is_prefix_of(@distinct)
+    invariant every i in 0..block * block_size { @distinct.get(links[i]) == states[i] }
+
     @add_block(states.chunk(block, block_size), block_size, edit links.chunk(block, block_size))
   }
 
@@ -51,6 +58,8 @@ inline fn Merger.add_block<words>(
   edit links: [u32],
 ) {
   require states.size == block_size, links.size == block_size, 0 < count <= block_size
+  claim (old @distinct).is_prefix_of(@distinct)
+  claim every i in 0..count { @distinct.get(links[i]) == states[i] }
 
   edit table = @table[..]
   size = u32(table.size)
@@ -66,18 +75,34 @@ inline fn Merger.add_block<words>(
 
   fresh = masks.bitmask_x64(k => entries[k] == 0)
   each_bit(fresh, k => {
+    invariant (old @distinct).is_prefix_of(@distinct)
+    invariant every i in 0..count {
+      if i < k and has_bit(fresh, i) { @distinct.get(links[i]) == states[i] }
+    }
+
     links[k] = u32(@distinct.size)
     @distinct.push(states[k])
     table[homes[k]] = links[k] + 1
   })
 
   var clashes: u64 = 0
-  each_bit(~fresh & group.first_lanes(count), k => {
+  others = ~fresh & group.first_lanes(count)
+  prove every i in 0..64 { has_bit(others, i) == (i < count and not has_bit(fresh, i)) } by bits
+  each_bit(others, k => {
+    invariant every i in 0..count {
+      if i < k or has_bit(fresh, i) { has_bit(clashes, i) or @distinct.get(links[i]) == states[i] }
+    }
+
     links[k] = table[homes[k]] - 1
-    clashes |= u64(Int(@distinct[links[k]] != states[k])) << k
+    clashes = lanes.with_bit_if(clashes, k, @distinct[links[k]] != states[k])
   })
 
   each_bit(clashes, k => {
+    invariant (old @distinct).is_prefix_of(@distinct)
+    invariant every i in 0..count {
+      if i < k or not has_bit(clashes, i) { @distinct.get(links[i]) == states[i] }
+    }
+
     var slot = homes[k]
     loop {
       slot = if slot + 1 == size { 0 } else { slot + 1 }

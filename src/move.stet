@@ -21,6 +21,7 @@ pub type Move {
   fewest: u8,
   most: u8,
 }
+  claim every piece in @pieces { piece.arriving <= @most }
 
 // `whole` is the branch's shape. Returns none if it rules out every state.
 pub fn Move.plan(from: Layout, whole: Shape, leaving: Slots, sieve: Sieve) -> Move? {
@@ -90,25 +91,79 @@ pub simd fn Move.apply<words>(
   survivors
 }
 
+// The people who have just arrived, and those from the first `count` rows, with no limit of a byte.
+spec fn Piece.people(self, block: [Row], lane: Int, count: Int) -> Int {
+  if count <= 0 { return @arriving }
+  more = if has_bit(@sources, count - 1) { block.get(count - 1)?.get(lane) else 0 } else { 0 }
+  @people(block, lane, count - 1) + more
+}
+
+spec fn Move.allows(self, piece: Piece, block: [Row], lane: Int) -> Bool {
+  piece.people(block, lane, 8) <= @most
+    and (piece.row is not none or piece.people(block, lane, 8) >= @fewest)
+}
+
 // Writes the new populations. A state is broken by too many people in a piece, or too few in a
 // finished one. `a.saturating_sub(b)` is how far a is above b, if it is.
 inline fn Move.add_up(self, block: [Row], edit rows: [Row], edit broken: Row) {
-  (fewest, most) = (@fewest, @most)
-  for piece in @pieces {
-    var people: Row = [piece.arriving; block_size]
-    lanes.each(piece.sources, source => {
-      more = block[source]
-      for k in 0..block_size {
-        broken[k] |= more[k].saturating_sub(most.saturating_sub(people[k]))
-        people[k] = people[k].saturating_add(more[k])
-      }
-    })
+  claim every k in 0..block_size {
+    (broken[k] == 0)
+      == ((old broken)[k] == 0 and every piece in @pieces { @allows(piece, block, k) })
+  }
 
+  (fewest, most) = (@fewest, @most)
+  for done, piece in @pieces {
+    invariant every k in 0..block_size {
+      (broken[k] == 0)
+        == ((old broken)[k] == 0 and every i in 0..done { @allows(@pieces[i], block, k) })
+    }
+
+    people = piece.add_up(block, most, edit broken)
     if piece.row is some(row) {
       rows[row] = people
     } else {
       for k in 0..block_size { broken[k] |= fewest.saturating_sub(people[k]) }
     }
+  }
+}
+
+inline fn Piece.add_up(self, block: [Row], most: u8, edit broken: Row) -> Row {
+  proved require @arriving <= most
+  claim every k in 0..block_size {
+    result[k] == min(@people(block, k, 8), 255)
+      and (broken[k] == 0) == ((old broken)[k] == 0 and @people(block, k, 8) <= most)
+  }
+
+  var people: Row = [@arriving; block_size]
+  lanes.each(@sources, source => {
+    invariant every k in 0..block_size {
+      people[k] == min(@people(block, k, source), 255)
+        and (broken[k] == 0) == ((old broken)[k] == 0 and @people(block, k, source) <= most)
+    }
+
+    add_row(edit people, block[source], most, edit broken)
+  })
+
+  people
+}
+
+inline fn add_row(edit people: Row, more: Row, most: u8, edit broken: Row) {
+  claim every k in 0..block_size {
+    sum = Int((old people)[k]) + more[k]
+    people[k] == min(sum, 255)
+      and (broken[k] == 0) == ((old broken)[k] == 0 and (more[k] == 0 or sum <= most))
+  }
+
+  for k in 0..block_size {
+    broken[k] |= more[k].saturating_sub(most.saturating_sub(people[k]))
+    people[k] = people[k].saturating_add(more[k])
+  }
+}
+
+proof fn other_rows_add_nobody(piece: Piece, block: [Row], lane: Int, from: Int, to: Int) {
+  about piece.people(block, lane, from), piece.people(block, lane, to)
+  claim if from <= to and every row in from..to { not has_bit(piece.sources, row) } {
+    piece.people(block, lane, from) == piece.people(block, lane, to)
   }
 }
 
