@@ -42,7 +42,7 @@ pub fn tiny_kingdom(seed: u32) -> Kingdom {
   Kingdom.new(law, parishes)
 }
 
-fn touch(a: Parish, b: Parish) -> Bool {
+pub fn touch(a: Parish, b: Parish) -> Bool {
   if a.row == b.row { return a.right == b.left or b.right == a.left }
   (a.row - b.row).abs() == 1 and a.left < b.right and b.left < a.right
 }

@@ -1,5 +1,6 @@
 import random
-import ./kingdom { Border }
+import ./carving
+import ./kingdom { Border, Law, Parish }
 import ./model
 import ./plain
 import ./register
@@ -57,6 +58,65 @@ test "a state that takes two words leads to the same maps" {
   narrow = built(realm)
   expect sets(maps, maps.root).sorted() == sets(narrow, narrow.root).sorted()
   expect maps.total == plain.Diagram.of(realm).total() and maps.total > 0
+}
+
+test "a larger kingdom has as many maps as carving it finds" (seed: u32) {
+  set_time_limit(120s)
+  realm = plain.any_kingdom(seed, 22)
+  expect built(realm).total == carving.count_maps(realm)
+}
+
+// Returns a kingdom whose districts may have close to 255 people, with a few parishes that have
+// hardly any, so that what those can add matters.
+fn crowded_kingdom(seed: u32) -> Kingdom {
+  var rng = random.new(seed), parishes = copy plain.any_kingdom(seed).parishes
+  share = 255 * rng.between(2, 4) / parishes.size
+  for edit parish in parishes {
+    parish.roses =
+      u32(if rng.chance(0.3) { rng.below(4) } else { rng.between(share, share * 3 / 2) })
+    parish.thistles = 0
+  }
+
+  people = parishes.sum(parish => parish.people())
+  districts = people / 235 + 1
+  fewest = max(people / districts - rng.between(10, 100), 0)
+  Kingdom.new(Law { districts, fewest, most: 255 - rng.below(3) }, parishes)
+}
+
+test "so does one whose districts nearly fill their counters" (seed: u32) {
+  realm = crowded_kingdom(seed)
+  expect built(realm).total == carving.count_maps(realm)
+}
+
+// Swaps borders at random for as long as the route fits and gets no cheaper, which fills the slots.
+fn widest_route(realm: Kingdom, seed: u32) -> route.Route {
+  var rng = random.new(seed), widest = route.choose(realm) else panic("it's narrow")
+  for _ in 0..10 * widest.steps.size {
+    var borders = widest.steps.map(step => step.border)
+    borders.swap(rng.below(borders.size), rng.below(borders.size))
+    if route.along(realm.parishes.size, borders) is some(other) and other.cost >= widest.cost {
+      widest = other
+    }
+  }
+
+  widest
+}
+
+test "so does one whose frontier is as wide as it can be" (seed: u32) {
+  set_time_limit(120s)
+  realm = plain.any_kingdom(seed)
+  var memory = Budget.new(1 << 30)
+  maps = diagram_along(realm, widest_route(realm, seed).steps, edit memory)
+  expect maps.total == carving.count_maps(realm)
+}
+
+test "those kingdoms often have maps, and those routes often use every slot" {
+  seeds = List.filled_by(30, seed => u32(seed))
+  expect seeds.count(seed => built(plain.any_kingdom(seed, 22)).total > 10) >= 10
+  expect seeds.count(seed => built(crowded_kingdom(seed)).total > 0) >= 10
+  expect seeds.count(
+    seed => widest_route(plain.any_kingdom(seed), seed).steps.any(step => step.entering >= 128)
+  ) >= 10
 }
 
 test "a kingdom with no borders has one map or none" {

@@ -25,6 +25,16 @@ def mirrored(drawing):
     return "\n".join(lines)
 
 
+def multiplied(drawing, factor):
+    """Multiplies the voters and the law's limits, which leaves the same maps legal."""
+
+    def pair(found):
+        text = f"{int(found[1]) * factor}{found[2]}{int(found[3]) * factor}"
+        return text.ljust(len(found[0]))
+
+    return re.sub(r"(\d+)(:| to )(\d+) *", pair, drawing)
+
+
 for seed in ["1", "2", "3"]:
     total = legal_maps("--seed", seed)
     assert total >= 2_000_000_000, (seed, total)
@@ -33,6 +43,12 @@ for seed in ["1", "2", "3"]:
     with open("mirror", "w") as file:
         file.write(mirrored(run("--seed", seed, "show").stdout))
     assert legal_maps("--kingdom", "mirror") == total, seed
+
+    # The sieve can tell less about larger numbers, and 15 times as many people just fill a counter.
+    for factor in [2, 15]:
+        with open("crowded", "w") as file:
+            file.write(multiplied(run("--seed", seed, "show").stdout, factor))
+        assert legal_maps("--kingdom", "crowded") == total, (seed, factor)
 
 refused = run("--seed", "1", "--memory", "32", "count")
 assert refused.returncode == 1 and "memory budget of 32 MiB" in refused.stderr, refused
