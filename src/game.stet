@@ -41,6 +41,10 @@ pub type Game {
   remark: (Plan, Text) = ([], ""),
   rng: Rng,
 }
+  // Whatever changes the map saves it first, and that includes hints and finishing.
+  claim every method except [undo] {
+    @sketch == old @sketch or @sketch.past == old @sketch.past + [old @sketch.plan]
+  }
 
 pub fn Game.new(puzzle: Puzzle, seed: u64) -> Game {
   realm = puzzle.maps.kingdom
@@ -65,7 +69,11 @@ pub fn Game.erase(edit self) { @sketch.paint(@cursor.parish, none) }
 
 pub fn Game.clear(edit self) { @sketch.redraw(Sketch.blank(@sketch.plan.size).plan) }
 
-pub fn Game.undo(edit self) { _ = @sketch.undo() }
+pub fn Game.undo(edit self) {
+  claim if old @sketch.past.size > 0 { old @sketch.past == @sketch.past + [@sketch.plan] }
+
+  _ = @sketch.undo()
+}
 
 pub fn Game.take_hint(edit self, puzzle: Puzzle) {
   hint = advice.hint(puzzle.maps.kingdom, @sketch.plan, puzzle.survey.slyest)

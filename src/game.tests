@@ -1,5 +1,5 @@
 import ./model { plan_of }
-import ./puzzles { hamlet_puzzle }
+import ./puzzles { hamlet_puzzle, puzzle_for }
 
 fn verdict_on(digits: Str) -> (Text, Text) {
   puzzle = hamlet_puzzle()
@@ -44,4 +44,45 @@ test "the count of fitting maps follows each stroke and undo" {
   expect game.fitting(puzzle.maps) == 3
   game.undo()
   expect game.fitting(puzzle.maps) == 2
+}
+
+type Action = paint(u8, u8) | erase(u8) | clear | hint | finish | undo | count
+
+test "a game agrees with a plain list of the player's maps" (seed: u32, actions: List<Action>) {
+  realm = model.tiny_kingdom(seed)
+  puzzle = puzzle_for(realm) else return
+  (legal, size) = (model.legal_plans(realm), realm.parishes.size)
+  var game = Game.new(puzzle, seed), past = List<Plan>()
+  for action in actions {
+    before = copy game.sketch.plan
+    match action {
+      :paint(parish, district) => {
+        game.point_at(realm, Int(parish) % size)
+        game.pen = Int(district) % realm.law.districts
+        game.paint()
+      }
+      :erase(parish) => {
+        game.point_at(realm, Int(parish) % size)
+        game.erase()
+      }
+      :clear => game.clear()
+      :hint => game.take_hint(puzzle)
+      :finish => game.finish(puzzle)
+      :undo => game.undo()
+      :count => {
+        expect game.fitting(puzzle.maps)
+          == legal.count(plan => model.keeps_borders(realm, before, plan))
+      }
+    }
+
+    if action is :undo {
+      expect game.sketch.plan == (past.pop() else before)
+    } else if game.sketch.plan != before {
+      past.push(before)
+    }
+
+    plan = game.sketch.plan
+    expect puzzle.score(plan)?.seats
+      == if model.is_legal(realm, plan) { Size.of(model.seats(realm, plan)) } else { none }
+  }
 }
