@@ -122,5 +122,12 @@ pub fn Atlas.random_map(self, edit rng: random.Rng) -> Plan? {
 
 // Returns none if the selection is empty.
 pub fn Atlas.random_among(self, among: Selection, edit rng: random.Rng) -> Plan? {
+  claim (result is none) == (among.total == 0)
+  claim if result is some(plan) and among.is_of(@diagram) {
+    random.Rng.below.calls.size == 1
+      and last random.Rng.below(n: among.total) returned rank
+      and @is_map_at(among.required(), rank, plan)
+  }
+
   if among.total == 0 { none } else { @map_among(among, rng.below(among.total)) }
 }
