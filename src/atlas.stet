@@ -97,9 +97,6 @@ fn Atlas.plan_for(self, joins: [Border]) -> Plan {
   for parish, first in firsts {
     invariant plan.size == parish
     invariant every a in 0..parish { plan[a] is some(district) and district < districts }
-    invariant every a in 0..parish {
-      every b in 0..parish { (plan[a] == plan[b]) == (firsts[a] == firsts[b]) }
-    }
 
     plan.push(if first == parish { districts } else { plan[first] })
     districts += Int(first == parish)

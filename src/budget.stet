@@ -88,8 +88,6 @@ fn Budget.jobs_that_fit(self, worst: [Size]) -> Size {
 
   var room = @limit - @used
   for i, bytes in worst {
-    invariant room == @limit - @used - worst[..i].sum() and room >= 0
-
     if bytes > room { return i }
     room -= bytes
   }

@@ -74,18 +74,10 @@ pub fn seats(maps: Atlas, gateway: Gateway, ranks: [Int]) -> List<u8> {
     invariant every i, count in won { wins(maps, ranks.get(i) else 0, count) }
 
     words = joins.chunk(squad, depth)
-    prove every d in 0..depth { words[d] == word_at(joins, depth, squad, d) } by {
-      unfold word_at(joins, depth, squad, d)
-    }
+    prove every d in 0..depth { words[d] == word_at(joins, depth, squad, d) }
 
     counts = count_seats(turns, words, islands)
     prove every k in 0..squad_size { wins(maps, rank_in(ranks, squad, k), counts[k]) } by {
-      prove every d in 0..depth {
-        has_bit(words[d], k) == numbering.joins(maps.diagram, rank_in(ranks, squad, k), d)
-      } by {
-        unfold has_joins(words[d], maps.diagram, ranks, squad, d)
-      }
-
       lane_is_judged(maps, rank_in(ranks, squad, k), k, turns, words, islands, counts[k])
     }
 
@@ -112,15 +104,11 @@ fn descend(maps: Diagram, gateway: Gateway, ranks: [Int]) -> List<u64> {
   for number in 0..ranks.size.ceil_div(squad_size) {
     invariant squads.size == number
       and every i, squad in squads { squad.is_at(maps, ranks, i, gateway.depth) }
-    invariant every i in 0..number {
-      every d in 0..gateway.depth { has_joins(word_at(joins, stride, i, d), maps, ranks, i, d) }
-    }
 
     squads.push(Squad.through(maps, gateway, ranks, number, edit joins))
   }
 
   for depth in gateway.depth..stride {
-    invariant every i, squad in squads { squad.is_at(maps, ranks, i, depth) }
     invariant every i in 0..squads.size {
       every d in 0..depth { has_joins(word_at(joins, stride, i, d), maps, ranks, i, d) }
     }
@@ -138,10 +126,6 @@ inline fn write_joins(edit joins: [u64], stride: Size, squad: Size, depth: Size,
       word_at(joins, stride, i, d)
         == if i == squad and d == depth { word } else { word_at(old joins, stride, i, d) }
     }
-  }
-
-  prove every i: Size {
-    i == squad or (i + 1) * stride <= squad * stride or (squad + 1) * stride <= i * stride
   }
 
   joins[squad * stride + depth] = word
@@ -172,17 +156,6 @@ simd fn Squad.through(
   var squad = Squad {}, joined = [u32(0); squad_size]
   for lane in 0..squad_size {
     invariant every k in 0..lane {
-      numbering.is_at(
-        maps,
-        [],
-        rank_in(ranks, number, k),
-        gateway.depth,
-        squad.arc(k),
-        squad.ranks[k],
-      )
-    }
-
-    invariant every k in 0..lane {
       every d in 0..gateway.depth {
         has_bit32(joined[k], d) == numbering.joins(maps, rank_in(ranks, number, k), d)
       }
@@ -200,16 +173,8 @@ simd fn Squad.through(
       has_joins(word_at(joins, stride, number, d), maps, ranks, number, d)
     }
 
-    invariant every i in 0..number {
-      every d in 0..stride {
-        word_at(joins, stride, i, d) == word_at(old joins, stride, i, d)
-      }
-    }
-
     bit = u32(1) << depth
     word = masks.bitmask_x64(k => joined[k] & bit != 0)
-    prove every k in 0..squad_size { (joined[k] & bit != 0) == has_bit32(joined[k], depth) }
-    prove has_joins(word, maps, ranks, number, depth)
     write_joins(edit joins, maps.levels.size, number, depth, word)
   }
 
@@ -246,12 +211,6 @@ simd fn pass(maps: Diagram, _ranks: [Int], depth: Size, edit squads: [Squad], ed
         and has_joins(word_at(joins, stride, j, depth), maps, _ranks, j, depth)
     }
 
-    invariant every j in 0..squads.size {
-      every d in 0..depth {
-        word_at(joins, stride, j, d) == word_at(old joins, stride, j, d)
-      }
-    }
-
     if is_large and squads.get(i + 1) is some(next) { next.prefetch(pages) }
     if i < squads.size {
       spec before = squads[i]
@@ -260,9 +219,7 @@ simd fn pass(maps: Diagram, _ranks: [Int], depth: Size, edit squads: [Squad], ed
     }
 
     if i > 0 {
-      spec before = squads[i - 1]
       word = squads[i - 1].move_on()
-      proof arcs_are_followed(before, squads[i - 1], word, maps, _ranks, i - 1, depth)
       write_joins(edit joins, stride, i - 1, depth, word)
     }
   }
@@ -325,10 +282,6 @@ fn island_seats(maps: Atlas) -> u8 {
     (is_won[a], is_won[b]) = (false, false)
   }
 
-  prove every count in 0..is_won.size + 1 {
-    islands_won(steps, margins, count) == is_won[..count].count(won => won)
-  }
-
   u8(is_won.count(won => won))
 }
 
@@ -356,7 +309,6 @@ fn turns_of(maps: Atlas) -> List<Turn> {
     }
 
     proof route.parishes_wait(steps, depth, depth)
-    prove steps[..depth + 1][..depth] == steps[..depth]
     Step { border: (a, b), slots, entering, leaving } = level.step
     (first, second) = (maps.kingdom.parishes[a], maps.kingdom.parishes[b])
     voters = [(u8(first.roses), u8(first.thistles)), (u8(second.roses), u8(second.thistles))]
@@ -385,13 +337,7 @@ simd fn count_seats(turns: [Turn], joins: [u64], islands: u8) -> Row {
       if case.is_of(turns, joins, islands) { case.is_tallied(case.scene(depth), tally) }
     }
 
-    spec before = tally
     tally.take_turn(turn, joins[depth])
-    prove every case: Case {
-      if case.is_of(turns, joins, islands) { case.is_tallied(case.scene(depth + 1), tally) }
-    } by {
-      prove case.is_ready(depth, before, turn, joins[depth])
-    }
   }
 
   prove every case: Case {
@@ -553,7 +499,6 @@ inline fn add_if_first(edit voters: Row, more: Row, heirs: Row, slot: Slot) {
 
   bit = lanes.only(slot)
   so_far = bit | (bit - 1)
-  prove every slots: u8 { (slots & so_far == bit) == (slot == slots.trailing_zeros()) } by bits
   for k in 0..squad_size {
     voters[k] += if heirs[k] & so_far == bit { more[k] } else { 0 }
   }

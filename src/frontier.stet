@@ -154,12 +154,6 @@ pub fn Shape.leaders(self) -> Slots {
 
   var found: Slots = 0
   for slot in 0..slot_count {
-    invariant every a in 0..8 {
-      every b in 0..8 {
-        if @is_valid() and has_bit(found, a) and @is_together(a, b) { a <= b }
-      }
-    }
-
     first = @piece(slot) & (0 -% @piece(slot))
     prove every a in 0..8 {
       has_bit(found | first, a) == has_bit(found, a)

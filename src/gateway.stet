@@ -58,8 +58,8 @@ pub fn Gateway.of(maps: Diagram, wanted: Size) -> Gateway {
   claim result.is_of(maps)
 
   var openings: List<Opening> = [Opening { first: 0, arc: maps.root, joins: 0 }], depth = 0
-  proof unfold openings[0].is_right(maps, 0)
   while depth < min(maps.levels.size, max_depth) and openings.size < min(wanted, max_openings) {
+    // Every map comes through just one of the openings.
     invariant cover(openings, maps, depth, maps.total)
 
     (openings, depth) = (deepened(openings, maps, depth), depth + 1)
@@ -83,7 +83,6 @@ fn deepened(openings: [Opening], maps: Diagram, depth: Size) -> List<Opening> {
     invariant cover(longer, maps, depth + 1, start_of(openings, done, maps, depth))
 
     if opening.arc.length() != 0 {
-      proof numbering.along_an_arc(maps.levels, depth, opening.arc)
       longer.push(opening.along(maps, opening.arc, depth, 0))
       continue
     }
@@ -91,7 +90,6 @@ fn deepened(openings: [Opening], maps: Diagram, depth: Size) -> List<Opening> {
     node = diagram.item(maps.levels[depth].pages, opening.arc.node())
     proof numbering.at_a_node(maps.levels, depth, opening.arc, node)
     if node.cut() != dead_end { longer.push(opening.along(maps, node.cut(), depth, 0)) }
-    prove cover(longer, maps, depth + 1, opening.first + node.cutting)
     if node.join() != dead_end {
       longer.push(opening.along(maps, node.join(), depth, node.cutting))
     }
@@ -112,17 +110,12 @@ inline fn Opening.along(self, _maps: Diagram, arc: Arc, depth: Size, skipped: In
     joins: @joins | ((arc.path() & 1) << depth),
   }
 
-  prove every d in 0..32 {
-    has_bit32(next.joins, d) == (has_bit32(@joins, d) or (d == depth and arc.path() & 1 == 1))
-  } by bits
-
   proof numbering.along_an_arc(_maps.levels, depth, arc)
   prove if arc.path() == 0 { next.arc.path() == 0 } by bits
   prove every rank in next.first..next.end(_maps, depth + 1) {
     next.has(_maps, depth + 1, rank)
   } by {
     unfold @is_right(_maps, depth)
-    prove @has(_maps, depth, rank)
   }
 
   proof unfold next.is_right(_maps, depth + 1)
@@ -139,7 +132,6 @@ fn guide_to(openings: [Opening], shift: Int) -> List<u32> {
   var guide = List<u32>()
   for done, next in openings[1..] {
     invariant (openings[done].first - 1) >> shift < guide.size
-    invariant every i, at in guide { at < done and (openings[at].first - 1) >> shift < i }
 
     guide.grow_to(((next.first - 1) >> shift) + 1, u32(done))
   }
@@ -153,12 +145,7 @@ pub inline fn Gateway.opening_for(self, _maps: Diagram, rank: Int) -> Opening {
 
   var at = Int(@guide[rank >> @shift])
   at += Int(@openings[at + 1].first <= rank)
-  while @openings[at + 1].first <= rank {
-    invariant 0 <= at < @openings.size and if @is_of(_maps) { @openings[at].first <= rank }
+  while @openings[at + 1].first <= rank { at += 1 }
 
-    at += 1
-  }
-
-  proof unfold @openings[at].is_right(_maps, @depth)
   @openings[at]
 }

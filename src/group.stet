@@ -128,7 +128,6 @@ inline fn any_unlike(usual: Bool, rows: [Row], flags: Flags) -> Row {
     (left, at) = (left >> 8, at + 1)
   }
 
-  prove every flag in 0..32 { flag < 8 * at or not has_bit32(flags, flag) } by bits
   found
 }
 

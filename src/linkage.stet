@@ -21,20 +21,12 @@ pub proof fn linked_have_one_color(borders: [Border], colors: List<Int>) {
     every b in 0..colors.size {
       if are_linked(borders, a, b) { colors[a] == colors[b] }
     }
-  } by {
-    prove agrees_across(borders, colors)
-    unfold are_linked(borders, a, b)
   }
 }
 
 proof fn linked_to_itself(borders: [Border], a: Int) {
   about are_linked(borders, a, a)
   claim are_linked(borders, a, a)
-}
-
-proof fn linked_by_border(borders: [Border], at: Int) {
-  require 0 <= at < borders.size
-  claim are_linked(borders, borders[at].0, borders[at].1)
 }
 
 proof fn linked_both_ways(borders: [Border], a: Int, b: Int) {
@@ -98,33 +90,7 @@ pub proof fn one_more_border(borders: [Border], border: Border, parishes: Int, a
     }
   })
 
-  prove every other in borders { piece.get(other.0) == piece.get(other.1) } by {
-    prove more.has(other)
-    linked_across(borders, a, other)
-    linked_across(borders, border.0, other)
-    linked_across(borders, border.1, other)
-  }
-
-  prove more[borders.size] == border
   links_stay_inside(more, piece)
-  if are_linked(borders, a, b) { more_borders_link_more(borders, more, a, b) }
-  if reaches(borders, a, border) and reaches(borders, b, border) {
-    more_borders_link_more(
-      borders,
-      more,
-      a,
-      if are_linked(borders, a, border.0) { border.0 } else { border.1 },
-    )
-    more_borders_link_more(
-      borders,
-      more,
-      b,
-      if are_linked(borders, b, border.0) { border.0 } else { border.1 },
-    )
-    linked_across(more, a, border)
-    linked_across(more, b, border)
-    linked_by_way_of(more, a, border.0, b)
-  }
 }
 
 // Returns, for each parish, the first one that it's linked to.
@@ -138,17 +104,13 @@ pub fn firsts(parishes: Size, borders: [Border]) -> List<Int> {
   var parents = List.filled_by(parishes, parish => parish)
   spec var roots = parents
   for done, (a, b) in borders {
+    // A tree has only linked parishes, and no border so far lies between two trees.
     invariant is_forest(borders, parents, roots)
     invariant every i in 0..done { roots.get(borders[i].0) == roots.get(borders[i].1) }
 
     first = root_of(edit parents, a, borders, proof_only(roots))
     second = root_of(edit parents, b, borders, proof_only(roots))
-    proof {
-      linked_by_border(borders, done)
-      linked_by_way_of(borders, first, a, b)
-      linked_by_way_of(borders, first, b, second)
-    }
-
+    proof linked_by_way_of(borders, first, a, b)
     (low, high) = (min(first, second), max(first, second))
     parents[high] = low
     spec roots = roots.map(root => if root == high { low } else { root })
@@ -158,19 +120,10 @@ pub fn firsts(parishes: Size, borders: [Border]) -> List<Int> {
     invariant is_forest(borders, parents, roots)
     invariant every i in 0..parish { parents[i] == roots[i] }
 
-    proof linked_by_way_of(borders, parish, parents[parish], parents[parents[parish]])
     parents[parish] = parents[parents[parish]]
   }
 
-  prove parents == roots
   proof linked_have_one_color(borders, parents)
-  prove every a in 0..parishes {
-    every b in 0..parishes {
-      if parents[a] == parents[b] { are_linked(borders, a, b) }
-    }
-  } by {
-    linked_by_way_of(borders, a, parents[a], b)
-  }
 
   parents
 }
@@ -199,12 +152,7 @@ fn root_of(
 
   var at = parish
   while parents[at] != at {
-    invariant is_forest(_borders, parents, roots)
-    invariant 0 <= at <= parish and roots[at] == roots[parish] and are_linked(_borders, parish, at)
-
     next = parents[parents[at]]
-    proof linked_by_way_of(_borders, at, parents[at], next)
-    proof linked_by_way_of(_borders, parish, at, next)
     parents[at] = next
     at = next
   }

@@ -34,7 +34,6 @@ pub simd fn Merger.add<words>(edit self, states: [[u64; words]]) -> List<u32> {
   var links = List<u32>.filled(states.size, 0), last = [[u64(0); words]; block_size]
   whole = states.size / block_size
   for block in 0..whole {
-    invariant (old @distinct).is_prefix_of(@distinct)
     invariant every i in 0..block * block_size { @distinct.get(links[i]) == states[i] }
 
     @add_block(states.chunk(block, block_size), block_size, edit links.chunk(block, block_size))
@@ -75,7 +74,6 @@ inline fn Merger.add_block<words>(
 
   fresh = masks.bitmask_x64(k => entries[k] == 0)
   each_bit(fresh, k => {
-    invariant (old @distinct).is_prefix_of(@distinct)
     invariant every i in 0..count {
       if i < k and has_bit(fresh, i) { @distinct.get(links[i]) == states[i] }
     }
@@ -98,7 +96,6 @@ inline fn Merger.add_block<words>(
   })
 
   each_bit(clashes, k => {
-    invariant (old @distinct).is_prefix_of(@distinct)
     invariant every i in 0..count {
       if i < k or not has_bit(clashes, i) { @distinct.get(links[i]) == states[i] }
     }

@@ -146,7 +146,6 @@ pub fn Outlook.gains_of(self, slots: Slots) -> Gains {
     if lanes.has(slots, slot) { sums = plus_any(sums, @gains[slot]) }
   }
 
-  prove every people in 0..15 { has_bit(sums & any_gain, people) == has_bit(sums, people) } by bits
   sums & any_gain
 }
 
@@ -172,16 +171,6 @@ fn plus_any(gains: Gains, more: Gains) -> Gains {
 
   var sums = gains
   for people in 1..gain_limit {
-    invariant every a in 0..gain_limit {
-      every b in 0..people {
-        if has_bit(gains, a) and (b == 0 or has_bit(more, b)) { may_gain(sums, a + b) }
-      }
-    }
-
-    prove every n in 0..15 {
-      has_bit(sums | (gains <<% people), n) == (has_bit(sums, n) or has_bit(gains, n - people))
-    } by bits
-
     if (more >> people) & 1 == 1 { sums |= gains <<% people }
   }
 
@@ -221,22 +210,12 @@ fn gaps_along(realm: Kingdom, steps: [Step], depths: [Size]) -> List<Gaps> {
     and every i, gaps in result { View.at(realm, steps, depths[i]).has_gaps(gaps) }
 
   var found = List.filled(depths.size, no_gaps), gaps = no_gaps, end = steps.size
-  prove every walk: Walk { not View.at(realm, steps, end).has_walk(walk) } by {
-    unfold View.at(realm, steps, end).has_walk(walk)
-    prove View.at(realm, steps, end).has_border(walk.parishes[0], walk.parishes[1])
-  }
 
-  proof unfold View.at(realm, steps, end).has_gaps(gaps)
   for number, start in reverse depths {
     invariant end == (depths.get(number) else steps.size)
       and View.at(realm, steps, end).has_gaps(gaps)
-    invariant every i in number..depths.size { View.at(realm, steps, depths[i]).has_gaps(found[i]) }
 
-    for depth in reverse start..end {
-      invariant View.at(realm, steps, depth).has_gaps(gaps)
-
-      step_back(edit gaps, realm, steps, depth)
-    }
+    for depth in reverse start..end { step_back(edit gaps, realm, steps, depth) }
 
     (found[number], end) = (gaps, start)
   }
@@ -290,8 +269,6 @@ fn unseat(edit gaps: Gaps, slot: Slot, people: u8, view: ProofOnly<View>) {
   } by {
     parish_is_a_way(view, slot, old gaps, gaps, walk)
   }
-
-  proof unfold view.before_entry(slot).has_gaps(gaps)
 }
 
 // The parish in each slot.
@@ -305,20 +282,14 @@ fn frontiers_along(steps: [Step], depths: [Size]) -> List<Frontier> {
   var found = List<Frontier>(), frontier: Frontier = [none; slot_count], start: Size = 0
   for number, end in depths {
     invariant start == (depths.get(number - 1) else 0) and is_frontier(frontier, steps[..start])
-    invariant found.size == number
-      and every i, earlier in found { is_frontier(earlier, steps[..depths[i]]) }
 
     for depth in start..end {
-      invariant is_frontier(frontier, steps[..depth])
-
       step = steps[depth]
       frontier[step.slots.1] = step.border.1
       frontier[step.slots.0] = step.border.0
       for slot, edit parish in frontier {
         if lanes.has(step.leaving, slot) { parish = none }
       }
-
-      prove steps[..depth + 1][..depth] == steps[..depth]
     }
 
     found.push(frontier)
@@ -355,8 +326,6 @@ fn Land.of(realm: Kingdom, steps: [Step]) -> Land {
 
   var entries = List<Int>.filled(realm.parishes.size, steps.size)
   for depth, step in reverse steps {
-    invariant every parish, entry in entries { is_entry(steps, parish, entry) }
-
     (entries[step.border.0], entries[step.border.1]) = (depth, depth)
   }
 
@@ -378,10 +347,6 @@ fn Land.frontier_gains(
 
   var gains = [Gains(1); slot_count]
   for slot, seat in frontier {
-    invariant every s in 0..slot {
-      if frontier[s] is some(parish) { view.has_gains(parish, gains[s]) }
-    }
-
     parish = seat else continue
     gains[slot] = @gains(parish, depth)
     prove every growth: Growth {
@@ -389,8 +354,6 @@ fn Land.frontier_gains(
     } by {
       growth_is_untried(self, _realm, _steps, depth, parish, growth)
     }
-
-    proof unfold view.has_gains(parish, gains[slot])
   }
 
   gains
@@ -407,7 +370,6 @@ fn Land.gains(self, parish: Int, depth: Int) -> Gains {
 
   var scout = Scout { depth }
   scout.take(self, parish, 0, 0)
-  prove every people in 0..15 { has_bit(any_gain, people) } by bits
   if scout.tries_left < 0 { any_gain } else { scout.found }
 }
 
@@ -423,9 +385,6 @@ fn Scout.take(edit self, land: Land, parish: Int, people: Size, next: Size) {
 
   @tries_left -= 1
   @found |= Gains(1) << people
-  prove every n in 0..15 {
-    has_bit(@found, n) == (n == people or has_bit(old @found, n))
-  } by bits
 
   before = @within_reach.size
   land.widen(edit @within_reach, @depth, parish)
@@ -434,8 +393,6 @@ fn Scout.take(edit self, land: Land, parish: Int, people: Size, next: Size) {
     if land.is_untried(growth, @depth, old @within_reach, next, parish) {
       land.is_untried(growth, @depth, reach, next, -1)
     }
-  } by {
-    neighbors_are_in_reach(land, growth, @depth, old @within_reach, reach, next, parish)
   }
 
   for i in next..@within_reach.size {
@@ -470,11 +427,7 @@ fn Scout.take(edit self, land: Land, parish: Int, people: Size, next: Size) {
 fn Land.widen(self, edit reach: List<Int>, depth: Int, parish: Int) {
   claim @widens(old reach, reach, depth, parish)
 
-  for done, neighbor in @neighbors[parish] {
-    invariant (old reach).is_prefix_of(reach) and every other in @neighbors[parish][..done] {
-      reach.has(other) or (@entries.get(other) is some(entry) and entry < depth)
-    }
-
+  for neighbor in @neighbors[parish] {
     if @entries[neighbor] >= depth { reach.push_unique(neighbor) }
   }
 }

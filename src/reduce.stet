@@ -128,8 +128,8 @@ fn resolve_layer(
   page_count = first_pages[layer.groups.size]
   memory.spend(levels.size * page_count * bytes_per_page)
   var junctions = take layer.groups, above = List<List<Way>>()
-  proof layer_is_begun(levels, below.levels, lift)
   memory.run_jobs(worst, (start, end) => {
+    // A group's counts stay right as later groups add their pages to the same levels.
     invariant grows_into(old levels, levels) and will_be_sound(levels, below.levels, above, lift)
 
     resolved = resolve_groups(edit junctions[start..end], first_pages[start..end], below, lift)
@@ -190,10 +190,6 @@ fn file_groups(
   }
 
   for i, group in take groups {
-    invariant if is_ready {
-      grows_into(old levels, levels) and will_be_sound(levels, lower, above, _lift)
-    }
-
     spec (earlier, whole) = (levels, group)
     Resolved { ways, pages, ledger: _ } = take group
     file_pages(pages, first_pages[i], edit levels)
@@ -213,12 +209,6 @@ fn file_pages(take pages: List<List<List<Node>>>, first_page: Int, edit levels: 
   }
 
   for depth, own in take pages {
-    invariant every d in 0..depth {
-      is_filed((old pages)[d], first_page, (old levels)[d], levels[d])
-    }
-
-    invariant every d in depth..levels.size { levels[d] == (old levels)[d] }
-
     if own.is_empty() { continue }
     if levels[depth].pages.size > first_page { panic("a group has no more nodes than links") }
     levels[depth].pages.grow_to(first_page, [])
@@ -240,13 +230,7 @@ fn allot_pages(links: [Size]) -> List<Int> {
 
   var first_pages: List<Int> = [0]
   for i, count in links {
-    invariant first_pages.size == i + 1
     invariant first_pages[i] == links[..i].sum(count => count.ceil_div(page_size))
-    invariant every j in 0..i {
-      0 <= first_pages[j]
-        and first_pages[j] * page_size + links[j] <= first_pages[j + 1] * page_size
-        and first_pages[j + 1] <= first_pages[i]
-    }
 
     first_pages.push(first_pages[i] + count.ceil_div(page_size))
   }
@@ -285,7 +269,6 @@ fn resolve_group(group: Junction, below: Landing, first: NodeId, lift: Depth) ->
   var ways = take shop.resolve(group.exits, group.size, below.ways).ways
   shop.lift(edit ways, lift)
   pages = shop.nodes.map(level => paged(level))
-  proof unfold shop.ledger.has_nodes(shop.nodes)
   Resolved { ways, pages, ledger: shop.ledger }
 }
 
@@ -380,14 +363,10 @@ inline fn Workshop.add(
   edit ways = found.ways[..]
   first = @first
   for block, joining in states {
-    invariant @ledger.extends(old @ledger) and @ledger.has_nodes(@nodes)
-    invariant every way in ways { @ledger.has_way(way) }
-
     cutting = found.reached[block]
     found.reached[block] |= joining
     var left = joining & ~cutting
     while left != 0 {
-      invariant @ledger.extends(old @ledger) and @ledger.has_nodes(@nodes)
       invariant every way in ways { @ledger.has_way(way) }
 
       state = block * block_size + masks.first_set_bit(left)
@@ -432,7 +411,6 @@ inline fn Workshop.add(
 inline fn fork(cut: Arc, join: Arc, cutting: Int) -> Node {
   require min(cut.path(), join.path()) > 1, ~cut.path() & join.path() & 1 == 1
   claim result.cutting == cutting and result.cut() == cut and result.join() == join
-  claim begins_with(cut, :cut) and begins_with(join, :join)
 
   Node { cutting, arcs: [cut, join] }
 }
@@ -462,7 +440,6 @@ simd fn Workshop.lift(edit self, edit ways: [Way], levels: Depth) {
   too_long = u64(1) << (diagram.reach - levels)
   for done, edit way in ways {
     invariant @ledger.extends(old @ledger)
-    invariant every i in done..ways.size { @ledger.has_way(ways[i]) }
     invariant every i in 0..done {
       (ways[i].count == 0 or is_blank(ways[i], levels))
         and @ledger.has_way(Way { ..ways[i], arc: ways[i].arc.after(levels) })
@@ -496,6 +473,5 @@ fn Workshop.break_arc(edit self, way: Way) -> Arc {
   @nodes[0].push(node)
   proof node_is_noted(@ledger, earlier, @nodes, 0, node, place, way.count)
   @ledger = proof_only(@ledger.with_node(0, place, way.count))
-  proof arc_ends_at_node(@ledger, way.arc, 0, id)
   way.arc.ending_at(0, id)
 }

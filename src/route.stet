@@ -83,8 +83,6 @@ pub proof fn parishes_wait(steps: [Step], depth: Int, later: Int) {
     occupant(steps[..depth], steps[later].slots.1) == steps[later].border.1
   }
 
-  unfold is_valid(steps)
-  prove steps[later].follows(steps[..later])
   occupant_was_there(steps, depth, later, steps[later].slots.0)
   occupant_was_there(steps, depth, later, steps[later].slots.1)
 }
@@ -100,10 +98,8 @@ pub proof fn parishes_have_one_slot(steps: [Step], depth: Int) {
     }
   }
 
-  parishes_wait(steps, depth, depth)
   if depth > 0 {
     parishes_have_one_slot(steps, depth - 1)
-    prove steps[..depth][..depth - 1] == steps[..depth - 1]
     prove every slot in 0..8 {
       parish = occupant(steps[..depth], slot)
       parish is none or parish == steps[depth - 1].occupant(steps[..depth - 1], slot)
@@ -118,11 +114,7 @@ proof fn occupant_was_there(steps: [Step], depth: Int, later: Int, slot: Int) {
     occupant(steps[..depth], slot) == parish
   }
 
-  if depth < later {
-    prove steps[later - 1].follows(steps[..later - 1]) by { unfold is_valid(steps) }
-    prove steps[..later][..later - 1] == steps[..later - 1]
-    occupant_was_there(steps, depth, later - 1, slot)
-  }
+  if depth < later { occupant_was_there(steps, depth, later - 1, slot) }
 }
 
 // The steps decide each of the kingdom's borders just once.
@@ -138,7 +130,7 @@ pub spec fn is_route_of(steps: [Step], realm: Kingdom) -> Bool {
 pub const max_stage = 6
 
 // Some steps in a row, in which parishes only enter at the first. That's usually one parish's
-// borders with those before it. `end` is the number of steps that have been taken after it.
+// borders with those before it. `end` counts the route's steps up to the end of the stage.
 pub data Stage { steps: [Step], end: Size, entering: Slots, leaving: Slots }
 
 pub fn stages(steps: [Step]) -> List<Stage> {
@@ -171,7 +163,6 @@ pub fn along(parish_count: Size, borders: [Border]) -> Route? {
 
   var undecided = List.filled(parish_count, 0), slot_of = List<Slot?>.filled(parish_count, none)
   for done, (a, b) in borders {
-    invariant every p in 0..parish_count { undecided[p] == borders_of(borders[..done], p) }
     invariant every border in borders[..done] {
       border.0 != border.1 and 0 <= border.0 < parish_count and 0 <= border.1 < parish_count
     }
@@ -188,20 +179,16 @@ pub fn along(parish_count: Size, borders: [Border]) -> Route? {
     }
 
     invariant every p in 0..parish_count { undecided[p] == borders_of(borders[done..], p) }
-    invariant is_seating(route.steps, undecided, slot_of, taken)
 
     prove every p in 0..parish_count {
       undecided[p] == borders_of(borders[done + 1..], p) + Int(p == a or p == b)
     }
 
     step = try next_step(route.steps, (a, b), edit undecided, edit slot_of, edit taken)
-    spec earlier = route.steps
     route.steps.push(step)
-    prove every i in 0..done + 1 { route.steps[..i] == earlier[..i] }
     route.cost += Int(growth_per_parish).pow(taken.count_ones())
   }
 
-  proof unfold is_valid(route.steps)
   route
 }
 
@@ -255,15 +242,8 @@ inline fn next_step(
   undecided[b] -= 1
   leaving = lanes.only_if(slots.0, undecided[a] == 0) | lanes.only_if(slots.1, undecided[b] == 0)
   step = Step { border, slots, entering: taken & ~before, leaving }
-  prove every slot in 0..8 {
-    has_bit(step.entering, slot) == (has_bit(taken, slot) and not has_bit(before, slot))
-      and has_bit(taken & ~leaving, slot) == (has_bit(taken, slot) and not has_bit(leaving, slot))
-      and has_bit(leaving, slot)
-        == ((slot == slots.0 and undecided[a] == 0) or (slot == slots.1 and undecided[b] == 0))
-  } by bits
 
   taken &= ~leaving
-  prove (_earlier + [step])[.._earlier.size] == _earlier
   step
 }
 

@@ -95,15 +95,12 @@ fn pieces(kingdom: Kingdom, plan: [District?]) -> List<Int> {
   firsts = linkage.firsts(plan.size, inner)
   spec colors = plan.map(place => if place is some(district) { Int(district) } else { -1 })
   proof linkage.linked_have_one_color(inner, colors)
-  prove every a in 0..plan.size { colors[firsts[a]] == colors[a] }
-  prove every a in 0..plan.size { plan[firsts[a]] == plan[a] }
 
   // A piece is counted at its first parish.
   var counts = List.filled(kingdom.law.districts, 0)
   spec var latest = List.filled(kingdom.law.districts, 0)
   spec var previous = List.filled(kingdom.law.districts, 0)
   for parish, place in plan {
-    invariant latest.size == counts.size and previous.size == counts.size
     invariant every d in 0..counts.size {
       counts[d] >= 0
         and (counts[d] < 1

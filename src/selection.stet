@@ -91,12 +91,6 @@ fn extent_of_change(before: [Gate], now: [Gate]) -> (Size, Size) {
 
   var changed = 0, loosened = 0
   for depth, gate in before {
-    invariant 0 <= loosened <= changed <= depth
-    invariant every d in changed..depth { before[d].decision() == now[d].decision() }
-    invariant every d in loosened..depth {
-      before[d].decision() is none or before[d].decision() == now[d].decision()
-    }
-
     if gate.decision() == now[depth].decision() { continue }
     changed = depth + 1
     if gate.decision() is not none { loosened = depth + 1 }
@@ -111,7 +105,6 @@ fn gates_for(maps: Diagram, required: [Decision?]) -> List<Gate> {
 
   var gates = List.filled(required.size + 1, Gate { drawn: 0, joined: 0 })
   for depth, decision in reverse required {
-    invariant gates[required.size].decision() is none
     invariant every d in depth + 1..gates.size { gates[d - 1].leads_to(gates[d]) }
     invariant every d in depth..required.size { gates[d].decision() == required[d] }
 
@@ -147,13 +140,7 @@ fn Selection.recount(edit self, maps: Diagram, changed: Size, loosened: Size) {
   claim if is_ready { @is_of(maps) }
   claim @gates == old @gates
 
-  prove if is_ready {
-    is_counted(maps.levels, wanted, maps.levels.size, @sheets[maps.levels.size])
-  }
-
   for depth in reverse 0..changed {
-    invariant @sheets.size == old @sheets.size
-    invariant every d in 0..min(depth, @sheets.size) { @sheets[d] == (old @sheets)[d] }
     invariant if is_ready {
       @has_shape_of(maps) and every d in min(depth, maps.levels.size)..@sheets.size {
         is_counted(maps.levels, wanted, d, @sheets[d])
@@ -163,7 +150,6 @@ fn Selection.recount(edit self, maps: Diagram, changed: Size, loosened: Size) {
     (pages, gate) = (maps.levels[depth].pages[..], @gates[depth])
     var sheets = @sheets[depth].take()
     spec task = Task { levels: maps.levels, gates: @gates, depth }
-    proof unfold task.can_read(@sheets[depth..], gate, 1)
     recount_level(edit sheets, pages, gate, @sheets[depth..], depth < loosened, proof_only(task))
     @sheets[depth] = sheets
   }
@@ -186,19 +172,14 @@ fn recount_level(
     is_counted(task.levels, task.required(), task.depth, sheets)
   }
 
-  proof unfold are_ready(task.levels, task.required(), task.depth, sheets)
   prove if task.can_read(below, gate, 1) {
     every nodes in pages { task.can_count(nodes, gate, below) }
-  } by {
-    unfold task.can_read(below, gate, 1)
   }
 
   sheets.parallel_each((page, edit sheet) => {
     if is_loosened { sheet.revive(pages[page].size) }
     sheet.recount(pages[page], gate, below, task)
   })
-
-  proof unfold is_counted(task.levels, task.required(), task.depth, sheets)
 }
 
 fn Sheet.revive(edit self, nodes: Size) {
@@ -220,7 +201,6 @@ simd fn Sheet.recount(
   claim if is_ready { @is_right(task.levels, task.required(), task.depth, nodes) }
 
   for word, edit live in @live {
-    invariant every w in word..@live.size { @live[w] == (old @live)[w] }
     invariant every i in 64 * word..@counts.size { @counts[i] == (old @counts)[i] }
     invariant if is_ready {
       every i in 0..min(64 * word, nodes.size) {
@@ -230,8 +210,6 @@ simd fn Sheet.recount(
 
     live = recount_word(edit @counts, nodes, 64 * word, live, gate, below, task)
   }
-
-  proof unfold @is_right(task.levels, task.required(), task.depth, nodes)
 }
 
 // Counts the `live` ones of the 64 nodes from `first`, and returns those that still have any maps.
@@ -258,7 +236,6 @@ inline fn recount_word(
       if has_bit(left, k) { has_bit(live, k) }
     }
 
-    invariant every i in 0..counts.size { has_bit(live, i - first) or counts[i] == (old counts)[i] }
     invariant every i in 0..nodes.size {
       if is_ready and has_bit(live, i - first) and not has_bit(left, i - first) {
         counts[i] == task.count(nodes[i]) and (counts[i] == 0 or has_bit(still_live, i - first))
@@ -285,7 +262,6 @@ pub fn Selection.count(self, _maps: Diagram, depth: Int, arc: Arc) -> Int {
 
   (sheets, gate) = (@sheets[depth..], @gates[depth])
   spec task = Task { levels: _maps.levels, gates: @gates, depth }
-  proof unfold task.can_read(sheets, gate, Int(arc.path() != 1))
   paths(sheets, gate, arc, proof_only(task))
 }
 
@@ -299,7 +275,6 @@ inline fn paths(sheets: [List<Sheet>], gate: Gate, arc: Arc, task: ProofOnly<Tas
   length = arc.length()
   sheet = sheets[length][arc.node() / page_size]
   found = sheet.counts[arc.node() % page_size]
-  prove length < diagram.reach and arc.path() >> length == 1 by bits
   proof if can_read {
     arc_is_looked_up(task, sheets, gate, arc, length, Int(arc.path() != 1))
   }

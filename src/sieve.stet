@@ -158,11 +158,9 @@ fn narrowed(shape: Shape, gaps: Gaps, most: u8) -> Shape {
   var found = shape
   leaders = shape.leaders()
   lanes.each(leaders, a => {
-    invariant found.together == shape.together and found.districts_left == shape.districts_left
     invariant if shape.is_valid() { is_narrowed(found, shape, gaps, most) }
 
     lanes.each(leaders, b => {
-      invariant found.together == shape.together and found.districts_left == shape.districts_left
       invariant if shape.is_valid() { is_narrowed(found, shape, gaps, most) }
 
       if a < b and gaps[a][b] > most {
@@ -210,17 +208,8 @@ fn pieces_of(layout: Layout, pairs: [Pair], ahead: Outlook, census: Census) -> L
 
   var pieces = List<Piece>()
   for leader in 0..slot_count {
-    invariant every row, piece in pieces { piece.is_planned(row, pairs, census) }
     invariant leader == slot_count or pieces.size == layout.row_of(leader)
-    invariant every a in 0..leader {
-      if has_bit(layout.leaders, a) {
-        pieces.get(layout.row_of(a))?.gains == ahead.gains_of(layout.shape.piece(a))
-      }
-    }
 
-    prove leader == 7
-      or layout.row_of(leader + 1)
-        == layout.row_of(leader) + Int(has_bit(layout.leaders, leader)) by bits
     if not lanes.has(layout.leaders, leader) { continue }
     gains = ahead.gains_of(layout.shape.piece(leader))
     pieces.push(Piece {
@@ -241,13 +230,7 @@ fn flags_of(pairs: [Pair], row: Int) -> Flags {
 
   var flags: Flags = 0
   for done, pair in pairs {
-    invariant every flag in 0..32 {
-      has_bit32(flags, flag)
-        == (flag < done and (pairs[flag].first == row or pairs[flag].second == row))
-    }
-
     is_in_it = pair.first == row or pair.second == row
-    proof set_bit_if32(flags, done, is_in_it)
     flags |= if is_in_it { Flags(1) <<% done } else { 0 }
   }
 
@@ -293,9 +276,6 @@ fn raises_for(gains: Gains, census: Census) -> Raises {
 
   var raises: Raises = [0; gain_limit + 1], last: Gains = 0
   for room in 0..gain_limit {
-    invariant raises[gain_limit] == 0
-      and every less in 0..room { is_fair_raise(gains, census, less, raises[less]) }
-    invariant last == 0 or (room > 0 and raises[room - 1] != hopeless)
     invariant every gain in 0..gain_limit {
       has_bit(last, gain) == is_legal_gain(gains, census, room - 1, gain)
     }

@@ -91,7 +91,6 @@ proof fn arcs_are_chosen(
   prove every k in 0..squad_size {
     is_leaving_by(maps, rank_in(ranks, squad, k), depth, now.paths[k], now.nodes[k], now.ranks[k])
   } by {
-    prove now.has_chosen(before, maps.levels[depth].pages, k)
     prove before.arc(k).path() == before.paths[k]
       and before.arc(k).node() == before.nodes[k] by bits
     prove now.arc(k).path() == now.paths[k]
@@ -105,8 +104,6 @@ proof fn arcs_are_chosen(
 
     numbering.along_an_arc(maps.levels, depth, now.arc(k))
   }
-
-  unfold now.is_leaving(maps, ranks, squad, depth)
 }
 
 spec fn Squad.has_moved(self, before: Squad, joins: u64) -> Bool {
@@ -116,21 +113,4 @@ spec fn Squad.has_moved(self, before: Squad, joins: u64) -> Bool {
     and every k in 0..squad_size {
       @paths[k] == before.paths[k] >> 1 and has_bit(joins, k) == (before.paths[k] & 1 == 1)
     }
-}
-
-proof fn arcs_are_followed(
-  before: Squad,
-  now: Squad,
-  joins: u64,
-  maps: Diagram,
-  ranks: [Int],
-  squad: Int,
-  depth: Int,
-) {
-  require before.is_leaving(maps, ranks, squad, depth), now.has_moved(before, joins)
-  claim now.is_at(maps, ranks, squad, depth + 1) and has_joins(joins, maps, ranks, squad, depth)
-
-  unfold before.is_leaving(maps, ranks, squad, depth)
-  unfold now.is_at(maps, ranks, squad, depth + 1)
-  unfold has_joins(joins, maps, ranks, squad, depth)
 }

@@ -41,10 +41,7 @@ proof fn border_is_a_way(realm: Kingdom, steps: [Step], depth: Int, later: Gaps,
     if view.has_walk(walk) { gaps[walk.from][walk.to] <= view.toll(walk) }
   } by {
     walk_is_later(realm, steps, depth, walk)
-    if next.has_walk(walk) { gap_is_within(next, later, walk) }
   }
-
-  unfold view.has_gaps(gaps)
 }
 
 // A walk either is this step's border, or doesn't use it.
@@ -60,9 +57,6 @@ proof fn walk_is_later(realm: Kingdom, steps: [Step], depth: Int, walk: Walk) {
   (parishes, last) = (walk.parishes, walk.parishes.size - 1)
   unfold view.has_walk(walk)
   route.parishes_have_one_slot(steps, depth)
-  prove every slot in 0..8 {
-    view.parish_in(slot) == (steps[depth].occupant(steps[..depth], slot) else -1)
-  }
 
   if last == 1 and steps[depth].is_between(parishes[0], parishes[1]) {
     prove view.parish_in(steps[depth].slots.0) == steps[depth].border.0
@@ -70,13 +64,10 @@ proof fn walk_is_later(realm: Kingdom, steps: [Step], depth: Int, walk: Walk) {
     return
   }
 
-  prove steps[..depth + 1][depth] == steps[depth]
   prove not view.is_beyond(steps[depth].border.0) and not view.is_beyond(steps[depth].border.1)
-  prove steps[depth..] == [steps[depth]] + steps[depth + 1..]
   prove every i in 0..last { next.has_border(parishes[i], parishes[i + 1]) }
   parish_stays(realm, steps, depth, walk.from, parishes[0], parishes[1])
   parish_stays(realm, steps, depth, walk.to, parishes[last], parishes[last - 1])
-  unfold next.has_walk(walk)
 }
 
 proof fn parish_stays(
@@ -96,8 +87,6 @@ proof fn parish_stays(
   claim next.parish_in(slot) == parish
 
   route.parishes_have_one_slot(steps, depth)
-  prove steps[..depth + 1][..depth] == steps[..depth]
-    and steps[..depth + 1] == steps[..depth] + [steps[depth]]
   prove has_entered(steps[..depth + 1], parish)
   if steps[depth + 1..].find_where(step => step.is_between(parish, other)) is some(later) {
     route.parishes_wait(steps, depth + 1, depth + 1 + later)
@@ -107,8 +96,6 @@ proof fn parish_stays(
 proof fn gap_is_within(view: View, gaps: Gaps, walk: Walk) {
   require view.has_gaps(gaps), view.has_walk(walk)
   claim gaps[walk.from][walk.to] <= view.toll(walk)
-
-  unfold view.has_gaps(gaps)
 }
 
 proof fn parish_is_a_way(view: View, slot: Slot, later: Gaps, gaps: Gaps, walk: Walk) {
@@ -127,14 +114,11 @@ proof fn parish_is_a_way(view: View, slot: Slot, later: Gaps, gaps: Gaps, walk: 
     at = found + 1
     there = Walk { from: walk.from, to: slot, parishes: parishes[..at + 1] }
     onward = Walk { from: slot, to: walk.to, parishes: parishes[at..] }
-    prove view.has_walk(there) by { unfold view.has_walk(there) }
-    prove view.has_walk(onward) by { unfold view.has_walk(onward) }
+    prove view.has_walk(there)
+    prove view.has_walk(onward)
     gap_is_within(view, later, there)
     gap_is_within(view, later, onward)
-    prove walk.middle() == there.middle() + [parishes[at]] + onward.middle()
   } else {
-    prove every i in 1..last { parishes[i] == parishes[1..last][i - 1] }
-    unfold view.has_walk(walk)
     gap_is_within(view, later, walk)
   }
 }
@@ -192,43 +176,6 @@ proof fn next_is_taken_or_not(land: Land, growth: Growth, depth: Int, reach: [In
     or (land.is_untried(growth.without(reach[tried]), depth, reach, tried + 1, reach[tried])
       and land.gain(growth)
         == land.people_in(reach[tried]) + land.gain(growth.without(reach[tried])))
-
-  (taken, next) = (growth.parishes, reach[tried])
-  unfold land.is_untried(growth, depth, reach, tried, -1)
-  if taken.find_where(other => other == next) is some(at) {
-    rest = taken.without(at)
-    prove growth.without(next).parishes == rest
-    sum_without(taken, at, parish => land.people_in(parish))
-    prove every i in 0..rest.size {
-      rest[i] == taken[if i < at { i } else { i + 1 }]
-    }
-
-    prove every i in 0..taken.size {
-      i == at or taken[i] == rest[if i < at { i } else { i - 1 }]
-    }
-
-    prove are_distinct(rest)
-    unfold land.is_untried(growth.without(next), depth, reach, tried + 1, next)
-  } else {
-    unfold land.is_untried(growth, depth, reach, tried + 1, -1)
-  }
-}
-
-proof fn neighbors_are_in_reach(
-  land: Land,
-  growth: Growth,
-  depth: Int,
-  before: [Int],
-  reach: [Int],
-  tried: Int,
-  parish: Int,
-) {
-  require land.is_untried(growth, depth, before, tried, parish), tried <= before.size
-  require land.widens(before, reach, depth, parish)
-  claim land.is_untried(growth, depth, reach, tried, -1)
-
-  unfold land.is_untried(growth, depth, before, tried, parish)
-  unfold land.is_untried(growth, depth, reach, tried, -1)
 }
 
 spec fn Land.widens(self, before: [Int], reach: [Int], depth: Int, parish: Int) -> Bool {
@@ -241,11 +188,6 @@ spec fn Land.widens(self, before: [Int], reach: [Int], depth: Int, parish: Int) 
 
 proof fn nothing_is_left(land: Land, growth: Growth, depth: Int, reach: [Int]) {
   claim if land.is_untried(growth, depth, reach, reach.size, -1) { land.gain(growth) == 0 }
-
-  unfold land.is_untried(growth, depth, reach, reach.size, -1)
-  if growth.parishes.size > 0 {
-    prove reach.has(growth.parishes[0]) or not reach.has(growth.parishes[0])
-  }
 }
 
 spec fn Land.is_of(self, realm: Kingdom, steps: [Step]) -> Bool {
@@ -283,15 +225,4 @@ proof fn growth_is_untried(
   prove every i, step in steps { realm.borders.has(step.border) } by {
     prove steps.map(other => other.border)[i] == step.border
   }
-
-  prove every step in view.undecided {
-    land.touch(step.border.0, step.border.1) and land.touch(step.border.1, step.border.0)
-  }
-
-  prove every p, entry in land.entries { entry >= depth or not view.is_beyond(p) } by {
-    if entry < depth { prove steps[..depth][entry] == steps[entry] }
-  }
-
-  sum_same(growth.parishes, p => land.people_in(p), p => view.people_in(p))
-  unfold land.is_untried(growth, depth, [], 0, parish)
 }

@@ -77,7 +77,6 @@ proof fn count_skips_levels(ledger: Ledger, arc: Arc, levels: Int) {
   claim ledger.count(0, arc) == ledger.count(levels, arc.after(levels))
 
   if levels > 0 {
-    prove arc.after(levels - 1).path() > 1 by bits
     prove arc.after(levels - 1).after(1) == arc.after(levels) by bits
     count_skips_levels(ledger, arc, levels - 1)
   } else {
@@ -126,28 +125,12 @@ proof fn node_is_noted(
     and ledger.with_node(depth, place, total).totals[depth].get(place) == total
 
   next = ledger.with_node(depth, place, total)
-  unfold ledger.has_nodes(before)
   prove every d in 0..now.size {
     every arc: Arc {
       if ledger.count(d, arc) > 0 { next.count(d, arc) == ledger.count(d, arc) }
     }
   } by {
     count_is_kept(ledger, depth, place, total, d, arc)
-  }
-
-  if place == before[depth].size {
-    prove every d in 0..now.size {
-      every i in 0..now[d].size { ledger.has_node(d, now[d][i], next.totals[d][i]) }
-    }
-
-    prove every d in 0..now.size {
-      every i in 0..now[d].size { next.has_node(d, now[d][i], next.totals[d][i]) }
-    }
-
-    unfold next.has_nodes(now)
-  } else {
-    prove now == before
-    prove ledger.has_node(depth, before[depth][place], ledger.totals[depth][place])
   }
 }
 
@@ -163,9 +146,6 @@ proof fn arc_ends_at_node(ledger: Ledger, arc: Arc, depth: Int, id: NodeId) {
   require 0 <= depth < ledger.totals.size, depth <= route.max_stage
   claim ledger.count(0, arc.ending_at(depth, id))
     == (ledger.totals[depth].get(Int(id) - ledger.first) else 0)
-
-  prove arc.ending_at(depth, id).after(depth).path() == 1 by bits
-  prove arc.ending_at(depth, id).after(depth).node() == id by bits
 
   count_skips_levels(ledger, arc.ending_at(depth, id), depth)
 }
@@ -188,23 +168,16 @@ proof fn count_is_real(ledger: Ledger, levels: [Level], depth: Int, arc: Arc) {
   decreases (levels.size - depth, Int(arc.path() == 1))
   claim numbering.count(levels + ledger.lower, [], depth, arc) == ledger.count(depth, arc)
 
-  all = levels + ledger.lower
   if depth == levels.size {
     numbering.count_ignores_above(levels, ledger.lower, 0, arc)
   } else {
     if arc.path() > 1 {
       count_is_real(ledger, levels, depth + 1, arc.after(1))
-      numbering.along_an_arc(all, depth, arc)
     } else {
       place = Int(arc.node()) - ledger.first
-      prove ledger.is_in_pages(depth, levels[depth].pages, ledger.first)
-      prove 0 <= place < ledger.totals[depth].size
-      prove node_at(levels[depth].pages, ledger.first + place) is not none
       if node_at(levels[depth].pages, ledger.first + place) is some(node) {
-        prove ledger.has_node(depth, node, ledger.totals[depth][place])
         if node.cut() != dead_end { count_is_real(ledger, levels, depth, node.cut()) }
         if node.join() != dead_end { count_is_real(ledger, levels, depth, node.join()) }
-        numbering.at_a_node(all, depth, arc, node)
       }
     }
   }
@@ -291,8 +264,6 @@ proof fn is_sound_later(
 ) {
   require will_be_sound(levels, lower, ways, lift), grows_into(levels, later.list)
   claim are_sound_in(levels, later.list + lower) and are_lifted(ways, lift, later.list + lower)
-
-  unfold will_be_sound(levels, lower, ways, lift)
 }
 
 proof fn layer_is_finished(levels: [Level], lower: [Level], ways: [List<Way>], lift: Int) {
@@ -329,29 +300,14 @@ proof fn group_is_filed(
   claim grows_into(before, now)
   claim will_be_sound(now, lower, ways + [group.ways], lift)
 
-  prove group.ledger.lower == lower by {
-    unfold group.is_right(first_page * page_size, now.size, lift, lower)
-  }
-
-  prove grows_into(before, now)
   prove every later: Levels {
     if grows_into(now, later.list) {
       are_sound_in(now, later.list + lower)
         and are_lifted(ways + [group.ways], lift, later.list + lower)
     }
   } by {
-    is_sound_later(before, lower, ways, lift, later)
-    prove every depth in 0..now.size {
-      every number, page in group.pages[depth] {
-        later.list[depth].pages.get(first_page + number) == page
-      }
-    }
-
     group_is_sound(group, first_page, later.list, lift)
-    prove are_sound_in(now, later.list + lower)
   }
-
-  unfold will_be_sound(now, lower, ways + [group.ways], lift)
 }
 
 proof fn group_is_sound(group: Resolved, first_page: Int, levels: [Level], lift: Int) {
@@ -372,14 +328,6 @@ proof fn group_is_sound(group: Resolved, first_page: Int, levels: [Level], lift:
   }
 
   ledger = group.ledger
-  prove every depth in 0..levels.size {
-    every i in 0..ledger.totals[depth].size {
-      node_at(levels[depth].pages, ledger.first + i) == node_at(group.pages[depth], i)
-    }
-  } by {
-    prove node_at(group.pages[depth], i) is not none
-    prove levels[depth].pages.get(first_page + i / page_size) == group.pages[depth][i / page_size]
-  }
 
   prove ledger.is_in_levels(levels)
   prove every way in group.ways { is_lifted(way, lift, all) } by {
@@ -392,9 +340,6 @@ proof fn group_is_sound(group: Resolved, first_page: Int, levels: [Level], lift:
     }
   } by {
     place = number * page_size + i
-    prove ledger.fills(depth, group.pages[depth])
     prove node_at(group.pages[depth], place) == node
-    prove ledger.has_node(depth, node, ledger.totals[depth][place])
-    if node.cut() != dead_end { count_is_real(ledger, levels, depth, node.cut()) }
   }
 }

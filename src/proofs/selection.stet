@@ -94,13 +94,9 @@ proof fn arc_meets_its_gate(levels: [Level], gates: [Gate], depth: Int, arc: Arc
       0
     }
 
-  if length == 0 {
-    prove Arc.of(1, arc.node()) == arc by bits
-  } else {
+  if length == 0 {} else {
     gate_checks_one_border(gates[depth], gates[depth + 1], arc, length)
     arc_meets_its_gate(levels, gates, depth + 1, arc.after(1), length - 1)
-    numbering.along_an_arc(levels, depth, arc)
-    prove decisions_of(gates)[depth] == gates[depth].decision()
   }
 }
 
@@ -189,28 +185,10 @@ proof fn dead_nodes_stay_dead(
     stricter_selects_fewer(levels, before, now, depth, arc)
   }
 
-  unfold is_counted(levels, before, depth, sheets)
   prove every page, sheet in sheets {
     sheet.is_ready(levels, now, depth, levels[depth].pages[page])
   } by {
     unfold sheet.is_right(levels, before, depth, levels[depth].pages[page])
-  }
-
-  if is_stricter(now, before, depth) {
-    prove every arc: Arc {
-      count(levels, now, depth, arc) == count(levels, before, depth, arc)
-    } by {
-      stricter_selects_fewer(levels, now, before, depth, arc)
-    }
-
-    prove every page, sheet in sheets {
-      sheet.is_right(levels, now, depth, levels[depth].pages[page])
-    } by {
-      unfold sheet.is_right(levels, before, depth, levels[depth].pages[page])
-      unfold sheet.is_right(levels, now, depth, levels[depth].pages[page])
-    }
-
-    unfold is_counted(levels, now, depth, sheets)
   }
 }
 

@@ -130,9 +130,7 @@ proof fn shares_add_up(ending: Ending, amounts: [Int], count: Int) {
   decreases count
   claim ending.shares(amounts, ending.gains.size, count) == amounts[..count].sum()
 
-  if count == 0 {
-    prove every d in 0..ending.gains.size + 1 { ending.shares(amounts, d, 0) == 0 }
-  } else {
+  if count == 0 {} else {
     shares_add_up(ending, amounts, count - 1)
     prove every d in 0..ending.gains.size + 1 {
       ending.shares(amounts, d, count)
@@ -207,22 +205,15 @@ proof fn only_loners_differ(sieve: Sieve, state: State, ending: Ending, amounts:
     share_is_one(ending, amounts, d, row, count)
     share_is_one(ending, state.people, d, row, count)
   } else {
-    prove every row in 0..count {
-      not sieve.is_alone(state, row) or ending.districts[row] != d
-    } by {
-      prove range_list(0, count)[row] == row
-    }
+    prove every row in 0..count { not sieve.is_alone(state, row) or ending.districts[row] != d }
 
     shares_compare(ending, amounts, state.people, d, count)
-    shares_compare(ending, state.people, amounts, d, count)
   }
 }
 
 proof fn loner_is_sole(sieve: Sieve, state: State, ending: Ending, row: Int) {
   require sieve.allows(state.flags, ending), sieve.is_alone(state, row)
   claim ending.is_sole(row)
-
-  prove sieve.pieces[row].is_planned(row, sieve.pairs, sieve.census)
 }
 
 proof fn raising_keeps_endings(sieve: Sieve, state: State, ending: Ending) {
@@ -236,8 +227,6 @@ proof fn raising_keeps_endings(sieve: Sieve, state: State, ending: Ending) {
       gain = ending.gains[ending.districts[row]]
       not ending.is_sole(row)
         or sieve.census.allows(raised[row] + gain) == sieve.census.allows(state.people[row] + gain)
-    } by {
-      raise_is_fair(sieve, state, row, ending.gains[ending.districts[row]])
     }
 
     prove every d, gain in ending.gains {
@@ -255,16 +244,6 @@ proof fn raise_is_fair(sieve: Sieve, state: State, row: Int, gain: Int) {
     sieve.census.allows(state.people[row] + gain)
       == (sieve.raise(state, row) != hopeless
         and sieve.census.allows(sieve.settled(state).people[row] + gain))
-  }
-
-  (piece, room) =
-    (sieve.pieces[row], max(min(sieve.census.most - state.people[row], gain_limit), 0))
-  prove piece.is_planned(row, sieve.pairs, sieve.census)
-  prove is_fair_raise(piece.gains, sieve.census, room, piece.raises[room])
-  if 0 <= gain < gain_limit and room < gain_limit {
-    prove is_legal_gain(piece.gains, sieve.census, room, gain)
-      == (piece.raises[room] != hopeless
-        and is_legal_gain(piece.gains, sieve.census, room - piece.raises[room], gain))
   }
 }
 
@@ -308,14 +287,11 @@ proof fn loners_have_room(sieve: Sieve, state: State, ending: Ending, other: Int
 
   count = state.people.size
   marks = if other < 0 { sieve.loners(state) } else { sieve.loners(state).with_item_at(other, 1) }
-  prove marks.sum() == sieve.loners(state).sum() + Int(other >= 0)
   prove every row in 0..count {
     marks[row] == Int(row == other or sieve.is_alone(state, row))
   }
 
-  prove every row in 0..count { not sieve.is_alone(state, row) or ending.is_sole(row) } by {
-    loner_is_sole(sieve, state, ending, row)
-  }
+  prove every row in 0..count { not sieve.is_alone(state, row) or ending.is_sole(row) }
 
   prove every d in 0..ending.gains.size { 0 <= ending.share(marks, d, count) <= 1 } by {
     only = range_list(0, count).first_where(row => ending.share_of(marks, d, row) != 0) else -1

@@ -247,27 +247,17 @@ proof fn parish_enters(case: Case, was: Scene, before: Tally, now: Tally, slot: 
   }
 
   prove case.has_scene(scene)
-  prove case.has_pieces(scene, now) by {
-    linkage.links_stay_inside(was.joins, was.waiting)
-    prove every t in 0..8 { has_bit(lanes.only(slot), t) == (t == slot) } by bits
-    prove every s in 0..8 {
-      was.at(s) < 0 or not are_linked(was.joins, was.at(s), parish)
-    }
-  }
+  prove case.has_pieces(scene, now) by { linkage.links_stay_inside(was.joins, was.waiting) }
 
   prove every d in 0..max_districts { case.is_open(scene, d) == case.is_open(was, d) } by {
     unfold case.is_open(scene, d)
     unfold case.is_open(was, d)
-    prove scene.at(slot) == parish
   }
 
   prove every d in 0..max_districts { case.has_voters(scene, now, d) } by {
     held_changes(case, was, before, scene, now, d, slot, -1, 8)
     margin_changes(case, d, was.waiting, scene.waiting, parish, size)
   }
-
-  district_closes(case, was, scene, -1, max_districts)
-  unfold case.is_tallied(scene, now)
 }
 
 proof fn border_is_decided(
@@ -289,24 +279,16 @@ proof fn border_is_decided(
 
   claim case.is_tallied(scene, now)
 
-  unfold case.is_tallied(was, before)
-  prove case.has_scene(scene)
   if joins {
     pieces_are_joined(case, was, before, now, ends, occupied, border)
   }
 
   prove case.has_pieces(scene, now)
-  prove every d in 0..max_districts { case.is_open(scene, d) == case.is_open(was, d) } by {
-    unfold case.is_open(scene, d)
-    unfold case.is_open(was, d)
-  }
+  prove every d in 0..max_districts { case.is_open(scene, d) == case.is_open(was, d) }
 
   prove every d in 0..max_districts { case.has_voters(scene, now, d) } by {
     held_changes(case, was, before, scene, now, d, -2, -1, 8)
   }
-
-  district_closes(case, was, scene, -1, max_districts)
-  unfold case.is_tallied(scene, now)
 }
 
 proof fn pieces_are_joined(
@@ -327,13 +309,6 @@ proof fn pieces_are_joined(
 
   (first, second) = (before.piece(ends[0], case.lane), before.piece(ends[1], case.lane))
   merged = first | second
-  prove every t in 0..8 {
-    has_bit(merged, t) == (has_bit(first, t) or has_bit(second, t))
-  } by bits
-
-  prove every t in 0..8 {
-    has_bit(merged, t) == (was.at(t) >= 0 and linkage.reaches(was.joins, was.at(t), border))
-  }
 
   prove every s in 0..8 {
     every t in 0..8 {
@@ -345,10 +320,7 @@ proof fn pieces_are_joined(
   } by {
     piece = before.piece(s, case.lane)
     shared = (piece & merged).trailing_zeros()
-    prove piece & merged == 0
-      or (shared < 8 and has_bit(piece, shared) and has_bit(merged, shared)) by bits
     prove piece & merged != 0 or not (has_bit(piece, s) and has_bit(merged, s)) by bits
-    prove has_bit(piece | merged, t) == (has_bit(piece, t) or has_bit(merged, t)) by bits
     linkage.linked_reach_the_same(was.joins, was.at(s), was.at(shared), border)
     if was.at(t) >= 0 {
       linkage.one_more_border(was.joins, border, case.districts.size, was.at(s), was.at(t))
@@ -401,7 +373,6 @@ proof fn parish_leaves(
     case.is_open(was, d) == ((heirs == 0 and d == own) or case.is_open(scene, d))
   } by {
     unfold case.is_open(scene, d)
-    unfold case.is_open(was, d)
   }
 
   prove every d in 0..max_districts { case.has_voters(scene, now, d) } by {
@@ -411,12 +382,9 @@ proof fn parish_leaves(
   if heirs == 0 {
     held_changes(case, was, before, scene, now, own, slot, heir, 8)
     closed_district_holds_nothing(case, scene, now, own)
-    prove case.has_voters(was, before, own)
-    prove case.margin(own) == before.margin(slot, case.lane)
   }
 
   district_closes(case, was, scene, if heirs == 0 { own } else { -1 }, max_districts)
-  unfold case.is_tallied(scene, now)
 }
 
 // No border that has yet to be joined belongs to a parish that has left.
@@ -439,24 +407,14 @@ proof fn last_piece_is_a_district(case: Case, scene: Scene, parish: Int) {
 
   piece = range_list(0, case.districts.size).map(p => are_linked(scene.joins, parish, p))
   linkage.links_stay_inside(scene.joins, scene.waiting)
-  prove every p in 0..piece.size { not (piece[p] and scene.is_in_play(p)) }
-  prove every border in case.joins { piece[border.0] == piece[border.1] } by {
-    if scene.joins.has(border) { linkage.linked_across(scene.joins, parish, border) }
-  }
 
   linkage.links_stay_inside(case.joins, piece)
-  prove every p in 0..piece.size { case.districts[p] != case.districts[parish] or piece[p] }
-  unfold case.is_open(scene, case.district(parish))
 }
 
 proof fn closed_district_holds_nothing(case: Case, scene: Scene, tally: Tally, d: Int) {
   require not case.is_open(scene, d)
   claim case.held(scene, tally, d, 8) == 0
     and case.margin_of(d, scene.waiting, case.districts.size) == 0
-
-  unfold case.is_open(scene, d)
-  prove every slots in 0..9 { case.held(scene, tally, d, slots) == 0 }
-  prove every count in 0..case.districts.size + 1 { case.margin_of(d, scene.waiting, count) == 0 }
 }
 
 spec fn margins_of(realm: Kingdom) -> [Int] {
@@ -571,9 +529,6 @@ proof fn route_goes_on(case: Case, depth: Int, later: Int) {
   if depth < later {
     route_goes_on(case, depth, later - 1)
     route.parishes_wait(case.maps.steps(), depth, later - 1)
-    step = case.maps.steps()[later - 1]
-    prove scene.awaits(step.border.0) or scene.at(step.slots.0) == step.border.0
-    prove scene.awaits(step.border.1) or scene.at(step.slots.1) == step.border.1
   }
 }
 
@@ -755,11 +710,8 @@ proof fn islands_are_districts(case: Case, tally: Tally, count: Int) {
 
   if count == 0 {
     prove scene.waiting == case.districts.map(_ => true)
-    prove every d in 0..max_districts { case.is_open(scene, d) or case.margin(d) == 0 } by {
-      closed_district_holds_nothing(case, scene, tally, d)
-    }
+    prove every d in 0..max_districts { case.is_open(scene, d) or case.margin(d) == 0 }
 
-    prove every d in 0..max_districts + 1 { case.seats_so_far(scene, d) == 0 }
     return
   }
 
@@ -775,10 +727,6 @@ proof fn islands_are_districts(case: Case, tally: Tally, count: Int) {
   prove every d in 0..max_districts {
     case.is_open(was, d) == (d == own or case.is_open(scene, d))
       and (d != own or not case.is_open(scene, d))
-  } by {
-    unfold case.is_open(scene, d)
-    unfold case.is_open(was, d)
-    prove was.awaits(parish)
   }
 
   prove every d in 0..max_districts {
@@ -798,7 +746,6 @@ proof fn island_is_alone(case: Case, parish: Int) {
     not has_entered(case.maps.steps(), parish)
   claim every p, district in case.districts { p == parish or district != case.districts[parish] }
 
-  scene_is(case, 0)
   route_goes_on(case, 0, case.maps.levels.size)
   prove not case.scene(0).is_in_play(parish)
   linkage.links_stay_inside(case.joins, range_list(0, case.districts.size).map(p => p == parish))
@@ -810,15 +757,8 @@ proof fn tally_begins(case: Case, tally: Tally) {
   claim case.is_tallied(case.scene(0), tally)
 
   scene = case.scene(0)
-  scene_is(case, 0)
-  prove every s in 0..8 { scene.at(s) == -1 }
   prove scene == case.with_islands(case.districts.size)
   islands_are_districts(case, tally, case.districts.size)
-  prove every d in 0..max_districts { case.held(scene, tally, d, 8) == 0 } by {
-    prove every slots in 0..9 { case.held(scene, tally, d, slots) == 0 }
-  }
-
-  unfold case.is_tallied(scene, tally)
 }
 
 proof fn tally_ends(case: Case, tally: Tally) {
@@ -828,18 +768,12 @@ proof fn tally_ends(case: Case, tally: Tally) {
 
   claim tally.won(case.lane) == case.seats()
 
-  scene_is(case, case.maps.levels.size)
   prove case.maps.steps()[..case.maps.levels.size] == case.maps.steps()
-  prove every s in 0..8 { scene.at(s) == -1 } by { unfold route.is_valid(case.maps.steps()) }
-  prove every d in 0..max_districts { not case.is_open(scene, d) } by {
-    unfold case.is_open(scene, d)
-  }
+  prove every d in 0..max_districts { not case.is_open(scene, d) }
 
   prove every count in 0..max_districts + 1 {
     case.seats_so_far(scene, count) == range_list(0, count).count(d => case.margin(d) > 0)
   }
-
-  unfold case.is_tallied(scene, tally)
 }
 
 proof fn lane_is_judged(
@@ -883,24 +817,16 @@ proof fn lane_is_judged(
 
     prove every d in 0..steps.size + 1 {
       linkage.are_within(numbering.joined(maps.diagram, [], rank, d), plan.size)
-    } by {
-      if d > 0 { prove steps[d - 1] == maps.diagram.levels[d - 1].step }
     }
 
     prove case.is_valid()
-    prove every d, turn in turns { case.has_turn(d, turn, words[d]) } by {
-      unfold case.has_turn(d, turn, words[d])
-    }
 
-    prove case.is_of(turns, words, islands)
     prove every d in 0..max_districts {
       (case.margin(d) > 0) == rules.is_won(maps.kingdom, plan, d)
     } by {
       margin_is_the_judges(case, maps.kingdom, plan, d, plan.size)
     }
   }
-
-  unfold wins(maps, rank, count)
 }
 
 proof fn margin_is_the_judges(case: Case, realm: Kingdom, plan: Plan, d: Int, count: Int) {
