@@ -5,7 +5,6 @@
 // vectors, so that those don't crowd the level out of the cache.
 part proofs/crowd, proofs/tally
 
-import arrays
 import masks
 import ./atlas { Atlas }
 import ./diagram { Arc, Diagram, Node, NodeId, dead_end, page_size }
@@ -489,7 +488,7 @@ inline fn Tally.inherit(
 
   add_if_first(edit @roses[slot], roses, heirs, slot)
   add_if_first(edit @thistles[slot], thistles, heirs, slot)
-  @together[slot] = arrays.map(@together[slot], piece => piece & staying)
+  for edit piece in @together[slot] { piece &= staying }
 }
 
 inline fn add_if_first(edit voters: Row, more: Row, heirs: Row, slot: Slot) {

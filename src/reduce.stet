@@ -363,10 +363,15 @@ inline fn Workshop.add(
   edit ways = found.ways[..]
   first = @first
   for block, joining in states {
+    // New nodes leave the counts of the old ones alone. The proof is much slower without this.
+    invariant @ledger.extends(old @ledger) and @ledger.has_nodes(@nodes)
+    invariant every way in ways { @ledger.has_way(way) }
+
     cutting = found.reached[block]
     found.reached[block] |= joining
     var left = joining & ~cutting
     while left != 0 {
+      invariant @ledger.extends(old @ledger) and @ledger.has_nodes(@nodes)
       invariant every way in ways { @ledger.has_way(way) }
 
       state = block * block_size + masks.first_set_bit(left)
@@ -392,6 +397,7 @@ inline fn Workshop.add(
       // Every state can be reached from the root, so if one count overflows, the total would too.
       count = way.count.checked_add(join.count) else fail Refusal.too_many_maps
       node = fork(way.arc.after(depth), join.arc.after(depth), way.count)
+      prove begins_with(node.cut(), :cut) and begins_with(node.join(), :join)
       proof count_skips_levels(@ledger, way.arc, depth)
       proof count_skips_levels(@ledger, join.arc, depth)
       spec earlier = @nodes
