@@ -47,7 +47,7 @@ the arcs between them.
 
 | In src/ | What it does |
 |-|-|
-| kingdom, invent, rules | Kingdoms, and the plain judge of one map |
+| kingdom, invent, rules, linkage | Kingdoms, and the plain judge of one map |
 | route | Orders the borders, for a narrow frontier |
 | lanes, frontier, group | A state: its frontier's pieces, their populations and which must stay apart |
 | move, merger | Decides one parish's borders for 64 states at a time, and merges the equal ones |
@@ -59,35 +59,74 @@ the arcs between them.
 | selection | Counts the maps that keep your borders, as you draw them |
 | sketch, cursor, advice, game | Editing, hints and the verdict |
 | picture, view, main | The screen and the command line |
+| numbering, proofs/ | What a diagram's paths and their numbers are, and the lemmas. None of it is built |
 
 On four cores, kingdoms 1 to 300 each had 11 to 390 billion maps, and were ready to play in about an
 eighth of a second at most, within 100 MB. `PROGRAM=tmp/sly test/load.py 5` times the heaviest work.
 
 ## What's proved
-- The votes in each district of your map are added up correctly. Who wins each seat is only tested,
-  and so is adding up the votes in the random maps.
-- A map is scored just when the judge finds it legal, and the judge never passes one that leaves a
-  parish out or has a district with too few people or too many. That it checks connection, and passes
-  every legal map, is only tested.
+Each proof is about the calls that return. None says that the program can't panic or hang.
+
+**The judge**
+- Your map is scored just when it's legal: no parish is left out, and each district is connected and
+  has a legal number of people. The Rose gets the districts where it has more voters than the Thistle.
+  Working out which parishes border each other is only tested.
 - The count of random maps that match yours never goes up when you win more seats.
-- Painting changes one parish, each change saves the map before it, and undo brings that map back.
-- What's charged to the memory budget never passes its limit. That the charges cover what's really
-  allocated was only measured: the process took up to 25 MiB more than its budget.
-- The tricks in src/lanes.stet that make masks and add up bytes are right for every word. The search
-  that uses them is only tested.
+- Painting changes one parish. Each change saves the map before it, even a hint or finishing, and undo
+  brings that map back.
+
+**The diagram, once the search has found it.** These are about its paths. That the paths are the legal
+maps, each once, is only tested.
+- The total is exactly the number of paths. Each number below it picks a different path, every path
+  has a number, and the districts of the map that's picked are what its path joins together. So a
+  uniform number gives a uniform path.
+- Each random map of the survey is given the seats that the Rose wins in the map with its number.
+  Drawing those numbers, and adding up the results, is only tested.
+- The count of paths that keep a given set of borders is exact, however often it has been revised, and
+  those paths are numbered in the same way. Which borders count as drawn is only tested, and so is the
+  game's keeping of that count between strokes.
+
+**Parts of the search.** Each of these is proved on its own, and nothing proves that they fit together.
+- The route decides each border once, and gives each parish on the frontier a slot of its own.
+- Given well-formed pieces, a decision is rejected just when it would put a cut inside a district, and
+  otherwise the right pieces are joined or set apart.
+- Adding up a state's people drops it just when a piece has too many, or a finished one too few.
+- A state is only merged with one that has the same bytes.
+- The outlook rules out nothing that's possible. No way between two frontier parishes, through those
+  yet to arrive, has fewer people than it says, and it allows every number of people that a parish can
+  gain from them.
+- The sieve only drops a state that has no ending, and leaves any other with just the endings that it
+  had. An ending puts the pieces and the people to come in districts of legal sizes, in a way that the
+  sieve's gaps and gains allow, and those are no stricter than the outlook's. That each real map makes
+  such an ending is only tested.
+
+**The budget**
+- What's charged never passes the limit. Jobs are started in order, with none skipped or repeated, and
+  only run together if there's room for all of their worst cases.
+- A layer is refused if its nodes' ids could reach 2^32.
+
+## What's checked at run time
+A failure of any of these is a panic, and not a wrong answer.
+- Overflow and indexes, wherever the compiler hasn't proved them safe.
+- A job keeps no more memory than its worst case.
+- Each node's arcs are the right way round, no group's nodes run into another's, and a search that
+  found maps has decided every border.
 
 ## What's only tested
-- The diagram has each legal map exactly once, and no other. It's compared map for map with plain
-  enumeration on generated kingdoms of up to 8 parishes, with the borders in any order, and on one of
-  11. On generated kingdoms of up to 14, its count, its size and its maps' numbers are compared with
-  those of a diagram that's built in the plain way, with no looking ahead (src/plain.tests). Larger
-  counts are compared with the published ones for square grids up to 7 by 7, and with each other for
-  full-size kingdoms and their mirror images.
+- The diagram has each legal map exactly once, and no other.
+  - It's compared map for map with plain enumeration on generated kingdoms of up to 8 parishes, with
+    the borders in any order, and on one of 11.
+  - On generated kingdoms of up to 14, its count, its size and its maps' numbers are compared with
+    those of a diagram that's built in the plain way, with no looking ahead (src/plain.tests).
+  - Its count is compared with one that uses no diagram (src/carving.tests) on generated kingdoms of
+    up to 22, and on smaller ones whose districts have nearly 255 people or whose frontier is full.
+  - Larger counts are compared with the published ones for square grids up to 7 by 7. Three full-size
+    kingdoms keep their counts when they're mirrored, and with 2 or 15 times as many people.
 - Kingdoms 1 to 20 have the counts and odds that they had before the program was tuned.
-- Random maps are uniform, each is scored as the judge would score it, and the estimate is close to
-  enumeration's.
-- Each refusal, apart from the one for 2^32 nodes, which would take tens of gigabytes to reach.
+- Random maps come up evenly, and the estimate is close to enumeration's.
+- Each refusal. Those for 2^32 nodes are tested on the functions that make them, since a real kingdom
+  would take tens of gigabytes to reach one.
+- The charges cover the memory that's really used. On four cores, the process stays within 32 MiB of
+  its budget on six kingdoms of different shapes, whether or not it refuses them (test/memory.py).
 - That an invented kingdom has billions of maps and fits the budget, for a few seeds.
-- Hints, finishing, the count of maps that keep your borders, and the screen.
-
-Overflow and indexes are checked at run time wherever the compiler hasn't proved them safe.
+- Hints, finishing and the screen. Generated games are compared with a plain list of maps.
