@@ -51,6 +51,10 @@ test "the odds are rounded to what the sample supports" {
   expect odds_of(0) == "none of 200,000"
 }
 
+test "odds of 1 in 10.7 are nearer to 1 in 11 than to 1 in 10" {
+  expect odds_of(18_645) == "about 1 in 11"
+}
+
 test "a rarer map earns a higher title, as far as the sample can tell" {
   expect Slyness { matched: 101, samples: 300 }.title() == "Honest Clerk"
   expect Slyness { matched: 100, samples: 300 }.title() == "Knowing Courtier"
