@@ -55,6 +55,27 @@ test "odds of 1 in 10.7 are nearer to 1 in 11 than to 1 in 10" {
   expect odds_of(18_645) == "about 1 in 11"
 }
 
+// Whether `told` is `above / below` to the nearest `unit`.
+fn is_nearest(told: Int, unit: Int, above: Int, below: Int) -> Bool {
+  told % unit == 0 and 2 * (told * below - above).abs() <= unit * below
+}
+
+test "the odds that are told are the nearest to the sample's that their digits can say" {
+  samples = each(7, 300, 4321, 200_000)
+  for matched in 1..samples {
+    words = Slyness { matched, samples }.odds()
+    told = words.words().last()?.trim_suffix("%").replace(",", "").to_int() else panic("{words}")
+    if words == "over 99%" {
+      expect is_nearest(100, 1, 100 * matched, samples)
+    } else if words.ends_with("%") {
+      expect is_nearest(told, 1, 100 * matched, samples)
+    } else {
+      digits = if matched < 100 { 1 } else { 2 }
+      expect is_nearest(told, Int(10).pow("{samples / matched}".size - digits), samples, matched)
+    }
+  }
+}
+
 test "a rarer map earns a higher title, as far as the sample can tell" {
   expect Slyness { matched: 101, samples: 300 }.title() == "Honest Clerk"
   expect Slyness { matched: 100, samples: 300 }.title() == "Knowing Courtier"
