@@ -122,7 +122,7 @@ A failure of any of these is a panic, and not a wrong answer.
     up to 22, and on smaller ones whose districts have nearly 255 people or whose frontier is full.
   - Larger counts are compared with the published ones for square grids up to 7 by 7. Three full-size
     kingdoms keep their counts when they're mirrored, and with 2 or 15 times as many people.
-- Kingdoms 1 to 20 have the counts and odds that they had before the program was tuned.
+- Kingdoms 1 to 20 have the counts and samples that they had before the program was tuned.
 - Random maps come up evenly, and the estimate is close to enumeration's.
 - Each refusal. Those for 2^32 nodes are tested on the functions that make them, since a real kingdom
   would take tens of gigabytes to reach one.

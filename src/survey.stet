@@ -116,12 +116,13 @@ pub fn Slyness.odds(self) -> Text {
 
   // A handful of matches is good for one digit at most.
   digits = if @matched < 100 { 1 } else { 2 }
-  "about 1 in {rounded(@samples / @matched, digits).with_commas()}"
+  "about 1 in {rounded(@samples, @matched, digits).with_commas()}"
 }
 
-fn rounded(number: Int, digits: Int) -> Int {
-  unit = Int(10).pow(max(u64(number).ilog10() + 1 - digits, 0))
-  (number + unit / 2) / unit * unit
+// Returns the number with this many significant digits that's nearest to `above / below`.
+fn rounded(above: Int, below: Int, digits: Int) -> Int {
+  unit = Int(10).pow(max(u64(above / below).ilog10() + 1 - digits, 0))
+  (above + below * unit / 2) / (below * unit) * unit
 }
 
 const bar_width = 20

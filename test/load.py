@@ -1,8 +1,8 @@
 #!/usr/bin/env python3
 """Times the built program, $PROGRAM, on its heaviest work, and checks that its answers haven't moved.
 
-A seed fixes the random maps, so all that the program prints can be compared. Each digest is of what
-the first, plain version of the program printed. An argument says how many times to run each load.
+A seed fixes the random maps, so all that the program prints can be compared. The digests are of the
+counts and samples of the first, plain version of the program. An argument says how many times to run each load.
 """
 import fcntl
 import hashlib
@@ -101,8 +101,8 @@ SEEDS = range(1, 21)
 BY_DISTRICT = sorted(range(50), key=lambda parish: PLAN[parish])
 FROM_THE_EAST = sorted(range(50), key=lambda parish: -PLACES[parish][1])
 LOADS = [
-    ("20 kingdoms' odds", "a02880215aa7", lambda: run(*(f"--seed {n} odds" for n in SEEDS))),
-    ("2,000,000 samples", "68778e104413", lambda: run("--seed 5 --samples 2000000 odds")),
+    ("20 kingdoms' odds", "066628d6ca50", lambda: run(*(f"--seed {n} odds" for n in SEEDS))),
+    ("2,000,000 samples", "297c153cca21", lambda: run("--seed 5 --samples 2000000 odds")),
     ("painting by rows", "34548b7ff947", lambda: paint(range(50))),
     ("painting by districts", "4feeee4503a0", lambda: paint(BY_DISTRICT)),
     ("painting from the east", "56495eb5fd03", lambda: paint(FROM_THE_EAST)),
