@@ -73,6 +73,24 @@ test "the mouse picks a district, paints by dragging, and erases" {
   expect after("\r{drag}\x1b[<2;37;6M").0 == plan_of(".1....")
 }
 
+// Returns what a terminal sends for a press or a drag at a column and a line of the screen.
+fn mouse(button: Int, column: Int, line: Int) -> Text { "\x1b[<{button};{column + 1};{line + 1}M" }
+
+const left_press = 0
+const left_drag = 32
+
+test "a click that slips by a column paints one parish, in a kingdom that's taller than the screen" {
+  puzzle = puzzles.puzzle_for(model.grid(9, 2, 2)) else panic("it has maps")
+  var screen = Screen { game: Game.new(puzzle, 1), page: none }, session = ui.Session.new((80, 24))
+  for event in [mouse(left_press, 36, 14), mouse(left_drag, 37, 14)] {
+    _ = render(edit session, puzzle, edit screen)
+    session.send_keys(event)
+  }
+
+  _ = render(edit session, puzzle, edit screen)
+  expect screen.game.sketch.plan == plan_of("........1.........")
+}
+
 test "any play on any screen can be undone to a blank map" (
   seed: u32,
   size: (u8, u8),
