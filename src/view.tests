@@ -91,6 +91,55 @@ test "a click that slips by a column paints one parish, in a kingdom that's tall
   expect screen.game.sketch.plan == plan_of("........1.........")
 }
 
+// It's too large for most screens both ways, and no two of its parishes have the same voters.
+fn archipelago() -> Kingdom {
+  rows = List.filled_by(8, row => {
+    List.filled_by(4, island => "|{row + 1}:{island + 3}|").join("~".repeat(25))
+  })
+
+  Kingdom.parse("districts 4\npeople 0 to 255\n{rows.join("\n")}")
+}
+
+// Returns each parish whose voters can be read on the screen, with their column and line.
+fn parishes_in_sight(realm: Kingdom, text: Str) -> List<(Int, Int, Int)> {
+  var found = List<(Int, Int, Int)>()
+  for number, parish in realm.parishes {
+    for line, shown in text.lines() {
+      (before, some(_)) = shown.cut_text("{parish.roses}:{parish.thistles}") else continue
+      found.push((number, before.char_count(), line))
+    }
+  }
+
+  found
+}
+
+test "the arrows bring the cursor into sight, and the mouse paints just what was aimed at" (
+  size: (u8, u8),
+  moves: List<Direction>,
+  strokes: List<(Bool, u8)>,
+) {
+  realm = archipelago()
+  puzzle = puzzles.puzzle_for(realm) else panic("it has a map")
+  var screen = Screen { game: Game.new(puzzle, 1), page: none }
+  var session = ui.Session.new((70 + size.0 % 40, 16 + size.1 % 20))
+  var text = render(edit session, puzzle, edit screen).text()
+  for direction in moves.first_items(12) {
+    session.send_keys("\x1b[{["A", "B", "D", "C"][Int(direction)]}")
+    text = render(edit session, puzzle, edit screen).text()
+    expect text.contains("[ ]")
+  }
+
+  targets = parishes_in_sight(realm, text)
+  var expected = copy screen.game.sketch.plan
+  for (is_drag, choice) in strokes.first_items(6) {
+    (parish, column, line) = targets[choice % targets.size]
+    session.send_keys(mouse(if is_drag { left_drag } else { left_press }, column, line))
+    _ = render(edit session, puzzle, edit screen)
+    expected[parish] = 0
+    expect screen.game.sketch.plan == expected
+  }
+}
+
 test "any play on any screen can be undone to a blank map" (
   seed: u32,
   size: (u8, u8),
