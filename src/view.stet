@@ -9,8 +9,9 @@ import ./rules { Flaw, Votes }
 
 pub type Page = help | odds
 
-// `page` is what's open in front of the map.
-pub data Screen { game: Game, page: Page? = :help, easel: Easel = Easel.new() }
+// `page` is what's open in front of the map, and `focus` is the parish that a large map is scrolled
+// to. Painting with the mouse leaves that alone, or the map would move from under the pointer.
+pub data Screen { game: Game, page: Page? = :help, focus: Int = 0, easel: Easel = Easel.new() }
 
 const arrows: [(Key, Direction); 4] = [(:up, :up), (:down, :down), (:left, :left), (:right, :right)]
 
@@ -27,7 +28,7 @@ pub fn show(puzzle: Puzzle, edit screen: Screen) {
     align: :center,
   )
 
-  map_area(realm, edit screen.game, edit screen.easel)
+  map_area(realm, edit screen)
   district_cards(realm, edit screen.game)
   (headline, detail) = screen.game.verdict(puzzle)
   ui.label(headline, style: Style { bold: true }, align: :center)
@@ -41,16 +42,16 @@ pub fn show(puzzle: Puzzle, edit screen: Screen) {
 
 fn keys(puzzle: Puzzle, edit screen: Screen) {
   realm = puzzle.maps.kingdom
-  edit play = screen.game
   for (key, direction) in arrows {
-    if ui.is_pressed(key) { play.move(realm, direction) }
+    if ui.is_pressed(key) { screen.move(realm, direction) }
     if ui.is_pressed(key, mods: :shift) {
-      play.paint()
-      play.move(realm, direction)
-      play.paint()
+      screen.game.paint()
+      screen.move(realm, direction)
+      screen.game.paint()
     }
   }
 
+  edit play = screen.game
   for district in 0..realm.law.districts {
     if ui.is_pressed(:char(Char(u8('1') + u8(district)))) { play.pen = district }
   }
@@ -66,23 +67,35 @@ fn keys(puzzle: Puzzle, edit screen: Screen) {
   if ui.is_pressed(:char('q'), help: "quit") { ui.quit() }
 }
 
-fn map_area(realm: Kingdom, edit play: Game, edit easel: Easel) {
+fn Screen.move(edit self, realm: Kingdom, direction: Direction) {
+  @game.move(realm, direction)
+  @focus = @game.cursor.parish
+}
+
+fn map_area(realm: Kingdom, edit screen: Screen) {
   ui.with_size((columns, lines) => {
-    viewport = Viewport.of(realm, play.cursor.parish, columns, lines)
-    ui.on_event(event => handle_mouse(event, realm, viewport, edit play))
+    viewport = Viewport.of(realm, screen.focus, columns, lines)
+    ui.on_event(event => handle_mouse(event, realm, viewport, edit screen))
     ui.canvas((edit frame) => {
-      easel.draw(edit frame, viewport, realm, play.sketch.plan, play.cursor.parish)
+      screen.easel.draw(
+        edit frame,
+        viewport,
+        realm,
+        screen.game.sketch.plan,
+        screen.game.cursor.parish,
+      )
     })
   })
 }
 
-fn handle_mouse(event: Event, realm: Kingdom, viewport: Viewport, edit play: Game) -> Bool {
+fn handle_mouse(event: Event, realm: Kingdom, viewport: Viewport, edit screen: Screen) -> Bool {
   :mouse(mouse) = event else return false
   (:press(button) | :drag(button)) = mouse.act else return false
   if viewport.parish_at(realm, mouse.column, mouse.row) is some(parish) {
-    play.point_at(realm, parish)
-    if button is :left { play.paint() }
-    if button is :right { play.erase() }
+    screen.game.point_at(realm, parish)
+    if button is :left { screen.game.paint() }
+    if button is :right { screen.game.erase() }
+    if button is :middle { screen.focus = parish }
   }
 
   true

@@ -77,6 +77,7 @@ test "the mouse picks a district, paints by dragging, and erases" {
 fn mouse(button: Int, column: Int, line: Int) -> Text { "\x1b[<{button};{column + 1};{line + 1}M" }
 
 const left_press = 0
+const middle_press = 1
 const left_drag = 32
 
 test "a click that slips by a column paints one parish, in a kingdom that's taller than the screen" {
@@ -138,6 +139,18 @@ test "the arrows bring the cursor into sight, and the mouse paints just what was
     expected[parish] = 0
     expect screen.game.sketch.plan == expected
   }
+}
+
+test "the middle button scrolls to a parish, and paints nothing" {
+  realm = archipelago()
+  puzzle = puzzles.puzzle_for(realm) else panic("it has a map")
+  var screen = Screen { game: Game.new(puzzle, 1), page: none }, session = ui.Session.new((80, 24))
+  before = render(edit session, puzzle, edit screen).text()
+  (_, column, line) = parishes_in_sight(realm, before).last() else panic("some are in sight")
+  session.send_keys(mouse(middle_press, column, line))
+  expect not before.contains("7:6")
+    and render(edit session, puzzle, edit screen).text().contains("7:6")
+  expect screen.game.sketch.past.is_empty()
 }
 
 test "any play on any screen can be undone to a blank map" (
