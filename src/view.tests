@@ -42,6 +42,26 @@ test "each district says what it lacks" {
   expect after("\r {down}{down} ").1.contains("split")
 }
 
+// Returns the words on the two lower lines of the districts' cards, on a screen of 80 by 24.
+fn cards(puzzle: Puzzle, plan: rules.Plan) -> (List<Text>, List<Text>) {
+  var screen = Screen { game: Game.new(puzzle, 1), page: none }, session = ui.Session.new((80, 24))
+  for parish, place in plan {
+    screen.game.pen = place else continue
+    screen.game.point_at(puzzle.maps.kingdom, parish)
+    screen.game.paint()
+  }
+
+  text = render(edit session, puzzle, edit screen).text()
+  lines = text.lines()
+  (lines[18].words().map(word => copy word), lines[19].words().map(word => copy word))
+}
+
+test "nine districts' cards have room for their voters" {
+  realm = Kingdom.parse("districts 9\npeople 200 to 255\n{"|100:101".repeat(9)}|")
+  puzzle = puzzles.puzzle_for(realm) else panic("it has a map")
+  expect cards(puzzle, plan_of("123456789")).0 == List.filled(9, "100:101")
+}
+
 test "a parish is erased, the map is cleared, and both are undone" {
   expect after("\r{shift_right}x").0 == plan_of("1.....")
   expect after("\r{shift_right}xc").0 == plan_of("......")
