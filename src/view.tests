@@ -1,4 +1,5 @@
 // A Session runs the view with no terminal.
+import random
 import extra/tui { Frame }
 import ./model { plan_of }
 import ./puzzles { hamlet_puzzle }
@@ -60,6 +61,30 @@ test "nine districts' cards have room for their voters" {
   realm = Kingdom.parse("districts 9\npeople 200 to 255\n{"|100:101".repeat(9)}|")
   puzzle = puzzles.puzzle_for(realm) else panic("it has a map")
   expect cards(puzzle, plan_of("123456789")).0 == List.filled(9, "100:101")
+}
+
+const standings = [
+  "empty", "split", "over", "too", "big", "needs", "add", "ROSE", "Thistle", "tied",
+]
+
+test "each card can be read in full, whatever the law and the map" (seed: u32) {
+  var rng = random.new(seed)
+  (districts, people) = (rng.between(6, 9), [3, 15, 99, 255][rng.below(4)])
+  row = List.filled_by(districts, _ => rng.between(0, people)).map(n => "|{n}:{people - n}")
+  realm = Kingdom.parse("districts {districts}\npeople {people} to {people}\n{row.join("")}|0:0|")
+  pens = rng.between(1, districts)
+  plan = realm.parishes.map(_ => rules.District.of(rng.below(pens)))
+  (figures, words) = cards(puzzles.puzzle_for(realm) else panic("it has a map"), plan)
+
+  expect figures.size == districts
+  for district, votes in rules.votes(realm, plan) {
+    (roses, thistles, all) = (votes.roses, votes.thistles, votes.people())
+    expect figures[district] == "{roses}●+{thistles}○={all}"
+      or figures[district] == "{roses}:{thistles}"
+      or (all > 255 and figures[district] == "{all}")
+  }
+
+  for word in words { expect standings.has(word) or word.to_int() is not none }
 }
 
 test "a parish is erased, the map is cleared, and both are undone" {
