@@ -32,6 +32,7 @@
   Each step is charged for its worst case, so a kingdom that would just have fitted may be refused.
 - `count` reports the least budget that it could run in. With more to spare, it works on more at once.
   `play` and `odds` may need more or less than that, as only `count` reduces the diagram fully.
+- A district's card that has no room for `7●+6○=13` says `7:6`, or failing that, just the people.
 - A map that's larger than the screen is scrolled by the arrows or the middle button. It stays still
   while the mouse paints or erases.
 - A game isn't saved. Quitting prints the verdict.

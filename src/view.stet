@@ -113,25 +113,40 @@ fn district_cards(realm: Kingdom, edit play: Game) {
           style: picture.district_style(district),
           () => ui.label(name, align: :center, width: :fill),
         )
-        ui.label("{votes.roses}●+{votes.thistles}○={votes.people()}", align: :center)
-        (text, style) = standing(realm.law, votes, flaws[district])
-        ui.label(text, style: style, align: :center)
+        card_line(figures(votes), Style {})
+        (wordings, style) = standing(realm.law, votes, flaws[district])
+        card_line(wordings, style)
         if ui.is_clicked() { play.pen = district }
       })
     }
   })
 }
 
+// Shows the first wording that leaves a gap before the next card, or else the last.
+fn card_line(wordings: [Text], style: Style) {
+  ui.with_size(height: :fixed(1), (columns, _) => {
+    text =
+      wordings.first_where(text => text.char_count() < columns) else wordings[wordings.size - 1]
+    ui.label(text, style: style, align: :center)
+  })
+}
+
+fn figures(votes: Votes) -> List<Text> {
+  (roses, thistles, people) = (votes.roses, votes.thistles, votes.people())
+  ["{roses}●+{thistles}○={people}", "{roses}:{thistles}", "{people}"]
+}
+
 // Says what a district lacks, or else who wins it.
-fn standing(law: Law, votes: Votes, flaw: Flaw?) -> (Text, Style) {
+fn standing(law: Law, votes: Votes, flaw: Flaw?) -> (List<Text>, Style) {
   warning = Style { color: :yellow }
+  (excess, lack) = (votes.people() - law.most, law.fewest - votes.people())
   match flaw {
-    some(:empty) => ("empty", Style { dim: true })
-    some(:in_pieces) => ("split", warning)
-    some(:too_large) => ("{votes.people() - law.most} over", warning)
-    some(:too_small) => ("needs {law.fewest - votes.people()}", warning)
-    none if votes.elect_rose() => ("ROSE", Style { color: picture.rose_color, bold: true })
-    none => (if votes.roses == votes.thistles { "tied" } else { "Thistle" }, Style {})
+    some(:empty) => (["empty"], Style { dim: true })
+    some(:in_pieces) => (["split"], warning)
+    some(:too_large) => (["{excess} over", "too big"], warning)
+    some(:too_small) => (["needs {lack}", "add {lack}"], warning)
+    none if votes.elect_rose() => (["ROSE"], Style { color: picture.rose_color, bold: true })
+    none => ([if votes.roses == votes.thistles { "tied" } else { "Thistle" }], Style {})
   }
 }
 
