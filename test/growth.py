@@ -1,14 +1,54 @@
 #!/usr/bin/env python3
-"""Checks that the built program, $PROGRAM, counts a long, narrow kingdom in good time."""
+"""Checks that the time that the built program, $PROGRAM, takes grows only as a kingdom does.
+
+Each kingdom is long and narrow, in a different way. It's compared with a plain row of as many
+parishes, by processor time, so that a slow or busy machine makes no difference.
+"""
 import os
 import subprocess
 
 N = 40_000
+SLACK = 12
+
 ROW = "|0:0" * N + "|\n"
 LONG_PARISH = "|0:0".ljust(4 * N) + "|\n"
+TEETH = "|0:0|~~~" * (N // 2) + "|\n"
+BRICKS = ("|0:0".ljust(4 * 400)) * (N // 400) + "|\n"
 
-with open("kingdom", "w") as file:
-    file.write(f"districts 2\npeople 0 to 0\n{LONG_PARISH}{ROW}")
-command = [os.environ["PROGRAM"], "--kingdom", "kingdom", "count"]
-printed = subprocess.run(command, capture_output=True, text=True, timeout=30).stdout
-assert f"Legal maps  {N * (N + 1) // 2:,}\n" in printed, printed
+# Nobody lives there, so any two connected districts are legal. Each has its number of maps.
+KINGDOMS = {
+    "row": (ROW, N - 1),
+    "column": ("|0:0|\n" * N, N - 1),
+    "ladder": ("|0:0|0:0|\n" * (N // 2), N // 2 * (N - 1)),
+    "comb": (TEETH + ROW, N + N // 2 - 1),
+    "long parish above": (LONG_PARISH + ROW, N * (N + 1) // 2),
+    "long parish below": (ROW + LONG_PARISH, N * (N + 1) // 2),
+    "long parish with teeth": (TEETH + LONG_PARISH + TEETH, N),
+    "long bricks": (BRICKS + ROW, None),
+    "islands": (TEETH + "|~|\n" + TEETH, 0),
+}
+
+
+def seconds(rows, maps):
+    with open("kingdom", "w") as file:
+        file.write(f"districts 2\npeople 0 to 0\n{rows}")
+    before = os.times()
+    for command in ["show", "count"] + ["odds"] * (maps != 0):
+        printed = subprocess.run(
+            [os.environ["PROGRAM"], "--kingdom", "kingdom", "--samples", "100", command],
+            capture_output=True,
+            check=True,
+            text=True,
+            timeout=60,
+            env={**os.environ, "STET_CORES": "1"},
+        ).stdout
+        assert command != "count" or maps is None or f"Legal maps  {maps:,}\n" in printed, printed
+    after = os.times()
+    return sum(after[2:4]) - sum(before[2:4])
+
+
+usual = seconds(*KINGDOMS["row"])
+for name, kingdom in KINGDOMS.items():
+    taken = seconds(*kingdom)
+    print(f"{name:24}{taken:6.2f} s")
+    assert taken <= SLACK * usual, f"{name} took {taken:.1f} s, and a row {usual:.1f} s"
