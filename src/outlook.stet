@@ -363,6 +363,9 @@ fn Land.frontier_gains(
 // the neighbors of those that it has taken.
 type Scout { depth: Int, within_reach: List<Int> = [], found: Gains = 0, tries_left: Int = 64 }
 
+// A scout gives up at a parish with more neighbors than this, so its work doesn't grow with theirs.
+const max_neighbors = 32
+
 fn Land.gains(self, parish: Int, depth: Int) -> Gains {
   claim every growth: Growth {
     if @is_untried(growth, depth, [], 0, parish) { may_gain(result, @gain(growth)) }
@@ -381,6 +384,11 @@ fn Scout.take(edit self, land: Land, parish: Int, people: Size, next: Size) {
     if land.is_untried(growth, @depth, @within_reach, next, parish) {
       @has_found(land, people, growth)
     }
+  }
+
+  if land.neighbors[parish].size > max_neighbors {
+    @tries_left = min(@tries_left, -1)
+    return
   }
 
   @tries_left -= 1
