@@ -58,3 +58,6 @@ for kingdom in [
     assert run(kingdom, least, "count") is not None
     assert run(kingdom, least - 1, "count") is None
     assert run(kingdom, least, "odds") is not None
+
+# It's refused in any case, but reading it mustn't take the memory first.
+assert run(grid(1, 2_000_000, 2, "0 to 0", "0:0"), 1, "count") is None
