@@ -61,3 +61,19 @@ for kingdom in [
 
 # It's refused in any case, but reading it mustn't take the memory first.
 assert run(grid(1, 2_000_000, 2, "0 to 0", "0:0"), 1, "count") is None
+
+# Whatever a file is made of, and however long it is, it's either read within the budget or refused.
+for name, piece in {
+    "parishes": "|0:0" * 1000 + "|\n",
+    "bricks": "|0:0" * 1000 + "|\n  " + "|0:0" * 1000 + "|\n",
+    "rows": "|0:0|\n",
+    "water": "||\n",
+    "padding": "|0:0".ljust(4000) + "|\n",
+    "blanks": "\n",
+}.items():
+    for megabytes in [1, 2, 3, 4, 6, 24]:
+        with open(name, "w") as file:
+            file.write("districts 2\npeople 0 to 0\n|0:0|\n")
+            file.write(piece * (megabytes * 1_000_000 // len(piece)))
+        shown = run(["--kingdom", name], 256, "show")
+        assert megabytes > 1 or shown is not None
