@@ -28,8 +28,9 @@
   new ones each time.
 - A title is never higher than the sample can justify, so a small `--samples` caps it.
 - A kingdom with no legal maps can be shown and counted. `play` and `odds` refuse it.
-- The memory budget covers the diagram and building it, but not the kingdom as it's read from a file.
-  Each step is charged for its worst case, so a kingdom that would just have fitted may be refused.
+- The memory budget covers reading a kingdom's file, building the diagram and keeping it. Each step is
+  charged for its worst case, so a kingdom that would just have fitted may be refused. A file costs 80
+  times its size, comments included, so the usual budget reads up to 13 MB.
 - `count` reports the least budget that it could run in. With more to spare, it works on more at once.
   `play` and `odds` may need more or less than that, as only `count` reduces the diagram fully.
 - A district's card that has no room for `7●+6○=13` says `7:6`, or failing that, just the people.

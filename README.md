@@ -36,9 +36,9 @@ they share some wall.
     |2:0  |0:1|1:2|
       |1:1|~~~|0:2  |
 
-A kingdom is refused, with the reason and exit code 1, if its diagram outgrows the memory budget
-(`--memory MIB`, 1024 by default) or a counter: 8 parishes on the frontier, 255 people in a district,
-2^32 nodes or 2^63 maps. A bad file or option exits with 2.
+A kingdom is refused, with the reason and exit code 1, if its file or its diagram outgrows the memory
+budget (`--memory MIB`, 1024 by default) or a counter: 8 parishes on the frontier, 255 people in a
+district, 2^32 nodes or 2^63 maps. A bad file or option exits with 2.
 
 ## How it works
 A map is the set of borders that lie inside its districts, and all the legal ones are kept in a
@@ -127,6 +127,6 @@ A failure of any of these is a panic, and not a wrong answer.
 - Each refusal. Those for 2^32 nodes are tested on the functions that make them, since a real kingdom
   would take tens of gigabytes to reach one.
 - The charges cover the memory that's really used. On four cores, the process stays within 32 MiB of
-  its budget on six kingdoms of different shapes, whether or not it refuses them (test/memory.py).
+  its budget on kingdoms and files of many shapes, whether or not it refuses them (test/memory.py).
 - That an invented kingdom has billions of maps and fits the budget, for a few seeds.
 - Hints, finishing and the screen. Generated games are compared with a plain list of maps.

@@ -4,6 +4,7 @@ pub const mebibyte = 1 << 20
 
 pub type Refusal =
   | out_of_memory(Size)
+  | drawing_too_large(Size)
   | frontier_too_wide
   | districts_too_populous(Size)
   | too_many_nodes
@@ -13,6 +14,8 @@ pub Refusal is Shown {
   fn text(self) -> LogLine {
     match self {
       :out_of_memory(limit) => "its diagram outgrows the memory budget of {limit / mebibyte} MiB"
+      :drawing_too_large(limit) =>
+        "its drawing outgrows the memory budget of {limit / mebibyte} MiB"
       :frontier_too_wide => "it's too wide, as every sweep has over 8 parishes on its frontier"
       :districts_too_populous(most) =>
         "a district may have {most} people, and the counters stop at 255"

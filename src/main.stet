@@ -6,7 +6,7 @@ import screen_io { ScreenIo }
 import terminal
 import extra/term_ui as ui
 import ./atlas { Atlas }
-import ./budget { Budget, mebibyte }
+import ./budget { Budget, Refusal, mebibyte }
 import ./game { Game, Puzzle }
 import ./invent
 import ./kingdom { Kingdom }
@@ -21,7 +21,7 @@ type Mebibytes = Int where 1 <= it <= 1 << 36
 data Options {
   seed: u64?,                      // invent this kingdom, and not a new one
   kingdom: cli.File?,              // read the kingdom from this file
-  memory: Mebibytes = 1024,        // the diagram's memory budget
+  memory: Mebibytes = 1024,        // the budget for the kingdom and its diagram
   samples: SampleCount = 200_000,  // how many random maps to compare with
   command: Command?,
 }
@@ -52,9 +52,24 @@ const time_to_stop = 5s
 
 type NoLegalMaps {}
 
-fn load(file: Path?, seed: u64) -> Kingdom {
-  if file is some(path) { Kingdom.parse(io.read_text(path)) } else { invent.kingdom_for(seed) }
+// What the budget is charged for each byte of a file. Rows of the smallest bricks take the most,
+// which was measured at 64.
+const bytes_per_drawn_byte = 80
+
+fn load(file: Path?, seed: u64, edit memory: Budget) -> Kingdom {
+  path = file else return invent.kingdom_for(seed)
+  drawing = io.read_text(
+    path,
+    max_bytes: memory.limit / bytes_per_drawn_byte,
+  ) catch io.Error { reason: :too_large, .. } {
+    fail Refusal.drawing_too_large(memory.limit)
+  }
+
+  memory.spend(drawing.size * bytes_per_drawn_byte)
+  Kingdom.parse(drawing)
 }
+
+fn refuse(reason: Refusal) -> u8 { io.report(failed, "sly: this kingdom is refused: {reason}") }
 
 fn print_count(title: Str, realm: Kingdom, edit memory: Budget) {
   maps = reduce.diagram_of(realm, edit memory)
@@ -110,9 +125,15 @@ fn main() -> u8 {
   cores.use_huge_pages()
   options = cli.read<Options>("sly") catch e { return cli.report(e) }
   seed = options.seed else u64(Random.below(fresh_seeds))
-  realm = load(options.kingdom?.path(), seed) catch e { return io.report(bad_input, "sly: {e}") }
-  title = if options.kingdom is none { "Kingdom {seed}" } else { "Your kingdom" }
   var memory = Budget.new(options.memory * mebibyte)
+  realm = load(options.kingdom?.path(), seed, edit memory) catch e {
+    return match e {
+      Refusal(reason) => refuse(reason)
+      else => io.report(bad_input, "sly: {e}")
+    }
+  }
+
+  title = if options.kingdom is none { "Kingdom {seed}" } else { "Your kingdom" }
   {
     match options.command else Command.play {
       :play => return play(prepare(title, realm, edit memory, options.samples, seed), seed)
@@ -122,7 +143,7 @@ fn main() -> u8 {
     }
   } catch e {
     return match e {
-      budget.Refusal(reason) => io.report(failed, "sly: this kingdom is refused: {reason}")
+      Refusal(reason) => refuse(reason)
       NoLegalMaps(_) => io.report(failed, "sly: this kingdom has no legal maps")
     }
   }

@@ -11,6 +11,7 @@ fn with_files(scene: fn()) {
     ("loyal", model.grid(2, 2, 2).drawing()),
     ("bad", "\n|x|"),
     ("large", model.grid(7, 7, 7).drawing()),
+    ("long", model.grid(1, 4000, 2).drawing()),
     ("wide", model.grid(8, 8, 8).drawing()),
     ("crowded", "districts 2\npeople 1 to 300\n|200:0|0:200|"),
   ]
@@ -56,6 +57,8 @@ test "a kingdom that outgrows the budget or the counters is refused with a reaso
   with_files(() => {
     expect run_command("-k large -m 1 count")
       == refusal("its diagram outgrows the memory budget of 1 MiB")
+    expect run_command("-k long -m 1 show")
+      == refusal("its drawing outgrows the memory budget of 1 MiB")
     expect run_command("-k wide count")
       == refusal("it's too wide, as every sweep has over 8 parishes on its frontier")
     expect run_command("-k crowded count")

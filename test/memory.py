@@ -7,8 +7,8 @@ import os
 import re
 import subprocess
 
-# What the budget doesn't cover, in MiB: the program, the kingdom as it's read, and each core's
-# partly used huge pages. The cores are fixed so that this is the same on any machine.
+# What the budget doesn't cover, in MiB: the program, and each core's partly used huge pages. The
+# cores are fixed so that this is the same on any machine.
 ALLOWANCE = 32
 ENVIRONMENT = {**os.environ, "STET_CORES": "4"}
 
@@ -38,7 +38,10 @@ def grid(rows, columns, districts, people, voters="1:0"):
     name = f"{rows}x{columns}"
     with open(name, "w") as file:
         file.write(f"districts {districts}\npeople {people}\n")
-        file.write((f"|{voters}" * columns + "|\n") * rows)
+        for _ in range(rows):
+            # A child's peak starts at this script's own, so the script builds no long text.
+            file.writelines(f"|{voters}" for _ in range(columns))
+            file.write("|\n")
     return ["--kingdom", name]
 
 
@@ -74,6 +77,6 @@ for name, piece in {
     for megabytes in [1, 2, 3, 4, 6, 24]:
         with open(name, "w") as file:
             file.write("districts 2\npeople 0 to 0\n|0:0|\n")
-            file.write(piece * (megabytes * 1_000_000 // len(piece)))
+            file.writelines(piece for _ in range(megabytes * 1_000_000 // len(piece)))
         shown = run(["--kingdom", name], 256, "show")
         assert megabytes > 1 or shown is not None
