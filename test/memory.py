@@ -3,14 +3,26 @@
 
 Each kingdom spends its budget on something else: links, nodes, the reduced diagram or sheer length.
 """
+import fcntl
 import os
+import pty
 import re
+import struct
 import subprocess
+import termios
 
 # What the budget doesn't cover, in MiB: the program, and each core's partly used huge pages. The
 # cores are fixed so that this is the same on any machine.
 ALLOWANCE = 32
 ENVIRONMENT = {**os.environ, "STET_CORES": "4"}
+
+
+def check_peak(child, arguments, budget):
+    """Waits for the program to end."""
+    _, child.returncode, usage = os.wait4(child.pid, 0)
+    peak = usage.ru_maxrss // 1024
+    print(f"{' '.join(arguments):64}{peak:6} MiB")
+    assert peak <= budget + ALLOWANCE, f"{arguments} took {peak} MiB"
 
 
 def run(kingdom, budget, command):
@@ -24,14 +36,38 @@ def run(kingdom, budget, command):
         env=ENVIRONMENT,
     )
     printed = child.stdout.read()
-    _, child.returncode, usage = os.wait4(child.pid, 0)
-    peak = usage.ru_maxrss // 1024
-    print(f"{' '.join(arguments):64}{peak:6} MiB")
-    assert peak <= budget + ALLOWANCE, f"{arguments} took {peak} MiB"
+    check_peak(child, arguments, budget)
     if child.returncode == 0:
         return printed
     assert os.WEXITSTATUS(child.returncode) == 1 and f"budget of {budget} MiB" in printed, printed
     return None
+
+
+def play(kingdom, budget, keys):
+    """Presses these keys in a game, and then quits."""
+    arguments = [*kingdom, "--memory", str(budget), "--samples", "2000"]
+    terminal, tty = pty.openpty()
+    fcntl.ioctl(tty, termios.TIOCSWINSZ, struct.pack("4H", 24, 80, 0, 0))
+    child = subprocess.Popen(
+        [os.environ["PROGRAM"], *arguments],
+        stdin=tty,
+        stdout=tty,
+        env=ENVIRONMENT,
+        start_new_session=True,
+    )
+    os.close(tty)
+    shown = b""
+    while b"Mapmaker!" not in shown:
+        shown += os.read(terminal, 1 << 16)
+    os.write(terminal, f"\r{keys}q".encode())
+    try:
+        while os.read(terminal, 1 << 16):
+            pass
+    except OSError:  # This is how Linux says that the program has closed the terminal.
+        pass
+    os.close(terminal)
+    check_peak(child, [*arguments, "play"], budget)
+    assert child.returncode == 0, arguments
 
 
 def grid(rows, columns, districts, people, voters="1:0"):
@@ -61,6 +97,8 @@ for kingdom in [
     assert run(kingdom, least, "count") is not None
     assert run(kingdom, least - 1, "count") is None
     assert run(kingdom, least, "odds") is not None
+
+play(grid(1, 100_000, 2, "0 to 0", "0:0"), 140, "f")
 
 # It's refused in any case, but reading it mustn't take the memory first.
 assert run(grid(1, 2_000_000, 2, "0 to 0", "0:0"), 1, "count") is None
