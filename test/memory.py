@@ -16,6 +16,9 @@ import termios
 ALLOWANCE = 32
 ENVIRONMENT = {**os.environ, "STET_CORES": "4"}
 
+# Finishes a blank map, paints, moves, erases, opens both pages, takes a hint and finishes that.
+EVERY_KEY = "fu \x1b[C2\x1b[1;2Cxo\r?\rchf"
+
 
 def check_peak(child, arguments, budget):
     """Waits for the program to end."""
@@ -97,8 +100,7 @@ for kingdom in [
     assert run(kingdom, least, "count") is not None
     assert run(kingdom, least - 1, "count") is None
     assert run(kingdom, least, "odds") is not None
-
-play(grid(1, 100_000, 2, "0 to 0", "0:0"), 140, "f")
+    play(kingdom, least, EVERY_KEY)
 
 # It's refused in any case, but reading it mustn't take the memory first.
 assert run(grid(1, 2_000_000, 2, "0 to 0", "0:0"), 1, "count") is None
