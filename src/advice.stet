@@ -39,12 +39,14 @@ const finishing_tries = 200
 // repaints the fewest.
 pub fn finish(maps: Atlas, plan: Plan, edit rng: Rng) -> Plan? {
   fitting = maps.fitting(plan)
-  var candidates = List<Plan>()
+  var best: Plan? = none
   for _ in 0..finishing_tries {
-    candidates.push(renumbered(maps.kingdom, try maps.random_among(fitting, edit rng), plan))
+    candidate = renumbered(maps.kingdom, try maps.random_among(fitting, edit rng), plan)
+    if best is some(kept) and repainted(plan, kept) <= repainted(plan, candidate) { continue }
+    best = candidate
   }
 
-  candidates.min_by(candidate => repainted(plan, candidate))
+  best
 }
 
 fn repainted(before: Plan, after: Plan) -> Int {
