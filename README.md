@@ -68,12 +68,15 @@ eighth of a second at most, within 100 MB. `PROGRAM=tmp/sly test/load.py 5` time
 Each proof is about the calls that return. None says that the program can't panic or hang.
 
 **The judge**
-- Your map is scored just when it's legal: no parish is left out, and each district is connected and
-  has a legal number of people. The Rose gets the districts where it has more voters than the Thistle.
-  Working out which parishes border each other is only tested.
-- The count of random maps that match yours never goes up when you win more seats.
-- Painting changes one parish. Each change saves the map before it, even a hint or finishing, and undo
-  brings that map back.
+- Your map is scored just when it's legal: each parish is in one of the law's districts, and each of
+  those is connected and has a legal number of people. The Rose gets the districts where it has more
+  voters than the Thistle. Working out which parishes border each other is only tested.
+- The random maps that match yours are those that the survey tallied with as many seats or more. Your
+  title is the highest that their share and the sample's size allow, and never falls when you win more
+  seats. Putting the odds and the verdict into words is only tested.
+- Painting or erasing changes the parish at the cursor, and no other. Each change saves the map before
+  it, even a hint or finishing, and undo brings that map back. What each key and click does is only
+  tested.
 
 **The diagram, once the search has found it.** These are about its paths. That the paths are the legal
 maps, each once, is only tested.

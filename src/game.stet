@@ -63,14 +63,33 @@ pub fn Game.move(edit self, realm: Kingdom, direction: Direction) {
 
 pub fn Game.point_at(edit self, realm: Kingdom, parish: Int) { @cursor = Cursor.on(realm, parish) }
 
-pub fn Game.paint(edit self) { @sketch.paint(@cursor.parish, @pen) }
+// The parish at the cursor is now in this district, and no other has changed.
+spec fn Game.has_stroke(self, before: Game, district: District?) -> Bool {
+  @sketch.plan.size == before.sketch.plan.size and every parish, place in @sketch.plan {
+    place == if parish == before.cursor.parish { district } else { before.sketch.plan[parish] }
+  }
+}
 
-pub fn Game.erase(edit self) { @sketch.paint(@cursor.parish, none) }
+pub fn Game.paint(edit self) {
+  claim @has_stroke(old self, old @pen)
+
+  @sketch.paint(@cursor.parish, @pen)
+}
+
+pub fn Game.erase(edit self) {
+  claim @has_stroke(old self, none)
+
+  @sketch.paint(@cursor.parish, none)
+}
 
 pub fn Game.clear(edit self) { @sketch.redraw(Sketch.blank(@sketch.plan.size).plan) }
 
 pub fn Game.undo(edit self) {
-  claim if old @sketch.past.size > 0 { old @sketch.past == @sketch.past + [@sketch.plan] }
+  claim if old @sketch.past.size > 0 {
+    old @sketch.past == @sketch.past + [@sketch.plan]
+  } else {
+    @sketch == old @sketch
+  }
 
   _ = @sketch.undo()
 }

@@ -153,8 +153,13 @@ pub fn is_legal(kingdom: Kingdom, plan: [District?]) -> Bool {
     == (not plan.has(none)
       and every d in 0..kingdom.law.districts { is_legal_district(kingdom, plan, d) })
 
-  // No legal map leaves a parish out, or has a district with too few people or too many.
-  claim if result { not plan.has(none) }
+  // No legal map leaves a parish out, or has an extra district, or one with too few people or too
+  // many.
+  claim if result { plan.size == kingdom.parishes.size }
+  claim if result {
+    every place in plan { place is some(d) and d < kingdom.law.districts }
+  }
+
   claim if result {
     every d in 0..kingdom.law.districts {
       kingdom.law.fewest

@@ -81,6 +81,10 @@ pub fn Survey.best(self) -> Size {
 pub data Slyness { matched: Int, samples: Int }
 
 pub fn Survey.slyness(self, seats: Size) -> Slyness {
+  // A random map that wins just as many seats is a match.
+  claim result.samples == @tally.sum()
+  claim result.matched == @tally.sum() - @tally.first_items(seats).sum()
+
   Slyness { matched: @at_least(seats), samples: @samples() }
 }
 
@@ -88,6 +92,10 @@ pub proof fn more_seats_are_no_less_sly(survey: Survey, fewer: Size, more: Size)
   require fewer <= more
   claim survey.slyness(more).matched <= survey.slyness(fewer).matched
   claim survey.slyness(more).samples == survey.slyness(fewer).samples
+  claim if survey.slyness(more).rank() returns higher
+      and survey.slyness(fewer).rank() returns lower {
+    higher.rarity >= lower.rarity
+  }
 }
 
 // A rank is earned by a map that's matched by no more than one random map in `rarity`.
@@ -99,11 +107,21 @@ table Rank   | rarity: Int | title: Str {
   salamander | 5000        | "Royal Salamander"
 }
 
-pub fn Slyness.title(self) -> Str {
+fn Slyness.rank(self) -> Rank {
+  // No title says that a map is rarer than it was found to be, or than the sample could show.
+  claim @matched * result.rarity <= @samples and result.rarity <= @samples
+  claim every higher in Rank.all {
+    higher.rarity <= result.rarity
+      or @samples < higher.rarity
+      or @samples < @matched * higher.rarity
+  }
+
   // A map that was never matched is only known to be about as rare as one that was matched once.
-  earned = Rank.all.last_where(rank => max(@matched, 1) * rank.rarity <= @samples)
-  (earned else Rank.clerk).title
+  Rank.all.last_where(rank => max(@matched, 1) * rank.rarity <= @samples)
+    else panic("a sample has at least one map, and no more matches than maps")
 }
+
+pub fn Slyness.title(self) -> Str { @rank().title }
 
 // Words the estimate, with no more digits than a sample can bear.
 pub fn Slyness.odds(self) -> Text {
