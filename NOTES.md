@@ -3,6 +3,8 @@
 ## Open questions
 - SPEC.md doesn't say who takes a tied district. Here nobody does, so a seat needs a strict majority.
 - "Roughly equal" is a range of populations that each kingdom states, such as 11 to 15 people.
+- Should undo have a limit? It has none, and the budget doesn't cover it. Each change saves the whole
+  map, which is under 1 KB for an invented kingdom, but nearly 1 MB for one of 100,000 parishes.
 
 ## Rules that must always hold
 1. Every legal map is counted exactly once, and no illegal map is counted at all.

@@ -126,11 +126,13 @@ A failure of any of these is a panic, and not a wrong answer.
   - Larger counts are compared with the published ones for square grids up to 7 by 7. Three full-size
     kingdoms keep their counts when they're mirrored, and with 2 or 15 times as many people.
 - Kingdoms 1 to 20 have the counts and samples that they had before the program was tuned.
-- Random maps come up evenly, and the estimate is close to enumeration's.
+- Maps that are picked one at a time come up evenly. The survey draws its own, and its estimate is
+  close to enumeration's. The odds that it tells are the nearest that their digits can say.
 - Each refusal. Those for 2^32 nodes are tested on the functions that make them, since a real kingdom
   would take tens of gigabytes to reach one.
 - The charges cover the memory that's really used. On four cores, the process stays within 32 MiB of
   its budget on kingdoms and files of many shapes, whether or not it refuses them, and
   in a short game (test/memory.py).
+- Time grows only as a kingdom does, on nine long, narrow shapes (test/growth.py).
 - That an invented kingdom has billions of maps and fits the budget, for a few seeds.
 - Hints, finishing and the screen. Generated games are compared with a plain list of maps.
