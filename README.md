@@ -131,8 +131,8 @@ A failure of any of these is a panic, and not a wrong answer.
 - Each refusal. Those for 2^32 nodes are tested on the functions that make them, since a real kingdom
   would take tens of gigabytes to reach one.
 - The charges cover the memory that's really used. On four cores, the process stays within 32 MiB of
-  its budget on kingdoms and files of many shapes, whether or not it refuses them, and
-  in a short game (test/memory.py).
+  its budget on kingdoms and files of many shapes, whether or not it refuses them, and in a short game
+  (test/memory.py).
 - Time grows only as a kingdom does, on nine long, narrow shapes (test/growth.py).
 - That an invented kingdom has billions of maps and fits the budget, for a few seeds.
 - Hints, finishing and the screen. Generated games are compared with a plain list of maps.

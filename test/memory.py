@@ -114,9 +114,10 @@ for name, piece in {
     "padding": "|0:0".ljust(4000) + "|\n",
     "blanks": "\n",
 }.items():
+    block = piece * (8192 // len(piece))
     for megabytes in [1, 2, 3, 4, 6, 24]:
         with open(name, "w") as file:
             file.write("districts 2\npeople 0 to 0\n|0:0|\n")
-            file.writelines(piece for _ in range(megabytes * 1_000_000 // len(piece)))
+            file.writelines(block for _ in range(megabytes * 1_000_000 // len(block)))
         shown = run(["--kingdom", name], 256, "show")
         assert megabytes > 1 or shown is not None
