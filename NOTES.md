@@ -1,10 +1,11 @@
 # Notes
 
 ## Open questions
-- SPEC.md doesn't say who takes a tied district. Here nobody does, so a seat needs a strict majority.
-- "Roughly equal" is a range of populations that each kingdom states, such as 11 to 15 people.
-- Should undo have a limit? It has none, and the budget doesn't cover it. Each change saves the whole
-  map, which is under 1 KB for an invented kingdom, but nearly 1 MB for one of 100,000 parishes.
+- Where the best is too hard to find, the ticket asks for the old hints, which can break rule 9. They
+  are given all the same. Should the spymaster decline to hint there?
+- Is paint "work" under rule 9, if one number is on parishes that the hint's map puts in different
+  districts? A hint draws just one district, so it sometimes has to erase some of that paint. It does
+  so only if every hint from that map would, and then erases the least.
 
 ## Rules that must always hold
 1. Every legal map is counted exactly once, and no illegal map is counted at all.
@@ -15,8 +16,14 @@
 5. My map is scored if it's legal, and only then. Winning more seats never makes it less sly.
 6. An invented kingdom has forty to fifty parishes and billions of maps, and is ready in seconds.
 7. I can take back any change to my map, even a hint.
+8. When I'm told the most seats, for the kingdom or for my borders, a legal map there wins that many,
+   and none wins more.
+9. A hint never spoils work that could still have become a best map.
 
 ## Other rules
+- A tied district goes to nobody, so a seat needs a strict majority.
+- "Roughly equal" is a range of populations that each kingdom states, such as 11 to 15 people.
+- Undo has no limit, and is outside the memory budget.
 - Two maps that differ only in how their districts are numbered are the same map.
 - Parishes that meet only at a corner don't border each other. An island is never in the same
   district as the mainland.
@@ -24,8 +31,13 @@
 - A border counts as drawn if both of its parishes are painted, or if it's the edge of a district
   that's already legal.
 - Finishing a map keeps its drawn borders, but may renumber painted parishes that don't touch.
-- A hint may take parishes from the player's other districts, and costs nothing. It comes from the
-  best map in the sample, which may not be the best that there is.
+- A hint may take parishes from the player's other districts, and costs nothing. Hints stay with one
+  best map for as long as it keeps the drawn borders.
+- If a best map keeps the drawn borders before a hint, one does after it. So a hint erases what's left
+  of a split district, if that would become a legal district that its map doesn't have.
+- Where the kingdom's best isn't known, hints come from the best map in the sample, and `b` never
+  tells. Where just one `h` is too hard, it comes from the last best map, whatever the borders.
+- The answer to `b` doesn't come back when a change is undone.
 - The seed fixes the random maps as well as the kingdom. Without `--seed`, a kingdom from a file gets
   new ones each time.
 - A title is never higher than the sample can justify, so a small `--samples` caps it.
@@ -33,6 +45,8 @@
 - The memory budget covers reading a kingdom's file, building the diagram and keeping it. Each step is
   charged for its worst case, so a kingdom that would just have fitted may be refused. A file costs 80
   times its size, comments included, so the usual budget reads up to 13 MB.
+- The search for a best map gets what the diagram leaves of the budget. Its other limit is on steps and
+  not on time, so a kingdom gets the same answers on any machine.
 - `count` reports the least budget that it could run in. With more to spare, it works on more at once.
   `play` and `odds` may need more or less than that, as only `count` reduces the diagram fully.
 - A district's card that has no room for `7●+6○=13` says `7:6`, or failing that, just the people.
