@@ -37,6 +37,16 @@ pub fn Atlas.refit(self, edit fitting: Selection, plan: Plan) {
   fitting.revise(@diagram, @drawn_on(plan))
 }
 
+// Returns whether a whole map keeps the borders drawn on an unfinished one.
+pub fn Atlas.keeps_borders(self, plan: Plan, whole: Plan) -> Bool {
+  for depth, decision in @drawn_on(plan) {
+    (a, b) = @diagram.levels[depth].step.border
+    if decision is not none and (decision == :join) != (whole[a] == whole[b]) { return false }
+  }
+
+  true
+}
+
 // Returns how each level's border is drawn, if it is.
 fn Atlas.drawn_on(self, plan: Plan) -> List<Decision?> {
   flaws = rules.flaws(@kingdom, plan)

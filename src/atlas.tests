@@ -93,6 +93,7 @@ test "the maps that fit an unfinished one are those that keep its borders" (seed
   fitting = atlas.fitting(sketch)
   expected = model.legal_plans(realm).filter(plan => model.keeps_borders(realm, sketch, plan))
   expect fitting.total == expected.size
+  expect model.legal_plans(realm).filter(plan => atlas.keeps_borders(sketch, plan)) == expected
   expect Set.of(List.filled_by(fitting.total, rank => atlas.map_among(fitting, rank)))
     == Set.of(expected)
 }

@@ -9,6 +9,8 @@ pub type Refusal =
   | districts_too_populous(Size)
   | too_many_nodes
   | too_many_maps
+  | best_too_large(Size)
+  | best_too_slow
 
 pub Refusal is Shown {
   fn text(self) -> LogLine {
@@ -21,6 +23,9 @@ pub Refusal is Shown {
         "a district may have {most} people, and the counters stop at 255"
       :too_many_nodes => "its diagram has more nodes than 32 bits can number"
       :too_many_maps => "it has over 9 quintillion maps, which is more than the counters hold"
+      :best_too_large(limit) =>
+        "the search for its best map outgrows the memory budget of {limit / mebibyte} MiB"
+      :best_too_slow => "the search for its best map would take too long"
     }
   }
 }

@@ -266,7 +266,7 @@ inline fn Squad.move_on(edit self) -> u64 {
 }
 
 // A parish with no borders is a district in every map.
-fn island_seats(maps: Atlas) -> u8 {
+pub fn island_seats(maps: Atlas) -> u8 {
   spec steps = maps.diagram.steps()
   spec margins = margins_of(maps.kingdom)
   claim result == islands_won(steps, margins, margins.size)
@@ -286,7 +286,7 @@ fn island_seats(maps: Atlas) -> u8 {
 
 // A step's slots, with all those that are in use during it, and the Rose's and the Thistle's voters
 // at each end of its border. A kingdom that has any maps has no more in a parish than fit a byte.
-data Turn {
+pub data Turn {
   slots: [Slot; 2],
   entering: Slots,
   leaving: Slots,
@@ -294,7 +294,7 @@ data Turn {
   voters: [(u8, u8); 2],
 }
 
-fn turns_of(maps: Atlas) -> List<Turn> {
+pub fn turns_of(maps: Atlas) -> List<Turn> {
   spec steps = maps.diagram.steps()
   spec margins = margins_of(maps.kingdom)
   claim result.size == steps.size and every d, turn in result { turn.is_for(steps, d, margins) }

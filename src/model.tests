@@ -128,6 +128,11 @@ pub fn legal_plans(realm: Kingdom) -> List<Plan> {
   all_plans(realm).filter(plan => is_legal(realm, plan))
 }
 
+// Returns the most seats that any of these maps wins while keeping a sketch's borders.
+pub fn most_seats(realm: Kingdom, plans: [Plan], sketch: Plan) -> Int? {
+  plans.filter(plan => keeps_borders(realm, sketch, plan)).map(plan => seats(realm, plan)).max()
+}
+
 test "enumeration finds the ten ways to cut a 3 by 3 grid into thirds" {
   expect legal_plans(grid(3, 3, 3)).size == 10
 }
