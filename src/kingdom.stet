@@ -161,15 +161,22 @@ fn read_voters(cell: Str) -> (u32, u32)? {
 
 // Returns the drawing that `parse` reads.
 pub fn Kingdom.drawing(self) -> Text {
+  rows = @rows_with(number => "{@parishes[number].roses}:{@parishes[number].thistles}")
+  "districts {@law.districts}\npeople {@law.fewest} to {@law.most}\n{rows}"
+}
+
+// Draws the rows, with a label in each parish. `label` is given the parish's number.
+pub fn Kingdom.rows_with(self, label: fn(Int) -> Text) -> Text {
   var lines = List.filled(@rows(), Text())
-  for parish in @parishes.sorted_by(parish => parish.left) {
+  for number in List.filled_by(@parishes.size, i => i).sorted_by(i => @parishes[i].left) {
+    parish = @parishes[number]
     edit line = lines[parish.row]
     if line.is_empty() { line = " ".repeat(parish.left) + "|" }
     if line.size <= parish.left { line += "~".repeat(parish.left - line.size) + "|" }
-    line += "{parish.roses}:{parish.thistles}".pad_end(parish.right - parish.left - 1) + "|"
+    line += label(number).pad_end(parish.right - parish.left - 1) + "|"
   }
 
-  var text = "districts {@law.districts}\npeople {@law.fewest} to {@law.most}\n"
+  var text = ""
   for line in lines {
     text += if line.is_empty() { "|~|\n" } else { line + "\n" }
   }

@@ -7,11 +7,13 @@ import terminal
 import extra/term_ui as ui
 import ./atlas { Atlas }
 import ./budget { Budget, Refusal, mebibyte }
+import ./contest { Allowance }
 import ./game { Game, Puzzle }
 import ./invent
 import ./kingdom { Kingdom }
 import ./reduce
 import ./register
+import ./rules
 import ./survey { SampleCount, Survey }
 import ./view { Screen }
 
@@ -31,6 +33,7 @@ type Command =
   | show   // print the kingdom's drawing
   | count  // count the legal maps
   | odds   // estimate how often a random map wins each number of seats
+  | best   // print a map that wins the Rose the most seats
 
 Options is cli.Cli {
   seed as "-s --seed N",
@@ -101,6 +104,26 @@ fn print_odds(puzzle: Puzzle) {
   for line in puzzle.survey.chart() { Console.print(line) }
 }
 
+fn print_best(title: Str, realm: Kingdom, edit memory: Budget) {
+  maps = Atlas.of(realm, edit memory)
+  best = contest.best_of_all(maps, Allowance { memory }) else fail NoLegalMaps {}
+  numbers = best.plan.map(place => (place else panic("a legal map leaves no parish out")) + 1)
+  Console.print("{title}\nMost seats  {best.seats} of {realm.law.districts}")
+  Console.print(realm.rows_with(parish => "{numbers[parish]}").trim_end())
+  for district, votes in rules.votes(realm, best.plan) {
+    (roses, thistles) = (votes.roses, votes.thistles)
+    winner = if votes.elect_rose() {
+      "Rose"
+    } else if roses == thistles {
+      "tied"
+    } else {
+      "Thistle"
+    }
+
+    Console.print("District {district + 1}  {roses}:{thistles}  {winner}")
+  }
+}
+
 // The diagram is far too large to copy for each key, as `ui.run` would if it were in the state.
 fn play(puzzle: Puzzle, seed: u64) -> u8 {
   var state = Screen { game: Game.new(puzzle, seed) }
@@ -140,6 +163,7 @@ fn main() -> u8 {
       :show => Console.print("# {title}\n{realm.drawing().trim_end()}")
       :count => print_count(title, realm, edit memory)
       :odds => print_odds(prepare(title, realm, edit memory, options.samples, seed))
+      :best => print_best(title, realm, edit memory)
     }
   } catch e {
     return match e {

@@ -8,6 +8,7 @@ fn with_files(scene: fn()) {
   files: List<(Text, Text)> = [
     ("square", square),
     ("uneven", model.grid(1, 3, 2).drawing()),
+    ("lawless", "districts 2\npeople 3 to 3\n|2:0|0:2|1:1|\n"),
     ("loyal", model.grid(2, 2, 2).drawing()),
     ("bad", "\n|x|"),
     ("large", model.grid(7, 7, 7).drawing()),
@@ -54,14 +55,15 @@ fn refusal(reason: Str) -> CommandResult {
 }
 
 test "a kingdom that outgrows the budget or the counters is refused with a reason" with scenarios {
+  command = each("count", "best")
   with_files(() => {
-    expect run_command("-k large -m 1 count")
+    expect run_command("-k large -m 1 {command}")
       == refusal("its diagram outgrows the memory budget of 1 MiB")
     expect run_command("-k long -m 1 show")
       == refusal("its drawing outgrows the memory budget of 1 MiB")
-    expect run_command("-k wide count")
+    expect run_command("-k wide {command}")
       == refusal("it's too wide, as every sweep has over 8 parishes on its frontier")
-    expect run_command("-k crowded count")
+    expect run_command("-k crowded {command}")
       == refusal("a district may have 300 people, and the counters stop at 255")
   })
 }
@@ -86,10 +88,115 @@ test "odds prints how many random maps won each number of seats" with scenarios 
   })
 }
 
-test "a kingdom with no legal maps can be counted, but has no odds" with scenarios {
+fn expect_best(drawing: Str, printed: Str, options: Str = "") {
+  scenarios.run(main, autostart: false, files: [("k", drawing)], () => {
+    expect run_command("-k k {options} best")
+      == CommandResult { stdout: "Your kingdom\n{printed}\n" }
+  })
+}
+
+test "best prints the most seats, a map that wins them and its districts" with scenarios {
+  drawing = """
+    districts 3
+    people 4 to 6
+    |0:1|1:2|1:0|
+    |1:0|1:0|1:2|
+    |1:0|2:1|0:2|
+    """
+  printed = """
+    Most seats  2 of 3
+    |1  |2  |2  |
+    |1  |2  |3  |
+    |1  |1  |3  |
+    District 1  4:2  Rose
+    District 2  3:2  Rose
+    District 3  1:4  Thistle
+    """
+  expect_best(drawing, printed)
+}
+
+test "best gives a tied district to nobody" with scenarios {
+  drawing = """
+    districts 2
+    people 4 to 4
+    |2:0|0:2|1:1|0:2|
+    """
+  printed = """
+    Most seats  0 of 2
+    |1  |1  |2  |2  |
+    District 1  2:2  tied
+    District 2  1:3  Thistle
+    """
+  expect_best(drawing, printed)
+}
+
+test "best draws margins, lakes and islands as show does" with scenarios {
+  drawing = """
+    districts 4
+    people 3 to 7
+      |1:1  |1:1|0:2|
+    |1:2|0:2|~~~|1:2  |
+    |1:0  |0:0    |1:1|
+    |~~~~~~~~~~~~~|
+        |2:0|0:1|
+    """
+  printed = """
+    Most seats  2 of 4
+      |1    |2  |2  |
+    |1  |1  |~~~|2    |
+    |3    |3      |3  |
+    |~|
+        |4  |4  |
+    District 1  2:5  Thistle
+    District 2  2:5  Thistle
+    District 3  2:1  Rose
+    District 4  2:1  Rose
+    """
+  expect_best(drawing, printed)
+}
+
+test "best doesn't depend on the sample or the seed" with scenarios {
+  drawing = """
+    districts 5
+    people 8 to 12
+    |2:1|0:1|1:1|1:2|1:1|0:1|
+      |1:0|0:3|0:2|2:0|2:1|1:0|
+    |1:1|0:2|2:0|0:2|1:1|0:3|
+      |2:0|1:1|1:0|2:1|1:2|1:1|
+    """
+  printed = """
+    Most seats  4 of 5
+    |1  |1  |1  |2  |2  |2  |
+      |1  |3  |3  |2  |2  |2  |
+    |1  |4  |4  |3  |3  |3  |
+      |4  |4  |5  |5  |5  |5  |
+    District 1  5:4  Rose
+    District 2  7:5  Rose
+    District 3  1:11  Thistle
+    District 4  5:3  Rose
+    District 5  5:4  Rose
+    """
+  expect_best(drawing, printed, each("--seed 1 --samples 1", "--seed 2"))
+}
+
+test "best counts a district of 255 people that's won by one" with scenarios {
+  drawing = """
+    districts 1
+    people 1 to 255
+    |100:27|28:100|
+    """
+  printed = """
+    Most seats  1 of 1
+    |1     |1     |
+    District 1  128:127  Rose
+    """
+  expect_best(drawing, printed)
+}
+
+test "a kingdom with no legal maps can be counted, but has no odds or best" with scenarios {
   with_files(() => {
     expect run_command("-k uneven count").stdout.contains("Legal maps  0\n")
-    expect run_command("-k uneven odds")
+    expect run_command(each("-k uneven odds", "-k lawless best"))
       == CommandResult { exit_code: 1, stderr: "sly: this kingdom has no legal maps\n" }
   })
 }
