@@ -2,6 +2,7 @@
 import random { Rng }
 import ./advice
 import ./atlas { Atlas }
+import ./contest { Allowance, Best }
 import ./cursor { Cursor, Direction }
 import ./kingdom { Kingdom }
 import ./rules { District, Plan }
@@ -9,8 +10,29 @@ import ./selection { Selection }
 import ./sketch { Sketch }
 import ./survey { Slyness, Survey }
 
-// All that stays the same during a game.
-pub data Puzzle { title: Text, maps: Atlas, survey: Survey }
+// All that stays the same during a game. `best` is none if it was too hard to find.
+pub data Puzzle { title: Text, maps: Atlas, survey: Survey, best: Best?, allowance: Allowance }
+
+pub fn Puzzle.new(
+  title: Str,
+  take maps: Atlas,
+  take sampled: Survey,
+  allowance: Allowance,
+) -> Puzzle {
+  best = contest.best_of_all(maps, allowance) catch _ { none }
+  Puzzle { title, maps, survey: sampled, best, allowance }
+}
+
+// Returns what's said to a legal map with this many seats, after its odds.
+fn Puzzle.challenge(self, seats: Size) -> Text {
+  if seats < (@best?.seats else @survey.best()) { return " Can you win {seats + 1}?" }
+  if @best is none { "" } else { " No map does better." }
+}
+
+fn Puzzle.goal(self) -> Text {
+  best = @best else return "The best random map gave the Rose {@survey.best().with_noun("seat")}."
+  "The best map gives the Rose {best.seats.with_noun("seat")}."
+}
 
 pub data Score { seats: Size, slyness: Slyness }
 
@@ -134,13 +156,11 @@ pub fn Game.fitting(edit self, maps: Atlas) -> Int {
 
 // Returns a headline and a line of detail.
 pub fn Game.verdict(edit self, puzzle: Puzzle) -> (Text, Text) {
-  best = puzzle.survey.best()
   if puzzle.score(@sketch.plan) is some(score) {
     seats = "{score.seats} of {Int(puzzle.maps.kingdom.law.districts).with_noun("seat")}"
-    challenge = if score.seats < best { " Can you win {score.seats + 1}?" } else { "" }
     return (
       "A legal map! The Rose wins {seats}. You are named {score.slyness.title()}.",
-      "Random maps that do as well: {score.slyness.odds()}.{challenge}",
+      "Random maps that do as well: {score.slyness.odds()}.{puzzle.challenge(score.seats)}",
     )
   }
 
@@ -153,7 +173,7 @@ pub fn Game.verdict(edit self, puzzle: Puzzle) -> (Text, Text) {
 
   fitting = @fitting(puzzle.maps)
   (
-    "{task} The best random map gave the Rose {best.with_noun("seat")}.",
+    "{task} {puzzle.goal()}",
     match fitting {
       0 => "No legal map keeps the borders that you've drawn."
       1 => "Just one legal map keeps the borders that you've drawn."

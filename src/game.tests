@@ -1,17 +1,21 @@
 import ./model { plan_of }
-import ./puzzles { hamlet_puzzle, puzzle_for }
+import ./puzzles { hamlet_puzzle, puzzle_for, unsolved_hamlet }
 
-fn verdict_on(digits: Str) -> (Text, Text) {
-  puzzle = hamlet_puzzle()
+fn game_at(puzzle: Puzzle, digits: Str) -> Game {
   var game = Game.new(puzzle, 1)
   game.sketch.redraw(plan_of(digits))
+  game
+}
+
+fn verdict_on(digits: Str, puzzle: Puzzle = hamlet_puzzle()) -> (Text, Text) {
+  var game = game_at(puzzle, digits)
   game.verdict(puzzle)
 }
 
 test "an unfinished map is told how many legal maps fit it" {
   expect verdict_on("......")
     == (
-      "6 parishes to go. The best random map gave the Rose 2 seats.",
+      "6 parishes to go. The best map gives the Rose 2 seats.",
       "3 legal maps keep the borders that you've drawn.",
     )
   expect verdict_on("12....").1 == "Just one legal map keeps the borders that you've drawn."
@@ -31,6 +35,28 @@ test "a legal map is scored, however its districts are numbered" {
   expect hamlet_puzzle().score(plan_of("121233")) is some(score)
     and score.seats == 2
     and 170 <= score.slyness.matched <= 230
+}
+
+test "a best map is told that no map does better" {
+  expect verdict_on(each("112233", "121233")).1.ends_with("%. No map does better.")
+}
+
+test "the verdict uses the true best, even if the sample missed it" {
+  puzzle = hamlet_puzzle()
+  samples =
+    List.filled_by(20, seed => Survey.take(puzzle.maps, 1, u64(seed)) else panic("it has maps"))
+  unlucky = samples.first_where(sampled => sampled.best() == 1) else panic("a third of them do")
+  misled = Puzzle.new(puzzle.title, puzzle.maps, unlucky, puzzle.allowance)
+  expect verdict_on("......", misled).0.ends_with("The best map gives the Rose 2 seats.")
+  expect verdict_on("112323", misled).1.ends_with("Can you win 2?")
+}
+
+test "where the best is too hard to find, the verdict speaks only of the sample" {
+  puzzle = unsolved_hamlet()
+  expect verdict_on("......", puzzle).0
+    == "6 parishes to go. The best random map gave the Rose 2 seats."
+  expect verdict_on("112323", puzzle).1.ends_with("Can you win 2?")
+  expect verdict_on("112233", puzzle).1.ends_with("%.")
 }
 
 test "the count of fitting maps follows each stroke and undo" {

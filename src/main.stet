@@ -87,21 +87,20 @@ fn print_count(title: Str, realm: Kingdom, edit memory: Budget) {
   Console.print("Memory      {memory.peak.ceil_div(mebibyte)} MiB of the budget")
 }
 
-fn prepare(
-  title: Str,
+fn surveyed(
   realm: Kingdom,
   edit memory: Budget,
   samples: SampleCount,
   seed: u64,
-) -> Puzzle {
+) -> (Atlas, Survey) {
   maps = Atlas.of(realm, edit memory)
   sampled = Survey.take(maps, samples, seed) else fail NoLegalMaps {}
-  Puzzle { title, maps, survey: sampled }
+  (maps, sampled)
 }
 
-fn print_odds(puzzle: Puzzle) {
-  Console.print("{puzzle.title} has {puzzle.maps.total().with_noun("legal map")}.")
-  for line in puzzle.survey.chart() { Console.print(line) }
+fn print_odds(title: Str, maps: Atlas, sampled: Survey) {
+  Console.print("{title} has {maps.total().with_noun("legal map")}.")
+  for line in sampled.chart() { Console.print(line) }
 }
 
 fn print_best(title: Str, realm: Kingdom, edit memory: Budget) {
@@ -159,10 +158,16 @@ fn main() -> u8 {
   title = if options.kingdom is none { "Kingdom {seed}" } else { "Your kingdom" }
   {
     match options.command else Command.play {
-      :play => return play(prepare(title, realm, edit memory, options.samples, seed), seed)
+      :play => {
+        (maps, sampled) = surveyed(realm, edit memory, options.samples, seed)
+        return play(Puzzle.new(title, maps, sampled, Allowance { memory }), seed)
+      }
       :show => Console.print("# {title}\n{realm.drawing().trim_end()}")
       :count => print_count(title, realm, edit memory)
-      :odds => print_odds(prepare(title, realm, edit memory, options.samples, seed))
+      :odds => {
+        (maps, sampled) = surveyed(realm, edit memory, options.samples, seed)
+        print_odds(title, maps, sampled)
+      }
       :best => print_best(title, realm, edit memory)
     }
   } catch e {

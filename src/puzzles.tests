@@ -1,6 +1,7 @@
 // Small puzzles for the tests of the game and its screen.
 import ./atlas { Atlas }
 import ./budget { Budget }
+import ./contest { Allowance }
 import ./game { Puzzle }
 import ./kingdom { Kingdom }
 import ./survey { Survey }
@@ -12,7 +13,13 @@ pub fn puzzle_for(realm: Kingdom) -> Puzzle? {
   var memory = Budget.new(1 << 30)
   maps = Atlas.of(realm, edit memory)
   survey = try Survey.take(maps, 300, 1)
-  Puzzle { title: "Hamlet", maps, survey }
+  Puzzle.new("Hamlet", maps, survey, Allowance { memory })
 }
 
 pub fn hamlet_puzzle() -> Puzzle { puzzle_for(Kingdom.parse(hamlet)) else panic("it has maps") }
+
+// The hamlet, with no memory to spare for finding its best.
+pub fn unsolved_hamlet() -> Puzzle {
+  puzzle = hamlet_puzzle()
+  Puzzle.new(puzzle.title, puzzle.maps, puzzle.survey, Allowance { memory: Budget.new(0) })
+}
