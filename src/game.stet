@@ -61,6 +61,9 @@ pub type Game {
 
   // What an adviser last said, and the map that it was said about.
   remark: (Plan, Text) = ([], ""),
+
+  // The spymaster's answer, if that came later, and how many changes the map had had by then.
+  answer: (Int, Text)? = none,
   rng: Rng,
 }
   // Whatever changes the map saves it first, and that includes hints and finishing.
@@ -137,10 +140,39 @@ pub fn Game.finish(edit self, puzzle: Puzzle) {
   @say("The clerks finish your map by lot.")
 }
 
-fn Game.say(edit self, words: Str) { @remark = (@sketch.plan, words) }
+pub fn Game.ask_for_best(edit self, puzzle: Puzzle) {
+  claim @sketch == old @sketch
+
+  words = match @prospect(puzzle) {
+    :at_most(best) => "With these borders, the Rose can win {best.seats.with_noun("seat")}."
+    :no_map => "No legal map keeps these borders."
+    :unknown => "The spymaster can't tell."
+  }
+
+  @answer = (@sketch.changes, words)
+}
+
+// What can still be made of the borders that have been drawn.
+type Prospect = at_most(Best) | no_map | unknown
+
+fn Game.prospect(edit self, puzzle: Puzzle) -> Prospect {
+  known = puzzle.best else return :unknown
+  if puzzle.maps.keeps_borders(@sketch.plan, known.plan) { return :at_most(known) }
+
+  // The budget has room for only one selection, and the contest makes its own.
+  @selected = none
+  found = contest.best_keeping(puzzle.maps, @sketch.plan, puzzle.allowance) catch _ {
+    return :unknown
+  }
+
+  :at_most(found else return :no_map)
+}
+
+fn Game.say(edit self, words: Str) { (@remark, @answer) = ((@sketch.plan, words), none) }
 
 // Returns what an adviser has said about the map as it now stands, if anything.
 pub fn Game.notice(self) -> Str {
+  if @answer is some((changes, words)) and changes == @sketch.changes { return words }
   if @remark.0 == @sketch.plan { @remark.1 } else { "" }
 }
 

@@ -72,7 +72,35 @@ test "the count of fitting maps follows each stroke and undo" {
   expect game.fitting(puzzle.maps) == 2
 }
 
-type Action = paint(u8, u8) | erase(u8) | clear | hint | finish | undo | count
+fn answer_on(digits: Str, puzzle: Puzzle = hamlet_puzzle()) -> Text {
+  var game = game_at(puzzle, digits)
+  game.ask_for_best(puzzle)
+  game.notice()
+}
+
+test "the spymaster tells the most seats that the borders allow" {
+  expect answer_on(each("......", "11....", "12...."))
+    == "With these borders, the Rose can win 2 seats."
+  expect answer_on(each("....12", "112323")) == "With these borders, the Rose can win 1 seat."
+  expect answer_on("111...") == "No legal map keeps these borders."
+
+  lost = puzzle_for(Kingdom.parse("districts 1\npeople 2 to 2\n|1:1|")) else panic("it has a map")
+  expect answer_on(".", lost) == "With these borders, the Rose can win 0 seats."
+}
+
+// The hamlet's best is known, but any further search is too hard.
+fn weary_hamlet() -> Puzzle {
+  var puzzle = hamlet_puzzle()
+  puzzle.allowance.steps = 0
+  puzzle
+}
+
+test "she can't tell if the kingdom is too hard, or the question is" {
+  expect answer_on("......", unsolved_hamlet()) == "The spymaster can't tell."
+  expect answer_on("....12", weary_hamlet()) == "The spymaster can't tell."
+}
+
+type Action = paint(u8, u8) | erase(u8) | clear | hint | finish | undo | count | ask
 
 test "a game agrees with a plain list of the player's maps" (seed: u32, actions: List<Action>) {
   realm = model.tiny_kingdom(seed)
@@ -95,6 +123,14 @@ test "a game agrees with a plain list of the player's maps" (seed: u32, actions:
       :hint => game.take_hint(puzzle)
       :finish => game.finish(puzzle)
       :undo => game.undo()
+      :ask => {
+        game.ask_for_best(puzzle)
+        expect game.sketch.plan == before
+        expect game.notice() == match model.most_seats(realm, legal, before) {
+          some(seats) => "With these borders, the Rose can win {seats.with_noun("seat")}."
+          none => "No legal map keeps these borders."
+        }
+      }
       :count => {
         expect game.fitting(puzzle.maps)
           == legal.count(plan => model.keeps_borders(realm, before, plan))
@@ -108,6 +144,7 @@ test "a game agrees with a plain list of the player's maps" (seed: u32, actions:
     }
 
     plan = game.sketch.plan
+    expect plan == before or not game.notice().contains("these borders")
     expect puzzle.score(plan)?.seats
       == if model.is_legal(realm, plan) { Size.of(model.seats(realm, plan)) } else { none }
   }

@@ -1,7 +1,12 @@
 // The player's map, with all that it has been. It can only be changed in ways that can be undone.
 import ./rules { District, Plan }
 
-pub type Sketch { pub readonly plan: Plan, pub readonly past: List<Plan> = [] }
+// `changes` counts all the changes to the map, and undoing one is another.
+pub type Sketch {
+  pub readonly plan: Plan,
+  pub readonly past: List<Plan> = [],
+  pub readonly changes: Int = 0,
+}
   claim every earlier in @past { earlier.size == @plan.size }
 
 pub fn Sketch.blank(parishes: Size) -> Sketch {
@@ -13,7 +18,9 @@ pub fn Sketch.redraw(edit self, take plan: Plan) {
   claim @plan == old plan
   claim @past == if old plan == old @plan { old @past } else { old @past + [old @plan] }
 
-  if plan != @plan { @past.push(replace(edit @plan, plan)) }
+  if plan == @plan { return }
+  @past.push(replace(edit @plan, plan))
+  @changes += 1
 }
 
 // Returns false if there's nothing to undo.
@@ -22,6 +29,7 @@ pub fn Sketch.undo(edit self) -> Bool {
   claim if result { old @past == @past + [@plan] } else { self == old self }
 
   @plan = @past.pop() else return false
+  @changes += 1
   true
 }
 

@@ -61,6 +61,7 @@ fn keys(puzzle: Puzzle, edit screen: Screen) {
   if ui.is_pressed(:char('c')) { play.clear() }
   if ui.is_pressed(:char('u'), help: "undo") { play.undo() }
   if ui.is_pressed(:char('h'), help: "hint") { play.take_hint(puzzle) }
+  if ui.is_pressed(:char('b'), help: "best") { play.ask_for_best(puzzle) }
   if ui.is_pressed(:char('f'), help: "finish") { play.finish(puzzle) }
   if ui.is_pressed(:char('o'), help: "odds") { screen.page = :odds }
   if ui.is_pressed(:char('?'), help: "help") { screen.page = :help }
@@ -155,6 +156,7 @@ const key_guide = [
   "space, click  paint           x        erase (or right-click)",
   "shift-arrows  paint a trail   u, c     undo, clear the map",
   "h             take a hint     f        finish the map by lot",
+  "b             ask for the most seats that your borders allow",
 ]
 
 fn page_dialog(puzzle: Puzzle, page: Page, edit screen: Screen) {

@@ -100,6 +100,21 @@ test "hints draw the slyest map a district at a time, and can be undone" {
   expect after("\rhu").0 == plan_of("......") and not after("\rhu").1.contains("spymaster")
 }
 
+test "the answer to b stays until the map changes, and isn't a change itself" {
+  answer = "With these borders, the Rose can win 2 seats."
+  expect after(each("\rb", "\r b ", "\r b{down}", "\rhb")).1.contains(answer)
+  expect not after("\rb ").1.contains(answer) and not after("\rb u").1.contains(answer)
+  expect after("\r b").0 == plan_of("1.....") and after("\r bu").0 == plan_of("......")
+  expect after("\rfbf").1.contains("nothing left to do")
+}
+
+test "the help has the key b, and fits a screen of 80 by 24" {
+  text = after("").1
+  expect text.contains("By order of the Crown") and text.contains("to the map")
+  expect key_guide.all(line => text.contains(line)) and text.contains("b             ask")
+  expect after("\r").1.contains("b best") and after("\r").1.contains("q quit")
+}
+
 test "the clerks finish a map if it can be finished" {
   expect after("\r{shift_right}f").1.contains("A legal map!")
   expect after("\r{shift_right}fu").0 == plan_of("11....")
