@@ -11,13 +11,43 @@ pub data Hint { plan: Plan, district: District, wins_seat: Bool }
 // Rose's seats come first, and then whichever the player has come closest to. A district that's
 // already right is never disturbed, so hints alone will finish the map.
 pub fn hint(realm: Kingdom, plan: Plan, target: Plan) -> Hint? {
+  copied(realm, plan, target, try choices(realm, plan, target).first())
+}
+
+// The same, for a `target` that keeps the drawn borders. It still does afterward, and of the hints
+// that it could give, this is the first that erases the least paint.
+pub fn careful_hint(maps: Atlas, plan: Plan, target: Plan) -> Hint? {
+  claim if result is some(given) { maps.keeps_borders(given.plan, target) }
+
+  var best: Hint? = none
+  for choice in choices(maps.kingdom, plan, target) {
+    var given = copied(maps.kingdom, plan, target, choice)
+
+    // What's left of a split district may now be legal, and then its whole edge counts as drawn.
+    while maps.broken_border(given.plan, target) is some((a, b)) {
+      remnant = given.plan[a] else given.plan[b]
+      given.plan = given.plan.map(place => if place == remnant { none } else { place })
+    }
+
+    if erased(plan, given.plan) == 0 { return given }
+    if best is some(kept) and erased(plan, kept.plan) <= erased(plan, given.plan) { continue }
+    best = given
+  }
+
+  best
+}
+
+// Returns the districts that a hint could copy, each under each number, with the most useful first.
+fn choices(realm: Kingdom, plan: Plan, target: Plan) -> List<Pairing> {
   all = pairings(realm, plan, target)
   exact = all.filter(pair => pair.is_exact)
   totals = rules.votes(realm, target)
-  chosen = try all
+  all
     .filter(pair => not exact.any(done => done.clashes_with(pair)))
-    .min_by(pair => (not totals[pair.theirs].elect_rose(), -pair.shared, pair.lost))
+    .sorted_by(pair => (not totals[pair.theirs].elect_rose(), -pair.shared, pair.lost))
+}
 
+fn copied(realm: Kingdom, plan: Plan, target: Plan, chosen: Pairing) -> Hint {
   var redrawn = copy plan
   for parish, edit place in redrawn {
     if target[parish] == chosen.theirs {
@@ -27,7 +57,14 @@ pub fn hint(realm: Kingdom, plan: Plan, target: Plan) -> Hint? {
     }
   }
 
-  Hint { plan: redrawn, district: chosen.ours, wins_seat: totals[chosen.theirs].elect_rose() }
+  wins_seat = rules.votes(realm, target)[chosen.theirs].elect_rose()
+  Hint { plan: redrawn, district: chosen.ours, wins_seat }
+}
+
+fn erased(before: Plan, after: Plan) -> Int {
+  var count = 0
+  for parish, place in before { count += Int(place is not none and after[parish] is none) }
+  count
 }
 
 const finishing_tries = 200

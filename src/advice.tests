@@ -35,6 +35,19 @@ test "from any map, a hint for each district is enough to reach the slyest one" 
   expect model.inner_borders(realm, plan) == model.inner_borders(realm, target)
 }
 
+test "a careful hint gives a seat away before it erases anything" {
+  realm = Kingdom.parse("districts 2\npeople 3 to 3\n|1:0|2:0|0:1|0:1|0:1|")
+  maps = (puzzle_for(realm) else panic("it has a map")).maps
+  expect careful_hint(maps, plan_of("..1.2"), plan_of("11222"))?.plan == plan_of("..111")
+}
+
+test "a careful hint leaves no remnant that would be a wrong district" {
+  realm = Kingdom.parse("districts 2\npeople 1 to 3\n|1:0|1:0|1:0|1:0|")
+  maps = (puzzle_for(realm) else panic("it has maps")).maps
+  expect careful_hint(maps, plan_of("1..1"), plan_of("1122"))?.plan == plan_of("11..")
+  expect careful_hint(maps, plan_of("1..1"), plan_of("1112"))?.plan == plan_of("2221")
+}
+
 test "finishing keeps the player's numbers" {
   var rng = random.new(1)
   expect finish(hamlet_puzzle().maps, plan_of("31...."), edit rng) == plan_of("313122")

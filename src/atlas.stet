@@ -39,12 +39,17 @@ pub fn Atlas.refit(self, edit fitting: Selection, plan: Plan) {
 
 // Returns whether a whole map keeps the borders drawn on an unfinished one.
 pub fn Atlas.keeps_borders(self, plan: Plan, whole: Plan) -> Bool {
+  @broken_border(plan, whole) is none
+}
+
+// Returns a border that's drawn on an unfinished map, and that a whole one doesn't keep.
+pub fn Atlas.broken_border(self, plan: Plan, whole: Plan) -> Border? {
   for depth, decision in @drawn_on(plan) {
     (a, b) = @diagram.levels[depth].step.border
-    if decision is not none and (decision == :join) != (whole[a] == whole[b]) { return false }
+    if decision is not none and (decision == :join) != (whole[a] == whole[b]) { return (a, b) }
   }
 
-  true
+  none
 }
 
 // Returns how each level's border is drawn, if it is.

@@ -1,6 +1,6 @@
 // A game in progress, and what the court says of it. This module knows nothing about the screen.
 import random { Rng }
-import ./advice
+import ./advice { Hint }
 import ./atlas { Atlas }
 import ./contest { Allowance, Best }
 import ./cursor { Cursor, Direction }
@@ -59,6 +59,9 @@ pub type Game {
   counted: (Plan, Int),
   selected: Selection? = none,
 
+  // The map that hints come from, which is a best map if any is known.
+  aim: Plan,
+
   // What an adviser last said, and the map that it was said about.
   remark: (Plan, Text) = ([], ""),
 
@@ -78,6 +81,7 @@ pub fn Game.new(puzzle: Puzzle, seed: u64) -> Game {
     sketch: blank,
     cursor: Cursor.on(realm, 0),
     counted: (blank.plan, puzzle.maps.total()),
+    aim: puzzle.best?.plan else puzzle.survey.slyest,
     rng: random.new(seed),
   }
 }
@@ -120,12 +124,40 @@ pub fn Game.undo(edit self) {
 }
 
 pub fn Game.take_hint(edit self, puzzle: Puzzle) {
-  hint = advice.hint(puzzle.maps.kingdom, @sketch.plan, puzzle.survey.slyest)
-    else return @say("The spymaster has nothing to add: this is her own map.")
+  (realm, plan) = (puzzle.maps.kingdom, @sketch.plan)
+  best = puzzle.best else {
+    hint = advice.hint(realm, plan, @aim)
+      else return @say("The spymaster has nothing to add: this is her own map.")
 
+    return @follow(hint)
+  }
+
+  if puzzle.score(plan)?.seats == best.seats {
+    return @say("The spymaster has nothing to add: no map does better.")
+  }
+
+  (hint, is_setback) = match @prospect(puzzle) {
+    :at_most(found) if found.seats == best.seats => {
+      @aim = found.plan
+      (advice.careful_hint(puzzle.maps, plan, @aim), false)
+    }
+    :at_most(_) | :no_map => (advice.hint(realm, plan, @aim), true)
+    :unknown => (advice.hint(realm, plan, @aim), false)
+  }
+
+  @follow(hint else panic("a map that isn't a best one lacks a district of each"), is_setback)
+}
+
+// A hint is a setback if no best map kept the borders that were drawn before it.
+fn Game.follow(edit self, hint: Hint, is_setback: Bool = false) {
   @sketch.redraw(hint.plan)
+  deed = "The spymaster draws district {hint.district + 1}"
+  if is_setback {
+    return @say("{deed}: those borders couldn't reach the best.")
+  }
+
   purpose = if hint.wins_seat { "a seat for the Rose" } else { "a seat to give away" }
-  @say("The spymaster draws district {hint.district + 1} from her slyest map: {purpose}.")
+  @say("{deed} from her slyest map: {purpose}.")
 }
 
 pub fn Game.finish(edit self, puzzle: Puzzle) {
@@ -157,7 +189,9 @@ type Prospect = at_most(Best) | no_map | unknown
 
 fn Game.prospect(edit self, puzzle: Puzzle) -> Prospect {
   known = puzzle.best else return :unknown
-  if puzzle.maps.keeps_borders(@sketch.plan, known.plan) { return :at_most(known) }
+  if puzzle.maps.keeps_borders(@sketch.plan, @aim) {
+    return :at_most(Best { seats: known.seats, plan: @aim })
+  }
 
   // The budget has room for only one selection, and the contest makes its own.
   @selected = none

@@ -1,4 +1,5 @@
 import ./model { plan_of }
+import ./plain
 import ./puzzles { hamlet_puzzle, puzzle_for, unsolved_hamlet }
 
 fn game_at(puzzle: Puzzle, digits: Str) -> Game {
@@ -98,6 +99,99 @@ fn weary_hamlet() -> Puzzle {
 test "she can't tell if the kingdom is too hard, or the question is" {
   expect answer_on("......", unsolved_hamlet()) == "The spymaster can't tell."
   expect answer_on("....12", weary_hamlet()) == "The spymaster can't tell."
+}
+
+// Returns the map and what's said of it, after some hints.
+fn hinted(digits: Str, presses: Int = 1, puzzle: Puzzle = hamlet_puzzle()) -> (Plan, Text) {
+  var game = game_at(puzzle, digits)
+  for _ in 0..presses { game.take_hint(puzzle) }
+  (game.sketch.plan, game.notice())
+}
+
+test "hints finish whichever best map the player has begun" {
+  expect hinted("33....", 2).0 == plan_of("331122") and hinted("3.3...", 2).0 == plan_of("313122")
+}
+
+test "a hint changes no best map" {
+  digits = each("112233", "232311")
+  expect hinted(digits)
+    == (plan_of(digits), "The spymaster has nothing to add: no map does better.")
+}
+
+test "the spymaster says so if the borders couldn't reach the best" {
+  expect hinted(each("112323", "....12", "111...")).1
+    .ends_with(": those borders couldn't reach the best.")
+}
+
+test "where the best is too hard to find, hints come from the sample" {
+  puzzle = unsolved_hamlet()
+  (plan, words) = hinted("112323", 4, puzzle)
+  expect puzzle.maps.keeps_borders(plan, puzzle.survey.slyest) and not plan.has(none)
+  expect words == "The spymaster has nothing to add: this is her own map."
+}
+
+test "a hint that's too hard says nothing of the borders, and still leads to a best map" {
+  expect hinted("....12", 1, weary_hamlet()).1.contains("from her slyest map")
+  expect hinted("....12", 4, weary_hamlet()).1.ends_with("no map does better.")
+}
+
+// Returns part of a legal map, in which some districts share a number and some strokes are wild.
+fn muddled(legal: [Plan], districts: Int, edit rng: Rng) -> Plan {
+  numbers =
+    List.filled_by(districts, own => if rng.chance(0.3) { rng.below(districts) } else { own })
+  (blanks, slips) = (rng.float(), [0.0, 0.0, 0.2, 1.0][rng.below(4)])
+  var plan = copy legal[rng.below(legal.size)]
+  for edit place in plan {
+    place = numbers[place else panic("it's legal")]
+    if rng.chance(slips) { place = rng.below(districts) }
+    if rng.chance(blanks) { place = none }
+  }
+
+  plan
+}
+
+fn expect_hints_to_reach_the_best(puzzle: Puzzle, bests: [Plan], start: Plan) {
+  realm = puzzle.maps.kingdom
+  var game = Game.new(puzzle, 1), promising = List<Plan>()
+  game.sketch.redraw(start)
+  for _ in 0..realm.law.districts {
+    before = copy game.sketch.plan
+    game.take_hint(puzzle)
+    plan = game.sketch.plan
+    changed = List.filled_by(plan.size, i => i).filter(i => plan[i] != before[i])
+    expect Set.of(changed.filter_map(i => plan[i])).size <= 1
+
+    could_reach = bests.any(best => model.keeps_borders(realm, before, best))
+    expect game.notice().contains("couldn't reach the best") != could_reach
+    if not could_reach { continue }
+    promising.push(before)
+    expect bests.any(
+      best => model.keeps_borders(realm, before, best) and model.keeps_borders(realm, plan, best)
+    )
+    for district in changed.filter_map(i => before[i]) + changed.filter_map(i => plan[i]) {
+      expect not model.is_legal_district(realm, before, district)
+    }
+  }
+
+  end = game.sketch.plan
+  expect model.is_legal(realm, end) and model.seats(realm, end) == model.seats(realm, bests[0])
+  expect promising.all(earlier => model.keeps_borders(realm, earlier, end))
+}
+
+test "from any position, a hint for each district ends on a best map, and none spoils good work" (
+  seed: u32,
+) {
+  set_time_limit(120s)
+  var rng = random.new(seed)
+  for realm in [model.tiny_kingdom(seed), plain.any_kingdom(seed, 11)] {
+    puzzle = puzzle_for(realm) else continue
+    legal = List.filled_by(puzzle.maps.total(), rank => puzzle.maps.map_at(rank))
+    most = legal.map(plan => model.seats(realm, plan)).max()
+    bests = legal.filter(plan => model.seats(realm, plan) == most)
+    for _ in 0..10 {
+      expect_hints_to_reach_the_best(puzzle, bests, muddled(legal, realm.law.districts, edit rng))
+    }
+  }
 }
 
 type Action = paint(u8, u8) | erase(u8) | clear | hint | finish | undo | count | ask

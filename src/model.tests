@@ -69,7 +69,7 @@ fn members(realm: Kingdom, plan: Plan, district: Int) -> List<Parish> {
   found
 }
 
-fn is_legal_district(realm: Kingdom, plan: Plan, district: Int) -> Bool {
+pub fn is_legal_district(realm: Kingdom, plan: Plan, district: Int) -> Bool {
   found = members(realm, plan, district)
   people = found.sum(parish => Int(parish.roses + parish.thistles))
   realm.law.fewest <= people <= realm.law.most and is_connected(found)

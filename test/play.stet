@@ -31,8 +31,10 @@ fn main() {
   wait_for(terminal, edit screen, "49 parishes to go")
   terminal.add("f".bytes)
   wait_for(terminal, edit screen, "A legal map!")
-  terminal.add("chhhhhhhh".bytes)
-  wait_for(terminal, edit screen, "this is her own map")
+  terminal.add("cb".bytes)
+  wait_for(terminal, edit screen, "With these borders, the Rose can win")
+  terminal.add("hhhhhhhh".bytes)
+  wait_for(terminal, edit screen, "no map does better")
   wait_for(terminal, edit screen, "A legal map!")
   terminal.add("q".bytes)
 
