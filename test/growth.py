@@ -33,7 +33,7 @@ def seconds(rows, maps):
     with open("kingdom", "w") as file:
         file.write(f"districts 2\npeople 0 to 0\n{rows}")
     before = os.times()
-    for command in ["show", "count"] + ["odds"] * (maps != 0):
+    for command in ["show", "count"] + ["odds", "best"] * (maps != 0):
         printed = subprocess.run(
             [os.environ["PROGRAM"], "--kingdom", "kingdom", "--samples", "100", command],
             capture_output=True,

@@ -16,8 +16,9 @@ import termios
 ALLOWANCE = 32
 ENVIRONMENT = {**os.environ, "STET_CORES": "4"}
 
-# Finishes a blank map, paints, moves, erases, opens both pages, takes a hint and finishes that.
-EVERY_KEY = "fu \x1b[C2\x1b[1;2Cxo\r?\rchf"
+# Finishes a blank map, paints, moves, erases, opens both pages, asks for the best, takes a hint and
+# finishes that.
+EVERY_KEY = "fu \x1b[C2\x1b[1;2Cxo\r?\rbchf"
 
 
 def check_peak(child, arguments, budget):
@@ -101,6 +102,12 @@ for kingdom in [
     assert run(kingdom, least - 1, "count") is None
     assert run(kingdom, least, "odds") is not None
     play(kingdom, least, EVERY_KEY)
+
+# The search for a best map gets what the diagram leaves. Each `b` here may need a search of its own.
+for kingdom in [["--seed", "5"], grid(7, 7, 7, "7 to 7")]:
+    least = next(budget for budget in range(64, 256, 16) if run(kingdom, budget, "best"))
+    assert least > 64
+    play(kingdom, least, " \x1b[C b2 bhfbh")
 
 # It's refused in any case, but reading it mustn't take the memory first.
 assert run(grid(1, 2_000_000, 2, "0 to 0", "0:0"), 1, "count") is None
