@@ -5,6 +5,7 @@
 // vectors, so that those don't crowd the level out of the cache.
 part proofs/crowd, proofs/tally
 
+import arrays
 import masks
 import ./atlas { Atlas }
 import ./diagram { Arc, Diagram, Node, NodeId, dead_end, page_size }
@@ -13,6 +14,7 @@ import ./kingdom { Border, Kingdom, max_districts }
 import ./lanes { Slot, Slots, slot_count }
 import ./linkage { are_linked }
 import ./numbering
+import ./reckoning { Reckoning, grown }
 import ./route { Step, has_entered, occupant }
 import ./rules { Plan }
 
@@ -326,14 +328,16 @@ simd fn count_seats(turns: [Turn], joins: [u64], islands: u8) -> Row {
 
   var tally = Tally { seats: [islands; squad_size] }
   prove every case: Case {
-    if case.is_of(turns, joins, islands) { case.is_tallied(case.scene(0), tally) }
+    if case.is_of(turns, joins, islands) { case.is_tallied(case.scene(0), tally.lane(case.lane)) }
   } by {
-    tally_begins(case, tally)
+    tally_begins(case, tally.lane(case.lane))
   }
 
   for depth, turn in turns {
     invariant every case: Case {
-      if case.is_of(turns, joins, islands) { case.is_tallied(case.scene(depth), tally) }
+      if case.is_of(turns, joins, islands) {
+        case.is_tallied(case.scene(depth), tally.lane(case.lane))
+      }
     }
 
     tally.take_turn(turn, joins[depth])
@@ -342,7 +346,7 @@ simd fn count_seats(turns: [Turn], joins: [u64], islands: u8) -> Row {
   prove every case: Case {
     if case.is_of(turns, joins, islands) { tally.won(case.lane) == case.seats() }
   } by {
-    tally_ends(case, tally)
+    tally_ends(case, tally.lane(case.lane))
   }
 
   tally.seats
@@ -351,8 +355,8 @@ simd fn count_seats(turns: [Turn], joins: [u64], islands: u8) -> Row {
 inline fn Tally.take_turn(edit self, turn: Turn, joins: u64) {
   claim every case: Case {
     every depth: Size {
-      if case.is_ready(depth, old self, turn, joins) {
-        case.is_tallied(case.scene(depth + 1), self)
+      if case.is_ready(depth, (old self).lane(case.lane), turn, joins) {
+        case.is_tallied(case.scene(depth + 1), @lane(case.lane))
       }
     }
   }
@@ -369,8 +373,8 @@ inline fn Tally.take_turn(edit self, turn: Turn, joins: u64) {
   if lanes.has(turn.leaving, b) { @leave(b, turn.occupied & ~turn.leaving) }
   prove every case: Case {
     every depth: Size {
-      if case.is_ready(depth, old self, turn, joins) {
-        case.is_tallied(case.scene(depth + 1), self)
+      if case.is_ready(depth, (old self).lane(case.lane), turn, joins) {
+        case.is_tallied(case.scene(depth + 1), @lane(case.lane))
       }
     }
   } by {
@@ -379,19 +383,19 @@ inline fn Tally.take_turn(edit self, turn: Turn, joins: u64) {
       depth,
       turn,
       joins,
-      old self,
-      with_first,
-      with_both,
-      joined,
-      without_first,
-      self,
+      (old self).lane(case.lane),
+      with_first.lane(case.lane),
+      with_both.lane(case.lane),
+      joined.lane(case.lane),
+      without_first.lane(case.lane),
+      @lane(case.lane),
     )
   }
 }
 
 inline fn Tally.enter(edit self, slot: Slot, voters: (u8, u8)) {
   claim every k in 0..squad_size {
-    @has_entered(old self, k, slot, Int(voters.0) - Int(voters.1))
+    @lane(k).has_entered((old self).lane(k), slot, Int(voters.0) - Int(voters.1))
   }
 
   @together[slot] = [lanes.only(slot); squad_size]
@@ -400,7 +404,9 @@ inline fn Tally.enter(edit self, slot: Slot, voters: (u8, u8)) {
 }
 
 inline fn Tally.join(edit self, ends: [Slot; 2], joins: u64, occupied: Slots) {
-  claim every k in 0..squad_size { @has_joined(old self, k, ends, has_bit(joins, k), occupied) }
+  claim every k in 0..squad_size {
+    @lane(k).has_joined((old self).lane(k), ends, has_bit(joins, k), occupied)
+  }
 
   var merged: Row = [0; squad_size]
   for k in 0..squad_size {
@@ -435,7 +441,7 @@ inline fn absorb(edit piece: Row, merged: Row) {
 // A parish hands its voters to the first slot that's left of its piece. If there's none, they're
 // all the voters of a district.
 inline fn Tally.leave(edit self, slot: Slot, staying: Slots) {
-  claim every k in 0..squad_size { @has_left(old self, k, slot, staying) }
+  claim every k in 0..squad_size { @lane(k).has_left((old self).lane(k), slot, staying) }
 
   var heirs: Row = [0; squad_size], roses = @roses[slot], thistles = @thistles[slot]
   for k in 0..squad_size { heirs[k] = @together[slot][k] & staying }

@@ -16,42 +16,11 @@ spec fn Tally.piece(self, slot: Int, k: Int) -> u8 {
 
 spec fn Tally.won(self, k: Int) -> Int { @seats.get(k) else 0 }
 
-// The next three say what each of a Tally's methods does to one lane.
-spec fn Tally.has_entered(self, before: Tally, k: Int, slot: Slot, margin: Int) -> Bool {
-  @won(k) == before.won(k) and every s in 0..8 {
-    @piece(s, k) == (if s == slot { lanes.only(slot) } else { before.piece(s, k) })
-      and @margin(s, k) == if s == slot { margin } else { before.margin(s, k) }
-  }
-}
-
-spec fn Tally.has_joined(
-  self,
-  before: Tally,
-  k: Int,
-  ends: [Slot; 2],
-  joins: Bool,
-  occupied: Slots,
-) -> Bool {
-  merged = if joins { before.piece(ends[0], k) | before.piece(ends[1], k) } else { 0 }
-  @won(k) == before.won(k) and every s in 0..8 {
-    @margin(s, k) == before.margin(s, k)
-      and @piece(s, k)
-        == if has_bit(occupied, s) { grown(before.piece(s, k), merged) } else { before.piece(s, k) }
-  }
-}
-
-spec fn grown(piece: u8, merged: u8) -> u8 {
-  if piece & merged == 0 { piece } else { piece | merged }
-}
-
-spec fn Tally.has_left(self, before: Tally, k: Int, slot: Slot, staying: Slots) -> Bool {
-  (heirs, margin) = (before.piece(slot, k) & staying, before.margin(slot, k))
-  @won(k) == before.won(k) + Int(heirs == 0 and margin > 0) and every s in 0..8 {
-    if has_bit(staying, s) {
-      @piece(s, k) == before.piece(s, k) & staying
-        and @margin(s, k)
-          == before.margin(s, k) + if s == heirs.trailing_zeros() { margin } else { 0 }
-    }
+spec fn Tally.lane(self, k: Int) -> Reckoning {
+  Reckoning {
+    pieces: arrays.filled_by(s => @piece(s, k)),
+    margins: arrays.filled_by(s => @margin(s, k)),
+    won: @won(k),
   }
 }
 
@@ -108,11 +77,11 @@ spec fn Case.is_open(self, scene: Scene, district: Int) -> Bool {
     or any p in 0..@districts.size { scene.awaits(p) and @districts[p] == district }
 }
 
-spec fn Case.held_in(self, scene: Scene, tally: Tally, district: Int, slot: Int) -> Int {
-  if @district(scene.at(slot)) == district { tally.margin(slot, @lane) } else { 0 }
+spec fn Case.held_in(self, scene: Scene, tally: Reckoning, district: Int, slot: Int) -> Int {
+  if @district(scene.at(slot)) == district { tally.margin(slot) } else { 0 }
 }
 
-spec fn Case.held(self, scene: Scene, tally: Tally, district: Int, slots: Int) -> Int {
+spec fn Case.held(self, scene: Scene, tally: Reckoning, district: Int, slots: Int) -> Int {
   if slots <= 0 { return 0 }
   @held(scene, tally, district, slots - 1) + @held_in(scene, tally, district, slots - 1)
 }
@@ -135,11 +104,11 @@ spec fn Case.has_scene(self, scene: Scene) -> Bool {
     }
 }
 
-spec fn Case.has_pieces(self, scene: Scene, tally: Tally) -> Bool {
+spec fn Case.has_pieces(self, scene: Scene, tally: Reckoning) -> Bool {
   every s in 0..8 {
     every t in 0..8 {
       if scene.at(s) >= 0 {
-        has_bit(tally.piece(s, @lane), t)
+        has_bit(tally.piece(s), t)
           == (scene.at(t) >= 0 and are_linked(scene.joins, scene.at(s), scene.at(t)))
       }
     }
@@ -147,27 +116,27 @@ spec fn Case.has_pieces(self, scene: Scene, tally: Tally) -> Bool {
 }
 
 // Each voter of an unfinished district is in one of its slots, or has yet to enter.
-spec fn Case.has_voters(self, scene: Scene, tally: Tally, district: Int) -> Bool {
+spec fn Case.has_voters(self, scene: Scene, tally: Reckoning, district: Int) -> Bool {
   not @is_open(scene, district)
     or @margin(district)
       == @held(scene, tally, district, 8) + @margin_of(district, scene.waiting, @districts.size)
 }
 
-spec fn Case.is_tallied(self, scene: Scene, tally: Tally) -> Bool {
+spec fn Case.is_tallied(self, scene: Scene, tally: Reckoning) -> Bool {
   opaque
   @has_scene(scene)
     and @has_pieces(scene, tally)
     and (every district in 0..max_districts { @has_voters(scene, tally, district) })
-    and tally.won(@lane) == @seats_so_far(scene, max_districts)
+    and tally.won == @seats_so_far(scene, max_districts)
 }
 
 // Two slots may hold other margins than they did, and the rest hold the same.
 proof fn held_changes(
   case: Case,
   was: Scene,
-  before: Tally,
+  before: Reckoning,
   scene: Scene,
-  now: Tally,
+  now: Reckoning,
   d: Int,
   a: Int,
   b: Int,
@@ -235,9 +204,16 @@ spec fn Scene.left(self, slot: Slot) -> Scene {
   Scene { ..self, seated: range_list(0, 8).map(s => if s == slot { -1 } else { @at(s) }) }
 }
 
-proof fn parish_enters(case: Case, was: Scene, before: Tally, now: Tally, slot: Slot, parish: Int) {
+proof fn parish_enters(
+  case: Case,
+  was: Scene,
+  before: Reckoning,
+  now: Reckoning,
+  slot: Slot,
+  parish: Int,
+) {
   require case.is_tallied(was, before), was.at(slot) < 0, was.awaits(parish)
-  require now.has_entered(before, case.lane, slot, case.margins.get(parish) else 0)
+  require now.has_entered(before, slot, case.margins.get(parish) else 0)
   claim case.is_tallied(was.entered(slot, parish), now)
 
   (scene, size) = (was.entered(slot, parish), case.districts.size)
@@ -263,8 +239,8 @@ proof fn parish_enters(case: Case, was: Scene, before: Tally, now: Tally, slot: 
 proof fn border_is_decided(
   case: Case,
   was: Scene,
-  before: Tally,
-  now: Tally,
+  before: Reckoning,
+  now: Reckoning,
   ends: [Slot; 2],
   joins: Bool,
   occupied: Slots,
@@ -274,8 +250,7 @@ proof fn border_is_decided(
 
   require case.is_tallied(was, before), every s in 0..8 { has_bit(occupied, s) == (was.at(s) >= 0) }
   require was.at(ends[0]) == border.0, was.at(ends[1]) == border.1, border.0 >= 0, border.1 >= 0
-  require not joins or case.joins.has(border),
-    now.has_joined(before, case.lane, ends, joins, occupied)
+  require not joins or case.joins.has(border), now.has_joined(before, ends, joins, occupied)
 
   claim case.is_tallied(scene, now)
 
@@ -294,8 +269,8 @@ proof fn border_is_decided(
 proof fn pieces_are_joined(
   case: Case,
   was: Scene,
-  before: Tally,
-  now: Tally,
+  before: Reckoning,
+  now: Reckoning,
   ends: [Slot; 2],
   occupied: Slots,
   border: Border,
@@ -304,21 +279,21 @@ proof fn pieces_are_joined(
     case.has_pieces(was, before),
     every s in 0..8 { has_bit(occupied, s) == (was.at(s) >= 0) }
   require was.at(ends[0]) == border.0, was.at(ends[1]) == border.1, border.0 >= 0, border.1 >= 0
-  require now.has_joined(before, case.lane, ends, true, occupied)
+  require now.has_joined(before, ends, true, occupied)
   claim case.has_pieces(Scene { ..was, joins: was.joins + [border] }, now)
 
-  (first, second) = (before.piece(ends[0], case.lane), before.piece(ends[1], case.lane))
+  (first, second) = (before.piece(ends[0]), before.piece(ends[1]))
   merged = first | second
 
   prove every s in 0..8 {
     every t in 0..8 {
       if was.at(s) >= 0 {
-        has_bit(now.piece(s, case.lane), t)
+        has_bit(now.piece(s), t)
           == (was.at(t) >= 0 and are_linked(was.joins + [border], was.at(s), was.at(t)))
       }
     }
   } by {
-    piece = before.piece(s, case.lane)
+    piece = before.piece(s)
     shared = (piece & merged).trailing_zeros()
     prove piece & merged != 0 or not (has_bit(piece, s) and has_bit(merged, s)) by bits
     linkage.linked_reach_the_same(was.joins, was.at(s), was.at(shared), border)
@@ -331,8 +306,8 @@ proof fn pieces_are_joined(
 proof fn parish_leaves(
   case: Case,
   was: Scene,
-  before: Tally,
-  now: Tally,
+  before: Reckoning,
+  now: Reckoning,
   slot: Slot,
   staying: Slots,
 ) {
@@ -340,12 +315,12 @@ proof fn parish_leaves(
 
   require case.is_tallied(was, before), was.at(slot) >= 0, case.can_go_on(scene)
   require every s in 0..8 { has_bit(staying, s) == (s != slot and was.at(s) >= 0) }
-  require now.has_left(before, case.lane, slot, staying)
+  require now.has_left(before, slot, staying)
 
   claim case.is_tallied(scene, now)
 
   own = case.district(was.at(slot))
-  heirs = before.piece(slot, case.lane) & staying
+  heirs = before.piece(slot) & staying
   heir = heirs.trailing_zeros()
   unfold case.is_tallied(was, before)
   prove every s in 0..8 {
@@ -354,8 +329,7 @@ proof fn parish_leaves(
 
   prove every s in 0..8 {
     every t in 0..8 {
-      has_bit(before.piece(s, case.lane) & staying, t)
-        == (has_bit(before.piece(s, case.lane), t) and has_bit(staying, t))
+      has_bit(before.piece(s) & staying, t) == (has_bit(before.piece(s), t) and has_bit(staying, t))
     }
   }
 
@@ -411,7 +385,7 @@ proof fn last_piece_is_a_district(case: Case, scene: Scene, parish: Int) {
   linkage.links_stay_inside(case.joins, piece)
 }
 
-proof fn closed_district_holds_nothing(case: Case, scene: Scene, tally: Tally, d: Int) {
+proof fn closed_district_holds_nothing(case: Case, scene: Scene, tally: Reckoning, d: Int) {
   require not case.is_open(scene, d)
   claim case.held(scene, tally, d, 8) == 0
     and case.margin_of(d, scene.waiting, case.districts.size) == 0
@@ -470,7 +444,7 @@ spec fn Case.is_of(self, turns: [Turn], words: [u64], islands: Int) -> Bool {
     and every depth, turn in turns { @has_turn(depth, turn, words[depth]) }
 }
 
-spec fn Case.is_ready(self, depth: Int, tally: Tally, turn: Turn, word: u64) -> Bool {
+spec fn Case.is_ready(self, depth: Int, tally: Reckoning, turn: Turn, word: u64) -> Bool {
   @is_on_route()
     and 0 <= @lane < squad_size
     and @has_turn(depth, turn, word)
@@ -537,12 +511,12 @@ proof fn turn_is_taken(
   depth: Int,
   turn: Turn,
   word: u64,
-  before: Tally,
-  with_first: Tally,
-  with_both: Tally,
-  joined: Tally,
-  without_first: Tally,
-  now: Tally,
+  before: Reckoning,
+  with_first: Reckoning,
+  with_both: Reckoning,
+  joined: Reckoning,
+  without_first: Reckoning,
+  now: Reckoning,
 ) {
   spec a = turn.slots[0]
   spec b = turn.slots[1]
@@ -550,26 +524,26 @@ proof fn turn_is_taken(
 
   require case.is_ready(depth, before, turn, word)
   require if has_bit(turn.entering, a) {
-    with_first.has_entered(before, k, a, turn.margin(0))
+    with_first.has_entered(before, a, turn.margin(0))
   } else {
     with_first == before
   }
 
   require if has_bit(turn.entering, b) {
-    with_both.has_entered(with_first, k, b, turn.margin(1))
+    with_both.has_entered(with_first, b, turn.margin(1))
   } else {
     with_both == with_first
   }
 
-  require joined.has_joined(with_both, k, turn.slots, has_bit(word, k), turn.occupied)
+  require joined.has_joined(with_both, turn.slots, has_bit(word, k), turn.occupied)
   require if has_bit(turn.leaving, a) {
-    without_first.has_left(joined, k, a, turn.occupied & ~lanes.only(a))
+    without_first.has_left(joined, a, turn.occupied & ~lanes.only(a))
   } else {
     without_first == joined
   }
 
   require if has_bit(turn.leaving, b) {
-    now.has_left(without_first, k, b, turn.occupied & ~turn.leaving)
+    now.has_left(without_first, b, turn.occupied & ~turn.leaving)
   } else {
     now == without_first
   }
@@ -695,7 +669,7 @@ spec fn Case.with_islands(self, count: Int) -> Scene {
   }
 }
 
-proof fn islands_are_districts(case: Case, tally: Tally, count: Int) {
+proof fn islands_are_districts(case: Case, tally: Reckoning, count: Int) {
   spec scene = case.with_islands(count)
   spec size = case.districts.size
 
@@ -751,9 +725,9 @@ proof fn island_is_alone(case: Case, parish: Int) {
   linkage.links_stay_inside(case.joins, range_list(0, case.districts.size).map(p => p == parish))
 }
 
-proof fn tally_begins(case: Case, tally: Tally) {
+proof fn tally_begins(case: Case, tally: Reckoning) {
   require case.is_on_route(),
-    tally.won(case.lane) == islands_won(case.maps.steps(), case.margins, case.margins.size)
+    tally.won == islands_won(case.maps.steps(), case.margins, case.margins.size)
   claim case.is_tallied(case.scene(0), tally)
 
   scene = case.scene(0)
@@ -761,12 +735,12 @@ proof fn tally_begins(case: Case, tally: Tally) {
   islands_are_districts(case, tally, case.districts.size)
 }
 
-proof fn tally_ends(case: Case, tally: Tally) {
+proof fn tally_ends(case: Case, tally: Reckoning) {
   spec scene = case.scene(case.maps.levels.size)
 
   require case.is_on_route(), case.is_tallied(scene, tally)
 
-  claim tally.won(case.lane) == case.seats()
+  claim tally.won == case.seats()
 
   prove case.maps.steps()[..case.maps.levels.size] == case.maps.steps()
   prove every d in 0..max_districts { not case.is_open(scene, d) }
