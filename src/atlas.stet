@@ -53,7 +53,7 @@ pub fn Atlas.broken_border(self, plan: Plan, whole: Plan) -> Border? {
 }
 
 // Returns how each level's border is drawn, if it is.
-fn Atlas.drawn_on(self, plan: Plan) -> List<Decision?> {
+pub fn Atlas.drawn_on(self, plan: Plan) -> List<Decision?> {
   flaws = rules.flaws(@kingdom, plan)
   @diagram.levels.map(level => drawn(plan, flaws, level.step.border))
 }

@@ -387,6 +387,7 @@ inline fn Tally.take_turn(edit self, turn: Turn, joins: u64) {
       with_first.lane(case.lane),
       with_both.lane(case.lane),
       joined.lane(case.lane),
+      joined.lane(case.lane),
       without_first.lane(case.lane),
       @lane(case.lane),
     )

@@ -303,6 +303,54 @@ proof fn pieces_are_joined(
   }
 }
 
+// Once two pieces are joined, it makes no difference which of their slots has the margin.
+proof fn margins_are_gathered(
+  case: Case,
+  was: Scene,
+  scene: Scene,
+  before: Reckoning,
+  joined: Reckoning,
+  ends: [Slot; 2],
+  occupied: Slots,
+) {
+  require case.is_tallied(was, before), case.is_tallied(scene, joined), was.seated == scene.seated
+  require every s in 0..8 { has_bit(occupied, s) == (was.at(s) >= 0) }
+  require was.at(ends[0]) >= 0,
+    was.at(ends[1]) >= 0,
+    joined.has_joined(before, ends, true, occupied)
+  claim case.is_tallied(scene, before.joined(ends[0], ends[1]))
+
+  [a, b] = ends
+  (now, x, y) = (before.joined(a, b), before.piece(a), before.piece(b))
+  (first, second) = (x.trailing_zeros(), y.trailing_zeros())
+  unfold case.is_tallied(was, before)
+  unfold case.is_tallied(scene, joined)
+  prove has_bit(x, a) and has_bit(y, b)
+  prove first < 8
+    and second < 8
+    and has_bit(grown(x, x | y), first)
+    and has_bit(grown(x, x | y), second) by bits
+  prove has_bit(joined.piece(a), first) and has_bit(joined.piece(a), second)
+  linkage.more_borders_link_more(scene.joins, case.joins, scene.at(a), scene.at(first))
+  linkage.more_borders_link_more(scene.joins, case.joins, scene.at(a), scene.at(second))
+  prove case.district(scene.at(first)) == case.district(scene.at(second))
+  prove every s in 0..8 { scene.at(s) < 0 or now.piece(s) == joined.piece(s) }
+  prove case.has_pieces(scene, now)
+  prove every d in 0..max_districts { case.has_voters(scene, now, d) } by {
+    held_changes(
+      case,
+      scene,
+      joined,
+      scene,
+      now,
+      d,
+      first,
+      if first == second { -1 } else { second },
+      8,
+    )
+  }
+}
+
 proof fn parish_leaves(
   case: Case,
   was: Scene,
@@ -515,6 +563,7 @@ proof fn turn_is_taken(
   with_first: Reckoning,
   with_both: Reckoning,
   joined: Reckoning,
+  gathered: Reckoning,
   without_first: Reckoning,
   now: Reckoning,
 ) {
@@ -536,10 +585,11 @@ proof fn turn_is_taken(
   }
 
   require joined.has_joined(with_both, turn.slots, has_bit(word, k), turn.occupied)
+  require gathered == joined or (has_bit(word, k) and gathered == with_both.joined(a, b))
   require if has_bit(turn.leaving, a) {
-    without_first.has_left(joined, a, turn.occupied & ~lanes.only(a))
+    without_first.has_left(gathered, a, turn.occupied & ~lanes.only(a))
   } else {
-    without_first == joined
+    without_first == gathered
   }
 
   require if has_bit(turn.leaving, b) {
@@ -580,6 +630,11 @@ proof fn turn_is_taken(
     border,
   )
   prove case.is_tallied(whole, joined)
+  if gathered != joined {
+    margins_are_gathered(case, both, whole, with_both, joined, turn.slots, turn.occupied)
+  }
+
+  prove case.is_tallied(whole, gathered)
 
   rest = if has_bit(turn.leaving, a) { whole.left(a) } else { whole }
   prove every s in 0..8 {
@@ -595,7 +650,7 @@ proof fn turn_is_taken(
   } by bits
 
   if has_bit(turn.leaving, a) {
-    parish_leaves(case, whole, joined, without_first, a, turn.occupied & ~lanes.only(a))
+    parish_leaves(case, whole, gathered, without_first, a, turn.occupied & ~lanes.only(a))
   }
 
   if has_bit(turn.leaving, b) {
@@ -750,6 +805,92 @@ proof fn tally_ends(case: Case, tally: Reckoning) {
   }
 }
 
+// These are the kingdom's turns, and the seats that the Rose wins on parishes with no borders.
+pub spec fn is_course(maps: Atlas, turns: [Turn], islands: Int) -> Bool {
+  (steps, margins) = (maps.diagram.steps(), margins_of(maps.kingdom))
+  turns.size == steps.size
+    and islands == islands_won(steps, margins, margins.size)
+    and every d, turn in turns { turn.is_for(steps, d, margins) }
+}
+
+spec fn Case.is_map_at(self, maps: Atlas, rank: Int, lane: Int) -> Bool {
+  @is_on_route()
+    and @lane == lane
+    and @rank == rank
+    and @maps == maps.diagram
+    and @margins == margins_of(maps.kingdom)
+}
+
+pub proof fn reckoning_is_judged(maps: Atlas, turns: [Turn], islands: Int, rank: Int) {
+  spec end = reckoning.of_map(maps.diagram, turns, islands, rank, turns.size)
+
+  require is_course(maps, turns, islands)
+
+  claim wins(maps, rank, end.won)
+
+  prove every case: Case {
+    if case.is_map_at(maps, rank, 0) { end.won == case.seats() }
+  } by {
+    reckoning_is_tallied(case, turns, islands, turns.size)
+    tally_ends(case, end)
+  }
+
+  cases_are_judged(maps, rank, 0, end.won)
+}
+
+proof fn reckoning_is_tallied(case: Case, turns: [Turn], islands: Int, depth: Int) {
+  spec steps = case.maps.steps()
+  spec now = reckoning.of_map(case.maps, turns, islands, case.rank, depth)
+
+  require case.is_on_route(), case.lane == 0, 0 <= depth <= turns.size, turns.size == steps.size
+  require every d, turn in turns { turn.is_for(steps, d, case.margins) }
+  require islands == islands_won(steps, case.margins, case.margins.size)
+  decreases depth
+
+  claim case.is_tallied(case.scene(depth), now)
+
+  if depth == 0 {
+    tally_begins(case, now)
+    return
+  }
+
+  reckoning_is_tallied(case, turns, islands, depth - 1)
+  before = reckoning.of_map(case.maps, turns, islands, case.rank, depth - 1)
+  reckoning_takes_turn(case, depth - 1, turns[depth - 1], before)
+}
+
+proof fn reckoning_takes_turn(case: Case, depth: Int, turn: Turn, before: Reckoning) {
+  spec joins = numbering.joins(case.maps, case.rank, depth)
+
+  require case.is_on_route(), case.lane == 0, case.is_tallied(case.scene(depth), before)
+  require turn.is_for(case.maps.steps(), depth, case.margins)
+
+  claim case.is_tallied(case.scene(depth + 1), before.after(turn, joins))
+
+  [a, b] = turn.slots
+  word: u64 = if joins { 1 } else { 0 }
+  with_first = before.entered(turn, 0)
+  with_both = with_first.entered(turn, 1)
+  gathered = if joins { with_both.joined(a, b) } else { with_both }
+  pieces: [u8; 8] = arrays.filled_by(s => if has_bit(turn.occupied, s) {
+    gathered.piece(s)
+  } else {
+    with_both.piece(s)
+  })
+
+  joined = if joins { Reckoning { ..with_both, pieces } } else { with_both }
+  (others, staying) = (turn.occupied & ~lanes.only(a), turn.occupied & ~turn.leaving)
+  without_first = if has_bit(turn.leaving, a) { gathered.left(a, others) } else { gathered }
+  now = if has_bit(turn.leaving, b) { without_first.left(b, staying) } else { without_first }
+  reckoning.left_has_left(gathered, a, others)
+  reckoning.left_has_left(without_first, b, staying)
+  prove not has_bit(others, a) and not (has_bit(turn.leaving, b) and has_bit(staying, b)) by bits
+  prove now == before.after(turn, joins)
+  turn_is_taken(
+    case, depth, turn, word, before, with_first, with_both, joined, gathered, without_first, now,
+  )
+}
+
 proof fn lane_is_judged(
   maps: Atlas,
   rank: Int,
@@ -771,6 +912,24 @@ proof fn lane_is_judged(
   require islands == islands_won(steps, margins, margins.size)
   require every case: Case {
     if case.is_of(turns, words, islands) and case.lane == lane { count == case.seats() }
+  }
+
+  claim wins(maps, rank, count)
+
+  prove every case: Case {
+    if case.is_map_at(maps, rank, lane) { case.is_of(turns, words, islands) }
+  }
+
+  cases_are_judged(maps, rank, lane, count)
+}
+
+proof fn cases_are_judged(maps: Atlas, rank: Int, lane: Int, count: Int) {
+  spec steps = maps.diagram.steps()
+  spec margins = margins_of(maps.kingdom)
+
+  require 0 <= lane < squad_size
+  require every case: Case {
+    if case.is_map_at(maps, rank, lane) { count == case.seats() }
   }
 
   claim wins(maps, rank, count)
