@@ -106,10 +106,7 @@ fn winner_among(maps: Atlas, among: Selection, allowance: Allowance) -> Standing
 
   (turns, islands) = (crowd.turns_of(maps), crowd.island_seats(maps))
   var left = allowance, field = Field()
-  (start, first) =
-    (Spot { arc: maps.diagram.root, pieces: [0; slot_count] }, Standing { seats: islands })
-  field[start] = [first]
-  proof reckoning.covers_itself(first.on(start.pieces))
+  field[Spot { arc: maps.diagram.root, pieces: [0; slot_count] }] = [Standing { seats: islands }]
   for depth, turn in turns {
     invariant holds_selected(field, maps.diagram, among.required(), turns, islands, depth)
 
@@ -145,10 +142,6 @@ simd fn advance(
 
   var next = Field()
   for i in 0..field.size {
-    invariant field.size == (old field).size and every j in i..field.size {
-      field.key_at(j) == (old field).key_at(j) and field.value_at(j) == (old field).value_at(j)
-    }
-
     invariant every entrant: Entrant {
       if entrant.is_in(old field)
           and entrant.can_finish(maps, among.required(), depth)
@@ -244,14 +237,7 @@ inline fn merge(edit rivals: List<Standing>, take arrivals: List<Standing>, edit
   }
 
   paid_for = rivals.size + arrivals.size
-  for done, arrival in arrivals {
-    invariant every theirs: Reckoning {
-      if any_covers(old rivals, theirs.pieces, theirs)
-          or any_covers(arrivals[..done], theirs.pieces, theirs) {
-        any_covers(rivals, theirs.pieces, theirs)
-      }
-    }
-
+  for arrival in arrivals {
     left.work(rivals.size)
     admit(edit rivals, arrival)
   }

@@ -142,11 +142,7 @@ proof fn behind_is(a: Reckoning, b: Reckoning) {
       + Int(a.margins[5] < b.margins[5])
       + Int(a.margins[6] < b.margins[6])
       + Int(a.margins[7] < b.margins[7])
-
-  unfold a.behind(b, 8) 9
 }
-
-pub proof fn covers_itself(a: Reckoning) { claim a.covers(a) }
 
 pub proof fn covers_by_way_of(a: Reckoning, b: Reckoning, c: Reckoning) {
   about a.covers(b), b.covers(c)
@@ -159,22 +155,12 @@ pub proof fn cover_lasts(ours: Reckoning, theirs: Reckoning, turn: Turn, joins: 
   claim ours.after(turn, joins).covers(theirs.after(turn, joins))
 
   [a, b] = turn.slots
-  cover_survives_entering(ours, theirs, turn, 0)
-  cover_survives_entering(ours.entered(turn, 0), theirs.entered(turn, 0), turn, 1)
   (x, y) = (ours.entered(turn, 0).entered(turn, 1), theirs.entered(turn, 0).entered(turn, 1))
   cover_survives_joining(x, y, a, b)
   (joined_x, joined_y) = if joins { (x.joined(a, b), y.joined(a, b)) } else { (x, y) }
   (others, staying) = (turn.occupied & ~lanes.only(a), turn.occupied & ~turn.leaving)
-  cover_survives_leaving(joined_x, joined_y, a, others)
   cover_survives_leaving(joined_x, joined_y, b, staying)
   cover_survives_leaving(joined_x.left(a, others), joined_y.left(a, others), b, staying)
-  unfold ours.after(turn, joins)
-  unfold theirs.after(turn, joins)
-}
-
-proof fn cover_survives_entering(x: Reckoning, y: Reckoning, turn: Turn, end: End) {
-  require x.covers(y)
-  claim x.entered(turn, end).covers(y.entered(turn, end))
 }
 
 proof fn cover_survives_handing(x: Reckoning, y: Reckoning, from: Int, to: Int) {

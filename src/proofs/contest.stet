@@ -128,10 +128,7 @@ proof fn selected_maps_go_on(
       entrant_at(maps, turns, islands, rank, depth + 1).is_in(next)
     }
   } by {
-    entrant = entrant_at(maps, turns, islands, rank, depth)
     selected_map_can_finish(maps, required, rank, depth + 1)
-    prove entrant.is_in(field) and entrant.can_finish(maps, required, depth)
-    prove entrant.has_reached(next, maps.levels[depth], turns[depth])
   }
 }
 
@@ -161,7 +158,5 @@ proof fn leader_is_unbeaten(
     entrant = entrant_at(maps.diagram, turns, islands, rank, turns.size)
     crowd.reckoning_is_judged(maps, turns, islands, rank)
     prove entrant.is_in(field)
-    prove entrant.reckoning.won <= seats
-    unfold crowd.wins(maps, rank, entrant.reckoning.won)
   }
 }

@@ -323,8 +323,6 @@ proof fn margins_are_gathered(
   [a, b] = ends
   (now, x, y) = (before.joined(a, b), before.piece(a), before.piece(b))
   (first, second) = (x.trailing_zeros(), y.trailing_zeros())
-  unfold case.is_tallied(was, before)
-  unfold case.is_tallied(scene, joined)
   prove has_bit(x, a) and has_bit(y, b)
   prove first < 8
     and second < 8
@@ -370,21 +368,13 @@ proof fn parish_leaves(
   own = case.district(was.at(slot))
   heirs = before.piece(slot) & staying
   heir = heirs.trailing_zeros()
-  unfold case.is_tallied(was, before)
   prove every s in 0..8 {
     scene.at(s) == if s == slot { -1 } else { was.at(s) }
-  }
-
-  prove every s in 0..8 {
-    every t in 0..8 {
-      has_bit(before.piece(s) & staying, t) == (has_bit(before.piece(s), t) and has_bit(staying, t))
-    }
   }
 
   prove case.has_scene(scene) and case.has_pieces(scene, now)
   prove if heirs == 0 { heir == 8 } else { heir < 8 and has_bit(heirs, heir) } by bits
   if heirs == 0 {
-    prove every t in 0..8 { not has_bit(heirs, t) }
     last_piece_is_a_district(case, scene, was.at(slot))
   } else {
     linkage.more_borders_link_more(was.joins, case.joins, was.at(slot), was.at(heir))
@@ -393,8 +383,6 @@ proof fn parish_leaves(
 
   prove every d in 0..max_districts {
     case.is_open(was, d) == ((heirs == 0 and d == own) or case.is_open(scene, d))
-  } by {
-    unfold case.is_open(scene, d)
   }
 
   prove every d in 0..max_districts { case.has_voters(scene, now, d) } by {
@@ -634,8 +622,6 @@ proof fn turn_is_taken(
     margins_are_gathered(case, both, whole, with_both, joined, turn.slots, turn.occupied)
   }
 
-  prove case.is_tallied(whole, gathered)
-
   rest = if has_bit(turn.leaving, a) { whole.left(a) } else { whole }
   prove every s in 0..8 {
     rest.at(s) == if s == a and has_bit(turn.leaving, a) { -1 } else { both.at(s) }
@@ -643,11 +629,6 @@ proof fn turn_is_taken(
 
   prove next == if has_bit(turn.leaving, b) { rest.left(b) } else { rest }
   prove case.can_go_on(rest)
-  prove every s in 0..8 {
-    has_bit(turn.occupied & ~lanes.only(a), s) == (has_bit(turn.occupied, s) and s != a)
-      and has_bit(turn.occupied & ~turn.leaving, s)
-        == (has_bit(turn.occupied, s) and not has_bit(turn.leaving, s))
-  } by bits
 
   if has_bit(turn.leaving, a) {
     parish_leaves(case, whole, gathered, without_first, a, turn.occupied & ~lanes.only(a))
@@ -916,10 +897,6 @@ proof fn lane_is_judged(
 
   claim wins(maps, rank, count)
 
-  prove every case: Case {
-    if case.is_map_at(maps, rank, lane) { case.is_of(turns, words, islands) }
-  }
-
   cases_are_judged(maps, rank, lane, count)
 }
 
@@ -951,8 +928,6 @@ proof fn cases_are_judged(maps: Atlas, rank: Int, lane: Int, count: Int) {
     prove every d in 0..steps.size + 1 {
       linkage.are_within(numbering.joined(maps.diagram, [], rank, d), plan.size)
     }
-
-    prove case.is_valid()
 
     prove every d in 0..max_districts {
       (case.margin(d) > 0) == rules.is_won(maps.kingdom, plan, d)
