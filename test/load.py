@@ -93,7 +93,10 @@ def paint(order):
     except OSError:  # This is how Linux says that the program has closed the terminal.
         pass
     os.close(terminal)
-    return counts, finish(child)
+
+    # PLAN is a best map, which the first version couldn't tell.
+    assert counts.endswith(" No map does better.\n"), counts
+    return counts.removesuffix(" No map does better.\n") + "\n", finish(child)
 
 
 PLACES = places()
