@@ -3,9 +3,9 @@
 ## Open questions
 - Where the best is too hard to find, the ticket asks for the old hints, which can break rule 9. They
   are given all the same. Should the spymaster decline to hint there?
-- Is paint "work" under rule 9, if one number is on parishes that the hint's map puts in different
-  districts? A hint draws just one district, so it sometimes has to erase some of that paint. It does
-  so only if every hint from that map would, and then erases the least.
+- Rule 9's "work" is taken to be the drawn borders and the legal districts. Should it also cover the
+  numbers on painted parishes that don't touch? A hint's map may put those together or apart, so a hint
+  may renumber or erase them. It erases only if every hint from that map would, and then the least.
 
 ## Rules that must always hold
 1. Every legal map is counted exactly once, and no illegal map is counted at all.

@@ -10,6 +10,7 @@ well as yours.
     tmp/sly --seed 5         # play kingdom 5 again
     tmp/sly --seed 5 count   # the exact number of legal maps
     tmp/sly --seed 5 odds    # how often a random map wins each number of seats
+    tmp/sly --seed 5 best    # the most seats that the Rose can win, and a map that wins them
     tmp/sly --seed 5 show    # print the kingdom, in the form that --kingdom reads
 
 | Key | What it does |
@@ -19,7 +20,8 @@ well as yours.
 | space, shift and an arrow, or the left button | paint |
 | x, backspace, or the right button | erase |
 | u, c | undo, clear the map |
-| h | a hint: copy one district from the slyest of the random maps |
+| h | a hint: copy one district from a best map, which keeps your borders if any does |
+| b | ask for the most seats among the legal maps that keep your borders |
 | f | finish the map at random, keeping the borders that you've drawn |
 | o, ?, q | the odds, help, quit |
 
@@ -40,6 +42,15 @@ A kingdom is refused, with the reason and exit code 1, if its file or its diagra
 budget (`--memory MIB`, 1024 by default) or a counter: 8 parishes on the frontier, 255 people in a
 district, 2^32 nodes or 2^63 maps. A bad file or option exits with 2.
 
+## The limit on finding the best
+Each search for a best map may use what the diagram leaves of the memory budget, and 3 billion steps,
+which take 5 to 10 seconds. An invented kingdom typically needs a budget of about 100 MiB and an eighth
+of those steps, and takes about a second. Sixty parishes in six rows can be too many.
+
+Past either limit, `best` refuses the kingdom with exit code 1, but it can still be played. The verdict
+and the hints then go by the best of the random maps, and `b` says that the spymaster can't tell. If
+just one `b` or `h` is too hard, only that one is affected. A hint that's too hard ignores your borders.
+
 ## How it works
 A map is the set of borders that lie inside its districts, and all the legal ones are kept in a
 zero-suppressed decision diagram. Only the nodes that offer a choice are stored. The rest are bits in
@@ -57,12 +68,14 @@ the arcs between them.
 | register | Finds the size of the fully reduced diagram, which `count` prints as its nodes |
 | gateway, crowd, survey | Samples maps by the thousand, and estimates slyness |
 | selection | Counts the maps that keep your borders, as you draw them |
+| contest, standing | Finds a best map, by taking every map down the diagram and dropping those that can't beat another |
 | sketch, cursor, advice, game | Editing, hints and the verdict |
 | picture, view, main | The screen and the command line |
-| numbering, proofs/ | What a diagram's paths and their numbers are, and the lemmas. None of it is built |
+| numbering, reckoning, proofs/ | What a diagram's paths, their numbers and their seats are, and the lemmas. None of it is built |
 
-On four cores, kingdoms 1 to 300 each had 11 to 390 billion maps, and were ready to play in about an
-eighth of a second at most, within 100 MB. `PROGRAM=tmp/sly test/load.py 5` times the heaviest work.
+On four cores, kingdoms 1 to 300 each had 11 to 390 billion maps, and were counted and sampled in about
+an eighth of a second at most. Finding the best, on one core, took that to 2 seconds and 150 MB at most.
+`PROGRAM=tmp/sly test/load.py 5` times the heaviest work.
 
 ## What's proved
 Each proof is about the calls that return. None says that the program can't panic or hang.
@@ -88,6 +101,9 @@ maps, each once, is only tested.
 - The count of paths that keep a given set of borders is exact, however often it has been revised, and
   those paths are numbered in the same way. Which borders count as drawn is only tested, and so is the
   game's keeping of that count between strokes.
+- No path's map wins more seats than the best that's found, for the kingdom or among the paths that keep
+  a given set of borders. That the game asks about the right borders, and reuses an answer only where it
+  holds, is only tested.
 
 **Parts of the search.** Each of these is proved on its own, and nothing proves that they fit together.
 - The route decides each border once, and gives each parish on the frontier a slot of its own.
@@ -111,6 +127,8 @@ maps, each once, is only tested.
 ## What's checked at run time
 A failure of any of these is a panic, and not a wrong answer.
 - Overflow and indexes, wherever the compiler hasn't proved them safe.
+- The judge confirms that each best map is legal, keeps the borders that were asked for, and wins the
+  seats that are told.
 - A job keeps no more memory than its worst case.
 - Each node's arcs are the right way round, no group's nodes run into another's, and a search that
   found maps has decided every border.
@@ -135,4 +153,8 @@ A failure of any of these is a panic, and not a wrong answer.
   (test/memory.py).
 - Time grows only as a kingdom does, on nine long, narrow shapes (test/growth.py).
 - That an invented kingdom has billions of maps and fits the budget, for a few seeds.
-- Hints, finishing and the screen. Generated games are compared with a plain list of maps.
+- The most seats match plain enumeration's on generated kingdoms and borders. Kingdoms 1 to 40 have
+  their known bests, within the limits, and the maps that are printed are judged afresh (test/best.py).
+- From generated positions, a hint for each district ends on a best map. If a best map kept the borders
+  at any point, the last map keeps them too, and no legal district is touched from then on.
+- Finishing and the screen. Generated games are compared with a plain list of maps.
