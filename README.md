@@ -74,7 +74,7 @@ the arcs between them.
 | numbering, reckoning, proofs/ | What a diagram's paths, their numbers and their seats are, and the lemmas. None of it is built |
 
 On four cores, kingdoms 1 to 300 each had 11 to 390 billion maps, and were counted and sampled in about
-an eighth of a second at most. Finding the best, on one core, took that to 2 seconds and 150 MB at most.
+an eighth of a second at most. Finding the best, on one core, took that to about 2 seconds and 150 MB.
 `PROGRAM=tmp/sly test/load.py 5` times the heaviest work.
 
 ## What's proved

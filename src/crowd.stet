@@ -5,7 +5,6 @@
 // vectors, so that those don't crowd the level out of the cache.
 part proofs/crowd, proofs/tally
 
-import arrays
 import masks
 import ./atlas { Atlas }
 import ./diagram { Arc, Diagram, Node, NodeId, dead_end, page_size }
@@ -14,7 +13,7 @@ import ./kingdom { Border, Kingdom, max_districts }
 import ./lanes { Slot, Slots, slot_count }
 import ./linkage { are_linked }
 import ./numbering
-import ./reckoning { Reckoning, grown }
+import ./reckoning { Reckoning, by_slot, grown }
 import ./route { Step, has_entered, occupant }
 import ./rules { Plan }
 

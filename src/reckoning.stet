@@ -1,6 +1,5 @@
 // How the Rose stands in one map that's partly decided, in exact numbers. It's for the claims about
 // crowd's tallies and the contest's standings, and none of it is built into the program.
-import arrays
 import ./crowd { Turn }
 import ./diagram { Diagram }
 import ./lanes { Slot, Slots }
@@ -12,6 +11,10 @@ pub type End = Int where 0 <= it < 2
 // Each slot has the set of slots in its piece, and some of that piece's margin, which is the Rose's
 // voters less the Thistle's. `won` counts the finished districts that the Rose has won.
 pub spec data Reckoning { pieces: [u8; 8], margins: [Int; 8], won: Int }
+
+pub spec fn by_slot<T: Exact>(item: fn(Slot) -> T) -> [T; 8] {
+  [item(0), item(1), item(2), item(3), item(4), item(5), item(6), item(7)]
+}
 
 pub spec fn Reckoning.piece(self, slot: Int) -> u8 {
   if 0 <= slot < 8 { @pieces[slot] } else { 0 }
@@ -72,7 +75,7 @@ pub spec fn Reckoning.joined(self, a: Slot, b: Slot) -> Reckoning {
   (first, second) = (@pieces[a].trailing_zeros(), @pieces[b].trailing_zeros())
   Reckoning {
     ..@handed(max(first, second), min(first, second)),
-    pieces: arrays.map(@pieces, piece => grown(piece, @pieces[a] | @pieces[b])),
+    pieces: by_slot(s => grown(@pieces[s], @pieces[a] | @pieces[b])),
   }
 }
 
@@ -81,7 +84,7 @@ pub spec fn Reckoning.left(self, slot: Slot, staying: Slots) -> Reckoning {
   var next = @handed(slot, heirs.trailing_zeros())
   next.won += Int(heirs == 0 and @margins[slot] > 0)
   next.margins[slot] = 0
-  next.pieces = arrays.map(@pieces, piece => piece & staying)
+  next.pieces = by_slot(s => @pieces[s] & staying)
   next.pieces[slot] = 0
   next
 }

@@ -1,9 +1,8 @@
 // How the Rose stands in one map whose borders have been decided as far as some level. This is
 // crowd's tally for a single map, in a form that lets two maps be compared.
-import arrays
 import ./crowd { Turn }
 import ./lanes { Slot, Slots, slot_count }
-import ./reckoning { End, Reckoning }
+import ./reckoning { End, Reckoning, by_slot }
 
 // For each slot, the set of slots in its piece. That's empty if the slot is.
 pub type Pieces = [Slots; slot_count]
@@ -14,7 +13,7 @@ pub type Pieces = [Slots; slot_count]
 pub data Standing { seats: u8, margins: [i16; slot_count] = [0; slot_count], rank: Int = 0 }
 
 pub spec fn Standing.on(self, pieces: Pieces) -> Reckoning {
-  Reckoning { pieces, margins: arrays.map(@margins, margin => Int(margin)), won: @seats }
+  Reckoning { pieces, margins: by_slot(s => Int(@margins[s])), won: @seats }
 }
 
 // Whether this is sure to win as many seats as `other`, if they have the same pieces and go on in

@@ -18,8 +18,8 @@ spec fn Tally.won(self, k: Int) -> Int { @seats.get(k) else 0 }
 
 spec fn Tally.lane(self, k: Int) -> Reckoning {
   Reckoning {
-    pieces: arrays.filled_by(s => @piece(s, k)),
-    margins: arrays.filled_by(s => @margin(s, k)),
+    pieces: by_slot(s => @piece(s, k)),
+    margins: by_slot(s => @margin(s, k)),
     won: @won(k),
   }
 }
@@ -853,11 +853,8 @@ proof fn reckoning_takes_turn(case: Case, depth: Int, turn: Turn, before: Reckon
   with_first = before.entered(turn, 0)
   with_both = with_first.entered(turn, 1)
   gathered = if joins { with_both.joined(a, b) } else { with_both }
-  pieces: [u8; 8] = arrays.filled_by(s => if has_bit(turn.occupied, s) {
-    gathered.piece(s)
-  } else {
-    with_both.piece(s)
-  })
+  pieces: [u8; 8] =
+    by_slot(s => if has_bit(turn.occupied, s) { gathered.piece(s) } else { with_both.piece(s) })
 
   joined = if joins { Reckoning { ..with_both, pieces } } else { with_both }
   (others, staying) = (turn.occupied & ~lanes.only(a), turn.occupied & ~turn.leaving)
