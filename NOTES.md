@@ -1,11 +1,7 @@
 # Notes
 
 ## Open questions
-- Where the best is too hard to find, the ticket asks for the old hints, which can break rule 9. They
-  are given all the same. Should the spymaster decline to hint there?
-- Rule 9's "work" is taken to be the drawn borders and the legal districts. Should it also cover the
-  numbers on painted parishes that don't touch? A hint's map may put those together or apart, so a hint
-  may renumber or erase them. It erases only if every hint from that map would, and then the least.
+None.
 
 ## Rules that must always hold
 1. Every legal map is counted exactly once, and no illegal map is counted at all.
@@ -18,11 +14,19 @@
 7. I can take back any change to my map, even a hint.
 8. When I'm told the most seats, for the kingdom or for my borders, a legal map there wins that many,
    and none wins more.
-9. A hint never spoils work that could still have become a best map.
+9. A hint never spoils work that could still have become a best map, unless the best is too hard to
+   find. That work is the drawn borders and the legal districts, and no other paint.
+10. Writing every figure of a kingdom in thousands changes neither its legal maps nor the seats that
+    each wins.
+11. Every number of people or voters that I see is in my file's own figures, without commas.
+12. A kingdom whose districts fit the counters one person at a time is counted that way, however round
+    its figures are, so larger units never change its answers.
 
 ## Other rules
 - A tied district goes to nobody, so a seat needs a strict majority.
 - "Roughly equal" is a range of populations that each kingdom states, such as 11 to 15 people.
+- The voters alone decide the unit that a kingdom is counted in. The law's figures needn't be round, and
+  are kept exactly: with voters in thousands, `people 3500 to 6999` allows 4000, 5000 and 6000.
 - Undo has no limit, and is outside the memory budget.
 - Two maps that differ only in how their districts are numbered are the same map.
 - Parishes that meet only at a corner don't border each other. An island is never in the same

@@ -49,7 +49,9 @@ of those steps, and takes about a second. Sixty parishes in six rows can be too 
 
 Past either limit, `best` refuses the kingdom with exit code 1, but it can still be played. The verdict
 and the hints then go by the best of the random maps, and `b` says that the spymaster can't tell. If
-just one `b` or `h` is too hard, only that one is affected. A hint that's too hard ignores your borders.
+just one `b` or `h` is too hard, only that one is affected. Either way, such a hint ignores your
+borders, so it may spoil good work. Any other hint keeps your drawn borders and legal districts if a
+best map does, though it may renumber or erase other paint.
 
 ## How it works
 A map is the set of borders that lie inside its districts, and all the legal ones are kept in a
