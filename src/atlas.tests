@@ -30,6 +30,14 @@ test "so are those of a larger kingdom, which rings a lake" {
   expect Set.of(List.filled_by(atlas.total(), rank => atlas.map_at(rank))) == Set.of(expected)
 }
 
+test "so are those of a census, whatever its law's figures" (seed: u32, law: u32) {
+  realm = model.in_census(model.tiny_kingdom(seed), each(37, 250, 2_000_000_000), law)
+  atlas = atlas_of(realm)
+  expected = model.legal_plans(realm)
+  expect atlas.total() == expected.size
+  expect Set.of(List.filled_by(atlas.total(), rank => atlas.map_at(rank))) == Set.of(expected)
+}
+
 test "each map has the number that the plain diagram gives it" (seed: u32) {
   realm = plain.any_kingdom(seed)
   (atlas, expected) = (atlas_of(realm), plain.Diagram.of(realm))

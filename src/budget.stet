@@ -6,7 +6,7 @@ pub type Refusal =
   | out_of_memory(Size)
   | drawing_too_large(Size)
   | frontier_too_wide
-  | districts_too_populous(Size)
+  | districts_too_populous(most: Size, limit: Size)
   | too_many_nodes
   | too_many_maps
   | best_too_large(Size)
@@ -19,8 +19,8 @@ pub Refusal is Shown {
       :drawing_too_large(limit) =>
         "its drawing outgrows the memory budget of {limit / mebibyte} MiB"
       :frontier_too_wide => "it's too wide, as every sweep has over 8 parishes on its frontier"
-      :districts_too_populous(most) =>
-        "a district may have {most} people, and the counters stop at 255"
+      :districts_too_populous(most, limit) =>
+        "a district may have {most} people, and the counters stop at {limit}"
       :too_many_nodes => "its diagram has more nodes than 32 bits can number"
       :too_many_maps => "it has over 9 quintillion maps, which is more than the counters hold"
       :best_too_large(limit) =>

@@ -29,6 +29,12 @@ test "the most seats for some borders are those that enumeration finds" (seed: u
   expect model.is_legal(realm, best.plan) and model.keeps_borders(realm, sketch, best.plan)
 }
 
+test "so are the most seats of a census" (seed: u32, law: u32) {
+  realm = model.in_census(model.tiny_kingdom(seed), each(250, 2_000_000_000), law)
+  expect best_of_all(atlas_of(realm), plenty).map(best => Int(best.seats))
+    == model.legal_plans(realm).map(plan => model.seats(realm, plan)).max()
+}
+
 // Every one of a larger kingdom's maps is judged, unless it has more than this.
 const most_judged = 50_000
 

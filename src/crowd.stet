@@ -286,7 +286,8 @@ pub fn island_seats(maps: Atlas) -> u8 {
 }
 
 // A step's slots, with all those that are in use during it, and the Rose's and the Thistle's voters
-// at each end of its border. A kingdom that has any maps has no more in a parish than fit a byte.
+// at each end of its border, in the kingdom's units. A kingdom that has any maps has no more of
+// those in a parish than fit a byte.
 pub data Turn {
   slots: [Slot; 2],
   entering: Slots,
@@ -310,14 +311,18 @@ pub fn turns_of(maps: Atlas) -> List<Turn> {
 
     proof route.parishes_wait(steps, depth, depth)
     Step { border: (a, b), slots, entering, leaving } = level.step
-    (first, second) = (maps.kingdom.parishes[a], maps.kingdom.parishes[b])
-    voters = [(u8(first.roses), u8(first.thistles)), (u8(second.roses), u8(second.thistles))]
+    voters = [voters_in(maps.kingdom, a), voters_in(maps.kingdom, b)]
     occupied = staying | entering
     turns.push(Turn { slots: [slots.0, slots.1], entering, leaving, occupied, voters })
     staying = occupied & ~leaving
   }
 
   turns
+}
+
+fn voters_in(realm: Kingdom, number: Int) -> (u8, u8) {
+  parish = realm.parishes[number]
+  (u8(realm.units(parish.roses)), u8(realm.units(parish.thistles)))
 }
 
 simd fn count_seats(turns: [Turn], joins: [u64], islands: u8) -> Row {

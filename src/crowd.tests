@@ -16,6 +16,21 @@ test "each map wins the seats that it does when it's judged alone" (seed: u32) {
   expect_seats_as_judged(plain.any_kingdom(seed))
 }
 
+test "in thousands, each number picks the same map, which wins the same seats" (seed: u32) {
+  var memory = Budget.new(1 << 30)
+  realm = plain.any_kingdom(seed)
+  small = Atlas.of(realm, edit memory)
+  large = Atlas.of(model.multiplied(realm, 1000), edit memory)
+  expect large.total() == small.total()
+
+  count = min(small.total(), 150)
+  ranks = List.filled_by(count, i => i * small.total() / count)
+  plans = ranks.map(rank => small.map_at(rank))
+  expect ranks.map(rank => large.map_at(rank)) == plans
+  expect seats(large, Gateway.of(large.diagram, 0), ranks)
+    == plans.map(plan => u8(model.seats(realm, plan)))
+}
+
 test "islands, ties and the largest districts are judged too" {
   expect_seats_as_judged(
     Kingdom.parse(
@@ -24,6 +39,7 @@ test "islands, ties and the largest districts are judged too" {
         "districts 3\npeople 1 to 4\n|1:0|~|2:1|0:1|1:0|",
         "districts 2\npeople 0 to 255\n|200:0|55:0|0:200|",
         "districts 2\npeople 0 to 255\n|128:0|0:127|0:128|",
+        "districts 2\npeople 0 to 2550\n|1280:0|0:1270|0:1280|",
       )
     )
   )

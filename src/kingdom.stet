@@ -18,6 +18,21 @@ pub data Law { districts: DistrictCount, fewest: Size, most: Size }
 
 pub fn Law.allows(self, people: Int) -> Bool { @fewest <= people <= @most }
 
+// How many people are counted as one.
+pub type Unit = Int where 1 <= it < 1 << 32
+
+// The search and the tallies count a district's people in a byte.
+pub const max_units = 255
+
+// Returns the same law for districts that are counted in units. If no whole number of those is
+// legal, its `fewest` is above its `most`.
+pub fn Law.in_units(self, unit: Unit) -> Law {
+  claim result.districts == @districts
+  claim every units: Int { result.allows(units) == @allows(units * unit) }
+
+  Law { ..self, fewest: @fewest.ceil_div(unit), most: @most / unit }
+}
+
 // A parish has its west wall in the column `left`, and its east wall in `right`.
 pub data Parish { row: Size, left: Size, right: Size, roses: u32, thistles: u32 }
 
@@ -31,8 +46,19 @@ pub type Kingdom {
   pub readonly parishes: List<Parish>,
   pub readonly borders: List<Border>,
 
+  // What the search and the tallies count in. The law and the parishes keep the file's own figures.
+  pub readonly unit: Unit,
+
   // For each row and column, the parish that lies just east of that column.
   tiles: List<List<Int?>>,
+}
+  // Counting in units leaves no voter out.
+  claim divides_voters(@unit, @parishes)
+
+spec fn divides_voters(unit: Unit, parishes: [Parish]) -> Bool {
+  every parish in parishes {
+    Int(parish.roses) % unit == 0 and Int(parish.thistles) % unit == 0
+  }
 }
 
 // The parishes mustn't overlap.
@@ -53,7 +79,26 @@ pub fn Kingdom.new(law: Law, take parishes: List<Parish>) -> Kingdom {
     }
   }
 
-  Kingdom { law, parishes, borders: borders.keys(), tiles }
+  Kingdom { law, parishes, borders: borders.keys(), unit: unit_for(law, parishes), tiles }
+}
+
+// People are counted singly wherever they fit the counters, since a larger unit can change which of
+// the best maps is found.
+fn unit_for(law: Law, parishes: [Parish]) -> Unit {
+  claim divides_voters(result, parishes)
+
+  people = parishes.sum(parish => parish.people())
+  if min(law.most, people) <= max_units { 1 } else { largest_unit(parishes) }
+}
+
+fn largest_unit(parishes: [Parish]) -> Unit {
+  claim divides_voters(result, parishes)
+
+  var common = 0
+  for parish in parishes { common = common.gcd(parish.roses).gcd(parish.thistles) }
+
+  // It's 0 if nobody lives there.
+  max(common, 1)
 }
 
 fn tile(tiles: [List<Int?>], row: Int, column: Int) -> Int? { try (try tiles.get(row)).get(column) }
@@ -66,6 +111,9 @@ pub fn Kingdom.rows(self) -> Size { @tiles.size }
 pub fn Kingdom.people(self) -> Int { @parishes.sum(parish => parish.people()) }
 
 pub fn Kingdom.roses(self) -> Int { @parishes.sum(parish => Int(parish.roses)) }
+
+// Returns how many units these people make. They're the voters of whole parishes, so none is left.
+pub fn Kingdom.units(self, people: Int) -> Int { people / @unit }
 
 pub table Mistake | message: LogLine {
   unknown_line    | "expected `districts N`, `people N to N` or a row of parishes"

@@ -10,6 +10,20 @@ test "a drawing gives the law and the voters" {
   expect kingdom.parish_at(1, 2) == 3 and kingdom.parish_at(1, 6) is none
 }
 
+test "the unit is the largest that divides the voters, unless people fit the counters singly" {
+  (most, rows, unit) = each(
+    (6000, "|2000:1000|0:2000|", 1000),
+    (1777, "|500:0|0:0|0:750|", 250),
+    (6000, "|2000:1000|1999:1|", 1),
+    (256, "|200:0|0:200|", 200),
+    (255, "|200:0|0:200|", 1),
+    (6000, "|200:0|0:55|", 1),
+    (6000, "|0:0|", 1),
+    (6000, "|4294967295:4294967295|", 4294967295),
+  )
+  expect Kingdom.parse("districts 1\npeople 0 to {most}\n{rows}").unit == unit
+}
+
 test "parishes border each other along a wall, but not at a corner or over water" {
   expect Kingdom.parse(lakeland).borders.sorted() == [(0, 1), (0, 3), (1, 2), (2, 4)]
   expect with_rows("|1:0|1:0|\n|1:0|1:0|").borders.sorted() == [(0, 1), (0, 2), (1, 3), (2, 3)]

@@ -14,7 +14,8 @@ fn with_files(scene: fn()) {
     ("large", model.grid(7, 7, 7).drawing()),
     ("long", model.grid(1, 4000, 2).drawing()),
     ("wide", model.grid(8, 8, 8).drawing()),
-    ("crowded", "districts 2\npeople 1 to 300\n|200:0|0:200|"),
+    ("crowded", "districts 2\npeople 1 to 300\n|200:0|0:201|"),
+    ("teeming", "districts 2\npeople 1 to 300500\n|200000:0|0:201000|"),
   ]
   scenarios.run(main, autostart: false, files: files.map(file => (file.0[..], file.1[..])), scene)
 }
@@ -65,6 +66,8 @@ test "a kingdom that outgrows the budget or the counters is refused with a reaso
       == refusal("it's too wide, as every sweep has over 8 parishes on its frontier")
     expect run_command("-k crowded {command}")
       == refusal("a district may have 300 people, and the counters stop at 255")
+    expect run_command("-k teeming {command}")
+      == refusal("a district may have 300500 people, and the counters stop at 255000")
   })
 }
 

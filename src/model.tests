@@ -42,6 +42,25 @@ pub fn tiny_kingdom(seed: u32) -> Kingdom {
   Kingdom.new(law, parishes)
 }
 
+// Returns a kingdom with `unit` people for each of this one's. Its law's figures have up to a unit
+// more, so they're seldom round, and may have no round number between them.
+pub fn in_census(realm: Kingdom, unit: Int, seed: u32) -> Kingdom {
+  var rng = random.new(seed)
+  (low, high) = (realm.law.fewest * unit + rng.below(unit), realm.law.most * unit + rng.below(unit))
+  law = Law { ..realm.law, fewest: min(low, high), most: max(low, high) }
+  Kingdom.new(law, multiplied(realm, unit).parishes)
+}
+
+// Multiplies the voters and the law's figures.
+pub fn multiplied(realm: Kingdom, factor: Int) -> Kingdom {
+  law = Law { ..realm.law, fewest: realm.law.fewest * factor, most: realm.law.most * factor }
+  Kingdom.new(law, realm.parishes.map(parish => Parish {
+    ..parish,
+    roses: u32(factor * parish.roses),
+    thistles: u32(factor * parish.thistles),
+  }))
+}
+
 pub fn touch(a: Parish, b: Parish) -> Bool {
   if a.row == b.row { return a.right == b.left or b.right == a.left }
   (a.row - b.row).abs() == 1 and a.left < b.right and b.left < a.right
@@ -71,7 +90,7 @@ fn members(realm: Kingdom, plan: Plan, district: Int) -> List<Parish> {
 
 pub fn is_legal_district(realm: Kingdom, plan: Plan, district: Int) -> Bool {
   found = members(realm, plan, district)
-  people = found.sum(parish => Int(parish.roses + parish.thistles))
+  people = found.sum(parish => Int(parish.roses) + Int(parish.thistles))
   realm.law.fewest <= people <= realm.law.most and is_connected(found)
 }
 

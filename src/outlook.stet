@@ -1,5 +1,6 @@
 // What the parishes that have yet to arrive can do for those on the frontier. Each answer errs on
-// the side of what's possible, so nothing that it rules out is part of any legal map.
+// the side of what's possible, so nothing that it rules out is part of any legal map. People
+// are counted in the kingdom's units.
 part proofs/outlook
 
 import parallel
@@ -35,7 +36,7 @@ spec data View { people: List<Int>, undecided: List<Step>, seated: List<Int>, be
 spec fn View.at(realm: Kingdom, steps: [Step], depth: Int) -> View {
   taken = steps[..max(0, min(depth, steps.size))]
   View {
-    people: realm.parishes.map(parish => parish.people()),
+    people: realm.parishes.map(parish => realm.units(parish.people())),
     undecided: steps[taken.size..],
     seated: range_list(0, 8).map(slot => occupant(taken, slot) else -1),
     beyond: range_list(0, realm.parishes.size).map(parish => not has_entered(taken, parish)),
@@ -238,12 +239,12 @@ fn step_back(edit gaps: Gaps, realm: Kingdom, steps: [Step], depth: Size) {
   proof border_is_a_way(realm, steps, depth, old gaps, gaps)
   spec var view = View.during(realm, steps, depth)
   if lanes.has(entering, a) {
-    unseat(edit gaps, a, u8(realm.parishes[first].people()), proof_only(view))
+    unseat(edit gaps, a, u8(realm.units(realm.parishes[first].people())), proof_only(view))
     spec view = view.before_entry(a)
   }
 
   if lanes.has(entering, b) {
-    unseat(edit gaps, b, u8(realm.parishes[second].people()), proof_only(view))
+    unseat(edit gaps, b, u8(realm.units(realm.parishes[second].people())), proof_only(view))
     spec view = view.before_entry(b)
   }
 
@@ -329,7 +330,7 @@ fn Land.of(realm: Kingdom, steps: [Step]) -> Land {
     (entries[step.border.0], entries[step.border.1]) = (depth, depth)
   }
 
-  Land { people: realm.parishes.map(parish => parish.people()), neighbors, entries }
+  Land { people: realm.parishes.map(parish => realm.units(parish.people())), neighbors, entries }
 }
 
 fn Land.frontier_gains(

@@ -88,6 +88,11 @@ test "so does one whose districts nearly fill their counters" (seed: u32) {
   expect built(realm).total == carving.count_maps(realm)
 }
 
+test "so does one that nearly fills them with thousands" (seed: u32, law: u32) {
+  realm = model.in_census(crowded_kingdom(seed), 1000, law)
+  expect built(realm).total == carving.count_maps(realm)
+}
+
 // Swaps borders at random for as long as the route fits and gets no cheaper, which fills the slots.
 fn widest_route(realm: Kingdom, seed: u32) -> route.Route {
   var rng = random.new(seed), widest = route.choose(realm) else panic("it's narrow")

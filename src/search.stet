@@ -4,11 +4,13 @@
 // the next layer pulls in its states from the few groups that lead to it, and merges the equal ones
 // in a hash table of its own. So a key is a word or two, a table is small enough for the cache, and
 // the groups run on all cores with no locks.
+//
+// The states, and all that works on them, count people in the kingdom's units.
 import parallel
 import ./budget { Budget, Refusal }
 import ./frontier { Branch, Shape }
 import ./group { Group, Layout, block_size }
-import ./kingdom { Kingdom }
+import ./kingdom { Kingdom, max_units }
 import ./lanes
 import ./merger { Merger }
 import ./move { Move }
@@ -59,22 +61,24 @@ fn state_bytes(states: Group) -> Size { bytes_per_group + states.rows.size * blo
 pub fn explore(kingdom: Kingdom, steps: [Step], edit budget: Budget) -> Search {
   proved require route.is_route_of(steps, kingdom)
 
-  law = kingdom.law
+  law = kingdom.law.in_units(kingdom.unit)
 
   // No district can have more people than the whole kingdom has, whatever the law allows.
-  largest = min(law.most, kingdom.people())
-  most = u8.of(largest) else fail Refusal.districts_too_populous(largest)
+  largest = min(kingdom.law.most, kingdom.people())
+  most = u8.of(kingdom.units(largest))
+    else fail Refusal.districts_too_populous(largest, max_units * kingdom.unit)
   fewest = u8.of(law.fewest) else return Search { layers: [], is_complete: [] }
 
   // No step visits a parish that has no borders, so each of those is made a district here.
   ashore = Set.of(steps.flat_map(step => [step.border.0, step.border.1]))
-  var districts_left: Int = law.districts, beyond = kingdom.people()
+  var districts_left: Int = law.districts, beyond = kingdom.units(kingdom.people())
   for number, parish in kingdom.parishes {
-    if parish.people() > most { return Search { layers: [], is_complete: [] } }
+    people = kingdom.units(parish.people())
+    if people > most { return Search { layers: [], is_complete: [] } }
     if ashore.has(number) { continue }
-    if parish.people() < law.fewest { return Search { layers: [], is_complete: [] } }
+    if people < law.fewest { return Search { layers: [], is_complete: [] } }
     districts_left -= 1
-    beyond -= parish.people()
+    beyond -= people
   }
 
   var groups: List<Group> = [
@@ -98,7 +102,8 @@ pub fn explore(kingdom: Kingdom, steps: [Step], edit budget: Budget) -> Search {
 fn arrivals(kingdom: Kingdom, step: Step) -> u64 {
   var people: u64 = 0
   for (parish, slot) in step.ends() {
-    people |= lanes.repeated(u8(kingdom.parishes[parish].people())) & lanes.mask(lanes.only(slot))
+    units = kingdom.units(kingdom.parishes[parish].people())
+    people |= lanes.repeated(u8(units)) & lanes.mask(lanes.only(slot))
   }
 
   people & lanes.mask(step.entering)

@@ -41,18 +41,29 @@ test "a budget of the peak is enough, and a byte less is refused" {
 }
 
 test "a district of 255 people is counted, and one that may have 256 is refused" {
-  expect paths(explored(Kingdom.parse("districts 2\npeople 0 to 255\n|200:0|55:0|200:0|")).0) == 2
+  expect paths(explored(Kingdom.parse("districts 2\npeople 0 to 255\n|199:0|56:0|199:0|")).0) == 2
   expect explored(
-    Kingdom.parse("districts 2\npeople 0 to 256\n|200:0|55:0|200:0|")
-  ) fails Refusal.districts_too_populous(256)
+    Kingdom.parse("districts 2\npeople 0 to 256\n|199:0|56:0|199:0|")
+  ) fails Refusal.districts_too_populous(256, 255)
+}
+
+test "so are 255 and 256 thousands, and a part of a thousand doesn't count" {
+  rows = "|199000:0|56000:0|199000:0|"
+  expect paths(explored(Kingdom.parse("districts 2\npeople 0 to 255999\n{rows}")).0) == 2
+  expect explored(
+    Kingdom.parse("districts 2\npeople 0 to 256000\n{rows}")
+  ) fails Refusal.districts_too_populous(256_000, 255_000)
 }
 
 test "a generous law is no trouble if there are few people" {
   expect paths(explored(Kingdom.parse("districts 2\npeople 0 to 9999\n|2:0|5:0|2:0|")).0) == 2
+  expect paths(explored(Kingdom.parse("districts 2\npeople 0 to 999999\n|200:0|500:0|200:0|")).0)
+    == 2
 }
 
 test "there are no maps if a parish is too large for any district" {
   expect paths(explored(Kingdom.parse("districts 2\npeople 0 to 9\n|1:0|257:0|")).0) == 0
+  expect paths(explored(Kingdom.parse("districts 2\npeople 0 to 900\n|100:0|25700:0|")).0) == 0
 }
 
 // The group only says that it has this many states, which is all that's read before it's refused.

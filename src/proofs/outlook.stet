@@ -191,7 +191,7 @@ proof fn nothing_is_left(land: Land, growth: Growth, depth: Int, reach: [Int]) {
 }
 
 spec fn Land.is_of(self, realm: Kingdom, steps: [Step]) -> Bool {
-  @people == realm.parishes.map(parish => parish.people())
+  @people == realm.parishes.map(parish => realm.units(parish.people()))
     and (every border in realm.borders {
       @touch(border.0, border.1) and @touch(border.1, border.0)
     })

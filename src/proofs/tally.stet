@@ -428,7 +428,7 @@ proof fn closed_district_holds_nothing(case: Case, scene: Scene, tally: Reckonin
 }
 
 spec fn margins_of(realm: Kingdom) -> [Int] {
-  realm.parishes.map(parish => Int(parish.roses) - Int(parish.thistles))
+  realm.parishes.map(parish => realm.units(parish.roses) - realm.units(parish.thistles))
 }
 
 // How many of the first `count` parishes have no borders, and are won by the Rose.
@@ -942,7 +942,7 @@ proof fn margin_is_the_judges(case: Case, realm: Kingdom, plan: Plan, d: Int, co
   require case.districts
     == plan.map(place => if place is some(district) { Int(district) } else { -1 })
   decreases count
-  claim case.margin_of(d, case.districts.map(_ => true), count)
+  claim case.margin_of(d, case.districts.map(_ => true), count) * realm.unit
     == rules.roses_in(realm.parishes, plan, d, count)
       - rules.thistles_in(realm.parishes, plan, d, count)
 
