@@ -3,6 +3,7 @@ import server/scenarios { CommandResult, run_command }
 import ./model
 
 const square = "districts 2\npeople 2 to 2\n|1:0|1:0|\n|0:1|0:1|\n"
+const census = "districts 2\npeople 4000 to 6000\n|2000:1000|0:2000   |\n|1000:1000|1000:2000|\n"
 
 fn with_files(scene: fn()) {
   files: List<(Text, Text)> = [
@@ -10,6 +11,9 @@ fn with_files(scene: fn()) {
     ("uneven", model.grid(1, 3, 2).drawing()),
     ("lawless", "districts 2\npeople 3 to 3\n|2:0|0:2|1:1|\n"),
     ("loyal", model.grid(2, 2, 2).drawing()),
+    ("census", census),
+    ("lawless-census", "districts 2\npeople 2000 to 2000\n|1000:0   |1000:1000|0:1000   |\n"),
+    ("loyal-census", "districts 3\npeople 1500 to 1500\n" + "|500:0|500:0|500:0|\n".repeat(3)),
     ("bad", "\n|x|"),
     ("large", model.grid(7, 7, 7).drawing()),
     ("long", model.grid(1, 4000, 2).drawing()),
@@ -87,6 +91,22 @@ test "odds prints how many random maps won each number of seats" with scenarios 
       "    0                               0  all of 50",
       "    1                               0  all of 50",
       "    2  ████████████████████        50  all of 50",
+    ]
+  })
+}
+
+test "show, count and odds take a census, and keep its figures" with scenarios {
+  with_files(() => {
+    expect run_command("-k census show") == CommandResult { stdout: "# Your kingdom\n{census}" }
+    expect run_command("-k census count").stdout
+      .contains("Districts   2, of 4000 to 6000 people\nLegal maps  2\n")
+    expect run_command("-k loyal-census --samples 100 odds").stdout.lines() == [
+      "Your kingdom has 10 legal maps.",
+      "Seats  Random maps                     As many or more",
+      "    0                               0  all of 100",
+      "    1                               0  all of 100",
+      "    2                               0  all of 100",
+      "    3  ████████████████████       100  all of 100",
     ]
   })
 }
@@ -196,10 +216,76 @@ test "best counts a district of 255 people that's won by one" with scenarios {
   expect_best(drawing, printed)
 }
 
+test "best prints a kingdom in thousands in its own figures" with scenarios {
+  drawing = """
+    districts 2
+    people 4000 to 6000
+    |2000:1000|0:2000   |
+    |1000:1000|1000:2000|
+    """
+  printed = """
+    Most seats  1 of 2
+    |1        |2        |
+    |1        |2        |
+    District 1  3000:2000  Rose
+    District 2  1000:4000  Thistle
+    """
+  expect_best(drawing, printed)
+}
+
+test "best counts in units of 250" with scenarios {
+  drawing = """
+    districts 3
+    people 1250 to 1750
+    |500:250|250:250|0:750  |
+        |250:500|750:250|0:750  |
+    """
+  printed = """
+    Most seats  2 of 3
+    |1      |1      |2      |
+        |3      |3      |2      |
+    District 1  750:500  Rose
+    District 2  0:1500  Thistle
+    District 3  1000:750  Rose
+    """
+  expect_best(drawing, printed)
+}
+
+test "best counts a district of 255 tens that's won by ten" with scenarios {
+  drawing = """
+    districts 2
+    people 2550 to 2550
+    |1000:270 |280:1000 |1000:1000|270:280  |
+    """
+  printed = """
+    Most seats  1 of 2
+    |1        |1        |2        |2        |
+    District 1  1280:1270  Rose
+    District 2  1270:1280  Thistle
+    """
+  expect_best(drawing, printed)
+}
+
+test "best counts millions, with a tie and an island" with scenarios {
+  drawing = """
+    districts 3
+    people 2000000 to 4000000
+    |1000000:1000000|1000000:1000000|0:3000000      |~~~~~~~~~~~~~~~|2000000:1000000|
+    """
+  printed = """
+    Most seats  1 of 3
+    |1              |1              |2              |~~~~~~~~~~~~~~~|3              |
+    District 1  2000000:2000000  tied
+    District 2  0:3000000  Thistle
+    District 3  2000000:1000000  Rose
+    """
+  expect_best(drawing, printed)
+}
+
 test "a kingdom with no legal maps can be counted, but has no odds or best" with scenarios {
   with_files(() => {
     expect run_command("-k uneven count").stdout.contains("Legal maps  0\n")
-    expect run_command(each("-k uneven odds", "-k lawless best"))
+    expect run_command(each("-k uneven odds", "-k lawless best", "-k lawless-census best"))
       == CommandResult { exit_code: 1, stderr: "sly: this kingdom has no legal maps\n" }
   })
 }

@@ -35,6 +35,19 @@ def multiplied(drawing, factor):
     return re.sub(r"(\d+)(:| to )(\d+) *", pair, drawing)
 
 
+def twice_as_wide(drawing):
+    drawing = re.sub(r"(?m)^ +", lambda margin: margin[0] * 2, drawing)
+    return re.sub(r"\|[\d: ]+", lambda cell: cell[0].ljust(2 * len(cell[0])), drawing)
+
+
+def run_on(drawing, *arguments):
+    with open("drawing", "w") as file:
+        file.write(drawing)
+    result = run("--kingdom", "drawing", *arguments)
+    assert result.returncode == 0, result.stderr
+    return result.stdout
+
+
 for seed in ["1", "2", "3"]:
     total = legal_maps("--seed", seed)
     assert total >= 2_000_000_000, (seed, total)
@@ -49,6 +62,15 @@ for seed in ["1", "2", "3"]:
         with open("crowded", "w") as file:
             file.write(multiplied(run("--seed", seed, "show").stdout, factor))
         assert legal_maps("--kingdom", "crowded") == total, (seed, factor)
+
+# In thousands, a kingdom has the same answers, and `count` reports the same nodes and memory.
+small = twice_as_wide(run("--seed", "13", "show").stdout)
+census = multiplied(small, 1000)
+count, best = run_on(census, "count"), run_on(census, "--memory", "128", "best")
+assert "Legal maps  110,755,202,931\n" in count and "Most seats  5 of 7\n" in best, (count, best)
+assert count == run_on(small, "count").replace("13 to 17", "13000 to 17000"), count
+assert best.replace("000", "") == run_on(small, "best"), best
+assert run_on(census, "--seed", "1", "odds") == run_on(small, "--seed", "1", "odds")
 
 refused = run("--seed", "1", "--memory", "32", "count")
 assert refused.returncode == 1 and "memory budget of 32 MiB" in refused.stderr, refused
