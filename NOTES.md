@@ -53,7 +53,8 @@ None.
   not on time, so a kingdom gets the same answers on any machine.
 - `count` reports the least budget that it could run in. With more to spare, it works on more at once.
   `play` and `odds` may need more or less than that, as only `count` reduces the diagram fully.
-- A district's card that has no room for `7●+6○=13` says `7:6`, or failing that, just the people.
+- A district's card that has no room for `7●+6○=13` says `7:6`, or failing that, just the people, or
+  `…`. `needs 9000` likewise becomes `add 9000`, `+9000` or `too few`. A card never cuts a figure short.
 - A map that's larger than the screen is scrolled by the arrows or the middle button. It stays still
   while the mouse paints or erases.
 - A game isn't saved. Quitting prints the verdict.

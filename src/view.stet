@@ -123,7 +123,8 @@ fn district_cards(realm: Kingdom, edit play: Game) {
   })
 }
 
-// Shows the first wording that leaves a gap before the next card, or else the last.
+// Shows the first wording that leaves a gap before the next card, or else the last. That may be cut
+// short, so it mustn't have a figure in it.
 fn card_line(wordings: [Text], style: Style) {
   ui.with_size(height: :fixed(1), (columns, _) => {
     text =
@@ -134,7 +135,7 @@ fn card_line(wordings: [Text], style: Style) {
 
 fn figures(votes: Votes) -> List<Text> {
   (roses, thistles, people) = (votes.roses, votes.thistles, votes.people())
-  ["{roses}●+{thistles}○={people}", "{roses}:{thistles}", "{people}"]
+  ["{roses}●+{thistles}○={people}", "{roses}:{thistles}", "{people}", "…"]
 }
 
 // Says what a district lacks, or else who wins it.
@@ -145,7 +146,7 @@ fn standing(law: Law, votes: Votes, flaw: Flaw?) -> (List<Text>, Style) {
     some(:empty) => (["empty"], Style { dim: true })
     some(:in_pieces) => (["split"], warning)
     some(:too_large) => (["{excess} over", "too big"], warning)
-    some(:too_small) => (["needs {lack}", "add {lack}"], warning)
+    some(:too_small) => (["needs {lack}", "add {lack}", "+{lack}", "too few"], warning)
     none if votes.elect_rose() => (["ROSE"], Style { color: picture.rose_color, bold: true })
     none => ([if votes.roses == votes.thistles { "tied" } else { "Thistle" }], Style {})
   }

@@ -13,8 +13,9 @@ fn render(edit session: ui.Session, puzzle: Puzzle, edit screen: Screen) -> Fram
 }
 
 // Returns the map and the text on the screen after these keys are typed.
-fn after(typed: Str) -> (rules.Plan, Text) {
-  puzzle = hamlet_puzzle()
+fn after(typed: Str) -> (rules.Plan, Text) { played(hamlet_puzzle(), typed) }
+
+fn played(puzzle: Puzzle, typed: Str) -> (rules.Plan, Text) {
   var screen = Screen { game: Game.new(puzzle, 1) }, session = ui.Session.new((80, 24))
   _ = render(edit session, puzzle, edit screen)
   session.send_keys(typed)
@@ -43,6 +44,29 @@ test "each district says what it lacks" {
   expect after("\r {down}{down} ").1.contains("split")
 }
 
+test "the heading, the help, the parishes and the cards keep a census's figures" {
+  drawing = "districts 2\npeople 4000 to 6000\n|2000:1000|0:2000   |\n|1000:1000|1000:2000|"
+  puzzle = puzzles.puzzle_for(Kingdom.parse(drawing)) else panic("it has maps")
+  help = played(puzzle, "").1
+  expect help.contains("Of our 10000 subjects, 4000 back") and help.contains("have 4000 to 6000")
+
+  text = played(puzzle, "\r ").1
+  expect text.contains("draw 2 districts of 4000 to 6000 people") and text.contains("1000:2000")
+  expect text.contains("2000●+1000○=3000") and text.contains("needs 1000")
+  expect played(puzzle, "\r{shift_right}{down} ").1.contains("2000 over")
+  expect played(puzzle, "\rhh").1.contains("The Rose wins 1 of 2 seats.")
+}
+
+test "the heading and the help have room for the largest figures" {
+  (fewest, most) = (2 * Int(u32.max_value()), 1 << 56)
+  row = "|{u32.max_value()}:{u32.max_value()}".repeat(9)
+  realm = Kingdom.parse("districts 9\npeople {fewest} to {most}\n{row}|")
+  text = played(puzzles.puzzle_for(realm) else panic("it has a map"), "").1
+  expect text.lines()[0].contains("{fewest} to {most} people")
+  expect text.contains("Of our {9 * fewest} subjects") and text.count("{most}") == 2
+  expect key_guide.all(line => text.contains(line))
+}
+
 // Returns the words on the two lower lines of the districts' cards, on a screen of 80 by 24.
 fn cards(puzzle: Puzzle, plan: rules.Plan) -> (List<Text>, List<Text>) {
   var screen = Screen { game: Game.new(puzzle, 1), page: none }, session = ui.Session.new((80, 24))
@@ -64,7 +88,7 @@ test "nine districts' cards have room for their voters" {
 }
 
 const standings = [
-  "empty", "split", "over", "too", "big", "needs", "add", "ROSE", "Thistle", "tied",
+  "empty", "split", "over", "too", "big", "few", "needs", "add", "ROSE", "Thistle", "tied",
 ]
 
 test "each card can be read in full, whatever the law and the map" (seed: u32) {
@@ -85,6 +109,50 @@ test "each card can be read in full, whatever the law and the map" (seed: u32) {
   }
 
   for word in words { expect standings.has(word) or word.to_int() is not none }
+}
+
+// Returns what the first of nine cards says, if its district lacks 254 of its 255 units.
+fn lacking_card(unit: Int) -> (Text, List<Text>) {
+  row = "|{unit}:0|{254 * unit}:0{"|{255 * unit}:0".repeat(8)}|"
+  realm = Kingdom.parse("districts 9\npeople {255 * unit} to {255 * unit}\n{row}")
+  (figures, words) =
+    cards(puzzles.puzzle_for(realm) else panic("it has a map"), plan_of("1........."))
+  (figures[0], words.filter(word => word != "empty"))
+}
+
+test "a card says less as its figures grow, and never cuts one short" {
+  expect lacking_card(1) == ("1●+0○=1", ["add", "254"])
+  expect lacking_card(1000) == ("1000:0", ["+254000"])
+  expect lacking_card(1_000_000) == ("1000000", ["too", "few"])
+  expect lacking_card(10_000_000) == ("…", ["too", "few"])
+}
+
+test "each figure on a census's cards is whole, whatever the unit and the map" (seed: u32) {
+  var rng = random.new(seed)
+  (districts, unit) = (rng.between(6, 9), [10, 250, 1000, 50_000, 16_000_000][rng.below(5)])
+  people = 255 * unit
+  row = List
+    .filled_by(districts, _ => rng.between(0, 254) * unit)
+    .map(n => { "|{n}:0|0:{people - n}" })
+
+  realm = Kingdom.parse("districts {districts}\npeople {people} to {people}\n{row.join("")}|")
+  plan = realm.parishes.map(_ => rules.District.of(rng.below(2 * districts) - districts))
+  (figures, words) = cards(puzzles.puzzle_for(realm) else panic("it has a map"), plan)
+
+  expect figures.size == districts
+  totals = rules.votes(realm, plan)
+  for district, votes in totals {
+    (roses, thistles, all) = (votes.roses, votes.thistles, votes.people())
+    expect figures[district] == "{roses}●+{thistles}○={all}"
+      or figures[district] == "{roses}:{thistles}"
+      or figures[district] == "{all}"
+      or (all >= 10_000_000 and figures[district] == "…")
+  }
+
+  gaps = totals.map(votes => (votes.people() - people).abs())
+  for word in words {
+    expect standings.has(word) or (word.to_int() is some(n) and gaps.has(n))
+  }
 }
 
 test "a parish is erased, the map is cleared, and both are undone" {
