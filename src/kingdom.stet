@@ -28,7 +28,7 @@ pub const max_units = 255
 // legal, its `fewest` is above its `most`.
 pub fn Law.in_units(self, unit: Unit) -> Law {
   claim result.districts == @districts
-  claim every units: Int { result.allows(units) == @allows(units * unit) }
+  claim every units: Int { result.allows(units) == (@fewest <= units * unit <= @most) }
 
   Law { ..self, fewest: @fewest.ceil_div(unit), most: @most / unit }
 }
@@ -95,7 +95,14 @@ fn largest_unit(parishes: [Parish]) -> Unit {
   claim divides_voters(result, parishes)
 
   var common = 0
-  for parish in parishes { common = common.gcd(parish.roses).gcd(parish.thistles) }
+  for at, parish in parishes {
+    invariant common >= 0
+    invariant every unit: Unit {
+      if common % unit == 0 { divides_voters(unit, parishes[..at]) }
+    }
+
+    common = common.gcd(parish.roses).gcd(parish.thistles)
+  }
 
   // It's 0 if nobody lives there.
   max(common, 1)
