@@ -87,19 +87,34 @@ pub fn Kingdom.new(law: Law, take parishes: List<Parish>) -> Kingdom {
 fn unit_for(law: Law, parishes: [Parish]) -> Unit {
   claim divides_voters(result, parishes)
 
+  // If the districts fit the counters in any unit that suits the voters, they do in this one.
+  claim every unit: Unit {
+    largest = min(law.most, parishes.sum(parish => parish.people()))
+    if divides_voters(unit, parishes) and largest / unit <= max_units {
+      largest / result <= max_units
+    }
+  }
+
   people = parishes.sum(parish => parish.people())
   if min(law.most, people) <= max_units { 1 } else { largest_unit(parishes) }
 }
 
 fn largest_unit(parishes: [Parish]) -> Unit {
   claim divides_voters(result, parishes)
+  claim every unit: Unit {
+    if divides_voters(unit, parishes) {
+      unit <= result or parishes.all(parish => parish.people() == 0)
+    }
+  }
 
   var common = 0
   for at, parish in parishes {
     invariant common >= 0
-    invariant every unit: Unit {
-      if common % unit == 0 { divides_voters(unit, parishes[..at]) }
+    invariant if common == 0 {
+      every done in parishes[..at] { done.people() == 0 }
     }
+
+    invariant every unit: Unit { (common % unit == 0) == divides_voters(unit, parishes[..at]) }
 
     common = common.gcd(parish.roses).gcd(parish.thistles)
   }

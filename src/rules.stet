@@ -171,3 +171,46 @@ pub fn is_legal(kingdom: Kingdom, plan: [District?]) -> Bool {
 
   plan.all(place => place is not none) and flaws(kingdom, plan).all(found => found is none)
 }
+
+// `large` is `small` with each figure multiplied by `factor`.
+spec fn is_multiple(large: Kingdom, small: Kingdom, factor: Int) -> Bool {
+  large.law.districts == small.law.districts
+    and large.law.fewest == small.law.fewest * factor
+    and large.law.most == small.law.most * factor
+    and large.borders == small.borders
+    and large.parishes.size == small.parishes.size
+    and every number, parish in small.parishes {
+      large.parishes[number].roses == Int(parish.roses) * factor
+        and large.parishes[number].thistles == Int(parish.thistles) * factor
+    }
+}
+
+// Writing every figure in thousands, or in any other unit, changes neither which districts are
+// legal nor who wins them. Those are all that `is_legal` and `seats` go by.
+pub proof fn scale_is_ignored(large: Kingdom, small: Kingdom, factor: Int, plan: Plan, d: Int) {
+  require factor >= 1, is_multiple(large, small, factor)
+  claim is_legal_district(large, plan, d) == is_legal_district(small, plan, d)
+  claim is_won(large, plan, d) == is_won(small, plan, d)
+
+  votes_are_multiplied(large, small, factor, plan, d, plan.size)
+}
+
+proof fn votes_are_multiplied(
+  large: Kingdom,
+  small: Kingdom,
+  factor: Int,
+  plan: Plan,
+  d: Int,
+  count: Int,
+) {
+  require is_multiple(large, small, factor), count >= 0
+  decreases count
+  claim roses_in(large.parishes, plan, d, count)
+    == roses_in(small.parishes, plan, d, count) * factor
+  claim thistles_in(large.parishes, plan, d, count)
+    == thistles_in(small.parishes, plan, d, count) * factor
+
+  if count > 0 {
+    votes_are_multiplied(large, small, factor, plan, d, count - 1)
+  }
+}
