@@ -38,9 +38,18 @@ they share some wall.
     |2:0  |0:1|1:2|
       |1:1|~~~|0:2  |
 
+Any voters will do if a district may have no more than 255 people. Past that, they must be round
+figures, as a census gives them. The game then counts in the largest unit that divides both sides'
+voters in every parish, such as 10, 250 or 1000, and accepts the kingdom if a district may have no more
+than 255 whole units. So with voters in thousands, `people 4000 to 6000` is accepted, and so is any law
+up to 255999, but one parish of `2001:1000` brings the unit down to 1. The law's figures needn't be
+round, and a law that allows more people than the whole kingdom has is taken to allow just those. The
+unit costs no extra time or memory, and every figure that you see is your file's own.
+
 A kingdom is refused, with the reason and exit code 1, if its file or its diagram outgrows the memory
-budget (`--memory MIB`, 1024 by default) or a counter: 8 parishes on the frontier, 255 people in a
-district, 2^32 nodes or 2^63 maps. A bad file or option exits with 2.
+budget (`--memory MIB`, 1024 by default) or a counter: 8 parishes on the frontier, 255 units in a
+district, 2^32 nodes or 2^63 maps. A bad file or option exits with 2, and that includes a parish with
+2^32 or more voters on one side.
 
 ## The limit on finding the best
 Each search for a best map may use what the diagram leaves of the memory budget, and 3 billion steps,
@@ -93,6 +102,13 @@ Each proof is about the calls that return. None says that the program can't pani
   it, even a hint or finishing, and undo brings that map back. What each key and click does is only
   tested.
 
+**Larger units**
+- Multiplying the voters and the law's figures by one number, such as 1000, changes neither which
+  districts the judge finds legal nor who wins them. That the diagram has the same maps is only tested.
+- The unit divides each side's voters in every parish, and the law in units allows just the sizes that
+  the file's law does. If any such unit fits a district in the counters, the one that's chosen does.
+  That the search then accepts the kingdom, and that you're shown your own figures, is only tested.
+
 **The diagram, once the search has found it.** These are about its paths. That the paths are the legal
 maps, each once, is only tested.
 - The total is exactly the number of paths. Each number below it picks a different path, every path
@@ -108,6 +124,7 @@ maps, each once, is only tested.
   holds, is only tested.
 
 **Parts of the search.** Each of these is proved on its own, and nothing proves that they fit together.
+They count people in the kingdom's units.
 - The route decides each border once, and gives each parish on the frontier a slot of its own.
 - Given well-formed pieces, a decision is rejected just when it would put a cut inside a district, and
   otherwise the right pieces are joined or set apart.
@@ -145,6 +162,9 @@ A failure of any of these is a panic, and not a wrong answer.
     up to 22, and on smaller ones whose districts have nearly 255 people or whose frontier is full.
   - Larger counts are compared with the published ones for square grids up to 7 by 7. Three full-size
     kingdoms keep their counts when they're mirrored, and with 2 or 15 times as many people.
+  - Generated kingdoms in larger units are compared with enumeration and with carving, under laws
+    that aren't round. Kingdom 13 in thousands has the same count, nodes, memory, odds and best map
+    as in small figures.
 - Kingdoms 1 to 20 have the counts and samples that they had before the program was tuned.
 - Maps that are picked one at a time come up evenly. The survey draws its own, and its estimate is
   close to enumeration's. The odds that it tells are the nearest that their digits can say.
