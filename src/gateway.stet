@@ -118,7 +118,6 @@ inline fn Opening.along(self, _maps: Diagram, arc: Arc, depth: Size, skipped: In
     unfold @is_right(_maps, depth)
   }
 
-  proof unfold next.is_right(_maps, depth + 1)
   next
 }
 

@@ -110,10 +110,6 @@ fn largest_unit(parishes: [Parish]) -> Unit {
   var common = 0
   for at, parish in parishes {
     invariant common >= 0
-    invariant if common == 0 {
-      every done in parishes[..at] { done.people() == 0 }
-    }
-
     invariant every unit: Unit { (common % unit == 0) == divides_voters(unit, parishes[..at]) }
 
     common = common.gcd(parish.roses).gcd(parish.thistles)

@@ -365,13 +365,11 @@ inline fn Workshop.add(
   for block, joining in states {
     // New nodes leave the counts of the old ones alone. The proof is much slower without this.
     invariant @ledger.extends(old @ledger) and @ledger.has_nodes(@nodes)
-    invariant every way in ways { @ledger.has_way(way) }
 
     cutting = found.reached[block]
     found.reached[block] |= joining
     var left = joining & ~cutting
     while left != 0 {
-      invariant @ledger.extends(old @ledger) and @ledger.has_nodes(@nodes)
       invariant every way in ways { @ledger.has_way(way) }
 
       state = block * block_size + masks.first_set_bit(left)

@@ -187,8 +187,6 @@ proof fn dead_nodes_stay_dead(
 
   prove every page, sheet in sheets {
     sheet.is_ready(levels, now, depth, levels[depth].pages[page])
-  } by {
-    unfold sheet.is_right(levels, before, depth, levels[depth].pages[page])
   }
 }
 

@@ -287,14 +287,13 @@ proof fn loners_have_room(sieve: Sieve, state: State, ending: Ending, other: Int
 
   count = state.people.size
   marks = if other < 0 { sieve.loners(state) } else { sieve.loners(state).with_item_at(other, 1) }
-  prove every row in 0..count {
-    marks[row] == Int(row == other or sieve.is_alone(state, row))
-  }
 
   prove every row in 0..count { not sieve.is_alone(state, row) or ending.is_sole(row) }
 
   prove every d in 0..ending.gains.size { 0 <= ending.share(marks, d, count) <= 1 } by {
     only = range_list(0, count).first_where(row => ending.share_of(marks, d, row) != 0) else -1
+
+    // No district has a share in two of the marked rows.
     prove every row in 0..count { row == only or ending.share_of(marks, d, row) == 0 } by {
       prove range_list(0, count)[row] == row
     }

@@ -328,7 +328,6 @@ proof fn margins_are_gathered(
     and second < 8
     and has_bit(grown(x, x | y), first)
     and has_bit(grown(x, x | y), second) by bits
-  prove has_bit(joined.piece(a), first) and has_bit(joined.piece(a), second)
   linkage.more_borders_link_more(scene.joins, case.joins, scene.at(a), scene.at(first))
   linkage.more_borders_link_more(scene.joins, case.joins, scene.at(a), scene.at(second))
   prove case.district(scene.at(first)) == case.district(scene.at(second))
