@@ -89,59 +89,61 @@ an eighth of a second at most. Finding the best, on one core, took that to about
 `PROGRAM=tmp/sly test/load.py 5` times the heaviest work.
 
 ## What's proved
-Each proof is about the calls that return. None says that the program can't panic or hang.
+The main rule isn't proved: that the diagram holds every legal map once, and no other, is only tested.
+The counts, the odds and the best all rest on it.
 
-**The judge**
-- Your map is scored just when it's legal: each parish is in one of the law's districts, and each of
-  those is connected and has a legal number of people. The Rose gets the districts where it has more
-  voters than the Thistle. Working out which parishes border each other is only tested.
-- The random maps that match yours are those that the survey tallied with as many seats or more. Your
-  title is the highest that their share and the sample's size allow, and never falls when you win more
-  seats. Putting the odds and the verdict into words is only tested.
-- Painting or erasing changes the parish at the cursor, and no other. Each change saves the map before
-  it, even a hint or finishing, and undo brings that map back. What each key and click does is only
+These are only tested too: reading your file, finding which parishes border each other, what each key and
+click does, and how answers are worded and shown. No proof says that the program can't panic or hang.
+
+**Your map**
+- It's scored if it's legal, and only then: each parish is in one of the law's districts, and each of
+  those is connected and has a legal number of people.
+- The Rose wins just the districts where it has more voters than the Thistle.
+- A random map does as well as yours if it was tallied with as many seats or more. Your title is the
+  highest that the share of such maps and the sample's size allow. Winning more seats never lowers it.
+- Painting or erasing changes the parish at the cursor, and no other.
+- Undo takes back any change, even a hint or finishing.
+
+**The maps in the diagram**
+- They're counted exactly, and each has a number of its own. So a fair draw of a number is a fair draw
+  of a map. That the numbers are drawn fairly is only tested.
+- Each random map is given the seats that the Rose wins in it. Adding those up into the odds is only
   tested.
+- Those that keep a given set of borders are counted exactly, however often the set changes.
+- None wins more seats than the best that's found, whether among them all or among those that keep a
+  given set of borders.
 
-**Larger units**
+It's only tested that the game applies those last two rules to the borders that you've drawn, that its
+answers are up to date, and that hints lead to a best map.
+
+**Round figures**
 - Multiplying the voters and the law's figures by one number, such as 1000, changes neither which
-  districts the judge finds legal nor who wins them. That the diagram has the same maps is only tested.
-- The unit divides each side's voters in every parish, and the law in units allows just the sizes that
-  the file's law does. If any such unit fits a district in the counters, the one that's chosen does.
-  That the search then accepts the kingdom, and that you're shown your own figures, is only tested.
+  districts are legal nor who wins them.
+- Counting in a larger unit loses no voter, and allows just the sizes of district that your law does.
+- If any unit divides all the voters and keeps a district within 255 units, such a unit is chosen. That
+  the kingdom is then accepted is only tested.
 
-**The diagram, once the search has found it.** These are about its paths. That the paths are the legal
-maps, each once, is only tested.
-- The total is exactly the number of paths. Each number below it picks a different path, every path
-  has a number, and the districts of the map that's picked are what its path joins together. So a
-  uniform number gives a uniform path.
-- Each random map of the survey is given the seats that the Rose wins in the map with its number.
-  Drawing those numbers, and adding up the results, is only tested.
-- The count of paths that keep a given set of borders is exact, however often it has been revised, and
-  those paths are numbered in the same way. Which borders count as drawn is only tested, and so is the
-  game's keeping of that count between strokes.
-- No path's map wins more seats than the best that's found, for the kingdom or among the paths that keep
-  a given set of borders. That the game asks about the right borders, and reuses an answer only where it
-  holds, is only tested.
+**The limits**
+- The program never charges more memory than the budget, even when it works on several cores. That the
+  charges cover the memory that it really uses is only tested.
+- A kingdom is refused if any step of building its diagram could need 2^32 nodes.
 
-**Parts of the search.** Each of these is proved on its own, and nothing proves that they fit together.
-They count people in the kingdom's units.
-- The route decides each border once, and gives each parish on the frontier a slot of its own.
-- Given well-formed pieces, a decision is rejected just when it would put a cut inside a district, and
-  otherwise the right pieces are joined or set apart.
-- Adding up a state's people drops it just when a piece has too many, or a finished one too few.
-- A state is only merged with one that has the same bytes.
-- The outlook rules out nothing that's possible. No way between two frontier parishes, through those
-  yet to arrive, has fewer people than it says, and it allows every number of people that a parish can
-  gain from them.
-- The sieve only drops a state that has no ending, and leaves any other with just the endings that it
-  had. An ending puts the pieces and the people to come in districts of legal sizes, in a way that the
-  sieve's gaps and gains allow, and those are no stricter than the outlook's. That each real map makes
-  such an ending is only tested.
-
-**The budget**
-- What's charged never passes the limit. Jobs are started in order, with none skipped or repeated, and
-  only run together if there's room for all of their worst cases.
-- A layer is refused if its nodes' ids could reach 2^32.
+**Steps in building the diagram.** These are for a reader of the code. Each is proved on its own, and
+nothing proves that they fit together. The *frontier* is the parishes that have some of their borders
+decided, but not all. A *piece* is what there is of a district so far, and a *state* describes the
+frontier's pieces. People are counted in the kingdom's unit.
+- Each border is decided once, and no two parishes on the frontier share a slot (route).
+- If the pieces are well formed, a decision is rejected just when it would leave a cut border inside a
+  district. Otherwise the right pieces are joined or set apart (frontier).
+- Adding up a state's people drops it just when a piece has too many, or a finished one too few (move).
+- Two states are only merged if they have the same bytes (merger).
+- Looking ahead rules out nothing that's possible. It never overstates the people that it takes to link
+  two parishes, or misses a number of people that a parish's district could gain (outlook).
+- A state is only dropped as hopeless if, going by that look ahead, it can't end in districts of legal
+  sizes. Any other state keeps just the endings that it had. That each real map is one of those endings
+  is only tested (sieve).
+- Jobs are started in order, with none skipped or repeated, and only run together if there's room for
+  all of their worst cases (budget).
 
 ## What's checked at run time
 A failure of any of these is a panic, and not a wrong answer.
