@@ -206,7 +206,21 @@ fn mouse(button: Int, column: Int, line: Int) -> Text { "\x1b[<{button};{column 
 
 const left_press = 0
 const middle_press = 1
+const right_press = 2
 const left_drag = 32
+const right_drag = 34
+
+// Returns what a terminal sends for a drag straight down column 40, from line 16 to `last`.
+fn drag_down(press: Int, drag: Int, last: Int) -> Text {
+  mouse(press, 39, 15) + List.filled_by(last - 16, i => mouse(drag, 39, 16 + i)).join("")
+}
+
+test "a drag below a tall map paints and erases nothing that's out of sight" {
+  puzzle = puzzles.puzzle_for(model.grid(8, 1, 2)) else panic("it has a map")
+  (plan, text) = played(puzzle, "\r{drag_down(left_press, left_drag, 20)}")
+  expect plan == plan_of("....11..") and text.contains("2●+0○=2")
+  expect played(puzzle, "\rf{drag_down(right_press, right_drag, 24)}").0 == plan_of("1111..22")
+}
 
 test "a click that slips by a column paints one parish, in a kingdom that's taller than the screen" {
   puzzle = puzzles.puzzle_for(model.grid(9, 2, 2)) else panic("it has maps")
