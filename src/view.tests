@@ -283,6 +283,62 @@ test "the arrows bring the cursor into sight, and the mouse paints just what was
   }
 }
 
+// It's all land, and too large for most screens both ways. No two parishes have the same voters.
+fn mainland() -> Kingdom {
+  rows = List.filled_by(8, row => {
+    List.filled_by(4, place => "|{row + 1}000:{place + 1}000".pad_end(30)).join("")
+  })
+
+  Kingdom.parse("districts 1\npeople 0 to 255000\n{rows.join("|\n")}|")
+}
+
+// Works out from the screen's text which of the mainland's parishes is at a place, if any is. The
+// map lies between the heading and the cards.
+fn parish_under(realm: Kingdom, text: Str, columns: Int, column: Int, line: Int) -> Int? {
+  cards = text.lines().find_where(shown => shown.contains("▶")) else panic("one has the pen")
+  if not (0 <= column < columns and 1 <= line < cards) { return none }
+  (number, start, top) = parishes_in_sight(realm, text)[0]
+  known = realm.parishes[number]
+  realm.parish_at(known.row + (line - top + 1).floor_div(3), known.left + 11 + column - start)
+}
+
+test "wherever a drag goes, it changes just the parish that's on the screen under the pointer" (
+  seed: u32,
+) {
+  var rng = random.new(seed)
+  realm = mainland()
+  puzzle = puzzles.puzzle_for(realm) else panic("it has a map")
+  (columns, lines) = (rng.between(60, 110), rng.between(16, 30))
+  button: tui.Button = if rng.chance(0.5) { :left } else { :right }
+  var screen = Screen { game: Game.new(puzzle, 1), page: none, focus: rng.below(32) }
+  var session = ui.Session.new((columns, lines))
+  if button is :right { screen.game.finish(puzzle) }
+  var text = render(edit session, puzzle, edit screen).text()
+  for step in 0..12 {
+    // It begins on the map, and may go past any side of the screen.
+    (act, column, row) = if step == 0 {
+      (tui.MouseAction.press(button), 30, 5)
+    } else {
+      (tui.MouseAction.drag(button), rng.between(-3, columns + 2), rng.between(-1, lines))
+    }
+
+    var expected = copy screen.game.sketch.plan, cursor = screen.game.cursor.parish
+    if parish_under(realm, text, columns, column, row) is some(parish) {
+      expected[parish] = if button is :left { 0 } else { none }
+      cursor = parish
+    }
+
+    session.send_event(:mouse(tui.MouseEvent { act, column, row, mods: :plain }))
+    text = render(edit session, puzzle, edit screen).text()
+    expect screen.game.sketch.plan == expected and screen.game.cursor.parish == cursor
+  }
+}
+
+test "a drag that's begun changes nothing behind a page" {
+  opening = "\r{mouse(left_press, 36, 5)}{each("?", "o")}"
+  expect after("{opening}{mouse(left_drag, 42, 8)}").0 == plan_of("1.....")
+}
+
 test "the middle button scrolls to a parish, and paints nothing" {
   realm = archipelago()
   puzzle = puzzles.puzzle_for(realm) else panic("it has a map")
