@@ -21,6 +21,7 @@ None.
 11. Every number of people or voters that I see is in my file's own figures, without commas.
 12. A kingdom whose districts fit the counters one person at a time is counted that way, however round
     its figures are, so larger units never change its answers.
+13. The mouse changes only a parish that's on the screen under the pointer.
 
 ## Other rules
 - A tied district goes to nobody, so a seat needs a strict majority.
@@ -57,4 +58,6 @@ None.
   `…`. `needs 9000` likewise becomes `add 9000`, `+9000` or `too few`. A card never cuts a figure short.
 - A map that's larger than the screen is scrolled by the arrows or the middle button. It stays still
   while the mouse paints or erases.
+- A drag that leaves the map's area changes nothing, not even the cursor, and carries on when it's back.
+  It also does nothing while the help or the odds are open. A parish's north and west walls are its own.
 - A game isn't saved. Quitting prints the verdict.

@@ -14,8 +14,8 @@ pub fn district_style(district: District?) -> Style {
   Style { color: :numbered(255), background: :numbered(district_colors[number]) }
 }
 
-// The column and line of the kingdom that are at the top left of the frame.
-pub data Viewport { column: Int, line: Int }
+// The column and line of the kingdom that are at the top left of the frame, and the frame's size.
+pub data Viewport { column: Int, line: Int, columns: Size, lines: Size }
 
 // Centers a kingdom that fits in the frame. A larger one is scrolled to show the parish `focus`.
 pub fn Viewport.of(realm: Kingdom, focus: Int, columns: Size, lines: Size) -> Viewport {
@@ -24,6 +24,8 @@ pub fn Viewport.of(realm: Kingdom, focus: Int, columns: Size, lines: Size) -> Vi
   Viewport {
     column: scroll(width, columns, (parish.left + parish.right) / 2),
     line: scroll(height(realm), lines, parish.row * lines_per_row + 2),
+    columns,
+    lines,
   }
 }
 
@@ -34,8 +36,9 @@ fn scroll(content: Int, room: Int, focus: Int) -> Int {
 }
 
 // Returns the parish that's drawn at a place in the frame. Its north and west walls count as its
-// own.
+// own. Nothing is drawn outside the frame, where a drag may go.
 pub fn Viewport.parish_at(self, realm: Kingdom, column: Int, line: Int) -> Int? {
+  if not (0 <= column < @columns and 0 <= line < @lines) { return none }
   realm.parish_at((@line + line).floor_div(lines_per_row), @column + column)
 }
 
@@ -76,9 +79,8 @@ pub fn Easel.draw(
   plan: Plan,
   cursor: Int,
 ) {
-  size = (frame.columns, frame.rows)
-  if @subject != (view, plan, cursor) or size != (@frame.columns, @frame.rows) {
-    (@subject, @frame) = ((view, plan, cursor), Frame.new(size))
+  if @subject != (view, plan, cursor) {
+    (@subject, @frame) = ((view, plan, cursor), Frame.new((view.columns, view.lines)))
     draw(edit @frame, view, realm, plan, cursor)
   }
 

@@ -34,7 +34,7 @@ test "an easel draws what's asked for, whatever it drew last" (requests: List<(B
     (plan, cursor) = (plan_of(if is_painted { "11.2.." } else { "......" }), Int(is_moved))
     var frame = Frame.new((if is_wide { 15 } else { 14 }, 7))
     var expected = Frame.new((frame.columns, 7))
-    view = Viewport { column: 0, line: 0 }
+    view = Viewport { column: 0, line: 0, columns: frame.columns, lines: 7 }
     easel.draw(edit frame, view, realm, plan, cursor)
     draw(edit expected, view, realm, plan, cursor)
     expect frame.runs() == expected.runs()

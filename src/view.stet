@@ -92,6 +92,9 @@ fn map_area(realm: Kingdom, edit screen: Screen) {
 fn handle_mouse(event: Event, realm: Kingdom, viewport: Viewport, edit screen: Screen) -> Bool {
   :mouse(mouse) = event else return false
   (:press(button) | :drag(button)) = mouse.act else return false
+
+  // A drag that began before a page was opened still comes here.
+  if screen.page is not none { return true }
   if viewport.parish_at(realm, mouse.column, mouse.row) is some(parish) {
     screen.game.point_at(realm, parish)
     if button is :left { screen.game.paint() }
