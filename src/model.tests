@@ -61,6 +61,16 @@ pub fn multiplied(realm: Kingdom, factor: Int) -> Kingdom {
   }))
 }
 
+// Multiplies the indents and the distances between walls by `above / below`.
+pub fn stretched(realm: Kingdom, above: Int, below: Int = 1) -> Kingdom {
+  expect realm.parishes.all(parish => parish.left % below == 0 and parish.right % below == 0)
+  Kingdom.new(realm.law, realm.parishes.map(parish => Parish {
+    ..parish,
+    left: parish.left / below * above,
+    right: parish.right / below * above,
+  }))
+}
+
 pub fn touch(a: Parish, b: Parish) -> Bool {
   if a.row == b.row { return a.right == b.left or b.right == a.left }
   (a.row - b.row).abs() == 1 and a.left < b.right and b.left < a.right

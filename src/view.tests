@@ -1,11 +1,13 @@
 // A Session runs the view with no terminal.
 import random
 import extra/tui { Frame }
+import ./invent
 import ./model { plan_of }
 import ./puzzles { hamlet_puzzle }
 
 const down = "\x1b[B"
 const left = "\x1b[D"
+const right = "\x1b[C"
 const shift_right = "\x1b[1;2C"
 
 fn render(edit session: ui.Session, puzzle: Puzzle, edit screen: Screen) -> Frame {
@@ -65,6 +67,18 @@ test "the heading and the help have room for the largest figures" {
   expect text.lines()[0].contains("{fewest} to {most} people")
   expect text.contains("Of our {9 * fewest} subjects") and text.count("{most}") == 2
   expect key_guide.all(line => text.contains(line))
+}
+
+test "the screen's edge cuts no figure short in kingdom 13, in thousands and twice as wide" {
+  census = model.stretched(model.multiplied(invent.kingdom_for(13), 1000), 2)
+
+  // One district is quicker to count, and is drawn the same.
+  realm = Kingdom.new(Law { districts: 1, fewest: 0, most: census.people() }, census.parishes)
+  puzzle = puzzles.puzzle_for(realm) else panic("it has a map")
+  expect played(puzzle, "\r").1.lines()[2].ends_with("│ 1000:2000 │      …")
+  expect played(puzzle, "\r{right.repeat(4)}").1.lines()[2].contains("│ 1000:2000 │    0:1000 ")
+  text = played(puzzle, "\r{right.repeat(5)}").1
+  expect text.lines()[2].starts_with("…     │ 1000:2000 │") and not text.contains("1000:100\n")
 }
 
 // Returns the words on the two lower lines of the districts' cards, on a screen of 80 by 24.
