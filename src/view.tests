@@ -353,6 +353,28 @@ test "a drag that's begun changes nothing behind a page" {
   expect after("{opening}{mouse(left_drag, 42, 8)}").0 == plan_of("1.....")
 }
 
+test "the help and the odds cut no parish's voters short" (columns: u8, focus: u8) {
+  puzzle = puzzles.puzzle_for(mainland()) else panic("it has a map")
+  var screen = Screen { game: Game.new(puzzle, 1), page: each(Page.all), focus: focus % 32 }
+  var session = ui.Session.new((70 + columns % 61, 24))
+  text = render(edit session, puzzle, edit screen).text()
+  whole = puzzle.maps.kingdom.parishes.map(parish => "{parish.roses}:{parish.thistles}")
+  lines = text.lines().map(line => line.char_list())
+  top = lines.find_where(line => line.has('╭')) else panic("a page is open")
+  bottom = lines.find_where(line => line.has('╰')) else panic("a page is open")
+  (west, east) =
+    (lines[top].find('╭') else panic("it's there"), lines[top].find('╮') else panic("so is that"))
+  for line in 1..17 {
+    var figures = ""
+    for column, glyph in lines[line] {
+      is_on_page = top <= line <= bottom and west <= column <= east
+      figures.push_char(if glyph is '0'..='9' | ':' and not is_on_page { glyph } else { ' ' })
+    }
+
+    for word in figures.words() { expect whole.has(word) }
+  }
+}
+
 test "the middle button scrolls to a parish, and paints nothing" {
   realm = archipelago()
   puzzle = puzzles.puzzle_for(realm) else panic("it has a map")
