@@ -22,6 +22,7 @@ None.
 12. A kingdom whose districts fit the counters one person at a time is counted that way, however round
     its figures are, so larger units never change its answers.
 13. The mouse changes only a parish that's on the screen under the pointer.
+14. The voters that I see in a parish are all of them.
 
 ## Other rules
 - A tied district goes to nobody, so a seat needs a strict majority.
@@ -60,4 +61,7 @@ None.
   while the mouse paints or erases.
 - A drag that leaves the map's area changes nothing, not even the cursor, and carries on when it's back.
   It also does nothing while the help or the odds are open. A parish's north and west walls are its own.
+- A parish shows `…` if any of its voters are past a side of the screen, even all of them, so that it
+  isn't taken for an empty one. While the help or the odds are open, so does any parish whose voters
+  cross the column of that page's left or right side.
 - A game isn't saved. Quitting prints the verdict.

@@ -15,14 +15,17 @@ pub fn district_style(district: District?) -> Style {
 }
 
 // The column and line of the kingdom that are at the top left of the frame, and the frame's size.
-pub data Viewport { column: Int, line: Int, columns: Size, lines: Size }
+// `page_width` is that of any page that's open in front of the frame's middle.
+pub data Viewport { column: Int, line: Int, columns: Size, lines: Size, page_width: Size? = none }
 
 // Centers a kingdom that fits in the frame. A larger one is scrolled to show the parish `focus`.
 pub fn Viewport.of(realm: Kingdom, focus: Int, columns: Size, lines: Size) -> Viewport {
   parish = realm.parishes[focus]
   width = 1 + (realm.parishes.map(each => each.right).max() else 0)
+  centered = scroll(width, columns, (parish.left + parish.right) / 2)
+  Voters { start, end, .. } = Voters.of(parish)
   Viewport {
-    column: scroll(width, columns, (parish.left + parish.right) / 2),
+    column: if end - start <= columns { centered.clamp(end - columns, start) } else { centered },
     line: scroll(height(realm), lines, parish.row * lines_per_row + 2),
     columns,
     lines,
@@ -40,6 +43,16 @@ fn scroll(content: Int, room: Int, focus: Int) -> Int {
 pub fn Viewport.parish_at(self, realm: Kingdom, column: Int, line: Int) -> Int? {
   if not (0 <= column < @columns and 0 <= line < @lines) { return none }
   realm.parish_at((@line + line).floor_div(lines_per_row), @column + column)
+}
+
+// Whether some of these voters are past a side of the frame, or run under a side of a page.
+fn Viewport.cuts(self, voters: Voters) -> Bool {
+  (start, end) = (voters.start - @column, voters.end - @column)
+  if start == end { return false }
+  if start < 0 or end > @columns { return true }
+  width = @page_width else return false
+  margin = (@columns - width) / 2
+  start < margin < end or start < margin + width < end
 }
 
 pub fn draw(edit frame: Frame, view: Viewport, realm: Kingdom, plan: Plan, cursor: Int) {
@@ -133,6 +146,22 @@ fn ground(realm: Kingdom, plan: Plan, column: Int, line: Int) -> (Char, Style) {
   }
 }
 
+// How a parish's voters are written, from the kingdom's column `start` up to `end`.
+data Voters { roses: Text, thistles: Text, start: Int, end: Int }
+
+fn Voters.of(parish: Parish) -> Voters {
+  room = parish.right - parish.left - 1
+  (roses, thistles) = if parish.people() <= room {
+    ("●".repeat(parish.roses), "○".repeat(parish.thistles))
+  } else {
+    ("{parish.roses}", ":{parish.thistles}")
+  }
+
+  width = roses.char_count() + thistles.char_count()
+  start = parish.left + 1 + (room - width) / 2
+  Voters { roses, thistles, start, end: start + width }
+}
+
 // Writes a parish's voters on its first line, and its district on the second.
 fn draw_parish(
   edit frame: Frame,
@@ -145,18 +174,18 @@ fn draw_parish(
   left = parish.left + 1 - view.column
   top = parish.row * lines_per_row + 1 - view.line
   style = district_style(district)
-  (roses, thistles) = if parish.people() <= room {
-    ("●".repeat(parish.roses), "○".repeat(parish.thistles))
+  middle = left + (room - 1) / 2
+  voters = Voters.of(parish)
+  if view.cuts(voters) {
+    nearest = max(min(middle, view.columns - 1), 0)
+    if left <= nearest < left + room { frame.put(nearest, top, "…", style) }
   } else {
-    ("{parish.roses}", ":{parish.thistles}")
+    start = voters.start - view.column
+    frame.put(start, top, voters.roses, Style { ..style, color: rose_color })
+    frame.put(start + voters.roses.char_count(), top, voters.thistles, style)
   }
 
-  start = left + (room - roses.char_count() - thistles.char_count()) / 2
-  frame.put(start, top, roses, Style { ..style, color: rose_color })
-  frame.put(start + roses.char_count(), top, thistles, style)
-
   name = if district is some(number) { "{number + 1}" } else { " " }
-  middle = left + (room - 1) / 2
   if has_cursor {
     frame.put(middle - 1, top + 1, "[{name}]", Style { ..style, reverse: true, bold: true })
   } else {

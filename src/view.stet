@@ -13,6 +13,8 @@ pub type Page = help | odds
 // to. Painting with the mouse leaves that alone, or the map would move from under the pointer.
 pub data Screen { game: Game, page: Page? = :help, focus: Int = 0, easel: Easel = Easel.new() }
 
+const page_width = 68
+
 const arrows: [(Key, Direction); 4] = [(:up, :up), (:down, :down), (:left, :left), (:right, :right)]
 
 pub fn show(puzzle: Puzzle, edit screen: Screen) {
@@ -75,7 +77,8 @@ fn Screen.move(edit self, realm: Kingdom, direction: Direction) {
 
 fn map_area(realm: Kingdom, edit screen: Screen) {
   ui.with_size((columns, lines) => {
-    viewport = Viewport.of(realm, screen.focus, columns, lines)
+    var viewport = Viewport.of(realm, screen.focus, columns, lines)
+    if screen.page is not none { viewport.page_width = page_width }
     ui.on_event(event => handle_mouse(event, realm, viewport, edit screen))
     ui.canvas((edit frame) => {
       screen.easel.draw(
@@ -169,7 +172,7 @@ fn page_dialog(puzzle: Puzzle, page: Page, edit screen: Screen) {
     :odds => "What chance would do"
   }
 
-  ui.dialog(page.name, title, width: :fixed(68), gap: 1, () => {
+  ui.dialog(page.name, title, width: :fixed(page_width), gap: 1, () => {
     match page {
       :help => {
         ui.text(commission(puzzle))
