@@ -1,3 +1,5 @@
+import random
+import ./kingdom { Kingdom, Law, Parish }
 import ./model
 
 test "a slot is used again once its parish has left" {
@@ -28,4 +30,29 @@ test "a stage ends where a parish enters, or when it's full" {
   hub = List.filled_by(7, spoke => (spoke, 7))
   route = along(8, List.filled_by(6, spoke => (spoke, spoke + 1)) + hub) else panic("eight fit")
   expect stages(route.steps).map(stage => stage.steps.size) == [1, 1, 1, 1, 1, 1, 6, 1]
+}
+
+// Returns an oval of 4 to 10 rows, up to twice as many parishes across, whose walls are all in even
+// columns. Its parishes are 4 columns wide, or up to 4 more if it's `ragged`.
+fn oval(seed: u32, ragged: Bool) -> Kingdom {
+  var rng = random.new(seed), parishes = List<Parish>()
+  rows = rng.between(4, 10)
+  for row in 0..rows {
+    size = 2 * min(row + 1, rows - row) + rng.below(2)
+    var left = 2 * (rows + 2 - size + rng.below(2))
+    for _ in 0..size {
+      right = left + if ragged { 2 * rng.between(2, 4) } else { 4 }
+      parishes.push(Parish { row, left, right, roses: 1, thistles: 0 })
+      left = right
+    }
+  }
+
+  Kingdom.new(Law { districts: 1, fewest: 0, most: 255 }, parishes)
+}
+
+type Halves = Int where 3 <= it <= 40
+
+test "stretching a drawing evenly doesn't change its route" (seed: u32, ragged: Bool, by: Halves) {
+  realm = oval(seed, ragged)
+  expect choose(model.stretched(realm, by, below: 2)) == choose(realm)
 }
