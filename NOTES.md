@@ -23,6 +23,8 @@ None.
     its figures are, so larger units never change its answers.
 13. The mouse changes only a parish that's on the screen under the pointer.
 14. The voters that I see in a parish are all of them.
+15. Stretching a kingdom's drawing evenly changes neither its count nor its most seats, and costs about
+    the same time and memory.
 
 ## Other rules
 - A tied district goes to nobody, so a seat needs a strict majority.

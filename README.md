@@ -46,6 +46,10 @@ up to 255999, but one parish of `2001:1000` brings the unit down to 1. The law's
 round, and a law that allows more people than the whole kingdom has is taken to allow just those. The
 unit costs no extra time or memory, and every figure that you see is your file's own.
 
+To make room for longer figures, stretch the drawing evenly, so that all its indents and the distances
+between its walls grow by one factor, whole or not. That costs no extra time or memory, except to read
+a longer file. Uneven redrawing may cost more, even if the borders stay the same.
+
 A kingdom is refused, with the reason and exit code 1, if its file or its diagram outgrows the memory
 budget (`--memory MIB`, 1024 by default) or a counter: 8 parishes on the frontier, 255 units in a
 district, 2^32 nodes or 2^63 maps. A bad file or option exits with 2, and that includes a parish with

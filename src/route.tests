@@ -1,4 +1,5 @@
 import random
+import ./invent
 import ./kingdom { Kingdom, Law, Parish }
 import ./model
 
@@ -55,4 +56,33 @@ type Halves = Int where 3 <= it <= 40
 test "stretching a drawing evenly doesn't change its route" (seed: u32, ragged: Bool, by: Halves) {
   realm = oval(seed, ragged)
   expect choose(model.stretched(realm, by, below: 2)) == choose(realm)
+}
+
+fn scales_of(realm: Kingdom) -> List<Int> { scales(realm.parishes, grain_of(realm.parishes)) }
+
+test "a drawing is swept at the scale of its narrow drawings, and an invented one at its own" {
+  expect scales_of(model.grid(2, 2, 1)) == [4, 5, 6, 7, 8]
+  expect scales_of(model.grid(2, 1000, 1)) == [4]
+  expect scales_of(model.stretched(oval(0, false), 5)) == [2, 3, 4]
+  expect scales_of(Kingdom.parse("districts 1\npeople 0 to 9\n|1:0     |1:0      |")) == [1]
+  for seed in 0..300 {
+    realm = invent.kingdom_for(u64(seed))
+    expect grain_of(realm.parishes) == 2 and scales_of(realm) == [2]
+  }
+}
+
+test "a route is found that only a finer slant than a narrow drawing's columns can give" {
+  realm = Kingdom.parse("""
+    districts 7
+    people 12 to 15
+            |1:2|1:2|0:1|1:2|1:2|
+      |0:2|1:1|0:1|0:1|0:1|0:2|1:2|1:1|
+    |0:1|1:1|0:1|0:1|1:2|0:2|1:1|1:2|0:1|1:1|
+      |0:2|1:1|0:1|0:2|0:1|0:1|1:1|1:2|1:1|
+    |0:1|1:2|0:1|0:1|1:2|0:2|0:1|0:1|0:1|0:1|
+          |1:1|1:2|0:2|0:1|0:1|0:1|1:1|1:1|
+                    |0:2|1:1|0:1|
+    """)
+
+  expect choose(realm)?.cost == 2_251_926
 }
