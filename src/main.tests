@@ -13,6 +13,7 @@ fn with_files(scene: fn()) {
     ("loyal", model.grid(2, 2, 2).drawing()),
     ("census", census),
     ("lawless-census", "districts 2\npeople 2000 to 2000\n|1000:0   |1000:1000|0:1000   |\n"),
+    ("lawless-tens", "districts 2\npeople 41 to 49\n|20:0 |10:10|10:0 |20:20|\n"),
     ("loyal-census", "districts 3\npeople 1500 to 1500\n" + "|500:0|500:0|500:0|\n".repeat(3)),
     ("bad", "\n|x|"),
     ("large", model.grid(7, 7, 7).drawing()),
@@ -266,6 +267,26 @@ test "best counts a district of 255 tens that's won by ten" with scenarios {
   expect_best(drawing, printed)
 }
 
+test "best keeps to a law that isn't round, in a small kingdom in tens" with scenarios {
+  drawing = """
+    districts 3
+    people 31 to 69
+    |0:10 |10:20|10:0 |
+    |10:0 |10:0 |10:20|
+    |10:0 |20:10|0:20 |
+    """
+  printed = """
+    Most seats  2 of 3
+    |1    |2    |2    |
+    |1    |2    |3    |
+    |1    |1    |3    |
+    District 1  40:20  Rose
+    District 2  30:20  Rose
+    District 3  10:40  Thistle
+    """
+  expect_best(drawing, printed)
+}
+
 test "best counts millions, with a tie and an island" with scenarios {
   drawing = """
     districts 3
@@ -285,8 +306,9 @@ test "best counts millions, with a tie and an island" with scenarios {
 test "a kingdom with no legal maps can be counted, but has no odds or best" with scenarios {
   with_files(() => {
     expect run_command("-k uneven count").stdout.contains("Legal maps  0\n")
-    expect run_command(each("-k uneven odds", "-k lawless best", "-k lawless-census best"))
-      == CommandResult { exit_code: 1, stderr: "sly: this kingdom has no legal maps\n" }
+    expect run_command(
+      each("-k uneven odds", "-k lawless best", "-k lawless-census best", "-k lawless-tens best")
+    ) == CommandResult { exit_code: 1, stderr: "sly: this kingdom has no legal maps\n" }
   })
 }
 

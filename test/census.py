@@ -26,3 +26,8 @@ def diamond(districts, fewest, most, unit):
 for unit in [1, 1000, 1_000_000]:
     expect_odds(diamond(7, 16, 18, unit), 80, 11_429_299_592, 0)
 expect_odds(diamond(5, 20, 28, 1000), 1024, 81_541_758_933, 0)
+
+in_tens = "|20:10|10:0 |30:10|20:0 |20:10|10:0 |30:10|\n"
+expect_odds("districts 8\npeople 140 to 200\n" + in_tens * 7, 1024, 13_606_425_742, 8)
+in_tens = "|20:10|10:0 |30:10|20:10|10:0 |30:10|20:10|\n"
+expect_odds("districts 9\npeople 100 to 150\n" + in_tens * 7, 24, 1_972_047, 9)
