@@ -38,6 +38,16 @@ test "so are those of a census, whatever its law's figures" (seed: u32, law: u32
   expect Set.of(List.filled_by(atlas.total(), rank => atlas.map_at(rank))) == Set.of(expected)
 }
 
+type Factor = Int where 2 <= it <= 50
+
+test "multiplying every figure changes neither the diagram nor its memory" (seed: u32, by: Factor) {
+  realm = plain.any_kingdom(seed)
+  var small = Budget.new(1 << 30), large = Budget.new(1 << 30)
+  expect Atlas.of(model.multiplied(realm, by), edit large).diagram
+    == Atlas.of(realm, edit small).diagram
+  expect large.peak == small.peak
+}
+
 test "each map has the number that the plain diagram gives it" (seed: u32) {
   realm = plain.any_kingdom(seed)
   (atlas, expected) = (atlas_of(realm), plain.Diagram.of(realm))
