@@ -19,12 +19,10 @@ None.
 10. Writing every figure of a kingdom in thousands changes neither its legal maps nor the seats that
     each wins.
 11. Every number of people or voters that I see is in my file's own figures, without commas.
-12. A kingdom whose districts fit the counters one person at a time is counted that way, however round
-    its figures are, so larger units never change its answers.
+12. Multiplying a kingdom's figures, or stretching its drawing evenly, changes neither its count nor
+    its most seats, and costs about the same time and memory.
 13. The mouse changes only a parish that's on the screen under the pointer.
 14. The voters that I see in a parish are all of them.
-15. Stretching a kingdom's drawing evenly changes neither its count nor its most seats, and costs about
-    the same time and memory.
 
 ## Other rules
 - A tied district goes to nobody, so a seat needs a strict majority.

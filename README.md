@@ -39,12 +39,13 @@ they share some wall.
       |1:1|~~~|0:2  |
 
 Any voters will do if a district may have no more than 255 people. Past that, they must be round
-figures, as a census gives them. The game then counts in the largest unit that divides both sides'
-voters in every parish, such as 10, 250 or 1000, and accepts the kingdom if a district may have no more
+figures, as a census gives them. The game always counts in the largest unit that divides both sides'
+voters in every parish, such as 2, 10 or 250, and accepts the kingdom if a district may have no more
 than 255 whole units. So with voters in thousands, `people 4000 to 6000` is accepted, and so is any law
 up to 255999, but one parish of `2001:1000` brings the unit down to 1. The law's figures needn't be
-round, and a law that allows more people than the whole kingdom has is taken to allow just those. The
-unit costs no extra time or memory, and every figure that you see is your file's own.
+round, and a law that allows more people than the whole kingdom has is taken to allow just those.
+Multiplying every figure by one number costs no extra time or memory, and every figure that you see is
+your file's own.
 
 To make room for longer figures, stretch the drawing evenly, so that all its indents and the distances
 between its walls grow by one factor, whole or not. That costs no extra time or memory, except to read

@@ -31,7 +31,7 @@ test "so are those of a larger kingdom, which rings a lake" {
 }
 
 test "so are those of a census, whatever its law's figures" (seed: u32, law: u32) {
-  realm = model.in_census(model.tiny_kingdom(seed), each(37, 250, 2_000_000_000), law)
+  realm = model.in_census(model.tiny_kingdom(seed), each(2, 10, 37, 250, 2_000_000_000), law)
   atlas = atlas_of(realm)
   expected = model.legal_plans(realm)
   expect atlas.total() == expected.size

@@ -30,7 +30,7 @@ test "the most seats for some borders are those that enumeration finds" (seed: u
 }
 
 test "so are the most seats of a census" (seed: u32, law: u32) {
-  realm = model.in_census(model.tiny_kingdom(seed), each(250, 2_000_000_000), law)
+  realm = model.in_census(model.tiny_kingdom(seed), each(2, 10, 250, 2_000_000_000), law)
   expect best_of_all(atlas_of(realm), plenty).map(best => Int(best.seats))
     == model.legal_plans(realm).map(plan => model.seats(realm, plan)).max()
 }
@@ -67,6 +67,7 @@ test "islands, ties and the largest districts are counted" {
     ("districts 3\npeople 1 to 2\n|1:0|~|1:1|~|2:0|", 2),
     ("districts 3\npeople 1 to 4\n|1:0|~|2:1|0:1|1:0|", 2),
     ("districts 2\npeople 0 to 255\n|200:0|55:0|0:200|", 1),
+    ("districts 2\npeople 0 to 255\n|199:0|56:0|0:200|", 1),
     ("districts 2\npeople 0 to 255\n|0:255|0:127|128:0|", 1),
     ("districts 2\npeople 0 to 255\n|127:0|128:0|0:127|", 2),
   )

@@ -38,6 +38,7 @@ test "islands, ties and the largest districts are judged too" {
         "districts 3\npeople 1 to 2\n|1:0|~|1:1|~|2:0|",
         "districts 3\npeople 1 to 4\n|1:0|~|2:1|0:1|1:0|",
         "districts 2\npeople 0 to 255\n|200:0|55:0|0:200|",
+        "districts 2\npeople 0 to 255\n|199:0|56:0|0:200|",
         "districts 2\npeople 0 to 255\n|128:0|0:127|0:128|",
         "districts 2\npeople 0 to 2550\n|1280:0|0:1270|0:1280|",
       )

@@ -63,6 +63,14 @@ spec fn divides_voters(unit: Unit, parishes: [Parish]) -> Bool {
 
 // The parishes mustn't overlap.
 pub fn Kingdom.new(law: Law, take parishes: List<Parish>) -> Kingdom {
+  // If the districts fit the counters in any unit that suits the voters, they do in the kingdom's.
+  claim every unit: Unit {
+    largest = min(law.most, result.parishes.sum(parish => parish.people()))
+    if divides_voters(unit, result.parishes) and largest / unit <= max_units {
+      largest / result.unit <= max_units
+    }
+  }
+
   var tiles = List<List<Int?>>()
   for number, parish in parishes {
     tiles.grow_to(parish.row + 1, [])
@@ -79,26 +87,10 @@ pub fn Kingdom.new(law: Law, take parishes: List<Parish>) -> Kingdom {
     }
   }
 
-  Kingdom { law, parishes, borders: borders.keys(), unit: unit_for(law, parishes), tiles }
+  Kingdom { law, parishes, borders: borders.keys(), unit: largest_unit(parishes), tiles }
 }
 
-// People are counted singly wherever they fit the counters, since a larger unit can change which of
-// the best maps is found.
-fn unit_for(law: Law, parishes: [Parish]) -> Unit {
-  claim divides_voters(result, parishes)
-
-  // If the districts fit the counters in any unit that suits the voters, they do in this one.
-  claim every unit: Unit {
-    largest = min(law.most, parishes.sum(parish => parish.people()))
-    if divides_voters(unit, parishes) and largest / unit <= max_units {
-      largest / result <= max_units
-    }
-  }
-
-  people = parishes.sum(parish => parish.people())
-  if min(law.most, people) <= max_units { 1 } else { largest_unit(parishes) }
-}
-
+// The search has far fewer states in small figures, so the unit is as large as the voters allow.
 fn largest_unit(parishes: [Parish]) -> Unit {
   claim divides_voters(result, parishes)
   claim every unit: Unit {

@@ -10,14 +10,14 @@ test "a drawing gives the law and the voters" {
   expect kingdom.parish_at(1, 2) == 3 and kingdom.parish_at(1, 6) is none
 }
 
-test "the unit is the largest that divides the voters, unless people fit the counters singly" {
+test "the unit is the largest that divides the voters, whatever the law" {
   (most, rows, unit) = each(
     (6000, "|2000:1000|0:2000|", 1000),
     (1777, "|500:0|0:0|0:750|", 250),
     (6000, "|2000:1000|1999:1|", 1),
     (256, "|200:0|0:200|", 200),
-    (255, "|200:0|0:200|", 1),
-    (6000, "|200:0|0:55|", 1),
+    (255, "|200:0|0:200|", 200),
+    (6000, "|200:0|0:55|", 5),
     (6000, "|0:0|", 1),
     (6000, "|4294967295:4294967295|", 4294967295),
   )

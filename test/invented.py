@@ -35,6 +35,15 @@ def multiplied(drawing, factor):
     return re.sub(r"(\d+)(:| to )(\d+) *", pair, drawing)
 
 
+def with_one_defector(drawing):
+    """Moves one voter to the Rose, so that no larger unit fits, and each parish keeps its people."""
+
+    def pair(found):
+        return f"{int(found[1]) + 1}:{int(found[2]) - 1}".ljust(len(found[0]))
+
+    return re.sub(r"(\d+):([1-9]\d*) *", pair, drawing, count=1)
+
+
 def twice_as_wide(drawing):
     drawing = re.sub(r"(?m)^ +", lambda margin: margin[0] * 2, drawing)
     return re.sub(r"\|[\d: ]+", lambda cell: cell[0].ljust(2 * len(cell[0])), drawing)
@@ -60,7 +69,7 @@ for seed in ["1", "2", "3"]:
     # The sieve can tell less about larger numbers, and 15 times as many people just fill a counter.
     for factor in [2, 15]:
         with open("crowded", "w") as file:
-            file.write(multiplied(run("--seed", seed, "show").stdout, factor))
+            file.write(with_one_defector(multiplied(run("--seed", seed, "show").stdout, factor)))
         assert legal_maps("--kingdom", "crowded") == total, (seed, factor)
 
 # In thousands, a kingdom has the same answers, and `count` reports the same nodes and memory.
