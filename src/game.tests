@@ -101,6 +101,23 @@ test "she can't tell if the kingdom is too hard, or the question is" {
   expect answer_on("....12", weary_hamlet()) == "The spymaster can't tell."
 }
 
+// A second search would show, since it's given an allowance that would change the answer.
+test "she answers again without a search until the map changes, even if she can't tell" {
+  (first, second, words) = each(
+    (hamlet_puzzle(), weary_hamlet(), "With these borders, the Rose can win 1 seat."),
+    (weary_hamlet(), hamlet_puzzle(), "The spymaster can't tell."),
+  )
+  var game = game_at(first, "....12")
+  game.ask_for_best(first)
+  game.ask_for_best(second)
+  expect game.notice() == words
+
+  game.point_at(first.maps.kingdom, 5)
+  game.erase()
+  game.ask_for_best(hamlet_puzzle())
+  expect game.notice() == "With these borders, the Rose can win 2 seats."
+}
+
 // Returns the map and what's said of it, after some hints.
 fn hinted(digits: Str, presses: Int = 1, puzzle: Puzzle = hamlet_puzzle()) -> (Plan, Text) {
   var game = game_at(puzzle, digits)
