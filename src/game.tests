@@ -211,6 +211,46 @@ test "from any position, a hint for each district ends on a best map, and none s
   }
 }
 
+type Pastime = ask | count | point(u8) | repaint | finish
+
+test "whatever is done that leaves the map alone, it's searched only once" (
+  seed: u32,
+  is_too_hard: Bool,
+  pastimes: List<Pastime>,
+) {
+  var rng = random.new(seed)
+  able = puzzle_for(plain.any_kingdom(seed, 11)) else return
+  (realm, maps) = (able.maps.kingdom, able.maps)
+  var weary = copy able
+  weary.allowance.steps = 0
+
+  // Any later search would have the other outcome.
+  (first, later) = if is_too_hard { (weary, able) } else { (able, weary) }
+  legal = List.filled_by(maps.total(), rank => maps.map_at(rank))
+  plan = muddled(legal, realm.law.districts, edit rng)
+  var game = Game.new(first, 1)
+  game.sketch.redraw(plan)
+  game.ask_for_best(first)
+  var fresh = Game.new(first, 1)
+  fresh.sketch.redraw(plan)
+  words: Text = game.notice()
+  for pastime in pastimes {
+    match pastime {
+      :ask => game.ask_for_best(later)
+      :count => _ = game.verdict(later)
+      :point(parish) => game.point_at(realm, Int(parish) % plan.size)
+      :repaint => game.sketch.paint(game.cursor.parish, plan[game.cursor.parish])
+      :finish => if not legal.any(map => maps.keeps_borders(plan, map)) { game.finish(later) }
+    }
+  }
+
+  game.ask_for_best(later)
+  expect game.notice() == words
+  game.take_hint(later)
+  fresh.take_hint(first)
+  expect (game.sketch.plan, game.notice()) == (fresh.sketch.plan, fresh.notice())
+}
+
 type Action = paint(u8, u8) | erase(u8) | clear | hint | finish | undo | count | ask
 
 test "a game agrees with a plain list of the player's maps" (seed: u32, actions: List<Action>) {
