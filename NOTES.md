@@ -23,6 +23,7 @@ None.
     its most seats, and costs about the same time and memory.
 13. The mouse changes only a parish that's on the screen under the pointer.
 14. The voters that I see in a parish are all of them.
+15. While the map is unchanged, another `b` gives the same answer at once, even if she can't tell.
 
 ## Other rules
 - A tied district goes to nobody, so a seat needs a strict majority.
@@ -44,6 +45,7 @@ None.
 - Where the kingdom's best isn't known, hints come from the best map in the sample, and `b` never
   tells. Where just one `h` is too hard, it comes from the last best map, whatever the borders.
 - The answer to `b` doesn't come back when a change is undone.
+- Any key, even Ctrl-C, may wait for one search to end.
 - The seed fixes the random maps as well as the kingdom. Without `--seed`, a kingdom from a file gets
   new ones each time.
 - A title is never higher than the sample can justify, so a small `--samples` caps it.

@@ -62,6 +62,9 @@ pub type Game {
   // The map that hints come from, which is a best map if any is known.
   aim: Plan,
 
+  // The map that was last searched, and what came of it. A search can take seconds.
+  searched: (Plan, Prospect)? = none,
+
   // What an adviser last said, and the map that it was said about.
   remark: (Plan, Text) = ([], ""),
 
@@ -162,12 +165,13 @@ fn Game.follow(edit self, hint: Hint, is_setback: Bool = false) {
 
 pub fn Game.finish(edit self, puzzle: Puzzle) {
   if puzzle.score(@sketch.plan) is not none { return @say("The clerks find nothing left to do.") }
+  if @fitting(puzzle.maps) == 0 {
+    return @say("The clerks can't finish this map. Erase or undo some of it.")
+  }
 
   // The budget has room for only one selection, and the clerks make their own.
   @selected = none
-  finished = advice.finish(puzzle.maps, @sketch.plan, edit @rng)
-    else return @say("The clerks can't finish this map. Erase or undo some of it.")
-
+  finished = advice.finish(puzzle.maps, @sketch.plan, edit @rng) else panic("a map fits")
   @sketch.redraw(finished)
   @say("The clerks finish your map by lot.")
 }
@@ -193,12 +197,17 @@ fn Game.prospect(edit self, puzzle: Puzzle) -> Prospect {
     return :at_most(Best { seats: known.seats, plan: @aim })
   }
 
+  if @searched is some((plan, found)) and plan == @sketch.plan { return found }
+
   // The budget has room for only one selection, and the contest makes its own.
   @selected = none
-  found = contest.best_keeping(puzzle.maps, @sketch.plan, puzzle.allowance) catch _ {
-    return :unknown
-  }
+  found = puzzle.search(@sketch.plan)
+  @searched = (@sketch.plan, found)
+  found
+}
 
+fn Puzzle.search(self, plan: Plan) -> Prospect {
+  found = contest.best_keeping(@maps, plan, @allowance) catch _ { return :unknown }
   :at_most(found else return :no_map)
 }
 
