@@ -15,7 +15,7 @@ None.
 8. When I'm told the most seats, for the kingdom or for my borders, a legal map there wins that many,
    and none wins more.
 9. A hint never spoils work that could still have become a best map, unless the best is too hard to
-   find. That work is the drawn borders and the legal districts, and no other paint.
+   find. That work is the drawn borders and the legal districts, taken as a whole, and no other paint.
 10. Writing every figure of a kingdom in thousands changes neither its legal maps nor the seats that
     each wins.
 11. Every number of people or voters that I see is in my file's own figures, without commas.
@@ -45,7 +45,6 @@ None.
 - Where the kingdom's best isn't known, hints come from the best map in the sample, and `b` never
   tells. Where just one `h` is too hard, it comes from the last best map, whatever the borders.
 - The answer to `b` doesn't come back when a change is undone.
-- Any key, even Ctrl-C, may wait for one search to end.
 - The seed fixes the random maps as well as the kingdom. Without `--seed`, a kingdom from a file gets
   new ones each time.
 - A title is never higher than the sample can justify, so a small `--samples` caps it.
@@ -66,4 +65,4 @@ None.
 - A parish shows `…` if any of its voters are past a side of the screen, even all of them, so that it
   isn't taken for an empty one. While the help or the odds are open, so does any parish whose voters
   cross the column of that page's left or right side.
-- A game isn't saved. Quitting prints the verdict.
+- Quitting prints the verdict.

@@ -26,7 +26,14 @@ well as yours.
 | o, ?, q | the odds, help, quit |
 
 As you paint, the game shows exactly how many legal maps still keep your borders. Slyness is an
-estimate, from 200,000 uniform random maps (`--samples N`).
+estimate, from 200,000 uniform random maps (`--samples N`). A game isn't saved, so quitting loses the map.
+
+A map that's larger than the screen scrolls. The mouse changes only a parish that's on the screen under
+the pointer. Where the screen's edge would cut a parish's voters, it shows `…` in their place. Move to it
+with the arrows to see them whole.
+
+Hints take your borders as a whole. If a best map keeps them all, hints end on one that does, though they
+may erase an unfinished district's paint on the way, or renumber it. Otherwise any district may be redrawn.
 
 ## Your own kingdom
 Draw it in a file, and pass that as `--kingdom FILE`. `2:0` is a parish with two voters for the Rose
@@ -37,6 +44,10 @@ they share some wall.
     people 4 to 6
     |2:0  |0:1|1:2|
       |1:1|~~~|0:2  |
+
+A blank line isn't water: it's passed over, and the rows on either side of it touch. A blank parish,
+`|   |`, is water, and so is a doubled wall, `||`. The walls' columns decide the borders, so pad the
+parishes and indents when you add zeros to the figures.
 
 Any voters will do if a district may have no more than 255 people. Past that, they must be round
 figures, as a census gives them. The game always counts in the largest unit that divides both sides'
@@ -56,16 +67,23 @@ budget (`--memory MIB`, 1024 by default) or a counter: 8 parishes on the frontie
 district, 2^32 nodes or 2^63 maps. A bad file or option exits with 2, and that includes a parish with
 2^32 or more voters on one side.
 
+The *frontier* is the parishes that have some of their borders decided, but not all, as a line sweeps
+over the kingdom. Its limit means a grid of seven across at most, and islands that the line meets side by
+side share it.
+
 ## The limit on finding the best
 Each search for a best map may use what the diagram leaves of the memory budget, and 3 billion steps,
 which take 5 to 10 seconds. An invented kingdom typically needs a budget of about 100 MiB and an eighth
-of those steps, and takes about a second. Sixty parishes in six rows can be too many.
+of those steps, and takes about a second. Sixty parishes in six rows can be too many. The best may be too
+hard to find even where a random map wins every seat.
 
 Past either limit, `best` refuses the kingdom with exit code 1, but it can still be played. The verdict
 and the hints then go by the best of the random maps, and `b` says that the spymaster can't tell. If
 just one `b` or `h` is too hard, only that one is affected. Either way, such a hint ignores your
-borders, so it may spoil good work. Any other hint keeps your drawn borders and legal districts if a
-best map does, though it may renumber or erase other paint.
+borders, so it may spoil good work.
+
+The game waits for a search to end, even to take Ctrl-C. While the map is unchanged, another `b` gives the
+same answer at once.
 
 ## How it works
 A map is the set of borders that lie inside its districts, and all the legal ones are kept in a
@@ -134,9 +152,8 @@ answers are up to date, and that hints lead to a best map.
 - A kingdom is refused if any step of building its diagram could need 2^32 nodes.
 
 **Steps in building the diagram.** These are for a reader of the code. Each is proved on its own, and
-nothing proves that they fit together. The *frontier* is the parishes that have some of their borders
-decided, but not all. A *piece* is what there is of a district so far, and a *state* describes the
-frontier's pieces. People are counted in the kingdom's unit.
+nothing proves that they fit together. A *piece* is what there is of a district so far, and a *state*
+describes the frontier's pieces. People are counted in the kingdom's unit.
 - Each border is decided once, and no two parishes on the frontier share a slot (route).
 - If the pieces are well formed, a decision is rejected just when it would leave a cut border inside a
   district. Otherwise the right pieces are joined or set apart (frontier).
@@ -172,6 +189,9 @@ A failure of any of these is a panic, and not a wrong answer.
   - Generated kingdoms in larger units are compared with enumeration and with carving, under laws
     that aren't round. Kingdom 13 in thousands has the same count, nodes, memory, odds and best map
     as in small figures.
+- Multiplying a generated kingdom's figures changes neither its diagram nor its memory, and stretching its
+  drawing evenly doesn't change the order of its borders. Large kingdoms that are drawn wide, or in
+  tens, fit the budgets that their small figures do (test/census.py).
 - Kingdoms 1 to 20 have the counts and samples that they had before the program was tuned.
 - Maps that are picked one at a time come up evenly. The survey draws its own, and its estimate is
   close to enumeration's. The odds that it tells are the nearest that their digits can say.
@@ -186,4 +206,6 @@ A failure of any of these is a panic, and not a wrong answer.
   their known bests, within the limits, and the maps that are printed are judged afresh (test/best.py).
 - From generated positions, a hint for each district ends on a best map. If a best map kept the borders
   at any point, the last map keeps them too, and no legal district is touched from then on.
-- Finishing and the screen. Generated games are compared with a plain list of maps.
+- Finishing and the screen. Generated games are compared with a plain list of maps. Generated drags
+  change only the parish that's seen under the pointer, and scrolled maps show no voters in part.
+- An unchanged map is searched only once, so thirty presses of `b` cost what one does (test/held.py).
