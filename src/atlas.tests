@@ -88,16 +88,11 @@ test "there's no random map if there are no maps" {
   expect atlas_of(model.grid(1, 3, 2)).random_map(edit rng) is none
 }
 
-// Nobody lives there, so any 8 of its borders can be cut.
-fn empty_strip(parishes: Int) -> Kingdom {
-  Kingdom.parse("districts 9\npeople 0 to 0\n{"|0:0".repeat(parishes)}|")
-}
-
 test "a count just under 2^63 is exact, and one just over is refused" {
-  atlas = atlas_of(empty_strip(888))
+  atlas = atlas_of(model.empty_strip(888))
   expect atlas.total() == 9_207_044_098_280_898_870  // 887 choose 8
   expect rules.is_legal(atlas.kingdom, atlas.map_at(atlas.total() - 1))
-  expect atlas_of(empty_strip(889)) fails budget.Refusal.too_many_maps
+  expect atlas_of(model.empty_strip(889)) fails budget.Refusal.too_many_maps
 }
 
 test "the maps that fit an unfinished one are those that keep its borders" (seed: u32, marks: u32) {

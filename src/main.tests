@@ -112,11 +112,80 @@ test "show, count and odds take a census, and keep its figures" with scenarios {
   })
 }
 
-fn expect_best(drawing: Str, printed: Str, options: Str = "") {
+fn expect_run(drawing: Str, arguments: Str, expected: CommandResult) {
   scenarios.run(main, autostart: false, files: [("k", drawing)], () => {
-    expect run_command("-k k {options} best")
-      == CommandResult { stdout: "Your kingdom\n{printed}\n" }
+    expect run_command("-k k {arguments}") == expected
   })
+}
+
+test "show tidies a file's comments, line ends, law and blank parishes" with scenarios {
+  drawing = "# My shire\r\npeople 3 to 5\r\ndistricts 2\r\n\r\n"
+    + "| 2:0 |   |0:1||1:1|  # the north\r\n  |1:0|~~~|0:2|\r\n"
+  stdout = "# Your kingdom\ndistricts 2\npeople 3 to 5\n|2:0  |~~~|0:1||1:1|\n  |1:0|~~~|0:2|\n"
+  expect_run(drawing, "show", CommandResult { stdout })
+}
+
+test "a blank line isn't water" with scenarios {
+  stdout = """
+    Your kingdom
+    Parishes    3, with 2 borders
+    Districts   2, of 1 to 2 people
+    Legal maps  2
+    Nodes       4
+    Memory      1 MiB of the budget
+
+    """
+  expect_run("districts 2\npeople 1 to 2\n|1:0|\n\n|0:1|\n\n|1:0|\n", "count", CommandResult {
+    stdout,
+  })
+}
+
+test "a blank parish is water" with scenarios {
+  stdout = """
+    Your kingdom
+    Parishes    2, with 0 borders
+    Districts   1, of 1 to 9 people
+    Legal maps  0
+    Nodes       2
+    Memory      1 MiB of the budget
+
+    """
+  expect_run("districts 1\npeople 1 to 9\n|1:1|   |0:1|\n", "count", CommandResult { stdout })
+}
+
+test "a comma in a figure is a mistake, and blank lines count toward its line" with scenarios {
+  stderr = "sly: line 5: expected voters, such as 2:1, or ~ for water\n"
+  drawing = "districts 2\npeople 4 to 6\n\n|2:0|0:1|\n|1,000:0|\n"
+  expect_run(drawing, "count", CommandResult { exit_code: 2, stderr })
+}
+
+test "one figure that isn't round puts a census past the counters" with scenarios {
+  drawing = "districts 2\npeople 4000 to 6000\n|2001:1000|0:2000   |\n|1000:1000|1000:2000|\n"
+  expect_run(
+    drawing,
+    "best",
+    refusal("a district may have 6000 people, and the counters stop at 255"),
+  )
+}
+
+test "just under 2^63 maps are sampled, and just over are refused" with scenarios {
+  stdout = """
+    Your kingdom has 9,207,044,098,280,898,870 legal maps.
+    Seats  Random maps                     As many or more
+        0  ████████████████████       100  all of 100
+        1                               0  none of 100
+
+    """
+  expect_run(model.empty_strip(888).drawing(), "--samples 100 odds", CommandResult { stdout })
+  expect_run(
+    model.empty_strip(889).drawing(),
+    "count",
+    refusal("it has over 9 quintillion maps, which is more than the counters hold"),
+  )
+}
+
+fn expect_best(drawing: Str, printed: Str, options: Str = "") {
+  expect_run(drawing, "{options} best", CommandResult { stdout: "Your kingdom\n{printed}\n" })
 }
 
 test "best prints the most seats, a map that wins them and its districts" with scenarios {

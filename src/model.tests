@@ -16,6 +16,11 @@ pub fn grid(rows: Int, columns: Int, districts: Int) -> Kingdom {
   Kingdom.parse("districts {districts}\npeople {size} to {size}\n{row.repeat(rows)}")
 }
 
+// Nobody lives there, so any 8 of its borders can be cut.
+pub fn empty_strip(parishes: Int) -> Kingdom {
+  Kingdom.parse("districts 9\npeople 0 to 0\n{"|0:0".repeat(parishes)}|")
+}
+
 // Returns a kingdom of up to 8 parishes. It may have lakes, islands and parishes where nobody
 // lives, and its law may be impossible.
 pub fn tiny_kingdom(seed: u32) -> Kingdom {

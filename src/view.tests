@@ -190,6 +190,17 @@ test "the answer to b stays until the map changes, and isn't a change itself" {
   expect after("\rfbf").1.contains("nothing left to do")
 }
 
+test "after a stroke and an undo, a hint's words come back, and the answer to b doesn't" {
+  (hint, answer) = ("The spymaster draws district 1", "With these borders")
+  expect not after("\rhx").1.contains(hint) and not after("\rhb").1.contains(hint)
+
+  text = after(each("\rhxu", "\rhbxu", "\rhbbxu", "\rhxbu", "\rhx ")).1
+  expect text.contains(hint) and not text.contains(answer)
+
+  // Only the latest of the hints and the clerks' remarks comes back.
+  expect not after(each("\rhhu", "\rhfu")).1.contains(hint)
+}
+
 test "the help has the key b, and fits a screen of 80 by 24" {
   text = after("").1
   expect text.contains("By order of the Crown") and text.contains("to the map")
