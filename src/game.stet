@@ -5,6 +5,7 @@ import ./atlas { Atlas }
 import ./contest { Allowance, Best }
 import ./cursor { Cursor, Direction }
 import ./kingdom { Kingdom }
+import ./remarks { Remarks }
 import ./rules { District, Plan }
 import ./selection { Selection }
 import ./sketch { Sketch }
@@ -65,11 +66,7 @@ pub type Game {
   // The map that was last searched, and what came of it. A search can take seconds.
   searched: (Plan, Prospect)? = none,
 
-  // What an adviser last said, and the map that it was said about.
-  remark: (Plan, Text) = ([], ""),
-
-  // The spymaster's answer, if that came later, and how many changes the map had had by then.
-  answer: (Int, Text)? = none,
+  remarks: Remarks = Remarks.new(),
   rng: Rng,
 }
   // Whatever changes the map saves it first, and that includes hints and finishing.
@@ -185,7 +182,7 @@ pub fn Game.ask_for_best(edit self, puzzle: Puzzle) {
     :unknown => "The spymaster can't tell."
   }
 
-  @answer = (@sketch.changes, words)
+  @remarks.say_in_passing(@sketch, words)
 }
 
 // What can still be made of the borders that have been drawn.
@@ -211,13 +208,10 @@ fn Puzzle.search(self, plan: Plan) -> Prospect {
   :at_most(found else return :no_map)
 }
 
-fn Game.say(edit self, words: Str) { (@remark, @answer) = ((@sketch.plan, words), none) }
+fn Game.say(edit self, words: Str) { @remarks.say(@sketch, words) }
 
 // Returns what an adviser has said about the map as it now stands, if anything.
-pub fn Game.notice(self) -> Str {
-  if @answer is some((changes, words)) and changes == @sketch.changes { return words }
-  if @remark.0 == @sketch.plan { @remark.1 } else { "" }
-}
+pub fn Game.notice(self) -> Str { @remarks.current(@sketch) }
 
 // Returns how many legal maps keep the borders that have been drawn.
 pub fn Game.fitting(edit self, maps: Atlas) -> Int {
