@@ -2,53 +2,14 @@
 import random { Rng }
 import ./advice { Hint }
 import ./atlas { Atlas }
-import ./contest { Allowance, Best }
+import ./contest { Best }
 import ./cursor { Cursor, Direction }
 import ./kingdom { Kingdom }
+import ./puzzle { Puzzle }
 import ./remarks { Remarks }
 import ./rules { District, Plan }
 import ./selection { Selection }
 import ./sketch { Sketch }
-import ./survey { Slyness, Survey }
-
-// All that stays the same during a game. `best` is none if it was too hard to find.
-pub data Puzzle { title: Text, maps: Atlas, survey: Survey, best: Best?, allowance: Allowance }
-
-pub fn Puzzle.new(
-  title: Str,
-  take maps: Atlas,
-  take sampled: Survey,
-  allowance: Allowance,
-) -> Puzzle {
-  best = contest.best_of_all(maps, allowance) catch _ { none }
-  Puzzle { title, maps, survey: sampled, best, allowance }
-}
-
-// Returns what's said to a legal map with this many seats, after its odds.
-fn Puzzle.challenge(self, seats: Size) -> Text {
-  if seats < (@best?.seats else @survey.best()) { return " Can you win {seats + 1}?" }
-  if @best is none { "" } else { " No map does better." }
-}
-
-fn Puzzle.goal(self) -> Text {
-  best = @best else return "The best random map gave the Rose {@survey.best().with_noun("seat")}."
-  "The best map gives the Rose {best.seats.with_noun("seat")}."
-}
-
-pub data Score { seats: Size, slyness: Slyness }
-
-// Only a legal map has a score.
-pub fn Puzzle.score(self, plan: Plan) -> Score? {
-  claim (result is not none) == rules.is_legal(@maps.kingdom, plan)
-  claim if result is some(score) {
-    score.seats == rules.seats(@maps.kingdom, plan)
-      and score.slyness == @survey.slyness(score.seats)
-  }
-
-  if not rules.is_legal(@maps.kingdom, plan) { return none }
-  seats = rules.seats(@maps.kingdom, plan)
-  Score { seats, slyness: @survey.slyness(seats) }
-}
 
 // `pen` is the district that the player is painting.
 pub type Game {
@@ -198,13 +159,13 @@ fn Game.prospect(edit self, puzzle: Puzzle) -> Prospect {
 
   // The budget has room for only one selection, and the contest makes its own.
   @selected = none
-  found = puzzle.search(@sketch.plan)
+  found = search(puzzle, @sketch.plan)
   @searched = (@sketch.plan, found)
   found
 }
 
-fn Puzzle.search(self, plan: Plan) -> Prospect {
-  found = contest.best_keeping(@maps, plan, @allowance) catch _ { return :unknown }
+fn search(puzzle: Puzzle, plan: Plan) -> Prospect {
+  found = contest.best_keeping(puzzle.maps, plan, puzzle.allowance) catch _ { return :unknown }
   :at_most(found else return :no_map)
 }
 

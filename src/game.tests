@@ -1,6 +1,7 @@
 import ./model { plan_of }
 import ./plain
 import ./puzzles { hamlet_puzzle, puzzle_for, unsolved_hamlet }
+import ./survey { Survey }
 
 fn game_at(puzzle: Puzzle, digits: Str) -> Game {
   var game = Game.new(puzzle, 1)

@@ -8,9 +8,10 @@ import extra/term_ui as ui
 import ./atlas { Atlas }
 import ./budget { Budget, Refusal, mebibyte }
 import ./contest { Allowance }
-import ./game { Game, Puzzle }
+import ./game { Game }
 import ./invent
 import ./kingdom { Kingdom }
+import ./puzzle { Puzzle }
 import ./reduce
 import ./register
 import ./rules

@@ -2,8 +2,8 @@
 import ./atlas { Atlas }
 import ./budget { Budget }
 import ./contest { Allowance }
-import ./game { Puzzle }
 import ./kingdom { Kingdom }
+import ./puzzle { Puzzle }
 import ./survey { Survey }
 
 // It has three legal maps: 112233 and 121233 win the Rose two seats, and 112323 wins it one.

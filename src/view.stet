@@ -2,9 +2,10 @@
 import extra/term_ui as ui
 import extra/tui { Event, Key, Run, Style }
 import ./cursor { Direction }
-import ./game { Game, Puzzle }
+import ./game { Game }
 import ./kingdom { Kingdom, Law }
 import ./picture { Easel, Viewport }
+import ./puzzle { Puzzle }
 import ./rules { Flaw, Votes }
 
 pub type Page = help | odds
