@@ -103,7 +103,7 @@ the arcs between them.
 | gateway, crowd, survey | Samples maps by the thousand, and estimates slyness |
 | selection | Counts the maps that keep your borders, as you draw them |
 | contest, standing | Finds a best map, by taking every map down the diagram and dropping those that can't beat another |
-| puzzle, sketch, cursor, advice, remarks, game | Editing, hints and the verdict |
+| puzzle, sketch, cursor, advice, court, remarks, game | Editing, hints and the verdict |
 | picture, view, main | The screen and the command line |
 | numbering, reckoning, proofs/ | What a diagram's paths, their numbers and their seats are, and the lemmas. None of it is built |
 

@@ -3,6 +3,7 @@ import random { Rng }
 import ./atlas { Atlas }
 import ./kingdom { Kingdom }
 import ./rules { District, Plan }
+import ./selection { Selection }
 
 // The player's map, with one district redrawn.
 pub data Hint { plan: Plan, district: District, wins_seat: Bool }
@@ -69,13 +70,12 @@ fn erased(before: Plan, after: Plan) -> Int {
 
 const finishing_tries = 200
 
-// Returns a legal map that keeps the borders drawn so far, or none if there isn't one.
+// Returns one of the legal maps that fit an unfinished one, or none if there aren't any.
 //
 // The diagram only knows about borders, so two painted parishes that don't touch may be put
 // together or apart against the player's wishes. This tries several maps, and takes the one that
 // repaints the fewest.
-pub fn finish(maps: Atlas, plan: Plan, edit rng: Rng) -> Plan? {
-  fitting = maps.fitting(plan)
+pub fn finish(maps: Atlas, fitting: Selection, plan: Plan, edit rng: Rng) -> Plan? {
   var best: Plan? = none
   for _ in 0..finishing_tries {
     candidate = renumbered(maps.kingdom, try maps.random_among(fitting, edit rng), plan)

@@ -48,14 +48,18 @@ test "a careful hint leaves no remnant that would be a wrong district" {
   expect careful_hint(maps, plan_of("1..1"), plan_of("1112"))?.plan == plan_of("2221")
 }
 
+fn finish_afresh(maps: Atlas, plan: Plan, edit rng: Rng) -> Plan? {
+  finish(maps, maps.fitting(plan), plan, edit rng)
+}
+
 test "finishing keeps the player's numbers" {
   var rng = random.new(1)
-  expect finish(hamlet_puzzle().maps, plan_of("31...."), edit rng) == plan_of("313122")
+  expect finish_afresh(hamlet_puzzle().maps, plan_of("31...."), edit rng) == plan_of("313122")
 
   // These two don't touch, and only one of the three legal maps puts them together.
   strip = puzzle_for(Kingdom.parse("districts 2\npeople 1 to 3\n|1:0|1:0|1:0|1:0|"))
     else panic("it has maps")
-  expect finish(strip.maps, plan_of("2.2."), edit rng) == plan_of("2221")
+  expect finish_afresh(strip.maps, plan_of("2.2."), edit rng) == plan_of("2221")
 }
 
 test "a finished map is legal and keeps the borders that were drawn" (seed: u32, marks: u32) {
@@ -63,7 +67,7 @@ test "a finished map is legal and keeps the borders that were drawn" (seed: u32,
   maps = (puzzle_for(realm) else return).maps
   var rng = random.new(marks)
   plan = scribble(realm, edit rng)
-  finished = finish(maps, plan, edit rng) else {
+  finished = finish_afresh(maps, plan, edit rng) else {
     expect maps.fitting(plan).total == 0
     return
   }
@@ -76,5 +80,5 @@ test "finishing adds nothing to a district that's already legal" (seed: u32) {
   strip = puzzle_for(Kingdom.parse("districts 2\npeople 1 to 3\n|1:0|0:1|0:1|0:1|"))
     else panic("it has maps")
   var rng = random.new(seed)
-  expect finish(strip.maps, plan_of("1..."), edit rng) == plan_of("1222")
+  expect finish_afresh(strip.maps, plan_of("1..."), edit rng) == plan_of("1222")
 }

@@ -1,14 +1,11 @@
 // A game in progress, and what the court says of it. This module knows nothing about the screen.
-import random { Rng }
 import ./advice { Hint }
-import ./atlas { Atlas }
-import ./contest { Best }
+import ./court { Court }
 import ./cursor { Cursor, Direction }
 import ./kingdom { Kingdom }
 import ./puzzle { Puzzle }
 import ./remarks { Remarks }
-import ./rules { District, Plan }
-import ./selection { Selection }
+import ./rules { District }
 import ./sketch { Sketch }
 
 // `pen` is the district that the player is painting.
@@ -16,19 +13,8 @@ pub type Game {
   pub readonly sketch: Sketch,
   pub readonly cursor: Cursor,
   pub pen: District = 0,
-
-  // A map, and how many legal maps fit it. Those maps are kept, to make the next count quicker.
-  counted: (Plan, Int),
-  selected: Selection? = none,
-
-  // The map that hints come from, which is a best map if any is known.
-  aim: Plan,
-
-  // The map that was last searched, and what came of it. A search can take seconds.
-  searched: (Plan, Prospect)? = none,
-
+  court: Court,
   remarks: Remarks = Remarks.new(),
-  rng: Rng,
 }
   // Whatever changes the map saves it first, and that includes hints and finishing.
   claim every method except [undo] {
@@ -38,13 +24,7 @@ pub type Game {
 pub fn Game.new(puzzle: Puzzle, seed: u64) -> Game {
   realm = puzzle.maps.kingdom
   blank = Sketch.blank(realm.parishes.size)
-  Game {
-    sketch: blank,
-    cursor: Cursor.on(realm, 0),
-    counted: (blank.plan, puzzle.maps.total()),
-    aim: puzzle.best?.plan else puzzle.survey.slyest,
-    rng: random.new(seed),
-  }
+  Game { sketch: blank, cursor: Cursor.on(realm, 0), court: Court.new(puzzle, blank.plan, seed) }
 }
 
 pub fn Game.move(edit self, realm: Kingdom, direction: Direction) {
@@ -85,51 +65,27 @@ pub fn Game.undo(edit self) {
 }
 
 pub fn Game.take_hint(edit self, puzzle: Puzzle) {
-  (realm, plan) = (puzzle.maps.kingdom, @sketch.plan)
-  best = puzzle.best else {
-    hint = advice.hint(realm, plan, @aim)
-      else return @say("The spymaster has nothing to add: this is her own map.")
-
-    return @follow(hint)
-  }
-
-  if puzzle.score(plan)?.seats == best.seats {
-    return @say("The spymaster has nothing to add: no map does better.")
-  }
-
-  (hint, is_setback) = match @prospect(puzzle) {
-    :at_most(found) if found.seats == best.seats => {
-      @aim = found.plan
-      (advice.careful_hint(puzzle.maps, plan, @aim), false)
+  match @court.counsel(puzzle, @sketch.plan) {
+    :hint(hint) => {
+      purpose = if hint.wins_seat { "a seat for the Rose" } else { "a seat to give away" }
+      @follow(hint, " from her slyest map: {purpose}.")
     }
-    :at_most(_) | :no_map => (advice.hint(realm, plan, @aim), true)
-    :unknown => (advice.hint(realm, plan, @aim), false)
+    :setback(hint) => @follow(hint, ": those borders couldn't reach the best.")
+    :already_best => @say("The spymaster has nothing to add: no map does better.")
+    :already_hers => @say("The spymaster has nothing to add: this is her own map.")
   }
-
-  @follow(hint else panic("a map that isn't a best one lacks a district of each"), is_setback)
 }
 
-// A hint is a setback if no best map kept the borders that were drawn before it.
-fn Game.follow(edit self, hint: Hint, is_setback: Bool = false) {
+fn Game.follow(edit self, hint: Hint, explanation: Str) {
   @sketch.redraw(hint.plan)
-  deed = "The spymaster draws district {hint.district + 1}"
-  if is_setback {
-    return @say("{deed}: those borders couldn't reach the best.")
-  }
-
-  purpose = if hint.wins_seat { "a seat for the Rose" } else { "a seat to give away" }
-  @say("{deed} from her slyest map: {purpose}.")
+  @say("The spymaster draws district {hint.district + 1}{explanation}")
 }
 
 pub fn Game.finish(edit self, puzzle: Puzzle) {
   if puzzle.score(@sketch.plan) is not none { return @say("The clerks find nothing left to do.") }
-  if @fitting(puzzle.maps) == 0 {
-    return @say("The clerks can't finish this map. Erase or undo some of it.")
-  }
+  finished = @court.finish(puzzle.maps, @sketch.plan)
+    else return @say("The clerks can't finish this map. Erase or undo some of it.")
 
-  // The budget has room for only one selection, and the clerks make their own.
-  @selected = none
-  finished = advice.finish(puzzle.maps, @sketch.plan, edit @rng) else panic("a map fits")
   @sketch.redraw(finished)
   @say("The clerks finish your map by lot.")
 }
@@ -137,7 +93,7 @@ pub fn Game.finish(edit self, puzzle: Puzzle) {
 pub fn Game.ask_for_best(edit self, puzzle: Puzzle) {
   claim @sketch == old @sketch
 
-  words = match @prospect(puzzle) {
+  words = match @court.prospect(puzzle, @sketch.plan) {
     :at_most(best) => "With these borders, the Rose can win {best.seats.with_noun("seat")}."
     :no_map => "No legal map keeps these borders."
     :unknown => "The spymaster can't tell."
@@ -146,43 +102,10 @@ pub fn Game.ask_for_best(edit self, puzzle: Puzzle) {
   @remarks.say_in_passing(@sketch, words)
 }
 
-// What can still be made of the borders that have been drawn.
-type Prospect = at_most(Best) | no_map | unknown
-
-fn Game.prospect(edit self, puzzle: Puzzle) -> Prospect {
-  known = puzzle.best else return :unknown
-  if puzzle.maps.keeps_borders(@sketch.plan, @aim) {
-    return :at_most(Best { seats: known.seats, plan: @aim })
-  }
-
-  if @searched is some((plan, found)) and plan == @sketch.plan { return found }
-
-  // The budget has room for only one selection, and the contest makes its own.
-  @selected = none
-  found = search(puzzle, @sketch.plan)
-  @searched = (@sketch.plan, found)
-  found
-}
-
-fn search(puzzle: Puzzle, plan: Plan) -> Prospect {
-  found = contest.best_keeping(puzzle.maps, plan, puzzle.allowance) catch _ { return :unknown }
-  :at_most(found else return :no_map)
-}
-
 fn Game.say(edit self, words: Str) { @remarks.say(@sketch, words) }
 
 // Returns what an adviser has said about the map as it now stands, if anything.
 pub fn Game.notice(self) -> Str { @remarks.current(@sketch) }
-
-// Returns how many legal maps keep the borders that have been drawn.
-pub fn Game.fitting(edit self, maps: Atlas) -> Int {
-  if @counted.0 == @sketch.plan { return @counted.1 }
-  var fitting = @selected.take() else maps.fitting(@sketch.plan)
-  maps.refit(edit fitting, @sketch.plan)
-  @counted = (@sketch.plan, fitting.total)
-  @selected = fitting
-  @counted.1
-}
 
 // Returns a headline and a line of detail.
 pub fn Game.verdict(edit self, puzzle: Puzzle) -> (Text, Text) {
@@ -201,7 +124,7 @@ pub fn Game.verdict(edit self, puzzle: Puzzle) -> (Text, Text) {
     "This map isn't legal."
   }
 
-  fitting = @fitting(puzzle.maps)
+  fitting = @court.fitting(puzzle.maps, @sketch.plan)
   (
     "{task} {puzzle.goal()}",
     match fitting {

@@ -1,6 +1,8 @@
+import random { Rng }
 import ./model { plan_of }
 import ./plain
 import ./puzzles { hamlet_puzzle, puzzle_for, unsolved_hamlet }
+import ./rules { Plan }
 import ./survey { Survey }
 
 fn game_at(puzzle: Puzzle, digits: Str) -> Game {
@@ -61,17 +63,19 @@ test "where the best is too hard to find, the verdict speaks only of the sample"
   expect verdict_on("112233", puzzle).1.ends_with("%.")
 }
 
+fn Game.fitting(edit self, puzzle: Puzzle) -> Int { @court.fitting(puzzle.maps, @sketch.plan) }
+
 test "the count of fitting maps follows each stroke and undo" {
   puzzle = hamlet_puzzle()
   var game = Game.new(puzzle, 1)
   game.paint()
   game.move(puzzle.maps.kingdom, :right)
   game.paint()
-  expect game.fitting(puzzle.maps) == 2
+  expect game.fitting(puzzle) == 2
   game.clear()
-  expect game.fitting(puzzle.maps) == 3
+  expect game.fitting(puzzle) == 3
   game.undo()
-  expect game.fitting(puzzle.maps) == 2
+  expect game.fitting(puzzle) == 2
 }
 
 fn answer_on(digits: Str, puzzle: Puzzle = hamlet_puzzle()) -> Text {
@@ -284,8 +288,7 @@ test "a game agrees with a plain list of the player's maps" (seed: u32, actions:
         }
       }
       :count => {
-        expect game.fitting(puzzle.maps)
-          == legal.count(plan => model.keeps_borders(realm, before, plan))
+        expect game.fitting(puzzle) == legal.count(plan => model.keeps_borders(realm, before, plan))
       }
     }
 

@@ -17,6 +17,9 @@ pub fn Puzzle.new(
   Puzzle { title, maps, survey: sampled, best, allowance }
 }
 
+// Whether it's known that no map wins more seats than this.
+pub fn Puzzle.is_best(self, seats: Size) -> Bool { @best?.seats == seats }
+
 // Returns what's said to a legal map with this many seats, after its odds.
 pub fn Puzzle.challenge(self, seats: Size) -> Text {
   if seats < (@best?.seats else @survey.best()) { return " Can you win {seats + 1}?" }
