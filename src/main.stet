@@ -111,16 +111,7 @@ fn print_best(title: Str, realm: Kingdom, edit memory: Budget) {
   Console.print("{title}\nMost seats  {best.seats} of {realm.law.districts}")
   Console.print(realm.rows_with(parish => "{numbers[parish]}").trim_end())
   for district, votes in rules.votes(realm, best.plan) {
-    (roses, thistles) = (votes.roses, votes.thistles)
-    winner = if votes.elect_rose() {
-      "Rose"
-    } else if roses == thistles {
-      "tied"
-    } else {
-      "Thistle"
-    }
-
-    Console.print("District {district + 1}  {roses}:{thistles}  {winner}")
+    Console.print("District {district + 1}  {votes.roses}:{votes.thistles}  {votes.outcome().word}")
   }
 }
 

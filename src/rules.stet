@@ -16,6 +16,16 @@ pub fn Votes.people(self) -> Int { @roses + @thistles }
 // A tie wins the seat for nobody.
 pub fn Votes.elect_rose(self) -> Bool { @roses > @thistles }
 
+pub table Outcome | word: Str {
+  rose            | "Rose"
+  thistle         | "Thistle"
+  tie             | "tied"
+}
+
+pub fn Votes.outcome(self) -> Outcome {
+  if @elect_rose() { :rose } else if @roses == @thistles { :tie } else { :thistle }
+}
+
 // The Rose's voters in one district, among the first `count` parishes.
 pub spec fn roses_in(parishes: [Parish], plan: [District?], district: Int, count: Int) -> Int {
   if count <= 0 or count > min(parishes.size, plan.size) { return 0 }

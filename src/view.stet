@@ -122,7 +122,7 @@ fn district_cards(realm: Kingdom, edit play: Game) {
           () => ui.label(name, align: :center, width: :fill),
         )
         card_line(figures(votes), Style {})
-        (wordings, style) = standing(realm.law, votes, flaws[district])
+        (wordings, style) = status(realm.law, votes, flaws[district])
         card_line(wordings, style)
         if ui.is_clicked() { play.pen = district }
       })
@@ -146,7 +146,7 @@ fn figures(votes: Votes) -> List<Text> {
 }
 
 // Says what a district lacks, or else who wins it.
-fn standing(law: Law, votes: Votes, flaw: Flaw?) -> (List<Text>, Style) {
+fn status(law: Law, votes: Votes, flaw: Flaw?) -> (List<Text>, Style) {
   warning = Style { color: :yellow }
   (excess, lack) = (votes.people() - law.most, law.fewest - votes.people())
   match flaw {
@@ -154,8 +154,8 @@ fn standing(law: Law, votes: Votes, flaw: Flaw?) -> (List<Text>, Style) {
     some(:in_pieces) => (["split"], warning)
     some(:too_large) => (["{excess} over", "too big"], warning)
     some(:too_small) => (["needs {lack}", "add {lack}", "+{lack}", "too few"], warning)
-    none if votes.elect_rose() => (["ROSE"], Style { color: picture.rose_color, bold: true })
-    none => ([if votes.roses == votes.thistles { "tied" } else { "Thistle" }], Style {})
+    none if votes.outcome() is :rose => (["ROSE"], Style { color: picture.rose_color, bold: true })
+    none => ([votes.outcome().word], Style {})
   }
 }
 

@@ -46,6 +46,12 @@ test "each district says what it lacks" {
   expect after("\r {down}{down} ").1.contains("split")
 }
 
+test "a legal district's card says who wins it" {
+  realm = Kingdom.parse("districts 3\npeople 2 to 2\n|2:0|1:1|0:2|")
+  puzzle = puzzles.puzzle_for(realm) else panic("it has a map")
+  expect cards(puzzle, plan_of("123")).1 == ["ROSE", "tied", "Thistle"]
+}
+
 test "the heading, the help, the parishes and the cards keep a census's figures" {
   drawing = "districts 2\npeople 4000 to 6000\n|2000:1000|0:2000   |\n|1000:1000|1000:2000|"
   puzzle = puzzles.puzzle_for(Kingdom.parse(drawing)) else panic("it has maps")
@@ -101,7 +107,7 @@ test "nine districts' cards have room for their voters" {
   expect cards(puzzle, plan_of("123456789")).0 == List.filled(9, "100:101")
 }
 
-const standings = [
+const status_words = [
   "empty", "split", "over", "too", "big", "few", "needs", "add", "ROSE", "Thistle", "tied",
 ]
 
@@ -122,7 +128,7 @@ test "each card can be read in full, whatever the law and the map" (seed: u32) {
       or (all > 255 and figures[district] == "{all}")
   }
 
-  for word in words { expect standings.has(word) or word.to_int() is not none }
+  for word in words { expect status_words.has(word) or word.to_int() is not none }
 }
 
 // Returns what the first of nine cards says, if its district lacks 254 of its 255 units.
@@ -165,7 +171,7 @@ test "each figure on a census's cards is whole, whatever the unit and the map" (
 
   gaps = totals.map(votes => (votes.people() - people).abs())
   for word in words {
-    expect standings.has(word) or (word.to_int() is some(n) and gaps.has(n))
+    expect status_words.has(word) or (word.to_int() is some(n) and gaps.has(n))
   }
 }
 
