@@ -30,8 +30,9 @@ pub fn careful_hint(maps: Atlas, plan: Plan, target: Plan) -> Hint? {
       given.plan = given.plan.map(place => if place == remnant { none } else { place })
     }
 
-    if erased(plan, given.plan) == 0 { return given }
-    if best is some(kept) and erased(plan, kept.plan) <= erased(plan, given.plan) { continue }
+    erased = damage(plan, given.plan).erased
+    if erased == 0 { return given }
+    if best is some(kept) and damage(plan, kept.plan).erased <= erased { continue }
     best = given
   }
 
@@ -62,10 +63,17 @@ fn copied(realm: Kingdom, plan: Plan, target: Plan, chosen: Pairing) -> Hint {
   Hint { plan: redrawn, district: chosen.ours, wins_seat }
 }
 
-fn erased(before: Plan, after: Plan) -> Int {
-  var count = 0
-  for parish, place in before { count += Int(place is not none and after[parish] is none) }
-  count
+// How many of the player's painted parishes a change leaves blank, and how many get another number.
+data Damage { erased: Int = 0, repainted: Int = 0 }
+
+fn damage(before: Plan, after: Plan) -> Damage {
+  var done = Damage {}
+  for parish, place in before {
+    if place is none or after[parish] == place { continue }
+    if after[parish] is none { done.erased += 1 } else { done.repainted += 1 }
+  }
+
+  done
 }
 
 const finishing_tries = 200
@@ -79,17 +87,12 @@ pub fn finish(maps: Atlas, fitting: Selection, plan: Plan, edit rng: Rng) -> Pla
   var best: Plan? = none
   for _ in 0..finishing_tries {
     candidate = renumbered(maps.kingdom, try maps.random_among(fitting, edit rng), plan)
-    if best is some(kept) and repainted(plan, kept) <= repainted(plan, candidate) { continue }
+    repainted = damage(plan, candidate).repainted
+    if best is some(kept) and damage(plan, kept).repainted <= repainted { continue }
     best = candidate
   }
 
   best
-}
-
-fn repainted(before: Plan, after: Plan) -> Int {
-  var count = 0
-  for parish, place in before { count += Int(place is not none and after[parish] != place) }
-  count
 }
 
 // Gives each district of `target` the number of the player's that it overlaps most.
