@@ -15,11 +15,23 @@ pub fn district_style(district: District?) -> Style {
 }
 
 // The column and line of the kingdom that are at the top left of the frame, and the frame's size.
-// `page_width` is that of any page that's open in front of the frame's middle.
-pub data Viewport { column: Int, line: Int, columns: Size, lines: Size, page_width: Size? = none }
+// `page_sides` are the frame's columns at which an open page begins and ends.
+pub data Viewport {
+  column: Int,
+  line: Int,
+  columns: Size,
+  lines: Size,
+  page_sides: [Int; 2]? = none,
+}
 
 // Centers a kingdom that fits in the frame. A larger one is scrolled to show the parish `focus`.
-pub fn Viewport.of(realm: Kingdom, focus: Int, columns: Size, lines: Size) -> Viewport {
+pub fn Viewport.of(
+  realm: Kingdom,
+  focus: Int,
+  columns: Size,
+  lines: Size,
+  page_sides: [Int; 2]? = none,
+) -> Viewport {
   parish = realm.parishes[focus]
   width = 1 + (realm.parishes.map(each => each.right).max() else 0)
   centered = scroll(width, columns, (parish.left + parish.right) / 2)
@@ -29,6 +41,7 @@ pub fn Viewport.of(realm: Kingdom, focus: Int, columns: Size, lines: Size) -> Vi
     line: scroll(height(realm), lines, parish.row * lines_per_row + 2),
     columns,
     lines,
+    page_sides,
   }
 }
 
@@ -50,9 +63,7 @@ fn Viewport.cuts(self, voters: Voters) -> Bool {
   (start, end) = (voters.start - @column, voters.end - @column)
   if start == end { return false }
   if start < 0 or end > @columns { return true }
-  width = @page_width else return false
-  margin = (@columns - width) / 2
-  start < margin < end or start < margin + width < end
+  @page_sides is some(sides) and sides.any(side => start < side < end)
 }
 
 pub fn draw(edit frame: Frame, view: Viewport, realm: Kingdom, plan: Plan, cursor: Int) {

@@ -14,8 +14,6 @@ pub type Page = help | odds
 // to. Painting with the mouse leaves that alone, or the map would move from under the pointer.
 pub data Screen { game: Game, page: Page? = :help, focus: Int = 0, easel: Easel = Easel.new() }
 
-const page_width = 68
-
 const arrows: [(Key, Direction); 4] = [(:up, :up), (:down, :down), (:left, :left), (:right, :right)]
 
 pub fn show(puzzle: Puzzle, edit screen: Screen) {
@@ -78,8 +76,8 @@ fn Screen.move(edit self, realm: Kingdom, direction: Direction) {
 
 fn map_area(realm: Kingdom, edit screen: Screen) {
   ui.with_size((columns, lines) => {
-    var viewport = Viewport.of(realm, screen.focus, columns, lines)
-    if screen.page is not none { viewport.page_width = page_width }
+    sides = screen.page.map(_ => page_sides(columns))
+    viewport = Viewport.of(realm, screen.focus, columns, lines, sides)
     ui.on_event(event => handle_mouse(event, realm, viewport, edit screen))
     ui.canvas((edit frame) => {
       screen.easel.draw(
@@ -166,6 +164,15 @@ const key_guide = [
   "h             take a hint     f        finish the map by lot",
   "b             ask for the most seats that your borders allow",
 ]
+
+const page_width = 68
+
+// Returns the columns at which a page begins and ends. It's a dialog, so it's in the middle of the
+// screen.
+fn page_sides(columns: Size) -> [Int; 2] {
+  margin = (columns - page_width) / 2
+  [margin, margin + page_width]
+}
 
 fn page_dialog(puzzle: Puzzle, page: Page, edit screen: Screen) {
   title = match page {
