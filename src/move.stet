@@ -25,14 +25,21 @@ pub type Move {
 
 // `whole` is the branch's shape. Returns none if it rules out every state.
 pub fn Move.plan(from: Layout, whole: Shape, leaving: Slots, sieve: Sieve) -> Move? {
-  (to, census) = (sieve.layout, sieve.census)
-  var move = Move { pieces: [], conflicts: 0, flags: [], fewest: census.fewest, most: census.most }
+  (to, headcount) = (sieve.layout, sieve.headcount)
+  var move = Move {
+    pieces: [],
+    conflicts: 0,
+    flags: [],
+    fewest: headcount.fewest,
+    most: headcount.most,
+  }
+
   leaders = whole.leaders()
   for leader in 0..lanes.slot_count {
     if not lanes.has(leaders, leader) { continue }
     slots = whole.piece(leader)
-    arriving = lanes.sum(census.arriving & lanes.mask(slots))
-    if arriving > census.most { return none }
+    arriving = lanes.sum(headcount.arriving & lanes.mask(slots))
+    if arriving > headcount.most { return none }
 
     var sources: u8 = 0
     lanes.each(slots & from.leaders, slot => { sources |= u8(1) << from.row_of(slot) })

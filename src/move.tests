@@ -27,8 +27,8 @@ fn state_after(decisions: [u32], districts: Int, fewest: u8, most: u8) -> u64? {
 
     branch = try from.layout.shape.branches(stage).first_where(branch => branch.joins == joins)
     shape = Shape { ..try branch.whole.without(stage.leaving), apart: 0 }
-    census = sieve.Census { arriving: arrivals[i].0, beyond: arrivals[i].1, fewest, most }
-    to = try Sieve.plan(shape, anything, census)
+    headcount = sieve.Headcount { arriving: arrivals[i].0, beyond: arrivals[i].1, fewest, most }
+    to = try Sieve.plan(shape, anything, headcount)
     keys.clear()
     _ = (try Move.plan(from.layout, branch.whole, stage.leaving, to)).apply(from, to, edit keys)
     from = Group.of(to.layout, keys)

@@ -16,7 +16,7 @@ import ./merger { Merger }
 import ./move { Move }
 import ./outlook { Outlook }
 import ./route { Stage, Step }
-import ./sieve { Census, Sieve }
+import ./sieve { Headcount, Sieve }
 
 // Where one way of deciding a layer's borders takes a group's states. `joins` has a bit for each
 // border that it joins, and `survivors` for each state that it doesn't rule out. For each survivor,
@@ -91,8 +91,8 @@ pub fn explore(kingdom: Kingdom, steps: [Step], edit budget: Budget) -> Search {
   for number, stage in stages {
     arriving = arrivals(kingdom, stage.steps[0])
     beyond -= lanes.sum(arriving)
-    census = Census { arriving, beyond, fewest, most }
-    layers.push(advance(edit groups, stage, outlooks[number], census, edit budget))
+    headcount = Headcount { arriving, beyond, fewest, most }
+    layers.push(advance(edit groups, stage, outlooks[number], headcount, edit budget))
   }
 
   budget.refund(groups.sum(state_bytes))
@@ -114,7 +114,7 @@ fn advance(
   edit groups: List<Group>,
   stage: Stage,
   ahead: Outlook,
-  census: Census,
+  headcount: Headcount,
   edit budget: Budget,
 ) -> Layer {
   targets = targets_of(groups, stage, edit budget)
@@ -124,7 +124,7 @@ fn advance(
   var next = List<Group>()
   budget.run_jobs(targets.map(target => target.worst_bytes()), (start, end) => {
     gathered = parallel.map(targets[start..end], target => {
-      sieve = Sieve.plan(target.shape, ahead, census) else return none
+      sieve = Sieve.plan(target.shape, ahead, headcount) else return none
       if sieve.layout.width() <= 8 {
         gather<1>(target, sieve, groups, stage)
       } else {

@@ -72,8 +72,8 @@ fn advance_from(states: Size) -> Layer {
   layout = Layout.of(Shape { districts_left: 2 })
   var groups: List<Group> = [Group { layout, size: states, rows: [] }], memory = Budget.new(1 << 30)
   ahead = Outlook { gaps: outlook.no_gaps, gains: [1; 8] }
-  census = Census { arriving: 0, beyond: 0, fewest: 0, most: 0 }
-  advance(edit groups, route.stages(steps)[0], ahead, census, edit memory)
+  headcount = Headcount { arriving: 0, beyond: 0, fewest: 0, most: 0 }
+  advance(edit groups, route.stages(steps)[0], ahead, headcount, edit memory)
 }
 
 test "a group is refused if it could have more states than a link can number" {

@@ -14,7 +14,7 @@ import ./outlook { Gains, Gaps, Outlook, gain_limit }
 
 // What a stage does to the populations, whichever way it's decided. `arriving` has the people of
 // the parishes that enter, in their lanes, and `beyond` counts those who have yet to arrive.
-pub data Census { arriving: u64, beyond: Int, fewest: u8, most: u8 }
+pub data Headcount { arriving: u64, beyond: Int, fewest: u8, most: u8 }
 
 // The rows of two pieces that have a flag, and the most people that they can have and be joined.
 data Pair { first: Int, second: Int, most: u8 }
@@ -30,16 +30,17 @@ data Piece { flags: Flags, gains: Gains, raises: Raises }
 
 pub type Sieve {
   pub readonly layout: Layout,
-  pub readonly census: Census,
+  pub readonly headcount: Headcount,
   pairs: List<Pair>,
   pieces: List<Piece>,
 
   // The pieces must hold this many people in all, or those beyond can't make up the districts.
   total: (u16, u16),
 }
-  claim @pairs.size <= 32 and every row, piece in @pieces { piece.is_planned(row, @pairs, @census) }
-  claim @total.0 == max(@layout.shape.districts_left * @census.fewest - @census.beyond, 0)
-  claim @total.1 == @layout.shape.districts_left * @census.most - @census.beyond
+  claim @pairs.size <= 32
+    and every row, piece in @pieces { piece.is_planned(row, @pairs, @headcount) }
+  claim @total.0 == max(@layout.shape.districts_left * @headcount.fewest - @headcount.beyond, 0)
+  claim @total.1 == @layout.shape.districts_left * @headcount.most - @headcount.beyond
 
 // One lane of a block: the people in each piece, and whether each pair is flagged as apart.
 spec data State { people: List<Int>, flags: List<Bool> }
@@ -51,7 +52,7 @@ spec data Ending { districts: List<Int>, gains: List<Int> }
 // The ending is possible, and gives every district a legal number of people.
 spec fn Sieve.has_ending(self, state: State, ending: Ending) -> Bool {
   @allows(state.flags, ending) and every d, gain in ending.gains {
-    @census.allows(ending.share(state.people, d, state.people.size) + gain)
+    @headcount.allows(ending.share(state.people, d, state.people.size) + gain)
   }
 }
 
@@ -59,7 +60,7 @@ spec fn Sieve.has_ending(self, state: State, ending: Ending) -> Bool {
 spec fn Sieve.allows(self, flags: [Bool], ending: Ending) -> Bool {
   ending.has_pieces(@pieces.size)
     and ending.gains.size == @layout.shape.districts_left
-    and ending.gains.sum() == @census.beyond
+    and ending.gains.sum() == @headcount.beyond
     and every row, d in ending.districts {
       (not ending.is_sole(row) or outlook.may_gain(@pieces[row].gains, ending.gains[d]))
         and every earlier in 0..row {
@@ -67,13 +68,13 @@ spec fn Sieve.allows(self, flags: [Bool], ending: Ending) -> Bool {
             pair.first == earlier
               and pair.second == row
               and flags.get(flag) == false
-              and ending.joins(pair, @census)
+              and ending.joins(pair, @headcount)
           }
         }
     }
 }
 
-spec fn Census.allows(self, people: Int) -> Bool { @fewest <= people <= @most }
+spec fn Headcount.allows(self, people: Int) -> Bool { @fewest <= people <= @most }
 
 spec fn Ending.has_pieces(self, count: Int) -> Bool {
   @districts.size == count
@@ -86,11 +87,11 @@ spec fn Ending.is_sole(self, row: Int) -> Bool {
 }
 
 // The two pieces end up together, with at least the people that it takes to link them.
-spec fn Ending.joins(self, pair: Pair, census: Census) -> Bool {
+spec fn Ending.joins(self, pair: Pair, headcount: Headcount) -> Bool {
   d = @districts.get(pair.first) else return false
   @districts.get(pair.second) == d
     and @gains.get(d) is some(gain)
-    and gain >= Int(census.most) - pair.most
+    and gain >= Int(headcount.most) - pair.most
 }
 
 // What a district gets from the first `count` pieces.
@@ -104,26 +105,26 @@ spec fn Ending.share_of(self, amounts: [Int], district: Int, row: Int) -> Int {
 }
 
 // Returns none if there are too many people beyond for any state of this shape.
-pub fn Sieve.plan(shape: Shape, ahead: Outlook, census: Census) -> Sieve? {
-  claim if result is none and census.beyond >= 0 and shape.districts_left <= max_districts {
-    census.beyond > shape.districts_left * census.most
+pub fn Sieve.plan(shape: Shape, ahead: Outlook, headcount: Headcount) -> Sieve? {
+  claim if result is none and headcount.beyond >= 0 and shape.districts_left <= max_districts {
+    headcount.beyond > shape.districts_left * headcount.most
   }
 
   claim if result is some(sieve) {
-    sieve.census == census
+    sieve.headcount == headcount
       and sieve.layout.shape.districts_left == shape.districts_left
       and sieve.follows(shape, ahead)
   }
 
   total = (
-    u16(max(shape.districts_left * census.fewest - census.beyond, 0)),
-    try u16.of(shape.districts_left * census.most - census.beyond),
+    u16(max(shape.districts_left * headcount.fewest - headcount.beyond, 0)),
+    try u16.of(shape.districts_left * headcount.most - headcount.beyond),
   )
 
   gaps = gaps_between_pieces(shape, ahead)
-  layout = Layout.of(narrowed(shape, gaps, census.most))
-  pairs = pairs_of(layout, gaps, census.most)
-  Sieve { layout, census, pieces: pieces_of(layout, pairs, ahead, census), pairs, total }
+  layout = Layout.of(narrowed(shape, gaps, headcount.most))
+  pairs = pairs_of(layout, gaps, headcount.most)
+  Sieve { layout, headcount, pieces: pieces_of(layout, pairs, ahead, headcount), pairs, total }
 }
 
 // Each piece has the outlook's gains, and each two that might be joined are a pair, with their gap.
@@ -136,8 +137,8 @@ spec fn Sieve.follows(self, shape: Shape, ahead: Outlook) -> Bool {
           if shape.is_valid()
               and has_bit(@layout.leaders, b)
               and not shape.is_apart(a, b)
-              and gaps[a][b] <= @census.most {
-            has_pair(@pairs, @layout, a, b, Int(@census.most) - gaps[a][b])
+              and gaps[a][b] <= @headcount.most {
+            has_pair(@pairs, @layout, a, b, Int(@headcount.most) - gaps[a][b])
           }
         }
     }
@@ -197,9 +198,9 @@ fn pairs_of(layout: Layout, gaps: Gaps, most: u8) -> List<Pair> {
   })
 }
 
-fn pieces_of(layout: Layout, pairs: [Pair], ahead: Outlook, census: Census) -> List<Piece> {
+fn pieces_of(layout: Layout, pairs: [Pair], ahead: Outlook, headcount: Headcount) -> List<Piece> {
   require pairs.size <= 32
-  claim every row, piece in result { piece.is_planned(row, pairs, census) }
+  claim every row, piece in result { piece.is_planned(row, pairs, headcount) }
   claim every a in 0..slot_count {
     if has_bit(layout.leaders, a) {
       result.get(layout.row_of(a))?.gains == ahead.gains_of(layout.shape.piece(a))
@@ -215,7 +216,7 @@ fn pieces_of(layout: Layout, pairs: [Pair], ahead: Outlook, census: Census) -> L
     pieces.push(Piece {
       flags: flags_of(pairs, pieces.size),
       gains,
-      raises: raises_for(gains, census),
+      raises: raises_for(gains, headcount),
     })
   }
 
@@ -271,16 +272,16 @@ inline fn hop(shape: Shape, ahead: Outlook, a: Slot, b: Slot) -> u8 {
   if shape.is_apart(a, b) { 255 } else if shape.is_together(a, b) { 0 } else { ahead.gaps[a][b] }
 }
 
-fn raises_for(gains: Gains, census: Census) -> Raises {
-  claim every room, raise in result { is_fair_raise(gains, census, room, raise) }
+fn raises_for(gains: Gains, headcount: Headcount) -> Raises {
+  claim every room, raise in result { is_fair_raise(gains, headcount, room, raise) }
 
   var raises: Raises = [0; gain_limit + 1], last: Gains = 0
   for room in 0..gain_limit {
     invariant every gain in 0..gain_limit {
-      has_bit(last, gain) == is_legal_gain(gains, census, room - 1, gain)
+      has_bit(last, gain) == is_legal_gain(gains, headcount, room - 1, gain)
     }
 
-    legal = legal_gains(gains, census, room)
+    legal = legal_gains(gains, headcount, room)
     raises[room] = if legal == 0 {
       hopeless
     } else if legal == last {
@@ -296,13 +297,13 @@ fn raises_for(gains: Gains, census: Census) -> Raises {
 }
 
 // Returns the gains that would make a legal district of a piece with this much room.
-fn legal_gains(gains: Gains, census: Census, room: Size) -> Gains {
+fn legal_gains(gains: Gains, headcount: Headcount, room: Size) -> Gains {
   require room < gain_limit
   claim every gain in 0..15 {
-    has_bit(result, gain) == is_legal_gain(gains, census, room, gain)
+    has_bit(result, gain) == is_legal_gain(gains, headcount, room, gain)
   }
 
-  least = min(max(room - (Int(census.most) - census.fewest), 0), gain_limit)
+  least = min(max(room - (Int(headcount.most) - headcount.fewest), 0), gain_limit)
   gains & ((Gains(2) << room) - 1) & ~((Gains(1) << least) - 1)
 }
 
@@ -413,7 +414,7 @@ inline fn Sieve.settle(self, edit people: [Row], flags: [Row], edit broken: Row)
       (may_join[k] == 0) == @is_alone(State.of(old people, flags, k), done)
     }
 
-    sums.settle(edit people[done], may_join, piece.raises, @census, edit broken)
+    sums.settle(edit people[done], may_join, piece.raises, @headcount, edit broken)
   }
 
   (low, high) = @total
@@ -427,22 +428,27 @@ inline fn Sums.settle(
   edit row: Row,
   may_join: Row,
   raises: Raises,
-  census: Census,
+  headcount: Headcount,
   edit broken: Row,
 ) {
   claim every k in 0..block_size {
     (people, is_alone) = (Int((old row)[k]), may_join[k] == 0)
-    raise = if is_alone { Int(raises[max(min(census.most - people, gain_limit), 0)]) } else { 0 }
+    raise = if is_alone {
+      Int(raises[max(min(headcount.most - people, gain_limit), 0)])
+    } else {
+      0
+    }
+
     row[k] == min(people + raise, 255)
       and (broken[k] != 0) == ((old broken)[k] != 0 or raise == hopeless)
       and @alone[k] == (old @alone)[k] + Int(is_alone)
       and (@some_may_join[k] != 0) == ((old @some_may_join)[k] != 0 or not is_alone)
       and @useful[k]
-        == (old @useful)[k] + (if is_alone { min(people, census.fewest) } else { people })
+        == (old @useful)[k] + (if is_alone { min(people, headcount.fewest) } else { people })
       and @total[k] == (old @total)[k] + row[k]
   }
 
-  (fewest, most) = (census.fewest, census.most)
+  (fewest, most) = (headcount.fewest, headcount.most)
   var counted: Row = [0; block_size]
   for k in 0..block_size {
     room = min(most.saturating_sub(row[k]), gain_limit)

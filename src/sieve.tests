@@ -5,7 +5,7 @@ fn sifted(first: u8, second: u8, is_apart: Bool, districts: Int = 7, beyond: Int
   sieve = try Sieve.plan(
     Shape { together: 0x02_01, districts_left: districts },
     Outlook { gaps, gains: [0b11001; slot_count] },
-    Census { arriving: 0, beyond, fewest: 13, most: 17 },
+    Headcount { arriving: 0, beyond, fewest: 13, most: 17 },
   )
 
   var rows = [[first; block_size], [second; block_size], [u8(Int(is_apart)); block_size]]

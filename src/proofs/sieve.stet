@@ -2,20 +2,20 @@
 part of sieve
 
 // A piece with room for this many more people would be a legal district with this gain.
-spec fn is_legal_gain(gains: Gains, census: Census, room: Int, gain: Int) -> Bool {
-  has_bit(gains, gain) and census.fewest <= census.most - room + gain <= census.most
+spec fn is_legal_gain(gains: Gains, headcount: Headcount, room: Int, gain: Int) -> Bool {
+  has_bit(gains, gain) and headcount.fewest <= headcount.most - room + gain <= headcount.most
 }
 
-spec fn is_fair_raise(gains: Gains, census: Census, room: Int, raise: Int) -> Bool {
+spec fn is_fair_raise(gains: Gains, headcount: Headcount, room: Int, raise: Int) -> Bool {
   if room == gain_limit { return raise == 0 }
   (raise == hopeless or raise <= room) and every gain in 0..gain_limit {
-    is_legal_gain(gains, census, room, gain)
-      == (raise != hopeless and is_legal_gain(gains, census, room - raise, gain))
+    is_legal_gain(gains, headcount, room, gain)
+      == (raise != hopeless and is_legal_gain(gains, headcount, room - raise, gain))
   }
 }
 
-spec fn Piece.is_planned(self, row: Int, pairs: [Pair], census: Census) -> Bool {
-  (every room, raise in @raises { is_fair_raise(@gains, census, room, raise) })
+spec fn Piece.is_planned(self, row: Int, pairs: [Pair], headcount: Headcount) -> Bool {
+  (every room, raise in @raises { is_fair_raise(@gains, headcount, room, raise) })
     and every flag, pair in pairs {
       has_bit32(@flags, flag) == (pair.first == row or pair.second == row)
     }
@@ -51,7 +51,7 @@ spec fn Sieve.is_alone(self, state: State, row: Int) -> Bool {
 
 spec fn Sieve.raise(self, state: State, row: Int) -> Int {
   if not @is_alone(state, row) { return 0 }
-  @pieces[row].raises[max(min(@census.most - (state.people.get(row) else 0), gain_limit), 0)]
+  @pieces[row].raises[max(min(@headcount.most - (state.people.get(row) else 0), gain_limit), 0)]
 }
 
 // What `settle` makes of a state.
@@ -64,7 +64,7 @@ spec fn Sieve.settled(self, state: State) -> State {
 spec fn Sieve.useful(self, state: State) -> [Int] {
   range_list(0, state.people.size).map(row => {
     people = state.people.get(row) else 0
-    if @is_alone(state, row) { min(people, @census.fewest) } else { people }
+    if @is_alone(state, row) { min(people, @headcount.fewest) } else { people }
   })
 }
 
@@ -158,7 +158,7 @@ proof fn separating_keeps_endings(sieve: Sieve, state: State, ending: Ending) {
 
   if sieve.has_ending(state, ending) {
     prove every pair in sieve.pairs {
-      if pair.first != pair.second and ending.joins(pair, sieve.census) {
+      if pair.first != pair.second and ending.joins(pair, sieve.headcount) {
         not pair.is_too_large(state.people)
       }
     } by {
@@ -226,12 +226,13 @@ proof fn raising_keeps_endings(sieve: Sieve, state: State, ending: Ending) {
     prove every row in 0..count {
       gain = ending.gains[ending.districts[row]]
       not ending.is_sole(row)
-        or sieve.census.allows(raised[row] + gain) == sieve.census.allows(state.people[row] + gain)
+        or sieve.headcount.allows(raised[row] + gain)
+          == sieve.headcount.allows(state.people[row] + gain)
     }
 
     prove every d, gain in ending.gains {
-      sieve.census.allows(ending.share(raised, d, count) + gain)
-        == sieve.census.allows(ending.share(state.people, d, count) + gain)
+      sieve.headcount.allows(ending.share(raised, d, count) + gain)
+        == sieve.headcount.allows(ending.share(state.people, d, count) + gain)
     } by {
       only_loners_differ(sieve, state, ending, raised, d)
     }
@@ -241,9 +242,9 @@ proof fn raising_keeps_endings(sieve: Sieve, state: State, ending: Ending) {
 proof fn raise_is_fair(sieve: Sieve, state: State, row: Int, gain: Int) {
   require state.fits(sieve), 0 <= row < state.people.size
   claim if outlook.may_gain(sieve.pieces[row].gains, gain) {
-    sieve.census.allows(state.people[row] + gain)
+    sieve.headcount.allows(state.people[row] + gain)
       == (sieve.raise(state, row) != hopeless
-        and sieve.census.allows(sieve.settled(state).people[row] + gain))
+        and sieve.headcount.allows(sieve.settled(state).people[row] + gain))
   }
 }
 
@@ -251,7 +252,8 @@ proof fn state_with_an_ending_is_kept(sieve: Sieve, state: State, ending: Ending
   require state.fits(sieve), sieve.has_ending(state, ending)
   claim not sieve.drops(state)
 
-  (count, fewest, most) = (state.people.size, Int(sieve.census.fewest), Int(sieve.census.most))
+  (count, fewest, most) =
+    (state.people.size, Int(sieve.headcount.fewest), Int(sieve.headcount.most))
   prove every row in 0..count { sieve.raise(state, row) != hopeless } by {
     loner_is_sole(sieve, state, ending, row)
     share_is_one(ending, state.people, ending.districts[row], row, count)
