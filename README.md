@@ -100,6 +100,7 @@ the arcs between them.
 | search, budget | Does that for each parish in turn, on all cores |
 | reduce, diagram, atlas | Turns the search into the diagram, counts its maps, and picks one by number |
 | register | Finds the size of the fully reduced diagram, which `count` prints as its nodes |
+| course | Lists the voters that each border brings in, for counting seats |
 | gateway, crowd, survey | Samples maps by the thousand, and estimates slyness |
 | selection | Counts the maps that keep your borders, as you draw them |
 | contest, standing | Finds a best map, by taking every map down the diagram and dropping those that can't beat another |

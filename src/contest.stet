@@ -7,7 +7,8 @@ part proofs/contest
 
 import ./atlas { Atlas }
 import ./budget { Budget, Refusal }
-import ./crowd { Turn }
+import ./course { Turn }
+import ./crowd
 import ./diagram { Arc, Diagram, Level }
 import ./frontier { Decision }
 import ./kingdom { max_districts }
@@ -104,7 +105,7 @@ fn winner_among(maps: Atlas, among: Selection, allowance: Allowance) -> Standing
   proved require among.is_of(maps.diagram)
   claim if succeeds { is_unbeaten(maps, among.required(), result.seats) }
 
-  (turns, islands) = (crowd.turns_of(maps), crowd.island_seats(maps))
+  (turns, islands) = (course.turns_of(maps), course.island_seats(maps))
   var left = allowance, field = Field()
   field[Spot { arc: maps.diagram.root, pieces: [0; slot_count] }] = [Standing { seats: islands }]
   for depth, turn in turns {

@@ -7,6 +7,7 @@ part proofs/crowd, proofs/tally
 
 import masks
 import ./atlas { Atlas }
+import ./course { Turn, islands_won, margins_of }
 import ./diagram { Arc, Diagram, Node, NodeId, dead_end, page_size }
 import ./gateway { Gateway }
 import ./kingdom { Border, Kingdom, max_districts }
@@ -66,8 +67,8 @@ pub fn seats(maps: Atlas, gateway: Gateway, ranks: [Int]) -> List<u8> {
   if ranks.is_empty() { return [] }
   depth = maps.diagram.levels.size
   joins = descend(maps.diagram, gateway, ranks)
-  islands = island_seats(maps)
-  turns = turns_of(maps)
+  islands = course.island_seats(maps)
+  turns = course.turns_of(maps)
   var won = List<u8>()
   for squad in 0..ranks.size.ceil_div(squad_size) {
     invariant won.size == squad * squad_size
@@ -264,65 +265,6 @@ inline fn Squad.move_on(edit self) -> u64 {
   for k in 0..squad_size { @paths[k] >>= 1 }
   @arrived = masks.bitmask_x64(k => @paths[k] == 1)
   joins
-}
-
-// A parish with no borders is a district in every map.
-pub fn island_seats(maps: Atlas) -> u8 {
-  spec steps = maps.diagram.steps()
-  spec margins = margins_of(maps.kingdom)
-  claim result == islands_won(steps, margins, margins.size)
-
-  var is_won = maps.kingdom.parishes.map(parish => parish.roses > parish.thistles)
-  for depth, level in maps.diagram.levels {
-    invariant every p in 0..is_won.size {
-      is_won[p] == (margins[p] > 0 and not has_entered(steps[..depth], p))
-    }
-
-    (a, b) = level.step.border
-    (is_won[a], is_won[b]) = (false, false)
-  }
-
-  u8(is_won.count(won => won))
-}
-
-// A step's slots, with all those that are in use during it, and the Rose's and the Thistle's voters
-// at each end of its border, in the kingdom's units. A kingdom that has any maps has no more of
-// those in a parish than fit a byte.
-pub data Turn {
-  slots: [Slot; 2],
-  entering: Slots,
-  leaving: Slots,
-  occupied: Slots,
-  voters: [(u8, u8); 2],
-}
-
-pub fn turns_of(maps: Atlas) -> List<Turn> {
-  spec steps = maps.diagram.steps()
-  spec margins = margins_of(maps.kingdom)
-  claim result.size == steps.size and every d, turn in result { turn.is_for(steps, d, margins) }
-
-  var turns = List<Turn>(), staying: Slots = 0
-  turns.reserve_exact(maps.diagram.levels.size)
-  for depth, level in maps.diagram.levels {
-    invariant turns.size == depth and every d, turn in turns { turn.is_for(steps, d, margins) }
-    invariant every s in 0..8 {
-      has_bit(staying, s) == (occupant(steps[..depth], s) is not none)
-    }
-
-    proof route.parishes_wait(steps, depth, depth)
-    Step { border: (a, b), slots, entering, leaving } = level.step
-    voters = [voters_in(maps.kingdom, a), voters_in(maps.kingdom, b)]
-    occupied = staying | entering
-    turns.push(Turn { slots: [slots.0, slots.1], entering, leaving, occupied, voters })
-    staying = occupied & ~leaving
-  }
-
-  turns
-}
-
-fn voters_in(realm: Kingdom, number: Int) -> (u8, u8) {
-  parish = realm.parishes[number]
-  (u8(realm.units(parish.roses)), u8(realm.units(parish.thistles)))
 }
 
 simd fn count_seats(turns: [Turn], joins: [u64], islands: u8) -> Row {

@@ -1,6 +1,6 @@
 // How the Rose stands in one map that's partly decided, in exact numbers. It's for the claims about
 // crowd's tallies and the contest's standings, and none of it is built into the program.
-import ./crowd { Turn }
+import ./course { Turn }
 import ./diagram { Diagram }
 import ./lanes { Slot, Slots }
 import ./numbering

@@ -1,6 +1,6 @@
 // How the Rose stands in one map whose borders have been decided as far as some level. This is
 // crowd's tally for a single map, in a form that lets two maps be compared.
-import ./crowd { Turn }
+import ./course { Turn }
 import ./lanes { Slot, Slots, slot_count }
 import ./reckoning { End, Reckoning, by_slot }
 

@@ -140,7 +140,7 @@ proof fn leader_is_unbeaten(
   islands: Int,
   seats: Int,
 ) {
-  require crowd.is_course(maps, turns, islands),
+  require course.is_course(maps, turns, islands),
     holds_selected(field, maps.diagram, required, turns, islands, turns.size)
   require every _, standings in field {
     every standing in standings { standing.seats <= seats }

@@ -426,34 +426,6 @@ proof fn closed_district_holds_nothing(case: Case, scene: Scene, tally: Reckonin
     and case.margin_of(d, scene.waiting, case.districts.size) == 0
 }
 
-spec fn margins_of(realm: Kingdom) -> [Int] {
-  realm.parishes.map(parish => realm.units(parish.roses) - realm.units(parish.thistles))
-}
-
-// How many of the first `count` parishes have no borders, and are won by the Rose.
-spec fn islands_won(steps: [Step], margins: [Int], count: Int) -> Int {
-  if count <= 0 or count > margins.size { return 0 }
-  islands_won(steps, margins, count - 1)
-    + Int(margins[count - 1] > 0 and not has_entered(steps, count - 1))
-}
-
-spec fn Turn.margin(self, end: Int) -> Int {
-  if 0 <= end < 2 { Int(@voters[end].0) - Int(@voters[end].1) } else { 0 }
-}
-
-spec fn Turn.is_for(self, steps: [Step], depth: Int, margins: [Int]) -> Bool {
-  step = steps.get(depth) else return false
-  @slots[0] == step.slots.0
-    and @slots[1] == step.slots.1
-    and @entering == step.entering
-    and @leaving == step.leaving
-    and margins.get(step.border.0) == @margin(0)
-    and margins.get(step.border.1) == @margin(1)
-    and every s in 0..8 {
-      has_bit(@occupied, s) == (has_bit(@entering, s) or occupant(steps[..depth], s) is not none)
-    }
-}
-
 spec fn Case.is_on_route(self) -> Bool {
   @is_valid()
     and 0 <= @lane < squad_size
@@ -785,14 +757,6 @@ proof fn tally_ends(case: Case, tally: Reckoning) {
   }
 }
 
-// These are the kingdom's turns, and the seats that the Rose wins on parishes with no borders.
-pub spec fn is_course(maps: Atlas, turns: [Turn], islands: Int) -> Bool {
-  (steps, margins) = (maps.diagram.steps(), margins_of(maps.kingdom))
-  turns.size == steps.size
-    and islands == islands_won(steps, margins, margins.size)
-    and every d, turn in turns { turn.is_for(steps, d, margins) }
-}
-
 spec fn Case.is_map_at(self, maps: Atlas, rank: Int, lane: Int) -> Bool {
   @is_on_route()
     and @lane == lane
@@ -804,7 +768,7 @@ spec fn Case.is_map_at(self, maps: Atlas, rank: Int, lane: Int) -> Bool {
 pub proof fn reckoning_is_judged(maps: Atlas, turns: [Turn], islands: Int, rank: Int) {
   spec end = reckoning.of_map(maps.diagram, turns, islands, rank, turns.size)
 
-  require is_course(maps, turns, islands)
+  require course.is_course(maps, turns, islands)
 
   claim wins(maps, rank, end.won)
 
