@@ -1,14 +1,5 @@
+import ./fixtures { atlas_of, hamlet_puzzle, puzzle_for, scribble }
 import ./model { plan_of }
-import ./puzzles { hamlet_puzzle, puzzle_for }
-
-fn scribble(realm: Kingdom, edit rng: Rng) -> Plan {
-  var plan = List<District?>()
-  for _ in realm.parishes {
-    plan.push(if rng.chance(0.5) { rng.below(realm.law.districts) } else { none })
-  }
-
-  plan
-}
 
 test "a hint gives a seat for the Rose first, under the number that the player began it with" {
   expect hint(hamlet_puzzle().maps.kingdom, plan_of("..3.11"), plan_of("112233"))
@@ -37,13 +28,13 @@ test "from any map, a hint for each district is enough to reach the slyest one" 
 
 test "a careful hint gives a seat away before it erases anything" {
   realm = Kingdom.parse("districts 2\npeople 3 to 3\n|1:0|2:0|0:1|0:1|0:1|")
-  maps = (puzzle_for(realm) else panic("it has a map")).maps
+  maps = atlas_of(realm)
   expect careful_hint(maps, plan_of("..1.2"), plan_of("11222"))?.plan == plan_of("..111")
 }
 
 test "a careful hint leaves no remnant that would be a wrong district" {
   realm = Kingdom.parse("districts 2\npeople 1 to 3\n|1:0|1:0|1:0|1:0|")
-  maps = (puzzle_for(realm) else panic("it has maps")).maps
+  maps = atlas_of(realm)
   expect careful_hint(maps, plan_of("1..1"), plan_of("1122"))?.plan == plan_of("11..")
   expect careful_hint(maps, plan_of("1..1"), plan_of("1112"))?.plan == plan_of("2221")
 }
@@ -57,9 +48,8 @@ test "finishing keeps the player's numbers" {
   expect finish_afresh(hamlet_puzzle().maps, plan_of("31...."), edit rng) == plan_of("313122")
 
   // These two don't touch, and only one of the three legal maps puts them together.
-  strip = puzzle_for(Kingdom.parse("districts 2\npeople 1 to 3\n|1:0|1:0|1:0|1:0|"))
-    else panic("it has maps")
-  expect finish_afresh(strip.maps, plan_of("2.2."), edit rng) == plan_of("2221")
+  strip = atlas_of(Kingdom.parse("districts 2\npeople 1 to 3\n|1:0|1:0|1:0|1:0|"))
+  expect finish_afresh(strip, plan_of("2.2."), edit rng) == plan_of("2221")
 }
 
 test "a finished map is legal and keeps the borders that were drawn" (seed: u32, marks: u32) {
@@ -77,8 +67,7 @@ test "a finished map is legal and keeps the borders that were drawn" (seed: u32,
 }
 
 test "finishing adds nothing to a district that's already legal" (seed: u32) {
-  strip = puzzle_for(Kingdom.parse("districts 2\npeople 1 to 3\n|1:0|0:1|0:1|0:1|"))
-    else panic("it has maps")
+  strip = atlas_of(Kingdom.parse("districts 2\npeople 1 to 3\n|1:0|0:1|0:1|0:1|"))
   var rng = random.new(seed)
-  expect finish_afresh(strip.maps, plan_of("1..."), edit rng) == plan_of("1222")
+  expect finish_afresh(strip, plan_of("1..."), edit rng) == plan_of("1222")
 }

@@ -1,11 +1,7 @@
+import ./fixtures { atlas_of, scribble }
 import ./invent
 import ./model
 import ./plain
-
-fn atlas_of(realm: Kingdom) -> Atlas {
-  var memory = Budget.new(1 << 30)
-  Atlas.of(realm, edit memory)
-}
 
 test "the numbered maps are those of plain enumeration, each once" (seed: u32) {
   realm = model.tiny_kingdom(seed)
@@ -97,11 +93,8 @@ test "a count just under 2^63 is exact, and one just over is refused" {
 
 test "the maps that fit an unfinished one are those that keep its borders" (seed: u32, marks: u32) {
   realm = model.tiny_kingdom(seed)
-  var rng = random.new(marks), sketch = List<District?>()
-  for _ in realm.parishes {
-    sketch.push(if rng.chance(0.5) { rng.below(min(2, realm.law.districts)) } else { none })
-  }
-
+  var rng = random.new(marks)
+  sketch = scribble(realm, edit rng, pens: 2)
   atlas = atlas_of(realm)
   fitting = atlas.fitting(sketch)
   expected = model.legal_plans(realm).filter(plan => model.keeps_borders(realm, sketch, plan))

@@ -1,24 +1,15 @@
 import random
+import ./fixtures { atlas_of, plenty, scribble }
 import ./gateway { Gateway }
 import ./kingdom { Kingdom }
 import ./model
 import ./plain
 
-const plenty = Allowance { memory: Budget.new(1 << 30) }
-
-fn atlas_of(realm: Kingdom) -> Atlas {
-  var memory = Budget.new(1 << 30)
-  Atlas.of(realm, edit memory)
-}
-
 test "the most seats for some borders are those that enumeration finds" (seed: u32, marks: u32) {
   realm = model.tiny_kingdom(seed)
-  var rng = random.new(marks), sketch = List<District?>()
-  density = rng.float()
-  for _ in realm.parishes {
-    sketch.push(if rng.chance(density) { rng.below(realm.law.districts) } else { none })
-  }
-
+  var rng = random.new(marks)
+  share = rng.float()
+  sketch = scribble(realm, edit rng, share)
   expected = model.most_seats(realm, model.legal_plans(realm), sketch)
   best = best_keeping(atlas_of(realm), sketch, plenty) else {
     expect expected is none

@@ -1,11 +1,10 @@
-import ./budget { Budget }
+import ./fixtures { atlas_of }
 import ./kingdom { Kingdom }
 import ./model
 import ./plain
 
 fn expect_seats_as_judged(realm: Kingdom) {
-  var memory = Budget.new(1 << 30)
-  maps = Atlas.of(realm, edit memory)
+  maps = atlas_of(realm)
   ranks = List.filled_by(min(maps.total(), 150), i => i * maps.total() / min(maps.total(), 150))
   gateway = Gateway.of(maps.diagram, each(0, 5, 1000))
   expect seats(maps, gateway, ranks) == ranks.map(rank => u8(model.seats(realm, maps.map_at(rank))))
@@ -17,10 +16,9 @@ test "each map wins the seats that it does when it's judged alone" (seed: u32) {
 }
 
 test "in thousands, each number picks the same map, which wins the same seats" (seed: u32) {
-  var memory = Budget.new(1 << 30)
   realm = plain.any_kingdom(seed)
-  small = Atlas.of(realm, edit memory)
-  large = Atlas.of(model.multiplied(realm, 1000), edit memory)
+  small = atlas_of(realm)
+  large = atlas_of(model.multiplied(realm, 1000))
   expect large.total() == small.total()
 
   count = min(small.total(), 150)

@@ -1,7 +1,7 @@
 import random { Rng }
+import ./fixtures { hamlet_puzzle, puzzle_for, unsolved_hamlet }
 import ./model { plan_of }
 import ./plain
-import ./puzzles { hamlet_puzzle, puzzle_for, unsolved_hamlet }
 import ./rules { Plan }
 import ./survey { Survey }
 

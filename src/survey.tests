@@ -1,11 +1,10 @@
-import ./budget { Budget }
+import ./fixtures { atlas_of }
 import ./kingdom { Kingdom }
 import ./model
 import ./plain
 
 fn surveyed(realm: Kingdom, samples: SampleCount, seed: u64 = 1) -> Survey? {
-  var memory = Budget.new(1 << 30)
-  Survey.take(Atlas.of(realm, edit memory), samples, seed)
+  Survey.take(atlas_of(realm), samples, seed)
 }
 
 const mixed = "districts 3\npeople 3 to 7\n|2:0|0:2|1:0|\n|0:1|1:1|0:2|\n|1:0|0:2|2:0|"

@@ -1,9 +1,9 @@
 // A Session runs the view with no terminal.
 import random
 import extra/tui { Frame }
+import ./fixtures { hamlet_puzzle }
 import ./invent
 import ./model { plan_of }
-import ./puzzles { hamlet_puzzle }
 
 const down = "\x1b[B"
 const left = "\x1b[D"
@@ -48,13 +48,13 @@ test "each district says what it lacks" {
 
 test "a legal district's card says who wins it" {
   realm = Kingdom.parse("districts 3\npeople 2 to 2\n|2:0|1:1|0:2|")
-  puzzle = puzzles.puzzle_for(realm) else panic("it has a map")
+  puzzle = fixtures.puzzle_for(realm) else panic("it has a map")
   expect cards(puzzle, plan_of("123")).1 == ["ROSE", "tied", "Thistle"]
 }
 
 test "the heading, the help, the parishes and the cards keep a census's figures" {
   drawing = "districts 2\npeople 4000 to 6000\n|2000:1000|0:2000   |\n|1000:1000|1000:2000|"
-  puzzle = puzzles.puzzle_for(Kingdom.parse(drawing)) else panic("it has maps")
+  puzzle = fixtures.puzzle_for(Kingdom.parse(drawing)) else panic("it has maps")
   help = played(puzzle, "").1
   expect help.contains("Of our 10000 subjects, 4000 back") and help.contains("have 4000 to 6000")
 
@@ -69,7 +69,7 @@ test "the heading and the help have room for the largest figures" {
   (fewest, most) = (2 * Int(u32.max_value()), 1 << 56)
   row = "|{u32.max_value()}:{u32.max_value()}".repeat(9)
   realm = Kingdom.parse("districts 9\npeople {fewest} to {most}\n{row}|")
-  text = played(puzzles.puzzle_for(realm) else panic("it has a map"), "").1
+  text = played(fixtures.puzzle_for(realm) else panic("it has a map"), "").1
   expect text.lines()[0].contains("{fewest} to {most} people")
   expect text.contains("Of our {9 * fewest} subjects") and text.count("{most}") == 2
   expect key_guide.all(line => text.contains(line))
@@ -80,7 +80,7 @@ test "the screen's edge cuts no figure short in kingdom 13, in thousands and twi
 
   // One district is quicker to count, and is drawn the same.
   realm = Kingdom.new(Law { districts: 1, fewest: 0, most: census.people() }, census.parishes)
-  puzzle = puzzles.puzzle_for(realm) else panic("it has a map")
+  puzzle = fixtures.puzzle_for(realm) else panic("it has a map")
   expect played(puzzle, "\r").1.lines()[2].ends_with("│ 1000:2000 │      …")
   expect played(puzzle, "\r{right.repeat(4)}").1.lines()[2].contains("│ 1000:2000 │    0:1000 ")
   text = played(puzzle, "\r{right.repeat(5)}").1
@@ -103,7 +103,7 @@ fn cards(puzzle: Puzzle, plan: rules.Plan) -> (List<Text>, List<Text>) {
 
 test "nine districts' cards have room for their voters" {
   realm = Kingdom.parse("districts 9\npeople 200 to 255\n{"|100:101".repeat(9)}|")
-  puzzle = puzzles.puzzle_for(realm) else panic("it has a map")
+  puzzle = fixtures.puzzle_for(realm) else panic("it has a map")
   expect cards(puzzle, plan_of("123456789")).0 == List.filled(9, "100:101")
 }
 
@@ -118,7 +118,7 @@ test "each card can be read in full, whatever the law and the map" (seed: u32) {
   realm = Kingdom.parse("districts {districts}\npeople {people} to {people}\n{row.join("")}|0:0|")
   pens = rng.between(1, districts)
   plan = realm.parishes.map(_ => rules.District.of(rng.below(pens)))
-  (figures, words) = cards(puzzles.puzzle_for(realm) else panic("it has a map"), plan)
+  (figures, words) = cards(fixtures.puzzle_for(realm) else panic("it has a map"), plan)
 
   expect figures.size == districts
   for district, votes in rules.votes(realm, plan) {
@@ -136,7 +136,7 @@ fn lacking_card(unit: Int) -> (Text, List<Text>) {
   row = "|{unit}:0|{254 * unit}:0{"|{255 * unit}:0".repeat(8)}|"
   realm = Kingdom.parse("districts 9\npeople {255 * unit} to {255 * unit}\n{row}")
   (figures, words) =
-    cards(puzzles.puzzle_for(realm) else panic("it has a map"), plan_of("1........."))
+    cards(fixtures.puzzle_for(realm) else panic("it has a map"), plan_of("1........."))
   (figures[0], words.filter(word => word != "empty"))
 }
 
@@ -157,7 +157,7 @@ test "each figure on a census's cards is whole, whatever the unit and the map" (
 
   realm = Kingdom.parse("districts {districts}\npeople {people} to {people}\n{row.join("")}|")
   plan = realm.parishes.map(_ => rules.District.of(rng.below(2 * districts) - districts))
-  (figures, words) = cards(puzzles.puzzle_for(realm) else panic("it has a map"), plan)
+  (figures, words) = cards(fixtures.puzzle_for(realm) else panic("it has a map"), plan)
 
   expect figures.size == districts
   totals = rules.votes(realm, plan)
@@ -247,14 +247,14 @@ fn drag_down(press: Int, drag: Int, last: Int) -> Text {
 }
 
 test "a drag below a tall map paints and erases nothing that's out of sight" {
-  puzzle = puzzles.puzzle_for(model.grid(8, 1, 2)) else panic("it has a map")
+  puzzle = fixtures.puzzle_for(model.grid(8, 1, 2)) else panic("it has a map")
   (plan, text) = played(puzzle, "\r{drag_down(left_press, left_drag, 20)}")
   expect plan == plan_of("....11..") and text.contains("2●+0○=2")
   expect played(puzzle, "\rf{drag_down(right_press, right_drag, 24)}").0 == plan_of("1111..22")
 }
 
 test "a click that slips by a column paints one parish, in a kingdom that's taller than the screen" {
-  puzzle = puzzles.puzzle_for(model.grid(9, 2, 2)) else panic("it has maps")
+  puzzle = fixtures.puzzle_for(model.grid(9, 2, 2)) else panic("it has maps")
   var screen = Screen { game: Game.new(puzzle, 1), page: none }, session = ui.Session.new((80, 24))
   for event in [mouse(left_press, 36, 14), mouse(left_drag, 37, 14)] {
     _ = render(edit session, puzzle, edit screen)
@@ -293,7 +293,7 @@ test "the arrows bring the cursor into sight, and the mouse paints just what was
   strokes: List<(Bool, u8)>,
 ) {
   realm = archipelago()
-  puzzle = puzzles.puzzle_for(realm) else panic("it has a map")
+  puzzle = fixtures.puzzle_for(realm) else panic("it has a map")
   var screen = Screen { game: Game.new(puzzle, 1), page: none }
   var session = ui.Session.new((70 + size.0 % 40, 16 + size.1 % 20))
   var text = render(edit session, puzzle, edit screen).text()
@@ -338,7 +338,7 @@ test "wherever a drag goes, it changes just the parish that's on the screen unde
 ) {
   var rng = random.new(seed)
   realm = mainland()
-  puzzle = puzzles.puzzle_for(realm) else panic("it has a map")
+  puzzle = fixtures.puzzle_for(realm) else panic("it has a map")
   (columns, lines) = (rng.between(60, 110), rng.between(16, 30))
   button: tui.Button = if rng.chance(0.5) { :left } else { :right }
   var screen = Screen { game: Game.new(puzzle, 1), page: none, focus: rng.below(32) }
@@ -371,7 +371,7 @@ test "a drag that's begun changes nothing behind a page" {
 }
 
 test "the help and the odds cut no parish's voters short" (columns: u8, focus: u8) {
-  puzzle = puzzles.puzzle_for(mainland()) else panic("it has a map")
+  puzzle = fixtures.puzzle_for(mainland()) else panic("it has a map")
   var screen = Screen { game: Game.new(puzzle, 1), page: each(Page.all), focus: focus % 32 }
   var session = ui.Session.new((70 + columns % 61, 24))
   text = render(edit session, puzzle, edit screen).text()
@@ -394,7 +394,7 @@ test "the help and the odds cut no parish's voters short" (columns: u8, focus: u
 
 test "the middle button scrolls to a parish, and paints nothing" {
   realm = archipelago()
-  puzzle = puzzles.puzzle_for(realm) else panic("it has a map")
+  puzzle = fixtures.puzzle_for(realm) else panic("it has a map")
   var screen = Screen { game: Game.new(puzzle, 1), page: none }, session = ui.Session.new((80, 24))
   before = render(edit session, puzzle, edit screen).text()
   (_, column, line) = parishes_in_sight(realm, before).last() else panic("some are in sight")
@@ -409,7 +409,7 @@ test "any play on any screen can be undone to a blank map" (
   size: (u8, u8),
   choices: List<u8>,
 ) {
-  puzzle = puzzles.puzzle_for(model.tiny_kingdom(seed)) else return
+  puzzle = fixtures.puzzle_for(model.tiny_kingdom(seed)) else return
   var screen = Screen { game: Game.new(puzzle, 1), page: none }
   var session = ui.Session.new((size.0 % 100, size.1 % 30))
   for choice in choices.first_items(20) {
