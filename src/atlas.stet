@@ -120,18 +120,6 @@ fn Atlas.plan_for(self, joins: [Border]) -> Plan {
   plan
 }
 
-// Returns none if there are no legal maps.
-pub fn Atlas.random_map(self, edit rng: random.Rng) -> Plan? {
-  claim (result is none) == (@total() == 0)
-  claim if result is some(plan) {
-    random.Rng.below.calls.size == 1
-      and last random.Rng.below(n: @total()) returned rank
-      and @is_map_at([], rank, plan)
-  }
-
-  if @total() == 0 { none } else { @map_at(rng.below(@total())) }
-}
-
 // Returns none if the selection is empty.
 pub fn Atlas.random_among(self, among: Selection, edit rng: random.Rng) -> Plan? {
   claim (result is none) == (among.total == 0)

@@ -1,4 +1,4 @@
-import ./fixtures { atlas_of, scribble }
+import ./fixtures { atlas_of, every_map, scribble }
 import ./invent
 import ./model
 import ./plain
@@ -57,9 +57,10 @@ test "random maps of an invented kingdom's first three rows are legal" {
   parishes = invent.kingdom_for(1).parishes.filter(parish => parish.row < 3)
   realm = Kingdom.new(kingdom.Law { districts: 4, fewest: 13, most: 17 }, parishes)
   atlas = atlas_of(realm)
+  all = every_map(atlas)
   var rng = random.new(1)
   for _ in 0..500 {
-    expect atlas.random_map(edit rng) is some(plan) and model.is_legal(realm, plan)
+    expect atlas.random_among(all, edit rng) is some(plan) and model.is_legal(realm, plan)
   }
 }
 
@@ -70,18 +71,23 @@ test "square grids have their known counts" {
   }
 }
 
-test "random maps come up evenly" {
-  atlas = atlas_of(model.grid(3, 3, 3))
+test "random maps come up evenly, among all the maps or those that keep some borders" {
+  (realm, sketch) = (model.grid(3, 3, 3), model.plan_of(each(".........", "11.......")))
+  expected = model.legal_plans(realm).filter(plan => model.keeps_borders(realm, sketch, plan))
+  atlas = atlas_of(realm)
+  fitting = atlas.fitting(sketch)
   var rng = random.new(1), draws = Map<Plan?, Int>()
-  for _ in 0..10_000 { draws.increment(atlas.random_map(edit rng)) }
+  for _ in 0..1000 * expected.size { draws.increment(atlas.random_among(fitting, edit rng)) }
 
-  // The standard deviation is 30.
-  expect draws.size == 10 and draws.all((_, count) => 900 <= count <= 1100)
+  // The standard deviation is 30 at most.
+  expect draws.size == expected.size and expected.size > 1
+  expect expected.all(plan => draws.get(plan) is some(count) and 900 <= count <= 1100)
 }
 
 test "there's no random map if there are no maps" {
+  atlas = atlas_of(model.grid(1, 3, 2))
   var rng = random.new(1)
-  expect atlas_of(model.grid(1, 3, 2)).random_map(edit rng) is none
+  expect atlas.random_among(every_map(atlas), edit rng) is none
 }
 
 test "a count just under 2^63 is exact, and one just over is refused" {
@@ -108,7 +114,7 @@ test "revising the maps that fit is the same as starting afresh" (seed: u32, mar
   realm = plain.any_kingdom(seed)
   atlas = atlas_of(realm)
   var rng = random.new(marks), sketch = List<District?>.filled(realm.parishes.size, none)
-  target = atlas.random_map(edit rng) else return
+  target = atlas.random_among(every_map(atlas), edit rng) else return
   var fitting = atlas.fitting(sketch)
 
   // Most strokes are toward a legal map, so that there's usually something to count.

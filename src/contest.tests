@@ -1,5 +1,5 @@
 import random
-import ./fixtures { atlas_of, plenty, scribble }
+import ./fixtures { atlas_of, every_map, plenty, scribble }
 import ./gateway { Gateway }
 import ./kingdom { Kingdom }
 import ./model
@@ -43,7 +43,7 @@ test "nor does one that keeps a part of a legal map" (seed: u32) {
   set_time_limit(120s)
   realm = plain.any_kingdom(seed, 12)
   maps = atlas_of(realm)
-  var rng = random.new(seed), sketch = maps.random_map(edit rng) else return
+  var rng = random.new(seed), sketch = maps.random_among(every_map(maps), edit rng) else return
   for edit place in sketch {
     if rng.chance(0.7) { place = none }
   }

@@ -7,6 +7,7 @@ import ./contest { Allowance }
 import ./kingdom { Kingdom, max_districts }
 import ./puzzle { Puzzle }
 import ./rules { District, Plan }
+import ./selection { Selection }
 import ./survey { Survey }
 
 // The tests' kingdoms need far less than this.
@@ -17,6 +18,11 @@ pub const plenty = Allowance { memory: ample }
 pub fn atlas_of(realm: Kingdom) -> Atlas {
   var memory = ample
   Atlas.of(realm, edit memory)
+}
+
+// Returns the selection of all the legal maps.
+pub fn every_map(maps: Atlas) -> Selection {
+  maps.fitting(List<District?>.filled(maps.kingdom.parishes.size, none))
 }
 
 // Paints about this share of the parishes, each at random with one of the first `pens` districts.
