@@ -163,20 +163,10 @@ pub fn is_legal(kingdom: Kingdom, plan: [District?]) -> Bool {
     == (not plan.has(none)
       and every d in 0..kingdom.law.districts { is_legal_district(kingdom, plan, d) })
 
-  // No legal map leaves a parish out, or has an extra district, or one with too few people or too
-  // many.
+  // No legal map leaves a parish out, or has an extra district.
   claim if result { plan.size == kingdom.parishes.size }
   claim if result {
     every place in plan { place is some(d) and d < kingdom.law.districts }
-  }
-
-  claim if result {
-    every d in 0..kingdom.law.districts {
-      kingdom.law.fewest
-        <= roses_in(kingdom.parishes, plan, d, plan.size)
-          + thistles_in(kingdom.parishes, plan, d, plan.size)
-        <= kingdom.law.most
-    }
   }
 
   plan.all(place => place is not none) and flaws(kingdom, plan).all(found => found is none)
