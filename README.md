@@ -93,7 +93,7 @@ the arcs between them.
 | In src/ | What it does |
 |-|-|
 | kingdom, invent, rules, linkage | Kingdoms, and the plain judge of one map |
-| route | Orders the borders, for a narrow frontier |
+| sweep, route | Orders the borders for a narrow frontier, and gives its parishes their slots |
 | lanes, frontier, group | A state: its frontier's pieces, their populations and which must stay apart |
 | move, merger | Decides one parish's borders for 64 states at a time, and merges the equal ones |
 | outlook, sieve | Looks ahead, to drop hopeless states and to make more of the others equal |

@@ -5,8 +5,8 @@ import graph
 import random
 import ./kingdom { Border, Kingdom, Law, Parish }
 import ./model
-import ./route
 import ./rules { District, Plan }
+import ./sweep
 
 // `pieces` are the parishes that have been joined, with their people, and `apart` the pairs of
 // parishes that can't be. A parish is left out of both once all of its borders are decided.
@@ -26,7 +26,7 @@ pub type Diagram {
 }
 
 pub fn Diagram.of(realm: Kingdom) -> Diagram {
-  chosen = route.choose(realm) else panic("it's too wide")
+  chosen = sweep.choose(realm) else panic("it's too wide")
   borders = chosen.steps.map(step => step.border)
   end = Node { depth: borders.size, cut: 0, join: 0 }
   var built = Diagram { realm, borders, nodes: [end, end] }

@@ -17,6 +17,7 @@ import ./merger
 import ./numbering { begins_with, node_at }
 import ./route { Step }
 import ./search { Depth, Exit, Junction, Layer, Search }
+import ./sweep
 
 // The arc that a state stands for, and the number of maps that it leads to.
 data Way { arc: Arc, count: Int }
@@ -43,7 +44,7 @@ pub fn diagram_of(realm: Kingdom, edit memory: Budget) -> Diagram {
   claim if succeeds { route.is_route_of(result.steps(), realm) }
 
   memory.spend((realm.parishes.size + realm.borders.size) * bytes_per_place)
-  chosen = route.choose(realm) else fail Refusal.frontier_too_wide
+  chosen = sweep.choose(realm) else fail Refusal.frontier_too_wide
   diagram_along(realm, chosen.steps, edit memory)
 }
 

@@ -4,6 +4,7 @@ import ./kingdom { Border, Law, Parish }
 import ./model
 import ./plain
 import ./register
+import ./sweep
 
 fn built(realm: Kingdom) -> Diagram {
   var memory = Budget.new(1 << 30)
@@ -95,7 +96,7 @@ test "so does one that nearly fills them with thousands" (seed: u32, law: u32) {
 
 // Swaps borders at random for as long as the route fits and gets no cheaper, which fills the slots.
 fn widest_route(realm: Kingdom, seed: u32) -> route.Route {
-  var rng = random.new(seed), widest = route.choose(realm) else panic("it's narrow")
+  var rng = random.new(seed), widest = sweep.choose(realm) else panic("it's narrow")
   for _ in 0..10 * widest.steps.size {
     var borders = widest.steps.map(step => step.border)
     borders.swap(rng.below(borders.size), rng.below(borders.size))

@@ -1,9 +1,8 @@
-// Chooses the order in which the borders are decided.
+// Gives the parishes their slots, for one order of the borders. sweep.stet chooses that order.
 //
 // The frontier is the parishes that have some of their borders decided, but not all. Each holds one
-// slot for as long as it's there. One more parish on the frontier means about five times as many
-// states, so the order matters more than anything else does.
-import ./kingdom { Border, Kingdom, Parish }
+// slot for as long as it's there.
+import ./kingdom { Border, Kingdom }
 import ./lanes { Slot, Slots }
 
 // The decision on one border, whose parishes are in `slots`. Those in `entering` have had no border
@@ -259,80 +258,4 @@ inline fn seat(edit own: Slot?, edit taken: Slots) -> Slot? {
   own = slot
   taken |= lanes.only(slot)
   slot
-}
-
-// Sweeps a line over the kingdom in many ways, and returns the cheapest route that fits.
-pub fn choose(kingdom: Kingdom) -> Route? {
-  claim if result is some(chosen) { is_route_of(chosen.steps, kingdom) }
-
-  var best: Route? = none
-  keep_cheaper(edit best, sweep(kingdom, parish => (parish.row, parish.left)))
-  keep_cheaper(edit best, sweep(kingdom, parish => (parish.row, -parish.left)))
-
-  // From the west, a line meets a parish at its west wall, its middle or its east wall. The slant
-  // is how many columns the line leans by in each row, once each grain is redrawn as `scale`
-  // columns.
-  grain = grain_of(kingdom.parishes)
-  for scale in scales(kingdom.parishes, grain) {
-    invariant if best is some(chosen) { is_route_of(chosen.steps, kingdom) }
-
-    for slant in -6..=6 {
-      for weight in 0..=2 {
-        keep_cheaper(edit best, sweep(kingdom, parish => {
-          column = weight * parish.left + (2 - weight) * parish.right
-          (scale * column + 2 * slant * grain * parish.row, parish.row)
-        }))
-      }
-    }
-  }
-
-  best
-}
-
-// Returns the most columns that divide the distance between any two walls. Measured in these
-// grains, a drawing is the same however it's stretched.
-fn grain_of(parishes: [Parish]) -> Int {
-  origin = parishes.first()?.left else 0
-  var grain = 0
-  for parish in parishes {
-    grain = grain.gcd(parish.left - origin).gcd(parish.right - origin)
-  }
-
-  max(grain, 1)
-}
-
-// The slants suit a drawing in small figures, whose narrowest parish has from 4 columns, as for
-// `|1:1`, to 8, as for `|255:255`. Returns how many columns a grain has in each such drawing of
-// these parishes, or just 1 if they can't be drawn that narrow.
-fn scales(parishes: [Parish], grain: Int) -> List<Int> {
-  narrowest = parishes.map(parish => (parish.right - parish.left) / grain).min() else 1
-  if narrowest > 8 { return [1] }
-  found = [4, 5, 6, 7, 8].filter(width => width % narrowest == 0).map(width => width / narrowest)
-
-  // Sweeping takes much of a very long kingdom's time, so that gets just its narrowest drawing.
-  if parishes.size > 1000 { [found[0]] } else { found }
-}
-
-fn keep_cheaper(edit best: Route?, take other: Route?) {
-  claim best == old best or best == old other
-
-  cost = other?.cost else return
-  if best?.cost is some(lowest) and lowest <= cost { return }
-  best = other
-}
-
-// Visits the parishes in the order of their keys, and decides each one's borders with those before.
-fn sweep(realm: Kingdom, key: fn(Parish) -> (Int, Int)) -> Route? {
-  claim if result is some(found) { is_route_of(found.steps, realm) }
-
-  count = realm.parishes.size
-  var turns = List.filled(count, 0)
-  for turn, number in List.filled_by(count, i => i).sorted_by(i => key(realm.parishes[i])) {
-    turns[number] = turn
-  }
-
-  along(
-    count,
-    realm.borders.sorted_by(((a, b)) => (max(turns[a], turns[b]), min(turns[a], turns[b]))),
-  )
 }

@@ -1,8 +1,9 @@
 import ./model
+import ./sweep
 
 fn explored(realm: Kingdom, limit: Size = 1 << 30) -> (Search, Budget) {
   var memory = Budget.new(limit)
-  chosen = route.choose(realm) else panic("it's too wide")
+  chosen = sweep.choose(realm) else panic("it's too wide")
   search = explore(realm, chosen.steps, edit memory)
   (search, memory)
 }
