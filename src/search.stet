@@ -61,37 +61,60 @@ fn state_bytes(states: Group) -> Size { bytes_per_group + states.rows.size * blo
 pub fn explore(kingdom: Kingdom, steps: [Step], edit budget: Budget) -> Search {
   proved require route.is_route_of(steps, kingdom)
 
-  law = kingdom.law.in_units(kingdom.unit)
+  most = most_units(kingdom)
+  mainland = Mainland.of(kingdom, steps, most) else return Search { layers: [], is_complete: [] }
+  run_stages(kingdom, steps, mainland, edit budget)
+}
 
+// Returns the most units that a district may have, or refuses a kingdom where that's over a byte.
+fn most_units(kingdom: Kingdom) -> u8 {
   // No district can have more people than the whole kingdom has, whatever the law allows.
   largest = min(kingdom.law.most, kingdom.people())
-  most = u8.of(kingdom.units(largest))
+  u8.of(kingdom.units(largest))
     else fail Refusal.districts_too_populous(largest, max_units * kingdom.unit)
-  fewest = u8.of(law.fewest) else return Search { layers: [], is_complete: [] }
+}
 
-  // No step visits a parish that has no borders, so each of those is made a district here.
-  ashore = Set.of(steps.flat_map(step => [step.border.0, step.border.1]))
-  var districts_left: Int = law.districts, beyond = kingdom.units(kingdom.people())
-  for number, parish in kingdom.parishes {
-    people = kingdom.units(parish.people())
-    if people > most { return Search { layers: [], is_complete: [] } }
-    if ashore.has(number) { continue }
-    if people < law.fewest { return Search { layers: [], is_complete: [] } }
-    districts_left -= 1
-    beyond -= people
+// The parishes that have borders. Their `people` have to make this many `districts`, each of
+// `fewest` to `most`.
+data Mainland { districts: Int, people: Int, fewest: u8, most: u8 }
+
+// No step visits a parish that has no borders, so each of those is made a district here. Returns
+// none if there are plainly no maps.
+fn Mainland.of(kingdom: Kingdom, steps: [Step], most: u8) -> Mainland? {
+  law = kingdom.law.in_units(kingdom.unit)
+  var mainland = Mainland {
+    districts: law.districts,
+    people: kingdom.units(kingdom.people()),
+    fewest: try u8.of(law.fewest),
+    most,
   }
 
-  var groups: List<Group> = [
-    Group { layout: Layout.of(Shape { districts_left }), size: 1, rows: [] },
-  ]
-  var layers = List<Layer>()
+  ashore = Set.of(steps.flat_map(step => [step.border.0, step.border.1]))
+  for number, parish in kingdom.parishes {
+    people = kingdom.units(parish.people())
+    if people > most { return none }
+    if ashore.has(number) { continue }
+    if people < law.fewest { return none }
+    mainland.districts -= 1
+    mainland.people -= people
+  }
+
+  mainland
+}
+
+fn run_stages(kingdom: Kingdom, steps: [Step], mainland: Mainland, edit budget: Budget) -> Search {
+  proved require route.is_route_of(steps, kingdom)
+
+  layout = Layout.of(Shape { districts_left: mainland.districts })
+  var groups: List<Group> = [Group { layout, size: 1, rows: [] }]
+  var layers = List<Layer>(), beyond = mainland.people
   budget.spend(groups.sum(state_bytes))
   stages = route.stages(steps)
   outlooks = outlook.along(kingdom, steps, stages.map(stage => stage.end))
   for number, stage in stages {
     arriving = arrivals(kingdom, stage.steps[0])
     beyond -= lanes.sum(arriving)
-    headcount = Headcount { arriving, beyond, fewest, most }
+    headcount = Headcount { arriving, beyond, fewest: mainland.fewest, most: mainland.most }
     layers.push(advance(edit groups, stage, outlooks[number], headcount, edit budget))
   }
 
