@@ -10,7 +10,7 @@ import ./budget { Budget, Refusal, mebibyte }
 import ./contest { Allowance }
 import ./game { Game }
 import ./invent
-import ./kingdom { Kingdom }
+import ./kingdom { Kingdom, ParseError }
 import ./puzzle { Puzzle }
 import ./reduce
 import ./register
@@ -55,6 +55,7 @@ const fresh_seeds = 1_000_000
 const time_to_stop = 5s
 
 type NoLegalMaps {}
+type BadTerminal { reason: LogLine }
 
 // What the budget is charged for each byte of a file. Rows of the smallest bricks take the most,
 // which was measured at 64.
@@ -72,8 +73,6 @@ fn load(file: Path?, seed: u64, edit memory: Budget) -> Kingdom {
   memory.spend(drawing.size * bytes_per_drawn_byte)
   Kingdom.parse(drawing)
 }
-
-fn refuse(reason: Refusal) -> u8 { io.report(failed, "sly: this kingdom is refused: {reason}") }
 
 fn print_count(title: Str, realm: Kingdom, edit memory: Budget) {
   maps = reduce.diagram_of(realm, edit memory)
@@ -123,7 +122,7 @@ fn play(puzzle: Puzzle, seed: u64) -> u8 {
       view.show(puzzle, edit state)
     })
   }) catch e {
-    return io.report(failed, "sly: can't use the terminal: {e}")
+    fail BadTerminal { reason: "{e}" }
   }
 
   // If a signal stopped the program, it exits by that signal once main has returned.
@@ -135,39 +134,39 @@ fn play(puzzle: Puzzle, seed: u64) -> u8 {
   0
 }
 
-fn main() -> u8 {
-  cores.use_huge_pages()
-  options = cli.read<Options>("sly") catch e { return cli.report(e) }
+// Returns the exit code, unless it fails.
+fn run(options: Options) -> u8 {
   seed = options.seed else u64(Random.below(fresh_seeds))
   var memory = Budget.new(options.memory * mebibyte)
-  realm = load(options.kingdom?.path(), seed, edit memory) catch e {
-    return match e {
-      Refusal(reason) => refuse(reason)
-      else => io.report(bad_input, "sly: {e}")
-    }
-  }
-
+  realm = load(options.kingdom?.path(), seed, edit memory)
   title = if options.kingdom is none { "Kingdom {seed}" } else { "Your kingdom" }
-  {
-    match options.command else Command.play {
-      :play => {
-        (maps, sampled) = surveyed(realm, edit memory, options.samples, seed)
-        return play(Puzzle.new(title, maps, sampled, Allowance { memory }), seed)
-      }
-      :show => Console.print("# {title}\n{realm.drawing().trim_end()}")
-      :count => print_count(title, realm, edit memory)
-      :odds => {
-        (maps, sampled) = surveyed(realm, edit memory, options.samples, seed)
-        print_odds(title, maps, sampled)
-      }
-      :best => print_best(title, realm, edit memory)
+  match options.command else Command.play {
+    :play => {
+      (maps, sampled) = surveyed(realm, edit memory, options.samples, seed)
+      return play(Puzzle.new(title, maps, sampled, Allowance { memory }), seed)
     }
-  } catch e {
-    return match e {
-      Refusal(reason) => refuse(reason)
-      NoLegalMaps(_) => io.report(failed, "sly: this kingdom has no legal maps")
+    :show => Console.print("# {title}\n{realm.drawing().trim_end()}")
+    :count => print_count(title, realm, edit memory)
+    :odds => {
+      (maps, sampled) = surveyed(realm, edit memory, options.samples, seed)
+      print_odds(title, maps, sampled)
     }
+    :best => print_best(title, realm, edit memory)
   }
 
   0
+}
+
+fn main() -> u8 {
+  cores.use_huge_pages()
+  options = cli.read<Options>("sly") catch e { return cli.report(e) }
+  run(options) catch e {
+    match e {
+      io.Error(reason) => io.report(bad_input, "sly: {reason}")
+      ParseError(mistake) => io.report(bad_input, "sly: {mistake}")
+      Refusal(reason) => io.report(failed, "sly: this kingdom is refused: {reason}")
+      NoLegalMaps(_) => io.report(failed, "sly: this kingdom has no legal maps")
+      BadTerminal(problem) => io.report(failed, "sly: can't use the terminal: {problem.reason}")
+    }
+  }
 }
