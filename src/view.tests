@@ -1,31 +1,62 @@
-// A Session runs the view with no terminal.
 import random
-import extra/tui { Frame }
-import ./fixtures { hamlet_puzzle }
+import extra/tui { MouseAction, MouseEvent }
+import ./fixtures { hamlet_puzzle, puzzle_for }
 import ./invent
 import ./model { plan_of }
+import ./rules { Plan }
 
 const down = "\x1b[B"
 const left = "\x1b[D"
 const right = "\x1b[C"
 const shift_right = "\x1b[1;2C"
 
-fn render(edit session: ui.Session, puzzle: Puzzle, edit screen: Screen) -> Frame {
-  session.render((edit provider) => with ui.View = edit provider { show(puzzle, edit screen) })
+// Someone at a game that runs with no terminal. `text` is what's on the screen.
+type Player { puzzle: Puzzle, screen: Screen, session: ui.Session, text: Text = "" }
+
+fn Player.new(
+  take puzzle: Puzzle,
+  size: (Int, Int) = (80, 24),
+  page: Page? = none,
+  focus: Int = 0,
+) -> Player {
+  screen = Screen { game: Game.new(puzzle, 1), page, focus }
+  var player = Player { puzzle, screen, session: ui.Session.new(size) }
+  player.look()
+  player
 }
 
-// Returns the map and the text on the screen after these keys are typed.
-fn after(typed: Str) -> (rules.Plan, Text) { played(hamlet_puzzle(), typed) }
+// Lets the game take the events that have been sent, and reads the screen.
+fn Player.look(edit self) {
+  frame =
+    @session.render((edit provider) => with ui.View = edit provider { show(@puzzle, edit @screen) })
 
-fn played(puzzle: Puzzle, typed: Str) -> (rules.Plan, Text) {
-  var screen = Screen { game: Game.new(puzzle, 1) }, session = ui.Session.new((80, 24))
-  _ = render(edit session, puzzle, edit screen)
-  session.send_keys(typed)
-  text = render(edit session, puzzle, edit screen).text()
-  (screen.game.sketch.plan, text)
+  @text = frame.text()
+}
+
+fn Player.press(edit self, keys: Str) {
+  @session.send_keys(keys)
+  @look()
+}
+
+// The screen's columns and lines count from 0.
+fn Player.mouse(edit self, act: MouseAction, column: Int, line: Int) {
+  @session.send_event(:mouse(MouseEvent { act, column, row: line, mods: :plain }))
+  @look()
+}
+
+fn Player.plan(self) -> Plan { @screen.game.sketch.plan }
+
+fn playable(realm: Kingdom) -> Puzzle { puzzle_for(realm) else panic("it has a legal map") }
+
+// Returns the map and the text on the screen after these keys are typed in a new game.
+fn after(typed: Str, puzzle: Puzzle = hamlet_puzzle()) -> (Plan, Text) {
+  var player = Player.new(puzzle, page: :help)
+  player.press(typed)
+  (player.plan(), player.text)
 }
 
 test "the game opens with the commission, which can be read again" {
+  expect Screen { game: Game.new(hamlet_puzzle(), 1) }.page == :help
   expect after("").1.contains("Of our 18 subjects, 8 back the Rose")
   expect not after("\r").1.contains("Mapmaker!")
   expect after("\r?").1.contains("Mapmaker!")
@@ -48,28 +79,28 @@ test "each district says what it lacks" {
 
 test "a legal district's card says who wins it" {
   realm = Kingdom.parse("districts 3\npeople 2 to 2\n|2:0|1:1|0:2|")
-  puzzle = fixtures.puzzle_for(realm) else panic("it has a map")
+  puzzle = playable(realm)
   expect cards(puzzle, plan_of("123")).1 == ["ROSE", "tied", "Thistle"]
 }
 
 test "the heading, the help, the parishes and the cards keep a census's figures" {
   drawing = "districts 2\npeople 4000 to 6000\n|2000:1000|0:2000   |\n|1000:1000|1000:2000|"
-  puzzle = fixtures.puzzle_for(Kingdom.parse(drawing)) else panic("it has maps")
-  help = played(puzzle, "").1
+  puzzle = playable(Kingdom.parse(drawing))
+  help = after("", puzzle).1
   expect help.contains("Of our 10000 subjects, 4000 back") and help.contains("have 4000 to 6000")
 
-  text = played(puzzle, "\r ").1
+  text = after("\r ", puzzle).1
   expect text.contains("draw 2 districts of 4000 to 6000 people") and text.contains("1000:2000")
   expect text.contains("2000●+1000○=3000") and text.contains("needs 1000")
-  expect played(puzzle, "\r{shift_right}{down} ").1.contains("2000 over")
-  expect played(puzzle, "\rhh").1.contains("The Rose wins 1 of 2 seats.")
+  expect after("\r{shift_right}{down} ", puzzle).1.contains("2000 over")
+  expect after("\rhh", puzzle).1.contains("The Rose wins 1 of 2 seats.")
 }
 
 test "the heading and the help have room for the largest figures" {
   (fewest, most) = (2 * Int(u32.max_value()), 1 << 56)
   row = "|{u32.max_value()}:{u32.max_value()}".repeat(9)
   realm = Kingdom.parse("districts 9\npeople {fewest} to {most}\n{row}|")
-  text = played(fixtures.puzzle_for(realm) else panic("it has a map"), "").1
+  text = after("", playable(realm)).1
   expect text.lines()[0].contains("{fewest} to {most} people")
   expect text.contains("Of our {9 * fewest} subjects") and text.count("{most}") == 2
   expect key_guide.all(line => text.contains(line))
@@ -80,30 +111,31 @@ test "the screen's edge cuts no figure short in kingdom 13, in thousands and twi
 
   // One district is quicker to count, and is drawn the same.
   realm = Kingdom.new(Law { districts: 1, fewest: 0, most: census.people() }, census.parishes)
-  puzzle = fixtures.puzzle_for(realm) else panic("it has a map")
-  expect played(puzzle, "\r").1.lines()[2].ends_with("│ 1000:2000 │      …")
-  expect played(puzzle, "\r{right.repeat(4)}").1.lines()[2].contains("│ 1000:2000 │    0:1000 ")
-  text = played(puzzle, "\r{right.repeat(5)}").1
+  puzzle = playable(realm)
+  expect after("\r", puzzle).1.lines()[2].ends_with("│ 1000:2000 │      …")
+  expect after("\r{right.repeat(4)}", puzzle).1.lines()[2].contains("│ 1000:2000 │    0:1000 ")
+  text = after("\r{right.repeat(5)}", puzzle).1
   expect text.lines()[2].starts_with("…     │ 1000:2000 │") and not text.contains("1000:100\n")
 }
 
 // Returns the words on the two lower lines of the districts' cards, on a screen of 80 by 24.
-fn cards(puzzle: Puzzle, plan: rules.Plan) -> (List<Text>, List<Text>) {
-  var screen = Screen { game: Game.new(puzzle, 1), page: none }, session = ui.Session.new((80, 24))
+fn cards(puzzle: Puzzle, plan: Plan) -> (List<Text>, List<Text>) {
+  var player = Player.new(puzzle)
+  edit play = player.screen.game
   for parish, place in plan {
-    screen.game.pen = place else continue
-    screen.game.point_at(puzzle.maps.kingdom, parish)
-    screen.game.paint()
+    play.pen = place else continue
+    play.point_at(puzzle.maps.kingdom, parish)
+    play.paint()
   }
 
-  text = render(edit session, puzzle, edit screen).text()
-  lines = text.lines()
+  player.look()
+  lines = player.text.lines()
   (lines[18].words().map(word => copy word), lines[19].words().map(word => copy word))
 }
 
 test "nine districts' cards have room for their voters" {
   realm = Kingdom.parse("districts 9\npeople 200 to 255\n{"|100:101".repeat(9)}|")
-  puzzle = fixtures.puzzle_for(realm) else panic("it has a map")
+  puzzle = playable(realm)
   expect cards(puzzle, plan_of("123456789")).0 == List.filled(9, "100:101")
 }
 
@@ -118,7 +150,7 @@ test "each card can be read in full, whatever the law and the map" (seed: u32) {
   realm = Kingdom.parse("districts {districts}\npeople {people} to {people}\n{row.join("")}|0:0|")
   pens = rng.between(1, districts)
   plan = realm.parishes.map(_ => rules.District.of(rng.below(pens)))
-  (figures, words) = cards(fixtures.puzzle_for(realm) else panic("it has a map"), plan)
+  (figures, words) = cards(playable(realm), plan)
 
   expect figures.size == districts
   for district, votes in rules.votes(realm, plan) {
@@ -135,8 +167,7 @@ test "each card can be read in full, whatever the law and the map" (seed: u32) {
 fn lacking_card(unit: Int) -> (Text, List<Text>) {
   row = "|{unit}:0|{254 * unit}:0{"|{255 * unit}:0".repeat(8)}|"
   realm = Kingdom.parse("districts 9\npeople {255 * unit} to {255 * unit}\n{row}")
-  (figures, words) =
-    cards(fixtures.puzzle_for(realm) else panic("it has a map"), plan_of("1........."))
+  (figures, words) = cards(playable(realm), plan_of("1........."))
   (figures[0], words.filter(word => word != "empty"))
 }
 
@@ -157,7 +188,7 @@ test "each figure on a census's cards is whole, whatever the unit and the map" (
 
   realm = Kingdom.parse("districts {districts}\npeople {people} to {people}\n{row.join("")}|")
   plan = realm.parishes.map(_ => rules.District.of(rng.below(2 * districts) - districts))
-  (figures, words) = cards(fixtures.puzzle_for(realm) else panic("it has a map"), plan)
+  (figures, words) = cards(playable(realm), plan)
 
   expect figures.size == districts
   totals = rules.votes(realm, plan)
@@ -226,43 +257,43 @@ test "a key for a district that the kingdom doesn't have does nothing" {
 }
 
 test "the mouse picks a district, paints by dragging, and erases" {
-  pick_third = "\x1b[<0;70;18M\x1b[<0;70;18m"
-  drag = "\x1b[<0;37;6M\x1b[<32;43;6M\x1b[<32;79;6M\x1b[<0;79;6m"
-  expect after("\r{pick_third}{drag}").0 == plan_of("33....")
-  expect after("\r{drag}\x1b[<2;37;6M").0 == plan_of(".1....")
+  (picks_third, painted, erased) = each((true, "33....", ".3...."), (false, "11....", ".1...."))
+  var player = Player.new(hamlet_puzzle())
+  if picks_third {
+    player.mouse(:press(:left), 69, 17)
+    player.mouse(:release(:left), 69, 17)
+  }
+
+  player.mouse(:press(:left), 36, 5)
+  for column in [42, 78] { player.mouse(:drag(:left), column, 5) }
+  player.mouse(:release(:left), 78, 5)
+  expect player.plan() == plan_of(painted)
+  player.mouse(:press(:right), 36, 5)
+  expect player.plan() == plan_of(erased)
 }
 
-// Returns what a terminal sends for a press or a drag at a column and a line of the screen.
-fn mouse(button: Int, column: Int, line: Int) -> Text { "\x1b[<{button};{column + 1};{line + 1}M" }
-
-const left_press = 0
-const middle_press = 1
-const right_press = 2
-const left_drag = 32
-const right_drag = 34
-
-// Returns what a terminal sends for a drag straight down column 40, from line 16 to `last`.
-fn drag_down(press: Int, drag: Int, last: Int) -> Text {
-  mouse(press, 39, 15) + List.filled_by(last - 16, i => mouse(drag, 39, 16 + i)).join("")
+// Drags straight down the middle of the screen, from the last parish in sight as far as a line.
+fn Player.drag_down(edit self, button: tui.Button, last: Int) {
+  @mouse(:press(button), 39, 15)
+  for line in 16..=last { @mouse(:drag(button), 39, line) }
 }
 
 test "a drag below a tall map paints and erases nothing that's out of sight" {
-  puzzle = fixtures.puzzle_for(model.grid(8, 1, 2)) else panic("it has a map")
-  (plan, text) = played(puzzle, "\r{drag_down(left_press, left_drag, 20)}")
-  expect plan == plan_of("....11..") and text.contains("2●+0○=2")
-  expect played(puzzle, "\rf{drag_down(right_press, right_drag, 24)}").0 == plan_of("1111..22")
+  puzzle = playable(model.grid(8, 1, 2))
+  var painter = Player.new(puzzle), eraser = Player.new(puzzle)
+  painter.drag_down(:left, 19)
+  expect painter.plan() == plan_of("....11..") and painter.text.contains("2●+0○=2")
+
+  eraser.press("f")
+  eraser.drag_down(:right, 23)
+  expect eraser.plan() == plan_of("1111..22")
 }
 
 test "a click that slips by a column paints one parish, in a kingdom that's taller than the screen" {
-  puzzle = fixtures.puzzle_for(model.grid(9, 2, 2)) else panic("it has maps")
-  var screen = Screen { game: Game.new(puzzle, 1), page: none }, session = ui.Session.new((80, 24))
-  for event in [mouse(left_press, 36, 14), mouse(left_drag, 37, 14)] {
-    _ = render(edit session, puzzle, edit screen)
-    session.send_keys(event)
-  }
-
-  _ = render(edit session, puzzle, edit screen)
-  expect screen.game.sketch.plan == plan_of("........1.........")
+  var player = Player.new(playable(model.grid(9, 2, 2)))
+  player.mouse(:press(:left), 36, 14)
+  player.mouse(:drag(:left), 37, 14)
+  expect player.plan() == plan_of("........1.........")
 }
 
 // It's too large for most screens both ways, and no two of its parishes have the same voters.
@@ -293,31 +324,30 @@ test "the arrows bring the cursor into sight, and the mouse paints just what was
   strokes: List<(Bool, u8)>,
 ) {
   realm = archipelago()
-  puzzle = fixtures.puzzle_for(realm) else panic("it has a map")
-  var screen = Screen { game: Game.new(puzzle, 1), page: none }
-  var session = ui.Session.new((70 + size.0 % 40, 16 + size.1 % 20))
-  var text = render(edit session, puzzle, edit screen).text()
+  var player = Player.new(playable(realm), (70 + size.0 % 40, 16 + size.1 % 20))
   for direction in moves.first_items(12) {
-    session.send_keys("\x1b[{["A", "B", "D", "C"][Int(direction)]}")
-    text = render(edit session, puzzle, edit screen).text()
-    expect text.contains("[ ]")
+    player.press("\x1b[{["A", "B", "D", "C"][Int(direction)]}")
+    expect player.text.contains("[ ]")
   }
 
-  targets = parishes_in_sight(realm, text)
-  var expected = copy screen.game.sketch.plan
+  targets = parishes_in_sight(realm, player.text)
+  var expected = player.plan()
   for (is_drag, choice) in strokes.first_items(6) {
     (parish, column, line) = targets[choice % targets.size]
-    session.send_keys(mouse(if is_drag { left_drag } else { left_press }, column, line))
-    _ = render(edit session, puzzle, edit screen)
+    player.mouse(if is_drag { :drag(:left) } else { :press(:left) }, column, line)
     expected[parish] = 0
-    expect screen.game.sketch.plan == expected
+    expect player.plan() == expected
   }
 }
+
+const mainland_parish_width = 30
 
 // It's all land, and too large for most screens both ways. No two parishes have the same voters.
 fn mainland() -> Kingdom {
   rows = List.filled_by(8, row => {
-    List.filled_by(4, place => "|{row + 1}000:{place + 1}000".pad_end(30)).join("")
+    List
+      .filled_by(4, place => "|{row + 1}000:{place + 1}000".pad_end(mainland_parish_width))
+      .join("")
   })
 
   Kingdom.parse("districts 1\npeople 0 to 255000\n{rows.join("|\n")}|")
@@ -330,7 +360,12 @@ fn parish_under(realm: Kingdom, text: Str, columns: Int, column: Int, line: Int)
   if not (0 <= column < columns and 1 <= line < cards) { return none }
   (number, start, top) = parishes_in_sight(realm, text)[0]
   known = realm.parishes[number]
-  realm.parish_at(known.row + (line - top + 1).floor_div(3), known.left + 11 + column - start)
+
+  // A parish's voters are centered between its walls, on the line below its north wall, and each
+  // row takes three lines.
+  west_wall = start - 1 - (mainland_parish_width - 1 - "1000:1000".size) / 2
+  north_wall = top - 1
+  realm.parish_at(known.row + (line - north_wall).floor_div(3), known.left + column - west_wall)
 }
 
 test "wherever a drag goes, it changes just the parish that's on the screen under the pointer" (
@@ -338,43 +373,40 @@ test "wherever a drag goes, it changes just the parish that's on the screen unde
 ) {
   var rng = random.new(seed)
   realm = mainland()
-  puzzle = fixtures.puzzle_for(realm) else panic("it has a map")
   (columns, lines) = (rng.between(60, 110), rng.between(16, 30))
   button: tui.Button = if rng.chance(0.5) { :left } else { :right }
-  var screen = Screen { game: Game.new(puzzle, 1), page: none, focus: rng.below(32) }
-  var session = ui.Session.new((columns, lines))
-  if button is :right { screen.game.finish(puzzle) }
-  var text = render(edit session, puzzle, edit screen).text()
+  var player = Player.new(playable(realm), (columns, lines), focus: rng.below(32))
+  if button is :right { player.press("f") }
   for step in 0..12 {
     // It begins on the map, and may go past any side of the screen.
-    (act, column, row) = if step == 0 {
-      (tui.MouseAction.press(button), 30, 5)
+    (act, column, line) = if step == 0 {
+      (MouseAction.press(button), 30, 5)
     } else {
-      (tui.MouseAction.drag(button), rng.between(-3, columns + 2), rng.between(-1, lines))
+      (MouseAction.drag(button), rng.between(-3, columns + 2), rng.between(-1, lines))
     }
 
-    var expected = copy screen.game.sketch.plan, cursor = screen.game.cursor.parish
-    if parish_under(realm, text, columns, column, row) is some(parish) {
+    var expected = player.plan(), cursor = player.screen.game.cursor.parish
+    if parish_under(realm, player.text, columns, column, line) is some(parish) {
       expected[parish] = if button is :left { 0 } else { none }
       cursor = parish
     }
 
-    session.send_event(:mouse(tui.MouseEvent { act, column, row, mods: :plain }))
-    text = render(edit session, puzzle, edit screen).text()
-    expect screen.game.sketch.plan == expected and screen.game.cursor.parish == cursor
+    player.mouse(act, column, line)
+    expect player.plan() == expected and player.screen.game.cursor.parish == cursor
   }
 }
 
 test "a drag that's begun changes nothing behind a page" {
-  opening = "\r{mouse(left_press, 36, 5)}{each("?", "o")}"
-  expect after("{opening}{mouse(left_drag, 42, 8)}").0 == plan_of("1.....")
+  var player = Player.new(hamlet_puzzle())
+  player.mouse(:press(:left), 36, 5)
+  player.press(each("?", "o"))
+  player.mouse(:drag(:left), 42, 8)
+  expect player.plan() == plan_of("1.....")
 }
 
 test "the help and the odds cut no parish's voters short" (columns: u8, focus: u8) {
-  puzzle = fixtures.puzzle_for(mainland()) else panic("it has a map")
-  var screen = Screen { game: Game.new(puzzle, 1), page: each(Page.all), focus: focus % 32 }
-  var session = ui.Session.new((70 + columns % 61, 24))
-  text = render(edit session, puzzle, edit screen).text()
+  puzzle = playable(mainland())
+  text = Player.new(puzzle, (70 + columns % 61, 24), each(Page.all), focus % 32).text
   whole = puzzle.maps.kingdom.parishes.map(parish => "{parish.roses}:{parish.thistles}")
   lines = text.lines().map(line => line.char_list())
   top = lines.find_where(line => line.has('╭')) else panic("a page is open")
@@ -394,14 +426,11 @@ test "the help and the odds cut no parish's voters short" (columns: u8, focus: u
 
 test "the middle button scrolls to a parish, and paints nothing" {
   realm = archipelago()
-  puzzle = fixtures.puzzle_for(realm) else panic("it has a map")
-  var screen = Screen { game: Game.new(puzzle, 1), page: none }, session = ui.Session.new((80, 24))
-  before = render(edit session, puzzle, edit screen).text()
-  (_, column, line) = parishes_in_sight(realm, before).last() else panic("some are in sight")
-  session.send_keys(mouse(middle_press, column, line))
-  expect not before.contains("7:6")
-    and render(edit session, puzzle, edit screen).text().contains("7:6")
-  expect screen.game.sketch.past.is_empty()
+  var player = Player.new(playable(realm))
+  expect not player.text.contains("7:6")
+  (_, column, line) = parishes_in_sight(realm, player.text).last() else panic("some are in sight")
+  player.mouse(:press(:middle), column, line)
+  expect player.text.contains("7:6") and player.screen.game.sketch.past.is_empty()
 }
 
 test "any play on any screen can be undone to a blank map" (
@@ -409,16 +438,14 @@ test "any play on any screen can be undone to a blank map" (
   size: (u8, u8),
   choices: List<u8>,
 ) {
-  puzzle = fixtures.puzzle_for(model.tiny_kingdom(seed)) else return
-  var screen = Screen { game: Game.new(puzzle, 1), page: none }
-  var session = ui.Session.new((size.0 % 100, size.1 % 30))
+  puzzle = puzzle_for(model.tiny_kingdom(seed)) else return
+  var player = Player.new(puzzle, (size.0 % 100, size.1 % 30))
   for choice in choices.first_items(20) {
-    _ = render(edit session, puzzle, edit screen)
-    events = session.active_events()
-    session.send_event(events[choice % events.size])
+    events = player.session.active_events()
+    player.session.send_event(events[choice % events.size])
+    player.look()
   }
 
-  _ = render(edit session, puzzle, edit screen)
-  for _ in 0..screen.game.sketch.past.size { screen.game.undo() }
-  expect screen.game.sketch.plan.all(place => place is none)
+  for _ in 0..player.screen.game.sketch.past.size { player.screen.game.undo() }
+  expect player.plan().all(place => place is none)
 }
