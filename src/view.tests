@@ -1,6 +1,6 @@
 import random
 import extra/tui { MouseAction, MouseEvent }
-import ./fixtures { hamlet_puzzle, puzzle_for }
+import ./fixtures { hamlet_puzzle, puzzle_for, scribble }
 import ./invent
 import ./model { plan_of }
 import ./rules { Plan }
@@ -143,24 +143,41 @@ const status_words = [
   "empty", "split", "over", "too", "big", "few", "needs", "add", "ROSE", "Thistle", "tied",
 ]
 
-test "each card can be read in full, whatever the law and the map" (seed: u32) {
+// Returns a row of 6 to 9 districts that each have just this many units of people. A district's two
+// sides may be in one parish, or in one each.
+fn row_of_districts(units: Int, unit: Int, edit rng: random.Rng) -> Kingdom {
+  (districts, people) = (rng.between(6, 9), units * unit)
+  row = List.filled_by(districts, _ => {
+    roses = rng.between(0, units) * unit
+    if rng.chance(0.5) { "|{roses}:{people - roses}" } else { "|{roses}:0|0:{people - roses}" }
+  })
+
+  Kingdom.parse("districts {districts}\npeople {people} to {people}\n{row.join("")}|0:0|")
+}
+
+test "each card can be read in full, whatever the law, the unit and the map" (seed: u32) {
   var rng = random.new(seed)
-  (districts, people) = (rng.between(6, 9), [3, 15, 99, 255][rng.below(4)])
-  row = List.filled_by(districts, _ => rng.between(0, people)).map(n => "|{n}:{people - n}")
-  realm = Kingdom.parse("districts {districts}\npeople {people} to {people}\n{row.join("")}|0:0|")
-  pens = rng.between(1, districts)
-  plan = realm.parishes.map(_ => rules.District.of(rng.below(pens)))
+  unit = each(1, 10, 250, 1000, 50_000, 16_000_000)
+  units = if unit == 1 { [3, 15, 99, 255][rng.below(4)] } else { 255 }
+  realm = row_of_districts(units, unit, edit rng)
+  pens = rng.between(1, realm.law.districts)
+  plan = each(scribble(realm, edit rng), scribble(realm, edit rng, 1.0, pens))
   (figures, words) = cards(playable(realm), plan)
 
-  expect figures.size == districts
-  for district, votes in rules.votes(realm, plan) {
+  expect figures.size == realm.law.districts
+  totals = rules.votes(realm, plan)
+  for district, votes in totals {
     (roses, thistles, all) = (votes.roses, votes.thistles, votes.people())
     expect figures[district] == "{roses}●+{thistles}○={all}"
       or figures[district] == "{roses}:{thistles}"
       or (all > 255 and figures[district] == "{all}")
+      or (all >= 10_000_000 and figures[district] == "…")
   }
 
-  for word in words { expect status_words.has(word) or word.to_int() is not none }
+  gaps = totals.map(votes => (votes.people() - units * unit).abs())
+  for word in words {
+    expect status_words.has(word) or (word.to_int() is some(n) and gaps.has(n))
+  }
 }
 
 // Returns what the first of nine cards says, if its district lacks 254 of its 255 units.
@@ -176,34 +193,6 @@ test "a card says less as its figures grow, and never cuts one short" {
   expect lacking_card(1000) == ("1000:0", ["+254000"])
   expect lacking_card(1_000_000) == ("1000000", ["too", "few"])
   expect lacking_card(10_000_000) == ("…", ["too", "few"])
-}
-
-test "each figure on a census's cards is whole, whatever the unit and the map" (seed: u32) {
-  var rng = random.new(seed)
-  (districts, unit) = (rng.between(6, 9), [10, 250, 1000, 50_000, 16_000_000][rng.below(5)])
-  people = 255 * unit
-  row = List
-    .filled_by(districts, _ => rng.between(0, 254) * unit)
-    .map(n => { "|{n}:0|0:{people - n}" })
-
-  realm = Kingdom.parse("districts {districts}\npeople {people} to {people}\n{row.join("")}|")
-  plan = realm.parishes.map(_ => rules.District.of(rng.below(2 * districts) - districts))
-  (figures, words) = cards(playable(realm), plan)
-
-  expect figures.size == districts
-  totals = rules.votes(realm, plan)
-  for district, votes in totals {
-    (roses, thistles, all) = (votes.roses, votes.thistles, votes.people())
-    expect figures[district] == "{roses}●+{thistles}○={all}"
-      or figures[district] == "{roses}:{thistles}"
-      or figures[district] == "{all}"
-      or (all >= 10_000_000 and figures[district] == "…")
-  }
-
-  gaps = totals.map(votes => (votes.people() - people).abs())
-  for word in words {
-    expect status_words.has(word) or (word.to_int() is some(n) and gaps.has(n))
-  }
 }
 
 test "a parish is erased, the map is cleared, and both are undone" {
