@@ -1,19 +1,9 @@
 #!/usr/bin/env python3
 """Checks the best maps that the built program, $PROGRAM, finds for invented kingdoms."""
-import os
 import re
-import subprocess
 from concurrent.futures import ThreadPoolExecutor
 
-
-def run(arguments, cores=1):
-    return subprocess.run(
-        [os.environ["PROGRAM"], *arguments.split()],
-        capture_output=True,
-        check=True,
-        text=True,
-        env={**os.environ, "STET_CORES": str(cores)},
-    ).stdout
+from harness import kingdom_file, run
 
 
 def cells(printed):
@@ -41,10 +31,10 @@ def is_connected(parishes):
 
 def check(seed):
     expected = 4 if seed in (10, 31, 38) else 5
-    printed = run(f"--seed {seed} best")
+    printed = run(f"--seed {seed} best", cores=1).stdout
     assert printed.startswith(f"Kingdom {seed}\nMost seats  {expected} of 7\n"), printed
 
-    voters, plan = cells(run(f"--seed {seed} show")), cells(printed)
+    voters, plan = cells(run(f"--seed {seed} show").stdout), cells(printed)
     assert plan.keys() == voters.keys(), printed
     assert "".join(dict.fromkeys(plan.values())) == "1234567", printed
     for district in "1234567":
@@ -61,7 +51,6 @@ with ThreadPoolExecutor(4) as pool:
     bests = dict(zip(range(1, 41), pool.map(check, range(1, 41))))
 
 # A kingdom always gives the same one of its best maps.
-with open("kingdom", "w") as file:
-    file.write(run("--seed 5 show"))
+kingdom = kingdom_file(run("--seed 5 show").stdout)
 for options, cores in [("--seed 1 --samples 1", 2), ("--seed 2 --memory 200", 4)]:
-    assert cells(run(f"--kingdom kingdom {options} best", cores)) == cells(bests[5]), options
+    assert cells(run(f"{kingdom} {options} best", cores).stdout) == cells(bests[5]), options

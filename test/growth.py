@@ -4,8 +4,7 @@
 Each kingdom is long and narrow, in a different way. It's compared with a plain row of as many
 parishes, by processor time, so that a slow or busy machine makes no difference.
 """
-import os
-import subprocess
+from harness import kingdom_file, run
 
 N = 40_000
 SLACK = 12
@@ -30,21 +29,12 @@ KINGDOMS = {
 
 
 def seconds(rows, maps):
-    with open("kingdom", "w") as file:
-        file.write(f"districts 2\npeople 0 to 0\n{rows}")
-    before = os.times()
+    kingdom, total = kingdom_file(f"districts 2\npeople 0 to 0\n{rows}"), 0
     for command in ["show", "count"] + ["odds", "best"] * (maps != 0):
-        printed = subprocess.run(
-            [os.environ["PROGRAM"], "--kingdom", "kingdom", "--samples", "100", command],
-            capture_output=True,
-            check=True,
-            text=True,
-            timeout=60,
-            env={**os.environ, "STET_CORES": "1"},
-        ).stdout
-        assert command != "count" or maps is None or f"Legal maps  {maps:,}\n" in printed, printed
-    after = os.times()
-    return sum(after[2:4]) - sum(before[2:4])
+        ending = run(f"{kingdom} --samples 100 {command}", cores=1, timeout=60)
+        assert command != "count" or maps is None or f"Legal maps  {maps:,}\n" in ending.stdout, ending
+        total += ending.processor_seconds
+    return total
 
 
 usual = seconds(*KINGDOMS["row"])
