@@ -26,20 +26,16 @@ None.
 
 ## Other rules
 ### Kingdoms and maps
-- A tied district goes to nobody, so a seat needs a strict majority.
 - Two maps that differ only in how their districts are numbered are the same map.
 - Parishes that meet only at a corner don't border each other. An island is never in the same district
   as the mainland.
-- A kingdom has 1 to 9 districts, since each has a number key. A parish may have nobody in it.
+- A parish may have nobody in it.
 - A law that isn't round is kept exactly: with voters in thousands, `people 3500 to 6999` allows 4000,
   5000 and 6000.
 - A kingdom with no legal maps can be shown and counted. `play`, `odds` and `best` refuse it.
-- The seed fixes the random maps as well as the kingdom. Without `--seed`, a kingdom from a file gets
-  new ones each time.
+- Without `--seed`, a kingdom from a file gets new random maps each time.
 
 ### Playing
-- A border counts as drawn if both of its parishes are painted, or if it's the edge of a district
-  that's already legal.
 - Finishing a map may renumber painted parishes that don't touch.
 - A hint costs nothing, and may take parishes from the player's other districts. Hints stay with one
   best map for as long as it keeps the drawn borders, or if a search for another is too hard. A hint

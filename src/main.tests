@@ -188,14 +188,29 @@ fn expect_best(drawing: Str, printed: Str, options: Str = "") {
   expect_run(drawing, "{options} best", CommandResult { stdout: "Your kingdom\n{printed}\n" })
 }
 
-test "best prints the most seats, a map that wins them and its districts" with scenarios {
-  drawing = """
-    districts 3
-    people 4 to 6
-    |0:1|1:2|1:0|
-    |1:0|1:0|1:2|
-    |1:0|2:1|0:2|
+// README.md shows this kingdom, and what the next two tests expect of it.
+const shire = """
+  districts 3
+  people 4 to 6
+  |0:1|1:2|1:0|
+  |1:0|1:0|1:2|
+  |1:0|2:1|0:2|
+  """
+
+test "a seed fixes the odds of a kingdom from a file" with scenarios {
+  stdout = """
+    Your kingdom has 22 legal maps.
+    Seats  Random maps                     As many or more
+        0  ███                     36,265  all of 200,000
+        1  ███████████████        154,794  about 82%
+        2                           8,941  about 1 in 22
+        3                               0  none of 200,000
+
     """
+  expect_run(shire, "--seed 1 odds", CommandResult { stdout })
+}
+
+test "best prints the most seats, a map that wins them and its districts" with scenarios {
   printed = """
     Most seats  2 of 3
     |1  |2  |2  |
@@ -205,7 +220,7 @@ test "best prints the most seats, a map that wins them and its districts" with s
     District 2  3:2  Rose
     District 3  1:4  Thistle
     """
-  expect_best(drawing, printed)
+  expect_best(shire, printed)
 }
 
 test "best gives a tied district to nobody" with scenarios {
