@@ -97,11 +97,7 @@ fn cheapest(realm: Kingdom, outline: [Brick], sweeps: [Sweep]) -> Route? {
   claim if result is some(chosen) { is_route_of(chosen.steps, realm) }
 
   var best: Route? = none
-  for sweep in sweeps {
-    invariant if best is some(chosen) { is_route_of(chosen.steps, realm) }
-
-    keep_cheaper(edit best, sweep.route(realm, outline))
-  }
+  for sweep in sweeps { keep_cheaper(edit best, sweep.route(realm, outline)) }
 
   best
 }
